@@ -1,0 +1,49 @@
+# Notes
+
+## Open questions
+The brief leaves these open. Each says what the app does today.
+
+1. **May someone run a station while they still have ordinary changes to read?** Yes, since the brief only suspends people for critical ones. There's no deadline for reading.
+2. **Does a first qualification need a demonstration, even if no step is critical?** Yes.
+3. **Which changes are critical?** Adding, removing, rewording or moving a step that's critical in either revision, and marking a step as critical. So is moving an ordinary step past a critical one, since that changes what comes before it. Only taking the mark off a step is an ordinary change.
+4. **Is a space between two digits just spacing?** No: "2 5 L drums" and "25 L drums" say different things, so that's a rewording. A space before a group of three digits, as in "1 000", is just spacing.
+5. **Is a number at the start of a step its number, or a quantity?** It's dropped only if it's plainly a label, as in "3.", "3)", "3.1 -" or "Passo 3:". A bare "3" or "3.1" could be a quantity, so it stays in the wording, unless it's in a pasted list where every line counts upward.
+6. **If a comparison has both kinds of change, does the operator also confirm reading?** No. The trainer sees every change, and the demonstration covers the whole revision.
+7. **What if confirming an older revision would end a suspension?** It's refused. Otherwise someone could take missed revisions one at a time, and avoid the demonstration that the one comparison asks for. Any other sign-off for an older revision is accepted, and counts for that revision.
+8. **May an admin act as an engineer or a trainer?** Yes, as both, and under the same rules.
+
+## Rules that always hold
+
+### Who may see and do what
+| | Operator | Trainer | Engineer | Admin |
+|-|-|-|-|-|
+| Read published procedures, and compare their revisions | yes | yes | yes | yes |
+| See their own training, confirm their own reading, and ask for a trainer | yes | yes | yes | yes |
+| See the board, and everyone's training | | yes | yes | yes |
+| Assign people to stations, record demonstrations, and revoke qualifications | | yes | | yes |
+| Add and retire stations, see and write drafts, and publish revisions | | | yes | yes |
+| Invite and disable people, give roles, and load the sample factory | | | | yes |
+
+Nobody joins without an invitation, and a visitor sees nothing but the sign-in form. Anyone can be assigned to a station, whatever their role.
+
+### Qualifications
+- Nobody is cleared to run a station until a trainer has watched them work it.
+- A critical change suspends a qualification, and no amount of reading ends a suspension.
+- An ordinary change suspends nobody.
+- Renumbering steps or changing spacing never costs anyone a qualification, and gives them nothing to read.
+- Missed revisions are judged as one comparison, between the revision that someone last learned and the current one. A change that was made and then undone costs them nothing.
+- Everyone is shown every step that was added, removed, reworded or moved since they last learned the procedure.
+
+### Sign-offs
+- Nobody witnesses their own demonstration.
+- Nobody confirms reading for someone else, or signs in another's name.
+- A sign-off counts only for the revision that was on the screen, even if another has since been published.
+- A sign-off never takes anyone back to an earlier revision, and isn't recorded twice.
+- Nothing in a training record is ever changed or erased.
+
+### Procedures
+- Only an engineer or an admin publishes a revision, and in their own name.
+- A published revision is never changed or erased, and revisions are numbered 1, 2, 3 with no gaps.
+- What's published is the draft that the engineer reviewed.
+
+## Other rules
