@@ -1,0 +1,61 @@
+// Every station's procedure, and the form that adds a station.
+import icons { Icon }
+import messages { translate }
+import extra/data_table { column }
+import widgets/dialog
+import ../../src/account
+import ../../src/stations
+import ./layout { Field, Shell }
+
+view ProceduresScreen() at "/" in Shell {
+  live me = await Server.account.me()
+  live listed = await Server.stations.list()
+  live columns = [
+    column("details.name", translate("Station")),
+    column("details.code", translate("Code")),
+    column("details.area", translate("Area"), filter: true),
+  ]
+  live table = data_table.table(@listed, it => it.id, @columns, default_sort: "details.code")
+  var is_adding = false
+
+  <title>{translate("Procedures")}</title>
+  <header>
+    <hgroup>
+      <h1>{translate("Procedures")}</h1>
+      <p>
+        {translate("Each station has one written procedure, and every revision of it is kept.")}
+      </p>
+    </hgroup>
+    if @me.duties.has(:write_procedures) {
+      <button class="primary" on.click={@is_adding = true}>
+        <Icon name={icons.plus}/>{translate("New station")}
+      </button>
+    }
+  </header>
+  <data_table.DataTable
+    table={@table}
+    label={translate("Procedures")}
+    empty={translate("There are no stations yet.")}
+  />
+  if @is_adding { <NewStation on.close={@is_adding = false}/> }
+}
+
+view NewStation(on.close) {
+  <dialog.Dialog aria-label={translate("New station")} on.close={on.close()}>
+    <h2>{translate("New station")}</h2>
+    <form
+      on.submit={
+        _ = await Server.stations.add(form)
+        on.close()
+      }
+    >
+      <Field label={translate("Station name")} name="name" required autofocus/>
+      <Field label={translate("Procedure code")} name="code" required placeholder="POP-210"/>
+      <Field label={translate("Area of the line")} name="area" required/>
+      <footer>
+        <button type="button" on.click={on.close()}>{translate("Cancel")}</button>
+        <button class="primary">{translate("Add station")}</button>
+      </footer>
+    </form>
+  </dialog.Dialog>
+}
