@@ -1,0 +1,73 @@
+const labels: List<Text> = [
+  "", "1. ", "12) ", "(3) ", "b) ", "3.1. ", "4 . ", "Passo 3: ", "STEP 10 - ", "Etapa2. ", "• ",
+  "1. 2. ",
+]
+
+test "a step's label isn't part of what it says" {
+  text = each("Weigh the glycerin", "5 kg of glycerin go in first", "2.5 L of water")
+  expect tidy("{each(labels)}{text}") == text
+}
+
+test "a label needs no space, and a dash or a colon ends one before a word" {
+  expect tidy(each("1.Weigh", "1)Weigh", "3.1 - Weigh", "7: Weigh", "7 – Weigh")) == "Weigh"
+}
+
+test "a quantity at the start of a step is kept" {
+  text = each(
+    "2.5 kg of glycerin",
+    "2 .5 kg of glycerin",
+    "2,5 kg de glicerina",
+    "10 - 15 minutes of mixing",
+    "1:10 is the dilution",
+    "3 Bottles go to the lab",
+    "1.000 frascos por caixa",
+    "-5 °C is the limit",
+    "Step 3 is repeated hourly",
+    "(Optional) Rinse the tank",
+  )
+  expect tidy(text) == text
+}
+
+table Gap    | text: Str {
+  nothing    | ""
+  space      | " "
+  spaces     | "   "
+  tab        | "\t"
+  line       | "\r\n"
+  no_break   | "\u{a0}"
+  zero_width | "\u{200b}"
+}
+
+test "no spacing and no number changes a wording" (gaps: List<Gap>, number: u16) {
+  pieces = [
+    "Aqueça", "a", "fase", "(", "A", ")", "até", "75", "°", "C", ",", "por", "10", "min", ".",
+  ]
+  var respaced = "{number}."
+  for i, piece in pieces { respaced.add("{gaps.get(i)?.text else " "}{piece}") }
+  expect wording(respaced) == wording("Aqueça a fase (A) até 75 °C, por 10 min.")
+}
+
+test "publishing a step again leaves it as it is" (typed: Text) {
+  expect tidy(tidy(typed)) == tidy(typed)
+}
+
+expect wording("Aquec\u{327}a") == wording("Aqueça")
+expect wording("Fill 1 000 bottles") == wording("Fill 1000 bottles")
+expect wording("Use 2 5 L drums") != wording("Use 25 L drums")
+expect wording("2.5 kg of wax") != wording("3.5 kg of wax")
+expect wording("Add 5 mL") != wording("Add 5 ML")
+
+test "a pasted list loses its numbers and its blank lines" {
+  pasted = each(
+    "1. Weigh\r\n\r\n2. Mix\r\n3. Pour\r\n",
+    "10\tWeigh\n20\tMix\n30\tPour",
+    "4.9 Weigh\n4.10 Mix\n5.1 Pour",
+    "  Weigh\nMix\nPour",
+  )
+  expect from_pasted(pasted) == ["Weigh", "Mix", "Pour"]
+}
+
+expect from_pasted("5 kg of wax\nMix\n7 L of oil") == ["5 kg of wax", "Mix", "7 L of oil"]
+expect from_pasted("5 kg of wax\n2 L of oil") == ["5 kg of wax", "2 L of oil"]
+expect from_pasted("5 kg of wax") == ["5 kg of wax"]
+expect from_pasted(" \n").is_empty()
