@@ -1,0 +1,85 @@
+// Compares two revisions of a procedure, step by step.
+import ./demand { Demand, Gist }
+import ./pairing { Pair, Pairing }
+import ./steps { Step }
+
+pub type Change = added | removed | reworded | moved | made_critical | made_ordinary
+
+// One step of either revision. A step that was removed has no `number`, and a new one has no
+// `old_number`. A step that was only renumbered or respaced has no `changes`.
+pub data Line {
+  number: Int?,
+  old_number: Int?,
+  step: Step,
+  old_text: Text = "",
+  changes: List<Change>,
+  needs_demonstration: Bool,
+}
+
+// The lines are in the later revision's order, with each removed step where it used to be.
+pub data Comparison { demand: Demand, lines: List<Line> }
+
+pub fn compare(before: [Step], after: [Step]) -> Comparison {
+  found = pairing.pair_up(before, after)
+  (was, now) = (demand.gists(before), demand.gists(after))
+
+  var lines = List.filled_by(after.size, to => added_line(to, after[to]))
+  for pair in found.pairs {
+    is_moved = found.moved.has(pair)
+    lines[pair.to] = Line {
+      ..lines[pair.to],
+      old_number: pair.from + 1,
+      old_text: before[pair.from].text,
+      changes: changes_to(was[pair.from], now[pair.to], is_moved),
+      needs_demonstration: demand.is_critical_edit(was[pair.from], now[pair.to])
+        or (is_moved and demand.is_critical_move(was, now, found.pairs, pair)),
+    }
+  }
+
+  insert_removed(edit lines, before)
+  Comparison { demand: demand.judge(was, now, found.pairs), lines }
+}
+
+pub fn Comparison.changed_lines(self) -> List<Line> {
+  @lines.filter(line => not line.changes.is_empty())
+}
+
+fn added_line(to: Size, step: Step) -> Line {
+  Line {
+    number: to + 1,
+    old_number: none,
+    step,
+    changes: [:added],
+    needs_demonstration: step.is_critical,
+  }
+}
+
+fn changes_to(was: Gist, now: Gist, is_moved: Bool) -> List<Change> {
+  var changes = List<Change>()
+  if was.wording != now.wording { changes.push(:reworded) }
+  if is_moved { changes.push(:moved) }
+  if now.is_critical and not was.is_critical { changes.push(:made_critical) }
+  if was.is_critical and not now.is_critical { changes.push(:made_ordinary) }
+  changes
+}
+
+// Each goes after the nearest earlier step that's still in its place.
+fn insert_removed(edit lines: List<Line>, before: [Step]) {
+  var place = 0
+  for from, step in before {
+    if lines.find_where(line => line.old_number == from + 1) is some(at) {
+      if not lines[at].changes.has(:moved) { place = at + 1 }
+      continue
+    }
+
+    lines.insert(place, Line {
+      number: none,
+      old_number: from + 1,
+      step,
+      changes: [:removed],
+      needs_demonstration: step.is_critical,
+    })
+
+    place += 1
+  }
+}

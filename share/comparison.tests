@@ -1,0 +1,108 @@
+import ./pairing { Phrase, generated, procedure }
+
+fn demand_of(before: [Str], after: [Str]) -> Demand {
+  compare(procedure(before), procedure(after)).demand
+}
+
+// Writes each line as "old number>new number changes", with a "!" if it needs a demonstration.
+fn outline(before: [Str], after: [Str]) -> List<Text> {
+  compare(procedure(before), procedure(after)).lines.map(line => {
+    changes = line.changes.map(change => " {change.name}").join("")
+    mark = if line.needs_demonstration { "!" } else { "" }
+    "{line.old_number else 0}>{line.number else 0}{changes}{mark}"
+  })
+}
+
+test "each step says whether it was added, removed, reworded or moved" {
+  before: List<Str> = [
+    "Sign the log", "Wear gloves", "Tare the scale", "!Weigh 5 kg of wax", "Mix for 10 min",
+    "Label", "Seal", "Stack",
+  ]
+  after: List<Str> = [
+    "Wear gloves", "Check the lot", "Tare the scale", "!Weigh 6 kg of wax", "Mix for 15 min",
+    "Seal", "Stack", "Label",
+  ]
+  expect outline(before, after) == [
+    "1>0 removed", "2>1", "0>2 added", "3>3", "4>4 reworded!", "5>5 reworded", "7>6", "8>7",
+    "6>8 moved",
+  ]
+}
+
+test "renumbering and respacing ask for nothing" {
+  before: List<Str> = ["1. Wear gloves", "!2. Add 10mL of dye"]
+  after: List<Str> = ["10)  Wear   gloves ", "!Passo 20: Add 10 mL\nof dye"]
+  expect demand_of(before, after) is :nothing and outline(before, after) == ["1>1", "2>2"]
+}
+
+test "ordinary changes around a critical step only need reading" {
+  before: List<Str> = ["Wear gloves", "Sign the log", "!Lock out", "Open the guard"]
+  expect demand_of(before, ["Sweep", "Wear gloves", "Sign the log", "!Lock out", "Open the guard"])
+    is :reading
+  expect demand_of(before, ["!Lock out"]) is :reading
+  expect demand_of(before, ["Wear new gloves", "Sign the log", "!Lock out", "Open the guard"])
+    is :reading
+  expect demand_of(before, ["Sign the log", "Wear gloves", "!Lock out", "Open the guard"])
+    is :reading
+  expect outline(["!Lock out"], ["Lock out"]) == ["1>1 made_ordinary"]
+}
+
+test "each kind of critical change needs a demonstration" {
+  expect outline(["Mix"], ["Mix", "!Test the pH"]) == ["1>1", "0>2 added!"]
+  expect outline(["Mix", "!Test the pH"], ["Mix"]) == ["1>1", "2>0 removed!"]
+  expect outline(["Mix"], ["!Mix"]) == ["1>1 made_critical!"]
+  expect outline(["!Heat to 70"], ["Heat to 80"]) == ["1>1 reworded made_ordinary!"]
+  expect outline(["!Lock out", "Open the guard"], ["Open the guard", "!Lock out"])
+    == ["2>1 moved!", "1>2"]
+  expect demand_of(["!Lock out", "Open the guard"], ["Open the guard", "Lock out"])
+    is :demonstration
+  expect demand_of(["!Rinse", "!Rinse"], ["!Rinse"]) is :demonstration
+}
+
+test "dropping one copy of a repeated step isn't taken for moving it past a critical one" {
+  expect demand_of(["Wash", "!Fill", "Cap", "Wash"], ["!Fill", "Wash", "Cap"]) is :reading
+}
+
+test "the lines have every step of both revisions, and agree with the demand" (
+  earlier: List<(Phrase, Bool)>,
+  later: List<(Phrase, Bool)>,
+) {
+  (before, after) = (generated(earlier), generated(later))
+  found = compare(before, after)
+  expect found.lines.filter(line => line.number is not none).map(line => line.step) == after
+
+  old_lines = found.lines
+    .filter(line => line.old_number is not none)
+    .sorted_by(line => line.old_number else 0)
+  expect old_lines.map(line => if line.number is none { line.step.text } else { line.old_text })
+    == before.map(step => step.text)
+
+  changed = found.changed_lines()
+  expect changed.is_empty() == (found.demand is :nothing)
+  expect changed.any(line => line.needs_demonstration) == (found.demand is :demonstration)
+  expect compare(before, before).changed_lines().is_empty()
+}
+
+// These share no words, so that none is a rewording of another.
+type Chore = wash | sweep | label
+
+test "ordinary steps need a demonstration only if one has gone from one side of a critical step to the other" (
+  old_start: List<Chore>,
+  old_end: List<Chore>,
+  start: List<Chore>,
+  end: List<Chore>,
+) {
+  has_crossed = Chore.all.any(chore => {
+    gain_at_start = start.count(it => it == chore) - old_start.count(it => it == chore)
+    gain_at_end = end.count(it => it == chore) - old_end.count(it => it == chore)
+    gain_at_start * gain_at_end < 0
+  })
+
+  found = compare(around_critical(old_start, old_end), around_critical(start, end))
+  expect (found.demand is :demonstration) == has_crossed
+}
+
+fn around_critical(start: [Chore], end: [Chore]) -> List<Step> {
+  start.map(chore => Step { text: chore.name })
+    + procedure(["!Lock out"])
+    + end.map(chore => Step { text: chore.name })
+}
