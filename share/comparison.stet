@@ -1,6 +1,7 @@
 // Compares two revisions of a procedure, step by step.
 import ./demand { Demand, Gist }
 import ./pairing { Pair, Pairing }
+import ./references
 import ./steps { Step }
 
 pub type Change = added | removed | reworded | moved | made_critical | made_ordinary
@@ -21,7 +22,8 @@ pub data Comparison { demand: Demand, lines: List<Line> }
 
 pub fn compare(before: [Step], after: [Step]) -> Comparison {
   found = pairing.pair_up(before, after)
-  (was, now) = (demand.gists(before), demand.gists(after))
+  was = demand.gists(references.renumbered(before, after, found.pairs))
+  now = demand.gists(after)
 
   var lines = List.filled_by(after.size, to => added_line(to, after[to]))
   for pair in found.pairs {

@@ -34,6 +34,25 @@ test "renumbering and respacing ask for nothing" {
   expect demand_of(before, after) is :nothing and outline(before, after) == ["1>1", "2>2"]
 }
 
+// The demand when a step is put in front, and the critical last step changes from `was` to `now`.
+fn after_shift(was: Str, now: Str) -> Demand {
+  demand_of(["Weigh", "Mix", "!{was}"], ["Sweep", "Weigh", "Mix", "!{now}"])
+}
+
+test "a reference that follows its step to a new number isn't a rewording" {
+  expect after_shift("If it's lumpy, repeat step 2.", "If it's lumpy, repeat step 3.") is :reading
+  expect after_shift("Repita os passos 1 a 2 se preciso", "Repita os passos 2 a 3 se preciso")
+    is :reading
+  expect after_shift("Note the weight (step 1).", "Note the weight (step 2).") is :reading
+}
+
+test "a reference to a different step is a rewording, and so is a quantity that looks like one" {
+  expect after_shift("If it's lumpy, repeat step 2.", "If it's lumpy, repeat step 1.")
+    is :demonstration
+  expect after_shift("In this step 2 kg go in", "In this step 3 kg go in") is :demonstration
+  expect after_shift("Now repeat step 1, 2 times", "Now repeat step 2, 3 times") is :demonstration
+}
+
 test "ordinary changes around a critical step only need reading" {
   before: List<Str> = ["Wear gloves", "Sign the log", "!Lock out", "Open the guard"]
   expect demand_of(before, ["Sweep", "Wear gloves", "Sign the log", "!Lock out", "Open the guard"])
