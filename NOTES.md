@@ -50,3 +50,4 @@ Nobody joins without an invitation, and a visitor sees nothing but the sign-in f
 - Steps are matched by what they say. One that shares under 40% of its words with the step it replaces, or under 70% if it has also moved, shows as removed and added.
 - Changing "repeat step 4" to follow that step to its new number is renumbering. That's recognized in English and Portuguese, where the number can't be a quantity.
 - A change of capitals or punctuation is a rewording.
+- A station has one draft, which its engineers share. A procedure has 1 to 100 steps of up to 500 characters, and blank steps are dropped when it's published.

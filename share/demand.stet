@@ -24,12 +24,16 @@ pub fn judge(before: [Gist], after: [Gist], pairs: [Pair]) -> Demand {
 
   // Without a demonstration, nobody meets a critical step that they didn't learn as one.
   claim if result is not :demonstration {
-    every step in after { if step.is_critical { before.has(step) } }
+    every step in after {
+      if step.is_critical { before.has(step) }
+    }
   }
 
   // Nor do they go on doing a critical step that has gone.
   claim if result is not :demonstration {
-    every step in before { if step.is_critical { after.any(it => it.wording == step.wording) } }
+    every step in before {
+      if step.is_critical { after.any(it => it.wording == step.wording) }
+    }
   }
 
   // Nor do they meet two critical steps in an order that they didn't learn.
@@ -55,7 +59,9 @@ pub fn judge(before: [Gist], after: [Gist], pairs: [Pair]) -> Demand {
 
   prove every second in 0..after.size {
     every first in 0..second { knows_order(before, after[first], after[second]) }
-  } by { order_is_kept(before, after, pairs, first, second) }
+  } by {
+    order_is_kept(before, after, pairs, first, second)
+  }
 
   :reading
 }
@@ -76,19 +82,24 @@ pub fn is_critical_move(before: [Gist], after: [Gist], pairs: [Pair], pair: Pair
 
   is_critical = before[pair.from].is_critical or after[pair.to].is_critical
   pairs.any(other => {
-    pair.crosses(other) and (is_critical or before[other.from].is_critical or after[other.to].is_critical)
+    pair.crosses(other)
+      and (is_critical or before[other.from].is_critical or after[other.to].is_critical)
   })
 }
 
 spec fn knows_order(learned: [Gist], first: Gist, second: Gist) -> Bool {
-  not (first.is_critical and second.is_critical)
-    or any j in 0..learned.size { any i in 0..j { learned[i] == first and learned[j] == second } }
+  not (first.is_critical and second.is_critical) or any j in 0..learned.size {
+    any i in 0..j { learned[i] == first and learned[j] == second }
+  }
 }
 
 proof fn order_is_kept(before: [Gist], after: [Gist], pairs: [Pair], first: Size, second: Size) {
   require first < second < after.size
   require pairs.all(pair => pair.from < before.size and pair.to < after.size)
-  require every to in 0..after.size { if after[to].is_critical { pairs.any(pair => pair.to == to) } }
+  require every to in 0..after.size {
+    if after[to].is_critical { pairs.any(pair => pair.to == to) }
+  }
+
   require every pair in pairs { not is_critical_edit(before[pair.from], after[pair.to]) }
   require every pair in pairs { not is_critical_move(before, after, pairs, pair) }
   claim knows_order(before, after[first], after[second])

@@ -2,9 +2,9 @@ import ./steps { Step }
 
 // Makes steps from texts, where a "!" in front marks one as critical.
 pub fn procedure(texts: [Str]) -> List<Step> {
-  texts.map(text => Step {
-    text: text.strip_prefix("!") else text,
-    is_critical: text.starts_with("!"),
+  List.filled_by(texts.size, id => {
+    text = texts[id]
+    Step { id, text: text.strip_prefix("!") else text, is_critical: text.starts_with("!") }
   })
 }
 

@@ -1,15 +1,22 @@
 // A procedure's steps, and how numbering and spacing are kept out of what they say.
 import unicode
 
-// A step has no number of its own. That comes from its place in the list.
-pub data Step { text: Text, is_critical: Bool = false }
+// A step's number comes from its place in the list. Its `id` only tells rows apart in the editor,
+// and no comparison looks at it.
+pub data Step { key id: Int = 0, text: Text, is_critical: Bool = false }
 
+pub const max_step_length = 500
 pub const max_steps = 100
 
 // Returns a step as it's published: with single spaces, and no number or bullet in front.
 pub fn tidy(typed: Str) -> Text {
   var text = words_of(typed).join(" ")
   loop { text = Text((after_label(text) else return text).trim()) }
+}
+
+// Returns the steps as they'd be published, which leaves out blank ones.
+pub fn tidy_all(typed: [Step]) -> List<Step> {
+  typed.map(step => Step { ..step, text: tidy(step.text) }).filter(step => not step.text.is_empty())
 }
 
 // Two steps say the same thing if their wordings are equal. A wording has no spaces, so "10 mL" is

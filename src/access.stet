@@ -2,6 +2,7 @@
 import calls
 import server/backend { User }
 import ./roles { Role }
+import ./state { SavedDraft, State, Station }
 
 // To oversee is to see everyone's training. To train is to assign people and sign them off.
 pub type Duty = oversee | train | write_procedures | manage_people
@@ -25,4 +26,14 @@ pub fn permit(user: User, duty: Duty) {
     :write_procedures => calls.forbidden("Only an engineer can work on stations and procedures.")
     :manage_people => calls.forbidden("Only an admin can do that.")
   }
+}
+
+// Everyone who works here may read every station's published procedure.
+pub fn station(db: State, id: Str) -> Station {
+  db.stations.get(id) else fail calls.not_found("There's no such station.")
+}
+
+// Only engineers can tell that there's a draft.
+pub fn draft(db: State, user: User, station_id: Str) -> SavedDraft? {
+  if may(user, :write_procedures) { db.drafts.get(station_id) } else { none }
 }

@@ -2,6 +2,7 @@ import server/access_test { Customer }
 import server/scenarios { anonymous }
 import server/two_worlds
 import ./account { joined, signed_in }
+import ./drafting { published_station, saving_draft, write_draft }
 import ./main { play }
 import ./people { invited }
 
@@ -31,8 +32,21 @@ test "only an admin can tell what someone's email address is" with scenarios {
   })
 }
 
+test "only engineers can tell that there's a draft" with scenarios {
+  set_time_limit(5m)
+  two_worlds.run(play, worlds => {
+    (edu, ana, tina) = (invited("edu", :engineer).0, joined("ana"), invited("tina", :trainer).0)
+    mixer = published_station(edu, "Mixer", ["Mix"])
+    _ = worlds.secretly(owner: edu, outsiders: [ana, tina], () => {
+      edu.post_call(saving_draft(edu, mixer, ["Add the new fragrance"]))
+    })
+  })
+}
+
 // What a role may use comes after `except`, so that a route that's added later is refused too.
-const not_for_trainers = "/_calls/people/* /_calls/stations/* except /_calls/stations/list"
+const not_for_trainers =
+  "/_calls/people/* /_calls/drafting/* /_calls/stations/* except /_calls/stations/list"
+
 const not_for_engineers = "/_calls/people/*"
 
 // This is called for each of two operators, on one server.
@@ -42,10 +56,12 @@ fn set_up_users(name: Str) -> Customer {
   (trainer, _) = invited("trainer-{name}", :trainer)
   (engineer, _) = invited("engineer-{name}", :engineer)
   (leaver, leaver_id) = invited("left-{name}", :trainer)
+  station_id = published_station(engineer, name, ["Weigh", "!Mix"])
+  write_draft(engineer, station_id, ["Weigh", "!Mix", "Pour"])
   Customer {
     people: [user],
     staff: [copy admin, copy trainer, copy engineer],  // They may see everyone's training.
-    staff_only: ["/_calls/people/*", "/_calls/stations/add"],
+    staff_only: ["/_calls/people/*", "/_calls/drafting/*", "/_calls/stations/add"],
     refused: [
       (signed_out, "/_calls/account/me"),
       (trainer, not_for_trainers),

@@ -1,13 +1,19 @@
 // These tests break each rule in `State.rules` on purpose. The mutations never do, so nothing else
 // would notice if a rule were weakened or removed.
+import ../share/pairing { procedure }
 
 fn station(code: Code) -> Station {
   Station { details: StationDetails { code, name: "Filler", area: "Filling" } }
 }
 
+fn revision(author_id: Str, texts: [Str]) -> Revision {
+  Revision { steps: procedure(texts), note: "", author_id, published_at: Moment.epoch() }
+}
+
 fn factory() -> State {
   var db = State {}
   db.stations.insert("filler", station("F-1"))
+  db.revisions.insert(("filler", 1), revision("edu", ["!Fill 50 mL"]))
   db
 }
 
@@ -31,4 +37,27 @@ test "only engineers change stations, and none is erased" {
   expect is_allowed("edu", role, db => db.stations.put(each("filler", "new"), station("F-2")))
     == (role is :engineer | :admin)
   expect not is_allowed("edu", role, db => db.stations.remove("filler"))
+}
+
+test "only engineers change drafts" {
+  role = each(Role.all)
+  draft = SavedDraft { content: ProcedureDraft { steps: [] }, saved_at: Moment.epoch() }
+  expect is_allowed("edu", role, db => db.drafts.put("filler", draft))
+    == (role is :engineer | :admin)
+}
+
+test "only engineers publish, in their own names and with the next number" {
+  (role, next) = (each(Role.all), factory().current_revision("filler") + 1)
+  edus = revision("edu", ["Cap"])
+  expect is_allowed("edu", role, db => db.revisions.put(("filler", next), edus))
+    == (role is :engineer | :admin)
+  expect not is_allowed("eva", role, db => db.revisions.put(("filler", next), edus))
+  expect not is_allowed("edu", role, db => db.revisions.put(("filler", each(0, next + 1)), edus))
+}
+
+test "a revision is never changed or erased" {
+  expect not is_allowed("edu", :admin, db => db.revisions.put(("filler", 1), revision("edu", [
+    "Cap",
+  ])))
+  expect not is_allowed("edu", :admin, db => db.revisions.remove(("filler", 1)))
 }

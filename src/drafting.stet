@@ -1,0 +1,98 @@
+// Writing a procedure's next revision, and publishing it. A station has one draft, which always
+// follows its current revision, so one engineer can't publish over another's changes.
+import calls { Edit, Seen }
+import server/backend { Tx, User }
+import ../share/steps { Step }
+import ./access
+import ./state { Revision, SavedDraft, State, StationDetails }
+
+pub type ProcedureDraft = state.ProcedureDraft
+
+// What an engineer reviews before publishing. `number` is the one that the revision would get.
+pub data Proposal { station_id: Text, number: Int, draft: ProcedureDraft }
+
+pub data Workbench {
+  station: StationDetails,
+  published: List<Step>,
+  proposal: Proposal,
+  saved_at: Moment?,
+}
+
+export query open(user: User, db: State, station_id: Text) -> Workbench {
+  proposal = proposal_for(db, user, station_id)
+  Workbench {
+    station: access.station(db, station_id).details,
+    published: db.steps_of(station_id, db.current_revision(station_id)),
+    proposal,
+    saved_at: access.draft(db, user, station_id)?.saved_at,
+  }
+}
+
+export mutation save(
+  user: User,
+  edit db: State,
+  edit tx: Tx,
+  station_id: Text,
+  change: Edit<ProcedureDraft>,
+) -> ProcedureDraft {
+  draft = change.over(proposal_for(db, user, station_id).draft)
+  check_limits(draft.steps)
+  db.drafts.put(station_id, SavedDraft { content: draft, saved_at: tx.now })
+  draft
+}
+
+export mutation discard(user: User, edit db: State, seen: Seen<Proposal>) {
+  seen.check_unchanged(proposal_for(db, user, seen.value.station_id))
+  db.drafts.remove(seen.value.station_id)
+}
+
+export mutation publish(user: User, edit db: State, edit tx: Tx, seen: Seen<Proposal>) {
+  station_id = seen.value.station_id
+  proposal = proposal_for(db, user, station_id)
+  seen.check_unchanged(proposal)
+  if not db.drafts.has(station_id) { fail calls.invalid("There's no draft to publish.") }
+
+  add_revision(edit db, tx, station_id, proposal.draft)
+  db.drafts.remove(station_id)
+}
+
+pub fn add_revision(edit db: State, tx: Tx, station_id: Str, draft: ProcedureDraft) {
+  tidied = steps.tidy_all(draft.steps)
+  if tidied.is_empty() { fail calls.invalid("A procedure needs at least one step.") }
+
+  revision = Revision {
+    steps: tidied,
+    note: draft.note,
+    author_id: tx.user_id,
+    published_at: tx.now,
+  }
+
+  db.revisions.insert((station_id, db.current_revision(station_id) + 1), revision)
+}
+
+// Until a draft is saved, it's a copy of the current revision.
+fn proposal_for(db: State, user: User, station_id: Str) -> Proposal {
+  access.permit(user, :write_procedures)
+  _ = access.station(db, station_id)
+  current = db.current_revision(station_id)
+  draft = access.draft(db, user, station_id)?.content
+    else ProcedureDraft { steps: db.steps_of(station_id, current) }
+  Proposal { station_id, number: current + 1, draft }
+}
+
+// A comparison's work grows with the square of a procedure's length.
+fn check_limits(typed: [Step]) {
+  if typed.size > steps.max_steps {
+    fail calls.invalid(`A procedure can have up to {limit} steps.`)
+      .with_value("limit", "{steps.max_steps}")
+  }
+
+  if typed.find_where(step => step.text.char_count() > steps.max_step_length) is some(at) {
+    fail calls.invalid(`Step {number} is too long. Split it in two.`)
+      .with_value("number", "{at + 1}")
+  }
+
+  if Set.of(typed.map(step => step.id)).size < typed.size {
+    fail calls.invalid("Each step needs an id of its own.")
+  }
+}
