@@ -1,8 +1,9 @@
 // Who may see and do what. Queries and mutations ask here, and don't test the user themselves.
 import calls
 import server/backend { User }
+import server/private_rows { Private }
 import ./roles { Role }
-import ./state { SavedDraft, State, Station }
+import ./state { Entry, SavedDraft, State, Station }
 
 // To oversee is to see everyone's training. To train is to assign people and sign them off.
 pub type Duty = oversee | train | write_procedures | manage_people
@@ -36,4 +37,25 @@ pub fn station(db: State, id: Str) -> Station {
 // Only engineers can tell that there's a draft.
 pub fn draft(db: State, user: User, station_id: Str) -> SavedDraft? {
   if may(user, :write_procedures) { db.drafts.get(station_id) } else { none }
+}
+
+// ## Training records
+
+pub fn permit_training_of(user: User, person_id: Str) {
+  if user.id != person_id { permit(user, :oversee) }
+}
+
+// This is the only way into a training record, apart from the rules' own.
+pub fn entry(user: User, stored: Private<Entry>) -> Entry {
+  claim succeeds == (stored.owner == user.id or roles.with_rank(user.role) is not :operator)
+
+  permit_training_of(user, stored.owner)
+  stored.read(private_rows.read_as(stored.owner)) else panic("the reader is the owner's")
+}
+
+// The revision of a station's procedure that someone last learned, if they have.
+pub fn learned(db: State, user: User, person_id: Str, station_id: Str) -> Int? {
+  permit_training_of(user, person_id)
+  last = db.entries.count_under((person_id, station_id))
+  entry(user, try db.entries.get((person_id, station_id, last))).learned()
 }

@@ -22,7 +22,7 @@ export query open(user: User, db: State, station_id: Text) -> Workbench {
   proposal = proposal_for(db, user, station_id)
   Workbench {
     station: access.station(db, station_id).details,
-    published: db.steps_of(station_id, db.current_revision(station_id)),
+    published: db.current_steps(station_id),
     proposal,
     saved_at: access.draft(db, user, station_id)?.saved_at,
   }

@@ -1,10 +1,13 @@
-// What the server saves, and the rules that it follows. Rows are held in memory, and each change is
-// synced to a log on disk before the reply is sent.
+// What the server saves. rules.stet has the rules that every change to it follows.
+part rules
+
 import fields
 import unicode
 import server/members
+import server/private_rows { Private }
 import server/saved_state
 import server/store
+import ../share/standing { Due, Standing }
 import ../share/steps { Step }
 import ./roles { Role }
 
@@ -45,12 +48,26 @@ pub data SavedDraft { content: ProcedureDraft, saved_at: Moment }
 
 pub data Revision { steps: List<Step>, note: Note, author_id: Text, published_at: Moment }
 
+pub type EntryKind = reading | demonstration | revocation
+
+// One line of someone's training record. `signer_id` is the reader, or else the trainer.
+pub data Entry { kind: EntryKind, revision: Int, signer_id: Text, signed_at: Moment, note: Note }
+
+// The revision that someone knows, if this is the last entry in their record.
+pub fn Entry.learned(self) -> Int? {
+  if @kind is :revocation { none } else { @revision }
+}
+
+// The person, the station, and the entry's number in their record for it, which starts at 1.
+pub type EntryKey = (Text, Text, Int)
+
 pub type State {
   // By user id. These are shown to others, and email addresses aren't.
   pub names: store.Table<Text, UserName> = store.Table(),
   pub stations: store.Table<Text, Station, store.InMemory, StationIndexes> = store.Table(),
   pub drafts: store.Table<Text, SavedDraft> = store.Table(),          // by station
   pub revisions: store.Table<(Text, Int), Revision> = store.Table(),  // by station and number
+  pub entries: store.Table<EntryKey, Private<Entry>> = store.Table(),
 }
 
 pub State is store.Tables
@@ -61,6 +78,28 @@ pub fn State.current_revision(self, station_id: Str) -> Int { @revisions.count_u
 // Revision 0 has no steps.
 pub fn State.steps_of(self, station_id: Str, number: Int) -> List<Step> {
   @revisions.get((station_id, number))?.steps else []
+}
+
+pub fn State.standing(self, station_id: Str, learned: Int?) -> Standing {
+  standing.standing_of(@learned_steps(station_id, learned), @current_steps(station_id))
+}
+
+// What it takes to go from the revision that was `learned` to the one that's `shown`.
+pub fn State.due(self, station_id: Str, learned: Int?, shown: Int) -> Due {
+  if shown <= (learned else 0) or not @revisions.has((station_id, shown)) { return :nothing }
+  standing.due_for(
+    @learned_steps(station_id, learned),
+    @steps_of(station_id, shown),
+    @current_steps(station_id),
+  )
+}
+
+pub fn State.current_steps(self, station_id: Str) -> List<Step> {
+  @steps_of(station_id, @current_revision(station_id))
+}
+
+pub fn State.learned_steps(self, station_id: Str, learned: Int?) -> List<Step>? {
+  @steps_of(station_id, try learned)
 }
 
 pub const database = saved_state.Database<State>.new()
@@ -74,50 +113,4 @@ pub const store_options: saved_state.Options = saved_state.Options {
     // the rest, so say that in your README.
     top_role: Role.admin.rank(),
   },
-}
-
-pub State is saved_state.Stored {
-  keeps_members = true
-  keeps_jobs = true
-  staff_role = Role.admin.rank()  // The lowest rank for an export that takes `Staff`.
-
-  // This runs after every change, whichever mutation, job or sign-up made it. If a rule is broken,
-  // nothing is saved. Each `proved require` has `stet prove` show that no mutation breaks one.
-  fn rules(before: State, after: State, edit tx: saved_state.Tx) {
-    State { names, stations, drafts, revisions } = after
-    is_admin = tx.role >= Role.admin.rank()
-    is_engineer = tx.role == Role.engineer.rank() or is_admin
-
-    only_own_name = names.all_changes(before.names, (id, _, _) => id == tx.user_id)
-    tx.guard_rule("only an admin sets someone else's name", only_own_name or is_admin)
-
-    by_engineers =
-      stations.all_changes(before.stations, (_, _, station) => is_engineer and station is not none)
-    kept_stations =
-      tx.keeps_rule("only engineers change stations, and none is erased", by_engineers)
-    proved require kept_stations
-
-    engineers_draft = drafts.all_changes(before.drafts, (_, _, _) => is_engineer)
-    kept_drafts = tx.keeps_rule("only engineers change drafts", engineers_draft)
-    proved require kept_drafts
-
-    are_fixed = revisions.all_old_rows(before.revisions, _ => false)
-    kept_revisions = tx.keeps_rule("a revision is never changed or erased", are_fixed)
-    proved require kept_revisions
-
-    by_author = revisions.all_new_values(
-      before.revisions,
-      revision => revision.author_id,
-      id => id == tx.user_id and is_engineer,
-    )
-    kept_authors = tx.keeps_rule("only engineers publish, and in their own names", by_author)
-    proved require kept_authors
-
-    in_sequence = revisions.all_changes(
-      before.revisions,
-      (key, _, _) => 1 <= key.1 <= revisions.count_under(key.0),
-    )
-    kept_sequence = tx.keeps_rule("revisions are numbered with no gaps", in_sequence)
-    proved require kept_sequence
-  }
 }

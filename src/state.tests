@@ -10,11 +10,21 @@ fn revision(author_id: Str, texts: [Str]) -> Revision {
   Revision { steps: procedure(texts), note: "", author_id, published_at: Moment.epoch() }
 }
 
+// Ana has learned revision 1. Revision 2 is an ordinary change, and 3 is a critical one.
 fn factory() -> State {
   var db = State {}
   db.stations.insert("filler", station("F-1"))
   db.revisions.insert(("filler", 1), revision("edu", ["!Fill 50 mL"]))
+  db.revisions.insert(("filler", 2), revision("edu", ["!Fill 50 mL", "Cap"]))
+  db.revisions.insert(("filler", 3), revision("edu", ["!Fill 60 mL", "Cap"]))
+  sign(edit db, "ana", :demonstration, 1, "tina")
   db
+}
+
+fn sign(edit db: State, person_id: Str, kind: EntryKind, number: Int, signer_id: Str) {
+  entry = Entry { kind, revision: number, signer_id, signed_at: Moment.epoch(), note: "" }
+  next = db.entries.count_under((person_id, "filler")) + 1
+  db.entries.put((person_id, "filler", next), Private(person_id, entry))
 }
 
 // Returns whether the rules let this person make this edit to the factory above.
@@ -60,4 +70,45 @@ test "a revision is never changed or erased" {
     "Cap",
   ])))
   expect not is_allowed("edu", :admin, db => db.revisions.remove(("filler", 1)))
+}
+
+test "only a trainer witnesses, in their own name, and never for themselves" {
+  role = each(Role.all)
+  kind = each(EntryKind.demonstration, EntryKind.revocation)
+  expect is_allowed("tina", role, db => sign(edit db, "ana", kind, 3, "tina"))
+    == (role is :trainer | :admin)
+  expect not is_allowed("ana", role, db => sign(edit db, "ana", :demonstration, 3, "ana"))
+  expect not is_allowed("tom", role, db => sign(edit db, "ana", kind, 3, "tina"))
+}
+
+test "nobody confirms reading for someone else" {
+  expect is_allowed("ana", :operator, db => sign(edit db, "ana", :reading, 2, "ana"))
+  expect not is_allowed(
+    "tina",
+    :admin,
+    db => sign(edit db, "ana", :reading, 2, each("ana", "tina")),
+  )
+}
+
+test "reading covers neither a critical change nor a first qualification" {
+  expect not is_allowed("ana", :admin, db => sign(edit db, "ana", :reading, 3, "ana"))
+  expect not is_allowed("bia", :admin, db => sign(edit db, "bia", :reading, each(1..=3), "bia"))
+}
+
+test "a sign-off is for a later revision that exists" {
+  number = each(0, 1, 4)
+  expect not is_allowed("ana", :operator, db => sign(edit db, "ana", :reading, number, "ana"))
+  expect not is_allowed(
+    "tina",
+    :trainer,
+    db => sign(edit db, "ana", :demonstration, number, "tina"),
+  )
+}
+
+test "nothing in a training record is changed or erased" {
+  expect not is_allowed("tina", :admin, db => db.entries.remove(("ana", "filler", 1)))
+  expect not is_allowed("tina", :admin, db => {
+    db.entries.remove(("ana", "filler", 1))
+    sign(edit db, "ana", :demonstration, 3, "tina")
+  })
 }

@@ -1,0 +1,94 @@
+// The rules that every change to the saved data follows.
+part of state
+
+pub State is saved_state.Stored {
+  keeps_members = true
+  keeps_jobs = true
+  staff_role = Role.admin.rank()  // The lowest rank for an export that takes `Staff`.
+
+  // This runs after every change, whichever mutation, job or sign-up made it. If a rule is broken,
+  // nothing is saved. Each `proved require` has `stet prove` show that no mutation breaks one.
+  fn rules(before: State, after: State, edit tx: saved_state.Tx) {
+    State { names, stations, drafts, revisions, entries } = after
+    is_admin = tx.role >= Role.admin.rank()
+    is_engineer = tx.role == Role.engineer.rank() or is_admin
+    is_trainer = tx.role == Role.trainer.rank() or is_admin
+
+    only_own_name = names.all_changes(before.names, (id, _, _) => id == tx.user_id)
+    tx.guard_rule("only an admin sets someone else's name", only_own_name or is_admin)
+
+    by_engineers =
+      stations.all_changes(before.stations, (_, _, station) => is_engineer and station is not none)
+    kept_stations =
+      tx.keeps_rule("only engineers change stations, and none is erased", by_engineers)
+    proved require kept_stations
+
+    engineers_draft = drafts.all_changes(before.drafts, (_, _, _) => is_engineer)
+    kept_drafts = tx.keeps_rule("only engineers change drafts", engineers_draft)
+    proved require kept_drafts
+
+    are_fixed = revisions.all_old_rows(before.revisions, _ => false)
+    kept_revisions = tx.keeps_rule("a revision is never changed or erased", are_fixed)
+    proved require kept_revisions
+
+    by_author = revisions.all_new_values(
+      before.revisions,
+      revision => revision.author_id,
+      id => id == tx.user_id and is_engineer,
+    )
+    kept_authors = tx.keeps_rule("only engineers publish, and in their own names", by_author)
+    proved require kept_authors
+
+    in_sequence = revisions.all_changes(
+      before.revisions,
+      (key, _, _) => 1 <= key.1 <= revisions.count_under(key.0),
+    )
+    kept_sequence = tx.keeps_rule("revisions are numbered with no gaps", in_sequence)
+    proved require kept_sequence
+
+    only_grows = entries.all_changes(before.entries, (key, old_entry, entry) => {
+      old_entry is none
+        and entry?.owner == key.0
+        and 1 <= key.2 <= entries.count_under((key.0, key.1))
+    })
+
+    kept_records = tx.keeps_rule("a training record is only added to, at its end", only_grows)
+    proved require kept_records
+
+    rightly_signed = entries.all_changes(before.entries, (key, _, stored) => {
+      entry = opened(stored) else return false
+      entry.signer_id == tx.user_id and match entry.kind {
+        :reading => tx.user_id == key.0
+        :demonstration => is_trainer and tx.user_id != key.0
+        :revocation => is_trainer
+      }
+    })
+
+    kept_signers =
+      tx.keeps_rule("people read for themselves, and another trainer witnesses", rightly_signed)
+    proved require kept_signers
+
+    are_earned = entries.all_changes(before.entries, (key, _, stored) => {
+      entry = opened(stored) else return false
+      learned = opened(entries.get((key.0, key.1, key.2 - 1)))?.learned()
+      match entry.kind {
+        :reading => after.due(key.1, learned, entry.revision) is :reading
+        :demonstration =>
+          revisions.has((key.1, entry.revision)) and entry.revision > (learned else 0)
+        :revocation => true
+      }
+    })
+
+    kept_earned = tx.keeps_rule(
+      "a sign-off moves forward, and reading covers only ordinary changes",
+      are_earned,
+    )
+    proved require kept_earned
+  }
+}
+
+// A claim in main.stet keeps any query or mutation from calling this.
+fn opened(stored: Private<Entry>?) -> Entry? {
+  row = try stored
+  row.read(private_rows.read_as(row.owner))
+}
