@@ -51,3 +51,5 @@ Nobody joins without an invitation, and a visitor sees nothing but the sign-in f
 - Changing "repeat step 4" to follow that step to its new number is renumbering. That's recognized in English and Portuguese, where the number can't be a quantity.
 - A change of capitals or punctuation is a rewording.
 - A station has one draft, which its engineers share. A procedure has 1 to 100 steps of up to 500 characters, and blank steps are dropped when it's published.
+- Only a station with a published procedure can have people assigned. Taking someone off a station, or disabling them, takes them off the board and keeps their record, so they're judged from it if they come back.
+- An invitation can't be withdrawn once the person has a training record.

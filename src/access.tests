@@ -5,6 +5,7 @@ import ./account { joined, signed_in }
 import ./drafting { published_station, saving_draft, write_draft }
 import ./main { play }
 import ./people { invited }
+import ./crews
 
 // This finds each export by itself, and fails if an operator can see or change what's another's, or
 // if anyone can use what isn't meant for their role.
@@ -47,21 +48,24 @@ test "only engineers can tell that there's a draft" with scenarios {
 const not_for_trainers =
   "/_calls/people/* /_calls/drafting/* /_calls/stations/* except /_calls/stations/list"
 
-const not_for_engineers = "/_calls/people/*"
+const not_for_engineers = "/_calls/people/* /_calls/crews/*"
 
 // This is called for each of two operators, on one server.
 fn set_up_users(name: Str) -> Customer {
-  (user, signed_out, admin) = (joined(name), joined("old-{name}"), signed_in("admin"))
+  ((user, user_id), signed_out, admin) = (invited(name), joined("old-{name}"), signed_in("admin"))
   expect signed_out.post("/_calls/sign_out", "").status() == 204
   (trainer, _) = invited("trainer-{name}", :trainer)
   (engineer, _) = invited("engineer-{name}", :engineer)
   (leaver, leaver_id) = invited("left-{name}", :trainer)
   station_id = published_station(engineer, name, ["Weigh", "!Mix"])
+  trainer.send(Server.crews.assign(station_id, [user_id]))
   write_draft(engineer, station_id, ["Weigh", "!Mix", "Pour"])
   Customer {
     people: [user],
     staff: [copy admin, copy trainer, copy engineer],  // They may see everyone's training.
-    staff_only: ["/_calls/people/*", "/_calls/drafting/*", "/_calls/stations/add"],
+    staff_only: [
+      "/_calls/people/*", "/_calls/crews/*", "/_calls/drafting/*", "/_calls/stations/add",
+    ],
     refused: [
       (signed_out, "/_calls/account/me"),
       (trainer, not_for_trainers),

@@ -5,11 +5,9 @@ import ../share/joining { anyone_may_join }
 import ./access { Duty }
 import ./account_mail
 import ./roles { Role }
-import ./state { database, State }
+import ./state { database, Profile, State }
 
 pub type UserName = state.UserName
-
-pub fn name_of(db: State, user_id: Str) -> Text { db.names.get(user_id) else "" }
 
 // The page offers what `duties` allows, and never tests a role itself.
 pub data Me { id: Text, name: Text, role: Role, duties: List<Duty> }
@@ -17,7 +15,7 @@ pub data Me { id: Text, name: Text, role: Role, duties: List<Duty> }
 export query me(user: User, db: State) -> Me {
   Me {
     id: user.id,
-    name: name_of(db, user.id),
+    name: db.name_of(user.id),
     role: roles.with_rank(user.role),
     duties: Duty.all.filter(duty => access.may(user, duty)),
   }
@@ -39,7 +37,7 @@ export mutation join(
   if not anyone_may_join { fail calls.forbidden("You need an invitation to join.") }
   account_mail.check_can_send()
   backend.sign_up_with_code(edit session, email, password, code, database, (draft, user) => {
-    draft.state.names.insert(user.id, name)
+    draft.state.people.insert(user.id, Profile { name })
   })
 }
 

@@ -3,6 +3,8 @@ import server/backend
 import server/http
 import ./account
 import ./account_mail
+import ./board
+import ./crews
 import ./drafting
 import ./people
 import ./reset
@@ -19,6 +21,8 @@ pub fn config() -> http.Config {
 // A file's add_routes serves its queries and mutations.
 pub fn add(edit router: backend.Router) {
   account.add_routes(edit router)
+  board.add_routes(edit router)
+  crews.add_routes(edit router)
   drafting.add_routes(edit router)
   people.add_routes(edit router)
   reset.add_routes(edit router)

@@ -9,13 +9,13 @@ pub State is saved_state.Stored {
   // This runs after every change, whichever mutation, job or sign-up made it. If a rule is broken,
   // nothing is saved. Each `proved require` has `stet prove` show that no mutation breaks one.
   fn rules(before: State, after: State, edit tx: saved_state.Tx) {
-    State { names, stations, drafts, revisions, entries } = after
+    State { people, stations, drafts, revisions, assignments, entries } = after
     is_admin = tx.role >= Role.admin.rank()
     is_engineer = tx.role == Role.engineer.rank() or is_admin
     is_trainer = tx.role == Role.trainer.rank() or is_admin
 
-    only_own_name = names.all_changes(before.names, (id, _, _) => id == tx.user_id)
-    tx.guard_rule("only an admin sets someone else's name", only_own_name or is_admin)
+    only_own_profile = people.all_changes(before.people, (id, _, _) => id == tx.user_id)
+    tx.guard_rule("only an admin changes someone else's profile", only_own_profile or is_admin)
 
     by_engineers =
       stations.all_changes(before.stations, (_, _, station) => is_engineer and station is not none)
@@ -45,6 +45,13 @@ pub State is saved_state.Stored {
     )
     kept_sequence = tx.keeps_rule("revisions are numbered with no gaps", in_sequence)
     proved require kept_sequence
+
+    by_trainers = assignments.all_changes(before.assignments, (key, was, now) => {
+      is_trainer or (key.0 == tx.user_id and was is not none and now is not none)
+    })
+
+    kept_assignments = tx.keeps_rule("only trainers assign people to stations", by_trainers)
+    proved require kept_assignments
 
     only_grows = entries.all_changes(before.entries, (key, old_entry, entry) => {
       old_entry is none

@@ -23,12 +23,15 @@ pub type Title = Text
 
 pub type Note = Text where it.char_count() <= 500, "Keep the note to 500 characters."
 
+// Someone whose account is disabled has left. They stay in the records, but not on the board.
+pub data Profile { name: UserName, has_left: Bool = false }
+
 // `area` is the part of the line that the station is in, such as "Filling".
 pub data StationDetails { code: Code, name: Title, area: Title }
 
 pub StationDetails is fields.Fields
 
-pub data Station { details: StationDetails }
+pub data Station { details: StationDetails, is_retired: Bool = false }
 
 pub data StationIndexes { code: store.Index<Text> }
 
@@ -48,6 +51,9 @@ pub data SavedDraft { content: ProcedureDraft, saved_at: Moment }
 
 pub data Revision { steps: List<Step>, note: Note, author_id: Text, published_at: Moment }
 
+// `asked_at` is when the person said that they're ready for a trainer to watch.
+pub data Assignment { asked_at: Moment? = none }
+
 pub type EntryKind = reading | demonstration | revocation
 
 // One line of someone's training record. `signer_id` is the reader, or else the trainer.
@@ -62,15 +68,30 @@ pub fn Entry.learned(self) -> Int? {
 pub type EntryKey = (Text, Text, Int)
 
 pub type State {
-  // By user id. These are shown to others, and email addresses aren't.
-  pub names: store.Table<Text, UserName> = store.Table(),
+  pub people: store.Table<Text, Profile> = store.Table(),  // by account
   pub stations: store.Table<Text, Station, store.InMemory, StationIndexes> = store.Table(),
-  pub drafts: store.Table<Text, SavedDraft> = store.Table(),          // by station
-  pub revisions: store.Table<(Text, Int), Revision> = store.Table(),  // by station and number
+  pub drafts: store.Table<Text, SavedDraft> = store.Table(),               // by station
+  pub revisions: store.Table<(Text, Int), Revision> = store.Table(),       // by station and number
+  pub assignments: store.Table<(Text, Text), Assignment> = store.Table(),  // by person and station
   pub entries: store.Table<EntryKey, Private<Entry>> = store.Table(),
 }
 
 pub State is store.Tables
+
+pub fn State.name_of(self, person_id: Str) -> Text { @people.get(person_id)?.name else "" }
+
+pub fn State.is_working(self, person_id: Str) -> Bool { @people.get(person_id)?.has_left == false }
+
+pub fn State.is_in_service(self, station_id: Str) -> Bool {
+  @stations.get(station_id)?.is_retired == false and @current_revision(station_id) > 0
+}
+
+// An assignment lapses while its person has left or its station is retired.
+pub fn State.is_assigned(self, person_id: Str, station_id: Str) -> Bool {
+  @assignments.has((person_id, station_id))
+    and @is_working(person_id)
+    and @is_in_service(station_id)
+}
 
 // The number of a station's current revision, or 0 if none has been published.
 pub fn State.current_revision(self, station_id: Str) -> Int { @revisions.count_under(station_id) }

@@ -17,6 +17,7 @@ fn factory() -> State {
   db.revisions.insert(("filler", 1), revision("edu", ["!Fill 50 mL"]))
   db.revisions.insert(("filler", 2), revision("edu", ["!Fill 50 mL", "Cap"]))
   db.revisions.insert(("filler", 3), revision("edu", ["!Fill 60 mL", "Cap"]))
+  db.assignments.insert(("ana", "filler"), Assignment {})
   sign(edit db, "ana", :demonstration, 1, "tina")
   db
 }
@@ -36,10 +37,11 @@ fn is_allowed(user_id: Str, role: Role, make_edit: fn(edit State)) -> Bool {
   tx.broken_rule is none
 }
 
-test "only an admin sets someone else's name" {
+test "only an admin changes someone else's profile" {
   role = each(Role.all)
-  expect is_allowed("ana", role, db => db.names.put("ana", "Ana"))
-  expect is_allowed("bia", role, db => db.names.put("ana", "Ana")) == (role is :admin)
+  expect is_allowed("ana", role, db => db.people.put("ana", Profile { name: "Ana" }))
+  expect is_allowed("bia", role, db => db.people.put("ana", Profile { name: "Ana" }))
+    == (role is :admin)
 }
 
 test "only engineers change stations, and none is erased" {
@@ -111,4 +113,14 @@ test "nothing in a training record is changed or erased" {
     db.entries.remove(("ana", "filler", 1))
     sign(edit db, "ana", :demonstration, 3, "tina")
   })
+}
+
+test "only trainers assign people, though anyone can ask for a trainer for themselves" {
+  role = each(Role.all)
+  (is_trainer, asking) = (role is :trainer | :admin, Assignment { asked_at: Moment.epoch() })
+  expect is_allowed("bia", role, db => db.assignments.put(("bia", "filler"), Assignment {}))
+    == is_trainer
+  expect is_allowed("ana", role, db => db.assignments.remove(("ana", "filler"))) == is_trainer
+  expect is_allowed("bia", role, db => db.assignments.put(("ana", "filler"), asking)) == is_trainer
+  expect is_allowed("ana", role, db => db.assignments.put(("ana", "filler"), asking))
 }

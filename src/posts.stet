@@ -1,0 +1,63 @@
+// A post is one person at one station that they're assigned to.
+import fields
+import server/backend { User }
+import ../share/comparison
+import ../share/standing { Standing }
+import ./access
+import ./state { State, StationDetails }
+
+// `change_count` is how many steps differ between the `learned` revision and the `current` one.
+pub data Progress { standing: Standing, learned: Int?, current: Int, change_count: Int }
+
+pub Progress is fields.Fields
+
+pub data Post {
+  person_id: Text,
+  person_name: Text,
+  station_id: Text,
+  station: StationDetails,
+  progress: Progress,
+  asked_at: Moment?,
+}
+
+pub Post is fields.Fields
+
+// Returns the posts for those of these assignments that haven't lapsed, the most urgent first.
+pub fn gather(db: State, user: User, assignments: [(Text, Text)]) -> List<Post> {
+  // Most of a crew has learned the same revision, so they share one comparison.
+  var compared = Map<(Text, Int?), Progress>(), posts = List<Post>()
+  for key in assignments {
+    (person_id, station_id) = key
+    if not db.is_assigned(person_id, station_id) { continue }
+    learned = access.learned(db, user, person_id, station_id)
+    progress = compared.get((station_id, learned)) else progress_from(db, station_id, learned)
+    compared[(station_id, learned)] = progress
+    posts.push(Post {
+      person_id,
+      person_name: db.name_of(person_id),
+      station_id,
+      station: access.station(db, station_id).details,
+      progress,
+      asked_at: if progress.standing.is_cleared() {
+        none
+      } else {
+        db.assignments.get(key)?.asked_at
+      },
+    })
+  }
+
+  posts.sorted_by(
+    post => (Int(post.progress.standing), post.station.code[..], post.person_name[..])
+  )
+}
+
+fn progress_from(db: State, station_id: Str, learned: Int?) -> Progress {
+  changed = db.learned_steps(station_id, learned)
+    .map(known => comparison.compare(known, db.current_steps(station_id)).changed_lines())
+  Progress {
+    standing: db.standing(station_id, learned),
+    learned,
+    current: db.current_revision(station_id),
+    change_count: changed?.size else 0,
+  }
+}
