@@ -3,7 +3,7 @@ import calls
 import server/backend { User }
 import server/private_rows { Private }
 import ./roles { Role }
-import ./state { Entry, SavedDraft, State, Station }
+import ./state { Entry, Profile, Revision, SavedDraft, State, Station }
 
 // To oversee is to see everyone's training. To train is to assign people and sign them off.
 pub type Duty = oversee | train | write_procedures | manage_people
@@ -34,6 +34,10 @@ pub fn station(db: State, id: Str) -> Station {
   db.stations.get(id) else fail calls.not_found("There's no such station.")
 }
 
+pub fn revision(db: State, station_id: Str, number: Int) -> Revision {
+  db.revisions.get((station_id, number)) else fail calls.not_found("There's no such revision.")
+}
+
 // Only engineers can tell that there's a draft.
 pub fn draft(db: State, user: User, station_id: Str) -> SavedDraft? {
   if may(user, :write_procedures) { db.drafts.get(station_id) } else { none }
@@ -41,8 +45,27 @@ pub fn draft(db: State, user: User, station_id: Str) -> SavedDraft? {
 
 // ## Training records
 
-pub fn permit_training_of(user: User, person_id: Str) {
+fn permit_training_of(user: User, person_id: Str) {
   if user.id != person_id { permit(user, :oversee) }
+}
+
+pub fn permit_self(user: User, person_id: Str) {
+  if user.id != person_id {
+    fail calls.forbidden("Only the person who is being trained can do that.")
+  }
+}
+
+pub fn permit_witness(user: User, person_id: Str) {
+  permit(user, :train)
+  if user.id == person_id {
+    fail calls.forbidden("You can't witness your own demonstration. Ask another trainer.")
+  }
+}
+
+// Returns someone whose training `user` may see.
+pub fn trainee(db: State, user: User, person_id: Str) -> Profile {
+  permit_training_of(user, person_id)
+  db.people.get(person_id) else fail calls.not_found("There's no such person.")
 }
 
 // This is the only way into a training record, apart from the rules' own.

@@ -2,10 +2,12 @@ import server/access_test { Customer }
 import server/scenarios { anonymous }
 import server/two_worlds
 import ./account { joined, signed_in }
-import ./drafting { published_station, saving_draft, write_draft }
+import ./drafting { published_station, revise, saving_draft, write_draft }
 import ./main { play }
 import ./people { invited }
 import ./crews
+import ./fixtures { Factory, as_at_first, hotter, mixed_longer, small_factory }
+import ./sign_offs
 
 // This finds each export by itself, and fails if an operator can see or change what's another's, or
 // if anyone can use what isn't meant for their role.
@@ -44,27 +46,51 @@ test "only engineers can tell that there's a draft" with scenarios {
   })
 }
 
+test "an operator can't tell whether a colleague is qualified" with scenarios {
+  set_time_limit(5m)
+  two_worlds.run(play, worlds => {
+    (factory, (bia, bia_id)) = (small_factory(), invited("bia"))
+    factory.tina.send(Server.crews.assign(factory.mixer, [bia_id]))
+    _ = worlds.secretly(owner: factory.tina, outsiders: [bia, anonymous()], () => {
+      factory.tina.post_call(factory.demonstration(1))
+    })
+  })
+}
+
 // What a role may use comes after `except`, so that a route that's added later is refused too.
 const not_for_trainers =
   "/_calls/people/* /_calls/drafting/* /_calls/stations/* except /_calls/stations/list"
 
-const not_for_engineers = "/_calls/people/* /_calls/crews/*"
+const not_for_engineers = """
+  /_calls/people/* /_calls/crews/* /_calls/sign_offs/*
+  except /_calls/sign_offs/confirm_reading /_calls/sign_offs/ask_for_trainer
+  """
 
 // This is called for each of two operators, on one server.
 fn set_up_users(name: Str) -> Customer {
   ((user, user_id), signed_out, admin) = (invited(name), joined("old-{name}"), signed_in("admin"))
   expect signed_out.post("/_calls/sign_out", "").status() == 204
-  (trainer, _) = invited("trainer-{name}", :trainer)
+  (trainer, trainer_id) = invited("trainer-{name}", :trainer)
   (engineer, _) = invited("engineer-{name}", :engineer)
   (leaver, leaver_id) = invited("left-{name}", :trainer)
-  station_id = published_station(engineer, name, ["Weigh", "!Mix"])
-  trainer.send(Server.crews.assign(station_id, [user_id]))
-  write_draft(engineer, station_id, ["Weigh", "!Mix", "Pour"])
+
+  // Everyone may see a station, so it mustn't have the name by which a leak is recognized.
+  mixer = published_station(engineer, "Mixer {name[..1]}", as_at_first)
+  train(Factory {
+    edu: engineer,
+    tina: trainer,
+    tina_id: trainer_id,
+    ana: user,
+    ana_id: user_id,
+    mixer,
+  })
+
   Customer {
     people: [user],
     staff: [copy admin, copy trainer, copy engineer],  // They may see everyone's training.
     staff_only: [
-      "/_calls/people/*", "/_calls/crews/*", "/_calls/drafting/*", "/_calls/stations/add",
+      "/_calls/people/*", "/_calls/crews/*", "/_calls/sign_offs/record_demonstration",
+      "/_calls/sign_offs/revoke", "/_calls/drafting/*", "/_calls/stations/add",
     ],
     refused: [
       (signed_out, "/_calls/account/me"),
@@ -73,4 +99,15 @@ fn set_up_users(name: Str) -> Customer {
     ],
     leavers: [(leaver, admin.new_call(Server.people.set_disabled(leaver_id, true)))],
   }
+}
+
+// The test copies these calls, since it couldn't find their order by itself.
+fn train(factory: Factory) {
+  Factory { edu, tina, ana, ana_id, mixer, .. } = factory
+  tina.send(Server.crews.assign(mixer, [ana_id]))
+  ana.send(Server.sign_offs.ask_for_trainer(factory.sheet(1)))
+  tina.send(factory.demonstration(1))
+  revise(edu, mixer, mixed_longer)
+  ana.send(factory.reading(2))
+  write_draft(edu, mixer, hotter)
 }

@@ -1,35 +1,12 @@
-import server/scenarios { TestClient }
+import server/scenarios
 import ./account { signed_in }
 import ./board
-import ./drafting { published_station }
+import ./fixtures { Factory, small_factory }
 import ./main { play }
-import ./people { invited }
-import ./posts { Post }
+import ./people
 import ./stations { StationDetails }
 
 with scenarios
-
-// Edu is an engineer, Tina is a trainer, and Ana is an operator who is assigned to the mixer.
-pub type Factory {
-  pub edu: TestClient,
-  pub tina: TestClient,
-  pub tina_id: Text,
-  pub ana: TestClient,
-  pub ana_id: Text,
-  pub mixer: Text,
-}
-
-pub fn small_factory() -> Factory {
-  ((edu, _), (tina, tina_id), (ana, ana_id)) =
-    (invited("edu", :engineer), invited("tina", :trainer), invited("ana"))
-  mixer = published_station(edu, "Mixer", ["Wear gloves", "!Heat to 70 °C", "Mix for 10 min"])
-  tina.send(Server.crews.assign(mixer, [ana_id]))
-  Factory { edu, tina, tina_id, ana, ana_id, mixer }
-}
-
-pub fn Factory.posts(self) -> List<Post> {
-  (@tina.send(Server.board.overview()) else panic("a trainer sees the board")).posts
-}
 
 test "someone who is assigned is on the board once, untrained, until they're taken off" {
   play(() => {

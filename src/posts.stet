@@ -38,11 +38,7 @@ pub fn gather(db: State, user: User, assignments: [(Text, Text)]) -> List<Post> 
       station_id,
       station: access.station(db, station_id).details,
       progress,
-      asked_at: if progress.standing.is_cleared() {
-        none
-      } else {
-        db.assignments.get(key)?.asked_at
-      },
+      asked_at: db.asked_at(person_id, station_id),
     })
   }
 

@@ -8,6 +8,8 @@ import ./crews
 import ./drafting
 import ./people
 import ./reset
+import ./sign_offs
+import ./training
 import ./state { database }
 import ./stations
 
@@ -26,7 +28,9 @@ pub fn add(edit router: backend.Router) {
   drafting.add_routes(edit router)
   people.add_routes(edit router)
   reset.add_routes(edit router)
+  sign_offs.add_routes(edit router)
   stations.add_routes(edit router)
+  training.add_routes(edit router)
   backend.add_sign_out(edit router, database)
   router.background(() => account_mail.send_codes(database))
   router.background(() => account_mail.send_links(database))

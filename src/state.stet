@@ -51,8 +51,10 @@ pub data SavedDraft { content: ProcedureDraft, saved_at: Moment }
 
 pub data Revision { steps: List<Step>, note: Note, author_id: Text, published_at: Moment }
 
-// `asked_at` is when the person said that they're ready for a trainer to watch.
-pub data Assignment { asked_at: Moment? = none }
+// Someone's word that they're ready for a trainer to watch them on this revision.
+pub data Request { revision: Int, at: Moment }
+
+pub data Assignment { request: Request? = none }
 
 pub type EntryKind = reading | demonstration | revocation
 
@@ -91,6 +93,12 @@ pub fn State.is_assigned(self, person_id: Str, station_id: Str) -> Bool {
   @assignments.has((person_id, station_id))
     and @is_working(person_id)
     and @is_in_service(station_id)
+}
+
+// A request lapses when another revision is published, since there's more to get ready for.
+pub fn State.asked_at(self, person_id: Str, station_id: Str) -> Moment? {
+  request = try @assignments.get((person_id, station_id))?.request
+  if request.revision == @current_revision(station_id) { request.at } else { none }
 }
 
 // The number of a station's current revision, or 0 if none has been published.

@@ -117,7 +117,8 @@ test "nothing in a training record is changed or erased" {
 
 test "only trainers assign people, though anyone can ask for a trainer for themselves" {
   role = each(Role.all)
-  (is_trainer, asking) = (role is :trainer | :admin, Assignment { asked_at: Moment.epoch() })
+  (is_trainer, asking) =
+    (role is :trainer | :admin, Assignment { request: Request { revision: 3, at: Moment.epoch() } })
   expect is_allowed("bia", role, db => db.assignments.put(("bia", "filler"), Assignment {}))
     == is_trainer
   expect is_allowed("ana", role, db => db.assignments.remove(("ana", "filler"))) == is_trainer

@@ -1,0 +1,95 @@
+// Everything that adds to someone's training record.
+import calls { Seen }
+import server/backend { Tx, User }
+import server/private_rows { Private }
+import ../share/standing { Due }
+import ./access
+import ./state { Assignment, Entry, EntryKind, Request, State }
+import ./training { Sheet }
+
+pub type Note = state.Note
+
+export mutation confirm_reading(user: User, edit db: State, edit tx: Tx, seen: Seen<Sheet>) {
+  access.permit_self(user, seen.value.person_id)
+  check_due(db, user, seen, :reading)
+  add_entry(edit db, tx, seen.value, :reading, "")
+}
+
+export mutation record_demonstration(
+  user: User,
+  edit db: State,
+  edit tx: Tx,
+  seen: Seen<Sheet>,
+  note: Note,
+) {
+  sheet = seen.value
+  access.permit_witness(user, sheet.person_id)
+  check_due(db, user, seen, :demonstration)
+  add_entry(edit db, tx, sheet, :demonstration, note)
+  db.assignments.put((sheet.person_id, sheet.station_id), Assignment { request: none })
+}
+
+// This puts the person at the top of the trainers' list.
+export mutation ask_for_trainer(user: User, edit db: State, edit tx: Tx, seen: Seen<Sheet>) {
+  Sheet { person_id, station_id, revision, .. } = seen.value
+  access.permit_self(user, person_id)
+  check_due(db, user, seen, :demonstration)
+  if revision < db.current_revision(station_id) { fail refusal(:current_revision) }
+  if db.asked_at(person_id, station_id) is none {
+    db.assignments.put((person_id, station_id), Assignment {
+      request: Request { revision, at: tx.now },
+    })
+  }
+}
+
+// A record is never edited, so this is also how a mistaken sign-off is put right.
+export mutation revoke(user: User, edit db: State, edit tx: Tx, seen: Seen<Sheet>, reason: Note) {
+  sheet = seen.value
+  access.permit(user, :train)
+  check_unchanged(db, user, seen)
+  if reason.is_blank() {
+    fail calls.invalid("Say why it's being revoked.", field: "reason")
+  }
+
+  revision = access.learned(db, user, sheet.person_id, sheet.station_id)
+    else fail calls.invalid("There's no qualification to revoke.")
+  add_entry(edit db, tx, Sheet { ..sheet, revision }, :revocation, reason)
+}
+
+pub fn add_entry(edit db: State, tx: Tx, sheet: Sheet, kind: EntryKind, note: Note) {
+  Sheet { person_id, station_id, revision, .. } = sheet
+  number = db.entries.count_under((person_id, station_id)) + 1
+  entry = Entry { kind, revision, signer_id: tx.user_id, signed_at: tx.now, note }
+  db.entries.insert((person_id, station_id, number), Private(person_id, entry))
+}
+
+fn check_due(db: State, user: User, seen: Seen<Sheet>, wanted: Due) {
+  Sheet { person_id, station_id, revision, .. } = seen.value
+  check_unchanged(db, user, seen)
+  if not db.is_assigned(person_id, station_id) {
+    fail calls.invalid("This person isn't assigned to this station.")
+  }
+
+  due = db.due(station_id, access.learned(db, user, person_id, station_id), revision)
+  if due != wanted { fail refusal(due) }
+}
+
+fn check_unchanged(db: State, user: User, seen: Seen<Sheet>) {
+  Sheet { person_id, station_id, revision, .. } = seen.value
+  seen.check_unchanged(
+    training.sheet_for(db, user, person_id, station_id, revision),
+    message: "This training record has changed since you opened it. Look it over again.",
+  )
+}
+
+// Tells someone what's due, when they've tried something else.
+fn refusal(due: Due) -> calls.CallError {
+  match due {
+    :nothing => calls.invalid("There's nothing to sign off in this revision.")
+    :reading => calls.invalid("These changes only need to be read, by the operator.")
+    :demonstration =>
+      calls.invalid("Reading isn't enough here. A trainer has to watch a demonstration.")
+    :current_revision =>
+      calls.invalid("A newer revision has been published. Open that one instead.")
+  }
+}

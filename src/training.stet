@@ -1,0 +1,125 @@
+// One person's training: their stations, what they have to catch up on, and their record.
+import fields
+import server/backend { User }
+import ../share/comparison { Line }
+import ../share/standing { Due, Standing }
+import ./access
+import ./posts { Post }
+import ./state { EntryKey, State, StationDetails }
+
+pub type EntryKind = state.EntryKind
+
+pub data ShownEntry {
+  key id: Text,
+  station: StationDetails,
+  kind: EntryKind,
+  revision: Int,
+  signer: Text,
+  signed_at: Moment,
+  note: Text,
+}
+
+pub ShownEntry is fields.Fields
+
+pub data Training { name: Text, posts: List<Post>, record: List<ShownEntry> }
+
+export query of_person(user: User, db: State, person_id: Text) -> Training {
+  training_of(db, user, person_id)
+}
+
+export query mine(user: User, db: State) -> Training { training_of(db, user, user.id) }
+
+// What a sign-off is for. The page sends this back, so the sign-off counts for the `revision` that
+// was shown. `entry_count` changes with the person's record, and so with what they'd be shown.
+pub data Sheet { person_id: Text, station_id: Text, revision: Int, entry_count: Int }
+
+// An engineer's note on one revision.
+pub data Reason { key revision: Int, note: Text }
+
+// The `lines` compare the revision that the person `learned` with the sheet's. Their `standing` is
+// judged by the `current` one, which may be later.
+pub data Lesson {
+  sheet: Sheet,
+  person_name: Text,
+  station: StationDetails,
+  learned: Int?,
+  current: Int,
+  standing: Standing,
+  due: Due,
+  lines: List<Line>,
+  reasons: List<Reason>,
+  is_assigned: Bool,
+  asked_at: Moment?,
+}
+
+export query lesson(
+  user: User,
+  db: State,
+  person_id: Text,
+  station_id: Text,
+  revision: Int,
+) -> Lesson {
+  sheet = sheet_for(db, user, person_id, station_id, revision)
+  learned = access.learned(db, user, person_id, station_id)
+  since = min(learned else revision, revision)
+  Lesson {
+    sheet,
+    person_name: db.name_of(person_id),
+    station: access.station(db, station_id).details,
+    learned,
+    current: db.current_revision(station_id),
+    standing: db.standing(station_id, learned),
+    due: db.due(station_id, learned, revision),
+    lines: comparison.compare(
+      db.steps_of(station_id, since),
+      db.steps_of(station_id, revision),
+    ).lines,
+    reasons: reasons_between(db, station_id, since, revision),
+    is_assigned: db.is_assigned(person_id, station_id),
+    asked_at: db.asked_at(person_id, station_id),
+  }
+}
+
+pub fn sheet_for(db: State, user: User, person_id: Str, station_id: Str, revision: Int) -> Sheet {
+  _ = access.trainee(db, user, person_id)
+  _ = access.revision(db, station_id, revision)
+  Sheet {
+    person_id,
+    station_id,
+    revision,
+    entry_count: db.entries.count_under((person_id, station_id)),
+  }
+}
+
+fn reasons_between(db: State, station_id: Str, since: Int, until: Int) -> List<Reason> {
+  missed = db.revisions.all().after((station_id, since)).through((station_id, until))
+  reasons = missed.map(row => Reason { revision: row.key().1, note: row.value().note })
+  reasons.filter(reason => not reason.note.is_blank())
+}
+
+fn training_of(db: State, user: User, person_id: Str) -> Training {
+  name = access.trainee(db, user, person_id).name
+  var record = List<ShownEntry>()
+  for row in db.entries.all().under(person_id) {
+    record.push(shown_entry(db, row.key(), access.entry(user, row.value())))
+  }
+
+  Training {
+    name,
+    posts: posts.gather(db, user, db.assignments.all().under(person_id).keys()),
+    record: record.sorted_by(entry => entry.signed_at).reversed(),
+  }
+}
+
+pub fn shown_entry(db: State, key: EntryKey, entry: state.Entry) -> ShownEntry {
+  (_, station_id, number) = key
+  ShownEntry {
+    id: "{station_id}/{number}",
+    station: access.station(db, station_id).details,
+    kind: entry.kind,
+    revision: entry.revision,
+    signer: db.name_of(entry.signer_id),
+    signed_at: entry.signed_at,
+    note: entry.note,
+  }
+}
