@@ -58,11 +58,10 @@ test "an operator can't tell whether a colleague is qualified" with scenarios {
 }
 
 // What a role may use comes after `except`, so that a route that's added later is refused too.
-const not_for_trainers =
-  "/_calls/people/* /_calls/drafting/* /_calls/stations/* except /_calls/stations/list"
+const not_for_trainers = "/_calls/people/* /_calls/sample/* /_calls/drafting/* /_calls/stations/* except /_calls/stations/list"
 
 const not_for_engineers = """
-  /_calls/people/* /_calls/crews/* /_calls/sign_offs/*
+  /_calls/people/* /_calls/sample/* /_calls/crews/* /_calls/sign_offs/*
   except /_calls/sign_offs/confirm_reading /_calls/sign_offs/ask_for_trainer
   """
 
@@ -89,8 +88,9 @@ fn set_up_users(name: Str) -> Customer {
     people: [user],
     staff: [copy admin, copy trainer, copy engineer],  // They may see everyone's training.
     staff_only: [
-      "/_calls/people/*", "/_calls/crews/*", "/_calls/sign_offs/record_demonstration",
-      "/_calls/sign_offs/revoke", "/_calls/drafting/*", "/_calls/stations/add",
+      "/_calls/people/*", "/_calls/sample/*", "/_calls/crews/*",
+      "/_calls/sign_offs/record_demonstration", "/_calls/sign_offs/revoke", "/_calls/drafting/*",
+      "/_calls/stations/add",
     ],
     refused: [
       (signed_out, "/_calls/account/me"),

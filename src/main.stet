@@ -15,10 +15,14 @@ import server/saved_state
 import ./access
 import ./people
 import ./routes
+import ./sample
 import ./state { database }
 
 // Nothing else can look inside a training record.
 claim never uses private_rows.read_as except [access.entry, state.State.rules]
+
+// The rules are proved for every other change.
+claim never uses saved_state.Tx.skip_proof except [sample.load]
 
 fn main() {
   system.private_file_modes()  // so that this machine's other users can't read what it saves

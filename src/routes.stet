@@ -8,10 +8,11 @@ import ./crews
 import ./drafting
 import ./people
 import ./reset
+import ./sample
 import ./sign_offs
-import ./training
 import ./state { database }
 import ./stations
+import ./training
 
 // To keep one user from filling the server, add `calls_per_tenant` (`stet doc OVERLOAD`).
 pub fn config() -> http.Config {
@@ -28,6 +29,7 @@ pub fn add(edit router: backend.Router) {
   drafting.add_routes(edit router)
   people.add_routes(edit router)
   reset.add_routes(edit router)
+  sample.add_routes(edit router)
   sign_offs.add_routes(edit router)
   stations.add_routes(edit router)
   training.add_routes(edit router)
