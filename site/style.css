@@ -19,3 +19,41 @@ fieldset[name=code] { display: contents }
 
 /* What several screens share */
 .person { display: inline-flex; gap: 0.6rem; align-items: center; color: inherit; font-weight: 500; text-decoration: none }
+.with-aside { display: grid; grid-template-columns: minmax(0, 1fr); gap: 2rem; align-items: start }
+@media screen and (min-width: 60rem) {
+  .with-aside { grid-template-columns: minmax(0, 1fr) 20rem }
+  .with-aside > aside { position: sticky; top: 5rem }
+}
+aside .card button { justify-self: stretch; min-height: 2.75rem }
+
+/* Standings */
+.is-qualified { --ink: var(--success); --wash: var(--success-soft) }
+.is-to_read { --ink: var(--warning); --wash: var(--warning-soft) }
+.is-suspended { --ink: var(--destructive); --wash: var(--destructive-soft) }
+.is-untrained { --ink: var(--muted-foreground); --wash: var(--secondary) }
+.toned { color: var(--ink); background: var(--wash) }
+.verdict { display: grid; grid-template-columns: auto 1fr; gap: 0.1rem 1rem; align-items: center; padding: 1rem 1.25rem; border-radius: var(--radius) }
+.verdict > svg { grid-row: span 2; width: 2.25rem; height: 2.25rem }
+.verdict > strong { font-size: 1.15rem }
+.verdict > p { color: var(--foreground) }
+
+/* Steps. They're read at arm's length, and ticked with gloves on. */
+.steps { display: grid; gap: 0.5rem; padding: 0; list-style: none }
+.step { display: flex; flex-wrap: wrap; gap: 0.6rem 0.9rem; align-items: start; padding: 0.7rem 1rem; border: 1px solid transparent; border-radius: var(--radius); background: var(--muted); break-inside: avoid }
+.step.changed { padding-block: 1rem; border-color: var(--border); background: var(--card); box-shadow: inset 4px 0 var(--warning-mark) }
+.step.critical-change { box-shadow: inset 4px 0 var(--destructive) }
+.step-number { min-width: 1.5rem; font-size: 1.05rem; font-weight: 600; text-align: center; color: var(--muted-foreground) }
+.step-body { display: grid; flex: 1 1 14rem; gap: 0.4rem; min-width: 0 }
+.step-text { font-size: 1.05rem; overflow-wrap: anywhere }
+.step-text > del { color: var(--muted-foreground); background: none }
+.step-text > ins { padding-inline: 0.2em; border-radius: 0.25em; font-weight: 700; color: var(--success); background: var(--success-soft) }
+.old-text { overflow-wrap: anywhere }
+.old-text > del { color: var(--destructive) }
+.critical-mark { color: var(--destructive); background: var(--card); box-shadow: inset 0 0 0 1px var(--border) }
+.step-tags { display: flex; flex-wrap: wrap; gap: 0.4rem; align-items: center }
+.change-added { color: var(--success); background: var(--success-soft) }
+.change-reworded, .change-made_critical { color: var(--warning); background: var(--warning-soft) }
+.change-moved { color: var(--primary-text); background: var(--selected) }
+.tick { margin-inline-start: auto; padding: 0.65rem 0.9rem; border: 1px solid var(--input); border-radius: var(--radius); align-self: center; cursor: pointer }
+.tick:has(:checked) { border-color: var(--primary); background: var(--selected) }
+.reason { display: grid; overflow-wrap: anywhere }

@@ -5,6 +5,7 @@ import messages { translate }
 import site
 import ./layout { Doorway }
 import ./account_screen
+import ./lesson_screen
 import ./people_screen
 import ./procedures_screen
 import ./reset_screens

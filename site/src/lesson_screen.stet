@@ -1,0 +1,134 @@
+// What one person has to catch up on at one station. The revision is in the address, so one that's
+// published meanwhile can't take the place of the one that they're reading.
+import messages { translate }
+import ../../share/comparison { Line }
+import ../../src/account { Me }
+import ../../src/training { Lesson }
+import ./badges { StandingIcon }
+import ./layout { Shell }
+import ./sign_off { SignOff }
+import ./step_line { StepLine }
+import ./words { say, standing_name }
+
+view LessonScreen(
+  person_id: Text,
+  station_id: Text,
+  revision: Int,
+) at "/training/{person_id}/{station_id}/{revision}" in Shell {
+  live me = await Server.account.me()
+  live lesson = await Server.training.lesson(person_id, station_id, revision)
+
+  <title>"{@lesson.station.name} · {@lesson.person_name}"</title>
+  <header>
+    <hgroup>
+      <h1>{@lesson.station.name}</h1>
+      <p>"{@lesson.person_name} · {@lesson.station.code} · {say(:revision(revision))}"</p>
+    </hgroup>
+  </header>
+  if @lesson.current > revision {
+    <div class="alert warning row" role="status">
+      <p>{say(:superseded(@lesson.current, revision))}</p>
+      <a class="button end" href="/training/{person_id}/{station_id}/{@lesson.current}">
+        {say(:open_revision(@lesson.current))}
+      </a>
+    </div>
+  }
+  <Verdict lesson={@lesson}/>
+
+  // The ticks start over if the record changes, since they'd be for different lines.
+  <Checklist key={@lesson.sheet.entry_count} lesson={@lesson} me={@me}/>
+}
+
+view Verdict(lesson: Lesson) {
+  if not lesson.is_assigned {
+    <p class="alert">{translate("This person isn't assigned to this station.")}</p>
+    return
+  }
+  <div class="verdict toned is-{lesson.standing.name}">
+    <StandingIcon standing={lesson.standing}/>
+    <strong>{standing_name(lesson.standing)}</strong>
+    <p>
+      {match lesson.standing {
+        :suspended => translate(
+          "There has been a critical change. Don't run this station until a trainer has watched a demonstration."
+        )
+        :untrained => translate(
+          "Study the procedure. Don't run this station until a trainer has watched a demonstration."
+        )
+        :to_read =>
+          translate("Still cleared to run this station, with changes to read and confirm.")
+        :qualified => translate("Cleared to run this station, with nothing to catch up on.")
+      }}
+    </p>
+  </div>
+}
+
+view Checklist(lesson: Lesson, me: Me) {
+  var ticks = List.filled(lesson.lines.size, false)
+  live has_changes = lesson.lines.any(line => not line.changes.is_empty())
+
+  // A move only makes sense beside the steps that stayed.
+  var shows_all = lesson.lines.any(line => line.changes.has(:moved))
+
+  <div class="with-aside">
+    <div class="stack">
+      <div class="row">
+        if @has_changes and lesson.learned is some(learned) {
+          <h2>{say(:changes_between(learned, lesson.sheet.revision))}</h2>
+          <label class="end">
+            <input type="checkbox" role="switch" checked={edit @shows_all}/>
+            {translate("Show every step")}
+          </label>
+        } else {
+          <h2>{translate("The procedure")}</h2>
+        }
+      </div>
+      <ol class="steps">
+        for at, line in lesson.lines key at {
+          if @has_changes and not @shows_all and line.changes.is_empty() { continue }
+          <StepLine line={line}>
+            if needs_tick(lesson, me, line) {
+              verb = if lesson.due is :reading { translate("Read") } else { translate("Watched") }
+              <label class="tick">
+                <input
+                  type="checkbox"
+                  aria-label="{verb}: {line.step.text}"
+                  checked={edit @ticks[at]}
+                />
+                {verb}
+              </label>
+            }
+          </StepLine>
+        }
+      </ol>
+    </div>
+    <aside class="stack">
+      if not lesson.reasons.is_empty() { <Reasons lesson={lesson}/> }
+      <SignOff
+        lesson={lesson}
+        me={me}
+        ticked={@ticks.count(tick => tick)}
+        total={lesson.lines.count(line => needs_tick(lesson, me, line))}
+      />
+    </aside>
+  </div>
+}
+
+// A reader ticks each change. A trainer ticks each critical change, or for someone new, each
+// critical step.
+fn needs_tick(lesson: Lesson, me: Me, line: Line) -> Bool {
+  if not sign_off.may_sign(lesson, me) { return false }
+  if lesson.due is :reading { return not line.changes.is_empty() }
+  if lesson.learned is none { line.step.is_critical } else { line.needs_demonstration }
+}
+
+view Reasons(lesson: Lesson) {
+  <div class="card stack">
+    <h3>{translate("Why it changed")}</h3>
+    for reason in lesson.reasons {
+      <p class="reason">
+        <small class="muted">{say(:revision(reason.revision))}</small><span>{reason.note}</span>
+      </p>
+    }
+  </div>
+}

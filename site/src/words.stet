@@ -1,0 +1,39 @@
+// The page's messages that have values in them, and its names for things. Plain sentences stay
+// where they're shown, inside `translate`.
+import messages { translate }
+import ../../share/comparison { Change }
+import ../../share/standing { Standing }
+
+pub table Say                          | text: Literal? {
+  revision(number: Int)                | `Revision {number}`
+  was_step(number: Int)                | `was step {number}`
+  changes_between(from: Int, to: Int)  | `What changed from revision {from} to {to}`
+  superseded(current: Int, shown: Int) | `Revision {current} has been published. This is revision {shown}, and a sign-off here counts only for that.`
+  open_revision(number: Int)           | `Open revision {number}`
+  ticked(count: Int, total: Int)       | `{count} of {total} ticked`
+  confirm_revision(number: Int)        | `Confirm revision {number}`
+  witness(name: Text, number: Int)     | `I watched {name} work this station by revision {number}.`
+  signed_off(number: Int)              | `Revision {number} is signed off.`
+}
+
+pub Say is translated
+
+pub fn standing_name(standing: Standing) -> Text {
+  match standing {
+    :suspended => translate("Suspended")
+    :untrained => translate("Not trained")
+    :to_read => translate("To read")
+    :qualified => translate("Up to date")
+  }
+}
+
+pub fn change_name(change: Change) -> Text {
+  match change {
+    :added => translate("Added")
+    :removed => translate("Removed")
+    :reworded => translate("Reworded")
+    :moved => translate("Moved")
+    :made_critical => translate("Now critical")
+    :made_ordinary => translate("No longer critical")
+  }
+}

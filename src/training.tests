@@ -1,0 +1,88 @@
+// The lesson and training screens, as operators and trainers use them.
+import test_tabs { BrowserTab, css }
+import server/scenarios { TestClient, becomes_true, wait }
+import ./crews
+import ./drafting { revise }
+import ./fixtures { Factory, hotter, mixed_longer, small_factory, trained_factory }
+import ./main { play }
+
+with scenarios, test_tabs
+
+fn Factory.open_lesson(self, viewer: TestClient, revision: Int) -> BrowserTab {
+  viewer.open_tab("/training/{@ana_id}/{@mixer}/{revision}")
+}
+
+test "an operator is shown two missed revisions as one list, and confirms it" {
+  play(() => {
+    factory = trained_factory()
+    revise(factory.edu, factory.mixer, hotter)
+    revise(factory.edu, factory.mixer, ["!Heat to 70 °C", "Mix for 15 min", "Rinse"])
+    tab = factory.open_lesson(factory.ana, 3)
+    expect tab.is_visible("What changed from revision 1 to 3")
+    expect tab.texts(css(".step-number")) == ["–", "2", "3"]
+    expect tab.texts(css(".step-tags > *")) == ["Removed", "was step 1", "Reworded", "Added"]
+    expect tab.texts(css(".step del")) == ["Wear gloves", "10"]
+      and tab.texts(css(".step ins")) == ["15"]
+    tab.click("Show every step")
+    expect tab.texts(css(".step-number")) == ["–", "1", "2", "3"]
+
+    tab.click("Read: Wear gloves")
+    tab.click("Read: Mix for 15 min")
+    expect tab.is_visible("2 of 3 ticked") and tab.is_disabled("Confirm revision 3")
+    tab.click("Read: Rinse")
+    tab.set_network(each(:ok, :lost_reply(1)))
+    tab.click("Confirm revision 3")
+    wait(45s)
+    expect tab.texts(css(".verdict strong")) == ["Up to date"]
+    expect factory.ana.send(Server.training.mine()).record.size == 2
+  })
+}
+
+test "a revision that's published while she reads doesn't replace the one on her screen" {
+  play(() => {
+    factory = trained_factory()
+    revise(factory.edu, factory.mixer, mixed_longer)
+    tab = factory.open_lesson(factory.ana, 2)
+    tab.click("Read: Mix for 15 min")
+    revise(factory.edu, factory.mixer, mixed_longer + ["!Test the pH"])
+    expect becomes_true(10s, () => tab.is_visible("Open revision 3"))
+    expect not tab.is_visible("Test the pH")
+
+    tab.click("Confirm revision 2")
+    expect factory.progress() == (:suspended, 2)
+    tab.click("Open revision 3")
+    expect tab.texts(css(".step-text")) == ["Test the pH"] and tab.count(css(".tick")) == 0
+    tab.click("I'm ready to demonstrate")
+    expect tab.is_visible("The trainers can see that you're ready.")
+  })
+}
+
+test "a trainer ticks the critical changes, records the demonstration, and can revoke it" {
+  play(() => {
+    factory = trained_factory()
+    revise(factory.edu, factory.mixer, hotter + ["Rinse"])
+    tab = factory.open_lesson(factory.tina, 2)
+    expect tab.is_visible("0 of 1 ticked") and tab.is_disabled("Record demonstration")
+    tab.click("Watched: Heat to 80 °C")
+    tab.click("Record demonstration")
+    expect factory.progress() == (:qualified, 2)
+
+    tab.click("Revoke qualification…")
+    tab.type("Reason", "I watched someone else")
+    tab.click("Revoke")
+    expect tab.texts(css(".verdict strong")) == ["Not trained"] and tab.is_visible("0 of 1 ticked")
+  })
+}
+
+test "a trainer isn't offered their own demonstration, and an operator can't open another's" {
+  play(() => {
+    Factory { tina, tina_id, ana, mixer, .. } = small_factory()
+    tina.send(Server.crews.assign(mixer, [tina_id]))
+    address = "/training/{tina_id}/{mixer}/1"
+    tab = tina.open_tab(address)
+    expect tab.is_visible("You can't witness your own demonstration. Ask another trainer.")
+    expect not tab.is_visible("Record demonstration")
+    expect ana.open_tab(address)
+      .is_visible("Only trainers and engineers can see other people's training.")
+  })
+}
