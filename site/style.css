@@ -57,3 +57,11 @@ aside .card button { justify-self: stretch; min-height: 2.75rem }
 .tick { margin-inline-start: auto; padding: 0.65rem 0.9rem; border: 1px solid var(--input); border-radius: var(--radius); align-self: center; cursor: pointer }
 .tick:has(:checked) { border-color: var(--primary); background: var(--selected) }
 .reason { display: grid; overflow-wrap: anywhere }
+
+/* A person's stations */
+.post-cards { display: grid; grid-template-columns: repeat(auto-fill, minmax(min(19rem, 100%), 1fr)); gap: 1rem; padding: 0; list-style: none }
+.post-card { display: flex; flex-direction: column; gap: 0.25rem; border-top: 4px solid var(--ink); overflow-wrap: anywhere }
+.post-card > .row { justify-content: space-between }
+.post-card > p { display: grid; margin-block: 0.75rem }
+.post-card strong { color: var(--ink) }
+.post-card > .button { width: 100%; min-height: 2.75rem; margin-top: auto }

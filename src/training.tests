@@ -5,6 +5,7 @@ import ./crews
 import ./drafting { revise }
 import ./fixtures { Factory, hotter, mixed_longer, small_factory, trained_factory }
 import ./main { play }
+import ./sample { sample_operator, with_sample }
 
 with scenarios, test_tabs
 
@@ -84,5 +85,37 @@ test "a trainer isn't offered their own demonstration, and an operator can't ope
     expect not tab.is_visible("Record demonstration")
     expect ana.open_tab(address)
       .is_visible("Only trainers and engineers can see other people's training.")
+  })
+}
+
+test "an operator's stations come most urgent first, each with what there is to catch up on" {
+  play(() => {
+    expect with_sample().open_tab("/my-stations").has_text(css("p.empty"), "No stations yet.")
+    tab = sample_operator("ana.souza").open_tab("/my-stations")
+    expect tab.is_visible("Cleared to run 2 of 3 stations")
+    expect tab.texts(css(".post-card h2")) == ["Emulsion mixer", "Bottle filler", "Weighing booth"]
+    expect tab.texts(css(".post-card strong")) == ["Do not run", "Cleared to run", "Cleared to run"]
+    expect tab.texts(css(".post-card p span")) == [
+      "5 steps have changed since revision 1",
+      "2 steps have changed since revision 1",
+      "Nothing to catch up on",
+    ]
+
+    tab.click(css(".post-card.is-suspended a"))
+    expect tab.texts(css(".reason small")) == ["Revision 2", "Revision 3"]
+  })
+}
+
+test "a record lists who signed for which revision, newest first" {
+  play(() => {
+    factory = trained_factory()
+    wait(24h)
+    revise(factory.edu, factory.mixer, mixed_longer)
+    factory.ana.send(factory.reading(2))
+    tab = factory.edu.open_tab("/training/{factory.ana_id}")
+    expect tab.texts(css("tbody tr > :nth-child(-n+4)"))
+      == ["Mixer", "Reading", "2", "ana", "Mixer", "Demonstration", "1", "tina"]
+    expect tab.texts(css("tbody tr > :nth-child(5)")).map(when => when.first_bytes(5))
+      == ["Mar 2", "Mar 1"]
   })
 }

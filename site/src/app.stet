@@ -10,6 +10,7 @@ import ./people_screen
 import ./procedures_screen
 import ./reset_screens
 import ./sign_in { SignInForm }
+import ./training_screen
 
 // The page's settings, which an ordinary app leaves as they are.
 const config = site.Config {}

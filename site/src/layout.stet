@@ -43,6 +43,9 @@ pub view Shell(children: view()) in Layout {
     <header>
       <a class="brand" href="/"><Icon name={icons.clipboard_check}/>"Em Dia"</a>
       <nav>
+        <a href="/my-stations" aria-current={if @section == "my-stations" { "page" }}>
+          <Icon name={icons.hard_hat}/>{translate("My stations")}
+        </a>
         <a href="/" aria-current={if @section == "" { "page" }}>
           <Icon name={icons.book_open_text}/>{translate("Procedures")}
         </a>

@@ -22,7 +22,10 @@ view LessonScreen(
   <header>
     <hgroup>
       <h1>{@lesson.station.name}</h1>
-      <p>"{@lesson.person_name} · {@lesson.station.code} · {say(:revision(revision))}"</p>
+      <p>
+        <a href="/training/{person_id}">{@lesson.person_name}</a>
+        " · {@lesson.station.code} · {say(:revision(revision))}"
+      </p>
     </hgroup>
   </header>
   if @lesson.current > revision {

@@ -3,17 +3,21 @@
 import messages { translate }
 import ../../share/comparison { Change }
 import ../../share/standing { Standing }
+import ../../src/posts { Progress }
+import ../../src/training { EntryKind }
 
-pub table Say                          | text: Literal? {
-  revision(number: Int)                | `Revision {number}`
-  was_step(number: Int)                | `was step {number}`
-  changes_between(from: Int, to: Int)  | `What changed from revision {from} to {to}`
-  superseded(current: Int, shown: Int) | `Revision {current} has been published. This is revision {shown}, and a sign-off here counts only for that.`
-  open_revision(number: Int)           | `Open revision {number}`
-  ticked(count: Int, total: Int)       | `{count} of {total} ticked`
-  confirm_revision(number: Int)        | `Confirm revision {number}`
-  witness(name: Text, number: Int)     | `I watched {name} work this station by revision {number}.`
-  signed_off(number: Int)              | `Revision {number} is signed off.`
+pub table Say                              | text: Literal? {
+  revision(number: Int)                    | `Revision {number}`
+  was_step(number: Int)                    | `was step {number}`
+  changes_between(from: Int, to: Int)      | `What changed from revision {from} to {to}`
+  superseded(current: Int, shown: Int)     | `Revision {current} has been published. This is revision {shown}, and a sign-off here counts only for that.`
+  open_revision(number: Int)               | `Open revision {number}`
+  ticked(count: Int, total: Int)           | `{count} of {total} ticked`
+  confirm_revision(number: Int)            | `Confirm revision {number}`
+  witness(name: Text, number: Int)         | `I watched {name} work this station by revision {number}.`
+  signed_off(number: Int)                  | `Revision {number} is signed off.`
+  cleared_stations(count: Int, total: Int) | `Cleared to run {count} of {total, plural, one {# station} other {# stations}}`
+  changed_since(count: Int, number: Int)   | `{count, plural, one {# step has} other {# steps have}} changed since revision {number}`
 }
 
 pub Say is translated
@@ -36,4 +40,18 @@ pub fn change_name(change: Change) -> Text {
     :made_critical => translate("Now critical")
     :made_ordinary => translate("No longer critical")
   }
+}
+
+pub fn entry_name(kind: EntryKind) -> Text {
+  match kind {
+    :reading => translate("Reading")
+    :demonstration => translate("Demonstration")
+    :revocation => translate("Revoked")
+  }
+}
+
+pub fn progress_text(progress: Progress) -> Text {
+  learned = progress.learned else return translate("Needs a first demonstration")
+  if progress.change_count == 0 { return translate("Nothing to catch up on") }
+  say(:changed_since(progress.change_count, learned))
 }
