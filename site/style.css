@@ -19,6 +19,7 @@ fieldset[name=code] { display: contents }
 
 /* What several screens share */
 .person { display: inline-flex; gap: 0.6rem; align-items: center; color: inherit; font-weight: 500; text-decoration: none }
+td .person { padding-block: 0.2rem }
 .with-aside { display: grid; grid-template-columns: minmax(0, 1fr); gap: 2rem; align-items: start }
 @media screen and (min-width: 60rem) {
   .with-aside { grid-template-columns: minmax(0, 1fr) 20rem }
@@ -44,6 +45,7 @@ aside .card button { justify-self: stretch; min-height: 2.75rem }
 .step.critical-change { box-shadow: inset 4px 0 var(--destructive) }
 .step-number { min-width: 1.5rem; font-size: 1.05rem; font-weight: 600; text-align: center; color: var(--muted-foreground) }
 .step-body { display: grid; flex: 1 1 14rem; gap: 0.4rem; min-width: 0 }
+.step-body > p { margin: 0 }
 .step-text { font-size: 1.05rem; overflow-wrap: anywhere }
 .step-text > del { color: var(--muted-foreground); background: none }
 .step-text > ins { padding-inline: 0.2em; border-radius: 0.25em; font-weight: 700; color: var(--success); background: var(--success-soft) }
@@ -65,3 +67,20 @@ aside .card button { justify-self: stretch; min-height: 2.75rem }
 .post-card > p { display: grid; margin-block: 0.75rem }
 .post-card strong { color: var(--ink) }
 .post-card > .button { width: 100%; min-height: 2.75rem; margin-top: auto }
+
+/* The board */
+.totals { display: grid; grid-template-columns: repeat(auto-fit, minmax(10rem, 1fr)); gap: 0.75rem; margin-bottom: 1.5rem }
+.totals > div { padding: 0.9rem 1.1rem; border-radius: var(--radius) }
+.totals dt { display: flex; gap: 0.4rem; align-items: center; font-weight: 600; color: inherit }
+.totals dd { font-size: 0.85rem; color: var(--muted-foreground) }
+.totals .total { font-size: 2rem; font-weight: 700; line-height: 1.25; color: var(--foreground) }
+.matrix td:not(:first-child) { padding: 0.25rem }
+.matrix .station-heading { min-width: 8.5rem; padding: 0.6rem 0.25rem; text-align: center; white-space: normal; vertical-align: bottom }
+.station-heading > * { display: block }
+.station-heading > a { font-size: 0.95rem; font-weight: 600; color: var(--foreground); text-decoration: none }
+.station-heading > a:hover { text-decoration: underline }
+.station-heading > small { font-weight: 400 }
+.tile { display: flex; gap: 0.4rem; align-items: center; justify-content: center; width: 100%; min-height: 2.4rem; border-radius: calc(var(--radius) * 0.75); font-size: 0.875rem; font-weight: 600; text-decoration: none }
+.tile:hover { box-shadow: inset 0 0 0 1.5px currentColor }
+.tile.free { color: var(--input) }
+.tile.free:hover { color: var(--primary-text) }

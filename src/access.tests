@@ -88,7 +88,7 @@ fn set_up_users(name: Str) -> Customer {
     people: [user],
     staff: [copy admin, copy trainer, copy engineer],  // They may see everyone's training.
     staff_only: [
-      "/_calls/people/*", "/_calls/sample/*", "/_calls/crews/*",
+      "/_calls/people/*", "/_calls/board/waiting", "/_calls/sample/*", "/_calls/crews/*",
       "/_calls/sign_offs/record_demonstration", "/_calls/sign_offs/revoke", "/_calls/drafting/*",
       "/_calls/stations/add",
     ],

@@ -29,3 +29,11 @@ export query overview(user: User, db: State) -> Board? {
     posts: posts.gather(db, user, db.assignments.all().keys()),
   }
 }
+
+// The posts that need a demonstration. Those who have asked for one come first, in that order.
+export query waiting(user: User, db: State) -> List<Post> {
+  access.permit(user, :oversee)
+  posts.gather(db, user, db.assignments.all().keys())
+    .filter(post => not post.progress.standing.is_cleared())
+    .sorted_by(post => (post.asked_at is none, post.asked_at else Moment.epoch()))
+}

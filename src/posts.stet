@@ -1,5 +1,6 @@
 // A post is one person at one station that they're assigned to.
 import fields
+import extra/text_order
 import server/backend { User }
 import ../share/comparison
 import ../share/standing { Standing }
@@ -42,9 +43,8 @@ pub fn gather(db: State, user: User, assignments: [(Text, Text)]) -> List<Post> 
     })
   }
 
-  posts.sorted_by(
-    post => (Int(post.progress.standing), post.station.code[..], post.person_name[..])
-  )
+  text_order.sort_by(edit posts, post => "{post.station.code} {post.person_name}")
+  posts.sorted_by(post => Int(post.progress.standing))
 }
 
 fn progress_from(db: State, station_id: Str, learned: Int?) -> Progress {

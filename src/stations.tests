@@ -11,7 +11,7 @@ test "an engineer adds a station, but not with a code that's taken" with test_ta
   play(() => {
     (edu, _) = invited("edu", :engineer)
     _ = edu.send(Server.stations.add(filler))
-    tab = edu.open_tab("/")
+    tab = edu.open_tab("/procedures")
     tab.click("New station")
     tab.type("Station name", "Mixer")
     tab.type("Procedure code", " pop-210")
@@ -27,7 +27,7 @@ test "an engineer adds a station, but not with a code that's taken" with test_ta
 test "operators and trainers can't add a station" with test_tabs {
   play(() => {
     (ana, _) = invited("ana", each(:operator, :trainer))
-    tab = ana.open_tab("/")
+    tab = ana.open_tab("/procedures")
     expect tab.is_visible("There are no stations yet.") and not tab.is_visible("New station")
     expect ana.send(Server.stations.add(filler)) fails e and e.kind is :forbidden
   })

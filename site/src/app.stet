@@ -5,9 +5,11 @@ import messages { translate }
 import site
 import ./layout { Doorway }
 import ./account_screen
+import ./board_screen
 import ./lesson_screen
 import ./people_screen
 import ./procedures_screen
+import ./queue_screen
 import ./reset_screens
 import ./sign_in { SignInForm }
 import ./training_screen

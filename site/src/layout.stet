@@ -6,6 +6,7 @@ import router
 import widgets/dialog
 import widgets/toasts
 import widgets/tooltips
+import ../../src/access { Duty }
 import ../../src/account
 import ./sign_in { SignInAgain }
 
@@ -35,26 +36,13 @@ pub view Doorway(children: view()) in Layout {
 // Goes around the screens that need an account.
 pub view Shell(children: view()) in Layout {
   live me = await Server.account.me()
-  live section = router.segments().first() else ""
 
   task live { await Server.follow_changes() }
 
   <div class="shell">
     <header>
       <a class="brand" href="/"><Icon name={icons.clipboard_check}/>"Em Dia"</a>
-      <nav>
-        <a href="/my-stations" aria-current={if @section == "my-stations" { "page" }}>
-          <Icon name={icons.hard_hat}/>{translate("My stations")}
-        </a>
-        <a href="/" aria-current={if @section == "" { "page" }}>
-          <Icon name={icons.book_open_text}/>{translate("Procedures")}
-        </a>
-        if @me.duties.has(:manage_people) {
-          <a href="/people" aria-current={if @section == "people" { "page" }}>
-            <Icon name={icons.users}/>{translate("People")}
-          </a>
-        }
-      </nav>
+      <Navigation duties={@me.duties}/>
       <div class="row">
         <a class="person" href="/account" aria-label={translate("Your account")}>
           <Avatar name={@me.name}/><span class="wide-only">{@me.name}</span>
@@ -67,6 +55,37 @@ pub view Shell(children: view()) in Layout {
   <dialog.ConfirmDialog/>
   <toasts.ToastList/>
   <tooltips.Tooltips/>
+}
+
+view Navigation(duties: [Duty]) {
+  <nav>
+    if duties.has(:oversee) {
+      <NavLink section=""><Icon name={icons.layout_grid}/>{translate("Board")}</NavLink>
+      <NavLink section="demonstrations">
+        <Icon name={icons.eye}/>{translate("Demonstrations")}
+      </NavLink>
+    }
+    <NavLink section={if duties.has(:oversee) { "my-stations" } else { "" }}>
+      <Icon name={icons.hard_hat}/>{translate("My stations")}
+    </NavLink>
+    <NavLink section="procedures">
+      <Icon name={icons.book_open_text}/>{translate("Procedures")}
+    </NavLink>
+    if duties.has(:manage_people) {
+      <NavLink section="people"><Icon name={icons.users}/>{translate("People")}</NavLink>
+    }
+  </nav>
+}
+
+view NavLink(section: Str, children: view()) {
+  live is_current = (router.segments().first() else "") == section
+
+  <a
+    href={if section.is_empty() { "/" } else { "/{section}" }}
+    aria-current={if @is_current { "page" }}
+  >
+    children()
+  </a>
 }
 
 // An input and its label. If what's typed is refused, Stet puts the reason after the label, inside

@@ -7,7 +7,7 @@ import ../../src/account
 import ../../src/stations
 import ./layout { Field, Shell }
 
-view ProceduresScreen() at "/" in Shell {
+view ProceduresScreen() at "/procedures" in Shell {
   live me = await Server.account.me()
   live listed = await Server.stations.list()
   live columns = [

@@ -18,6 +18,10 @@ pub table Say                              | text: Literal? {
   signed_off(number: Int)                  | `Revision {number} is signed off.`
   cleared_stations(count: Int, total: Int) | `Cleared to run {count} of {total, plural, one {# station} other {# stations}}`
   changed_since(count: Int, number: Int)   | `{count, plural, one {# step has} other {# steps have}} changed since revision {number}`
+  short_revision(number: Int)              | `rev. {number}`
+  cleared_people(count: Int, total: Int)   | `{count} of {total} cleared`
+  nobody_cleared(station: Text)            | `Nobody is cleared to run {station}.`
+  assign(name: Text, station: Text)        | `Assign {name} to {station}`
 }
 
 pub Say is translated

@@ -1,0 +1,71 @@
+// The board and the trainers' list. The figures are worked out by hand from sample_data.stet.
+import test_tabs { BrowserTab, css }
+import server/scenarios { becomes_true, wait }
+import ./account { signed_in }
+import ./drafting { revise }
+import ./fixtures { hotter, trained_factory }
+import ./main { play }
+import ./sample { sample_operator, with_sample }
+
+with scenarios, test_tabs
+
+// Reads down one of a table's columns, which count from 1.
+pub fn column_of(tab: BrowserTab, number: Int) -> List<Text> {
+  tab.texts(css("tbody tr > :nth-child({number})"))
+}
+
+pub fn people_listed(tab: BrowserTab) -> List<Text> {
+  tab.texts(css("tbody .person > :last-child"))
+}
+
+test "the board shows where everyone stands, and how well each station is covered" {
+  play(() => {
+    tab = signed_in("admin").open_tab("/")
+    tab.click("Load a sample factory")
+    tab.click("Load it")
+    expect tab.texts(css(".totals dt")) == ["Up to date", "To read", "Not trained", "Suspended"]
+    expect tab.texts(css(".total")) == ["14", "3", "2", "4"]
+    expect tab.texts(css(".coverage"))
+      == ["4 of 4 cleared", "2 of 5 cleared", "5 of 5 cleared", "4 of 5 cleared", "2 of 4 cleared"]
+    expect people_listed(tab)[..3] == ["Admin", "Ana Paula Souza", "Bruno Carvalho"]
+    expect column_of(tab, 3)
+      == ["", "Suspended", "Up to date", "", "Suspended", "", "Not trained", "Up to date", ""]
+
+    tab.type("Area", "Packing")
+    expect tab.texts(css(".total")) == ["2", "0", "0", "2"]
+    tab.click("Assign Bruno Carvalho to Case packer")
+    tab.click("Bruno Carvalho, Case packer: Not trained")
+    expect tab.is_visible("I watched Bruno Carvalho work this station by revision 2.")
+  })
+}
+
+test "an open board shows at once that a revision has left a station with nobody" {
+  play(() => {
+    factory = trained_factory()
+    tab = factory.edu.open_tab("/")
+    expect tab.count(css(".alert")) == 0 and not tab.is_visible("Assign tina to Mixer")
+    revise(factory.edu, factory.mixer, hotter)
+    expect becomes_true(10s, () => tab.is_visible("Nobody is cleared to run Mixer."))
+  })
+}
+
+test "trainers see those who are ready first, in turn, then the suspended, then the untrained" {
+  play(() => {
+    admin = with_sample()
+    for name in ["joao", "diego"] {
+      own = sample_operator(name).open_tab("/")
+      own.click("Study the procedure")
+      own.click("I'm ready to demonstrate")
+      wait(1m)
+    }
+
+    tab = admin.open_tab("/demonstrations")
+    expect people_listed(tab) == [
+      "João Pedro Lima", "Diego Nascimento", "Ana Paula Souza", "Diego Nascimento",
+      "Érica Gonçalves", "Marcos Oliveira",
+    ]
+    expect column_of(tab, 2) == [
+      "Emulsion mixer", "Labeler", "Emulsion mixer", "Emulsion mixer", "Case packer", "Case packer",
+    ]
+  })
+}
