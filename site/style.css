@@ -84,3 +84,12 @@ aside .card button { justify-self: stretch; min-height: 2.75rem }
 .tile:hover { box-shadow: inset 0 0 0 1.5px currentColor }
 .tile.free { color: var(--input) }
 .tile.free:hover { color: var(--primary-text) }
+
+/* A procedure's history */
+.revision-choice label { display: flex; gap: 0.5rem; align-items: center }
+.timeline { padding: 0; list-style: none }
+.timeline > li { position: relative; display: grid; gap: 0.1rem; justify-items: start; padding: 0 0 1.25rem 1.25rem; border-inline-start: 2px solid var(--border); overflow-wrap: anywhere }
+.timeline > li:last-child { border-color: transparent }
+.timeline > li::before { content: ""; position: absolute; top: 0.3rem; left: -7px; width: 12px; height: 12px; border-radius: 50%; background: var(--input) }
+.timeline > .compared::before { background: var(--primary) }
+@media print { .off-paper { display: none } }

@@ -16,7 +16,7 @@ test "each route keeps users apart" with scenarios {
   access_test.run(play, set_up_users, [
     :shared("/_calls/account/join"),
     :shared("/_calls/reset/*"),
-    :shared("/_calls/stations/list"),
+    :shared("/_calls/procedures/*"),
   ])
 }
 
@@ -58,7 +58,7 @@ test "an operator can't tell whether a colleague is qualified" with scenarios {
 }
 
 // What a role may use comes after `except`, so that a route that's added later is refused too.
-const not_for_trainers = "/_calls/people/* /_calls/sample/* /_calls/drafting/* /_calls/stations/* except /_calls/stations/list"
+const not_for_trainers = "/_calls/people/* /_calls/sample/* /_calls/drafting/* /_calls/stations/*"
 
 const not_for_engineers = """
   /_calls/people/* /_calls/sample/* /_calls/crews/* /_calls/sign_offs/*

@@ -7,6 +7,7 @@ import ./board
 import ./crews
 import ./drafting
 import ./people
+import ./procedures
 import ./reset
 import ./sample
 import ./sign_offs
@@ -28,6 +29,7 @@ pub fn add(edit router: backend.Router) {
   crews.add_routes(edit router)
   drafting.add_routes(edit router)
   people.add_routes(edit router)
+  procedures.add_routes(edit router)
   reset.add_routes(edit router)
   sample.add_routes(edit router)
   sign_offs.add_routes(edit router)

@@ -1,19 +1,10 @@
 // The stations on the line. Each has one written procedure.
 import calls
-import fields
 import server/backend { Tx, User }
 import ./access
 import ./state { State, Station }
 
 pub type StationDetails = state.StationDetails
-
-pub data ListedStation { key id: Text, details: StationDetails }
-
-pub ListedStation is fields.Fields
-
-export query list(_user: User, db: State) -> List<ListedStation> {
-  db.stations.all().map(row => ListedStation { id: row.key(), details: row.value().details })
-}
 
 export mutation add(user: User, edit db: State, edit tx: Tx, details: StationDetails) -> Text {
   access.permit(user, :write_procedures)

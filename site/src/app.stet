@@ -8,6 +8,7 @@ import ./account_screen
 import ./board_screen
 import ./lesson_screen
 import ./people_screen
+import ./procedure_screen
 import ./procedures_screen
 import ./queue_screen
 import ./reset_screens

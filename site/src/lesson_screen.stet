@@ -24,7 +24,9 @@ view LessonScreen(
       <h1>{@lesson.station.name}</h1>
       <p>
         <a href="/training/{person_id}">{@lesson.person_name}</a>
-        " · {@lesson.station.code} · {say(:revision(revision))}"
+        " · "
+        <a href="/procedures/{station_id}">{@lesson.station.code}</a>
+        " · {say(:revision(revision))}"
       </p>
     </hgroup>
   </header>

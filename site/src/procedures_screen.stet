@@ -1,19 +1,23 @@
 // Every station's procedure, and the form that adds a station.
 import icons { Icon }
+import locale
 import messages { translate }
 import extra/data_table { column }
 import widgets/dialog
 import ../../src/account
+import ../../src/procedures { Summary }
 import ../../src/stations
 import ./layout { Field, Shell }
 
 view ProceduresScreen() at "/procedures" in Shell {
   live me = await Server.account.me()
-  live listed = await Server.stations.list()
+  live listed = await Server.procedures.list()
   live columns = [
     column("details.name", translate("Station")),
     column("details.code", translate("Code")),
     column("details.area", translate("Area"), filter: true),
+    column("revision", translate("Revision")),
+    column("published_at", translate("Published")),
   ]
   live table = data_table.table(@listed, it => it.id, @columns, default_sort: "details.code")
   var is_adding = false
@@ -36,8 +40,29 @@ view ProceduresScreen() at "/procedures" in Shell {
     table={@table}
     label={translate("Procedures")}
     empty={translate("There are no stations yet.")}
-  />
+  >
+    view cell(summary, field) {
+      match field {
+        "details.name" => <StationLink summary={summary}/>
+        "revision" => if summary.revision > 0 { {summary.revision} }
+        "published_at" => if summary.published_at is some(at) {
+          {locale.moment_date(at)}
+        } else {
+          {translate("Not yet")}
+        }
+        else => "{@table.cell_text(summary, field)}"
+      }
+    }
+  </data_table.DataTable>
   if @is_adding { <NewStation on.close={@is_adding = false}/> }
+}
+
+view StationLink(summary: Summary) {
+  <span class="row">
+    <a class="row-link" href="/procedures/{summary.id}">{summary.details.name}</a>
+    if summary.has_draft { <span class="badge primary">{translate("Draft")}</span> }
+    if summary.is_retired { <span class="badge">{translate("Retired")}</span> }
+  </span>
 }
 
 view NewStation(on.close) {

@@ -5,6 +5,12 @@ import messages { translate }
 import ../../share/comparison { Line }
 import ./words { change_name, say }
 
+pub view StepList(lines: [Line]) {
+  <ol class="steps">
+    for at, line in lines key at { <StepLine line={line}/> }
+  </ol>
+}
+
 // This goes in an `<ol class="steps">`.
 pub view StepLine(line: Line, children: view()) {
   <li
