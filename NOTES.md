@@ -56,3 +56,4 @@ Nobody joins without an invitation, and a visitor sees nothing but the sign-in f
 - Someone who needs a demonstration can ask for a trainer. That lapses when another revision is published, and a trainer needn't wait for it.
 - A trainer can revoke a qualification, with a reason, which is how a mistaken sign-off is put right. The person then needs a demonstration, as if they were new.
 - The sample factory loads only while there are no stations. Like any other records, its revisions and sign-offs can't be erased.
+- Pasting a procedure replaces the draft's steps, and each step that's recognized keeps its critical mark.

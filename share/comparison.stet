@@ -46,6 +46,15 @@ pub fn Comparison.changed_lines(self) -> List<Line> {
   @lines.filter(line => not line.changes.is_empty())
 }
 
+// Returns the `pasted` steps, each with the id and the critical mark of the one that it replaces.
+pub fn inheriting(replaced: [Step], take pasted: List<Step>) -> List<Step> {
+  for pair in pairing.pair_up(replaced, pasted).pairs {
+    pasted[pair.to] = Step { ..replaced[pair.from], text: pasted[pair.to].text }
+  }
+
+  pasted
+}
+
 fn added_line(to: Size, step: Step) -> Line {
   Line {
     number: to + 1,

@@ -20,12 +20,12 @@ fieldset[name=code] { display: contents }
 /* What several screens share */
 .person { display: inline-flex; gap: 0.6rem; align-items: center; color: inherit; font-weight: 500; text-decoration: none }
 td .person { padding-block: 0.2rem }
-.with-aside { display: grid; grid-template-columns: minmax(0, 1fr); gap: 2rem; align-items: start }
+.with-aside { display: grid; grid-template-columns: minmax(0, 1fr); gap: 2rem; align-items: start; max-width: none }
 @media screen and (min-width: 60rem) {
   .with-aside { grid-template-columns: minmax(0, 1fr) 20rem }
   .with-aside > aside { position: sticky; top: 5rem }
 }
-aside .card button { justify-self: stretch; min-height: 2.75rem }
+aside .card button { width: 100%; min-height: 2.75rem }
 
 /* Standings */
 .is-qualified { --ink: var(--success); --wash: var(--success-soft) }
@@ -93,3 +93,12 @@ aside .card button { justify-self: stretch; min-height: 2.75rem }
 .timeline > li::before { content: ""; position: absolute; top: 0.3rem; left: -7px; width: 12px; height: 12px; border-radius: 50%; background: var(--input) }
 .timeline > .compared::before { background: var(--primary) }
 @media print { .off-paper { display: none } }
+
+/* The editor */
+.step-field { display: flex; flex: 1; flex-wrap: wrap; gap: 0.25rem 0.75rem; align-items: start; justify-content: end; padding-block: 0.2rem }
+.step-field textarea { width: 100%; min-height: 0; border-color: var(--border); resize: none }
+.step-field > :is(.step-number, .critical-switch) { margin-top: 0.4rem }
+.critical-switch:has(:checked) { color: var(--destructive) }
+.paste { width: 44rem; max-width: calc(100% - 2rem) }
+.paste form { max-width: none }
+.paste textarea { min-height: 14rem; max-height: 45vh }

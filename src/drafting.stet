@@ -2,8 +2,10 @@
 // follows its current revision, so one engineer can't publish over another's changes.
 import calls { Edit, Seen }
 import server/backend { Tx, User }
+import ../share/standing { Standing }
 import ../share/steps { Step }
 import ./access
+import ./posts
 import ./state { Revision, SavedDraft, State, StationDetails }
 
 pub type ProcedureDraft = state.ProcedureDraft
@@ -11,11 +13,15 @@ pub type ProcedureDraft = state.ProcedureDraft
 // What an engineer reviews before publishing. `number` is the one that the revision would get.
 pub data Proposal { station_id: Text, number: Int, draft: ProcedureDraft }
 
+// What publishing would do to one of the station's crew.
+pub data Effect { key person_id: Text, name: Text, now: Standing, afterward: Standing }
+
 pub data Workbench {
   station: StationDetails,
   published: List<Step>,
   proposal: Proposal,
   saved_at: Moment?,
+  effects: List<Effect>,
 }
 
 export query open(user: User, db: State, station_id: Text) -> Workbench {
@@ -25,6 +31,7 @@ export query open(user: User, db: State, station_id: Text) -> Workbench {
     published: db.current_steps(station_id),
     proposal,
     saved_at: access.draft(db, user, station_id)?.saved_at,
+    effects: effects_of(db, user, proposal),
   }
 }
 
@@ -78,6 +85,21 @@ fn proposal_for(db: State, user: User, station_id: Str) -> Proposal {
   draft = access.draft(db, user, station_id)?.content
     else ProcedureDraft { steps: db.steps_of(station_id, current) }
   Proposal { station_id, number: current + 1, draft }
+}
+
+// Each person is judged from the revision that they learned, which may not be the current one.
+fn effects_of(db: State, user: User, proposal: Proposal) -> List<Effect> {
+  proposed = steps.tidy_all(proposal.draft.steps)
+  crew = db.assignments.all().keys().filter(key => key.1 == proposal.station_id)
+  posts.gather(db, user, crew).map(post => Effect {
+    person_id: post.person_id,
+    name: post.person_name,
+    now: post.progress.standing,
+    afterward: standing.standing_of(
+      db.learned_steps(post.station_id, post.progress.learned),
+      proposed,
+    ),
+  })
 }
 
 // A comparison's work grows with the square of a procedure's length.

@@ -1,6 +1,8 @@
 import test_tabs { css }
-import server/scenarios
+import server/scenarios { wait }
 import ./board { column_of }
+import ./drafting { published_texts, revise, write_draft }
+import ./fixtures { hotter, mixed_longer, trained_factory }
 import ./main { play }
 import ./sample { sample_operator, with_sample }
 
@@ -24,5 +26,103 @@ test "an operator reads any procedure, and compares any two of its revisions" {
     expect tab.texts(css(".changed .step-number")) == ["3", "4", "5", "–", "7"]
     tab.click(css(".timeline button", text: "Revision 2"))
     expect tab.texts(css(".changed .step-number")) == ["5", "–"] and tab.is_visible("Needs reading")
+  })
+}
+
+test "an engineer rewords, adds, removes and moves steps, and publishes them" {
+  play(() => {
+    factory = trained_factory()
+    tab = factory.edu.open_tab("/procedures/{factory.mixer}")
+    tab.click("Write a revision")
+    tab.type("Step 3", "Mix for 15 min")
+    tab.click("Add a step")
+    expect tab.is_focused("Step 4")
+    tab.type("Step 4", "Rinse")
+    tab.click("Remove step 1")
+    expect tab.is_visible("3 steps have changed since revision 1")
+      and tab.is_visible("Needs reading")
+    tab.click("Step 3 is critical")
+    tab.click(css(".step-fields > li:nth-child(3) button:not(.icon)"))
+    tab.press("up")
+    tab.press("enter")
+    wait(5s)
+    tab.reload()
+    expect tab.is_visible("Needs a demonstration")
+
+    tab.click("Save and review")
+    expect tab.is_visible("1 person loses their qualification.")
+    expect factory.progress() == (:qualified, 1)
+    tab.click("Publish revision 2")
+    expect tab.address() == "/procedures/{factory.mixer}"
+    expect published_texts(factory.edu, factory.mixer)
+      == ["!Heat to 70 °C", "!Rinse", "Mix for 15 min"]
+    expect factory.progress() == (:suspended, 1)
+  })
+}
+
+test "pasting the procedure with new numbers and spacing keeps its marks, and costs nobody anything" {
+  play(() => {
+    factory = trained_factory()
+    tab = factory.edu.open_tab("/procedures/{factory.mixer}/draft")
+    tab.click("Paste from a document")
+    tab.type(
+      "One step on each line",
+      "4.1\tWear  gloves\n\n4.2\tHeat to 70°C\n4.3\tMix for 10min\n",
+    )
+    tab.click("Use 3 steps")
+    tab.click("Save and review")
+    expect tab.is_visible("Nobody loses their qualification.") and tab.count(css(".changed")) == 0
+    tab.click("Publish revision 2")
+    expect published_texts(factory.edu, factory.mixer)
+      == ["Wear gloves", "!Heat to 70°C", "Mix for 10min"]
+    expect factory.progress() == (:qualified, 1)
+  })
+}
+
+test "a review judges each person from the revision that they learned" {
+  play(() => {
+    tab = with_sample().open_tab("/procedures")
+    tab.click("Emulsion mixer")
+    tab.click("Write a revision")
+    tab.type("Step 4", "Heat both phases to 70 °C before combining them.")
+    tab.click("Remove step 7")
+    tab.click("Save and review")
+    expect tab.is_visible("2 people lose their qualification.")
+    expect tab.texts(css(".effects li > *")) == [
+      "Ana Paula Souza", "To read", "Diego Nascimento", "To read", "João Pedro Lima", "Not trained",
+      "Bruno Carvalho", "Suspended", "Luciana Tanaka", "Suspended",
+    ]
+
+    tab.click("Discard the draft…")
+    tab.click("Discard")
+    expect tab.is_visible("Write a revision")
+  })
+}
+
+test "Publish is stopped once if the draft changes during the review" {
+  play(() => {
+    factory = trained_factory()
+    write_draft(factory.edu, factory.mixer, mixed_longer)
+    tab = factory.edu.open_tab("/procedures/{factory.mixer}/review")
+    write_draft(factory.edu, factory.mixer, hotter)
+    wait(5s)
+    tab.click("Publish revision 2")
+    expect tab.has_text(css("body"), "has changed since") and factory.progress() == (:qualified, 1)
+  })
+}
+
+test "an open editor doesn't undo a revision that someone else publishes" {
+  play(() => {
+    factory = trained_factory()
+    tab = factory.edu.open_tab("/procedures/{factory.mixer}/draft")
+    tab.type("Step 1", "Wear blue gloves")
+    revise(factory.edu, factory.mixer, hotter)
+    wait(5s)
+    tab.click("Save and review")
+    expect tab.value("Step 2") == "Heat to 80 °C"
+    tab.click("Save and review")
+    tab.click("Publish revision 3")
+    expect published_texts(factory.edu, factory.mixer)
+      == ["Wear blue gloves", "!Heat to 80 °C", "Mix for 10 min"]
   })
 }

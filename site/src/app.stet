@@ -6,12 +6,14 @@ import site
 import ./layout { Doorway }
 import ./account_screen
 import ./board_screen
+import ./draft_screen
 import ./lesson_screen
 import ./people_screen
 import ./procedure_screen
 import ./procedures_screen
 import ./queue_screen
 import ./reset_screens
+import ./review_screen
 import ./sign_in { SignInForm }
 import ./training_screen
 

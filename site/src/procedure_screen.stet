@@ -2,6 +2,7 @@
 import icons { Icon }
 import messages { translate }
 import widgets/tabs
+import ../../src/account
 import ../../src/procedures
 import ./history { History }
 import ./layout { Shell }
@@ -11,6 +12,7 @@ import ./words { say }
 type Tab = steps | history
 
 view ProcedureScreen(id: Text, edit tab: Tab = :steps) at "/procedures/{id}" in Shell {
+  live me = await Server.account.me()
   live shown = await Server.procedures.one(id)
   live summary = @shown.summary
   live details = @summary.details
@@ -28,6 +30,18 @@ view ProcedureScreen(id: Text, edit tab: Tab = :steps) at "/procedures/{id}" in 
       <button class="ghost wide-only" on.click={Window.print()}>
         <Icon name={icons.printer}/>{translate("Print")}
       </button>
+      if @me.duties.has(:write_procedures) {
+        <a class="button primary" href="/procedures/{id}/draft">
+          <Icon name={icons.pencil}/>
+          {
+            if @summary.has_draft {
+              translate("Continue the draft")
+            } else {
+              translate("Write a revision")
+            }
+          }
+        </a>
+      }
     </div>
   </header>
   if @summary.revision == 0 {

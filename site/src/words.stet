@@ -22,6 +22,16 @@ pub table Say                              | text: Literal? {
   cleared_people(count: Int, total: Int)   | `{count} of {total} cleared`
   nobody_cleared(station: Text)            | `Nobody is cleared to run {station}.`
   assign(name: Text, station: Text)        | `Assign {name} to {station}`
+  drafting(number: Int)                    | `Draft of revision {number}`
+  reviewing(number: Int)                   | `Review revision {number}`
+  publish(number: Int)                     | `Publish revision {number}`
+  published(number: Int)                   | `Revision {number} is published.`
+  step(number: Int)                        | `Step {number}`
+  step_is_critical(number: Int)            | `Step {number} is critical`
+  remove_step(number: Int)                 | `Remove step {number}`
+  use_steps(count: Int)                    | `Use {count, plural, one {# step} other {# steps}}`
+  too_many_steps(limit: Int)               | `A procedure can have up to {limit} steps.`
+  would_suspend(count: Int)                | `{count, plural, =0 {Nobody loses their qualification.} one {# person loses their qualification.} other {# people lose their qualification.}}`
 }
 
 pub Say is translated

@@ -1,0 +1,104 @@
+// What a draft changes and whom it would stop, before an engineer publishes it.
+import calls
+import messages { translate }
+import router
+import widgets/dialog
+import widgets/toasts
+import ../../share/comparison
+import ../../share/steps
+import ../../src/drafting { Effect, Workbench }
+import ./badges { StandingBadge }
+import ./layout { Shell }
+import ./step_line { StepList }
+import ./words { say }
+
+view ReviewScreen(id: Text) at "/procedures/{id}/review" in Shell {
+  live bench = await Server.drafting.open(id)
+
+  <title>{say(:reviewing(@bench.proposal.number))}</title>
+  <header>
+    <hgroup>
+      <h1>{say(:reviewing(@bench.proposal.number))}</h1>
+      <p><a href="/procedures/{id}">{@bench.station.name}</a>" · {@bench.station.code}"</p>
+    </hgroup>
+    <a class="button" href="/procedures/{id}/draft">{translate("Edit the draft")}</a>
+  </header>
+  if @bench.saved_at is none {
+    <p class="empty">
+      {translate("There's no draft to review. It may have been published or discarded.")}
+    </p>
+  } else {
+    <Review bench={@bench}/>
+  }
+}
+
+view Review(bench: Workbench) {
+  live proposal = bench.proposal
+  live decision = calls.deciding_on(@proposal)
+  live proposed = steps.tidy_all(@proposal.draft.steps)
+
+  // A first revision has nothing to be compared with.
+  live compared = comparison.compare(
+    if bench.published.is_empty() { @proposed } else { bench.published },
+    @proposed,
+  )
+
+  <div class="with-aside">
+    <div class="stack">
+      if not @proposal.draft.note.is_blank() { <blockquote>{@proposal.draft.note}</blockquote> }
+      <StepList lines={@compared.lines}/>
+    </div>
+    <aside class="stack">
+      <div class="card stack">
+        <Effects effects={bench.effects}/>
+        <button class="primary" on.click={await publish(@decision.seen)}>
+          {say(:publish(@proposal.number))}
+        </button>
+      </div>
+      <button
+        class="ghost"
+        on.click={
+          if await dialog.confirm(
+            translate("Discard this draft?"),
+            accept: translate("Discard"),
+            is_destructive: true,
+          ) {
+            await discard(@decision.seen)
+          }
+        }
+      >
+        {translate("Discard the draft…")}
+      </button>
+    </aside>
+  </div>
+}
+
+fn publish(seen: calls.Seen<drafting.Proposal>) {
+  await Server.drafting.publish(seen)
+  toasts.show(say(:published(seen.value.number)), kind: :success)
+  router.push("/procedures/{seen.value.station_id}")
+}
+
+fn discard(seen: calls.Seen<drafting.Proposal>) {
+  await Server.drafting.discard(seen)
+  router.push("/procedures/{seen.value.station_id}")
+}
+
+view Effects(effects: [Effect]) {
+  live stopped = effects.count(it => it.now.is_cleared() and not it.afterward.is_cleared())
+
+  <h3>{translate("Once it's published")}</h3>
+  <p class="alert" class.danger={@stopped > 0} class.success={@stopped == 0}>
+    {say(:would_suspend(@stopped))}
+  </p>
+  if @stopped > 0 and not effects.any(it => it.afterward.is_cleared()) {
+    <p class="danger">
+      {translate("Nobody will be left to run this station, so have a trainer ready.")}
+    </p>
+  }
+  <ul class="list effects">
+    for effect in effects {
+      <li><div>{effect.name}</div><StandingBadge standing={effect.afterward}/></li>
+    }
+  </ul>
+}

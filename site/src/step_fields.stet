@@ -1,0 +1,123 @@
+// The editor's list of steps, and the dialog that fills it from a document.
+import editing { Draft }
+import icons { Icon }
+import messages { translate }
+import extra/sortable { Sortable }
+import widgets/dialog
+import ../../share/comparison { Line }
+import ../../share/steps { Step }
+import ./step_line { Tags }
+import ./words { say }
+
+pub fn as_typed(row: Draft<Step>) -> Step {
+  Step {
+    id: row.id.value() else 0,
+    text: row.text.text(),
+    is_critical: row.is_critical.value() == true,
+  }
+}
+
+pub fn new_id() -> Int { Random.below(1 << 50) }
+
+pub fn add_step(edit rows: Draft<List<Step>>) {
+  rows.add().id.set(new_id())
+  Window.focus("step-{rows.size}")
+}
+
+pub view StepFields(edit rows: Draft<List<Step>>, lines: [Line]) {
+  live typed = @rows.map(row => as_typed(row))
+
+  if @typed.is_empty() {
+    <p class="empty">{translate("Add the first step, or paste the whole procedure.")}</p>
+  }
+  <Sortable
+    class="step-fields"
+    items={@typed}
+    id={step => step.id}
+    name={step => step.text}
+    label={translate("Steps")}
+    by_handle_only={true}
+    on.move={
+      moved = @rows.remove(value.from.index)
+      @rows.insert(value.to.index, moved)
+    }
+  >
+    view row(step) {
+      at = @typed.find_where(it => it.id == step.id) else return
+      <StepField
+        row={edit @rows[at]}
+        number={at + 1}
+        line={copy lines.first_where(line => line.number is not none and line.step.id == step.id)}
+        on.remove={@rows.retain(it => it.id.value() != step.id)}
+      />
+    }
+  </Sortable>
+}
+
+view StepField(edit row: Draft<Step>, number: Int, line: Line?, on.remove) {
+  <div class="step-field">
+    <span class="step-number">{number}</span>
+    <div class="step-body">
+      <textarea
+        id="step-{number}"
+        rows="1"
+        aria-label={say(:step(number))}
+        value={edit @row.text}
+      ></textarea>
+      if line is some(found) and not found.changes.is_empty() { <Tags line={found}/> }
+    </div>
+    <label class="critical-switch">
+      <input
+        type="checkbox"
+        aria-label={say(:step_is_critical(number))}
+        checked={edit @row.is_critical}
+      />
+      {translate("Critical")}
+    </label>
+    <button
+      type="button"
+      class="ghost icon"
+      aria-label={say(:remove_step(number))}
+      on.click={on.remove()}
+    >
+      <Icon name={icons.trash_2}/>
+    </button>
+  </div>
+}
+
+pub view PasteDialog(on.steps: List<Text>, on.close) {
+  var pasted = ""
+  live found = steps.from_pasted(@pasted)
+
+  <dialog.Dialog
+    class="paste"
+    aria-label={translate("Paste from a document")}
+    on.close={on.close()}
+  >
+    <h2>{translate("Paste from a document")}</h2>
+    <form
+      on.submit={
+        on.steps(@found)
+        on.close()
+      }
+    >
+      <p class="muted">
+        {translate(
+          "This replaces the draft's steps. Their numbers are dropped, and steps that are recognized keep their critical marks."
+        )}
+      </p>
+      <label>
+        {translate("One step on each line")}<textarea value={edit @pasted} autofocus></textarea>
+      </label>
+      if @found.size > steps.max_steps {
+        <p class="danger">{say(:too_many_steps(steps.max_steps))}</p>
+      }
+      <footer>
+        <button type="button" on.click={on.close()}>{translate("Cancel")}</button>
+        <button class="primary" disabled={not (1 <= @found.size <= steps.max_steps)}>
+          {say(:use_steps(@found.size))}
+        </button>
+      </footer>
+    </form>
+  </dialog.Dialog>
+}
