@@ -57,3 +57,4 @@ Nobody joins without an invitation, and a visitor sees nothing but the sign-in f
 - A trainer can revoke a qualification, with a reason, which is how a mistaken sign-off is put right. The person then needs a demonstration, as if they were new.
 - The sample factory loads only while there are no stations. Like any other records, its revisions and sign-offs can't be erased.
 - Pasting a procedure replaces the draft's steps, and each step that's recognized keeps its critical mark.
+- A retired station leaves the board and takes no sign-offs, and keeps its revisions, crew and records for if it's put back in service. No two stations share a code.

@@ -85,7 +85,7 @@ aside .card button { width: 100%; min-height: 2.75rem }
 .tile.free { color: var(--input) }
 .tile.free:hover { color: var(--primary-text) }
 
-/* A procedure's history */
+/* A procedure's history and crew */
 .revision-choice label { display: flex; gap: 0.5rem; align-items: center }
 .timeline { padding: 0; list-style: none }
 .timeline > li { position: relative; display: grid; gap: 0.1rem; justify-items: start; padding: 0 0 1.25rem 1.25rem; border-inline-start: 2px solid var(--border); overflow-wrap: anywhere }
@@ -93,6 +93,8 @@ aside .card button { width: 100%; min-height: 2.75rem }
 .timeline > li::before { content: ""; position: absolute; top: 0.3rem; left: -7px; width: 12px; height: 12px; border-radius: 50%; background: var(--input) }
 .timeline > .compared::before { background: var(--primary) }
 @media print { .off-paper { display: none } }
+
+.assign { display: grid; grid-template-columns: minmax(0, 1fr) auto; gap: 0.5rem; align-items: start }
 
 /* The editor */
 .step-field { display: flex; flex: 1; flex-wrap: wrap; gap: 0.25rem 0.75rem; align-items: start; justify-content: end; padding-block: 0.2rem }

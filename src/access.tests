@@ -90,7 +90,7 @@ fn set_up_users(name: Str) -> Customer {
     staff_only: [
       "/_calls/people/*", "/_calls/board/waiting", "/_calls/sample/*", "/_calls/crews/*",
       "/_calls/sign_offs/record_demonstration", "/_calls/sign_offs/revoke", "/_calls/drafting/*",
-      "/_calls/stations/add",
+      "/_calls/stations/*",
     ],
     refused: [
       (signed_out, "/_calls/account/me"),

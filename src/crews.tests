@@ -1,6 +1,7 @@
+import test_tabs { role }
 import server/scenarios
 import ./account { signed_in }
-import ./board
+import ./board { people_listed }
 import ./fixtures { Factory, small_factory }
 import ./main { play }
 import ./people
@@ -38,5 +39,24 @@ test "nobody is assigned to a station that has no procedure" {
     capper =
       edu.send(Server.stations.add(StationDetails { code: "C", name: "Capper", area: "Filling" }))
     expect tina.send(Server.crews.assign(capper, [ana_id])) fails e and e.kind is :invalid
+  })
+}
+
+test "a trainer assigns several people at once, and takes one off" with test_tabs {
+  play(() => {
+    factory = small_factory()
+    address = "/procedures/{factory.mixer}?tab=crew"
+    tab = factory.tina.open_tab(address)
+    for name in ["edu", "tina"] {
+      tab.type("People to assign", name)
+      tab.click(role(:option, name))
+    }
+
+    tab.click("Assign")
+    expect people_listed(tab) == ["ana", "edu", "tina"]
+    tab.click("Take edu off this station")
+    expect people_listed(tab) == ["ana", "tina"]
+    expect not factory.edu.open_tab(address).is_visible("Assign")
+    expect not factory.ana.open_tab(address).is_visible("Crew")
   })
 }

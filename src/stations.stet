@@ -1,5 +1,5 @@
 // The stations on the line. Each has one written procedure.
-import calls
+import calls { Edit }
 import server/backend { Tx, User }
 import ./access
 import ./state { State, Station }
@@ -10,8 +10,32 @@ export mutation add(user: User, edit db: State, edit tx: Tx, details: StationDet
   access.permit(user, :write_procedures)
   id = tx.new_id()
   check_code_is_free(db, id, details.code)
-  db.stations.insert(id, Station { details })
+  db.stations.insert(id, Station { details: trimmed(details) })
   id
+}
+
+export mutation update(
+  user: User,
+  edit db: State,
+  id: Text,
+  change: Edit<StationDetails>,
+) -> StationDetails {
+  access.permit(user, :write_procedures)
+  station = access.station(db, id)
+  details = trimmed(change.over(station.details))
+  check_code_is_free(db, id, details.code)
+  db.stations.put(id, Station { ..station, details })
+  details
+}
+
+export mutation set_retired(user: User, edit db: State, id: Text, is_retired: Bool) {
+  access.permit(user, :write_procedures)
+  db.stations.put(id, Station { ..access.station(db, id), is_retired })
+}
+
+// A stray space would otherwise make two areas of one.
+fn trimmed(typed: StationDetails) -> StationDetails {
+  StationDetails { code: typed.code.trim(), name: typed.name.trim(), area: typed.area.trim() }
 }
 
 fn check_code_is_free(db: State, id: Str, code: Str) {

@@ -1,5 +1,6 @@
 import test_tabs { css }
 import server/scenarios
+import ./fixtures { trained_factory }
 import ./main { play }
 import ./people { invited }
 
@@ -20,6 +21,11 @@ test "an engineer adds a station, but not with a code that's taken" with test_ta
     expect tab.is_visible("Another station has that code.")
     tab.type("Procedure code", "POP-110")
     tab.click("Add station")
+    tab.click("Add a step")
+    tab.type("Step 1", "Mix")
+    tab.click("Save and review")
+    tab.click("Publish revision 1")
+    tab.click("Procedures")
     expect tab.texts(css("tbody tr > :first-child")) == ["Mixer", "Filler"]
   })
 }
@@ -30,5 +36,25 @@ test "operators and trainers can't add a station" with test_tabs {
     tab = ana.open_tab("/procedures")
     expect tab.is_visible("There are no stations yet.") and not tab.is_visible("New station")
     expect ana.send(Server.stations.add(filler)) fails e and e.kind is :forbidden
+  })
+}
+
+test "a station is renamed, retired and put back, and its crew stays qualified" with test_tabs {
+  play(() => {
+    factory = trained_factory()
+    tab = factory.edu.open_tab("/procedures/{factory.mixer}")
+    tab.click("More")
+    tab.click("Edit the station")
+    tab.type("Station name", "Tank 2 ")
+    tab.click("Save")
+    expect factory.posts()[0].station.name == "Tank 2"
+
+    tab.click("More")
+    tab.click("Retire the station…")
+    tab.click("Retire")
+    expect tab.is_visible("This station is retired.") and factory.posts().is_empty()
+    tab.click("More")
+    tab.click("Put it back in service")
+    expect factory.progress() == (:qualified, 1)
   })
 }

@@ -1,21 +1,28 @@
-// One station's procedure, with a tab for its steps and one for its history.
+// One station's procedure, with tabs for its steps, its history and its crew.
 import icons { Icon }
 import messages { translate }
 import widgets/tabs
 import ../../src/account
+import ../../src/board
 import ../../src/procedures
+import ./crew { Crew }
 import ./history { History }
 import ./layout { Shell }
+import ./station_forms { StationMenu }
 import ./step_line { StepList }
 import ./words { say }
 
-type Tab = steps | history
+type Tab = steps | history | crew
 
 view ProcedureScreen(id: Text, edit tab: Tab = :steps) at "/procedures/{id}" in Shell {
   live me = await Server.account.me()
   live shown = await Server.procedures.one(id)
+  live overview = await Server.board.overview()
   live summary = @shown.summary
   live details = @summary.details
+  live offered =
+    Tab.all.filter(it => it is not :crew or (@overview is not none and not @summary.is_retired))
+  live open = if @offered.has(@tab) { @tab } else { :steps }
 
   <title>{@details.name}</title>
   <header>
@@ -41,9 +48,13 @@ view ProcedureScreen(id: Text, edit tab: Tab = :steps) at "/procedures/{id}" in 
             }
           }
         </a>
+        <StationMenu station={@summary}/>
       }
     </div>
   </header>
+  if @summary.is_retired {
+    <p class="alert">{translate("This station is retired.")}</p>
+  }
   if @summary.revision == 0 {
     <p class="empty">{translate("This station's procedure hasn't been published yet.")}</p>
     return
@@ -52,21 +63,25 @@ view ProcedureScreen(id: Text, edit tab: Tab = :steps) at "/procedures/{id}" in 
     id="parts"
     class="off-paper"
     aria-label={@details.name}
-    items={Tab.all}
-    selected={@tab}
+    items={@offered}
+    selected={@open}
     on.select={@tab = value}
   >
     view label(choice) {
       match choice {
         :steps => "{translate("Steps")}"
         :history => "{translate("History")}"
+        :crew => "{translate("Crew")}"
       }
     }
   </tabs.Tabs>
   <tabs.Panel id="parts" class="stack">
-    match @tab {
+    match @open {
       :steps => <StepList lines={@shown.lines}/>
       :history => <History station_id={id} publications={@shown.history}/>
+      :crew => if @overview is some(whole) {
+        <Crew station_id={id} whole={whole} may_assign={@me.duties.has(:train)}/>
+      }
     }
   </tabs.Panel>
 }

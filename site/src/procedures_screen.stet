@@ -1,13 +1,12 @@
-// Every station's procedure, and the form that adds a station.
+// Every station's procedure.
 import icons { Icon }
 import locale
 import messages { translate }
 import extra/data_table { column }
-import widgets/dialog
 import ../../src/account
 import ../../src/procedures { Summary }
-import ../../src/stations
-import ./layout { Field, Shell }
+import ./layout { Shell }
+import ./station_forms { NewStation }
 
 view ProceduresScreen() at "/procedures" in Shell {
   live me = await Server.account.me()
@@ -63,24 +62,4 @@ view StationLink(summary: Summary) {
     if summary.has_draft { <span class="badge primary">{translate("Draft")}</span> }
     if summary.is_retired { <span class="badge">{translate("Retired")}</span> }
   </span>
-}
-
-view NewStation(on.close) {
-  <dialog.Dialog aria-label={translate("New station")} on.close={on.close()}>
-    <h2>{translate("New station")}</h2>
-    <form
-      on.submit={
-        _ = await Server.stations.add(form)
-        on.close()
-      }
-    >
-      <Field label={translate("Station name")} name="name" required autofocus/>
-      <Field label={translate("Procedure code")} name="code" required placeholder="POP-210"/>
-      <Field label={translate("Area of the line")} name="area" required/>
-      <footer>
-        <button type="button" on.click={on.close()}>{translate("Cancel")}</button>
-        <button class="primary">{translate("Add station")}</button>
-      </footer>
-    </form>
-  </dialog.Dialog>
 }

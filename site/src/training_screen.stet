@@ -101,5 +101,5 @@ view Record(entries: List<ShownEntry>) {
       }
     }
   </data_table.Table>
-  if @table.page_count > 1 { <data_table.Footer table={@table}/> }
+  if entries.size > 25 { <data_table.Footer table={@table}/> }
 }

@@ -32,6 +32,7 @@ pub table Say                              | text: Literal? {
   use_steps(count: Int)                    | `Use {count, plural, one {# step} other {# steps}}`
   too_many_steps(limit: Int)               | `A procedure can have up to {limit} steps.`
   would_suspend(count: Int)                | `{count, plural, =0 {Nobody loses their qualification.} one {# person loses their qualification.} other {# people lose their qualification.}}`
+  unassign(name: Text)                     | `Take {name} off this station`
 }
 
 pub Say is translated
