@@ -4,6 +4,7 @@ import ./account { mailed_code, signed_in }
 import ./main { play }
 import ./people
 import ./reset
+import ./sample { with_sample }
 import ./roles { Role }
 
 // Returns someone whom the admin has invited, and their account's id.
@@ -19,11 +20,12 @@ fn id_of(staff: TestClient, name: Str) -> Text {
   copy (everyone.first_where(it => it.email == "{name}@example.com") else panic("not listed")).id
 }
 
-test "an admin invites a trainer, makes them an engineer, and disables them"
+test "an admin invites a trainer, makes them an engineer, renames them and disables them"
     with scenarios, test_tabs {
   play(() => {
     (office, since) = (signed_in("admin").open_tab("/account"), checkpoint())
     office.click("People")
+    office.click("Invite someone")
     office.type("Their name", "ann")
     office.type("Their email", "ann@example.com")
     office.type("Their role", "trainer")
@@ -32,9 +34,16 @@ test "an admin invites a trainer, makes them an engineer, and disables them"
 
     ann = signed_in("ann")
     expect ann.send(Server.account.me()).duties == [:oversee, :train]
-    office.click("Make ann@example.com engineer")
+    office.click("Manage ann@example.com")
+    office.click(test_tabs.role(:menuitemradio, "Engineer"))
     expect ann.send(Server.account.me()).duties == [:oversee, :write_procedures]
-    office.click("Disable ann@example.com")
+    office.click("Manage ann@example.com")
+    office.click("Correct their name")
+    office.type("Their name", "Ann Lee")
+    office.click("Save")
+    expect ann.send(Server.account.me()).name == "Ann Lee"
+    office.click("Manage ann@example.com")
+    office.click("Disable")
     expect ann.send(Server.account.me()) fails e and e.kind is :signed_out
   })
 }
@@ -56,5 +65,16 @@ test "an admin can disable another, even the first, but not themselves" with sce
     ann.send(Server.people.set_disabled(id_of(ann, "admin"), true))
     expect first.send(Server.people.list()) fails e and e.kind is :signed_out
     expect ann.send(Server.people.set_disabled(ann_id, true)) fails e and e.kind is :forbidden
+  })
+}
+
+test "an invitation can be withdrawn until the person has a training record" with scenarios {
+  play(() => {
+    admin = with_sample()
+    admin.send(Server.people.invite("cy", "cy@example.com", :operator))
+    admin.send(Server.people.withdraw(id_of(admin, "cy")))
+    expect admin.send(Server.people.withdraw(id_of(admin, "bruno"))) fails e
+      and e.message.contains("disable them instead")
+    expect admin.send(Server.people.list()).size == 9
   })
 }

@@ -4,6 +4,7 @@ import messages { translate }
 import ../../share/comparison { Change }
 import ../../share/standing { Standing }
 import ../../src/posts { Progress }
+import ../../src/roles { Role }
 import ../../src/training { EntryKind }
 
 pub table Say                              | text: Literal? {
@@ -33,6 +34,7 @@ pub table Say                              | text: Literal? {
   too_many_steps(limit: Int)               | `A procedure can have up to {limit} steps.`
   would_suspend(count: Int)                | `{count, plural, =0 {Nobody loses their qualification.} one {# person loses their qualification.} other {# people lose their qualification.}}`
   unassign(name: Text)                     | `Take {name} off this station`
+  manage(email: Text)                      | `Manage {email}`
 }
 
 pub Say is translated
@@ -69,4 +71,13 @@ pub fn progress_text(progress: Progress) -> Text {
   learned = progress.learned else return translate("Needs a first demonstration")
   if progress.change_count == 0 { return translate("Nothing to catch up on") }
   say(:changed_since(progress.change_count, learned))
+}
+
+pub fn role_name(role: Role) -> Text {
+  match role {
+    :operator => translate("Operator")
+    :trainer => translate("Trainer")
+    :engineer => translate("Engineer")
+    :admin => translate("Admin")
+  }
 }
