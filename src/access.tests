@@ -88,9 +88,9 @@ fn set_up_users(name: Str) -> Customer {
     people: [user],
     staff: [copy admin, copy trainer, copy engineer],  // They may see everyone's training.
     staff_only: [
-      "/_calls/people/*", "/_calls/board/waiting", "/_calls/sample/*", "/_calls/crews/*",
-      "/_calls/sign_offs/record_demonstration", "/_calls/sign_offs/revoke", "/_calls/drafting/*",
-      "/_calls/stations/*",
+      "/_calls/people/*", "/_calls/board/waiting", "/_calls/training/all_records",
+      "/_calls/sample/*", "/_calls/crews/*", "/_calls/sign_offs/record_demonstration",
+      "/_calls/sign_offs/revoke", "/_calls/drafting/*", "/_calls/stations/*",
     ],
     refused: [
       (signed_out, "/_calls/account/me"),

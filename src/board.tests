@@ -3,8 +3,9 @@ import test_tabs { BrowserTab, css }
 import server/scenarios { becomes_true, wait }
 import ./account { signed_in }
 import ./drafting { revise }
-import ./fixtures { hotter, trained_factory }
+import ./fixtures { hotter, mixed_longer, trained_factory }
 import ./main { play }
+import ./people
 import ./sample { sample_operator, with_sample }
 
 with scenarios, test_tabs
@@ -66,6 +67,24 @@ test "trainers see those who are ready first, in turn, then the suspended, then 
     ]
     expect column_of(tab, 2) == [
       "Emulsion mixer", "Labeler", "Emulsion mixer", "Emulsion mixer", "Case packer", "Case packer",
+    ]
+  })
+}
+
+test "the download has every sign-off, even of someone who has left" {
+  play(() => {
+    factory = trained_factory()
+    revise(factory.edu, factory.mixer, mixed_longer)
+    factory.ana.send(factory.reading(2))
+    signed_in("admin").send(Server.people.set_disabled(factory.ana_id, true))
+    tab = factory.edu.open_tab("/")
+    tab.click("Download the records")
+    expect tab.downloads()[0].body.starts_with("\u{feff}")
+    sheet = tab.downloads()[0].text()
+    expect sheet.lines().map(line => line.cut_text(",2027-03-01T").0) == [
+      "Person,Code,Station,Revision,Entry,Signed by,When,Remarks",
+      "ana,Mixer,Mixer,2,Reading,ana",
+      "ana,Mixer,Mixer,1,Demonstration,tina",
     ]
   })
 }

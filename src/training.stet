@@ -1,16 +1,18 @@
 // One person's training: their stations, what they have to catch up on, and their record.
 import fields
 import server/backend { User }
+import server/private_rows { Private }
 import ../share/comparison { Line }
 import ../share/standing { Due, Standing }
 import ./access
 import ./posts { Post }
-import ./state { EntryKey, State, StationDetails }
+import ./state { Entry, EntryKey, State, StationDetails }
 
 pub type EntryKind = state.EntryKind
 
 pub data ShownEntry {
   key id: Text,
+  person: Text,
   station: StationDetails,
   kind: EntryKind,
   revision: Int,
@@ -28,6 +30,12 @@ export query of_person(user: User, db: State, person_id: Text) -> Training {
 }
 
 export query mine(user: User, db: State) -> Training { training_of(db, user, user.id) }
+
+// This includes people who have left, and stations that are retired.
+export query all_records(user: User, db: State) -> List<ShownEntry> {
+  access.permit(user, :oversee)
+  newest_first(db, user, db.entries.all().to_list())
+}
 
 // What a sign-off is for. The page sends this back, so the sign-off counts for the `revision` that
 // was shown. `entry_count` changes with the person's record, and so with what they'd be shown.
@@ -98,23 +106,23 @@ fn reasons_between(db: State, station_id: Str, since: Int, until: Int) -> List<R
 }
 
 fn training_of(db: State, user: User, person_id: Str) -> Training {
-  name = access.trainee(db, user, person_id).name
-  var record = List<ShownEntry>()
-  for row in db.entries.all().under(person_id) {
-    record.push(shown_entry(db, row.key(), access.entry(user, row.value())))
-  }
-
   Training {
-    name,
+    name: access.trainee(db, user, person_id).name,
     posts: posts.gather(db, user, db.assignments.all().under(person_id).keys()),
-    record: record.sorted_by(entry => entry.signed_at).reversed(),
+    record: newest_first(db, user, db.entries.all().under(person_id).to_list()),
   }
 }
 
-pub fn shown_entry(db: State, key: EntryKey, entry: state.Entry) -> ShownEntry {
-  (_, station_id, number) = key
+fn newest_first(db: State, user: User, rows: [(EntryKey, Private<Entry>)]) -> List<ShownEntry> {
+  shown = rows.map(((key, stored)) => shown_entry(db, key, access.entry(user, stored)))
+  shown.sorted_by(entry => entry.signed_at).reversed()
+}
+
+fn shown_entry(db: State, key: EntryKey, entry: Entry) -> ShownEntry {
+  (person_id, station_id, number) = key
   ShownEntry {
-    id: "{station_id}/{number}",
+    id: "{person_id}/{station_id}/{number}",
+    person: db.name_of(person_id),
     station: access.station(db, station_id).details,
     kind: entry.kind,
     revision: entry.revision,

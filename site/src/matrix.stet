@@ -7,6 +7,7 @@ import ../../src/board { Board, BoardStation, Worker }
 import ../../src/crews
 import ../../src/posts { Post }
 import ./badges { StandingIcon }
+import ./record_export
 import ./training_screen { lesson_address }
 import ./words { progress_text, say, standing_name }
 
@@ -20,7 +21,12 @@ pub view Matrix(shown: Board, may_assign: Bool) {
   live table = data_table.table(shown.people, person => person.id, @columns, default_sort: "name")
   live cells = Map.of(shown.posts, post => ((post.person_id, post.station_id), post))
 
-  <div class="row"><data_table.Search table={@table}/></div>
+  <div class="row off-paper">
+    <data_table.Search table={@table}/>
+    <button class="ghost end wide-only" on.click={await record_export.download()}>
+      <Icon name={icons.download}/>{translate("Download the records")}
+    </button>
+  </div>
   <data_table.Table
     table={@table}
     label={translate("Training board")}
