@@ -9,6 +9,7 @@
 .doorway { max-width: 28rem; padding-top: 10vh }
 .doorway > hgroup { text-align: center }
 .doorway .wordmark { display: flex; gap: 0.5rem; align-items: center; justify-content: center; font-size: 2.2rem; font-weight: 700; color: var(--primary-text) }
+.doorway .languages { justify-content: center }
 .wordmark svg { width: 1em; height: 1em }
 .signed-out { visibility: hidden }
 .sign-in-again { width: 26rem; border: 0; background: none; box-shadow: none }

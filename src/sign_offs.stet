@@ -76,10 +76,7 @@ fn check_due(db: State, user: User, seen: Seen<Sheet>, wanted: Due) {
 
 fn check_unchanged(db: State, user: User, seen: Seen<Sheet>) {
   Sheet { person_id, station_id, revision, .. } = seen.value
-  seen.check_unchanged(
-    training.sheet_for(db, user, person_id, station_id, revision),
-    message: "This training record has changed since you opened it. Look it over again.",
-  )
+  seen.check_unchanged(training.sheet_for(db, user, person_id, station_id, revision))
 }
 
 // Tells someone what's due, when they've tried something else.

@@ -119,3 +119,17 @@ test "a record lists who signed for which revision, newest first" {
       == ["Mar 2", "Mar 1"]
   })
 }
+
+test "an operator can read it all in Portuguese, refusals included" {
+  play(() => {
+    factory = trained_factory()
+    revise(factory.edu, factory.mixer, hotter + ["Rinse"])
+    tab = factory.ana.open_tab("/account")
+    tab.click("Português")
+    tab.click("Meus postos")
+    expect tab.texts(css(".post-card p > *"))
+      == ["Não operar", "2 passos mudaram desde a revisão 1"]
+    tab.visit("/demonstrations")
+    expect tab.is_visible("Só instrutores e engenheiros veem o treinamento de outras pessoas.")
+  })
+}

@@ -17,8 +17,8 @@ import ./review_screen
 import ./sign_in { SignInForm }
 import ./training_screen
 
-// The page's settings, which an ordinary app leaves as they are.
-const config = site.Config {}
+// People share the tablets on the line, so a sign-out erases any draft that wasn't saved.
+const config = site.Config { erase_unsent_at_sign_out: true }
 
 // This takes a screen's place if there's no such address, or if a query that the screen awaits is
 // refused.

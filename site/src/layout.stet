@@ -31,6 +31,7 @@ pub view Doorway(children: view()) in Layout {
       <p>{translate("Know what changed before you run the station.")}</p>
     </hgroup>
     children()
+    <Languages/>
   </main>
 }
 
@@ -90,6 +91,14 @@ view NavLink(section: Str, children: view()) {
   >
     children()
   </a>
+}
+
+// The device remembers the choice. Until then, the server goes by the browser's language.
+pub view Languages() {
+  <p class="row languages">
+    <a href="?lang=pt" lang="pt">"Português"</a>
+    <a href="?lang=en" lang="en">"English"</a>
+  </p>
 }
 
 // An input and its label. If what's typed is refused, Stet puts the reason after the label, inside
