@@ -9,6 +9,7 @@
 .doorway { max-width: 28rem; padding-top: 10vh }
 .doorway > hgroup { text-align: center }
 .doorway .wordmark { display: flex; gap: 0.5rem; align-items: center; justify-content: center; font-size: 2.2rem; font-weight: 700; color: var(--primary-text) }
+.languages { gap: 1.25rem }
 .doorway .languages { justify-content: center }
 .wordmark svg { width: 1em; height: 1em }
 .signed-out { visibility: hidden }
@@ -17,6 +18,15 @@
 .sign-in-again > .row { order: -1 }
 .sign-in-again::backdrop { background: var(--background) }
 fieldset[name=code] { display: contents }
+
+/* The top bar has to fit a tablet, in Portuguese. */
+.brand { white-space: nowrap }
+.own-name { max-width: 10rem; overflow: hidden; text-overflow: ellipsis; white-space: nowrap }
+@media (width < 72rem) { .own-name { display: none } }
+@media (48rem <= width < 62rem) {
+  .shell > header nav a { padding-inline: 0.35rem }
+  .shell > header nav svg { display: none }
+}
 
 /* What several screens share */
 .person { display: inline-flex; gap: 0.6rem; align-items: center; color: inherit; font-weight: 500; text-decoration: none }
@@ -34,7 +44,7 @@ aside .card button { width: 100%; min-height: 2.75rem }
 .is-suspended { --ink: var(--destructive); --wash: var(--destructive-soft) }
 .is-untrained { --ink: var(--muted-foreground); --wash: var(--secondary) }
 .toned { color: var(--ink); background: var(--wash) }
-.verdict { display: grid; grid-template-columns: auto 1fr; gap: 0.1rem 1rem; align-items: center; padding: 1rem 1.25rem; border-radius: var(--radius) }
+.verdict { margin-bottom: 1.5rem; display: grid; grid-template-columns: auto 1fr; gap: 0.1rem 1rem; align-items: center; padding: 1rem 1.25rem; border-radius: var(--radius) }
 .verdict > svg { grid-row: span 2; width: 2.25rem; height: 2.25rem }
 .verdict > strong { font-size: 1.15rem }
 .verdict > p { color: var(--foreground) }
@@ -75,12 +85,13 @@ aside .card button { width: 100%; min-height: 2.75rem }
 .totals dt { display: flex; gap: 0.4rem; align-items: center; font-weight: 600; color: inherit }
 .totals dd { font-size: 0.85rem; color: var(--muted-foreground) }
 .totals .total { font-size: 2rem; font-weight: 700; line-height: 1.25; color: var(--foreground) }
+@media screen { .matrix { max-height: calc(100dvh - 8rem) } }
 .matrix td:not(:first-child) { padding: 0.25rem }
-.matrix .station-heading { min-width: 8.5rem; padding: 0.6rem 0.25rem; text-align: center; white-space: normal; vertical-align: bottom }
+.matrix .station-heading { min-width: 7rem; padding: 0.6rem 0.25rem; text-align: center; white-space: normal; vertical-align: bottom }
 .station-heading > * { display: block }
 .station-heading > a { font-size: 0.95rem; font-weight: 600; color: var(--foreground); text-decoration: none }
 .station-heading > a:hover { text-decoration: underline }
-.station-heading > small { font-weight: 400 }
+.station-heading > small { font-size: 0.78rem; font-weight: 400 }
 .tile { display: flex; gap: 0.4rem; align-items: center; justify-content: center; width: 100%; min-height: 2.4rem; border-radius: calc(var(--radius) * 0.75); font-size: 0.875rem; font-weight: 600; text-decoration: none }
 .tile:hover { box-shadow: inset 0 0 0 1.5px currentColor }
 .tile.free { color: var(--input) }

@@ -3,7 +3,7 @@
 import calls { CallError }
 import messages { translate }
 import site
-import ./layout { Doorway }
+import ./layout { Layout, Welcome }
 import ./account_screen
 import ./board_screen
 import ./draft_screen
@@ -22,12 +22,14 @@ const config = site.Config { erase_unsent_at_sign_out: true }
 
 // This takes a screen's place if there's no such address, or if a query that the screen awaits is
 // refused.
-view ErrorPage(error: CallError) at else in Doorway {
+view ErrorPage(error: CallError) at else in Layout {
   // If a session has just ended, the layout is already offering a sign-in.
   if error.kind is :signed_out and not Server.session_ended {
-    <SignInForm/>
+    <Welcome><SignInForm/></Welcome>
   } else {
-    <h1>{error.message}</h1>
-    <a href="/">{translate("Go to the start")}</a>
+    <div class="empty">
+      <h1>{error.message}</h1>
+      <a class="button" href="/">{translate("Go to the start")}</a>
+    </div>
   }
 }

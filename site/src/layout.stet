@@ -12,7 +12,7 @@ import ../../src/account
 import ./sign_in { SignInAgain }
 
 // Goes around every screen.
-view Layout(children: view()) {
+pub view Layout(children: view()) {
   <title>"Em Dia"</title>
   if Server.session_ended { <SignInAgain/> }
 
@@ -24,7 +24,9 @@ view Layout(children: view()) {
 }
 
 // Goes around the screens that a visitor may see.
-pub view Doorway(children: view()) in Layout {
+pub view Doorway(children: view()) in Layout { <Welcome>children()</Welcome> }
+
+pub view Welcome(children: view()) {
   <main class="flow narrow doorway">
     <hgroup>
       <p class="wordmark"><Icon name={icons.clipboard_check}/>"Em Dia"</p>
@@ -47,7 +49,7 @@ pub view Shell(children: view()) in Layout {
       <Navigation duties={@me.duties}/>
       <div class="row">
         <a class="person" href="/account" aria-label={translate("Your account")}>
-          <Avatar name={@me.name}/><span class="wide-only">{@me.name}</span>
+          <Avatar name={@me.name}/><span class="own-name">{@me.name}</span>
         </a>
         <button class="ghost small" on.click={Server.sign_out("/")}>{translate("Sign out")}</button>
       </div>
