@@ -7,7 +7,7 @@ The brief leaves these open. Each says what the app does today.
 2. **Does a first qualification need a demonstration, even if no step is critical?** Yes.
 3. **Which changes are critical?** Adding, removing, rewording or moving a step that's critical in either revision, and marking a step as critical. So is moving an ordinary step past a critical one, since that changes what comes before it. Only taking the mark off a step is an ordinary change.
 4. **Is a space between two digits just spacing?** No: "2 5 L drums" and "25 L drums" say different things, so that's a rewording. A space before a group of three digits, as in "1 000", is just spacing.
-5. **Is a number at the start of a step its number, or a quantity?** It's dropped only if it's plainly a label, as in "3.", "3)", "3.1 -" or "Passo 3:". A bare "3" or "3.1" could be a quantity, so it stays in the wording, unless it's in a pasted list where every line counts upward.
+5. **Is a number at the start of a step its number, or a quantity?** It's dropped only if it's plainly a label, as in "3.", "3)", "3.1 -" or "Passo 3:". A bare "3" or "3.1" could be a quantity, as could the "3-" in "3-minute soak", so it stays in the wording, unless it's in a pasted list where every line counts upward. Changing such a number by hand is therefore a rewording, which the engineer sees before publishing.
 6. **If a comparison has both kinds of change, does the operator also confirm reading?** No. The trainer sees every change, and the demonstration covers the whole revision.
 7. **What if confirming an older revision would end a suspension?** It's refused. Otherwise someone could take missed revisions one at a time, and avoid the demonstration that the one comparison asks for. Any other sign-off for an older revision is accepted, and counts for that revision.
 8. **May an admin act as an engineer or a trainer?** Yes, as both, and under the same rules.

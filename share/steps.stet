@@ -36,13 +36,13 @@ pub fn wording(text: Str) -> Text {
 // Returns the steps in text that was copied from a document, which has one on each line.
 pub fn from_pasted(pasted: Str) -> List<Text> {
   lines = pasted.lines().map(line => tidy(line)).filter(line => not line.is_empty())
-  numbers = lines.filter_map(line => bare_number(line))
+  numbered = lines.filter_map(line => split_bare_number(line))
   counts_upward = lines.size > 1
-    and numbers.size == lines.size
-    and numbers == numbers.sorted()
-    and Set.of(numbers).size == numbers.size
+    and numbered.size == lines.size
+    and numbered == numbered.sorted()
+    and Set.of(numbered.map(it => it.0)).size == lines.size
 
-  if counts_upward { lines.map(line => tidy(line.cut(' ').1 else "")) } else { lines }
+  if counts_upward { numbered.map(it => it.1) } else { lines }
 }
 
 const digits = ascii_set("0123456789")
@@ -58,11 +58,16 @@ fn words_of(text: Str) -> List<Text> {
   unicode.words(visible).map(word => unicode.nfc(word))
 }
 
-// Reads the "3" or "3.1" that a line begins with.
-fn bare_number(line: Str) -> List<Int>? {
+// Splits a line such as "3.1 Mix" or "3-Mix". A sentence has to follow the number, and not a unit.
+fn split_bare_number(line: Str) -> (List<Int>, Text)? {
+  (number, rest) = unicode.split_prefix_where(line, c => c.is_digit() or c == '.')
+  sentence = (rest.strip_prefix("-") else rest).trim()
+  (capitals, _) = unicode.split_prefix_where(sentence, unicode.is_upper)
+  if capitals.is_empty() or sentence.starts_with("L ") { return none }
+
   var parts = List<Int>()
-  for part in line.cut(' ').0.split('.') { parts.push(try part.parse_digits(10)) }
-  parts
+  for part in number.split('.') { parts.push(try part.parse_digits(10)) }
+  (parts, Text(sentence))
 }
 
 // Returns what follows a label such as "3.", "(3)", "b)", "3.1 -", "Passo 3:" or a bullet.
@@ -76,8 +81,9 @@ fn after_label(text: Str) -> Str? {
   for mark in [":", "-", "–", "—"] {
     words = (rest.strip_prefix(mark) else continue).trim()
 
-    // "10 - 15 minutes" and "1:10" are quantities.
-    if word is not none or after_number(words) is none { return words }
+    // "10 - 15 minutes", "1:10" and "10-minute soak" are quantities.
+    is_hyphenated = mark == "-" and not text[..text.size - words.size].has(' ')
+    if word is not none or not (is_hyphenated or after_number(words) is not none) { return words }
   }
 
   none
@@ -86,7 +92,9 @@ fn after_label(text: Str) -> Str? {
 fn after_bracket(text: Str) -> Str? {
   (inside, rest) = (text.strip_prefix("(") else text).cut(')')
   label = inside.trim()
-  is_letter = label.size == 1 and label[0] is 'a'..='z' | 'A'..='Z'
+
+  // A capital may name a phase of the formula.
+  is_letter = label.size == 1 and label[0] is 'a'..='z'
   if is_letter or after_number(label) == "" { rest } else { none }
 }
 

@@ -18,6 +18,9 @@ test "a quantity at the start of a step is kept" {
     "2 .5 kg of glycerin",
     "2,5 kg de glicerina",
     "10 - 15 minutes of mixing",
+    "10-minute soak",
+    "2-Phenoxyethanol goes in last",
+    "(B) goes into (A)",
     "1:10 is the dilution",
     "3 Bottles go to the lab",
     "1.000 frascos por caixa",
@@ -61,6 +64,7 @@ test "a pasted list loses its numbers and its blank lines" {
   pasted = each(
     "1. Weigh\r\n\r\n2. Mix\r\n3. Pour\r\n",
     "10\tWeigh\n20\tMix\n30\tPour",
+    "1-Weigh\n2-Mix\n3-Pour",
     "4.9 Weigh\n4.10 Mix\n5.1 Pour",
     "  Weigh\nMix\nPour",
   )
@@ -69,5 +73,7 @@ test "a pasted list loses its numbers and its blank lines" {
 
 expect from_pasted("5 kg of wax\nMix\n7 L of oil") == ["5 kg of wax", "Mix", "7 L of oil"]
 expect from_pasted("5 kg of wax\n2 L of oil") == ["5 kg of wax", "2 L of oil"]
+expect from_pasted("2 kg of wax\n5 L of oil") == ["2 kg of wax", "5 L of oil"]
+expect from_pasted("5 Drums\n2 Cases") == ["5 Drums", "2 Cases"]
 expect from_pasted("5 kg of wax") == ["5 kg of wax"]
 expect from_pasted(" \n").is_empty()
