@@ -14,11 +14,13 @@ pub fn standing_of(learned: List<Step>?, current: [Step]) -> Standing {
   claim result.is_cleared()
     == (learned is some(known) and demand_between(known, current) is not :demonstration)
 
-  match demand_between(learned else return :untrained, current) {
-    :nothing => :qualified
-    :reading => :to_read
-    :demonstration => :suspended
-  }
+  standing_under(demand_between(learned else return :untrained, current))
+}
+
+pub table standing_under(demand: Demand) -> Standing {
+  :nothing       => :qualified
+  :reading       => :to_read
+  :demonstration => :suspended
 }
 
 // With `:current_revision`, they have to go to that one, as the one that's shown can't be signed.

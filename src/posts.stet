@@ -48,12 +48,14 @@ pub fn gather(db: State, user: User, assignments: [(Text, Text)]) -> List<Post> 
 }
 
 fn progress_from(db: State, station_id: Str, learned: Int?) -> Progress {
-  changed = db.learned_steps(station_id, learned)
-    .map(known => comparison.compare(known, db.current_steps(station_id)).changed_lines())
+  current = db.current_revision(station_id)
+  known = db.learned_steps(station_id, learned)
+    else return Progress { standing: :untrained, learned, current, change_count: 0 }
+  compared = comparison.compare(known, db.steps_of(station_id, current))
   Progress {
-    standing: db.standing(station_id, learned),
+    standing: standing.standing_under(compared.demand),
     learned,
-    current: db.current_revision(station_id),
-    change_count: changed?.size else 0,
+    current,
+    change_count: compared.changed_lines().size,
   }
 }
