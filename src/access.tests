@@ -1,13 +1,18 @@
+import calls { Seen }
 import server/access_test { Customer }
-import server/scenarios { anonymous }
+import server/scenarios { Reply, anonymous }
 import server/two_worlds
 import ./account { joined, signed_in }
-import ./drafting { published_station, revise, saving_draft, write_draft }
+import ./drafting { published_station, publishing, revise, saving_draft, write_draft }
 import ./main { play }
 import ./people { invited }
-import ./crews
-import ./fixtures { Factory, as_at_first, hotter, mixed_longer, small_factory }
+import ./roles { Role }
 import ./sign_offs
+import ./stations { StationDetails }
+import ./training
+import ./board
+import ./crews
+import ./fixtures { Factory, as_at_first, hotter, mixed_longer, small_factory, trained_factory }
 
 // This finds each export by itself, and fails if an operator can see or change what's another's, or
 // if anyone can use what isn't meant for their role.
@@ -18,6 +23,51 @@ test "each route keeps users apart" with scenarios {
     :shared("/_calls/reset/*"),
     :shared("/_calls/procedures/*"),
   ])
+}
+
+// The test above can't try every role on calls that only work once.
+test "each role is refused just what NOTES.md's table keeps from it" with scenarios {
+  play(() => {
+    role = each(Role.all)
+    (factory, (user, _)) = (trained_factory(), invited("user", role))
+    Factory { edu, ana_id, mixer, .. } = factory
+    revise(edu, mixer, hotter)
+
+    overseeing = [
+      user.post_call(Server.board.waiting()),
+      user.post_call(Server.training.of_person(ana_id)),
+      user.post_call(Server.training.lesson(ana_id, mixer, 2)),
+      user.post_call(Server.training.all_records()),
+    ]
+    expect_allowed(overseeing, role is not :operator)
+    expect_allowed([user.post_call(Server.sign_offs.ask_for_trainer(factory.sheet(2)))], false)
+
+    coaching = [
+      user.post_call(factory.demonstration(2)),
+      user.post_call(Server.sign_offs.revoke(factory.sheet(2), "A mistake")),
+      user.post_call(Server.crews.unassign(mixer, ana_id)),
+      user.post_call(Server.crews.assign(mixer, [ana_id])),
+    ]
+    expect_allowed(coaching, role is :trainer | :admin)
+
+    writing = [
+      user.post_call(Server.drafting.open(mixer)),
+      user.post_call(
+        Server.drafting.discard(Seen.of(edu.send(Server.drafting.open(mixer)).proposal))
+      ),
+      user.post_call(saving_draft(edu, mixer, mixed_longer)),
+      user.post_call(publishing(edu, mixer)),
+      user.post_call(Server.stations.add(StationDetails { code: "C", name: "Capper", area: "A" })),
+      user.post_call(Server.stations.set_retired(mixer, true)),
+    ]
+    expect_allowed(writing, role is :engineer | :admin)
+  })
+}
+
+fn expect_allowed(replies: [Reply], is_allowed: Bool) {
+  for reply in replies {
+    expect reply.status() == (if is_allowed { 200 } else { 403 })
+  }
 }
 
 // This plays a scene twice, changing only a secret, and fails if any route then sends an outsider

@@ -38,7 +38,7 @@ fn proposal_of(engineer: TestClient, station_id: Str) -> Proposal {
   engineer.send(Server.drafting.open(station_id)).proposal
 }
 
-fn publishing(engineer: TestClient, station_id: Str) -> ExportCall<()> {
+pub fn publishing(engineer: TestClient, station_id: Str) -> ExportCall<()> {
   Server.drafting.publish(Seen.of(proposal_of(engineer, station_id)))
 }
 
