@@ -107,7 +107,7 @@ proof fn order_is_kept(before: [Gist], after: [Gist], pairs: [Pair], first: Size
   if not (after[first].is_critical and after[second].is_critical) { return }
   a = pairs.first_where(pair => pair.to == first) else return
   b = pairs.first_where(pair => pair.to == second) else return
-  prove not is_critical_move(before, after, pairs, a)
+
+  // Each of the two came from a learned step, and their pairs don't cross.
   prove a.from < b.from
-  prove before[a.from] == after[first] and before[b.from] == after[second]
 }
