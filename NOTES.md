@@ -60,3 +60,6 @@ Nobody joins without an invitation, and a visitor sees nothing but the sign-in f
 - A retired station leaves the board and takes no sign-offs, and keeps its revisions, crew and records for if it's put back in service. No two stations share a code.
 - The page is in Portuguese or English, by the browser's language or the person's choice. Procedures are shown as they were written.
 - Signing out erases a draft that's on the device and was never saved.
+- Screens show times in the reader's zone. The spreadsheet has them in UTC, and includes people who have left and stations that are retired.
+- The tick boxes before a sign-off are an aid on the page. Only the sign-off is saved.
+- Records show each person's current name, which only an admin can correct.
