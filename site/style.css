@@ -30,6 +30,7 @@ fieldset[name=code] { display: contents }
 
 /* What several screens share */
 .person { display: inline-flex; gap: 0.6rem; align-items: center; color: inherit; font-weight: 500; text-decoration: none }
+.empty > .row { margin-top: 1rem; justify-content: center }
 td .person { padding-block: 0.2rem }
 .with-aside { display: grid; grid-template-columns: minmax(0, 1fr); gap: 2rem; align-items: start; max-width: none }
 @media screen and (min-width: 60rem) {
