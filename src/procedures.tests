@@ -51,6 +51,7 @@ test "an engineer rewords, adds, removes and moves steps, and publishes them" {
 
     tab.click("Save and review")
     expect tab.is_visible("1 person loses their qualification.")
+    expect tab.has_text(css("aside"), "Nobody will be left to run this station")
     expect factory.progress() == (:qualified, 1)
     tab.click("Publish revision 2")
     expect tab.address() == "/procedures/{factory.mixer}"
@@ -88,6 +89,7 @@ test "a review judges each person from the revision that they learned" {
     tab.click("Remove step 7")
     tab.click("Save and review")
     expect tab.is_visible("2 people lose their qualification.")
+    expect not tab.has_text(css("aside"), "Nobody will be left")
     expect tab.texts(css(".effects li > *")) == [
       "Ana Paula Souza", "To read", "Diego Nascimento", "To read", "João Pedro Lima", "Not trained",
       "Bruno Carvalho", "Suspended", "Luciana Tanaka", "Suspended",

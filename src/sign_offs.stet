@@ -26,7 +26,11 @@ export mutation record_demonstration(
   access.permit_witness(user, sheet.person_id)
   check_due(db, user, seen, :demonstration)
   add_entry(edit db, tx, sheet, :demonstration, note)
-  db.assignments.put((sheet.person_id, sheet.station_id), Assignment { request: none })
+
+  // If that was for an older revision, they may still be waiting to show the current one.
+  if db.standing(sheet.station_id, sheet.revision).is_cleared() {
+    db.assignments.put((sheet.person_id, sheet.station_id), Assignment { request: none })
+  }
 }
 
 // This puts the person at the top of the trainers' list.

@@ -99,6 +99,30 @@ test "a demonstration counts for the revision on the screen, and not for one pub
   })
 }
 
+test "a suspension can't be ended by reading the missed revisions one at a time" {
+  play(() => {
+    factory = trained_factory()
+    revise(factory.edu, factory.mixer, ["Wear gloves", "Heat to 70 °C", "Mix for 10 min"])
+    revise(factory.edu, factory.mixer, ["Wear gloves", "Heat to 80 °C", "Mix for 10 min"])
+    expect factory.ana.send(factory.reading(2)) fails e and e.message.contains("A newer revision")
+    expect factory.progress() == (:suspended, 1)
+  })
+}
+
+test "a request for a trainer lasts until she's cleared, or there's another revision" {
+  play(() => {
+    factory = small_factory()
+    factory.ana.send(Server.sign_offs.ask_for_trainer(factory.sheet(1)))
+    revise(factory.edu, factory.mixer, hotter)
+    expect factory.posts()[0].asked_at is none
+    factory.ana.send(Server.sign_offs.ask_for_trainer(factory.sheet(2)))
+    factory.tina.send(factory.demonstration(1))
+    expect factory.posts()[0].asked_at is not none
+    factory.tina.send(factory.demonstration(2))
+    expect factory.posts()[0].asked_at is none
+  })
+}
+
 test "nobody signs for a revision ahead of its publication, or after being taken off the station" {
   play(() => {
     factory = small_factory()

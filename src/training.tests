@@ -103,6 +103,9 @@ test "an operator's stations come most urgent first, each with what there is to 
 
     tab.click(css(".post-card.is-suspended a"))
     expect tab.texts(css(".reason small")) == ["Revision 2", "Revision 3"]
+    diegos = sample_operator("diego").open_tab("/")
+    diegos.click("See what changed")
+    expect diegos.texts(css(".reason small")) == ["Revision 3"]
   })
 }
 
