@@ -5,7 +5,7 @@ fn demand_of(before: [Str], after: [Str]) -> Demand {
 }
 
 // Writes each line as "old number>new number changes", with a "!" if it needs a demonstration.
-fn outline(before: [Str], after: [Str]) -> List<Text> {
+pub fn outline(before: [Str], after: [Str]) -> List<Text> {
   compare(procedure(before), procedure(after)).lines.map(line => {
     changes = line.changes.map(change => " {change.name}").join("")
     mark = if line.needs_demonstration { "!" } else { "" }

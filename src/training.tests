@@ -75,6 +75,19 @@ test "a trainer ticks the critical changes, records the demonstration, and can r
   })
 }
 
+test "an operator is stopped and shown a new dose, though it went up as the steps' numbers did" {
+  play(() => {
+    factory = small_factory()
+    revise(factory.edu, factory.mixer, ["Pese", "!Use nesta etapa 1 a 5 gotas"])
+    factory.tina.send(factory.demonstration(2))
+    revise(factory.edu, factory.mixer, ["Vista a touca", "Pese", "!Use nesta etapa 2 a 5 gotas"])
+    expect factory.progress() == (:suspended, 2)
+    tab = factory.open_lesson(factory.ana, 3)
+    expect tab.texts(css(".step-text")) == ["Vista a touca", "Use nesta etapa 2 a 5 gotas"]
+    expect tab.texts(css(".step del")) == ["1"] and tab.texts(css(".step ins")) == ["2"]
+  })
+}
+
 test "a trainer isn't offered their own demonstration, and an operator can't open another's" {
   play(() => {
     Factory { tina, tina_id, ana, mixer, .. } = small_factory()
