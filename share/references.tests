@@ -1,4 +1,6 @@
-import ./comparison { outline }
+import ./comparison { Change, compare, outline }
+import ./demand { Demand }
+import ./steps { Gap }
 
 const learned: List<Str> = ["Pese a glicerina", "Misture por 10 min", "Verifique o pH"]
 
@@ -19,4 +21,72 @@ test "a dose that changes as the steps' numbers do is still a change" {
     ("Repita os passos 1-3, 2 vezes", "Repita os passos 2-4, 3 vezes"),
   )
   expect shown(was, now) == a_critical_rewording
+}
+
+// In these, "#" stands for a reference, "%" for any other number, and "_" for any spacing.
+const clauses: List<Str> = [
+  "Use nesta etapa % a % gotas", "Junte na última etapa % kg", "Pingue em cada etapa %",
+  "In this step % to % drops go in", "Drops per step %", "Use nestas etapas %_-_% gotas",
+  "Use como etapa %", "Marque o compasso %", "Misture por % min", "Repita o passo_#",
+  "Anote o peso do passo_# na ficha", "Repita o passo # por mais % min", "Repeat step_# twice",
+  "Junte no passo # % gotas", "Junte no passo # %00 g", "Use na etapa # a % gotas",
+  "Junte na etapa %,5 kg", "Junte na etapa %/2 colher", "Encha na etapa % 000 frascos",
+  "Junte nas etapas %,5 e %,5 kg", "Ver passo %.%", "Repita o passo #, % e % vezes",
+  "Step_# is repeated hourly", "Anote o peso_(_passo_#_)", "Anote o peso [etapa #]",
+  "VOLTE À ETAPA #", "Repita os passos_#_-_#", "Repeat steps #_–_#", "Conforme etapas #_a_#",
+  "See steps # to # and % drops", "Repita os passos #_,_# e #", "Repeat steps #, #, #, and #",
+  "Repita os passos #-#, % vezes", "Repita os passos # e #, % e % vezes",
+  "Repita os passos #, % vezes", "Repita os passos #,_#,_#", "Repita os passos #, #, % a % vezes",
+  "Repita os passos # até #", "Repita do passo # ao passo #", "Repita o passo 0#",
+]
+
+type Clause = Int where 0 <= it < clauses.size
+type Shift = Int where 1 <= it <= 3
+
+// Each of these is also the number of a step, so that any of them could pass for a reference.
+type Figure = Int where 1 <= it <= 10
+
+// Fills in a template. `rise` is given each number's mark and its place among the numbers.
+fn filled(template: Str, figures: [Figure], gap: Gap, rise: fn(Char, Int) -> Int) -> Text {
+  var text = "", place = 0
+  for c in template.replace("_", gap.text).chars {
+    if c is '#' | '%' {
+      text.add("{(figures.get(place) else 1) + rise(c, place)}")
+      place += 1
+    } else {
+      text.push_char(c)
+    }
+  }
+
+  text
+}
+
+// The changes to a critical step that follows ten others, when `shift` more are put in front.
+fn changes_after(shift: Shift, was: Str, now: Str) -> (Demand, List<Change>) {
+  chores = List.filled_by(10, at => Step { text: "Chore {at}" })
+  before = chores + [Step { text: was, is_critical: true }]
+  after =
+    List.filled(shift, Step { text: "Sweep" }) + chores + [Step { text: now, is_critical: true }]
+  found = compare(before, after)
+  (found.demand, found.lines[shift + chores.size..].flat_map(line => line.changes))
+}
+
+test "any number that changes is a critical change, unless it's a reference that follows its step" (
+  other: Clause,
+  figures: List<Figure>,
+  gap: Gap,
+  shift: Shift,
+) {
+  for clause in clauses {
+    template = "{clause}. {clauses[other]}"
+    was = filled(template, figures, gap, (_, _) => 0)
+    for changed in 0..clause.count("#") + clause.count("%") {
+      now = filled(template, figures, gap, (mark, place) => {
+        (if mark == '#' { shift } else { 0 }) + (if place == changed { shift } else { 0 })
+      })
+
+      (demand, changes) = changes_after(shift, was, now)
+      expect (was, now, demand, changes.is_empty()) == (was, now, :demonstration, false)
+    }
+  }
 }

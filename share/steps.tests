@@ -31,7 +31,7 @@ test "a quantity at the start of a step is kept" {
   expect tidy(text) == text
 }
 
-table Gap    | text: Str {
+pub table Gap    | text: Str {
   nothing    | ""
   space      | " "
   spaces     | "   "
