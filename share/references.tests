@@ -23,6 +23,25 @@ test "a dose that changes as the steps' numbers do is still a change" {
   expect shown(was, now) == a_critical_rewording
 }
 
+test "a reference that's kept right gives nobody anything to learn" {
+  (was, now) = each(
+    ("Anote o peso do passo 1 na ficha", "Anote o peso do passo 2 na ficha"),
+    ("Repita o passo 2 por mais 5 min", "Repita o passo 3 por mais 5 min"),
+    ("Repeat step 2 twice", "Repeat step 3 twice"),
+    ("Repita os passos 1-3.", "Repita os passos 2-4."),
+    ("Repita os passos 1-3.", "Repita os passos 2 - 4."),
+    ("Repita os passos 1, 2 e 3.", "Repita os passos 2, 3 e 4."),
+    ("Repita os passos 1-3, 2 vezes", "Repita os passos 2-4, 2 vezes"),
+    ("Repita os passos 1-3, 2 vezes", "Repita os passos 2-4,2 vezes"),
+  )
+  expect shown(was, now) == only_the_new_step
+}
+
+test "a reference that's turned to another step is a rewording" {
+  expect shown("Anote o peso do passo 1 na ficha", "Anote o peso do passo 3 na ficha")
+    == a_critical_rewording
+}
+
 // In these, "#" stands for a reference, "%" for any other number, and "_" for any spacing.
 const clauses: List<Str> = [
   "Use nesta etapa % a % gotas", "Junte na última etapa % kg", "Pingue em cada etapa %",
