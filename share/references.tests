@@ -109,3 +109,18 @@ test "any number that changes is a critical change, unless it's a reference that
     }
   }
 }
+
+test "references that follow their steps are no change, however they're spaced" (
+  other: Clause,
+  figures: List<Figure>,
+  old_gap: Gap,
+  gap: Gap,
+  shift: Shift,
+) {
+  for clause in clauses {
+    template = "{clause}. {clauses[other]}"
+    was = filled(template, figures, old_gap, (_, _) => 0)
+    now = filled(template, figures, gap, (mark, _) => if mark == '#' { shift } else { 0 })
+    expect (was, now, changes_after(shift, was, now)) == (was, now, (:reading, []))
+  }
+}
