@@ -31,6 +31,8 @@ Nobody joins without an invitation, and a visitor sees nothing but the sign-in f
 - A critical change suspends a qualification, and no amount of reading ends a suspension.
 - An ordinary change suspends nobody.
 - Renumbering steps or changing spacing never costs anyone a qualification, and gives them nothing to read.
+- Changing only labels, or references so that they name the same steps, is renumbering. README.md says which numbers those are.
+- Changing a number that is neither a label nor a reference always shows as a change, and in a critical step it needs a demonstration.
 - Missed revisions are judged as one comparison, between the revision that someone last learned and the current one. A change that was made and then undone costs them nothing.
 - Everyone is shown every step that was added, removed, reworded or moved since they last learned the procedure.
 
@@ -48,7 +50,6 @@ Nobody joins without an invitation, and a visitor sees nothing but the sign-in f
 
 ## Other rules
 - Steps are matched by what they say. One that shares under 40% of its words with the step it replaces, or under 70% if it has also moved, shows as removed and added.
-- Changing "repeat step 4" to follow that step to its new number is renumbering. That's recognized in English and Portuguese, where the number can't be a quantity.
 - A change of capitals or punctuation is a rewording.
 - A station has one draft, which its engineers share. A procedure has 1 to 100 steps of up to 500 characters, and blank steps are dropped when it's published.
 - Only a station with a published procedure can have people assigned. Taking someone off a station, or disabling them, takes them off the board and keeps their record, so they're judged from it if they come back.

@@ -13,6 +13,25 @@ Sign in at http://127.0.0.1:8081, and press **Load a sample factory**. To be one
 
 To check a change, run `stet prove --thorough` and then `stet test --thorough --scripts`.
 
+## Numbers in a procedure
+Changing only labels, or references so that they name the same steps, asks nothing of anyone. Every other number is wording, so changing it is always shown, and in a critical step it needs a demonstration.
+
+### References
+A whole number is a reference if it comes straight after "passo", "etapa" or "step", and that word opens a sentence or a bracket, or follows one of these. What follows the number doesn't matter.
+
+> o, os, a, as, do, dos, da, das, no, nos, na, nas, ao, aos, à, às, após, conforme, ver, veja, repita, repetir, repeat, see, from, to, in, of, at, before, after
+
+After the plural, so is each number of one range or one list:
+- A range is "1-3", "1–3", "1 a 3", "1 ao 3", "1 até 3" or "1 to 3". Only its ends are followed, so a step that's added inside it shows as added, and leaves the range unchanged.
+- A list is "1, 2 e 3" or "1, 2 and 3", or the same with "ou" or "or". With only commas, its last number counts only if it ends the sentence or the bracket, because of "passos 1, 2, 3 vezes".
+
+The rule has limits:
+- **Never put a quantity where a reference would go.** In "Use na etapa 1 a 5 gotas" the 1 is a reference, so changing it to 2 just as step 1 becomes step 2 isn't shown. "Use nesta etapa 1 a 5 gotas" is safe.
+- These are wording, so keeping them right is a rewording: "consulte passo 2", "Nota: passo 2", "o 2º passo", "o passo 5.1", the 3 in "do passo 1 ao 3" and the 5 in "os passos 1-3 e 5". Write "do passo 1 ao passo 3" and "os passos 1-3 e o passo 5". Nor are "1,5", "1/2" and "1 000" references to step 1.
+- A reference means the number that the app shows, which counts every line, notes included. It may not be the number in your document.
+- The app doesn't update references, or notice one that you left as it was when its step moved.
+- A reference isn't followed to a step that shows as removed and added. If a step is repeated word for word, it's followed only to the copy that the review doesn't show as added.
+
 ## What's proved
 **About saved data** (src/rules.stet). These are checked on every change as it runs. They're also proved for every change but one, the loading of the sample factory, which calls `skip_proof`.
 - Nobody witnesses their own demonstration, confirms another person's reading, or signs in another's name.

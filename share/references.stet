@@ -8,8 +8,8 @@ import ./steps { Step }
 pub fn renumbered(before: [Step], after: [Step], pairs: [Pair]) -> List<Step> {
   var updated: List<Step> = copy before
   for pair in pairs {
-    expected = with_new_numbers(before[pair.from].text, pairs)
-    if steps.wording(expected) == steps.wording(after[pair.to].text) {
+    expected = wording_with(before[pair.from].text, number => new_number(pairs, number))
+    if expected == wording_with(after[pair.to].text, number => number) {
       updated[pair.from].text = after[pair.to].text
     }
   }
@@ -17,38 +17,100 @@ pub fn renumbered(before: [Step], after: [Step], pairs: [Pair]) -> List<Step> {
   updated
 }
 
-const one_step: List<Text> = ["step", "passo", "etapa"]
-const several_steps: List<Text> = ["steps", "passos", "etapas"]
+// A number that names no step, or one that has gone, stays as it is.
+fn new_number(pairs: [Pair], number: Int) -> Int {
+  pair = pairs.first_where(it => it.from + 1 == number) else return number
+  pair.to + 1
+}
 
-// A number that's followed by any other word may be a quantity, as in "In this step 4 kg go in".
-const linking_words: List<Text> = [
-  "to", "and", "or", "if", "until", "again", "for", "with", "before", "after", "is",
-  "a", "ao", "e", "ou", "se", "até", "novamente", "para", "com", "antes", "após", "é",
-]
-
-fn with_new_numbers(text: Str, pairs: [Pair]) -> Text {
-  var words = unicode.words(text).map(word => Text(word))
-  lower = words.map(word => unicode.lower(word.strip_prefix("(") else word))
-  for at, edit word in words {
-    (digits, tail) = unicode.split_prefix_where(word, c => c.is_digit())
-    number = digits.parse_digits(10) else continue
-    pair = pairs.first_where(it => it.from == number - 1) else continue
-    if leads_to_reference(lower[..at]) and ends_reference(tail, lower[at + 1..]) {
-      word = "{pair.to + 1}{tail}"
+// Returns the wording that a step would have, if each of its references were put through `change`.
+fn wording_with(typed: Str, change: fn(Int) -> Int) -> Text {
+  text = steps.tidy(typed)
+  numbers = numbers_in(text)
+  var rewritten = "", references_end = 0
+  for at, number in numbers {
+    if at >= references_end { references_end = at + count_references(numbers[at..]) }
+    rewritten.add(number.gap)
+    if at < references_end and number.digits.parse_digits(10) is some(named) {
+      rewritten.add("{change(named)}")
+    } else {
+      rewritten.add(number.digits)
     }
   }
 
-  words.join(" ")
+  steps.wording(rewritten + (numbers.last()?.rest else text))
 }
 
-// Whether these words end as "step" or "steps 2 to" does.
-fn leads_to_reference(words: [Text]) -> Bool {
-  last = words.last() else return false
-  if one_step.has(last) or several_steps.has(last) { return true }
-  words.size >= 3 and several_steps.has(words[words.size - 3]) and linking_words.has(last)
+// A run of digits, and the text on each side. `gap` is the part of `before` since the previous run.
+data Number { before: Str, gap: Str, digits: Str, rest: Str }
+
+fn numbers_in(text: Str) -> List<Number> {
+  var numbers = List<Number>(), rest = text
+  while rest.find_in(steps.digits) is some(start) {
+    end = rest.skip(start, steps.digits)
+    numbers.push(Number {
+      before: text[..text.size - rest.size + start],
+      gap: rest[..start],
+      digits: rest[start..end],
+      rest: rest[end..],
+    })
+
+    rest = rest[end..]
+  }
+
+  numbers
 }
 
-fn ends_reference(tail: Str, following: [Text]) -> Bool {
-  if not tail.is_empty() { return tail is "." | "," | ";" | ":" | ")" | ")." | ")," }
-  linking_words.has(following.first() else return true)
+// The 1 in "1,5", "1.2", "1/2" or "1 000" is only part of a number.
+fn Number.is_whole(self) -> Bool {
+  @rest.bytes is not [',' | '.' | '/', '0'..='9', ..] | [' ', '0', '0'..='9', '0'..='9', ..]
+}
+
+fn Number.follows(self, joiners: [Text]) -> Bool {
+  joiners.has(unicode.lower(@gap.replace(" ", "")))
+}
+
+const range_joiners: List<Text> = ["-", "–", "—", "a", "ao", "até", "to"]
+const list_closers: List<Text> = ["e", "ou", "and", ",and", "or"]
+
+// How many of these numbers make up a reference that begins at the first: one step, or one range
+// or list of them. It's 0 if the first is wording.
+fn count_references(numbers: [Number]) -> Int {
+  (lead, noun) = split_last_word(numbers[0].before)
+  if not steps.step_words.has(noun.trim_suffix("s")) or not leads_to_reference(lead) { return 0 }
+
+  var count = 1
+  if noun.ends_with("s") {
+    while count < numbers.size and numbers[count].gap.trim() == "," { count += 1 }
+    if numbers.get(count) is some(last) and last.is_whole() {
+      if last.follows(list_closers) or (count == 1 and last.follows(range_joiners)) {
+        return count + 1
+      }
+    }
+
+    // With no word to close a list, its last number may be a count, as in "steps 1, 2, 3 times".
+    next = numbers[count - 1].rest.trim()
+    if count > 1 and next.bytes is not [] | ['.' | '!' | '?' | ')' | ']', ..] { count -= 1 }
+  }
+
+  if numbers[count - 1].is_whole() { count } else { count - 1 }
+}
+
+// After a word such as "nesta", "cada" or "this", the step is already known and a number is a
+// quantity, so none of those belongs here. README.md gives engineers this list.
+const leading_words: List<Text> = [
+  "o", "os", "a", "as", "do", "dos", "da", "das", "no", "nos", "na", "nas", "ao", "aos", "à", "às",
+  "após", "conforme", "ver", "veja", "repita", "repetir",
+  "repeat", "see", "from", "to", "in", "of", "at", "before", "after",
+]
+
+fn leads_to_reference(lead: Str) -> Bool {
+  last = lead.trim().bytes.last() else return true
+  last is '.' | '!' | '?' | '(' | '[' or leading_words.has(split_last_word(lead).1)
+}
+
+// The word is in lower case, and is empty if the text doesn't end in one.
+fn split_last_word(text: Str) -> (Str, Text) {
+  (lead, word) = unicode.split_suffix_where(text.trim(), unicode.is_letter)
+  (lead, unicode.lower(word))
 }

@@ -45,8 +45,8 @@ pub fn from_pasted(pasted: Str) -> List<Text> {
   if counts_upward { numbered.map(it => it.1) } else { lines }
 }
 
-const digits = ascii_set("0123456789")
-const step_words: List<Text> = ["step", "passo", "etapa"]
+pub const digits = ascii_set("0123456789")
+pub const step_words: List<Text> = ["step", "passo", "etapa"]
 
 // Word processors leave characters that can't be seen, and have two ways to spell an accent.
 fn words_of(text: Str) -> List<Text> {

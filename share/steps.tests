@@ -31,14 +31,14 @@ test "a quantity at the start of a step is kept" {
   expect tidy(text) == text
 }
 
-pub table Gap    | text: Str {
-  nothing    | ""
-  space      | " "
-  spaces     | "   "
-  tab        | "\t"
-  line       | "\r\n"
-  no_break   | "\u{a0}"
-  zero_width | "\u{200b}"
+pub table Gap | text: Str {
+  nothing     | ""
+  space       | " "
+  spaces      | "   "
+  tab         | "\t"
+  line        | "\r\n"
+  no_break    | "\u{a0}"
+  zero_width  | "\u{200b}"
 }
 
 test "no spacing and no number changes a wording" (gaps: List<Gap>, number: u16) {
