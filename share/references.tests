@@ -124,3 +124,13 @@ test "references that follow their steps are no change, however they're spaced" 
     expect (was, now, changes_after(shift, was, now)) == (was, now, (:reading, []))
   }
 }
+
+test "steps that differ only in their references aren't taken for one another" {
+  before: List<Str> = ["Pese", "Misture", "!Repita o passo 1", "!Repita o passo 2"]
+  after: List<Str> = ["Vista a touca", "Pese", "Misture", "!Repita o passo 2", "!Repita o passo 3"]
+  expect outline(before, after) == only_the_new_step
+}
+
+test "a step that's little but references is still recognized" {
+  expect changes_after(3, "Passos 1-3", "Passos 4-6") == (:reading, [])
+}
