@@ -134,3 +134,38 @@ test "steps that differ only in their references aren't taken for one another" {
 test "a step that's little but references is still recognized" {
   expect changes_after(3, "Passos 1-3", "Passos 4-6") == (:reading, [])
 }
+
+type Place = Int where 0 <= it < 12
+type Content = wash | rinse | weigh | repeat(Place) | range(Place, Place)
+
+// A step that both revisions have, and the ordinary ones that only the longer has in front of it.
+data Row { extras: List<Extra>, content: Content, is_critical: Bool }
+type Extra = wash | rinse | sweep
+
+fn written_out(rows: [Row]) -> List<Step> {
+  numbers = List.filled_by(rows.size, at => rows[..=at].sum(row => row.extras.size + 1))
+  rows.flat_map(row => {
+    text: Text = match row.content {
+      :wash => "wash"
+      :rinse => "rinse"
+      :weigh => "weigh"
+      :repeat(at) => "Repeat step {numbers[at % rows.size]}"
+      :range(first, last) => "Steps {numbers[first % rows.size]}-{numbers[last % rows.size]}"
+    }
+
+    row.extras.map(extra => Step { text: extra.name })
+      + [Step { text, is_critical: row.is_critical }]
+  })
+}
+
+test "if references are kept right, only the steps that came or went are shown" (rows: List<Row>) {
+  (shorter, longer) = (written_out(rows.map(row => Row { ..row, extras: [] })), written_out(rows))
+  extras = rows.sum(row => row.extras.size)
+  for (found, change) in [
+    (compare(shorter, longer), Change.added),
+    (compare(longer, shorter), Change.removed),
+  ] {
+    expect found.lines.flat_map(line => line.changes) == List.filled(extras, change)
+    expect found.demand == if extras == 0 { :nothing } else { :reading }
+  }
+}
