@@ -30,7 +30,7 @@ The rule has limits:
 - These are wording, so keeping them right is a rewording: "consulte passo 2", "Nota: passo 2", "o 2º passo", "o passo 5.1", the 3 in "do passo 1 ao 3" and the 5 in "os passos 1-3 e 5". Write "do passo 1 ao passo 3" and "os passos 1-3 e o passo 5". Nor are "1,5", "1/2" and "1 000" references to step 1.
 - A reference means the number that the app shows, which counts every line, notes included. It may not be the number in your document.
 - The app doesn't update references, or notice one that you left as it was when its step moved.
-- A reference isn't followed to a step that shows as removed and added. If a step is repeated word for word, it's followed only to the copy that the review doesn't show as added.
+- A reference isn't followed to a step that shows as removed and added. Which step became which is a guess, so among many look-alike steps a reference that's right may still show as a change. The review shows that before you publish.
 
 ## What's proved
 **About saved data** (src/rules.stet). These are checked on every change as it runs. They're also proved for every change but one, the loading of the sample factory, which calls `skip_proof`.

@@ -22,7 +22,7 @@ pub data Comparison { demand: Demand, lines: List<Line> }
 
 pub fn compare(before: [Step], after: [Step]) -> Comparison {
   found = pairing.pair_up(before, after)
-  was = demand.gists(references.renumbered(before, after, found.pairs))
+  was = demand.gists(renumbered(before, after, found))
   now = demand.gists(after)
 
   var lines = List.filled_by(after.size, to => added_line(to, after[to]))
@@ -53,6 +53,22 @@ pub fn inheriting(replaced: [Step], take pasted: List<Step>) -> List<Step> {
   }
 
   pasted
+}
+
+// Returns `before`, with the later text for each step whose only change is that its references have
+// followed their steps.
+fn renumbered(before: [Step], after: [Step], found: Pairing) -> List<Step> {
+  var updated: List<Step> = copy before
+  for pair in found.pairs {
+    (was, now) = (steps.tidy(before[pair.from].text), steps.tidy(after[pair.to].text))
+    if references.named_in(was).is_empty() { continue }
+
+    // Both are rewritten, so that "step 09" can become "step 10" and back.
+    expected = references.wording_with(was, number => found.new_number(number))
+    if expected == references.wording_with(now, number => number) { updated[pair.from].text = now }
+  }
+
+  updated
 }
 
 fn added_line(to: Size, step: Step) -> Line {

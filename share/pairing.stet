@@ -1,6 +1,7 @@
 // Works out which step of one revision became which step of another. It goes by what the steps say,
 // so it makes no difference whether an engineer edited a step, retyped it or pasted it.
 import unicode
+import ./references
 import ./steps { Step }
 
 // A step's position in the earlier revision, and in the later one.
@@ -12,6 +13,12 @@ pub fn Pair.crosses(self, other: Pair) -> Bool { (@from < other.from) != (@to < 
 // `moved` has the fewest of the `pairs` that account for the new order.
 pub data Pairing { pairs: List<Pair>, moved: List<Pair> }
 
+// A number that names no step, or one that has gone, stays as it is.
+pub fn Pairing.new_number(self, number: Int) -> Int {
+  pair = @pairs.first_where(it => it.from + 1 == number) else return number
+  pair.to + 1
+}
+
 // The percentage of their words that two steps share, if one is a rewording of the other. A step
 // that has also moved has only its words to be known by, so it needs more.
 const alike_in_place = 40
@@ -20,11 +27,53 @@ const alike_anywhere = 70
 pub fn pair_up(before: [Step], after: [Step]) -> Pairing {
   (earlier, later) = (candidates(before), candidates(after))
 
+  // Whether a reference has followed its step depends on the pairs, so the first pass ignores them.
+  rough = match_up(earlier, later, (_, a, b) => if a.may_be(b) { 0 } else { none })
+  if earlier.all(step => step.named.is_empty()) { return rough }
+
+  // If a step is repeated, the references to it tell which copy is which.
+  hinted = hinted_pairs(earlier, later, rough.pairs)
+  guess = match_up(earlier, later, (pair, a, b) => {
+    if not a.may_be(b) { none } else if hinted.has(pair) { 1 } else { 0 }
+  })
+
+  // Steps that differ only in their references can now be told apart, by the steps that they name.
+  expected = earlier.map(step => step.named.map(number => guess.new_number(number)))
+  match_up(earlier, later, (pair, a, b) => {
+    has_followed = a.may_be(b) and expected[pair.from] == b.named
+    if not has_followed and a.wording != b.wording { return none }
+    [has_followed, hinted.has(pair)].count(it => it)
+  })
+}
+
+// Returns what the references in these pairs would imply, if each had followed its step.
+fn hinted_pairs(earlier: [Candidate], later: [Candidate], pairs: [Pair]) -> Set<Pair> {
+  var hinted = Set<Pair>()
+  for pair in pairs {
+    (a, b) = (earlier[pair.from], later[pair.to])
+    if not a.may_be(b) or a.named.size != b.named.size { continue }
+    for at, was in a.named {
+      now = b.named[at]
+      if 1 <= was <= earlier.size and 1 <= now <= later.size {
+        hinted.add(Pair { from: was - 1, to: now - 1 })
+      }
+    }
+  }
+
+  hinted
+}
+
+// `same` gives none if two steps say different things, and otherwise 0 to 2, to break ties.
+fn match_up(
+  earlier: [Candidate],
+  later: [Candidate],
+  same: fn(Pair, Candidate, Candidate) -> Int?,
+) -> Pairing {
   // Steps that say the same come first, so that a step that moved isn't taken for a rewording of
   // the one that's now in its place.
-  var pairs = align(earlier, later, (_, a, b) => sameness(a, b))
-  add_best(edit pairs, earlier, later, (a, b) => {
-    if a.wording != b.wording { 0 } else if a.stretch == b.stretch { 2 } else { 1 }
+  var pairs = align(earlier, later, (pair, a, b) => tie_broken(importance(a, b), same(pair, a, b)))
+  add_best(edit pairs, earlier, later, (pair, a, b) => {
+    tie_broken(if a.stretch == b.stretch { 2 } else { 1 }, same(pair, a, b))
   })
 
   in_order = align(earlier, later, (pair, a, b) => {
@@ -36,22 +85,38 @@ pub fn pair_up(before: [Step], after: [Step]) -> Pairing {
   })
 
   pairs.append(in_order.filter(pair => not pairs.has(pair)))
-  add_best(edit pairs, earlier, later, (a, b) => likeness(a, b, alike_anywhere))
+  add_best(edit pairs, earlier, later, (_, a, b) => likeness(a, b, alike_anywhere))
 
   Pairing { moved: pairs.filter(pair => not in_order.has(pair)), pairs }
 }
 
 // `stretch` counts the critical steps before this one. It tells apart the copies of a step that's
 // repeated, such as washing hands.
-data Candidate { wording: Text, words: Set<Text>, is_critical: Bool, stretch: Int }
+data Candidate {
+  wording: Text,
+  named: List<Int>,
+  pattern: Text,  // the wording, with 0 for each step that's `named`
+  words: Set<Text>,
+  is_critical: Bool,
+  stretch: Int,
+}
+
+// Whether two steps say the same, if their references are left aside.
+fn Candidate.may_be(self, other: Candidate) -> Bool {
+  @wording == other.wording or @pattern == other.pattern
+}
 
 fn candidates(revision: [Step]) -> List<Candidate> {
   List.filled_by(revision.size, at => {
     step = revision[at]
-    lower = unicode.lower(step.text)
+    text = steps.tidy(step.text)
+    (wording, named) = (steps.wording(text), references.named_in(text))
+    lower = unicode.lower(text)
     words = unicode.split_where(lower, c => not unicode.is_word_char(c))
     Candidate {
-      wording: steps.wording(step.text),
+      wording,
+      named,
+      pattern: if named.is_empty() { wording } else { references.wording_with(text, _ => 0) },
       words: Set.of(words.filter(word => not word.is_empty()).map(word => Text(word))),
       is_critical: step.is_critical,
       stretch: revision[..at].count(it => it.is_critical),
@@ -60,13 +125,17 @@ fn candidates(revision: [Step]) -> List<Candidate> {
 }
 
 // A critical step outweighs all the ordinary ones together, so that the rest line up around it.
-fn sameness(a: Candidate, b: Candidate) -> Int {
-  if a.wording != b.wording { return 0 }
+fn importance(a: Candidate, b: Candidate) -> Int {
   match (a.is_critical, b.is_critical) {
     (true, true) => 3 * steps.max_steps
     (false, false) => 2
     else => 1
   }
+}
+
+// The least difference in weight outweighs the tie-breaks of all the steps together.
+fn tie_broken(weight: Int, tie_break: Int?) -> Int {
+  weight * 3 * steps.max_steps + (tie_break else return 0)
 }
 
 // The percentage of their words that two steps share, or 0 if that's under `least`.
@@ -89,12 +158,13 @@ fn add_best(
   edit pairs: List<Pair>,
   earlier: [Candidate],
   later: [Candidate],
-  score: fn(Candidate, Candidate) -> Int,
+  score: fn(Pair, Candidate, Candidate) -> Int,
 ) {
   var offers = List<(Int, Pair)>()
   for from, a in earlier {
     for to, b in later {
-      if is_free(pairs, Pair { from, to }) { offers.push((score(a, b), Pair { from, to })) }
+      pair = Pair { from, to }
+      if is_free(pairs, pair) { offers.push((score(pair, a, b), pair)) }
     }
   }
 

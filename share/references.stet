@@ -1,44 +1,32 @@
 // A step may name another, as in "Repeat step 4". If that one is renumbered, changing the 4 to
-// match is renumbering too, and not a rewording.
+// match is renumbering too, and not a rewording. This finds such numbers in a step that's tidied.
 import unicode
-import ./pairing { Pair }
-import ./steps { Step }
+import ./steps
 
-// Returns `before`, with the later text for each step whose only change is such a number.
-pub fn renumbered(before: [Step], after: [Step], pairs: [Pair]) -> List<Step> {
-  var updated: List<Step> = copy before
-  for pair in pairs {
-    expected = wording_with(before[pair.from].text, number => new_number(pairs, number))
-    if expected == wording_with(after[pair.to].text, number => number) {
-      updated[pair.from].text = after[pair.to].text
-    }
-  }
-
-  updated
-}
-
-// A number that names no step, or one that has gone, stays as it is.
-fn new_number(pairs: [Pair], number: Int) -> Int {
-  pair = pairs.first_where(it => it.from + 1 == number) else return number
-  pair.to + 1
-}
+// Returns the numbers of the steps that this one names.
+pub fn named_in(text: Str) -> List<Int> { references_in(text).map(it => it.0) }
 
 // Returns the wording that a step would have, if each of its references were put through `change`.
-fn wording_with(typed: Str, change: fn(Int) -> Int) -> Text {
-  text = steps.tidy(typed)
+pub fn wording_with(text: Str, change: fn(Int) -> Int) -> Text {
+  var rewritten = "", done = 0
+  for (named, number) in references_in(text) {
+    rewritten.add("{number.before[done..]}{change(named)}")
+    done = text.size - number.rest.size
+  }
+
+  steps.wording(rewritten + text[done..])
+}
+
+fn references_in(text: Str) -> List<(Int, Number)> {
   numbers = numbers_in(text)
-  var rewritten = "", references_end = 0
-  for at, number in numbers {
-    if at >= references_end { references_end = at + count_references(numbers[at..]) }
-    rewritten.add(number.gap)
-    if at < references_end and number.digits.parse_digits(10) is some(named) {
-      rewritten.add("{change(named)}")
-    } else {
-      rewritten.add(number.digits)
+  var found = List<(Int, Number)>()
+  for at in 0..numbers.size {
+    for number in numbers[at..at + count_references(numbers[at..])] {
+      if number.digits.parse_digits(10) is some(named) { found.push((named, number)) }
     }
   }
 
-  steps.wording(rewritten + (numbers.last()?.rest else text))
+  found
 }
 
 // A run of digits, and the text on each side. `gap` is the part of `before` since the previous run.

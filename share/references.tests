@@ -1,6 +1,6 @@
 import ./comparison { Change, compare, outline }
 import ./demand { Demand }
-import ./steps { Gap }
+import ./steps { Gap, Step }
 
 const learned: List<Str> = ["Pese a glicerina", "Misture por 10 min", "Verifique o pH"]
 
@@ -133,6 +133,52 @@ test "steps that differ only in their references aren't taken for one another" {
 
 test "a step that's little but references is still recognized" {
   expect changes_after(3, "Passos 1-3", "Passos 4-6") == (:reading, [])
+}
+
+test "a reference says which copy of a repeated step is the new one" {
+  after: List<Str> = ["Vista a touca", "Calce as luvas", "Enxágue", "Escove", "Enxágue", "Seque"]
+  expect outline(["Enxágue", "Seque", "!Passos 1-2"], after + ["!Passos 3-6"])
+    == ["0>1 added", "0>2 added", "1>3", "0>4 added", "0>5 added", "2>6", "3>7"]
+  expect outline(
+    ["Enxágue", "!Passos 1-2", "!Passos 2-3"],
+    after[..5] + ["!Passos 3-6", "!Passos 6-7"],
+  ) == ["0>1 added", "0>2 added", "1>3", "0>4 added", "0>5 added", "2>6", "3>7"]
+}
+
+test "a new step isn't taken for the one whose old reference it has" {
+  expect outline(
+    ["Pese", "Ver passo 1", "!Encha"],
+    ["Varra", "Pese", "Ver passo 2", "!Encha", "Ver passo 1"],
+  ) == ["0>1 added", "1>2", "2>3", "3>4", "0>5 added"]
+  expect outline(
+    ["Pese", "Ver passo 1", "!Repita o passo 2"],
+    ["Varra", "Pese", "Ver passo 2", "Ver passo 1", "!Repita o passo 3"],
+  ) == ["0>1 added", "1>2", "2>3", "0>4 added", "3>5"]
+}
+
+test "a number that names no step can't follow one" {
+  (was, now) = each(
+    ("0", "1"),
+    ("7", "8"),
+    ("1", "93372036854775807"),
+    ("99999999999999999998", "99999999999999999999"),
+  )
+  expect shown("Repita o passo {was}", "Repita o passo {now}") == a_critical_rewording
+}
+
+test "turning a reference to another copy of a step, or swapping two, is still a change" {
+  twice: List<Str> = ["Pese", "Encha", "Pese"]
+  expect outline(twice + ["!Ver passo 1"], twice + ["!Ver passo 3"])[3..] == ["4>4 reworded!"]
+  expect outline(
+    twice + ["!Ver passo 1", "!Ver passo 2"],
+    twice + ["!Ver passo 2", "!Ver passo 1"],
+  )[3..] == ["5>4", "4>5 moved!"]
+}
+
+test "references that are left as they were aren't a change" {
+  left: List<Str> = ["!Ver passo 1", "!Ver passo 2", "!Ver passo 3"]
+  expect outline(learned + left, ["Vista a touca"] + learned + left)
+    == only_the_new_step + ["5>6", "6>7"]
 }
 
 type Place = Int where 0 <= it < 12
