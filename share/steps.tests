@@ -77,3 +77,8 @@ expect from_pasted("2 kg of wax\n5 L of oil") == ["2 kg of wax", "5 L of oil"]
 expect from_pasted("5 Drums\n2 Cases") == ["5 Drums", "2 Cases"]
 expect from_pasted("5 kg of wax") == ["5 kg of wax"]
 expect from_pasted(" \n").is_empty()
+
+test "pasted quantities that count upward with a gap are kept" {
+  lines: List<Text> = ["2.5 Kg de cera", "Misture", "3.5 Kg de óleo"]
+  expect from_pasted(lines.join("\n")) == lines
+}

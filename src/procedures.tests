@@ -1,8 +1,8 @@
-import test_tabs { css }
+import test_tabs { BrowserTab, css }
 import server/scenarios { wait }
 import ./board { column_of }
 import ./drafting { published_texts, revise, write_draft }
-import ./fixtures { hotter, mixed_longer, trained_factory }
+import ./fixtures { Factory, hotter, mixed_longer, small_factory, trained_factory }
 import ./main { play }
 import ./sample { sample_operator, with_sample }
 
@@ -77,6 +77,39 @@ test "pasting the procedure with new numbers and spacing keeps its marks, and co
     expect published_texts(factory.edu, factory.mixer)
       == ["Wear gloves", "!Heat to 70°C", "Mix for 10min"]
     expect factory.progress() == (:qualified, 1)
+  })
+}
+
+// Opens the editor, and pastes a document in which the procedure is this section.
+fn paste_section(factory: Factory, section: Int) -> BrowserTab {
+  tab = factory.edu.open_tab("/procedures/{factory.mixer}/draft")
+  tab.click("Paste from a document")
+  tab.type(
+    "One step on each line",
+    "{section}.1 Pese a glicerina\nNota: use a balança 2\n{section}.2 Aqueça a 75 °C",
+  )
+  tab.click("Use 3 steps")
+  tab
+}
+
+test "a pasted document with a note in it can be renumbered at no cost" {
+  play(() => {
+    factory = small_factory()
+    first = paste_section(factory, 5)
+    expect [1, 2, 3].map(number => first.value("Step {number}"))
+      == ["Pese a glicerina", "Nota: use a balança 2", "Aqueça a 75 °C"]
+    first.click("Step 3 is critical")
+    first.click("Save and review")
+    first.click("Publish revision 2")
+    factory.tina.send(factory.demonstration(2))
+
+    second = paste_section(factory, 6)
+    second.click("Save and review")
+    expect second.is_visible("Nobody loses their qualification.")
+    second.click("Publish revision 3")
+    expect published_texts(factory.edu, factory.mixer)
+      == ["Pese a glicerina", "Nota: use a balança 2", "!Aqueça a 75 °C"]
+    expect factory.progress() == (:qualified, 2)
   })
 }
 
