@@ -82,3 +82,52 @@ test "pasted quantities that count upward with a gap are kept" {
   lines: List<Text> = ["2.5 Kg de cera", "Misture", "3.5 Kg de óleo"]
   expect from_pasted(lines.join("\n")) == lines
 }
+
+// How a document's numbering goes on to its next line.
+type Advance = next | deeper | shallower | new_section
+
+// A line with no number of its own, though it may begin with a quantity.
+table Aside | text: Str {
+  note      | "Nota: use a balança 2"
+  wax       | "1.1 Kg de cera"
+  water     | "1.2 Litros de água"
+  oil       | "2.1 kg de óleo"
+  drum      | "0.75 Tambor de base"
+  bottles   | "2 Frascos vão ao laboratório"
+}
+
+table Ending | text: Str {
+  space      | " "
+  tab        | "\t"
+  hyphen     | "-"
+  dot        | ". "
+  dash       | " – "
+}
+
+test "a pasted outline loses all of its numbers, and nothing else" (
+  section: u8,
+  last: (Advance, Ending),
+  others: List<(Advance, Ending)>,
+  asides: List<List<Aside>>,
+) {
+  var number: List<Int> = [Int(section) + 1, 1]
+  var pasted = "{number[0]}.1 Pese", expected: List<Text> = ["Pese"]
+  for at, (advance, ending) in others + [last] {
+    for aside in asides.get(at) else [] {
+      pasted.add("\n{aside.text}")
+      expected.push(aside.text)
+    }
+
+    if advance is :shallower { number.truncate(2) }
+    match advance {
+      :next | :shallower => number[number.size - 1] += 1
+      :deeper => number.push(1)
+      :new_section => number = [number[0] + 1, 1]
+    }
+
+    pasted.add("\n{number.map(part => "{part}").join(".")}{ending.text}Aqueça a {at} °C")
+    expected.push("Aqueça a {at} °C")
+  }
+
+  expect from_pasted(pasted) == expected
+}
