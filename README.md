@@ -16,6 +16,16 @@ To check a change, run `stet prove --thorough` and then `stet test --thorough --
 ## Numbers in a procedure
 Changing only labels, or references so that they name the same steps, asks nothing of anyone. Every other number is wording, so changing it is always shown, and in a critical step it needs a demonstration.
 
+### Labels
+A label comes at the start of a step, and is dropped.
+- **Typed or pasted,** these are always labels, so they're the safest: "3.", "3)", "(3)", "b)", "3.1.", "3.1)" and "Passo 3:". So are "3:" and "3.1 -" before a word.
+- **In pasted text,** so are two or more dotted numbers that begin sentences and run on without a gap, as 5.1, 5.2, 5.2.1 and 6.1 do. Lines with no number may come between them, and remain steps. If every line begins a sentence with a number, and they count upward, they're labels even with gaps or without dots.
+
+The rule has limits:
+- A sentence begins with a capital letter, and not with a common unit such as Kg, L or Litros. So "5.2 pH entre 5 e 6" keeps its number, and leaves a gap in the run. Write "5.2. pH entre 5 e 6".
+- A bare number stays in the wording if it's typed, or if it's pasted and fits neither case, such as the heading "5 Preparo" in a document with notes.
+- A pasted quantity that looks like part of the numbering is dropped, as in "2.5 Tambores de base" after "2.4 Pese". Write "2,5" or "2.5 tambores", and read the draft after pasting.
+
 ### References
 A whole number is a reference if it comes straight after "passo", "etapa" or "step", and that word opens a sentence or a bracket, or follows one of these. What follows the number doesn't matter.
 

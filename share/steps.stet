@@ -35,14 +35,17 @@ pub fn wording(text: Str) -> Text {
 
 // Returns the steps in text that was copied from a document, which has one on each line.
 pub fn from_pasted(pasted: Str) -> List<Text> {
-  lines = pasted.lines().map(line => tidy(line)).filter(line => not line.is_empty())
+  spaced = pasted.lines().map(line => words_of(line).join(" ")).filter(line => tidy(line) != "")
+  var lines = spaced.map(line => tidy(line))
   numbered = lines.filter_map(line => split_bare_number(line))
   counts_upward = lines.size > 1
     and numbered.size == lines.size
     and numbered == numbered.sorted()
     and Set.of(numbered.map(it => it.0)).size == lines.size
 
-  if counts_upward { numbered.map(it => it.1) } else { lines }
+  if counts_upward { return numbered.map(it => it.1) }
+  for line in outline_of(spaced) { lines[line.at] = line.sentence }
+  lines
 }
 
 pub const digits = ascii_set("0123456789")
@@ -58,16 +61,63 @@ fn words_of(text: Str) -> List<Text> {
   unicode.words(visible).map(word => unicode.nfc(word))
 }
 
+data DottedLine { at: Size, number: List<Int>, sentence: Text }
+
+// Returns the lines whose dotted numbers are labels, because two or more run on without a gap.
+fn outline_of(lines: [Text]) -> List<DottedLine> {
+  var runs = List<List<DottedLine>>()
+  for at, text in lines {
+    line = dotted_line(at, text.trim_prefix("•").trim()) else continue
+
+    // "6.1" could follow a quantity such as "5.5" too, so it goes to the longest run that it fits.
+    runs.sort_by(run => -run.size)
+    match runs.find_where(run => runs_on(run[run.size - 1].number, line.number)) {
+      some(found) => runs[found].push(line)
+      none => runs.push([line])
+    }
+  }
+
+  runs.filter(run => run.size > 1).flat_map(run => run)
+}
+
+// A number that's plainly a label, such as "5.1)", is part of its run too.
+fn dotted_line(at: Size, text: Str) -> DottedLine? {
+  number = try leading_number(text)
+  if number.size < 2 { return none }
+  DottedLine { at, number, sentence: tidy(after_label(text) else (try split_bare_number(text)).1) }
+}
+
+// After 5.2 comes 5.2.1, 5.3 or 6.1.
+fn runs_on(last: [Int], next: [Int]) -> Bool {
+  for level, part in next {
+    if last.get(level) != part {
+      return part - 1 == (last.get(level) else 0) and next[level + 1..].all(it => it == 1)
+    }
+  }
+
+  false
+}
+
+const units: List<Text> = [
+  "l", "ml", "kg", "g", "mg", "bar", "litro", "litros", "quilo", "quilos", "grama", "gramas",
+  "liters", "litres", "kilos", "grams",
+]
+
 // Splits a line such as "3.1 Mix" or "3-Mix". A sentence has to follow the number, and not a unit.
 fn split_bare_number(line: Str) -> (List<Int>, Text)? {
-  (number, rest) = unicode.split_prefix_where(line, c => c.is_digit() or c == '.')
-  sentence = (rest.strip_prefix("-") else rest).trim()
+  sentence = (try after_number(line)).trim_prefix("-").trim()
   (capitals, _) = unicode.split_prefix_where(sentence, unicode.is_upper)
-  if capitals.is_empty() or sentence.starts_with("L ") { return none }
+  (first_word, _) = sentence.cut_in(ascii_set(" .,;:/"))
+  if capitals.is_empty() or units.has(first_word.lower_ascii()) { return none }
+  (try leading_number(line), Text(sentence))
+}
 
+// Reads the "3" or "3.1" that a line begins with.
+fn leading_number(line: Str) -> List<Int>? {
+  number = line[..line.size - (try after_number(line)).size].trim()
   var parts = List<Int>()
   for part in number.split('.') { parts.push(try part.parse_digits(10)) }
-  (parts, Text(sentence))
+  parts
 }
 
 // Returns what follows a label such as "3.", "(3)", "b)", "3.1 -", "Passo 3:" or a bullet.

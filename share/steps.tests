@@ -131,3 +131,16 @@ test "a pasted outline loses all of its numbers, and nothing else" (
 
   expect from_pasted(pasted) == expected
 }
+
+test from_pasted {
+  "5.1 Pese\nNota"                               => ["5.1 Pese", "Nota"]
+  "5.1 Pese\nNota\n5.3 Aqueça"                   => ["5.1 Pese", "Nota", "5.3 Aqueça"]
+  "5.1 Pese\nNota\n6.2 Aqueça"                   => ["5.1 Pese", "Nota", "6.2 Aqueça"]
+  "2.5 Partes\nMisture\n2.5 Partes"              => ["2.5 Partes", "Misture", "2.5 Partes"]
+  "1 Tambor\nMisture\n2 Caixas"                  => ["1 Tambor", "Misture", "2 Caixas"]
+  "2.5 Kg de cera\n2.6 Kg de óleo"               => ["2.5 Kg de cera", "2.6 Kg de óleo"]
+  "1) 2.5 Partes\n2) Misture\n3) 2.6 Partes"     => ["2.5 Partes", "Misture", "2.6 Partes"]
+  "• 5.9 Pese\nNota\n• 5.10 Aqueça"              => ["Pese", "Nota", "Aqueça"]
+  "5.5 Partes\n5.1 Pese\n5.2 Aqueça\n6.1 Envase" => ["5.5 Partes", "Pese", "Aqueça", "Envase"]
+  "5.1 A\n5.2 B\nNota\n7.4 C\n7.5 D"             => ["A", "B", "Nota", "C", "D"]
+}
