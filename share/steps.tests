@@ -50,6 +50,34 @@ test "no spacing and no number changes a wording" (gaps: List<Gap>, number: u16)
   expect wording(respaced) == wording("Aqueça a fase (A) até 75 °C, por 10 min.")
 }
 
+// The degree sign is often typed for "º".
+const ordinal_endings: List<Text> = ["º", "ª", "°", ".º"]
+
+test "no ordinal label changes a wording" (number: u16, gap: Gap) {
+  for ending in ordinal_endings {
+    for form in [")", "passo_:", "passo_-", "Etapa_:", "etapa_–", "PASSO_—"] {
+      label = "{number}_{ending}_{form}_".replace("_", gap.text)
+      for text in ["Aqueça a 75 °C", "5 kg de cera"] { expect tidy("{label}{text}") == text }
+    }
+  }
+}
+
+test "an ordinal in any other form is kept" (number: u16) {
+  for ending in ordinal_endings {
+    for form in [
+      "# enxágue: use água",
+      "# lote - pese",
+      "# passo da bomba: abra",
+      "(#) Incline",
+      "# - Pese",
+      "Repita o # passo: pese",
+    ] {
+      text = form.replace("#", "{number}{ending}")
+      expect tidy(text) == text
+    }
+  }
+}
+
 test "publishing a step again leaves it as it is" (typed: Text) {
   expect tidy(tidy(typed)) == tidy(typed)
 }
