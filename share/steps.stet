@@ -50,6 +50,7 @@ pub fn from_pasted(pasted: Str) -> List<Text> {
 
 pub const digits = ascii_set("0123456789")
 pub const step_words: List<Text> = ["step", "passo", "etapa"]
+const label_marks: List<Text> = [":", "-", "–", "—"]
 
 // Word processors leave characters that can't be seen, and have two ways to spell an accent.
 fn words_of(text: Str) -> List<Text> {
@@ -120,15 +121,16 @@ fn leading_number(line: Str) -> List<Int>? {
   parts
 }
 
-// Returns what follows a label such as "3.", "(3)", "b)", "3.1 -", "Passo 3:" or a bullet.
+// Returns what follows a label such as "3.", "(3)", "b)", "3.1 -", "Passo 3:", "3º)" or a bullet.
 fn after_label(text: Str) -> Str? {
   if text.strip_prefix("•") is some(rest) { return rest }
   if after_bracket(text) is some(rest) { return rest }
+  if after_ordinal(text) is some(rest) { return end_of_ordinal_label(rest) }
 
   word = step_words.first_where(it => text.lower_ascii().starts_with(it))
   rest = try after_number(text[(word?.size else 0)..].trim())
   if rest.strip_prefix(".") is some(words) and after_number(words) is none { return words }
-  for mark in [":", "-", "–", "—"] {
+  for mark in label_marks {
     words = (rest.strip_prefix(mark) else continue).trim()
 
     // "10 - 15 minutes", "1:10" and "10-minute soak" are quantities.
@@ -137,6 +139,21 @@ fn after_label(text: Str) -> Str? {
   }
 
   none
+}
+
+// Returns what follows "3º", "3ª" or "3.º". The degree sign is often typed for "º".
+fn after_ordinal(text: Str) -> Str? {
+  var rest = (try after_number(text)).trim_prefix(".")
+  if rest.next_char() is some('º' | 'ª' | '°') { rest.trim() } else { none }
+}
+
+// Returns what follows the ")" or "passo:" that makes an ordinal a label, unlike "1º enxágue:".
+fn end_of_ordinal_label(text: Str) -> Str? {
+  word = step_words.first_where(it => text.lower_ascii().starts_with(it))
+    else return text.strip_prefix(")")
+  rest = text[word.size..].trim()
+  mark = try label_marks.first_where(it => rest.starts_with(it))
+  rest[mark.size..]
 }
 
 fn after_bracket(text: Str) -> Str? {
