@@ -113,6 +113,24 @@ test "a pasted document with a note in it can be renumbered at no cost" {
   })
 }
 
+test "a revision that was published with its numbers left in can be pasted again at no cost" {
+  play(() => {
+    factory = small_factory()
+    revise(factory.edu, factory.mixer, [
+      "5.1 Pese a glicerina",
+      "Nota: use a balança 2",
+      "!5.2 Aqueça a 75 °C",
+    ])
+    factory.tina.send(factory.demonstration(2))
+
+    tab = paste_section(factory, each(5, 6))
+    tab.click("Save and review")
+    expect tab.is_visible("Nobody loses their qualification.") and tab.count(css(".changed")) == 0
+    tab.click("Publish revision 3")
+    expect factory.progress() == (:qualified, 2)
+  })
+}
+
 test "a review judges each person from the revision that they learned" {
   play(() => {
     tab = with_sample().open_tab("/procedures")
