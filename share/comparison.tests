@@ -1,4 +1,5 @@
 import ./pairing { Phrase, generated, procedure }
+import ./steps { Advance, Aside, Ending, document }
 
 fn demand_of(before: [Str], after: [Str]) -> Demand {
   compare(procedure(before), procedure(after)).demand
@@ -32,6 +33,27 @@ test "renumbering and respacing ask for nothing" {
   before: List<Str> = ["1. Wear gloves", "!2. Add 10mL of dye"]
   after: List<Str> = ["10)  Wear   gloves ", "!Passo 20: Add 10 mL\nof dye"]
   expect demand_of(before, after) is :nothing and outline(before, after) == ["1>1", "2>2"]
+}
+
+test "a published revision loses the numbers that pasting drops at no cost, and keeps its marks" (
+  section: u8,
+  advances: List<Advance>,
+  asides: List<List<Aside>>,
+) {
+  (text, _) = document(section, advances.map(advance => (advance, Ending.space)), asides)
+  published = text.lines().map(line => Step { text: line, is_critical: true })
+  pasted = inheriting(published, steps.from_pasted(text).map(line => Step { text: line }))
+  found = compare(published, pasted)
+  expect found.demand is :nothing and found.changed_lines().is_empty()
+}
+
+test "a dotted number that's typed is wording, unless it's one of a run and is only dropped" {
+  typed: List<Str> = ["5.1 Pese", "!5.2 Aqueça a 75"]
+  expect outline(typed, typed) == ["1>1", "2>2"]
+  expect outline(typed, ["!5.2Aqueça a 75"]) == ["1>0 removed", "2>1"]
+  expect outline(typed, ["6.1 Pese", "!6.2 Aqueça a 75"]) == ["1>1 reworded", "2>2 reworded!"]
+  expect outline(typed, ["Pese", "!Aqueça a 80"]) == ["1>1", "2>2 reworded!"]
+  expect outline(["!2.5 Partes de cera"], ["!Partes de cera"]) == ["1>1 reworded!"]
 }
 
 // The demand when a step is put in front, and the critical last step changes from `was` to `now`.

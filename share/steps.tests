@@ -112,10 +112,10 @@ test "pasted quantities that count upward with a gap are kept" {
 }
 
 // How a document's numbering goes on to its next line.
-type Advance = next | deeper | shallower | new_section
+pub type Advance = next | deeper | shallower | new_section
 
 // A line with no number of its own, though it may begin with a quantity.
-table Aside | text: Str {
+pub table Aside | text: Str {
   note      | "Nota: use a balança 2"
   wax       | "1.1 Kg de cera"
   water     | "1.2 Litros de água"
@@ -124,7 +124,7 @@ table Aside | text: Str {
   bottles   | "2 Frascos vão ao laboratório"
 }
 
-table Ending | text: Str {
+pub table Ending | text: Str {
   space      | " "
   tab        | "\t"
   hyphen     | "-"
@@ -132,15 +132,11 @@ table Ending | text: Str {
   dash       | " – "
 }
 
-test "a pasted outline loses all of its numbers, and nothing else" (
-  section: u8,
-  last: (Advance, Ending),
-  others: List<(Advance, Ending)>,
-  asides: List<List<Aside>>,
-) {
+// Returns a document's text, and the steps in it.
+pub fn document(section: u8, moves: [(Advance, Ending)], asides: [List<Aside>]) -> (Text, List<Text>) {
   var number: List<Int> = [Int(section) + 1, 1]
   var pasted = "{number[0]}.1 Pese", expected: List<Text> = ["Pese"]
-  for at, (advance, ending) in others + [last] {
+  for at, (advance, ending) in moves {
     for aside in asides.get(at) else [] {
       pasted.add("\n{aside.text}")
       expected.push(aside.text)
@@ -157,6 +153,16 @@ test "a pasted outline loses all of its numbers, and nothing else" (
     expected.push("Aqueça a {at} °C")
   }
 
+  (pasted, expected)
+}
+
+test "a pasted outline loses all of its numbers, and nothing else" (
+  section: u8,
+  last: (Advance, Ending),
+  others: List<(Advance, Ending)>,
+  asides: List<List<Aside>>,
+) {
+  (pasted, expected) = document(section, others + [last], asides)
   expect from_pasted(pasted) == expected
 }
 
