@@ -21,8 +21,9 @@ pub data Line {
 pub data Comparison { demand: Demand, lines: List<Line> }
 
 pub fn compare(before: [Step], after: [Step]) -> Comparison {
-  found = pairing.pair_up(before, after)
-  was = demand.gists(renumbered(before, after, found))
+  known = steps.without_dropped_labels(before, after)
+  found = pairing.pair_up(known, after)
+  was = demand.gists(renumbered(known, after, found))
   now = demand.gists(after)
 
   var lines = List.filled_by(after.size, to => added_line(to, after[to]))
@@ -48,7 +49,7 @@ pub fn Comparison.changed_lines(self) -> List<Line> {
 
 // Returns the `pasted` steps, each with the id and the critical mark of the one that it replaces.
 pub fn inheriting(replaced: [Step], take pasted: List<Step>) -> List<Step> {
-  for pair in pairing.pair_up(replaced, pasted).pairs {
+  for pair in pairing.pair_up(steps.without_dropped_labels(replaced, pasted), pasted).pairs {
     pasted[pair.to] = Step { ..replaced[pair.from], text: pasted[pair.to].text }
   }
 

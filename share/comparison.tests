@@ -50,7 +50,9 @@ test "a published revision loses the numbers that pasting drops at no cost, and 
 test "a dotted number that's typed is wording, unless it's one of a run and is only dropped" {
   typed: List<Str> = ["5.1 Pese", "!5.2 Aqueça a 75"]
   expect outline(typed, typed) == ["1>1", "2>2"]
-  expect outline(typed, ["!5.2Aqueça a 75"]) == ["1>0 removed", "2>1"]
+  expect outline(typed, ["!5 .2Aqueça a 75"]) == ["1>0 removed", "2>1"]
+  expect outline(["5.1 Pese", "!5.2 Ver passo 1"], ["Varra", "5.1 Pese", "!5.2 Ver passo 2"])
+    == ["0>1 added", "1>2", "2>3"]
   expect outline(typed, ["6.1 Pese", "!6.2 Aqueça a 75"]) == ["1>1 reworded", "2>2 reworded!"]
   expect outline(typed, ["Pese", "!Aqueça a 80"]) == ["1>1", "2>2 reworded!"]
   expect outline(["!2.5 Partes de cera"], ["!Partes de cera"]) == ["1>1 reworded!"]

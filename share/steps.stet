@@ -48,6 +48,23 @@ pub fn from_pasted(pasted: Str) -> List<Text> {
   lines
 }
 
+// A revision may have been published with a run such as "5.1", "5.2" still in its steps. Returns it
+// without those that `after` has dropped, so that pasting the document again is only renumbering.
+pub fn without_dropped_labels(before: [Step], after: [Step]) -> List<Step> {
+  var updated: List<Step> = copy before
+  outline = outline_of(before.map(step => step.text))
+  if outline.is_empty() { return updated }
+
+  numbers = after.filter_map(step => split_bare_number(step.text)).map(it => it.0)
+  wordings = after.map(step => wording(step.text))
+  for line in outline {
+    is_kept = numbers.has(line.number) or wordings.has(wording(before[line.at].text))
+    if not is_kept { updated[line.at].text = line.sentence }
+  }
+
+  updated
+}
+
 pub const digits = ascii_set("0123456789")
 pub const step_words: List<Text> = ["step", "passo", "etapa"]
 const label_marks: List<Text> = [":", "-", "–", "—"]
