@@ -1,16 +1,11 @@
 # Notes
 
 ## Open questions
-The brief leaves these open. Each says what the app does today.
+Each says what the app does today.
 
-1. **May someone run a station while they still have ordinary changes to read?** Yes, since the brief only suspends people for critical ones. There's no deadline for reading.
-2. **Does a first qualification need a demonstration, even if no step is critical?** Yes.
-3. **Which changes are critical?** Adding, removing, rewording or moving a step that's critical in either revision, and marking a step as critical. So is moving an ordinary step past a critical one, since that changes what comes before it. Only taking the mark off a step is an ordinary change.
-4. **Is a space between two digits just spacing?** No: "2 5 L drums" and "25 L drums" say different things, so that's a rewording. A space before a group of three digits, as in "1 000", is just spacing.
-5. **Is a number at the start of a step its number, or a quantity?** It's dropped only if it's plainly a label, as in "3.", "3)", "3.1 -" or "Passo 3:". A bare "3" or "3.1" could be a quantity, as could the "3-" in "3-minute soak", so it stays in the wording, unless it's in a pasted list where every line counts upward. Changing such a number by hand is therefore a rewording, which the engineer sees before publishing.
-6. **If a comparison has both kinds of change, does the operator also confirm reading?** No. The trainer sees every change, and the demonstration covers the whole revision.
-7. **What if confirming an older revision would end a suspension?** It's refused. Otherwise someone could take missed revisions one at a time, and avoid the demonstration that the one comparison asks for. Any other sign-off for an older revision is accepted, and counts for that revision.
-8. **May an admin act as an engineer or a trainer?** Yes, as both, and under the same rules.
+1. **Is it a change when a step moves and a reference to it is left as it was?** No, since the wording is the same, though it now names another step. The engineer isn't warned.
+2. **Are "1 ao 3", "1 até 3", "1 ou 2", "1 or 2" and "1, 2, 3." ranges and lists too?** Yes, after the plural. In a list with only commas, a last number that doesn't end the sentence is wording, since it may be a count.
+3. **Does it cost anything to drop a run such as "5.1", "5.2" that a published revision still has in its steps?** No. A revision doesn't record whether it was pasted, so that holds for a typed run too.
 
 ## Rules that always hold
 
@@ -49,6 +44,14 @@ Nobody joins without an invitation, and a visitor sees nothing but the sign-in f
 - What's published is the draft that the engineer reviewed.
 
 ## Other rules
+- People may run a station while they have ordinary changes to read, and there's no deadline for reading.
+- A first qualification needs a demonstration, even if no step is critical.
+- It's a critical change to add, remove, reword or move a step that's critical in either revision, to mark a step as critical, or to move an ordinary step past a critical one. Only taking the mark off a step is an ordinary change.
+- If a comparison has both kinds of change, the demonstration covers the whole revision, and the operator doesn't also confirm reading.
+- Confirming an older revision is refused if it would end a suspension. Any other sign-off for an older revision is accepted, and counts for that revision.
+- An admin may act as an engineer and as a trainer, under the same rules.
+- A space between two digits is wording, as in "2 5 L drums", unless it's before a group of three, as in "1 000".
+- A number at the start of a step is dropped only if it's one of the labels that README.md lists. A typed "3", "3.1" or "3-minute" could be a quantity, so changing it is a rewording.
 - Steps are matched by what they say. One that shares under 40% of its words with the step it replaces, or under 70% if it has also moved, shows as removed and added.
 - A change of capitals or punctuation is a rewording.
 - A station has one draft, which its engineers share. A procedure has 1 to 100 steps of up to 500 characters, and blank steps are dropped when it's published.

@@ -2,7 +2,7 @@
 
 A training board for a cosmetics line, in Portuguese and English. The name means "up to date".
 
-Engineers publish revisions of each station's procedure, and see first whom one would suspend. Each operator is shown just the steps that were added, removed, reworded or moved since they last learned it. They confirm ordinary changes by reading, and a critical change stops them until a trainer has watched a demonstration. The board shows who may run what, and the records download as a spreadsheet. NOTES.md has the rules, and the questions that the brief left open.
+Engineers publish revisions of each station's procedure, and see first whom one would suspend. Each operator is shown just the steps that were added, removed, reworded or moved since they last learned it. They confirm ordinary changes by reading, and a critical change stops them until a trainer has watched a demonstration. The board shows who may run what, and the records download as a spreadsheet. NOTES.md has the rules, and the questions that are still open.
 
 ## Starting it
 It's written in Stet, and needs Node 22.15 or later.
@@ -52,7 +52,7 @@ The rule has limits:
 - A demonstration is for a revision that exists, and is later than the one last learned.
 - A reading is saved only if `State.due` says that reading is enough. That this compares the right revisions is only tested.
 
-**About a comparison** (share/demand.stet and share/standing.stet). These take each step's wording as given, and hold however the steps are paired.
+**About a comparison** (share/demand.stet and share/standing.stet). These take each step's wording as given, once its labels are dropped and its references followed, and hold however the steps are paired.
 - A revision asks for nothing exactly when it has the same wordings, in the same order, with the same critical marks.
 - It asks for a demonstration if it has a critical step that wasn't learned as one, if a learned critical step's wording has gone, or if two critical steps are in an order that wasn't learned.
 - It never asks for one if neither revision has a critical step.
@@ -61,17 +61,17 @@ The rule has limits:
 **About privacy** (src/access.stet). An operator can't open an entry in someone else's record, and the compiler checks that no query has another way in.
 
 ## What's only tested
-- Taking numbering and spacing out of a wording, and following a reference such as "repeat step 4".
+- Telling labels and references from other numbers, taking labels and spacing out of a wording, and following a reference to its step's new number.
 - Pairing steps, and so which are shown as added, removed, reworded or moved.
 - That ordinary changes beside a critical step only need reading, and that moving a step past a critical one needs a demonstration.
 - That missed revisions are judged as one comparison, and that a sign-off counts for the revision on the screen.
 - That what's published is the draft that was reviewed, and that no count or refusal gives away a draft or a colleague's standing.
 - Every screen, and what happens with stale screens, races, lost replies and crashes.
 
-test/largest.py runs 40 stations, with every step rewritten in every revision, through the built server. The board is worked out afresh after each save, and there it takes about 0.3 s. No native speaker has read the Portuguese.
+test/largest.py runs 40 stations, with every step rewritten in every revision, through the built server. The board is worked out afresh after each save, and there it takes about 0.3 s, or 0.5 s if every step has a reference. No native speaker has read the Portuguese.
 
 ## Finding your way
-- share/ has the comparison, which the server and the editor both use. Read steps, pairing, demand, comparison and standing, in that order.
+- share/ has the comparison, which the server and the editor both use. Read steps, references, pairing, demand, comparison and standing, in that order.
 - src/ is the server. Start with state.stet, rules.stet and access.stet. Its .tests files test the screens too.
 - site/src/ is the page, and site/catalogs/pt.json is its Portuguese.
 
