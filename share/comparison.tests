@@ -35,10 +35,14 @@ test "renumbering and respacing ask for nothing" {
   expect demand_of(before, after) is :nothing and outline(before, after) == ["1>1", "2>2"]
 }
 
+// These keep a document within the 100 steps that can be pasted.
+type Advances = List<Advance> where it.size <= 24
+type Asides = List<Aside> where it.size <= 3
+
 test "a published revision loses the numbers that pasting drops at no cost, and keeps its marks" (
   section: u8,
-  advances: List<Advance>,
-  asides: List<List<Aside>>,
+  advances: Advances,
+  asides: List<Asides>,
 ) {
   (text, _) = document(section, advances.map(advance => (advance, Ending.space)), asides)
   published = text.lines().map(line => Step { text: line, is_critical: true })

@@ -185,8 +185,12 @@ type Place = Int where 0 <= it < 12
 type Content = wash | rinse | weigh | repeat(Place) | range(Place, Place)
 
 // A step that both revisions have, and the ordinary ones that only the longer has in front of it.
-data Row { extras: List<Extra>, content: Content, is_critical: Bool }
+data Row { extras: Extras, content: Content, is_critical: Bool }
 type Extra = wash | rinse | sweep
+
+// These keep a procedure within its 100 steps.
+type Extras = List<Extra> where it.size <= 4
+type Rows = List<Row> where it.size <= 20
 
 fn written_out(rows: [Row]) -> List<Step> {
   numbers = List.filled_by(rows.size, at => rows[..=at].sum(row => row.extras.size + 1))
@@ -204,7 +208,7 @@ fn written_out(rows: [Row]) -> List<Step> {
   })
 }
 
-test "if references are kept right, only the steps that came or went are shown" (rows: List<Row>) {
+test "if references are kept right, only the steps that came or went are shown" (rows: Rows) {
   (shorter, longer) = (written_out(rows.map(row => Row { ..row, extras: [] })), written_out(rows))
   extras = rows.sum(row => row.extras.size)
   for (found, change) in [
