@@ -116,24 +116,28 @@ pub type Advance = next | deeper | shallower | new_section
 
 // A line with no number of its own, though it may begin with a quantity.
 pub table Aside | text: Str {
-  note      | "Nota: use a balança 2"
-  wax       | "1.1 Kg de cera"
-  water     | "1.2 Litros de água"
-  oil       | "2.1 kg de óleo"
-  drum      | "0.75 Tambor de base"
-  bottles   | "2 Frascos vão ao laboratório"
+  note          | "Nota: use a balança 2"
+  wax           | "1.1 Kg de cera"
+  water         | "1.2 Litros de água"
+  oil           | "2.1 kg de óleo"
+  drum          | "0.75 Tambor de base"
+  bottle        | "1 Frasco vai ao laboratório"
 }
 
 pub table Ending | text: Str {
-  space      | " "
-  tab        | "\t"
-  hyphen     | "-"
-  dot        | ". "
-  dash       | " – "
+  space          | " "
+  tab            | "\t"
+  hyphen         | "-"
+  dot            | ". "
+  dash           | " – "
 }
 
 // Returns a document's text, and the steps in it.
-pub fn document(section: u8, moves: [(Advance, Ending)], asides: [List<Aside>]) -> (Text, List<Text>) {
+pub fn document(
+  section: u8,
+  moves: [(Advance, Ending)],
+  asides: [List<Aside>],
+) -> (Text, List<Text>) {
   var number: List<Int> = [Int(section) + 1, 1]
   var pasted = "{number[0]}.1 Pese", expected: List<Text> = ["Pese"]
   for at, (advance, ending) in moves {
@@ -167,6 +171,7 @@ test "a pasted outline loses all of its numbers, and nothing else" (
 }
 
 test from_pasted {
+  "1.1 Pese\n2 Envase\n2.1 Encha"                => ["Pese", "Envase", "Encha"]
   "5.1 Pese\nNota"                               => ["5.1 Pese", "Nota"]
   "5.1 Pese\nNota\n5.3 Aqueça"                   => ["5.1 Pese", "Nota", "5.3 Aqueça"]
   "5.1 Pese\nNota\n6.2 Aqueça"                   => ["5.1 Pese", "Nota", "6.2 Aqueça"]
