@@ -9,7 +9,18 @@ pub type Standing = suspended | untrained | to_read | qualified
 
 pub fn Standing.is_cleared(self) -> Bool { self is :qualified | :to_read }
 
+// One comparison, of what was learned with the current revision, decides where someone stands.
+pub spec fn is_standing(standing: Standing, learned: List<Step>?, current: [Step]) -> Bool {
+  known = learned else return standing is :untrained
+  match comparison.compare(known, current).demand {
+    :nothing => standing is :qualified
+    :reading => standing is :to_read
+    :demonstration => standing is :suspended
+  }
+}
+
 pub fn standing_of(learned: List<Step>?, current: [Step]) -> Standing {
+  claim is_standing(result, learned, current)
   claim (result is :untrained) == (learned is none)
   claim result.is_cleared()
     == (learned is some(known) and demand_between(known, current) is not :demonstration)
@@ -29,6 +40,8 @@ pub type Due = nothing | reading | demonstration | current_revision
 // Returns what it takes to sign off the revision that's `shown`, which may no longer be `current`.
 pub fn due_for(learned: List<Step>?, shown: [Step], current: [Step]) -> Due {
   claim if learned is none { result is :demonstration }
+  claim (result is :demonstration) == not standing_of(learned, shown).is_cleared()
+  claim (result is :nothing) == (standing_of(learned, shown) is :qualified)
   claim if result is :reading { standing_of(learned, shown) is :to_read }
 
   // Reading never clears someone who wasn't cleared already.

@@ -110,11 +110,28 @@ pub fn State.steps_of(self, station_id: Str, number: Int) -> List<Step> {
 }
 
 pub fn State.standing(self, station_id: Str, learned: Int?) -> Standing {
+  claim @is_standing(result, station_id, learned)
+
   standing.standing_of(@learned_steps(station_id, learned), @current_steps(station_id))
 }
 
 // What it takes to go from the revision that was `learned` to the one that's `shown`.
 pub fn State.due(self, station_id: Str, learned: Int?, shown: Int) -> Due {
+  claim if shown > (learned else 0) and @revisions.row((station_id, shown)) is some(revision) {
+    result == standing.due_for(
+      @saved_if_learned(station_id, learned),
+      revision.steps,
+      @newest(station_id),
+    )
+  } else {
+    result is :nothing
+  }
+
+  // Reading never clears someone who wasn't cleared, whichever revision they read.
+  claim if result is :reading and @standing(station_id, shown).is_cleared() {
+    @standing(station_id, learned).is_cleared()
+  }
+
   if shown <= (learned else 0) or not @revisions.has((station_id, shown)) { return :nothing }
   standing.due_for(
     @learned_steps(station_id, learned),
@@ -129,6 +146,25 @@ pub fn State.current_steps(self, station_id: Str) -> List<Step> {
 
 pub fn State.learned_steps(self, station_id: Str, learned: Int?) -> List<Step>? {
   @steps_of(station_id, try learned)
+}
+
+// Missed revisions are judged as one comparison, since this reads only the learned and the newest.
+pub spec fn State.is_standing(self, found: Standing, station_id: Str, learned: Int?) -> Bool {
+  standing.is_standing(found, @saved_if_learned(station_id, learned), @newest(station_id))
+}
+
+// Claims read the revisions by these, so that they don't share a slip with `steps_of` and the like.
+pub spec fn State.saved(self, station_id: Str, number: Int) -> List<Step> {
+  if @revisions.row((station_id, number)) is some(revision) { revision.steps } else { [] }
+}
+
+pub spec fn State.saved_if_learned(self, station_id: Str, learned: Int?) -> List<Step>? {
+  if learned is some(number) { @saved(station_id, number) } else { none }
+}
+
+// Revisions are numbered with no gaps, so the newest one's number is their count.
+pub spec fn State.newest(self, station_id: Str) -> List<Step> {
+  @saved(station_id, @revisions.count_in(:under(station_id)))
 }
 
 pub const database = saved_state.Database<State>.new()
