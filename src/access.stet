@@ -78,6 +78,8 @@ pub fn entry(user: User, stored: Private<Entry>) -> Entry {
 
 // The revision of a station's procedure that someone last learned, if they have.
 pub fn learned(db: State, user: User, person_id: Str, station_id: Str) -> Int? {
+  claim if succeeds { result == db.last_learned(person_id, station_id) }
+
   permit_training_of(user, person_id)
   last = db.entries.count_under((person_id, station_id))
   entry(user, try db.entries.get((person_id, station_id, last))).learned()

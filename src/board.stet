@@ -15,6 +15,20 @@ pub data Board { people: List<Worker>, stations: List<BoardStation>, posts: List
 
 // An operator gets none, since screens that they use ask for this too.
 export query overview(user: User, db: State) -> Board? {
+  claim if succeeds and result is some(board) {
+    every post in board.posts { post.is_true_of(db) }
+  }
+
+  claim if succeeds and result is some(board) {
+    every person_id: Text {
+      every station_id: Text {
+        if db.is_assigned(person_id, station_id) {
+          posts.has_post(board.posts, person_id, station_id)
+        }
+      }
+    }
+  }
+
   if not access.may(user, :oversee) { return none }
   people = db.people.all().map(row => Worker { id: row.key(), name: row.value().name })
   stations = db.stations.all().map(row => BoardStation {
@@ -32,8 +46,48 @@ export query overview(user: User, db: State) -> Board? {
 
 // The posts that need a demonstration. Those who have asked for one come first, in that order.
 export query waiting(user: User, db: State) -> List<Post> {
+  claim if succeeds {
+    every post in result {
+      post.is_true_of(db) and not post.progress.standing.is_cleared()
+    }
+  }
+
+  claim if succeeds {
+    every person_id: Text {
+      every station_id: Text {
+        if is_stopped(db, person_id, station_id) { posts.has_post(result, person_id, station_id) }
+      }
+    }
+  }
+
   access.permit(user, :oversee)
-  posts.gather(db, user, db.assignments.all().keys())
+  all = posts.gather(db, user, db.assignments.all().keys())
+  prove every person_id: Text {
+    every station_id: Text {
+      if db.is_assigned(person_id, station_id) { posts.has_post(all, person_id, station_id) }
+    }
+  }
+
+  prove every post in all {
+    if is_stopped(db, post.person_id, post.station_id) { not post.progress.standing.is_cleared() }
+  }
+
+  queue_of(all)
+}
+
+fn queue_of(all: [Post]) -> List<Post> {
+  claim every post in result { all.has(post) and not post.progress.standing.is_cleared() }
+  claim every post in all {
+    post.progress.standing.is_cleared() or posts.has_post(result, post.person_id, post.station_id)
+  }
+
+  all
     .filter(post => not post.progress.standing.is_cleared())
     .sorted_by(post => (post.asked_at is none, post.asked_at else Moment.epoch()))
+}
+
+spec fn is_stopped(db: State, person_id: Str, station_id: Str) -> Bool {
+  learned = db.last_learned(person_id, station_id)
+  db.is_assigned(person_id, station_id)
+    and (learned is none or db.is_standing(:suspended, station_id, learned))
 }

@@ -23,11 +23,32 @@ pub data Post {
 
 pub Post is fields.Fields
 
+// Whether a post has the standing that follows from its own person's record.
+pub spec fn Post.is_true_of(self, db: State) -> Bool {
+  @progress.learned == db.last_learned(@person_id, @station_id)
+    and db.is_standing(@progress.standing, @station_id, @progress.learned)
+}
+
+pub spec fn has_post(posts: [Post], person_id: Str, station_id: Str) -> Bool {
+  any post in posts { post.person_id == person_id and post.station_id == station_id }
+}
+
 // Returns the posts for those of these assignments that haven't lapsed, the most urgent first.
 pub fn gather(db: State, user: User, assignments: [(Text, Text)]) -> List<Post> {
+  claim if succeeds { every post in result { post.is_true_of(db) and assignments.has((post.person_id, post.station_id)) } }
+  claim if succeeds {
+    every key in assignments { if db.is_assigned(key.0, key.1) { has_post(result, key.0, key.1) } }
+  }
+
   // Most of a crew has learned the same revision, so they share one comparison.
   var compared = Map<(Text, Int?), Progress>(), posts = List<Post>()
-  for key in assignments {
+  for at, key in assignments {
+    invariant every known, progress in compared {
+      progress.learned == known.1 and db.is_standing(progress.standing, known.0, known.1)
+    }
+    invariant every post in posts { post.is_true_of(db) and assignments.has((post.person_id, post.station_id)) }
+    invariant every done in assignments[..at] { if db.is_assigned(done.0, done.1) { has_post(posts, done.0, done.1) } }
+
     (person_id, station_id) = key
     if not db.is_assigned(person_id, station_id) { continue }
     learned = access.learned(db, user, person_id, station_id)
@@ -48,6 +69,8 @@ pub fn gather(db: State, user: User, assignments: [(Text, Text)]) -> List<Post> 
 }
 
 fn progress_from(db: State, station_id: Str, learned: Int?) -> Progress {
+  claim result.learned == learned and db.is_standing(result.standing, station_id, learned)
+
   current = db.current_revision(station_id)
   known = db.learned_steps(station_id, learned)
     else return Progress { standing: :untrained, learned, current, change_count: 0 }

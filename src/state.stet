@@ -164,7 +164,20 @@ pub spec fn State.saved_if_learned(self, station_id: Str, learned: Int?) -> List
 
 // Revisions are numbered with no gaps, so the newest one's number is their count.
 pub spec fn State.newest(self, station_id: Str) -> List<Step> {
-  @saved(station_id, @revisions.count_in(:under(station_id)))
+  @saved(station_id, @revisions.count_under(station_id))
+}
+
+pub spec fn State.record_size(self, person_id: Str, station_id: Str) -> Int {
+  @entries.count_under((person_id, station_id))
+}
+
+pub spec fn State.last_entry(self, person_id: Str, station_id: Str) -> Entry? {
+  opened(@entries.row((person_id, station_id, @record_size(person_id, station_id))))
+}
+
+pub spec fn State.last_learned(self, person_id: Str, station_id: Str) -> Int? {
+  entry = @last_entry(person_id, station_id) else return none
+  if entry.kind is :reading | :demonstration { entry.revision } else { none }
 }
 
 pub const database = saved_state.Database<State>.new()

@@ -25,11 +25,25 @@ pub ShownEntry is fields.Fields
 
 pub data Training { name: Text, posts: List<Post>, record: List<ShownEntry> }
 
+// Whether it has each of this person's stations, with where they stand, and nobody else's.
+spec fn Training.lists_stations_of(self, db: State, person_id: Str) -> Bool {
+  (every post in @posts { post.person_id == person_id and post.is_true_of(db) })
+    and every station_id: Text {
+      if db.is_assigned(person_id, station_id) { posts.has_post(@posts, person_id, station_id) }
+    }
+}
+
 export query of_person(user: User, db: State, person_id: Text) -> Training {
+  claim if succeeds { result.lists_stations_of(db, person_id) }
+
   training_of(db, user, person_id)
 }
 
-export query mine(user: User, db: State) -> Training { training_of(db, user, user.id) }
+export query mine(user: User, db: State) -> Training {
+  claim if succeeds { result.lists_stations_of(db, user.id) }
+
+  training_of(db, user, user.id)
+}
 
 // This includes people who have left, and stations that are retired.
 export query all_records(user: User, db: State) -> List<ShownEntry> {
