@@ -45,6 +45,10 @@ pub fn draft(db: State, user: User, station_id: Str) -> SavedDraft? {
 
 // ## Training records
 
+pub spec fn may_see(user: User, person_id: Str) -> Bool {
+  person_id == user.id or roles.with_rank(user.role) is not :operator
+}
+
 fn permit_training_of(user: User, person_id: Str) {
   if user.id != person_id { permit(user, :oversee) }
 }
@@ -70,7 +74,7 @@ pub fn trainee(db: State, user: User, person_id: Str) -> Profile {
 
 // This is the only way into a training record, apart from the rules' own.
 pub fn entry(user: User, stored: Private<Entry>) -> Entry {
-  claim succeeds == (stored.owner == user.id or roles.with_rank(user.role) is not :operator)
+  claim succeeds == may_see(user, stored.owner)
 
   permit_training_of(user, stored.owner)
   stored.read(private_rows.read_as(stored.owner)) else panic("the reader is the owner's")

@@ -4,12 +4,16 @@ import server/backend { Tx, User }
 import server/private_rows { Private }
 import ../share/standing { Due }
 import ./access
+import ./roles
 import ./state { Assignment, Entry, EntryKind, Request, State }
 import ./training { Sheet }
 
 pub type Note = state.Note
 
 export mutation confirm_reading(user: User, edit db: State, edit tx: Tx, seen: Seen<Sheet>) {
+  claim if succeeds { is_recorded(old db, db, seen.value, :reading) }
+  claim succeeds == (user.id == seen.value.person_id and is_due(old db, user, seen.value, :reading))
+
   access.permit_self(user, seen.value.person_id)
   check_due(db, user, seen, :reading)
   add_entry(edit db, tx, seen.value, :reading, "")
@@ -22,6 +26,11 @@ export mutation record_demonstration(
   seen: Seen<Sheet>,
   note: Note,
 ) {
+  spec is_witness =
+    roles.with_rank(user.role) is :trainer | :admin and user.id != seen.value.person_id
+  claim if succeeds { is_recorded(old db, db, seen.value, :demonstration) }
+  claim succeeds == (is_witness and is_due(old db, user, seen.value, :demonstration))
+
   sheet = seen.value
   access.permit_witness(user, sheet.person_id)
   check_due(db, user, seen, :demonstration)
@@ -48,6 +57,10 @@ export mutation ask_for_trainer(user: User, edit db: State, edit tx: Tx, seen: S
 
 // A record is never edited, so this is also how a mistaken sign-off is put right.
 export mutation revoke(user: User, edit db: State, edit tx: Tx, seen: Seen<Sheet>, reason: Note) {
+  claim if succeeds {
+    db.last_learned(seen.value.person_id, seen.value.station_id) is none
+  }
+
   sheet = seen.value
   access.permit(user, :train)
   check_unchanged(db, user, seen)
@@ -60,7 +73,33 @@ export mutation revoke(user: User, edit db: State, edit tx: Tx, seen: Seen<Sheet
   add_entry(edit db, tx, Sheet { ..sheet, revision }, :revocation, reason)
 }
 
+// Whether the records have gained just one entry, which is for the sheet's person and the sheet's
+// revision, even if a newer one has been published.
+spec fn is_recorded(before: State, after: State, sheet: Sheet, kind: EntryKind) -> Bool {
+  Sheet { person_id, station_id, revision, .. } = sheet
+  number = after.record_size(person_id, station_id)
+  number == before.record_size(person_id, station_id) + 1
+    and after.entries.differs_only_at(before.entries, (person_id, station_id, number))
+    and after.last_entry(person_id, station_id) is some(entry)
+    and entry.kind == kind
+    and entry.revision == revision
+}
+
+// Whether the record is as it was when the sheet was shown, and this sign-off is what it needs.
+spec fn is_due(db: State, user: User, sheet: Sheet, wanted: Due) -> Bool {
+  Sheet { person_id, station_id, revision, entry_count } = sheet
+  db.is_assigned(person_id, station_id)
+    and entry_count == db.record_size(person_id, station_id)
+    and db.due(station_id, db.last_learned(person_id, station_id), revision) == wanted
+    and access.may_see(
+      user,
+      db.entries.row((person_id, station_id, entry_count))?.owner else person_id,
+    )
+}
+
 pub fn add_entry(edit db: State, tx: Tx, sheet: Sheet, kind: EntryKind, note: Note) {
+  claim is_recorded(old db, db, sheet, kind)
+
   Sheet { person_id, station_id, revision, .. } = sheet
   number = db.entries.count_under((person_id, station_id)) + 1
   entry = Entry { kind, revision, signer_id: tx.user_id, signed_at: tx.now, note }
@@ -68,6 +107,10 @@ pub fn add_entry(edit db: State, tx: Tx, sheet: Sheet, kind: EntryKind, note: No
 }
 
 fn check_due(db: State, user: User, seen: Seen<Sheet>, wanted: Due) {
+  require wanted is :reading | :demonstration
+  claim succeeds
+    == (access.may_see(user, seen.value.person_id) and is_due(db, user, seen.value, wanted))
+
   Sheet { person_id, station_id, revision, .. } = seen.value
   check_unchanged(db, user, seen)
   if not db.is_assigned(person_id, station_id) {

@@ -168,7 +168,7 @@ pub spec fn State.newest(self, station_id: Str) -> List<Step> {
 }
 
 pub spec fn State.record_size(self, person_id: Str, station_id: Str) -> Int {
-  @entries.count_under((person_id, station_id))
+  min(@entries.count_in(:under((person_id, station_id))), Int.max_value())  // so that it fits a key
 }
 
 pub spec fn State.last_entry(self, person_id: Str, station_id: Str) -> Entry? {

@@ -81,6 +81,25 @@ export query lesson(
   station_id: Text,
   revision: Int,
 ) -> Lesson {
+  spec known = db.last_learned(person_id, station_id)
+
+  // The sheet that a sign-off sends back is for the revision whose steps are shown. Anyone who has
+  // learned an earlier one is shown a single comparison with that.
+  claim if succeeds {
+    result.sheet == Sheet { person_id, station_id, revision, entry_count: db.record_size(person_id, station_id) }
+  }
+
+  claim if succeeds {
+    from = if known is some(number) and number < revision { number } else { revision }
+    result.lines == comparison.compare(db.saved(station_id, from), db.saved(station_id, revision)).lines
+  }
+
+  claim if succeeds {
+    result.learned == known
+      and db.is_standing(result.standing, station_id, known)
+      and result.due == db.due(station_id, known, revision)
+  }
+
   sheet = sheet_for(db, user, person_id, station_id, revision)
   learned = access.learned(db, user, person_id, station_id)
   since = min(learned else revision, revision)
