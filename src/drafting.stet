@@ -6,6 +6,7 @@ import ../share/standing { Standing }
 import ../share/steps { Step }
 import ./access
 import ./posts
+import ./roles
 import ./state { Revision, SavedDraft, State, StationDetails }
 
 pub type ProcedureDraft = state.ProcedureDraft
@@ -16,6 +17,13 @@ pub data Proposal { station_id: Text, number: Int, draft: ProcedureDraft }
 // What publishing would do to one of the station's crew.
 pub data Effect { key person_id: Text, name: Text, now: Standing, afterward: Standing }
 
+spec fn Effect.is_true_of(self, db: State, proposal: Proposal) -> Bool {
+  learned = db.last_learned(@person_id, proposal.station_id)
+  known = db.saved_if_learned(proposal.station_id, learned)
+  db.is_standing(@now, proposal.station_id, learned)
+    and standing.is_standing(@afterward, known, steps.tidy_all(proposal.draft.steps))
+}
+
 pub data Workbench {
   station: StationDetails,
   published: List<Step>,
@@ -25,6 +33,10 @@ pub data Workbench {
 }
 
 export query open(user: User, db: State, station_id: Text) -> Workbench {
+  claim if succeeds {
+    every effect in result.effects { effect.is_true_of(db, result.proposal) }
+  }
+
   proposal = proposal_for(db, user, station_id)
   Workbench {
     station: access.station(db, station_id).details,
@@ -54,6 +66,22 @@ export mutation discard(user: User, edit db: State, seen: Seen<Proposal>) {
 }
 
 export mutation publish(user: User, edit db: State, edit tx: Tx, seen: Seen<Proposal>) {
+  spec reviewed = seen.value
+  spec key = (reviewed.station_id, reviewed.number)
+  claim if succeeds {
+    db.revisions.differs_only_at(old db.revisions, key)
+      and db.revisions.row(key) is some(revision)
+      and revision.steps == steps.tidy_all(reviewed.draft.steps)
+      and revision.note == reviewed.draft.note
+  }
+
+  claim succeeds
+    == (roles.with_rank(user.role) is :engineer | :admin
+      and (old db).stations.has(reviewed.station_id)
+      and (old db).drafts.row(reviewed.station_id)?.content == reviewed.draft
+      and reviewed.number == (old db).current_revision(reviewed.station_id) + 1
+      and not steps.tidy_all(reviewed.draft.steps).is_empty())
+
   station_id = seen.value.station_id
   proposal = proposal_for(db, user, station_id)
   seen.check_unchanged(proposal)
