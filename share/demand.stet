@@ -17,6 +17,9 @@ pub fn judge(before: [Gist], after: [Gist], pairs: [Pair]) -> Demand {
 
   claim (result is :nothing) == (before == after)
 
+  // A critical change suspends, and no other change does.
+  claim (result is :demonstration) == (before != after and has_critical_change(before, after, pairs))
+
   // Nobody is suspended over a procedure that has no critical steps.
   claim if result is :demonstration {
     before.any(step => step.is_critical) or after.any(step => step.is_critical)
@@ -85,6 +88,25 @@ pub fn is_critical_move(before: [Gist], after: [Gist], pairs: [Pair], pair: Pair
     pair.crosses(other)
       and (is_critical or before[other.from].is_critical or after[other.to].is_critical)
   })
+}
+
+// The critical changes that NOTES.md lists. Taking the mark off a step isn't among them.
+pub spec fn has_critical_change(before: [Gist], after: [Gist], pairs: [Pair]) -> Bool {
+  require pairs.all(pair => pair.from < before.size and pair.to < after.size)
+
+  is_removed = any from, step in before { step.is_critical and every pair in pairs { pair.from != from } }
+  is_added = any to, step in after { step.is_critical and every pair in pairs { pair.to != to } }
+  is_marked = any pair in pairs { after[pair.to].is_critical and not before[pair.from].is_critical }
+  is_reworded = any pair in pairs {
+    before[pair.from].is_critical and before[pair.from].wording != after[pair.to].wording
+  }
+
+  is_passed = any pair in pairs {
+    (before[pair.from].is_critical or after[pair.to].is_critical)
+      and any other in pairs { (other.from < pair.from) != (other.to < pair.to) or (other.from > pair.from) != (other.to > pair.to) }
+  }
+
+  is_removed or is_added or is_marked or is_reworded or is_passed
 }
 
 spec fn knows_order(learned: [Gist], first: Gist, second: Gist) -> Bool {
