@@ -13,8 +13,29 @@ pub fn Pair.crosses(self, other: Pair) -> Bool { (@from < other.from) != (@to < 
 // `moved` has the fewest of the `pairs` that account for the new order.
 pub data Pairing { pairs: List<Pair>, moved: List<Pair> }
 
+// No step is paired twice, and two steps only change their order if one of them has `moved`.
+pub spec fn Pairing.is_sound(self, old_size: Int, new_size: Int) -> Bool {
+  is_one_to_one(@pairs, old_size, new_size) and every pair in @pairs {
+    every other in @pairs {
+      if pair.crosses(other) { @moved.has(pair) or @moved.has(other) }
+    }
+  }
+}
+
+pub spec fn is_one_to_one(pairs: [Pair], old_size: Int, new_size: Int) -> Bool {
+  (every pair in pairs { pair.from < old_size and pair.to < new_size }) and every pair in pairs {
+    every other in pairs { (pair.from == other.from) == (pair.to == other.to) }
+  }
+}
+
 // A number that names no step, or one that has gone, stays as it is.
 pub fn Pairing.new_number(self, number: Int) -> Int {
+  claim if any pair in @pairs { pair.from + 1 == number } {
+    any pair in @pairs { pair.from + 1 == number and pair.to + 1 == result }
+  } else {
+    result == number
+  }
+
   pair = @pairs.first_where(it => it.from + 1 == number) else return number
   pair.to + 1
 }
@@ -25,6 +46,8 @@ const alike_in_place = 40
 const alike_anywhere = 70
 
 pub fn pair_up(before: [Step], after: [Step]) -> Pairing {
+  claim result.is_sound(before.size, after.size)
+
   (earlier, later) = (candidates(before), candidates(after))
 
   // Whether a reference has followed its step depends on the pairs, so the first pass ignores them.
@@ -69,6 +92,8 @@ fn match_up(
   later: [Candidate],
   same: fn(Pair, Candidate, Candidate) -> Int?,
 ) -> Pairing {
+  claim result.is_sound(earlier.size, later.size)
+
   // Steps that say the same come first, so that a step that moved isn't taken for a rewording of
   // the one that's now in its place.
   var pairs = align(earlier, later, (pair, a, b) => tie_broken(importance(a, b), same(pair, a, b)))
@@ -160,9 +185,16 @@ fn add_best(
   later: [Candidate],
   score: fn(Pair, Candidate, Candidate) -> Int,
 ) {
+  proved require is_one_to_one(pairs, earlier.size, later.size)
+  claim is_one_to_one(pairs, earlier.size, later.size)
+
   var offers = List<(Int, Pair)>()
   for from, a in earlier {
+    invariant every offer in offers { offer.1.from < earlier.size and offer.1.to < later.size }
+
     for to, b in later {
+      invariant every offer in offers { offer.1.from < earlier.size and offer.1.to < later.size }
+
       pair = Pair { from, to }
       if is_free(pairs, pair) { offers.push((score(pair, a, b), pair)) }
     }
@@ -171,6 +203,8 @@ fn add_best(
   offers.retain(offer => offer.0 > 0)
   offers.sort_by(offer => -offer.0)
   for offer in offers {
+    invariant is_one_to_one(pairs, earlier.size, later.size)
+
     if is_free(pairs, offer.1) { pairs.push(offer.1) }
   }
 }
@@ -182,10 +216,41 @@ fn align(
   later: [Candidate],
   weight: fn(Pair, Candidate, Candidate) -> Int,
 ) -> List<Pair> {
+  claim every pair in result { pair.from < earlier.size and pair.to < later.size }
+  claim every j in 0..result.size {
+    every i in 0..j {
+      result[i].from < result[j].from and result[i].to < result[j].to
+    }
+  }
+
+  claim every pair in result { weight(pair, earlier[pair.from], later[pair.to]) > 0 }
+
   // Each cell has the best total for the steps from those two positions on.
   var best = List.filled(earlier.size + 1, List.filled(later.size + 1, 0))
   for from, a in reverse earlier {
+    invariant best.size == earlier.size + 1 and every row in best { row.size == later.size + 1 }
+    invariant every j in 0..later.size { best[from][j] >= best[from][j + 1] }
+    invariant every i in from..earlier.size {
+      every j in 0..later.size {
+        best[i][j] == best[i + 1][j]
+          or best[i][j] == best[i][j + 1]
+          or weight(Pair { from: i, to: j }, earlier[i], later[j]) > 0
+      }
+    }
+
     for to, b in reverse later {
+      invariant best.size == earlier.size + 1 and every row in best { row.size == later.size + 1 }
+      invariant every j in 0..later.size { best[from + 1][j] >= best[from + 1][j + 1] }
+      invariant every j in to..later.size { best[from][j] >= best[from][j + 1] }
+      invariant every i in from..earlier.size {
+        every j in 0..later.size {
+          (i == from and j < to)
+            or best[i][j] == best[i + 1][j]
+            or best[i][j] == best[i][j + 1]
+            or weight(Pair { from: i, to: j }, earlier[i], later[j]) > 0
+        }
+      }
+
       if_paired = weight(Pair { from, to }, a, b) + best[from + 1][to + 1]
       best[from][to] = max(if_paired, max(best[from + 1][to], best[from][to + 1]))
     }
@@ -193,6 +258,12 @@ fn align(
 
   var pairs = List<Pair>(), at = Pair { from: 0, to: 0 }
   while at.from < earlier.size and at.to < later.size {
+    invariant every pair in pairs {
+      pair.from < earlier.size
+        and pair.to < later.size
+        and weight(pair, earlier[pair.from], later[pair.to]) > 0
+    }
+
     total = best[at.from][at.to]
     if total == best[at.from + 1][at.to] {
       at.from += 1
