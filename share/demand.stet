@@ -18,7 +18,8 @@ pub fn judge(before: [Gist], after: [Gist], pairs: [Pair]) -> Demand {
   claim (result is :nothing) == (before == after)
 
   // A critical change suspends, and no other change does.
-  claim (result is :demonstration) == (before != after and has_critical_change(before, after, pairs))
+  claim (result is :demonstration)
+    == (before != after and has_critical_change(before, after, pairs))
 
   // Nobody is suspended over a procedure that has no critical steps.
   claim if result is :demonstration {
@@ -94,16 +95,27 @@ pub fn is_critical_move(before: [Gist], after: [Gist], pairs: [Pair], pair: Pair
 pub spec fn has_critical_change(before: [Gist], after: [Gist], pairs: [Pair]) -> Bool {
   require pairs.all(pair => pair.from < before.size and pair.to < after.size)
 
-  is_removed = any from, step in before { step.is_critical and every pair in pairs { pair.from != from } }
-  is_added = any to, step in after { step.is_critical and every pair in pairs { pair.to != to } }
-  is_marked = any pair in pairs { after[pair.to].is_critical and not before[pair.from].is_critical }
+  is_removed = any from, step in before {
+    step.is_critical and every pair in pairs { pair.from != from }
+  }
+
+  is_added = any to, step in after {
+    step.is_critical and every pair in pairs { pair.to != to }
+  }
+
+  is_marked = any pair in pairs {
+    after[pair.to].is_critical and not before[pair.from].is_critical
+  }
+
   is_reworded = any pair in pairs {
     before[pair.from].is_critical and before[pair.from].wording != after[pair.to].wording
   }
 
   is_passed = any pair in pairs {
-    (before[pair.from].is_critical or after[pair.to].is_critical)
-      and any other in pairs { (other.from < pair.from) != (other.to < pair.to) or (other.from > pair.from) != (other.to > pair.to) }
+    (before[pair.from].is_critical or after[pair.to].is_critical) and any other in pairs {
+      (other.from < pair.from) != (other.to < pair.to)
+        or (other.from > pair.from) != (other.to > pair.to)
+    }
   }
 
   is_removed or is_added or is_marked or is_reworded or is_passed

@@ -13,21 +13,6 @@ pub fn Pair.crosses(self, other: Pair) -> Bool { (@from < other.from) != (@to < 
 // `moved` has the fewest of the `pairs` that account for the new order.
 pub data Pairing { pairs: List<Pair>, moved: List<Pair> }
 
-// No step is paired twice, and two steps only change their order if one of them has `moved`.
-pub spec fn Pairing.is_sound(self, old_size: Int, new_size: Int) -> Bool {
-  is_one_to_one(@pairs, old_size, new_size) and every pair in @pairs {
-    every other in @pairs {
-      if pair.crosses(other) { @moved.has(pair) or @moved.has(other) }
-    }
-  }
-}
-
-pub spec fn is_one_to_one(pairs: [Pair], old_size: Int, new_size: Int) -> Bool {
-  (every pair in pairs { pair.from < old_size and pair.to < new_size }) and every pair in pairs {
-    every other in pairs { (pair.from == other.from) == (pair.to == other.to) }
-  }
-}
-
 // A number that names no step, or one that has gone, stays as it is.
 pub fn Pairing.new_number(self, number: Int) -> Int {
   claim if any pair in @pairs { pair.from + 1 == number } {
@@ -47,8 +32,30 @@ const alike_anywhere = 70
 
 pub fn pair_up(before: [Step], after: [Step]) -> Pairing {
   claim result.is_sound(before.size, after.size)
+  claim if are_the_same(before, after) {
+    result.moved.is_empty()
+      and every at in 0..before.size { result.pairs.has(Pair { from: at, to: at }) }
+  }
+
+  // Wherever it has gone, a step that can't be mistaken for another is paired with itself.
+  claim every from in 0..before.size {
+    every to in 0..after.size {
+      if is_unmistakable(before, after, from, to) { result.pairs.has(Pair { from, to }) }
+    }
+  }
+
+  claim every pair in result.pairs {
+    (was, now) = (before[pair.from], after[pair.to])
+    steps.wording(was.text) == steps.wording(now.text) or are_alike(was, now) or has_reference(was)
+  }
 
   (earlier, later) = (candidates(before), candidates(after))
+  if is_unchanged(earlier, later) {
+    return Pairing {
+      pairs: List.filled_by(earlier.size, at => Pair { from: at, to: at }),
+      moved: [],
+    }
+  }
 
   // Whether a reference has followed its step depends on the pairs, so the first pass ignores them.
   rough = match_up(earlier, later, (_, a, b) => if a.may_be(b) { 0 } else { none })
@@ -67,6 +74,15 @@ pub fn pair_up(before: [Step], after: [Step]) -> Pairing {
     if not has_followed and a.wording != b.wording { return none }
     [has_followed, hinted.has(pair)].count(it => it)
   })
+}
+
+fn is_unchanged(earlier: [Candidate], later: [Candidate]) -> Bool {
+  if earlier.size != later.size { return false }
+  for at, a in earlier {
+    if a.wording != later[at].wording or a.is_critical != later[at].is_critical { return false }
+  }
+
+  true
 }
 
 // Returns what the references in these pairs would imply, if each had followed its step.
@@ -90,9 +106,25 @@ fn hinted_pairs(earlier: [Candidate], later: [Candidate], pairs: [Pair]) -> Set<
 fn match_up(
   earlier: [Candidate],
   later: [Candidate],
-  same: fn(Pair, Candidate, Candidate) -> Int?,
+  same: fn(Pair, Candidate, Candidate) -> Size?,
 ) -> Pairing {
   claim result.is_sound(earlier.size, later.size)
+  claim every pair in result.pairs {
+    (a, b) = (earlier[pair.from], later[pair.to])
+    same(pair, a, b) is not none or share_words(a.words, b.words)
+  }
+
+  // Of two steps that say the same, at least one is paired with a step that says the same.
+  claim every from, a in earlier {
+    every to, b in later {
+      if same(Pair { from, to }, a, b) is not none {
+        any pair in result.pairs {
+          (pair.from == from or pair.to == to)
+            and same(pair, earlier[pair.from], later[pair.to]) is not none
+        }
+      }
+    }
+  }
 
   // Steps that say the same come first, so that a step that moved isn't taken for a rewording of
   // the one that's now in its place.
@@ -120,7 +152,7 @@ fn match_up(
 data Candidate {
   wording: Text,
   named: List<Int>,
-  pattern: Text,  // the wording, with 0 for each step that's `named`
+  pattern: Text?,  // the wording with 0 for each step that's `named`, if there are any
   words: Set<Text>,
   is_critical: Bool,
   stretch: Int,
@@ -128,25 +160,37 @@ data Candidate {
 
 // Whether two steps say the same, if their references are left aside.
 fn Candidate.may_be(self, other: Candidate) -> Bool {
-  @wording == other.wording or @pattern == other.pattern
+  @wording == other.wording or (@pattern is not none and @pattern == other.pattern)
 }
 
 fn candidates(revision: [Step]) -> List<Candidate> {
+  claim result.size == revision.size
+  claim every at, step in revision {
+    result[at].wording == steps.wording(step.text)
+      and result[at].is_critical == step.is_critical
+      and (result[at].pattern is not none) == has_reference(step)
+      and identical(result[at].words, words_in(steps.tidy(step.text)))
+  }
+
   List.filled_by(revision.size, at => {
     step = revision[at]
     text = steps.tidy(step.text)
-    (wording, named) = (steps.wording(text), references.named_in(text))
-    lower = unicode.lower(text)
-    words = unicode.split_where(lower, c => not unicode.is_word_char(c))
+    named = references.named_in(text)
     Candidate {
-      wording,
+      wording: steps.wording(step.text),
       named,
-      pattern: if named.is_empty() { wording } else { references.wording_with(text, _ => 0) },
-      words: Set.of(words.filter(word => not word.is_empty()).map(word => Text(word))),
+      pattern: if named.is_empty() { none } else { references.wording_with(text, _ => 0) },
+      words: words_in(text),
       is_critical: step.is_critical,
       stretch: revision[..at].count(it => it.is_critical),
     }
   })
+}
+
+fn words_in(text: Str) -> Set<Text> {
+  lower = unicode.lower(text)
+  words = unicode.split_where(lower, c => not unicode.is_word_char(c))
+  Set.of(words.filter(word => not word.is_empty()).map(word => Text(word)))
 }
 
 // A critical step outweighs all the ordinary ones together, so that the rest line up around it.
@@ -159,12 +203,14 @@ fn importance(a: Candidate, b: Candidate) -> Int {
 }
 
 // The least difference in weight outweighs the tie-breaks of all the steps together.
-fn tie_broken(weight: Int, tie_break: Int?) -> Int {
+fn tie_broken(weight: Int, tie_break: Size?) -> Int {
   weight * 3 * steps.max_steps + (tie_break else return 0)
 }
 
 // The percentage of their words that two steps share, or 0 if that's under `least`.
 fn likeness(a: Candidate, b: Candidate, least: Int) -> Int {
+  claim if result > 0 and least >= 40 { share_words(a.words, b.words) }
+
   var shared = 0
   for word in a.words {
     if b.words.has(word) { shared += 1 }
@@ -187,13 +233,41 @@ fn add_best(
 ) {
   proved require is_one_to_one(pairs, earlier.size, later.size)
   claim is_one_to_one(pairs, earlier.size, later.size)
+  claim every pair in old pairs { pairs.has(pair) }
+  claim every pair in pairs {
+    (old pairs).has(pair) or score(pair, earlier[pair.from], later[pair.to]) > 0
+  }
+
+  claim every from, a in earlier {
+    every to, b in later {
+      if score(Pair { from, to }, a, b) > 0 { not is_free(pairs, Pair { from, to }) }
+    }
+  }
 
   var offers = List<(Int, Pair)>()
   for from, a in earlier {
-    invariant every offer in offers { offer.1.from < earlier.size and offer.1.to < later.size }
+    invariant every (points, pair) in offers {
+      pair.from < earlier.size
+        and pair.to < later.size
+        and points == score(pair, earlier[pair.from], later[pair.to])
+    }
+
+    invariant every i in 0..from {
+      every j in 0..later.size { is_offered(offers, pairs, Pair { from: i, to: j }) }
+    }
 
     for to, b in later {
-      invariant every offer in offers { offer.1.from < earlier.size and offer.1.to < later.size }
+      invariant every (points, pair) in offers {
+        pair.from < earlier.size
+          and pair.to < later.size
+          and points == score(pair, earlier[pair.from], later[pair.to])
+      }
+
+      invariant every i in 0..from {
+        every j in 0..later.size { is_offered(offers, pairs, Pair { from: i, to: j }) }
+      }
+
+      invariant every j in 0..to { is_offered(offers, pairs, Pair { from, to: j }) }
 
       pair = Pair { from, to }
       if is_free(pairs, pair) { offers.push((score(pair, a, b), pair)) }
@@ -202,8 +276,26 @@ fn add_best(
 
   offers.retain(offer => offer.0 > 0)
   offers.sort_by(offer => -offer.0)
-  for offer in offers {
+  prove every from, a in earlier {
+    every to, b in later {
+      if score(Pair { from, to }, a, b) > 0 { is_offered(offers, pairs, Pair { from, to }) }
+    }
+  }
+
+  prove every (_, pair) in offers {
+    pair.from < earlier.size
+      and pair.to < later.size
+      and score(pair, earlier[pair.from], later[pair.to]) > 0
+  }
+
+  for at, offer in offers {
     invariant is_one_to_one(pairs, earlier.size, later.size)
+    invariant every pair in old pairs { pairs.has(pair) }
+    invariant every pair in pairs {
+      (old pairs).has(pair) or score(pair, earlier[pair.from], later[pair.to]) > 0
+    }
+
+    invariant every done in offers[..at] { not is_free(pairs, done.1) }
 
     if is_free(pairs, offer.1) { pairs.push(offer.1) }
   }
@@ -276,4 +368,57 @@ fn align(
   }
 
   pairs
+}
+
+// ## What the claims mean
+
+// No step is paired twice, and two steps only change their order if one of them has `moved`.
+pub spec fn Pairing.is_sound(self, old_size: Int, new_size: Int) -> Bool {
+  is_one_to_one(@pairs, old_size, new_size) and every pair in @pairs {
+    every other in @pairs {
+      if pair.crosses(other) { @moved.has(pair) or @moved.has(other) }
+    }
+  }
+}
+
+pub spec fn is_one_to_one(pairs: [Pair], old_size: Int, new_size: Int) -> Bool {
+  (every pair in pairs { pair.from < old_size and pair.to < new_size }) and every pair in pairs {
+    every other in pairs { (pair.from == other.from) == (pair.to == other.to) }
+  }
+}
+
+// Whether two revisions differ in nothing but their labels and spacing.
+pub spec fn are_the_same(before: [Step], after: [Step]) -> Bool {
+  before.size == after.size and every at, step in before {
+    steps.wording(step.text) == steps.wording(after[at].text)
+      and step.is_critical == after[at].is_critical
+  }
+}
+
+// Whether these two steps have a wording that no other has, and name no step.
+pub spec fn is_unmistakable(before: [Step], after: [Step], from: Size, to: Size) -> Bool {
+  require from < before.size and to < after.size
+
+  wording = steps.wording(before[from].text)
+  (every at, step in before { (steps.wording(step.text) == wording) == (at == from) })
+    and (every at, step in after { (steps.wording(step.text) == wording) == (at == to) })
+    and not has_reference(before[from])
+    and not has_reference(after[to])
+}
+
+pub spec fn has_reference(step: Step) -> Bool {
+  not references.named_in(steps.tidy(step.text)).is_empty()
+}
+
+// Whether two steps share 40% of their words.
+pub spec fn are_alike(was: Step, now: Step) -> Bool {
+  share_words(words_in(steps.tidy(was.text)), words_in(steps.tidy(now.text)))
+}
+
+spec fn share_words(a: Set<Text>, b: Set<Text>) -> Bool {
+  100 * 2 * a.count(word => b.has(word)) >= 40 * (a.size + b.size)
+}
+
+spec fn is_offered(offers: [(Int, Pair)], pairs: [Pair], pair: Pair) -> Bool {
+  not is_free(pairs, pair) or any offer in offers { offer.1 == pair }
 }
