@@ -51,6 +51,17 @@ pub fn from_pasted(pasted: Str) -> List<Text> {
 // A revision may have been published with a run such as "5.1", "5.2" still in its steps. Returns it
 // without those that `after` has dropped, so that pasting the document again is only renumbering.
 pub fn without_dropped_labels(before: [Step], after: [Step]) -> List<Step> {
+  claim result.size == before.size
+  claim every at, step in before {
+    result[at].is_critical == step.is_critical
+      and (result[at].text == step.text or lacks_only_a_number(step.text, result[at].text))
+  }
+
+  // A step that's still there with its number keeps it.
+  claim every at, step in before {
+    if after.any(it => wording(it.text) == wording(step.text)) { result[at] == step }
+  }
+
   var updated: List<Step> = copy before
   outline = outline_of(before.map(step => step.text))
   if outline.is_empty() { return updated }
@@ -58,11 +69,50 @@ pub fn without_dropped_labels(before: [Step], after: [Step]) -> List<Step> {
   numbers = after.filter_map(step => split_bare_number(step.text)).map(it => it.0)
   wordings = after.map(step => wording(step.text))
   for line in outline {
-    is_kept = numbers.has(line.number) or wordings.has(wording(before[line.at].text))
-    if not is_kept { updated[line.at].text = line.sentence }
+    invariant updated.size == before.size
+    invariant every at, step in before {
+      updated[at].is_critical == step.is_critical
+        and (updated[at].text == step.text or lacks_only_a_number(step.text, updated[at].text))
+    }
+
+    invariant every at, step in before {
+      if after.any(it => wording(it.text) == wording(step.text)) { updated[at] == step }
+    }
+
+    text = before[line.at].text
+    is_kept = numbers.has(line.number) or wordings.has(wording(text))
+    if not is_kept { updated[line.at].text = without_bare_number(text) }
   }
 
   updated
+}
+
+// Any other label is left to `wording`, which drops it.
+fn without_bare_number(text: Str) -> Str {
+  claim result == text or lacks_only_a_number(text, result)
+
+  line = text.trim_prefix("•")
+  if split_bare_number(line.trim()) is none { return text }
+  number_end = line.skip(line.skip(0, spaces), number_bytes)
+  line[line.skip(number_end, separators)..]
+}
+
+const spaces = ascii_set(" \t\r\n")
+const number_bytes = ascii_set("0123456789.")
+const separators = ascii_set(" \t\r\n-")
+
+// Whether `now` is all of `was` but for one number at its start, with any bullet, hyphen or spaces.
+pub spec fn lacks_only_a_number(was: Str, now: Str) -> Bool {
+  line = was.trim_prefix("•")
+  if now.size > line.size or line.bytes[line.size - now.size..] != now.bytes { return false }
+  dropped = line.bytes[..line.size - now.size]
+  (every byte in dropped { byte is '0'..='9' | '.' | '-' or byte.is_space() })
+    and every at in 1..dropped.size {
+      // Only the first number goes.
+      if dropped[at] is '0'..='9' and dropped[at - 1] is not '0'..='9' | '.' {
+        every byte in dropped[..at] { byte.is_space() }
+      }
+    }
 }
 
 pub const digits = ascii_set("0123456789")
