@@ -59,17 +59,50 @@ pub fn inheriting(replaced: [Step], take pasted: List<Step>) -> List<Step> {
 // Returns `before`, with the later text for each step whose only change is that its references have
 // followed their steps.
 fn renumbered(before: [Step], after: [Step], found: Pairing) -> List<Step> {
-  var updated: List<Step> = copy before
-  for pair in found.pairs {
-    (was, now) = (steps.tidy(before[pair.from].text), steps.tidy(after[pair.to].text))
-    if references.named_in(was).is_empty() { continue }
+  proved require found.is_sound(before.size, after.size)
+  claim result.size == before.size
+  claim every from, step in before {
+    result[from].is_critical == step.is_critical
+      and (result[from].text == step.text or any pair in found.pairs { pair.from == from })
+  }
 
-    // Both are rewritten, so that "step 09" can become "step 10" and back.
-    expected = references.wording_with(was, number => found.new_number(number))
-    if expected == references.wording_with(now, number => number) { updated[pair.from].text = now }
+  claim every pair in found.pairs {
+    (was, now) = (before[pair.from], after[pair.to])
+    result[pair.from].text
+      == if only_references_followed(was, now, found) { now.text } else { was.text }
+  }
+
+  var updated: List<Step> = copy before
+  for at, pair in found.pairs {
+    invariant updated.size == before.size
+    invariant every from, step in before {
+      updated[from].is_critical == step.is_critical
+        and (updated[from].text == step.text or any done in found.pairs[..at] { done.from == from })
+    }
+
+    invariant every done in found.pairs[..at] {
+      (was, now) = (before[done.from], after[done.to])
+      updated[done.from].text
+        == if only_references_followed(was, now, found) { now.text } else { was.text }
+    }
+
+    if has_followed(before[pair.from], after[pair.to], found) {
+      updated[pair.from].text = after[pair.to].text
+    }
   }
 
   updated
+}
+
+fn has_followed(old_step: Step, new_step: Step, found: Pairing) -> Bool {
+  claim result == only_references_followed(old_step, new_step, found)
+
+  was = steps.tidy(old_step.text)
+  if references.named_in(was).is_empty() { return false }
+
+  // Both are rewritten, so that "step 09" can become "step 10" and back.
+  references.wording_with(was, number => found.new_number(number))
+    == references.wording_with(steps.tidy(new_step.text), number => number)
 }
 
 fn added_line(to: Size, step: Step) -> Line {
@@ -110,4 +143,14 @@ fn insert_removed(edit lines: List<Line>, before: [Step]) {
 
     place += 1
   }
+}
+
+// ## What the claims mean
+
+// Whether `now` is what `was` would say, if each reference had gone with the step that it names.
+spec fn only_references_followed(was: Step, now: Step, found: Pairing) -> Bool {
+  pairing.has_reference(was)
+    and steps.wording(
+      references.rewritten(steps.tidy(was.text), number => found.new_number(number))
+    ) == steps.wording(references.rewritten(steps.tidy(now.text), number => number))
 }

@@ -4,26 +4,70 @@ import unicode
 import ./steps
 
 // Returns the numbers of the steps that this one names.
-pub fn named_in(text: Str) -> List<Int> { references_in(text).map(it => it.0) }
+pub fn named_in(text: Str) -> List<Int> { references_in(text).map(it => it.named) }
 
 // Returns the wording that a step would have, if each of its references were put through `change`.
 pub fn wording_with(text: Str, change: fn(Int) -> Int) -> Text {
-  var rewritten = "", done = 0
-  for (named, number) in references_in(text) {
-    rewritten.add("{number.before[done..]}{change(named)}")
-    done = text.size - number.rest.size
-  }
-
-  steps.wording(rewritten + text[done..])
+  steps.wording(rewritten(text, change))
 }
 
-fn references_in(text: Str) -> List<(Int, Number)> {
-  numbers = numbers_in(text)
-  var found = List<(Int, Number)>()
-  for at in 0..numbers.size {
-    for number in numbers[at..at + count_references(numbers[at..])] {
-      if number.digits.parse_digits(10) is some(named) { found.push((named, number)) }
+// Returns the text with each of its references put through `change`.
+pub fn rewritten(text: Str, change: fn(Int) -> Int) -> Text {
+  claim result
+    == spliced(text, references_in(text), references_in(text).map(it => change(it.named)))
+
+  found = references_in(text)
+  with_numbers(text, found, found.map(it => change(it.named)))
+}
+
+// The number of a step, and where its digits are.
+data Reference { named: Int, start: Size, end: Size }
+
+fn with_numbers(text: Str, found: [Reference], numbers: [Int]) -> Text {
+  proved require are_numbers_in(text, found) and numbers.size == found.size
+  claim result == spliced(text, found, numbers)
+
+  // No word, unit or punctuation mark changes.
+  claim if every number in numbers { number >= 0 } {
+    without_digits(result) == without_digits(text)
+  }
+
+  var written = "", done: Size = 0
+  for at, reference in found {
+    invariant done == (if at == 0 { 0 } else { found[at - 1].end })
+    invariant written == spliced(text[..done], found[..at], numbers[..at])
+    invariant if every number in numbers { number >= 0 } {
+      without_digits(written) == without_digits(text.bytes[..done])
     }
+
+    prove without_digits(text.bytes[reference.start..reference.end]) == []
+    prove if numbers[at] >= 0 { without_digits(signed_decimal(numbers[at])) == [] }
+    prove text.bytes[..reference.end]
+      == text.bytes[..done]
+        + text.bytes[done..reference.start]
+        + text.bytes[reference.start..reference.end]
+    written.add("{text[done..reference.start]}{numbers[at]}")
+    done = reference.end
+  }
+
+  written + text[done..]
+}
+
+fn references_in(text: Str) -> List<Reference> {
+  claim are_numbers_in(text, result)
+
+  numbers = numbers_in(text)
+  var found = List<Reference>(), left = 0
+  for at, number in numbers {
+    left = max(left, count_references(numbers[at..]))
+    if left == 0 { continue }
+    left -= 1
+    named = number.digits.parse_digits(10) else continue
+    found.push(Reference {
+      named,
+      start: number.before.size,
+      end: number.before.size + number.digits.size,
+    })
   }
 
   found
@@ -33,17 +77,44 @@ fn references_in(text: Str) -> List<(Int, Number)> {
 data Number { before: Str, gap: Str, digits: Str, rest: Str }
 
 fn numbers_in(text: Str) -> List<Number> {
-  var numbers = List<Number>(), rest = text
-  while rest.find_in(steps.digits) is some(start) {
-    end = rest.skip(start, steps.digits)
+  claim every number in result {
+    is_run(text, number.before.size, number.before.size + number.digits.size)
+      and number.digits.bytes
+        == text.bytes[number.before.size..number.before.size + number.digits.size]
+  }
+
+  claim every j in 0..result.size {
+    every i in 0..j {
+      result[i].before.size + result[i].digits.size <= result[j].before.size
+    }
+  }
+
+  var numbers = List<Number>(), done: Size = 0
+  while text[done..].find_in(steps.digits) is some(gap) {
+    invariant done <= text.size and (done == 0 or done == text.size or not text[done].is_digit())
+    invariant every number in numbers { number.before.size + number.digits.size <= done }
+    invariant every number in numbers {
+      is_run(text, number.before.size, number.before.size + number.digits.size)
+        and number.digits.bytes
+          == text.bytes[number.before.size..number.before.size + number.digits.size]
+    }
+
+    invariant every j in 0..numbers.size {
+      every i in 0..j {
+        numbers[i].before.size + numbers[i].digits.size <= numbers[j].before.size
+      }
+    }
+
+    start = done + gap
+    end = text.skip(start, steps.digits)
     numbers.push(Number {
-      before: text[..text.size - rest.size + start],
-      gap: rest[..start],
-      digits: rest[start..end],
-      rest: rest[end..],
+      before: text[..start],
+      gap: text[done..start],
+      digits: text[start..end],
+      rest: text[end..],
     })
 
-    rest = rest[end..]
+    done = end
   }
 
   numbers
@@ -102,3 +173,34 @@ fn split_last_word(text: Str) -> (Str, Text) {
   (lead, word) = unicode.split_suffix_where(text.trim(), unicode.is_letter)
   (lead, unicode.lower(word))
 }
+
+// ## What the claims mean
+
+// Each reference is a whole run of digits that spells the step's number, and they're in order.
+spec fn are_numbers_in(text: [u8], found: [Reference]) -> Bool {
+  (every it in found {
+    is_run(text, it.start, it.end) and text[it.start..it.end].parse_digits(10) == it.named
+  })
+    and every j in 0..found.size {
+      every i in 0..j { found[i].end <= found[j].start }
+    }
+}
+
+spec fn is_run(text: [u8], start: Int, end: Int) -> Bool {
+  0 <= start < end <= text.size
+    and (every at in start..end { text[at].is_digit() })
+    and (start == 0 or not text[start - 1].is_digit())
+    and (end == text.size or not text[end].is_digit())
+}
+
+// The text with each reference's digits replaced, and every other byte as it was.
+spec fn spliced(text: [u8], found: [Reference], numbers: [Int]) -> [u8] {
+  last = found.last() else return text
+  number = numbers.last() else return text
+  if not (last.start <= last.end <= text.size) { return text }
+  spliced(text[..last.start], found[..found.size - 1], numbers[..numbers.size - 1])
+    + signed_decimal(number)
+    + text[last.end..]
+}
+
+spec fn without_digits(text: [u8]) -> [u8] { text.filter(byte => not byte.is_digit()) }
