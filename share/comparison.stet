@@ -21,26 +21,120 @@ pub data Line {
 pub data Comparison { demand: Demand, lines: List<Line> }
 
 pub fn compare(before: [Step], after: [Step]) -> Comparison {
-  known = steps.without_dropped_labels(before, after)
-  found = pairing.pair_up(known, after)
-  was = demand.gists(renumbered(known, after, found))
-  now = demand.gists(after)
+  spec basis = basis_of(before, after)
 
-  var lines = List.filled_by(after.size, to => added_line(to, after[to]))
-  for pair in found.pairs {
-    is_moved = found.moved.has(pair)
-    lines[pair.to] = Line {
-      ..lines[pair.to],
-      old_number: pair.from + 1,
-      old_text: before[pair.from].text,
-      changes: changes_to(was[pair.from], now[pair.to], is_moved),
-      needs_demonstration: demand.is_critical_edit(was[pair.from], now[pair.to])
-        or (is_moved and demand.is_critical_move(was, now, found.pairs, pair)),
+  // Every step of either revision has a line, and the later revision's are in order.
+  claim result.lines.filter(line => line.number is not none).map(line => line.step) == after
+  claim every to in 0..after.size {
+    any line in result.lines { line.number == to + 1 }
+  }
+
+  claim every from in 0..before.size {
+    any line in result.lines { line.old_number == from + 1 }
+  }
+
+  // Each line says what happened to its step, so no change is left out.
+  claim every line in result.lines { line.is_true_of(before, after, basis) }
+  claim every line in result.lines {
+    every other in result.lines {
+      if have_swapped(line, other) { line.changes.has(:moved) or other.changes.has(:moved) }
     }
   }
 
+  known = steps.without_dropped_labels(before, after)
+  found = pairing.pair_up(known, after)
+  followed = renumbered(known, after, found)
+  was = demand.gists(followed)
+  now = demand.gists(after)
+  prove every pair in found.pairs {
+    (was[pair.from].wording == now[pair.to].wording)
+      == says_the_same(known[pair.from], after[pair.to], found)
+  } by {
+    prove was[pair.from].wording == steps.wording(followed[pair.from].text)
+    prove now[pair.to].wording == steps.wording(after[pair.to].text)
+    prove followed[pair.from].text
+      == if has_followed(known[pair.from], after[pair.to], found) {
+        after[pair.to].text
+      } else {
+        known[pair.from].text
+      }
+
+    prove if has_followed(known[pair.from], after[pair.to], found) {
+      was[pair.from].wording == now[pair.to].wording
+    }
+
+    prove if not has_followed(known[pair.from], after[pair.to], found) {
+      was[pair.from].wording == steps.wording(known[pair.from].text)
+    }
+
+    cases has_followed(known[pair.from], after[pair.to], found)
+  }
+
+  prove every from, step in before { was[from].is_critical == step.is_critical }
+
+  var lines = later_lines(before, after, was, now, found)
+  prove every line in lines { line.is_true_of(before, after, basis) }
   insert_removed(edit lines, before)
   Comparison { demand: demand.judge(was, now, found.pairs), lines }
+}
+
+// Returns a line for each of the later steps.
+fn later_lines(
+  before: [Step],
+  after: [Step],
+  was: [Gist],
+  now: [Gist],
+  found: Pairing,
+) -> List<Line> {
+  proved require found.is_sound(before.size, after.size)
+    and was.size == before.size
+    and now.size == after.size
+  claim result.size == after.size
+  claim every to, line in result { line.number == to + 1 and line.step == after[to] }
+  claim every to, line in result {
+    line == added_line(to, after[to]) or any pair in found.pairs { pair.to == to }
+  }
+
+  claim every pair in found.pairs {
+    result[pair.to] == paired_line(before, after, was, now, found, pair)
+  }
+
+  var lines = List.filled_by(after.size, to => added_line(to, after[to]))
+  for at, pair in found.pairs {
+    invariant lines.size == after.size
+    invariant every to, line in lines { line.number == to + 1 and line.step == after[to] }
+    invariant every to, line in lines {
+      line == added_line(to, after[to]) or any done in found.pairs { done.to == to }
+    }
+
+    invariant every done in found.pairs[..at] {
+      lines[done.to] == paired_line(before, after, was, now, found, done)
+    }
+
+    lines[pair.to] = paired_line(before, after, was, now, found, pair)
+  }
+
+  lines
+}
+
+fn paired_line(
+  before: [Step],
+  after: [Step],
+  was: [Gist],
+  now: [Gist],
+  found: Pairing,
+  pair: Pair,
+) -> Line {
+  is_moved = found.moved.has(pair)
+  Line {
+    number: pair.to + 1,
+    old_number: pair.from + 1,
+    step: after[pair.to],
+    old_text: before[pair.from].text,
+    changes: changes_to(was[pair.from], now[pair.to], is_moved),
+    needs_demonstration: demand.is_critical_edit(was[pair.from], now[pair.to])
+      or (is_moved and demand.is_critical_move(was, now, found.pairs, pair)),
+  }
 }
 
 pub fn Comparison.changed_lines(self) -> List<Line> {
@@ -68,8 +162,7 @@ fn renumbered(before: [Step], after: [Step], found: Pairing) -> List<Step> {
 
   claim every pair in found.pairs {
     (was, now) = (before[pair.from], after[pair.to])
-    result[pair.from].text
-      == if only_references_followed(was, now, found) { now.text } else { was.text }
+    result[pair.from].text == if has_followed(was, now, found) { now.text } else { was.text }
   }
 
   var updated: List<Step> = copy before
@@ -82,8 +175,7 @@ fn renumbered(before: [Step], after: [Step], found: Pairing) -> List<Step> {
 
     invariant every done in found.pairs[..at] {
       (was, now) = (before[done.from], after[done.to])
-      updated[done.from].text
-        == if only_references_followed(was, now, found) { now.text } else { was.text }
+      updated[done.from].text == if has_followed(was, now, found) { now.text } else { was.text }
     }
 
     if has_followed(before[pair.from], after[pair.to], found) {
@@ -94,8 +186,14 @@ fn renumbered(before: [Step], after: [Step], found: Pairing) -> List<Step> {
   updated
 }
 
+// Whether the new step is what the old would say, if each reference had gone with the step it
+// names.
 fn has_followed(old_step: Step, new_step: Step, found: Pairing) -> Bool {
-  claim result == only_references_followed(old_step, new_step, found)
+  claim result
+    == (pairing.has_reference(old_step)
+      and steps.wording(
+        references.rewritten(steps.tidy(old_step.text), number => found.new_number(number))
+      ) == steps.wording(references.rewritten(steps.tidy(new_step.text), number => number)))
 
   was = steps.tidy(old_step.text)
   if references.named_in(was).is_empty() { return false }
@@ -116,6 +214,16 @@ fn added_line(to: Size, step: Step) -> Line {
 }
 
 fn changes_to(was: Gist, now: Gist, is_moved: Bool) -> List<Change> {
+  claim every change: Change {
+    result.has(change) == match change {
+      :reworded => was.wording != now.wording
+      :moved => is_moved
+      :made_critical => now.is_critical and not was.is_critical
+      :made_ordinary => was.is_critical and not now.is_critical
+      :added | :removed => false
+    }
+  }
+
   var changes = List<Change>()
   if was.wording != now.wording { changes.push(:reworded) }
   if is_moved { changes.push(:moved) }
@@ -126,8 +234,24 @@ fn changes_to(was: Gist, now: Gist, is_moved: Bool) -> List<Change> {
 
 // Each goes after the nearest earlier step that's still in its place.
 fn insert_removed(edit lines: List<Line>, before: [Step]) {
+  claim lines.filter(line => line.number is not none)
+    == (old lines).filter(line => line.number is not none)
+  claim every line in old lines { lines.has(line) }
+  claim every line in lines { (old lines).has(line) or is_removal(line, before, old lines) }
+  claim every from in 0..before.size {
+    any line in lines { line.old_number == from + 1 }
+  }
+
   var place = 0
   for from, step in before {
+    invariant lines.filter(line => line.number is not none)
+      == (old lines).filter(line => line.number is not none)
+    invariant every line in old lines { lines.has(line) }
+    invariant every line in lines { (old lines).has(line) or is_removal(line, before, old lines) }
+    invariant every done in 0..from {
+      any line in lines { line.old_number == done + 1 }
+    }
+
     if lines.find_where(line => line.old_number == from + 1) is some(at) {
       if not lines[at].changes.has(:moved) { place = at + 1 }
       continue
@@ -147,10 +271,56 @@ fn insert_removed(edit lines: List<Line>, before: [Step]) {
 
 // ## What the claims mean
 
-// Whether `now` is what `was` would say, if each reference had gone with the step that it names.
-spec fn only_references_followed(was: Step, now: Step, found: Pairing) -> Bool {
-  pairing.has_reference(was)
-    and steps.wording(
-      references.rewritten(steps.tidy(was.text), number => found.new_number(number))
-    ) == steps.wording(references.rewritten(steps.tidy(now.text), number => number))
+// What a comparison goes by: the earlier steps without any numbering that has since been dropped,
+// and which of them became which.
+spec data Basis { known: List<Step>, found: Pairing }
+
+spec fn basis_of(before: [Step], after: [Step]) -> Basis {
+  known = steps.without_dropped_labels(before, after)
+  Basis { known, found: pairing.pair_up(known, after) }
+}
+
+spec fn says_the_same(was: Step, now: Step, found: Pairing) -> Bool {
+  has_followed(was, now, found) or steps.wording(was.text) == steps.wording(now.text)
+}
+
+spec fn Line.is_true_of(self, before: [Step], after: [Step], basis: Basis) -> Bool {
+  match (@old_number, @number) {
+    (none, none) => false
+    (none, some(number)) => after.get(number - 1) == @step
+      and @changes == [:added]
+      and every pair in basis.found.pairs { pair.to + 1 != number }
+    (some(number), none) => before.get(number - 1) == @step
+      and @changes == [:removed]
+      and every pair in basis.found.pairs { pair.from + 1 != number }
+    (some(old_number), some(number)) => {
+      was = before.get(old_number - 1) else return false
+      known = basis.known.get(old_number - 1) else return false
+      after.get(number - 1) == @step
+        and @old_text == was.text
+        and (any pair in basis.found.pairs {
+          pair.from + 1 == old_number and pair.to + 1 == number
+        })
+        and @changes.has(:reworded) == not says_the_same(known, @step, basis.found)
+        and @changes.has(:made_critical) == (@step.is_critical and not was.is_critical)
+        and @changes.has(:made_ordinary) == (was.is_critical and not @step.is_critical)
+        and not @changes.has(:added)
+        and not @changes.has(:removed)
+    }
+  }
+}
+
+spec fn have_swapped(line: Line, other: Line) -> Bool {
+  (some(was), some(now), some(other_was), some(other_now)) =
+    (line.old_number, line.number, other.old_number, other.number) else return false
+  (was < other_was) != (now < other_now)
+}
+
+spec fn is_removal(line: Line, before: [Step], later: [Line]) -> Bool {
+  number = line.old_number else return false
+  line.number is none
+    and before.get(number - 1) == line.step
+    and line.changes == [:removed]
+    and line.needs_demonstration == line.step.is_critical
+    and every other in later { other.old_number != number }
 }

@@ -8,6 +8,11 @@ pub type Demand = nothing | reading | demonstration
 pub data Gist { wording: Text, is_critical: Bool }
 
 pub fn gists(revision: [Step]) -> List<Gist> {
+  claim result.size == revision.size
+  claim every at, step in revision {
+    result[at].wording == steps.wording(step.text) and result[at].is_critical == step.is_critical
+  }
+
   revision.map(step => Gist { wording: steps.wording(step.text), is_critical: step.is_critical })
 }
 
