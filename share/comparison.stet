@@ -1,4 +1,6 @@
 // Compares two revisions of a procedure, step by step.
+part comparison_proofs
+
 import ./demand { Demand, Gist }
 import ./pairing { Pair, Pairing }
 import ./references
@@ -41,40 +43,62 @@ pub fn compare(before: [Step], after: [Step]) -> Comparison {
     }
   }
 
+  // Changing only labels and spacing costs nothing, and leaves nothing to read.
+  claim if pairing.are_the_same(before, after) {
+    result.demand is :nothing and every line in result.lines { line.changes.is_empty() }
+  }
+
+  // Nothing else is free, unless references have followed their steps.
+  claim if result.demand is :nothing {
+    before.size == after.size and every at, step in before {
+      step.is_critical == after[at].is_critical and any now in after {
+        steps.wording(now.text) == steps.wording(after[at].text)
+          and says_the_same(basis.known[at], now, basis.found)
+      }
+    }
+  }
+
+  // Otherwise it takes a demonstration if the lines show a critical change, and only then.
+  claim if result.demand is not :nothing {
+    (result.demand is :demonstration) == shows_critical_change(result.lines)
+  }
+
+  // Whoever has something to catch up on is shown it, and the trainer is told what to watch.
+  claim if result.demand is not :nothing {
+    any line in result.lines { not line.changes.is_empty() }
+  }
+
+  claim if result.demand is not :nothing {
+    (result.demand is :demonstration) == any line in result.lines { line.needs_demonstration }
+  }
+
   known = steps.without_dropped_labels(before, after)
   found = pairing.pair_up(known, after)
-  followed = renumbered(known, after, found)
-  was = demand.gists(followed)
+  was = demand.gists(renumbered(known, after, found))
   now = demand.gists(after)
   prove every pair in found.pairs {
     (was[pair.from].wording == now[pair.to].wording)
       == says_the_same(known[pair.from], after[pair.to], found)
-  } by {
-    prove was[pair.from].wording == steps.wording(followed[pair.from].text)
-    prove now[pair.to].wording == steps.wording(after[pair.to].text)
-    prove followed[pair.from].text
-      == if has_followed(known[pair.from], after[pair.to], found) {
-        after[pair.to].text
-      } else {
-        known[pair.from].text
-      }
-
-    prove if has_followed(known[pair.from], after[pair.to], found) {
-      was[pair.from].wording == now[pair.to].wording
-    }
-
-    prove if not has_followed(known[pair.from], after[pair.to], found) {
-      was[pair.from].wording == steps.wording(known[pair.from].text)
-    }
-
-    cases has_followed(known[pair.from], after[pair.to], found)
   }
 
   prove every from, step in before { was[from].is_critical == step.is_critical }
+  prove if pairing.are_the_same(before, after) {
+    known == before and pairing.are_the_same(known, after)
+  }
+
+  prove if pairing.are_the_same(before, after) {
+    was.size == now.size and every at in 0..was.size { was[at] == now[at] }
+  }
 
   var lines = later_lines(before, after, was, now, found)
   prove every line in lines { line.is_true_of(before, after, basis) }
+  prove every line in lines { line.fits(was, now, found) }
   insert_removed(edit lines, before)
+  prove every line in lines { line.fits(was, now, found) }
+  prove are_lines_for(lines, was, now, found)
+  proof critical_change_is_shown(lines, was, now, found)
+  proof any_change_is_shown(lines, was, now, found)
+  proof no_change_is_made_up(lines, was, now, found)
   Comparison { demand: demand.judge(was, now, found.pairs), lines }
 }
 
@@ -214,6 +238,7 @@ fn added_line(to: Size, step: Step) -> Line {
 }
 
 fn changes_to(was: Gist, now: Gist, is_moved: Bool) -> List<Change> {
+  claim result.is_empty() == (was == now and not is_moved)
   claim every change: Change {
     result.has(change) == match change {
       :reworded => was.wording != now.wording
@@ -323,4 +348,16 @@ spec fn is_removal(line: Line, before: [Step], later: [Line]) -> Bool {
     and line.changes == [:removed]
     and line.needs_demonstration == line.step.is_critical
     and every other in later { other.old_number != number }
+}
+
+// A critical step was added, removed, reworded or marked, or has changed places with another.
+spec fn shows_critical_change(lines: [Line]) -> Bool {
+  any line in lines {
+    (line.step.is_critical or line.changes.has(:made_ordinary))
+      and (line.changes.has(:added)
+        or line.changes.has(:removed)
+        or line.changes.has(:reworded)
+        or line.changes.has(:made_critical)
+        or any other in lines { have_swapped(line, other) or have_swapped(other, line) })
+  }
 }

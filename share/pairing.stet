@@ -32,10 +32,7 @@ const alike_anywhere = 70
 
 pub fn pair_up(before: [Step], after: [Step]) -> Pairing {
   claim result.is_sound(before.size, after.size)
-  claim if are_the_same(before, after) {
-    result.moved.is_empty()
-      and every at in 0..before.size { result.pairs.has(Pair { from: at, to: at }) }
-  }
+  claim if are_the_same(before, after) { result.is_in_place(before.size) }
 
   // Wherever it has gone, a step that can't be mistaken for another is paired with itself.
   claim every from in 0..before.size {
@@ -385,6 +382,10 @@ pub spec fn is_one_to_one(pairs: [Pair], old_size: Int, new_size: Int) -> Bool {
   (every pair in pairs { pair.from < old_size and pair.to < new_size }) and every pair in pairs {
     every other in pairs { (pair.from == other.from) == (pair.to == other.to) }
   }
+}
+
+pub spec fn Pairing.is_in_place(self, size: Size) -> Bool {
+  @moved.is_empty() and every at in 0..size { @pairs.has(Pair { from: at, to: at }) }
 }
 
 // Whether two revisions differ in nothing but their labels and spacing.
