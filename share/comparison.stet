@@ -1,5 +1,6 @@
 // Compares two revisions of a procedure, step by step.
 part comparison_proofs
+part critical_steps
 
 import ./demand { Demand, Gist }
 import ./pairing { Pair, Pairing }
