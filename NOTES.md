@@ -6,6 +6,7 @@ Each says what the app does today.
 1. **Is it a change when a step moves and a reference to it is left as it was?** No, since the wording is the same, though it now names another step. The engineer isn't warned.
 2. **Are "1 ao 3", "1 até 3", "1 ou 2", "1 or 2" and "1, 2, 3." ranges and lists too?** Yes, after the plural. In a list with only commas, a last number that doesn't end the sentence is wording, since it may be a count.
 3. **Does it cost anything to drop a run such as "5.1", "5.2" that a published revision still has in its steps?** No. A revision doesn't record whether it was pasted, so that holds for a typed run too.
+4. **If a step loses its critical mark and either revision has it twice, which copy was the critical one?** The app can't tell. Where one answer means that the critical copy was removed or moved, it may ask for a demonstration, and the review shows that first.
 
 ## Rules that always hold
 

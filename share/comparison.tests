@@ -153,3 +153,49 @@ fn around_critical(start: [Chore], end: [Chore]) -> List<Step> {
     + procedure(["!Lock out"])
     + end.map(chore => Step { text: chore.name })
 }
+
+test "taking a mark off doesn't turn dropping one copy of a repeated step into a critical move" {
+  before: List<Str> = ["!Lock out", "Wash", "!Fill", "Wash", "Cap"]
+  expect outline(before, ["Lock out", "!Fill", "Cap", "Wash"])
+    == ["1>1 made_ordinary", "2>0 removed", "3>2", "5>3", "4>4 moved"]
+  expect demand_of(["Wash", "Cap", "!Fill", "Cap", "Wash"], ["Fill", "Wash", "Cap"]) is :reading
+}
+
+test "a critical step that goes isn't taken for an ordinary copy of it that stays" {
+  expect outline(["!Rinse", "Rinse"], ["Rinse"]) == ["1>0 removed!", "2>1"]
+  expect outline(["!Rinse", "Rinse"], ["Rinse", "Rinse"]) == ["1>1 made_ordinary", "2>2"]
+}
+
+// A critical step, and the ordinary ones that follow it in each revision.
+data Stretch { loses_mark: Bool, was: FewChores, now: FewChores }
+type FewChores = List<Chore> where it.size <= 4
+type Stretches = List<Stretch> where it.size <= 4
+
+test "with any marks taken off, only a step that goes to another stretch needs a demonstration" (
+  stretches: Stretches,
+  shuffles: List<u8>,
+) {
+  // Drawn stretches mostly cross, so this also tries some that only lose steps and reorder them.
+  var thinned: List<Stretch> = copy stretches
+  for at, edit stretch in thinned {
+    order = stretch.was.sorted_by(chore => shuffles.get(at * 3 + Int(chore)) else 0)
+    stretch.now = order[order.size - min(order.size, stretch.now.size)..]
+  }
+
+  for tried in [stretches[..], thinned[..]] {
+    var before = List<Step>(), after = List<Step>()
+    for at, stretch in tried {
+      text = if stretch.loses_mark { "Valve{at}" } else { "Lock out" }
+      before += [Step { text, is_critical: true }] + stretch.was.map(it => Step { text: it.name })
+      after += [Step { text, is_critical: not stretch.loses_mark }]
+        + stretch.now.map(it => Step { text: it.name })
+    }
+
+    has_crossed = Chore.all.any(chore => {
+      gains = tried.map(it => it.now.count(c => c == chore) - it.was.count(c => c == chore))
+      gains.any(gain => gain > 0) and gains.any(gain => gain < 0)
+    })
+
+    expect (compare(before, after).demand is :demonstration) == has_crossed
+  }
+}

@@ -126,8 +126,13 @@ fn match_up(
   // Steps that say the same come first, so that a step that moved isn't taken for a rewording of
   // the one that's now in its place.
   var pairs = align(earlier, later, (pair, a, b) => tie_broken(importance(a, b), same(pair, a, b)))
+
+  // Taking a mark off shifts the count of stretches, so that counts for less than these.
+  fences = pairs.filter(pair => earlier[pair.from].is_critical)
   add_best(edit pairs, earlier, later, (pair, a, b) => {
-    tie_broken(if a.stretch == b.stretch { 2 } else { 1 }, same(pair, a, b))
+    tie_break = same(pair, a, b) else return 0
+    fit = if fences.any(fence => fence.crosses(pair)) { 1 } else { 3 }
+    tie_broken(if a.stretch == b.stretch { fit + 1 } else { fit }, tie_break)
   })
 
   in_order = align(earlier, later, (pair, a, b) => {
@@ -153,6 +158,7 @@ data Candidate {
   words: Set<Text>,
   is_critical: Bool,
   stretch: Int,
+  is_repeated: Bool = false,  // only worked out for a critical step
 }
 
 // Whether two steps say the same, if their references are left aside.
@@ -169,7 +175,7 @@ fn candidates(revision: [Step]) -> List<Candidate> {
       and identical(result[at].words, words_in(steps.tidy(step.text)))
   }
 
-  List.filled_by(revision.size, at => {
+  var found = List.filled_by(revision.size, at => {
     step = revision[at]
     text = steps.tidy(step.text)
     named = references.named_in(text)
@@ -182,6 +188,10 @@ fn candidates(revision: [Step]) -> List<Candidate> {
       stretch: revision[..at].count(it => it.is_critical),
     }
   })
+
+  repeats = found.map(step => step.is_critical and found.count(other => other.may_be(step)) > 1)
+  for at, edit step in found { step.is_repeated = repeats[at] }
+  found
 }
 
 fn words_in(text: Str) -> Set<Text> {
@@ -190,10 +200,12 @@ fn words_in(text: Str) -> Set<Text> {
   Set.of(words.filter(word => not word.is_empty()).map(word => Text(word)))
 }
 
-// A critical step outweighs all the ordinary ones together, so that the rest line up around it.
+// A critical step outweighs all the ordinary ones together, so that the rest line up around it. So
+// does one that has lost its mark, by less, unless it may have gone and left an ordinary copy.
 fn importance(a: Candidate, b: Candidate) -> Int {
   match (a.is_critical, b.is_critical) {
-    (true, true) => 3 * steps.max_steps
+    (true, true) => 6 * steps.max_steps
+    (true, false) if not a.is_repeated => 3 * steps.max_steps
     (false, false) => 2
     else => 1
   }
