@@ -168,7 +168,27 @@ pub fn Comparison.changed_lines(self) -> List<Line> {
 
 // Returns the `pasted` steps, each with the id and the critical mark of the one that it replaces.
 pub fn inheriting(replaced: [Step], take pasted: List<Step>) -> List<Step> {
-  for pair in pairing.pair_up(steps.without_dropped_labels(replaced, pasted), pasted).pairs {
+  spec known = steps.without_dropped_labels(replaced, old pasted)
+  claim result.size == (old pasted).size
+    and every to, step in old pasted { result[to].text == step.text }
+
+  // A mark that went missing here would only be an ordinary change, so it would stop nobody.
+  claim every from, step in replaced {
+    every to in 0..result.size {
+      if pairing.is_unmistakable(known, old pasted, from, to) {
+        result[to].is_critical == step.is_critical
+      }
+    }
+  }
+
+  pairs = pairing.pair_up(steps.without_dropped_labels(replaced, pasted), pasted).pairs
+  for at, pair in pairs {
+    invariant pasted.size == (old pasted).size
+      and every to, step in old pasted { pasted[to].text == step.text }
+    invariant every done in pairs[..at] {
+      pasted[done.to].is_critical == replaced[done.from].is_critical
+    }
+
     pasted[pair.to] = Step { ..replaced[pair.from], text: pasted[pair.to].text }
   }
 
