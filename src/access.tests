@@ -1,4 +1,4 @@
-import calls { Seen }
+import calls { Edit, ExportCall, Seen }
 import server/access_test { Customer }
 import server/scenarios { Reply, anonymous }
 import server/two_worlds
@@ -9,7 +9,7 @@ import ./people { invited }
 import ./roles { Role }
 import ./sign_offs
 import ./stations { StationDetails }
-import ./training
+import ./training { Sheet }
 import ./board
 import ./crews
 import ./fixtures { Factory, as_at_first, hotter, mixed_longer, small_factory, trained_factory }
@@ -58,10 +58,16 @@ test "each role is refused just what NOTES.md's table keeps from it" with scenar
       user.post_call(saving_draft(edu, mixer, mixed_longer)),
       user.post_call(publishing(edu, mixer)),
       user.post_call(Server.stations.add(StationDetails { code: "C", name: "Capper", area: "A" })),
+      user.post_call(renaming(mixer)),
       user.post_call(Server.stations.set_retired(mixer, true)),
     ]
     expect_allowed(writing, role is :engineer | :admin)
   })
+}
+
+fn renaming(mixer: Str) -> ExportCall<StationDetails> {
+  details = StationDetails { code: "Mixer", name: "Mixer", area: "Line 1" }
+  Server.stations.update(mixer, Edit.of(details, StationDetails { ..details, name: "Blender" }))
 }
 
 fn expect_allowed(replies: [Reply], is_allowed: Bool) {
@@ -75,24 +81,37 @@ fn expect_allowed(replies: [Reply], is_allowed: Bool) {
 test "only an admin can tell what someone's email address is" with scenarios {
   set_time_limit(5m)
   two_worlds.run(play, worlds => {
-    (admin, (bo, _)) = (signed_in("admin"), invited("bo"))
+    (admin, (bo, bo_id)) = (signed_in("admin"), invited("bo"))
     _ = worlds.secretly_either(
       owner: admin,
       outsiders: [bo, anonymous()],
       () => admin.post_call(Server.people.invite("Ann", "ann@example.com", :operator)),
       () => admin.post_call(Server.people.invite("Ann", "amy@example.com", :operator)),
     )
+
+    _ = bo.post_call(Server.crews.assign("mixer", [bo_id, "ann@example.com"]))
   })
 }
 
 test "only engineers can tell that there's a draft" with scenarios {
   set_time_limit(5m)
   two_worlds.run(play, worlds => {
-    (edu, ana, tina) = (invited("edu", :engineer).0, joined("ana"), invited("tina", :trainer).0)
+    (edu, ana) = (invited("edu", :engineer).0, joined("ana"))
+    (tina, tina_id) = invited("tina", :trainer)
     mixer = published_station(edu, "Mixer", ["Mix"])
+    guess = Seen.of(edu.send(Server.drafting.open(mixer)).proposal)
+    overwriting = saving_draft(edu, mixer, ["Stir"])
     _ = worlds.secretly(owner: edu, outsiders: [ana, tina], () => {
       edu.post_call(saving_draft(edu, mixer, ["Add the new fragrance"]))
     })
+
+    // These fit only while there's no draft, so being told that it has changed would give it away.
+    for outsider in [ana, tina] {
+      _ = outsider.post_call(overwriting)
+      _ = outsider.post_call(Server.drafting.publish(guess))
+      _ = outsider.post_call(Server.drafting.discard(guess))
+      _ = outsider.post_call(Server.crews.assign(mixer, [tina_id]))
+    }
   })
 }
 
@@ -104,6 +123,20 @@ test "an operator can't tell whether a colleague is qualified" with scenarios {
     _ = worlds.secretly(owner: factory.tina, outsiders: [bia, anonymous()], () => {
       factory.tina.post_call(factory.demonstration(1))
     })
+
+    _ = bia.post_call(renaming(factory.mixer))
+
+    // A sheet has the size of its record, so a refusal could tell her whether she'd guessed that.
+    for person_id in [factory.ana_id, bia_id] {
+      _ = bia.post_call(Server.training.lesson(person_id, factory.mixer, 1))
+      for entry_count in 0..=1 {
+        seen = Seen.of(Sheet { person_id, station_id: factory.mixer, revision: 1, entry_count })
+        _ = bia.post_call(Server.sign_offs.confirm_reading(seen))
+        _ = bia.post_call(Server.sign_offs.ask_for_trainer(seen))
+        _ = bia.post_call(Server.sign_offs.record_demonstration(seen, ""))
+        _ = bia.post_call(Server.sign_offs.revoke(seen, "A guess"))
+      }
+    }
   })
 }
 

@@ -23,7 +23,7 @@ pub data Publication { key number: Int, note: Text, author: Text, published_at: 
 pub data Procedure { summary: Summary, lines: List<Line>, history: List<Publication> }
 
 export query list(user: User, db: State) -> List<Summary> {
-  db.stations.all().map(row => summary(db, user, row.key(), row.value()))
+  db.stations.all().to_list().map(((id, station)) => summary(db, user, id, station))
 }
 
 export query one(user: User, db: State, station_id: Text) -> Procedure {
@@ -31,10 +31,9 @@ export query one(user: User, db: State, station_id: Text) -> Procedure {
   Procedure {
     summary: summary(db, user, station_id, access.station(db, station_id)),
     lines: comparison.compare(steps, steps).lines,
-    history: db.revisions.all().under(station_id).reversed().map(row => {
-      revision = row.value()
+    history: db.revisions.all().under(station_id).reversed().to_list().map(((key, revision)) => {
       Publication {
-        number: row.key().1,
+        number: key.1,
         note: revision.note,
         author: db.name_of(revision.author_id),
         published_at: revision.published_at,
