@@ -1,9 +1,11 @@
 import tasks
 import server/scenarios { kill, start }
+import ../share/standing { Standing }
 import ./account { signed_in }
 import ./crews
-import ./drafting { revise }
-import ./fixtures { as_at_first, hotter, mixed_longer, small_factory, trained_factory }
+import ./board
+import ./drafting { publishing, revise, write_draft }
+import ./fixtures { Factory, as_at_first, hotter, mixed_longer, small_factory, trained_factory }
 import ./main { play }
 import ./people { invited }
 
@@ -171,4 +173,154 @@ test "a sign-off is saved once, through crashes, disk failures and a restart" {
     expect factory.progress() == (:qualified, 1)
     expect factory.ana.send(Server.training.mine()).record.size == 1
   })
+}
+
+test "a sign-off that races a new revision counts for the one that was shown, whichever is first" {
+  play(() => {
+    factory = small_factory()
+    write_draft(factory.edu, factory.mixer, hotter)
+    racers = [
+      (copy factory.tina, factory.demonstration(1)),
+      (copy factory.edu, publishing(factory.edu, factory.mixer)),
+    ]
+
+    statuses =
+      simulate(only: [], () => tasks.map(racers, ((user, call)) => user.post_call(call).status()))
+    expect statuses == [200, 200]
+    expect factory.progress() == (:suspended, 1)
+  })
+}
+
+// ## The server against a plain model of NOTES.md, which shares none of its code
+
+// One revision of the mixer's procedure. It begins with no change, and with the heat critical.
+data Recipe { is_hotter: Bool = false, is_unmarked: Bool = false, is_longer: Bool = false }
+
+fn Recipe.texts(self, label: Int) -> List<Text> {
+  mark = if @is_unmarked { "" } else { "!" }
+  [
+    "{label}) Wear gloves",
+    "{mark}Heat to {if @is_hotter { 80 } else { 70 }} °C",
+    "Mix for {if @is_longer { 15 } else { 10 }} min",
+  ]
+}
+
+// `record` has the revision that each entry left Ana knowing.
+data Model { recipes: List<Recipe>, record: List<Int?> }
+
+fn Model.learned(self) -> Int? { try @record.last() }
+
+fn Model.standing(self, learned: Int?, revision: Int) -> Standing {
+  (was, now) = (@recipes[(learned else return :untrained) - 1], @recipes[revision - 1])
+  if was == now { return :qualified }
+  if was.is_unmarked and not now.is_unmarked { return :suspended }
+  if was.is_hotter != now.is_hotter and not was.is_unmarked { :suspended } else { :to_read }
+}
+
+fn Model.may_run(self, learned: Int?) -> Bool {
+  @standing(learned, @recipes.size) is :qualified | :to_read
+}
+
+fn Model.accepts(self, sheet: Sheet, kind: EntryKind) -> Bool {
+  if sheet.entry_count != @record.size { return false }
+  is_later = sheet.revision > (@learned() else 0)
+  toward_sheet = @standing(@learned(), sheet.revision)
+  match kind {
+    :revocation => @learned() is not none
+    :demonstration => is_later and toward_sheet is :untrained | :suspended
+    :reading => is_later
+      and toward_sheet is :to_read
+      and (@may_run(@learned()) or not @may_run(sheet.revision))
+  }
+}
+
+// A lesson can stay open through any number of these, so many of the sign-offs are from stale ones.
+type Action =
+  | change_heat
+  | change_mark
+  | change_time
+  | relabel
+  | open_lesson
+  | sign(EntryKind)
+  | sign_next
+  | restart
+
+type Actions = List<Action> where it.size <= 20
+
+test "standings and sign-offs agree with a plain model" (actions: Actions) {
+  set_time_limit(2m)
+  play(() => {
+    factory = trained_factory()
+    var model = Model { recipes: [Recipe {}], record: [1] }, screen = factory.sheet(1)
+    for action in actions {
+      match action {
+        :open_lesson => screen = factory.sheet(model.recipes.size)
+        :sign(kind) => sign(factory, edit model, screen, kind)
+
+        // This is someone who goes through the missed revisions one at a time.
+        :sign_next => {
+          next = factory.sheet(min((model.learned() else 0) + 1, model.recipes.size))
+          sign(factory, edit model, next, :reading)
+          sign(factory, edit model, next, :demonstration)
+        }
+        :restart => {
+          kill()
+          start([])
+        }
+        else => publish_change(factory, edit model, action)
+      }
+
+      expect_screens_agree(factory, model)
+    }
+  })
+}
+
+fn publish_change(factory: Factory, edit model: Model, action: Action) {
+  was = model.recipes[model.recipes.size - 1]
+  recipe = Recipe {
+    is_hotter: was.is_hotter != (action is :change_heat),
+    is_unmarked: was.is_unmarked != (action is :change_mark),
+    is_longer: was.is_longer != (action is :change_time),
+  }
+
+  texts = recipe.texts(model.recipes.size)
+  revise(factory.edu, factory.mixer, texts.map(text => text[..]))
+  model.recipes.push(recipe)
+}
+
+fn sign(factory: Factory, edit model: Model, screen: Seen<Sheet>, kind: EntryKind) {
+  reply = match kind {
+    :reading => factory.ana.post_call(Server.sign_offs.confirm_reading(screen))
+    :demonstration => factory.tina.post_call(Server.sign_offs.record_demonstration(screen, ""))
+    :revocation => factory.tina.post_call(Server.sign_offs.revoke(screen, "A mistake"))
+  }
+
+  is_accepted = model.accepts(screen.value, kind)
+  is_stale = screen.value.entry_count != model.record.size
+  expect reply.status() == if is_accepted { 200 } else { 400 }
+  expect reply.contains("changed_elsewhere") == is_stale
+  if is_accepted {
+    model.record.push(if kind is :revocation { none } else { screen.value.revision })
+  }
+}
+
+fn expect_screens_agree(factory: Factory, model: Model) {
+  (learned, current) = (model.learned(), model.recipes.size)
+  standing = model.standing(learned, current)
+  mine = factory.ana.send(Server.training.mine())
+  expect (mine.posts[0].progress.standing, mine.posts[0].progress.learned) == (standing, learned)
+  expect mine.record.size == model.record.size and factory.posts() == mine.posts
+  expect factory.tina.send(Server.board.waiting()).is_empty() == model.may_run(learned)
+
+  lesson = factory.ana.send(Server.training.lesson(factory.ana_id, factory.mixer, current))
+  (was, now) = (model.recipes[(learned else current) - 1], model.recipes[current - 1])
+  is_changed = [
+    false,
+    was.is_hotter != now.is_hotter or was.is_unmarked != now.is_unmarked,
+    was.is_longer != now.is_longer,
+  ]
+
+  expect lesson.standing == standing
+  expect lesson.lines.map(line => not line.changes.is_empty()) == is_changed
+  expect mine.posts[0].progress.change_count == is_changed.count(it => it)
 }
