@@ -115,6 +115,31 @@ test "nothing in a training record is changed or erased" {
   })
 }
 
+test "an entry goes at the end of its own person's record" {
+  entry = Entry {
+    kind: :revocation,
+    revision: 1,
+    signer_id: "tina",
+    signed_at: Moment.epoch(),
+    note: "",
+  }
+
+  (number, owner) = (each(0..=3), each("ana", "bia"))
+  expect is_allowed(
+    "tina",
+    :trainer,
+    db => db.entries.put(("ana", "filler", number), Private(owner, entry)),
+  ) == (number == 2 and owner == "ana")
+}
+
+test "reading doesn't bring back a qualification that was revoked" {
+  expect is_allowed("ana", :trainer, db => sign(edit db, "ana", :revocation, 1, "ana"))
+  expect not is_allowed("ana", :trainer, db => {
+    sign(edit db, "ana", :revocation, 1, "ana")
+    sign(edit db, "ana", :reading, 2, "ana")
+  })
+}
+
 test "only trainers assign people, though anyone can ask for a trainer for themselves" {
   role = each(Role.all)
   (is_trainer, asking) =
