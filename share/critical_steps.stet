@@ -113,6 +113,38 @@ pub proof fn ordinary_changes_suspend_nobody(before: [Step], after: [Step]) {
     }
   }
 
+  prove every to, now in after {
+    if now.is_critical {
+      any pair in found.pairs { pair.to == to }
+    }
+  } by {
+    prove if now.is_critical {
+      any from, was in before { have_one_wording(was, now) }
+    }
+  }
+
+  prove every line in compared.lines {
+    if line.step.is_critical { line.number is not none and line.old_number is not none }
+  }
+
+  prove every line in compared.lines {
+    if line.step.is_critical or line.changes.has(:made_ordinary) {
+      any pair in found.pairs {
+        before[pair.from].is_critical
+          and line.old_number == pair.from + 1
+          and line.number == pair.to + 1
+      }
+    }
+  }
+
+  prove every line in compared.lines {
+    if line.step.is_critical or line.changes.has(:made_ordinary) {
+      every other in compared.lines {
+        not have_swapped(line, other) and not have_swapped(other, line)
+      }
+    }
+  }
+
   prove not shows_critical_change(compared.lines)
 }
 

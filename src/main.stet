@@ -26,8 +26,12 @@ claim never uses private_rows.read_as except [access.entry, state.State.rules]
 // The store's rules can't see a screen, so these keep sign-offs to the mutations whose claims tie
 // them to the sheet that was shown.
 claim never uses private_rows.Private.new except [sign_offs.add_entry]
+
 claim never uses sign_offs.add_entry except [
-  sign_offs.confirm_reading, sign_offs.record_demonstration, sign_offs.revoke, sample.load,
+  sign_offs.confirm_reading,
+  sign_offs.record_demonstration,
+  sign_offs.revoke,
+  sample.load,
 ]
 
 // The rules are proved for every other change.

@@ -30,14 +30,23 @@ pub spec fn Post.is_true_of(self, db: State) -> Bool {
 }
 
 pub spec fn has_post(posts: [Post], person_id: Str, station_id: Str) -> Bool {
-  any post in posts { post.person_id == person_id and post.station_id == station_id }
+  any post in posts {
+    post.person_id == person_id and post.station_id == station_id
+  }
 }
 
 // Returns the posts for those of these assignments that haven't lapsed, the most urgent first.
 pub fn gather(db: State, user: User, assignments: [(Text, Text)]) -> List<Post> {
-  claim if succeeds { every post in result { post.is_true_of(db) and assignments.has((post.person_id, post.station_id)) } }
   claim if succeeds {
-    every key in assignments { if db.is_assigned(key.0, key.1) { has_post(result, key.0, key.1) } }
+    every post in result {
+      post.is_true_of(db) and assignments.has((post.person_id, post.station_id))
+    }
+  }
+
+  claim if succeeds {
+    every key in assignments {
+      if db.is_assigned(key.0, key.1) { has_post(result, key.0, key.1) }
+    }
   }
 
   // Most of a crew has learned the same revision, so they share one comparison.
@@ -46,8 +55,14 @@ pub fn gather(db: State, user: User, assignments: [(Text, Text)]) -> List<Post> 
     invariant every known, progress in compared {
       progress.learned == known.1 and db.is_standing(progress.standing, known.0, known.1)
     }
-    invariant every post in posts { post.is_true_of(db) and assignments.has((post.person_id, post.station_id)) }
-    invariant every done in assignments[..at] { if db.is_assigned(done.0, done.1) { has_post(posts, done.0, done.1) } }
+
+    invariant every post in posts {
+      post.is_true_of(db) and assignments.has((post.person_id, post.station_id))
+    }
+
+    invariant every done in assignments[..at] {
+      if db.is_assigned(done.0, done.1) { has_post(posts, done.0, done.1) }
+    }
 
     (person_id, station_id) = key
     if not db.is_assigned(person_id, station_id) { continue }

@@ -9,7 +9,8 @@ import ./state { State }
 import ./training
 
 // Only engineers and admins can tell that there's a draft, from the list of procedures.
-pub fn list_hides_drafts(edit db: State, other: State, user: User) -> ProofOnly<Bool> fails nothing {
+pub fn list_hides_drafts(edit db: State, other: State, user: User) -> ProofOnly<Bool>
+    fails nothing {
   claim result
 
   if roles.with_rank(user.role) is :engineer | :admin { return proof_only(true) }
@@ -20,7 +21,8 @@ pub fn list_hides_drafts(edit db: State, other: State, user: User) -> ProofOnly<
 }
 
 // Or from one procedure.
-pub fn procedure_hides_drafts(edit db: State, other: State, user: User, id: Text) -> ProofOnly<Bool> fails nothing {
+pub fn procedure_hides_drafts(edit db: State, other: State, user: User, id: Text) -> ProofOnly<Bool>
+    fails nothing {
   claim result
 
   if roles.with_rank(user.role) is :engineer | :admin { return proof_only(true) }
@@ -31,7 +33,8 @@ pub fn procedure_hides_drafts(edit db: State, other: State, user: User, id: Text
 }
 
 // Or by trying to open its draft.
-pub fn workbench_hides_drafts(edit db: State, other: State, user: User, id: Text) -> ProofOnly<Bool> fails nothing {
+pub fn workbench_hides_drafts(edit db: State, other: State, user: User, id: Text) -> ProofOnly<Bool>
+    fails nothing {
   claim result
 
   if roles.with_rank(user.role) is :engineer | :admin { return proof_only(true) }
@@ -48,16 +51,33 @@ pub fn board_is_hidden(db: State, other: State, user: User) -> ProofOnly<Bool> f
   if roles.with_rank(user.role) is not :operator { return proof_only(true) }
   overview = (outcome(() => board.overview(user, db)), outcome(() => board.overview(user, other)))
   waiting = (outcome(() => board.waiting(user, db)), outcome(() => board.waiting(user, other)))
-  records = (outcome(() => training.all_records(user, db)), outcome(() => training.all_records(user, other)))
-  proof_only(identical(overview.0, overview.1) and identical(waiting.0, waiting.1) and identical(records.0, records.1))
+  records = (
+    outcome(() => training.all_records(user, db)),
+    outcome(() => training.all_records(user, other)),
+  )
+  proof_only(
+    identical(overview.0, overview.1)
+      and identical(waiting.0, waiting.1)
+      and identical(records.0, records.1)
+  )
 }
 
 // Nor by asking for a colleague's training or lesson, not even whether there's such a person.
-pub fn colleague_is_hidden(db: State, other: State, user: User, person_id: Text, station_id: Text, revision: Int) -> ProofOnly<Bool> fails nothing {
+pub fn colleague_is_hidden(
+  db: State,
+  other: State,
+  user: User,
+  person_id: Text,
+  station_id: Text,
+  revision: Int,
+) -> ProofOnly<Bool> fails nothing {
   claim result
 
   if roles.with_rank(user.role) is not :operator or person_id == user.id { return proof_only(true) }
-  page = (outcome(() => training.of_person(user, db, person_id)), outcome(() => training.of_person(user, other, person_id)))
+  page = (
+    outcome(() => training.of_person(user, db, person_id)),
+    outcome(() => training.of_person(user, other, person_id)),
+  )
   lesson = (
     outcome(() => training.lesson(user, db, person_id, station_id, revision)),
     outcome(() => training.lesson(user, other, person_id, station_id, revision)),

@@ -99,6 +99,7 @@ spec fn is_due(db: State, user: User, sheet: Sheet, wanted: Due) -> Bool {
 
 pub fn add_entry(edit db: State, tx: Tx, sheet: Sheet, kind: EntryKind, note: Note) {
   claim is_recorded(old db, db, sheet, kind)
+  claim db.last_entry(sheet.person_id, sheet.station_id)?.signer_id == tx.user_id
 
   Sheet { person_id, station_id, revision, .. } = sheet
   number = db.entries.count_under((person_id, station_id)) + 1

@@ -86,12 +86,18 @@ export query lesson(
   // The sheet that a sign-off sends back is for the revision whose steps are shown. Anyone who has
   // learned an earlier one is shown a single comparison with that.
   claim if succeeds {
-    result.sheet == Sheet { person_id, station_id, revision, entry_count: db.record_size(person_id, station_id) }
+    result.sheet == Sheet {
+      person_id,
+      station_id,
+      revision,
+      entry_count: db.record_size(person_id, station_id),
+    }
   }
 
   claim if succeeds {
     from = if known is some(number) and number < revision { number } else { revision }
-    result.lines == comparison.compare(db.saved(station_id, from), db.saved(station_id, revision)).lines
+    result.lines
+      == comparison.compare(db.saved(station_id, from), db.saved(station_id, revision)).lines
   }
 
   claim if succeeds {
