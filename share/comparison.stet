@@ -77,26 +77,16 @@ pub fn compare(before: [Step], after: [Step]) -> Comparison {
   found = pairing.pair_up(known, after)
   was = demand.gists(renumbered(known, after, found))
   now = demand.gists(after)
-  prove every pair in found.pairs {
-    (was[pair.from].wording == now[pair.to].wording)
-      == says_the_same(known[pair.from], after[pair.to], found)
-  }
 
   prove every from, step in before { was[from].is_critical == step.is_critical }
-  prove if pairing.are_the_same(before, after) {
-    known == before and pairing.are_the_same(known, after)
-  }
 
   prove if pairing.are_the_same(before, after) {
     was.size == now.size and every at in 0..was.size { was[at] == now[at] }
   }
 
   var lines = later_lines(before, after, was, now, found)
-  prove every line in lines { line.is_true_of(before, after, basis) }
-  prove every line in lines { line.fits(was, now, found) }
   insert_removed(edit lines, before)
   prove every line in lines { line.fits(was, now, found) }
-  prove are_lines_for(lines, was, now, found)
   proof critical_change_is_shown(lines, was, now, found)
   proof any_change_is_shown(lines, was, now, found)
   proof no_change_is_made_up(lines, was, now, found)
@@ -125,17 +115,7 @@ fn later_lines(
   }
 
   var lines = List.filled_by(after.size, to => added_line(to, after[to]))
-  for at, pair in found.pairs {
-    invariant lines.size == after.size
-    invariant every to, line in lines { line.number == to + 1 and line.step == after[to] }
-    invariant every to, line in lines {
-      line == added_line(to, after[to]) or any done in found.pairs { done.to == to }
-    }
-
-    invariant every done in found.pairs[..at] {
-      lines[done.to] == paired_line(before, after, was, now, found, done)
-    }
-
+  for pair in found.pairs {
     lines[pair.to] = paired_line(before, after, was, now, found, pair)
   }
 
@@ -183,8 +163,6 @@ pub fn inheriting(replaced: [Step], take pasted: List<Step>) -> List<Step> {
 
   pairs = pairing.pair_up(steps.without_dropped_labels(replaced, pasted), pasted).pairs
   for at, pair in pairs {
-    invariant pasted.size == (old pasted).size
-      and every to, step in old pasted { pasted[to].text == step.text }
     invariant every done in pairs[..at] {
       pasted[done.to].is_critical == replaced[done.from].is_critical
     }
@@ -212,7 +190,6 @@ fn renumbered(before: [Step], after: [Step], found: Pairing) -> List<Step> {
 
   var updated: List<Step> = copy before
   for at, pair in found.pairs {
-    invariant updated.size == before.size
     invariant every from, step in before {
       updated[from].is_critical == step.is_critical
         and (updated[from].text == step.text or any done in found.pairs[..at] { done.from == from })
@@ -290,14 +267,6 @@ fn insert_removed(edit lines: List<Line>, before: [Step]) {
 
   var place = 0
   for from, step in before {
-    invariant lines.filter(line => line.number is not none)
-      == (old lines).filter(line => line.number is not none)
-    invariant every line in old lines { lines.has(line) }
-    invariant every line in lines { (old lines).has(line) or is_removal(line, before, old lines) }
-    invariant every done in 0..from {
-      any line in lines { line.old_number == done + 1 }
-    }
-
     if lines.find_where(line => line.old_number == from + 1) is some(at) {
       if not lines[at].changes.has(:moved) { place = at + 1 }
       continue

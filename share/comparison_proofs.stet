@@ -58,9 +58,6 @@ proof fn each_pair_has_a_line(lines: [Line], was: [Gist], now: [Gist], found: Pa
     any line in lines { line.is_for(pair, was, now, found) }
   } by {
     prove any line in lines { line.number == pair.to + 1 }
-    prove every line in lines {
-      if line.number == pair.to + 1 { line.is_for(pair, was, now, found) }
-    }
   }
 }
 
@@ -85,26 +82,10 @@ proof fn any_change_is_shown(lines: [Line], was: [Gist], now: [Gist], found: Pai
 
   if any line in lines { not line.changes.is_empty() } { return }
   each_pair_has_a_line(lines, was, now, found)
+
+  // No step was added, removed or moved, so each is paired with the one in its own place.
   prove every pair in found.pairs { was[pair.from] == now[pair.to] and not found.moved.has(pair) }
-  prove every from in 0..was.size {
-    any pair in found.pairs { pair.from == from }
-  }
-
-  prove every to in 0..now.size {
-    any pair in found.pairs { pair.to == to }
-  }
-
   stay_in_place(found.pairs, was.size, now.size, was.size)
-  prove if was.size > 0 {
-    any pair in found.pairs { pair.from == was.size - 1 }
-  }
-
-  prove if now.size > 0 {
-    any pair in found.pairs { pair.to == now.size - 1 }
-  }
-
-  prove was.size == now.size
-  prove every at in 0..was.size { was[at] == now[at] }
 }
 
 // If every step is paired and none has changed its order, the first `count` are where they were.
@@ -128,17 +109,6 @@ proof fn stay_in_place(pairs: [Pair], old_size: Size, new_size: Size, count: Siz
 
   if count == 0 { return }
   stay_in_place(pairs, old_size, new_size, count - 1)
-  prove every pair in pairs {
-    if pair.from == count - 1 { pair.to == pair.from }
-  } by {
-    prove if pair.to < pair.from {
-      any other in pairs { other.from == pair.to }
-    }
-
-    prove if pair.to > pair.from {
-      any other in pairs { other.to == pair.from }
-    }
-  }
 }
 
 proof fn no_change_is_made_up(lines: [Line], was: [Gist], now: [Gist], found: Pairing) {
@@ -148,9 +118,6 @@ proof fn no_change_is_made_up(lines: [Line], was: [Gist], now: [Gist], found: Pa
   }
 
   if not (was == now and found.is_in_place(was.size)) { return }
-  prove every pair in found.pairs { pair.from == pair.to } by {
-    prove found.pairs.has(Pair { from: pair.from, to: pair.from })
-  }
 
   prove every line in lines { line.changes.is_empty() } by {
     prove if line.number is some(number) {

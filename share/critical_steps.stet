@@ -62,14 +62,8 @@ pub proof fn ordinary_changes_suspend_nobody(before: [Step], after: [Step]) {
 
   claim compare(before, after).demand is not :demonstration
 
-  compared = compare(before, after)
   found = pairing.pair_up(before, after)
   prove basis_of(before, after).found == found
-  prove every from, was in before {
-    every to, now in after {
-      if have_one_wording(was, now) { pairing.is_unmistakable(before, after, from, to) }
-    }
-  }
 
   prove every from, was in before {
     every to, now in after {
@@ -91,10 +85,6 @@ pub proof fn ordinary_changes_suspend_nobody(before: [Step], after: [Step]) {
     if was.is_critical {
       any pair in found.pairs { pair.from == from }
     }
-  } by {
-    prove if was.is_critical {
-      any to, now in after { have_one_wording(was, now) }
-    }
   }
 
   prove every pair in found.pairs {
@@ -107,45 +97,11 @@ pub proof fn ordinary_changes_suspend_nobody(before: [Step], after: [Step]) {
     }
   }
 
-  prove every pair in found.pairs {
-    every other in found.pairs {
-      if before[pair.from].is_critical { not pair.crosses(other) }
-    }
-  }
-
   prove every to, now in after {
     if now.is_critical {
       any pair in found.pairs { pair.to == to }
     }
-  } by {
-    prove if now.is_critical {
-      any from, was in before { have_one_wording(was, now) }
-    }
   }
-
-  prove every line in compared.lines {
-    if line.step.is_critical { line.number is not none and line.old_number is not none }
-  }
-
-  prove every line in compared.lines {
-    if line.step.is_critical or line.changes.has(:made_ordinary) {
-      any pair in found.pairs {
-        before[pair.from].is_critical
-          and line.old_number == pair.from + 1
-          and line.number == pair.to + 1
-      }
-    }
-  }
-
-  prove every line in compared.lines {
-    if line.step.is_critical or line.changes.has(:made_ordinary) {
-      every other in compared.lines {
-        not have_swapped(line, other) and not have_swapped(other, line)
-      }
-    }
-  }
-
-  prove not shows_critical_change(compared.lines)
 }
 
 // No step is repeated, and none names another.

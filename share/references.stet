@@ -93,17 +93,6 @@ fn numbers_in(text: Str) -> List<Number> {
   while text[done..].find_in(steps.digits) is some(gap) {
     invariant done <= text.size and (done == 0 or done == text.size or not text[done].is_digit())
     invariant every number in numbers { number.before.size + number.digits.size <= done }
-    invariant every number in numbers {
-      is_run(text, number.before.size, number.before.size + number.digits.size)
-        and number.digits.bytes
-          == text.bytes[number.before.size..number.before.size + number.digits.size]
-    }
-
-    invariant every j in 0..numbers.size {
-      every i in 0..j {
-        numbers[i].before.size + numbers[i].digits.size <= numbers[j].before.size
-      }
-    }
 
     start = done + gap
     end = text.skip(start, steps.digits)

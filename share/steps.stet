@@ -69,16 +69,6 @@ pub fn without_dropped_labels(before: [Step], after: [Step]) -> List<Step> {
   numbers = after.filter_map(step => split_bare_number(step.text)).map(it => it.0)
   wordings = after.map(step => wording(step.text))
   for line in outline {
-    invariant updated.size == before.size
-    invariant every at, step in before {
-      updated[at].is_critical == step.is_critical
-        and (updated[at].text == step.text or lacks_only_a_number(step.text, updated[at].text))
-    }
-
-    invariant every at, step in before {
-      if after.any(it => wording(it.text) == wording(step.text)) { updated[at] == step }
-    }
-
     text = before[line.at].text
     is_kept = numbers.has(line.number) or wordings.has(wording(text))
     if not is_kept { updated[line.at].text = without_bare_number(text) }

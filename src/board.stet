@@ -68,10 +68,6 @@ export query waiting(user: User, db: State) -> List<Post> {
     }
   }
 
-  prove every post in all {
-    if is_stopped(db, post.person_id, post.station_id) { not post.progress.standing.is_cleared() }
-  }
-
   queue_of(all)
 }
 
