@@ -58,7 +58,9 @@ export mutation ask_for_trainer(user: User, edit db: State, edit tx: Tx, seen: S
 // A record is never edited, so this is also how a mistaken sign-off is put right.
 export mutation revoke(user: User, edit db: State, edit tx: Tx, seen: Seen<Sheet>, reason: Note) {
   claim if succeeds {
-    db.last_learned(seen.value.person_id, seen.value.station_id) is none
+    (old db).last_learned(seen.value.person_id, seen.value.station_id) is some(revision)
+      and is_recorded(old db, db, Sheet { ..seen.value, revision }, :revocation)
+      and db.last_learned(seen.value.person_id, seen.value.station_id) is none
   }
 
   sheet = seen.value
