@@ -117,6 +117,8 @@ test "a request for a trainer lasts until she's cleared, or there's another revi
     factory.ana.send(Server.sign_offs.ask_for_trainer(factory.sheet(1)))
     revise(factory.edu, factory.mixer, hotter)
     expect factory.posts()[0].asked_at is none
+    expect factory.ana.send(Server.sign_offs.ask_for_trainer(factory.sheet(1))) fails e
+      and e.message.contains("A newer revision")
     factory.ana.send(Server.sign_offs.ask_for_trainer(factory.sheet(2)))
     factory.tina.send(factory.demonstration(1))
     expect factory.posts()[0].asked_at is not none

@@ -75,6 +75,41 @@ test "a trainer ticks the critical changes, records the demonstration, and can r
   })
 }
 
+test "a revision that's published while a trainer watches isn't the one that's signed" {
+  play(() => {
+    factory = trained_factory()
+    revise(factory.edu, factory.mixer, hotter)
+    tab = factory.open_lesson(factory.tina, 2)
+    tab.click("Watched: Heat to 80 °C")
+    revise(factory.edu, factory.mixer, hotter + ["!Test the pH"])
+    expect becomes_true(10s, () => tab.is_visible("Open revision 3"))
+    expect tab.is_visible("I watched ana work this station by revision 2.")
+
+    tab.click("Record demonstration")
+    expect factory.progress() == (:suspended, 2)
+  })
+}
+
+test "each kind of change is on the screen, even when it's the only change to its step" {
+  play(() => {
+    factory = trained_factory()
+    revise(factory.edu, factory.mixer, ["!Wear gloves", "Heat to 70 °C", "Mix for 10 min"])
+    marks = factory.open_lesson(factory.ana, 2)
+    expect marks.texts(css(".step-text")) == ["Wear gloves", "Heat to 70 °C"]
+    expect marks.texts(css(".step-tags > *"))
+      == ["Now critical", "Critical change", "No longer critical"]
+
+    // A move is shown among the steps that stayed.
+    revise(factory.edu, factory.mixer, ["!Heat to 70 °C", "Mix for 10 min", "Wear gloves"])
+    moves = factory.open_lesson(factory.ana, 3)
+    expect moves.texts(css(".step-text")) == ["Heat to 70 °C", "Mix for 10 min", "Wear gloves"]
+    expect moves.texts(css(".step.changed .step-tags > *"))
+      == ["Moved", "Critical change", "was step 1"]
+    moves.click("Show every step")
+    expect moves.texts(css(".step-text")) == ["Wear gloves"]
+  })
+}
+
 test "an operator is stopped and shown a new dose, though it went up as the steps' numbers did" {
   play(() => {
     factory = small_factory()
