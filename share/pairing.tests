@@ -32,6 +32,18 @@ test "a step that's both moved and reworded is recognized, but one that's only s
   expect origins(before, ["Weigh", "Mix", "Wipe the floor with a mop"]) == [2, 3, 0]
 }
 
+// A step of ten words, of which the first `kept` are those of the original.
+fn ten_words(kept: Int) -> Text {
+  List.filled_by(10, at => if at < kept { "old{at}" } else { "new{at}" }).join(" ")
+}
+
+test "a rewording keeps 40% of its words, or 70% if it has also moved" {
+  kept = each(0..=10)
+  (was, now) = (ten_words(10), ten_words(kept))
+  expect origins([was, "Mix"], [now, "Mix"]) == [if kept >= 4 { 1 } else { 0 }, 2]
+  expect origins([was, "Mix"], ["Mix", now]) == [2, if kept >= 7 { 1 } else { 0 }]
+}
+
 test "one step that jumps over several is the only one that moved" {
   found = pair_up(procedure(["a", "b", "c", "!d"]), procedure(["!d", "a", "b", "c"]))
   expect found.moved == [Pair { from: 3, to: 0 }]

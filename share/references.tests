@@ -42,6 +42,32 @@ test "a reference that's turned to another step is a rewording" {
     == a_critical_rewording
 }
 
+// This is README.md's list, which engineers go by.
+const listed_words = """
+  o, os, a, as, do, dos, da, das, no, nos, na, nas, ao, aos, à, às, após, conforme, ver, veja,
+  repita, repetir, repeat, see, from, to, in, of, at, before, after
+  """
+
+// After any of these, the number is a quantity.
+const other_words = """
+  esta, nesta, desta, neste, deste, nessa, dessa, naquela, cada, por, em, de, como, mesma, última,
+  próxima, this, that, each, every, per, same, last, next
+  """
+
+test "a number is a reference after just the words that README.md lists" {
+  for (words, expected) in [
+    (listed_words, only_the_new_step),
+    (other_words, a_critical_rewording),
+  ] {
+    for word in words.replace(",", "").words() {
+      for noun in ["passo", "etapa", "step"] {
+        lead = "Junte {word.utf8_lossy()} {noun}"
+        expect (lead, shown("{lead} 1 kg", "{lead} 2 kg")) == (lead, expected)
+      }
+    }
+  }
+}
+
 // In these, "#" stands for a reference, "%" for any other number, and "_" for any spacing.
 const clauses: List<Str> = [
   "Use nesta etapa % a % gotas", "Junte na última etapa % kg", "Pingue em cada etapa %",
