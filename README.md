@@ -45,33 +45,52 @@ The rule has limits:
 - A reference isn't followed to a step that shows as removed and added. Which step became which is a guess, so among many look-alike steps a reference that's right may still show as a change. The review shows that before you publish.
 
 ## What's proved
+A proof covers the calls that return, and takes the store's own code on trust.
+
 **About saved data** (src/rules.stet). These are checked on every change as it runs. They're also proved for every change but one, the loading of the sample factory, which calls `skip_proof`.
 - Nobody witnesses their own demonstration, confirms another person's reading, or signs in another's name.
 - Only a trainer or an admin witnesses, revokes or assigns. Only an engineer or an admin changes stations and drafts, or publishes.
 - No revision and no entry in a training record is ever changed or erased, and revisions are numbered with no gaps.
 - A demonstration is for a revision that exists, and is later than the one last learned.
-- A reading is saved only if `State.due` says that reading is enough. That this compares the right revisions is only tested.
+- A reading is saved only if there are changes since the revision last learned, none of them is critical, and it doesn't clear someone who wasn't cleared.
 
-**About a comparison** (share/demand.stet and share/standing.stet). These take each step's wording as given, once its labels are dropped and its references followed, and hold however the steps are paired.
-- A revision asks for nothing exactly when it has the same wordings, in the same order, with the same critical marks.
-- It asks for a demonstration if it has a critical step that wasn't learned as one, if a learned critical step's wording has gone, or if two critical steps are in an order that wasn't learned.
-- It never asks for one if neither revision has a critical step.
-- Reading never clears someone who wasn't cleared, and someone with no learned revision is never cleared.
+That only an admin changes someone else's profile is checked on every change, and isn't proved.
 
-**About privacy** (src/access.stet). An operator can't open an entry in someone else's record, and the compiler checks that no query has another way in.
+**About sign-offs and standings** (src/sign_offs.stet, state.stet, posts.stet, board.stet, training.stet and drafting.stet).
+- A lesson's sheet names the revision whose steps it shows, and a sign-off is saved for the sheet's revision, even if another has since been published. Only signing off, revoking and loading the sample can make an entry. That the page sends back the sheet that it showed is only tested.
+- A sign-off is accepted exactly when it's by the right person, the trainee is assigned, their record hasn't changed since the sheet was shown, and it's the kind that's due.
+- A standing comes from one comparison, of the revision in the person's last entry with the newest. A lesson compares that revision with the sheet's. Someone with no entry, or whose last is a revocation, is never cleared.
+- The board, the trainers' queue, a person's list, a lesson and a draft's review all give that standing. The board and the list leave out no assignment, and the queue leaves out nobody who isn't cleared. Which assignments have lapsed is only tested, and so is that these queries answer at all.
+- Publishing saves the draft that was reviewed, once it's tidied, under the number that was shown. It's accepted exactly when an engineer or an admin sends the station's current draft, and that has a step.
+
+**About a comparison** (share/comparison.stet, and the files that it imports). These go by each step's wording, which is its text without labels and spacing. Working that out is only tested.
+- If the wordings and the critical marks are the same, in the same order, a revision asks for nothing and shows no change. Nothing else is free, but for dropping a published run of numbers and keeping references right.
+- Those two leave the critical marks alone. Dropping a run takes at most one number from the start of a step. Following a reference changes only its digits, to the new number of the step that it names. Which numbers count as a run or a reference is only tested.
+- Every step of both revisions has a line, which says whether it was added, removed, reworded, marked or unmarked. If two steps have changed their order, at least one is shown as moved. Anyone with something to catch up on is shown a change.
+- Unless it's free, a revision needs a demonstration exactly when its lines have a critical step that was added, removed, reworded or marked, or that has changed places with another. Then at least one line is flagged for the trainer.
+- Without a demonstration, nobody meets a critical step that they didn't learn as one, goes on doing one that has gone, or meets two in an order that they didn't learn.
+- No step is paired twice. One that's in each revision just once, and has no reference, is paired with itself wherever it has gone, and keeps its critical mark when it's pasted again.
+
+These two, in share/critical_steps.stet, don't depend on how the steps were paired. They leave out a revision that drops a published run of numbers.
+- Moving a step past a critical one needs a demonstration, if neither is repeated, reworded or has a reference.
+- Ordinary changes suspend nobody, if no step is repeated or has a reference, and none passes a critical one. A step counts as passing if one that shares 40% of its words takes its place on the other side.
+
+**About privacy** (src/access.stet and privacy.stet).
+- An operator can't open an entry in someone else's record, and the compiler checks that no query has another way in.
+- What an operator gets by asking for the board, the queue, all the records, or a colleague's training or lesson doesn't depend on anything that's saved, even if it's a refusal.
+- For anyone but an engineer or an admin, drafts make no difference to the list of procedures, a procedure, or the refusal to open a draft.
 
 ## What's only tested
-- Telling labels and references from other numbers, taking labels and spacing out of a wording, and following a reference to its step's new number.
-- Pairing steps, and so which are shown as added, removed, reworded or moved.
-- That ordinary changes beside a critical step only need reading, and that moving a step past a critical one needs a demonstration.
-- That missed revisions are judged as one comparison, and that a sign-off counts for the revision on the screen.
-- That what's published is the draft that was reviewed, and that no count or refusal gives away a draft or a colleague's standing.
-- Every screen, and what happens with stale screens, races, lost replies and crashes.
+- Telling labels and references from other numbers, taking labels and spacing out of a wording, and splitting a step into words.
+- Pairing steps that are reworded, repeated or have references, and showing the fewest as moved. So for such steps it's only tested that ordinary changes suspend nobody, that passing a critical step does, and that references which are kept right cost nothing.
+- That no other query or mutation gives away a draft, a colleague's standing or an email address.
+- Counts of changed steps, requests for a trainer, accounts, and the spreadsheet.
+- Every screen, and what happens with races, lost replies and crashes. src/sign_offs.tests also compares the server with a plain model, on drawn revisions and stale screens.
 
 test/largest.py runs 40 stations, with every step rewritten in every revision, through the built server. The board is worked out afresh after each save, and there it takes about 0.3 s, or 0.5 s if every step has a reference. No native speaker has read the Portuguese.
 
 ## Finding your way
-- share/ has the comparison, which the server and the editor both use. Read steps, references, pairing, demand, comparison and standing, in that order.
+- share/ has the comparison, which the server and the editor both use. Read steps, references, pairing, demand, comparison and standing, in that order. A file's `spec fn`s say what its claims mean, and comparison_proofs.stet has only lemmas.
 - src/ is the server. Start with state.stet, rules.stet and access.stet. Its .tests files test the screens too.
 - site/src/ is the page, and site/catalogs/pt.json is its Portuguese.
 
