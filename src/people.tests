@@ -6,6 +6,7 @@ import ./people
 import ./reset
 import ./sample { with_sample }
 import ./roles { Role }
+import ./training
 
 // Returns someone whom the admin has invited, and their account's id.
 pub fn invited(name: Str, role: Role = :operator) -> (TestClient, Text) {
@@ -76,5 +77,20 @@ test "an invitation can be withdrawn until the person has a training record" wit
     expect admin.send(Server.people.withdraw(id_of(admin, "bruno"))) fails e
       and e.message.contains("disable them instead")
     expect admin.send(Server.people.list()).size == 9
+  })
+}
+
+test "inviting a second person at an address doesn't give them the first one's qualifications"
+    with scenarios, test_tabs {
+  play(() => {
+    admin = with_sample()
+    records = admin.send(Server.training.all_records())
+    office = admin.open_tab("/people")
+    office.click("Invite someone")
+    office.type("Their name", "Bruno Alves")
+    office.type("Their email", each("bruno@example.com", "Bruno@example.com"))
+    office.click("Invite")
+    expect admin.send(Server.training.all_records()) == records
+    expect office.is_visible("That address belongs to Bruno Carvalho. Each person needs their own.")
   })
 }
