@@ -64,6 +64,13 @@ data Invitation { name: UserName, email: Text, role: Role }
 
 Invitation is backend.Change {
   fn save(self, staff: Staff, edit db: State, edit tx: Tx) {
+    // Records are shown under a profile's name, so a new one would hand them to someone else.
+    claim if succeeds {
+      every id: Text {
+        if (old db).people.row(id) is some(profile) { db.people.row(id) == profile }
+      }
+    }
+
     member = password_reset.invite(edit tx, @email, members.as_staff(staff), database)
     members.set_role(edit tx, member.id, @role.rank(), members.as_staff(staff), database)
     db.people.put(member.id, Profile {
