@@ -57,6 +57,7 @@ Nobody joins without an invitation, and a visitor sees nothing but the sign-in f
 - A change of capitals or punctuation is a rewording.
 - A station has one draft, which its engineers share. A procedure has 1 to 100 steps of up to 500 characters, and blank steps are dropped when it's published.
 - Only a station with a published procedure can have people assigned. Taking someone off a station, or disabling them, takes them off the board and keeps their record, so they're judged from it if they come back.
+- Each person needs an email address of their own. Inviting an address again under another name is refused.
 - An invitation can't be withdrawn once the person has a training record.
 - Someone who needs a demonstration can ask for a trainer. That lapses when another revision is published, and a trainer needn't wait for it.
 - A trainer can revoke a qualification, with a reason, which is how a mistaken sign-off is put right. The person then needs a demonstration, as if they were new.

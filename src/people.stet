@@ -5,6 +5,7 @@
 // read what's private to them. People choose their own passwords, by a link that's mailed to them.
 import calls { Edit }
 import fields
+import unicode
 import server/backend { After, Staff, Tx }
 import server/members
 import server/password_reset
@@ -73,10 +74,19 @@ Invitation is backend.Change {
 
     member = password_reset.invite(edit tx, @email, members.as_staff(staff), database)
     members.set_role(edit tx, member.id, @role.rank(), members.as_staff(staff), database)
-    db.people.put(member.id, Profile {
-      name: @name,
-      has_left: db.people.get(member.id)?.has_left else false,
-    })
+    match db.people.get(member.id) {
+      none => db.people.insert(member.id, Profile { name: @name })
+      some(invited) => check_is_same_person(invited, @name)
+    }
+  }
+}
+
+fn check_is_same_person(invited: Profile, name: Str) {
+  if unicode.name_key(invited.name) != unicode.name_key(name) {
+    fail calls.invalid(
+      `That address belongs to {name}. Each person needs their own.`,
+      field: "email",
+    ).with_value("name", invited.name)
   }
 }
 

@@ -92,5 +92,11 @@ test "inviting a second person at an address doesn't give them the first one's q
     office.click("Invite")
     expect admin.send(Server.training.all_records()) == records
     expect office.is_visible("That address belongs to Bruno Carvalho. Each person needs their own.")
+
+    // The same person can still be invited again.
+    office.type("Their name", "bruno carvalho")
+    office.click("Invite")
+    expect office.is_visible("The invitation is on its way.")
+    expect admin.send(Server.training.all_records()) == records
   })
 }

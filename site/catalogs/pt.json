@@ -365,6 +365,7 @@
   "text: Step {number} is too long. Split it in two.": "O passo {number} está longo demais. Divida-o em dois.",
   "text: That account has been disabled.": "Essa conta foi desativada.",
   "text: That account needs a code to sign in, and this page can't take one.": "Essa conta exige um código para entrar, e esta página não aceita códigos.",
+  "text: That address belongs to {name}. Each person needs their own.": "Esse e-mail é de {name}. Cada pessoa precisa do seu.",
   "text: That code is wrong or has expired.": "Esse código está errado ou expirou.",
   "text: That didn't go through, because this has changed since you saw it. Please check it and try again.": "Não deu certo, pois isto mudou desde que você viu. Confira e tente de novo.",
   "text: That email address already has an account. If it's yours, sign in.": "Esse e-mail já tem uma conta. Se for sua, entre.",
