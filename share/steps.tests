@@ -141,6 +141,9 @@ test "pasted quantities that count upward with a gap are kept" {
   expect from_pasted(lines.join("\n")) == lines
 }
 
+expect from_pasted("1. 500 RPM por 5 min\n2. 800 RPM por 10 min")
+  == ["500 RPM por 5 min", "800 RPM por 10 min"]
+
 // How a document's numbering goes on to its next line.
 pub type Advance = next | deeper | shallower | new_section
 
