@@ -144,6 +144,21 @@ test "pasted quantities that count upward with a gap are kept" {
 expect from_pasted("1. 500 RPM por 5 min\n2. 800 RPM por 10 min")
   == ["500 RPM por 5 min", "800 RPM por 10 min"]
 
+// A bullet isn't a number, so the one after it may still be a label.
+const numbered_labels: List<Text> = ["#. ", "#) ", "(#) ", "5.#. ", "Passo #: ", "#º) ", "• #.\t"]
+
+test "a pasted line with a label loses no other number" (quantities: List<(u8, u8)>) {
+  for amounts in [quantities, quantities.sorted()] {
+    for form in ["# RPM por 5 min", "#.% Partes de cera", "#-Fenoxietanol", "#.% kg de óleo"] {
+      texts = amounts.map(((whole, part)) => form.replace("#", "{whole}").replace("%", "{part}"))
+      for label in numbered_labels {
+        lines = List.filled_by(texts.size, at => label.replace("#", "{at + 1}") + texts[at])
+        expect from_pasted(lines.join("\n")) == texts
+      }
+    }
+  }
+}
+
 // How a document's numbering goes on to its next line.
 pub type Advance = next | deeper | shallower | new_section
 
