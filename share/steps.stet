@@ -37,7 +37,9 @@ pub fn wording(text: Str) -> Text {
 pub fn from_pasted(pasted: Str) -> List<Text> {
   spaced = pasted.lines().map(line => words_of(line).join(" ")).filter(line => tidy(line) != "")
   var lines = spaced.map(line => tidy(line))
-  numbered = lines.filter_map(line => split_bare_number(line))
+
+  // This reads the lines as they were pasted, since a number that follows a label is wording.
+  numbered = spaced.filter_map(line => split_bare_number(line.trim_prefix("•").trim()))
   counts_upward = lines.size > 1
     and numbered.size == lines.size
     and numbered == numbered.sorted()
