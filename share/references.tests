@@ -19,6 +19,7 @@ test "a dose that changes as the steps' numbers do is still a change" {
     ("In this step 2 to 5 drops go in", "In this step 3 to 5 drops go in"),
     ("Junte na última etapa 2 kg de cera", "Junte na última etapa 3 kg de cera"),
     ("Repita os passos 1-3, 2 vezes", "Repita os passos 2-4, 3 vezes"),
+    ("Adicione na 2a etapa 3 gotas", "Adicione na 2a etapa 4 gotas"),
   )
   expect shown(was, now) == a_critical_rewording
 }
