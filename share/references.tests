@@ -1,3 +1,4 @@
+import unicode
 import ./comparison { Change, compare, outline }
 import ./demand { Demand }
 import ./steps { Gap, Step }
@@ -66,6 +67,28 @@ test "a number is a reference after just the words that README.md lists" {
         expect (lead, shown("{lead} 1 kg", "{lead} 2 kg")) == (lead, expected)
       }
     }
+  }
+}
+
+test "a number after an ordinal's step is a quantity, however the ordinal is typed" (rank: u8) {
+  for ending in ["º", "ª", "°", "o", "a", "os", "as"] {
+    for form in ["#_", "#._", "#_.", "#._."] {
+      ordinal = form.replace("#", "{rank}").replace("_", ending)
+      for noun in ["passo", "Etapa", "etapas"] {
+        for lead in ["Junte na {ordinal} {noun}", unicode.upper("Junte na {ordinal} {noun}")] {
+          expect (lead, shown("{lead} 1 kg", "{lead} 2 kg")) == (lead, a_critical_rewording)
+        }
+      }
+    }
+  }
+}
+
+test "a word that only ends like a listed one, or is abbreviated, leads to no reference" {
+  listed = listed_words.replace(",", "").words().list().map(word => word.utf8_lossy())
+  endings = listed.flat_map(word => ["check{word}", "check-{word}", "B12{word}"])
+  for word in endings + ["próx.", "últ.", "2."] {
+    lead = "Junte na {word} etapa"
+    expect (lead, shown("{lead} 1 kg", "{lead} 2 kg")) == (lead, a_critical_rewording)
   }
 }
 
