@@ -39,6 +39,7 @@ After the plural, so is each number of one range or one list:
 
 The rule has limits:
 - **Never put a quantity where a reference would go.** In "Use na etapa 1 a 5 gotas" the 1 is a reference, so changing it to 2 just as step 1 becomes step 2 isn't shown. "Use nesta etapa 1 a 5 gotas" is safe.
+- A sentence opens with a capital after a full stop, and an ordinal is never one of those words. So the 3 is a quantity in "na próx. etapa 3 gotas", "na 2a etapa 3 gotas" and "na 2ª. etapa 3 gotas".
 - These are wording, so keeping them right is a rewording: "consulte passo 2", "Nota: passo 2", "o 2º passo", "o passo 5.1", the 3 in "do passo 1 ao 3" and the 5 in "os passos 1-3 e 5". Write "do passo 1 ao passo 3" and "os passos 1-3 e o passo 5". Nor are "1,5", "1/2" and "1 000" references to step 1.
 - A reference means the number that the app shows, which counts every line, notes included. It may not be the number in your document.
 - The app doesn't update references, or notice one that you left as it was when its step moved.

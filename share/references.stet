@@ -124,8 +124,10 @@ const list_closers: List<Text> = ["e", "ou", "and", ",and", "or"]
 // How many of these numbers make up a reference that begins at the first: one step, or one range
 // or list of them. It's 0 if the first is wording.
 fn count_references(numbers: [Number]) -> Int {
-  (lead, noun) = split_last_word(numbers[0].before)
-  if not steps.step_words.has(noun.trim_suffix("s")) or not leads_to_reference(lead) { return 0 }
+  (lead, word) = unicode.split_suffix_where(numbers[0].before.trim(), unicode.is_letter)
+  noun = unicode.lower(word)
+  if not steps.step_words.has(noun.trim_suffix("s")) { return 0 }
+  if not leads_to_reference(lead.trim(), word) { return 0 }
 
   var count = 1
   if noun.ends_with("s") {
@@ -152,15 +154,31 @@ const leading_words: List<Text> = [
   "repeat", "see", "from", "to", "in", "of", "at", "before", "after",
 ]
 
-fn leads_to_reference(lead: Str) -> Bool {
-  last = lead.trim().bytes.last() else return true
-  last is '.' | '!' | '?' | '(' | '[' or leading_words.has(split_last_word(lead).1)
+fn leads_to_reference(lead: Str, noun: Str) -> Bool {
+  if ends_in_ordinal(lead) { return false }
+  match lead.bytes.last() else return true {
+    '!' | '?' | '(' | '[' => true
+    '.' => noun[0] is 'A'..='Z'  // Otherwise it ends an abbreviation, as in "próx. etapa".
+    else => leading_words.has(last_word(lead))
+  }
 }
 
-// The word is in lower case, and is empty if the text doesn't end in one.
-fn split_last_word(text: Str) -> (Str, Text) {
-  (lead, word) = unicode.split_suffix_where(text.trim(), unicode.is_letter)
-  (lead, unicode.lower(word))
+// The "a" in "2a etapa" or "2.a etapa" isn't a word, and the dot in "2ª. etapa" ends no sentence.
+fn ends_in_ordinal(text: Str) -> Bool {
+  lower = unicode.lower(text.trim_suffix(".")).trim_suffix("s")
+  ordinal_endings.any(ending => {
+    number = lower.strip_suffix(ending) else return false
+    number.trim_suffix(".").bytes is [.., '0'..='9']
+  })
+}
+
+const ordinal_endings: List<Text> = ["º", "ª", "°", "o", "a"]
+
+// This is all of a word such as "check-in", in lower case. It's empty if the text doesn't end in
+// one.
+fn last_word(text: Str) -> Text {
+  (_, word) = unicode.split_suffix_where(text, c => unicode.is_word_char(c) or c == '-')
+  unicode.lower(word.trim_prefix("-"))
 }
 
 // ## What the claims mean
