@@ -62,6 +62,10 @@ test "a dotted number that's typed is wording, unless it's one of a run and is o
   expect outline(["!2.5 Partes de cera"], ["!Partes de cera"]) == ["1>1 reworded!"]
 }
 
+test "a range of steps at the start of a step isn't dropped as a label" {
+  expect outline(["!Etapa 2-4: use máscara"], ["!Etapa 2-6: use máscara"]) == ["1>1 reworded!"]
+}
+
 // The demand when a step is put in front, and the critical last step changes from `was` to `now`.
 fn after_shift(was: Str, now: Str) -> Demand {
   demand_of(["Weigh", "Mix", "!{was}"], ["Sweep", "Weigh", "Mix", "!{now}"])
