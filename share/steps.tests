@@ -31,6 +31,17 @@ test "a quantity at the start of a step is kept" {
   expect tidy(text) == text
 }
 
+test "a range at the start of a step is kept, whatever it's a range of" (first: u8, last: u8) {
+  for noun in ["", "Passo ", "Passos ", "ETAPA ", "Step"] {
+    for dash in ["-", "–", "—"] {
+      for rest in [": use máscara", " - use máscara", " são repetidos", ".1 são repetidos", ""] {
+        text = "{noun}{first}{dash}{last}{rest}"
+        for label in labels { expect tidy("{label}{text}") == text }
+      }
+    }
+  }
+}
+
 pub table Gap | text: Str {
   nothing     | ""
   space       | " "
