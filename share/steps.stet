@@ -192,9 +192,17 @@ fn after_label(text: Str) -> Str? {
   for mark in label_marks {
     words = (rest.strip_prefix(mark) else continue).trim()
 
-    // "10 - 15 minutes", "1:10" and "10-minute soak" are quantities.
-    is_hyphenated = mark == "-" and not text[..text.size - words.size].has(' ')
-    if word is not none or not (is_hyphenated or after_number(words) is not none) { return words }
+    label = text[..text.size - words.size]
+    is_before_number = after_number(words) is not none
+
+    // "Etapa 2-4" is a range, and "10 - 15 minutes", "1:10" and "10-minute soak" are quantities.
+    is_wording = if word is not none {
+      is_before_number and mark != ":" and label.trim_suffix(mark).bytes is [.., '0'..='9']
+    } else {
+      is_before_number or (mark == "-" and not label.has(' '))
+    }
+
+    if not is_wording { return words }
   }
 
   none
