@@ -80,6 +80,25 @@ test "pasting the procedure with new numbers and spacing keeps its marks, and co
   })
 }
 
+fn paste(tab: BrowserTab, lines: [Str]) {
+  tab.click("Paste from a document")
+  tab.type("One step on each line", lines.join("\n"))
+  tab.click("Use {lines.size} steps")
+}
+
+test "pasting the wrong document and then the right one keeps the critical marks" {
+  play(() => {
+    factory = trained_factory()
+    tab = factory.edu.open_tab("/procedures/{factory.mixer}/draft")
+    paste(tab, ["Load the labels", "Start the belt"])
+    paste(tab, ["Wear gloves", "Heat to 70 °C", "Mix for 15 min"])
+    tab.click("Save and review")
+    tab.click("Publish revision 2")
+    expect published_texts(factory.edu, factory.mixer)
+      == ["Wear gloves", "!Heat to 70 °C", "Mix for 15 min"]
+  })
+}
+
 // Opens the editor, and pastes a document in which the procedure is this section.
 fn paste_section(factory: Factory, section: Int) -> BrowserTab {
   tab = factory.edu.open_tab("/procedures/{factory.mixer}/draft")
