@@ -146,6 +146,11 @@ pub fn Comparison.changed_lines(self) -> List<Line> {
   @lines.filter(line => not line.changes.is_empty())
 }
 
+// Returns the steps that a draft has once others are `pasted` over it.
+pub fn pasted_over(_published: [Step], draft: [Step], take pasted: List<Step>) -> List<Step> {
+  inheriting(draft, pasted)
+}
+
 // Returns the `pasted` steps, each with the id and the critical mark of the one that it replaces.
 pub fn inheriting(replaced: [Step], take pasted: List<Step>) -> List<Step> {
   spec known = steps.without_dropped_labels(replaced, old pasted)

@@ -203,3 +203,36 @@ test "with any marks taken off, only a step that goes to another stretch needs a
     expect (compare(before, after).demand is :demonstration) == has_crossed
   }
 }
+
+// One of eight steps that share no words. The first six are published, and each may be critical.
+type Task = Int where 0 <= it < 8
+type Tasks = List<Task> where it.size <= 12
+
+fn paste_tasks(published: [Step], draft: [Step], tasks: [Int], round: Int) -> List<Step> {
+  pasted = List.filled_by(tasks.size, at => Step { id: 100 * round + at, text: "Task{tasks[at]}" })
+  pasted_over(published, draft, pasted)
+}
+
+test "whatever was pasted first, pasting the procedure brings its marks back" (
+  marks: [Bool; 6],
+  mistakes: List<Tasks>,
+) {
+  published = List.filled_by(6, id => Step { id, text: "Task{id}", is_critical: marks[id] })
+  var draft = copy published
+  for at, tasks in mistakes {
+    draft = paste_tasks(published, draft, Set.of(tasks).keys().map(it => Int(it)), at + 2)
+  }
+
+  restored = paste_tasks(published, draft, [0, 1, 2, 3, 4, 5], 1)
+  expect restored.map(step => step.is_critical) == marks
+  expect Set.of(restored.map(step => step.id)).size == 6
+}
+
+test "a mark that was put on or taken off in the draft stays so when it's pasted over" (
+  marks: [Bool; 6],
+  edited: [Bool; 6],
+) {
+  published = List.filled_by(6, id => Step { id, text: "Task{id}", is_critical: marks[id] })
+  draft = published.map(step => Step { ..step, is_critical: edited[step.id] })
+  expect paste_tasks(published, draft, [0, 1, 2, 3, 4, 5], 1) == draft
+}

@@ -20,7 +20,8 @@ view DraftScreen(id: Text) at "/procedures/{id}/draft" in Shell {
   live compared = comparison.compare(@bench.published, steps.tidy_all(@typed))
 
   fn replace_steps(texts: [Text]) {
-    @draft.steps.set(comparison.inheriting(@typed, texts.map(text => Step { id: new_id(), text })))
+    pasted = texts.map(text => Step { id: new_id(), text })
+    @draft.steps.set(comparison.pasted_over(@bench.published, @typed, pasted))
   }
 
   <title>{say(:drafting(@bench.proposal.number))}</title>
