@@ -146,8 +146,11 @@ pub fn Comparison.changed_lines(self) -> List<Line> {
   @lines.filter(line => not line.changes.is_empty())
 }
 
-// Returns the steps that a draft has once others are `pasted` over it.
-pub fn pasted_over(_published: [Step], draft: [Step], take pasted: List<Step>) -> List<Step> {
+// Returns the steps that a draft has once others are `pasted` over it. One that the draft had
+// lost, as to an earlier paste, gets back the mark that it was published with.
+pub fn pasted_over(published: [Step], draft: [Step], take pasted: List<Step>) -> List<Step> {
+  recalled = inheriting(published, copy pasted)
+  for at, edit step in pasted { step.is_critical = recalled[at].is_critical }
   inheriting(draft, pasted)
 }
 
