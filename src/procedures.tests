@@ -150,6 +150,21 @@ test "a revision that was published with its numbers left in can be pasted again
   })
 }
 
+test "pasting a step again with the number that it was published with suspends nobody" {
+  play(() => {
+    factory = small_factory()
+    revise(factory.edu, factory.mixer, ["5.1 Pese", "Nota: use luvas", "!5.3 Aqueça"])
+    factory.tina.send(factory.demonstration(2))
+
+    tab = factory.edu.open_tab("/procedures/{factory.mixer}/draft")
+    paste(tab, ["5.1 Pese", "Nota: use luvas", "5.2 Misture", "5.3 Aqueça"])
+    tab.click("Save and review")
+    expect tab.texts(css(".changed .step-text")) == ["Misture"]
+    tab.click("Publish revision 3")
+    expect factory.progress() == (:to_read, 2)
+  })
+}
+
 test "a review judges each person from the revision that they learned" {
   play(() => {
     tab = with_sample().open_tab("/procedures")
