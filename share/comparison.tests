@@ -236,3 +236,28 @@ test "a mark that was put on or taken off in the draft stays so when it's pasted
   draft = published.map(step => Step { ..step, is_critical: edited[step.id] })
   expect paste_tasks(published, draft, [0, 1, 2, 3, 4, 5], 1) == draft
 }
+
+// These give runs, gaps, repeats, numbers with no dot, and lines with none.
+const numberings: List<Text> = ["", "1 ", "2 ", "2.1 ", "2.2 ", "2.2.1 ", "2.4 ", "3.1-", "10 "]
+type Numbering = Int where 0 <= it < numberings.size
+type Numbered = List<(Numbering, Bool)> where it.size <= 8
+
+test "a published step that's pasted again as it is shows no change, whatever is pasted beside it" (
+  drawn: Numbered,
+) {
+  for lines in [drawn[..], drawn.sorted()[..]] {
+    var published = List<Step>(), pasted = List<Text>()
+    for id, (numbering, is_new) in lines {
+      text = "{numberings[numbering]}Task{id}"
+      pasted.push(text)
+      if not is_new { published.push(Step { id, text, is_critical: true }) }
+    }
+
+    texts = steps.from_pasted(pasted.join("\n"))
+    draft = pasted_over(published, published, texts.map(text => Step { text }))
+    found = compare(published, steps.tidy_all(draft))
+    expect found.lines.flat_map(line => line.changes)
+      == List.filled(pasted.size - published.size, Change.added)
+    expect found.demand is not :demonstration
+  }
+}
