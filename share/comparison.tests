@@ -46,7 +46,9 @@ test "a published revision loses the numbers that pasting drops at no cost, and 
 ) {
   (text, _) = document(section, advances.map(advance => (advance, Ending.space)), asides)
   published = text.lines().map(line => Step { text: line, is_critical: true })
-  pasted = inheriting(published, steps.from_pasted(text).map(line => Step { text: line }))
+  pasted =
+    inheriting(published, steps.from_pasted(text, published).map(line => Step { text: line }))
+  expect pasted.map(step => step.text) == steps.from_pasted(text)
   found = compare(published, pasted)
   expect found.demand is :nothing and found.changed_lines().is_empty()
 }
@@ -60,6 +62,11 @@ test "a dotted number that's typed is wording, unless it's one of a run and is o
   expect outline(typed, ["6.1 Pese", "!6.2 Aqueça a 75"]) == ["1>1 reworded", "2>2 reworded!"]
   expect outline(typed, ["Pese", "!Aqueça a 80"]) == ["1>1", "2>2 reworded!"]
   expect outline(["!2.5 Partes de cera"], ["!Partes de cera"]) == ["1>1 reworded!"]
+}
+
+test "a run loses its numbers at no cost, though another step has one of them by mistake" {
+  expect outline(["!2.1 Pese", "2.2 Misture", "2.1 Envase"], ["!Pese", "Misture", "2.1 Envase"])
+    == ["1>1", "2>2", "3>3"]
 }
 
 test "a range of steps at the start of a step isn't dropped as a label" {
@@ -253,7 +260,7 @@ test "a published step that's pasted again as it is shows no change, whatever is
       if not is_new { published.push(Step { id, text, is_critical: true }) }
     }
 
-    texts = steps.from_pasted(pasted.join("\n"))
+    texts = steps.from_pasted(pasted.join("\n"), published)
     draft = pasted_over(published, published, texts.map(text => Step { text }))
     found = compare(published, steps.tidy_all(draft))
     expect found.lines.flat_map(line => line.changes)

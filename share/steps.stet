@@ -33,20 +33,33 @@ pub fn wording(text: Str) -> Text {
   joined
 }
 
-// Returns the steps in text that was copied from a document, which has one on each line.
-pub fn from_pasted(pasted: Str) -> List<Text> {
+// Returns the steps in text that was copied from a document, which has one on each line. One that's
+// `published` with its number keeps that, if dropping it would count as a rewording.
+pub fn from_pasted(pasted: Str, published: [Step] = []) -> List<Text> {
   spaced = pasted.lines().map(line => words_of(line).join(" ")).filter(line => tidy(line) != "")
-  var lines = spaced.map(line => tidy(line))
+  texts = published.map(step => step.text)
+  in_runs = outline_of(texts).map(line => texts[line.at])
+  kept = texts.filter(text => not in_runs.has(text)).map(text => wording(text))
 
+  var lines = without_numbering(spaced)
+  for at, line in spaced {
+    if kept.has(wording(line)) { lines[at] = tidy(line) }
+  }
+
+  lines
+}
+
+fn without_numbering(pasted: [Text]) -> List<Text> {
   // This reads the lines as they were pasted, since a number that follows a label is wording.
-  numbered = spaced.filter_map(line => split_bare_number(line.trim_prefix("•").trim()))
-  counts_upward = lines.size > 1
-    and numbered.size == lines.size
+  numbered = pasted.filter_map(line => split_bare_number(line.trim_prefix("•").trim()))
+  counts_upward = pasted.size > 1
+    and numbered.size == pasted.size
     and numbered == numbered.sorted()
-    and Set.of(numbered.map(it => it.0)).size == lines.size
+    and Set.of(numbered.map(it => it.0)).size == pasted.size
 
   if counts_upward { return numbered.map(it => it.1) }
-  for line in outline_of(spaced) { lines[line.at] = line.sentence }
+  var lines = pasted.map(line => tidy(line))
+  for line in outline_of(pasted) { lines[line.at] = line.sentence }
   lines
 }
 
@@ -72,7 +85,10 @@ pub fn without_dropped_labels(before: [Step], after: [Step]) -> List<Step> {
   wordings = after.map(step => wording(step.text))
   for line in outline {
     text = before[line.at].text
-    is_kept = numbers.has(line.number) or wordings.has(wording(text))
+
+    // If the step is there without its number, any that has the number is another step.
+    is_kept = wordings.has(wording(text))
+      or (numbers.has(line.number) and not wordings.has(wording(line.sentence)))
     if not is_kept { updated[line.at].text = without_bare_number(text) }
   }
 

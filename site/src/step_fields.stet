@@ -85,9 +85,9 @@ view StepField(edit row: Draft<Step>, number: Int, line: Line?, on.remove) {
   </div>
 }
 
-pub view PasteDialog(on.steps: List<Text>, on.close) {
+pub view PasteDialog(published: [Step], on.steps: List<Text>, on.close) {
   var pasted = ""
-  live found = steps.from_pasted(@pasted)
+  live found = steps.from_pasted(@pasted, published)
 
   <dialog.Dialog
     class="paste"
