@@ -165,6 +165,24 @@ test "pasting a step again with the number that it was published with suspends n
   })
 }
 
+test "a pasted document can be renumbered at no cost, though a section has just one sub-step" {
+  play(() => {
+    factory = small_factory()
+    first = factory.edu.open_tab("/procedures/{factory.mixer}/draft")
+    paste(first, ["1. Pese", "2. Aqueça", "2.1 Confira os 75 °C", "3. Envase"])
+    first.click("Step 3 is critical")
+    first.click("Save and review")
+    first.click("Publish revision 2")
+    factory.tina.send(factory.demonstration(2))
+
+    second = factory.edu.open_tab("/procedures/{factory.mixer}/draft")
+    paste(second, ["4. Pese", "5. Aqueça", "5.1 Confira os 75 °C", "6. Envase"])
+    second.click("Save and review")
+    second.click("Publish revision 3")
+    expect factory.progress() == (:qualified, 2)
+  })
+}
+
 test "a review judges each person from the revision that they learned" {
   play(() => {
     tab = with_sample().open_tab("/procedures")
