@@ -229,6 +229,33 @@ test "a pasted outline loses all of its numbers, and nothing else" (
   expect from_pasted(pasted) == expected
 }
 
+type SubSteps = Int where 0 <= it <= 3
+
+test "a pasted outline with headings loses its numbers, however many steps each heading has" (
+  first: u8,
+  sections: List<(SubSteps, Aside?)>,
+) {
+  for form in ["#. ", "#) ", "# - "] {
+    var pasted = List<Text>(), expected = List<Text>()
+    for at, (count, aside) in sections {
+      section = "{first + at + 1}"
+      pasted.push(form.replace("#", section) + "Prepare")
+      expected.push("Prepare")
+      if aside is some(line) {
+        pasted.push(line.text)
+        expected.push(line.text)
+      }
+
+      for part in 1..=count {
+        pasted.push("{section}.{part} Pese {part} kg")
+        expected.push("Pese {part} kg")
+      }
+    }
+
+    expect from_pasted(pasted.join("\n")) == expected
+  }
+}
+
 test from_pasted {
   "1.1 Pese\n2 Envase\n2.1 Encha"                => ["Pese", "Envase", "Encha"]
   "5.1 Pese\nNota"                               => ["5.1 Pese", "Nota"]
@@ -240,5 +267,7 @@ test from_pasted {
   "1) 2.5 Partes\n2) Misture\n3) 2.6 Partes"     => ["2.5 Partes", "Misture", "2.6 Partes"]
   "• 5.9 Pese\nNota\n• 5.10 Aqueça"              => ["Pese", "Nota", "Aqueça"]
   "5.5 Partes\n5.1 Pese\n5.2 Aqueça\n6.1 Envase" => ["5.5 Partes", "Pese", "Aqueça", "Envase"]
+  "2. Pese\n2.5 Partes\n3. Encha\n12 Frascos"    => ["Pese", "2.5 Partes", "Encha", "12 Frascos"]
+  "1. Pese\n2. Misture\n1.1 Partes"              => ["Pese", "Misture", "1.1 Partes"]
   "5.1 A\n5.2 B\nNota\n7.4 C\n7.5 D"             => ["A", "B", "Nota", "C", "D"]
 }
