@@ -20,13 +20,13 @@ Changing only labels, or references so that they name the same steps, asks nothi
 A label comes at the start of a step, and is dropped.
 - **Typed or pasted,** these are always labels, so they're the safest: "3.", "3)", "(3)", "b)", "3.1.", "3.1)" and "Passo 3:". So are "3:" and "3.1 -" unless a digit comes next, and "Passo 3 -" unless it's part of a range with no spaces, such as "Passo 3-5".
 - **An ordinal,** typed or pasted, is a label in the forms "1º)", "1º passo:" and "1ª etapa -", with either a colon or a dash. It may be written "1.º" or "1°". Any other, such as "1º enxágue:", is wording.
-- **In pasted text,** labels also include two or more dotted numbers that begin sentences and run on without a gap, as 5.1, 5.2, 5.2.1 and 6.1 do. Lines with no number may come between them, and remain steps. If every line begins a sentence with a bare number, such as the 10 in "10 Pese", and they count upward, they're labels even with gaps or without dots.
+- **In pasted text,** labels also include two or more dotted numbers that begin sentences and run on without a gap, as 5.1, 5.2, 5.2.1 and 6.1 do. So is a lone "2.1" under the label "2.". Lines with no number may come between them, and remain steps. If every line begins a sentence with a bare number, such as the 10 in "10 Pese", and they count upward, they're labels even with gaps or without dots.
 - **If a revision was published with a run of dotted numbers that has no gap,** it keeps them, and dropping them later costs nothing. So paste the document again, since changing them by hand is a rewording. Any other number that a step was published with is wording, and stays when that step is pasted again unchanged.
 
 The rule has limits:
 - A sentence begins with a capital letter, and not with a common unit such as Kg, L or Litros. So "5.2 pH entre 5 e 6" keeps its number, and leaves a gap in the run. Write "5.2. pH entre 5 e 6".
 - A bare number stays in the wording if it's typed, or if it's pasted and fits neither case, such as the heading "5 Preparo" in a document with notes.
-- A pasted quantity that looks like part of the numbering is dropped, as in "2.5 Tambores de base" after "2.4 Pese". Write "2,5" or "2.5 tambores", and read the draft after pasting.
+- A pasted quantity that looks like part of the numbering is dropped, as in "2.5 Tambores de base" after "2.4 Pese". No run begins at a number such as "0.75". Write "2,5" or "2.5 tambores", and read the draft after pasting.
 
 ### References
 A whole number is a reference if it comes straight after "passo", "etapa" or "step", and that word opens a sentence or a bracket, or follows one of these. What follows the number doesn't matter.

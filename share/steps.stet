@@ -139,7 +139,8 @@ fn words_of(text: Str) -> List<Text> {
 
 data DottedLine { at: Size, number: List<Int>, sentence: Text }
 
-// Returns the lines whose dotted numbers are labels, because two or more run on without a gap.
+// Returns the lines whose dotted numbers are labels, because they run on without a gap from one
+// another or from a heading.
 fn outline_of(lines: [Text]) -> List<DottedLine> {
   var runs = List<List<DottedLine>>()
   for at, text in lines {
@@ -149,11 +150,23 @@ fn outline_of(lines: [Text]) -> List<DottedLine> {
     runs.sort_by(run => -run.size)
     match runs.find_where(run => runs_on(run[run.size - 1].number, line.number)) {
       some(found) => runs[found].push(line)
-      none => runs.push([line])
+      none => if not is_under_one(line.number) { runs.push([line]) }
     }
   }
 
-  runs.filter(run => run.size > 1).flat_map(run => run)
+  runs
+    .filter(run => run.size > 1 or follows_heading(lines[..run[0].at], run[0].number))
+    .flat_map(run => run)
+}
+
+// A document may begin at "0.1", but "0.75" is a quantity even if "1.1" comes next.
+fn is_under_one(number: [Int]) -> Bool { number is [0, part] and part != 1 }
+
+// Whether this is the "2.1" that comes first under the label "2.".
+fn follows_heading(earlier: [Text], number: [Int]) -> Bool {
+  labeled = earlier.filter(text => after_label(text) is not none)
+  heading = labeled.filter_map(text => leading_number(text)).last() else return false
+  number == heading + [1]
 }
 
 // A number that's plainly a label, such as "5.1)", is part of its run too.

@@ -269,5 +269,7 @@ test from_pasted {
   "5.5 Partes\n5.1 Pese\n5.2 Aqueça\n6.1 Envase" => ["5.5 Partes", "Pese", "Aqueça", "Envase"]
   "2. Pese\n2.5 Partes\n3. Encha\n12 Frascos"    => ["Pese", "2.5 Partes", "Encha", "12 Frascos"]
   "1. Pese\n2. Misture\n1.1 Partes"              => ["Pese", "Misture", "1.1 Partes"]
+  "1. Prepare\n0.75 Tambor\n1.1 Pese"            => ["Prepare", "0.75 Tambor", "Pese"]
+  "0.1 Leia\nNota\n0.2 Assine\n1.1 Pese"         => ["Leia", "Nota", "Assine", "Pese"]
   "5.1 A\n5.2 B\nNota\n7.4 C\n7.5 D"             => ["A", "B", "Nota", "C", "D"]
 }
