@@ -120,6 +120,12 @@ test "dropping one copy of a repeated step isn't taken for moving it past a crit
   expect demand_of(["Wash", "!Fill", "Cap", "Wash"], ["!Fill", "Wash", "Cap"]) is :reading
 }
 
+test "a reworded step isn't taken for a look-alike that has gone from beyond a critical step" {
+  before: List<Str> = ["Misture por 10 min", "!Aqueça", "Misture por 20 min", "Tampe"]
+  expect outline(before, ["!Aqueça", "Tampe", "Misture por 25 min"])
+    == ["1>0 removed", "2>1", "4>2", "3>3 reworded moved"]
+}
+
 test "the lines have every step of both revisions, and agree with the demand" (
   earlier: List<(Phrase, Bool)>,
   later: List<(Phrase, Bool)>,
