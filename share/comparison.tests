@@ -274,3 +274,32 @@ test "a published step that's pasted again as it is shows no change, whatever is
     expect found.demand is not :demonstration
   }
 }
+
+// What happens to an ordinary step. `order` shuffles those between two critical steps.
+type Fate = kept | retimed | dropped
+data Edit { chore: Chore, fate: Fate, order: u8 }
+type Edits = List<Edit> where it.size <= 5
+type EditedStretches = List<Edits> where it.size <= 4
+
+test "look-alike steps can be retimed, dropped and reordered between critical ones" (
+  stretches: EditedStretches,
+) {
+  var before = List<Step>(), after = List<Step>()
+  for at, edits in stretches {
+    var later = List<(u8, Step)>()
+    for Edit { chore, fate, order } in edits {
+      minutes = before.size
+      before.push(Step { text: "{chore.name} for {minutes} min" })
+      if fate is :dropped { continue }
+      retimed = if fate is :retimed { minutes + 100 } else { minutes }
+      later.push((order, Step { text: "{chore.name} for {retimed} min" }))
+    }
+
+    valve = Step { text: "Valve{at}", is_critical: true }
+    before.push(valve)
+    after += later.sorted_by(it => it.0).map(it => it.1) + [valve]
+  }
+
+  expect compare(before, after).demand is not :demonstration
+  expect compare(after, before).demand is not :demonstration
+}
