@@ -79,6 +79,10 @@ view DraftScreen(id: Text) at "/procedures/{id}/draft" in Shell {
     </aside>
   </form>
   if @is_pasting {
-    <PasteDialog published={@bench.published} on.steps={replace_steps(value)} on.close={@is_pasting = false}/>
+    <PasteDialog
+      published={@bench.published}
+      on.steps={replace_steps(value)}
+      on.close={@is_pasting = false}
+    />
   }
 }
