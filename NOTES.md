@@ -53,7 +53,7 @@ Nobody joins without an invitation, and a visitor sees nothing but the sign-in f
 - An admin may act as an engineer and as a trainer, under the same rules.
 - A space between two digits is wording, as in "2 5 L drums", unless it's before a group of three, as in "1 000".
 - A number at the start of a step is dropped only if it's one of the labels that README.md lists. A typed "3", "3.1" or "3-minute" could be a quantity, so changing it is a rewording.
-- Steps are matched by what they say. One that shares under 40% of its words with the step it replaces, or under 70% if it has also moved, shows as removed and added.
+- Steps are matched by what they say. One that shares under 40% of its words with the step it replaces, or under 70% if it has also moved, shows as removed and added. A reworded step is only taken to have passed a critical one if no step on its own side is that close to it.
 - A change of capitals or punctuation is a rewording.
 - A station has one draft, which its engineers share. A procedure has 1 to 100 steps of up to 500 characters, and blank steps are dropped when it's published.
 - Only a station with a published procedure can have people assigned. Taking someone off a station, or disabling them, takes them off the board and keeps their record, so they're judged from it if they come back.

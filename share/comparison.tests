@@ -124,6 +124,18 @@ test "a reworded step isn't taken for a look-alike that has gone from beyond a c
   before: List<Str> = ["Misture por 10 min", "!Aqueça", "Misture por 20 min", "Tampe"]
   expect outline(before, ["!Aqueça", "Tampe", "Misture por 25 min"])
     == ["1>0 removed", "2>1", "4>2", "3>3 reworded moved"]
+
+  // Here the mixing is also half like the rinsing, which is in its place.
+  expect demand_of(
+    ["Misture por 1 min", "Pese", "Enxágue por 2 min", "!Aqueça"],
+    ["Pese", "Misture por 3 min", "!Aqueça", "Misture por 4 min"],
+  ) is :reading
+}
+
+test "a reworded step that has only a look-alike beyond a critical step has passed it" {
+  before: List<Str> = ["Misture por 10 min", "Misture por 20 min", "!Aqueça"]
+  expect demand_of(before, ["Misture por 15 min", "!Aqueça", "Misture por 25 min"])
+    is :demonstration
 }
 
 test "the lines have every step of both revisions, and agree with the demand" (

@@ -135,18 +135,60 @@ fn match_up(
     tie_broken(if a.stretch == b.stretch { fit + 1 } else { fit }, tie_break)
   })
 
-  in_order = align(earlier, later, (pair, a, b) => {
-    if pairs.has(pair) {
-      return if b.is_critical { 10_001 } else { 10_000 }
+  // Close rewordings come next, so that a step is only taken to have passed a critical one if it
+  // has none on its own side.
+  unchanged = copy pairs
+  prove every from, a in earlier {
+    every to, b in later {
+      if same(Pair { from, to }, a, b) is not none {
+        any pair in unchanged {
+          (pair.from == from or pair.to == to)
+            and same(pair, earlier[pair.from], later[pair.to]) is not none
+        }
+      }
     }
+  }
 
-    if is_free(pairs, pair) { likeness(a, b, alike_in_place) } else { 0 }
+  _ = add_in_place(edit pairs, unchanged, earlier, later, alike_anywhere)
+  add_best(edit pairs, earlier, later, (pair, a, b) => {
+    if fences.any(fence => fence.crosses(pair)) { 0 } else { likeness(a, b, alike_anywhere) }
+  })
+
+  in_order = add_in_place(edit pairs, unchanged, earlier, later, alike_in_place)
+  add_best(edit pairs, earlier, later, (_, a, b) => likeness(a, b, alike_anywhere))
+  prove every pair in unchanged { pairs.has(pair) }
+
+  Pairing { moved: pairs.filter(pair => not in_order.has(pair)), pairs }
+}
+
+// Pairs up free steps that are at `least` this alike, and line up with the `unchanged` ones.
+// Returns all the pairs that line up.
+fn add_in_place(
+  edit pairs: List<Pair>,
+  unchanged: [Pair],
+  earlier: [Candidate],
+  later: [Candidate],
+  least: Int,
+) -> List<Pair> {
+  proved require is_one_to_one(pairs, earlier.size, later.size) and least >= 40
+  claim is_one_to_one(pairs, earlier.size, later.size)
+  claim every pair in old pairs { pairs.has(pair) }
+  claim every pair in pairs {
+    (old pairs).has(pair) or share_words(earlier[pair.from].words, later[pair.to].words)
+  }
+
+  claim every pair in result {
+    every other in result { not pair.crosses(other) }
+  }
+
+  in_order = align(earlier, later, (pair, a, b) => {
+    if is_free(pairs, pair) { return likeness(a, b, least) }
+    if not pairs.has(pair) { return 0 }
+    if not unchanged.has(pair) { 100 } else if b.is_critical { 10_001 } else { 10_000 }
   })
 
   pairs.append(in_order.filter(pair => not pairs.has(pair)))
-  add_best(edit pairs, earlier, later, (_, a, b) => likeness(a, b, alike_anywhere))
-
-  Pairing { moved: pairs.filter(pair => not in_order.has(pair)), pairs }
+  in_order
 }
 
 // `stretch` counts the critical steps before this one. It tells apart the copies of a step that's
