@@ -1,6 +1,7 @@
 import test_tabs { css }
 import server/scenarios
-import ./fixtures { trained_factory }
+import ./drafting { write_draft }
+import ./fixtures { hotter, trained_factory }
 import ./main { play }
 import ./people { invited }
 
@@ -56,5 +57,19 @@ test "a station is renamed, retired and put back, and its crew stays qualified" 
     tab.click("More")
     tab.click("Put it back in service")
     expect factory.progress() == (:qualified, 1)
+  })
+}
+
+test "the review of a retired station's draft says whom it suspends" with test_tabs {
+  play(() => {
+    factory = trained_factory()
+    factory.edu.send(Server.stations.set_retired(factory.mixer, true))
+    write_draft(factory.edu, factory.mixer, hotter)
+    tab = factory.edu.open_tab("/procedures/{factory.mixer}/review")
+    expect tab.is_visible("1 person loses their qualification.")
+
+    tab.click("Publish revision 2")
+    factory.edu.send(Server.stations.set_retired(factory.mixer, false))
+    expect factory.progress() == (:suspended, 1)
   })
 }
