@@ -37,6 +37,15 @@ export query open(user: User, db: State, station_id: Text) -> Workbench {
     every effect in result.effects { effect.is_true_of(db, result.proposal) }
   }
 
+  // A retired station's crew counts too, since they're judged by this revision if it comes back.
+  claim if succeeds {
+    every person_id: Text {
+      if db.assignments.has((person_id, station_id)) and db.is_working(person_id) {
+        any effect in result.effects { effect.person_id == person_id }
+      }
+    }
+  }
+
   proposal = proposal_for(db, user, station_id)
   Workbench {
     station: access.station(db, station_id).details,
