@@ -63,7 +63,7 @@ Nobody joins without an invitation, and a visitor sees nothing but the sign-in f
 - A trainer can revoke a qualification, with a reason, which is how a mistaken sign-off is put right. The person then needs a demonstration, as if they were new.
 - The sample factory loads only while there are no stations. Like any other records, its revisions and sign-offs can't be erased.
 - Pasting a procedure replaces the draft's steps, and each step that's recognized keeps its critical mark. That's the draft's mark, or the current revision's if the draft no longer has the step.
-- A retired station leaves the board and takes no sign-offs, and keeps its revisions, crew and records for if it's put back in service. No two stations share a code.
+- A retired station leaves the board and takes no sign-offs, and keeps its revisions, crew and records for if it's put back in service. Its procedure can still be revised, and the review says whom that would suspend. No two stations share a code.
 - The page is in Portuguese or English, by the browser's language or the person's choice. Procedures are shown as they were written.
 - Signing out erases a draft that's on the device and was never saved.
 - Screens show times in the reader's zone. The spreadsheet has them in UTC, and includes people who have left and stations that are retired.

@@ -61,7 +61,7 @@ That only an admin changes someone else's profile is checked on every change, an
 - A lesson's sheet names the revision whose steps it shows, and a sign-off is saved for the sheet's revision, even if another has since been published. Only signing off, revoking and loading the sample can make an entry. That the page sends back the sheet that it showed is only tested.
 - A sign-off is accepted exactly when it's by the right person, the trainee is assigned, their record hasn't changed since the sheet was shown, and it's the kind that's due.
 - A standing comes from one comparison, of the revision in the person's last entry with the newest, which is found by counting and so rests on there being no gaps. A lesson on a later revision compares the learned one with that. Someone with no entry, or whose last is a revocation, is never cleared.
-- The board, the trainers' queue, a person's list, a lesson and a draft's review all give that standing. The board and the list leave out no assignment, and the queue leaves out nobody who isn't cleared. Which assignments have lapsed is only tested, and so is that these queries answer at all.
+- The board, the trainers' queue, a person's list, a lesson and a draft's review all give that standing. The board and the list leave out no assignment, the queue leaves out nobody who isn't cleared, and a review leaves out none of the station's crew who still work here. Which assignments have lapsed is only tested, and so is that these queries answer at all.
 - Publishing saves the draft that was reviewed, once it's tidied, under the number that was shown. It's accepted exactly when an engineer or an admin sends the station's current draft, and that has a step.
 
 **About a comparison** (share/comparison.stet, and the files that it imports). These go by each step's wording, which is its text without labels and spacing. Working that out is only tested.

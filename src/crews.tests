@@ -2,6 +2,7 @@ import test_tabs { role }
 import server/scenarios
 import ./account { signed_in }
 import ./board { people_listed }
+import ./drafting
 import ./fixtures { Factory, small_factory }
 import ./main { play }
 import ./people
@@ -26,6 +27,7 @@ test "someone who is disabled is off the board until they're enabled" {
     (factory, admin) = (small_factory(), signed_in("admin"))
     admin.send(Server.people.set_disabled(factory.ana_id, true))
     expect factory.posts().is_empty()
+    expect factory.edu.send(Server.drafting.open(factory.mixer)).effects.is_empty()
     expect factory.tina.send(Server.crews.assign(factory.mixer, [factory.ana_id])) fails e
       and e.message == "That person no longer works here."
     admin.send(Server.people.set_disabled(factory.ana_id, false))

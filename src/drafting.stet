@@ -1,11 +1,11 @@
 // Writing a procedure's next revision, and publishing it. A station has one draft, which always
 // follows its current revision, so one engineer can't publish over another's changes.
 import calls { Edit, Seen }
+import extra/text_order
 import server/backend { Tx, User }
 import ../share/standing { Standing }
 import ../share/steps { Step }
 import ./access
-import ./posts
 import ./roles
 import ./state { Revision, SavedDraft, State, StationDetails }
 
@@ -24,6 +24,15 @@ spec fn Effect.is_true_of(self, db: State, proposal: Proposal) -> Bool {
     and standing.is_standing(@afterward, known, steps.tidy_all(proposal.draft.steps))
 }
 
+// A retired station's crew counts too, since they're judged by this revision if it comes back.
+spec fn covers_crew(effects: [Effect], db: State, station_id: Str) -> Bool {
+  every person_id: Text {
+    if db.assignments.has((person_id, station_id)) and db.is_working(person_id) {
+      any effect in effects { effect.person_id == person_id }
+    }
+  }
+}
+
 pub data Workbench {
   station: StationDetails,
   published: List<Step>,
@@ -37,14 +46,7 @@ export query open(user: User, db: State, station_id: Text) -> Workbench {
     every effect in result.effects { effect.is_true_of(db, result.proposal) }
   }
 
-  // A retired station's crew counts too, since they're judged by this revision if it comes back.
-  claim if succeeds {
-    every person_id: Text {
-      if db.assignments.has((person_id, station_id)) and db.is_working(person_id) {
-        any effect in result.effects { effect.person_id == person_id }
-      }
-    }
-  }
+  claim if succeeds { covers_crew(result.effects, db, station_id) }
 
   proposal = proposal_for(db, user, station_id)
   Workbench {
@@ -126,17 +128,48 @@ fn proposal_for(db: State, user: User, station_id: Str) -> Proposal {
 
 // Each person is judged from the revision that they learned, which may not be the current one.
 fn effects_of(db: State, user: User, proposal: Proposal) -> List<Effect> {
+  claim if succeeds {
+    every effect in result { effect.is_true_of(db, proposal) }
+  }
+
+  claim if succeeds { covers_crew(result, db, proposal.station_id) }
+
+  station_id = proposal.station_id
   proposed = steps.tidy_all(proposal.draft.steps)
-  crew = db.assignments.all().keys().filter(key => key.1 == proposal.station_id)
-  posts.gather(db, user, crew).map(post => Effect {
-    person_id: post.person_id,
-    name: post.person_name,
-    now: post.progress.standing,
-    afterward: standing.standing_of(
-      db.learned_steps(post.station_id, post.progress.learned),
-      proposed,
-    ),
-  })
+  crew = db.assignments.all().keys().filter(key => key.1 == station_id and db.is_working(key.0))
+
+  // Most of a crew has learned the same revision, so they share its comparisons.
+  var compared = Map<Int?, (Standing, Standing)>(), effects = List<Effect>()
+  for at, (person_id, _) in crew {
+    invariant every learned, (now, afterward) in compared {
+      db.is_standing(now, station_id, learned)
+        and standing.is_standing(afterward, db.saved_if_learned(station_id, learned), proposed)
+    }
+
+    invariant every effect in effects { effect.is_true_of(db, proposal) }
+    invariant every done in crew[..at] {
+      any effect in effects { effect.person_id == done.0 }
+    }
+
+    learned = access.learned(db, user, person_id, station_id)
+    (now, afterward) = compared.get(learned)
+      else (
+        db.standing(station_id, learned),
+        standing.standing_of(db.learned_steps(station_id, learned), proposed),
+      )
+    compared[learned] = (now, afterward)
+    effects.push(Effect { person_id, name: db.name_of(person_id), now, afterward })
+  }
+
+  prove every person_id: Text {
+    if db.assignments.has((person_id, station_id)) and db.is_working(person_id) {
+      crew.has((person_id, station_id))
+    }
+  }
+
+  prove covers_crew(effects, db, station_id)
+  text_order.sort_by(edit effects, effect => effect.name)
+  effects.sorted_by(effect => Int(effect.now))
 }
 
 // A comparison's work grows with the square of a procedure's length.
