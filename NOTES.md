@@ -3,10 +3,16 @@
 ## Open questions
 Each says what the app does today.
 
-1. **Is it a change when a step moves and a reference to it is left as it was?** No, since the wording is the same, though it now names another step. The engineer isn't warned.
+1. **Is it a change when a step moves and a reference to it is left as it was?** No, since the wording is the same, though it now names another step. So a critical "Repita o passo 2" can come to mean something else, and nobody is warned or suspended. The review could warn the engineer, or the step could count as reworded.
 2. **Are "1 ao 3", "1 até 3", "1 ou 2", "1 or 2" and "1, 2, 3." ranges and lists too?** Yes, after the plural. In a list with only commas, a last number that doesn't end the sentence is wording, since it may be a count.
 3. **Does it cost anything to drop a run such as "5.1", "5.2" that a published revision still has in its steps?** No. A revision doesn't record whether it was pasted, so that holds for a typed run too.
 4. **If a step loses its critical mark and either revision has it twice, which copy was the critical one?** The app can't tell. Where one answer means that the critical copy was removed or moved, it may ask for a demonstration, and the review shows that first.
+5. **Has a range changed when a step leaves it?** No, if its ends have followed their steps. When steps 2 and 3 swap, a critical "passos 1-3" may become "passos 1-2", and the crew only reads about the move. It could count as reworded instead.
+6. **Should a number that may be a quantity ever be free to change?** It is, where it reads as a reference and matches a step's move, as when "Confira passo a passo 2 vezes" becomes "3 vezes" just as step 2 becomes step 3. Showing it would suspend people for some renumbering.
+7. **Should pasting warn when it's unsure of a number?** It doesn't. A table's row with "2" and "500 g" becomes the step "2 500 g". If every line is like "500 RPM" and they count upward, they lose those numbers. A wrapped line that's only "75." is dropped.
+8. **Are "a.", "A)", "iv)" and the bullet "-" labels?** No, since they may name a phase or be a minus sign. So changing them in a critical step suspends its crew, which the review shows first.
+9. **How much can a step be reworded and still have passed a critical one?** It needs 70% of its words. With fewer it's removed and added, which only needs reading. And if "10 min" before a critical step and "5 min" after it become "15 min" and "10 min", the "10 min" has passed it, which suspends.
+10. **Are two station codes the same if they only look alike?** No. "É" as one character differs from "É" as two, and an invisible character counts. Changing that needs a migration, which would have to settle any such pair that's saved.
 
 ## Rules that always hold
 

@@ -18,12 +18,13 @@ Changing only labels, or references so that they name the same steps, asks nothi
 
 ### Labels
 A label comes at the start of a step, and is dropped.
-- **Typed or pasted,** these are always labels, so they're the safest: "3.", "3)", "(3)", "b)", "3.1.", "3.1)" and "Passo 3:". So are "3:" and "3.1 -" unless a digit comes next, and "Passo 3 -" unless it's part of a range with no spaces, such as "Passo 3-5".
+- **Typed or pasted,** these are always labels, so they're the safest: "3.", "3)", "(3)", "b)", "3.1.", "3.1)", "Passo 3:" and the bullet "•". So are "3:" and "3.1 -" unless a digit comes next, and "Passo 3 -" unless it's part of a range with no spaces, such as "Passo 3-5".
 - **An ordinal,** typed or pasted, is a label in the forms "1º)", "1º passo:" and "1ª etapa -", with either a colon or a dash. It may be written "1.º" or "1°". Any other, such as "1º enxágue:", is wording.
 - **In pasted text,** labels also include two or more dotted numbers that begin sentences and run on without a gap, as 5.1, 5.2, 5.2.1 and 6.1 do. So is a lone "2.1" under the label "2.". Lines with no number may come between them, and remain steps. If every line begins a sentence with a bare number, such as the 10 in "10 Pese", and they count upward, they're labels even with gaps or without dots.
 - **If a revision was published with a run of dotted numbers that has no gap,** it keeps them, and dropping them later costs nothing. So paste the document again, since changing them by hand is a rewording. Any other number that a step was published with is wording, and stays when that step is pasted again unchanged.
 
 The rule has limits:
+- "a.", "A)", "iv)" and other bullets, such as "-", are wording.
 - A sentence begins with a capital letter, and not with a common unit such as Kg, L or Litros. So "5.2 pH entre 5 e 6" keeps its number, and leaves a gap in the run. Write "5.2. pH entre 5 e 6".
 - A bare number stays in the wording if it's typed, or if it's pasted and fits neither case, such as the heading "5 Preparo" in a document with notes.
 - A pasted quantity that looks like part of the numbering is dropped, as in "2.5 Tambores de base" after "2.4 Pese". No run begins at a number such as "0.75". Write "2,5" or "2.5 tambores", and read the draft after pasting.
@@ -39,7 +40,7 @@ After the plural, so is each number of one range or one list:
 
 The rule has limits:
 - **Never put a quantity where a reference would go.** In "Use na etapa 1 a 5 gotas" the 1 is a reference, so changing it to 2 just as step 1 becomes step 2 isn't shown. "Use nesta etapa 1 a 5 gotas" is safe.
-- A sentence opens with a capital after a full stop, and an ordinal is never one of those words. So the 3 is a quantity in "na próx. etapa 3 gotas", "na 2a etapa 3 gotas" and "na 2ª. etapa 3 gotas".
+- After a full stop, "Passo" only opens a sentence if it has its capital. Nor does a reference follow an ordinal. So the 3 is a quantity in "na próx. etapa 3 gotas", "na 2a etapa 3 gotas" and "na 2ª. etapa 3 gotas".
 - These are wording, so keeping them right is a rewording: "consulte passo 2", "Nota: passo 2", "o 2º passo", "o passo 5.1", the 3 in "do passo 1 ao 3" and the 5 in "os passos 1-3 e 5". Write "do passo 1 ao passo 3" and "os passos 1-3 e o passo 5". Nor are "1,5", "1/2" and "1 000" references to step 1.
 - A reference means the number that the app shows, which counts every line, notes included. It may not be the number in your document.
 - The app doesn't update references, or notice one that you left as it was when its step moved.
@@ -55,7 +56,7 @@ A proof covers the calls that return, and takes the store's own code on trust.
 - A demonstration is for a revision that exists, and is later than the one last learned.
 - A reading is saved only if there are changes since the revision last learned, none of them is critical, and it doesn't clear someone who wasn't cleared.
 
-That only an admin changes someone else's profile is checked on every change, and isn't proved.
+That only an admin changes someone else's profile is checked on every change, and isn't proved. It's proved, in src/people.stet, that an invitation changes no profile that's already there.
 
 **About sign-offs and standings** (src/sign_offs.stet, state.stet, posts.stet, board.stet, training.stet and drafting.stet).
 - A lesson's sheet names the revision whose steps it shows, and a sign-off is saved for the sheet's revision, even if another has since been published. Only signing off, revoking and loading the sample can make an entry. That the page sends back the sheet that it showed is only tested.
@@ -70,7 +71,8 @@ That only an admin changes someone else's profile is checked on every change, an
 - Every step of both revisions has a line, which says whether it was added, removed, reworded, marked or unmarked. If two steps have changed their order, at least one is shown as moved. Anyone with something to catch up on is shown a change.
 - Unless it's free, a revision needs a demonstration exactly when its lines have a critical step that was added, removed, reworded or marked, or that has changed places with another. Then at least one line is flagged for the trainer.
 - Without a demonstration, nobody meets a critical step that they didn't learn as one, goes on doing one that has gone, or meets two in an order that they didn't learn.
-- No step is paired twice. One that's in each revision just once, and has no reference, is paired with itself wherever it has gone, and keeps its critical mark when it's pasted again.
+- No step is paired twice. One that's in each revision just once, and has no reference, is paired with itself wherever it has gone.
+- Such a step inherits the critical mark of the step that it's pasted over. That the editor looks for that step in the draft, and then in the current revision, is only tested.
 
 These two, in share/critical_steps.stet, don't depend on how the steps were paired. They leave out a revision that drops a published run of numbers.
 - Moving a step past a critical one needs a demonstration, if neither is repeated, reworded or has a reference.
@@ -82,13 +84,13 @@ These two, in share/critical_steps.stet, don't depend on how the steps were pair
 - For anyone but an engineer or an admin, drafts make no difference to the list of procedures, a procedure, or the refusal to open a draft.
 
 ## What's only tested
-- Telling labels and references from other numbers, taking labels and spacing out of a wording, and splitting a step into words.
+- Telling labels and references from other numbers, splitting pasted text into steps, taking labels and spacing out of a wording, and splitting a step into words.
 - Pairing steps that are reworded, repeated or have references, and showing the fewest as moved. So for such steps it's only tested that ordinary changes suspend nobody, that passing a critical step does, and that references which are kept right cost nothing.
 - That no other query or mutation gives away a draft, a colleague's standing or an email address.
 - Counts of changed steps, requests for a trainer, accounts, and the spreadsheet.
 - Every screen, and what happens with races, lost replies and crashes. src/sign_offs.tests also compares the server with a plain model, on drawn revisions and stale screens.
 
-test/largest.py runs 40 stations, with every step rewritten in every revision, through the built server. The board is worked out afresh after each save, and there it takes about 0.3 s, or 0.5 s if every step has a reference. No native speaker has read the Portuguese.
+test/largest.py runs 40 stations, with every step rewritten in every revision, through the built server. The board is worked out afresh after each save, and there it takes about 0.3 s, or 0.6 s if every step has a reference. No native speaker has read the Portuguese.
 
 ## Finding your way
 - share/ has the comparison, which the server and the editor both use. Read steps, references, pairing, demand, comparison and standing, in that order. A file's `spec fn`s say what its claims mean, and comparison_proofs.stet has only lemmas.
