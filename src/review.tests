@@ -1,0 +1,119 @@
+// What a review says about references, and what publishing the draft then asks of Ana.
+import test_tabs { BrowserTab, css }
+import server/scenarios
+import ./drafting { revise, write_draft }
+import ./fixtures { Factory, small_factory }
+import ./main { play }
+import ./state
+import ./stations
+
+with scenarios, test_tabs
+
+const weigh: Str = "Pese a glicerina"
+const mix: Str = "Misture por 10 min"
+const test_ph: Str = "Verifique o pH"
+const cap: Str = "Vista a touca"
+
+// Ana is qualified on revision 2, which ends with this step.
+fn having_learned(last: Str) -> Factory {
+  factory = small_factory()
+  revise(factory.edu, factory.mixer, [weigh, mix, test_ph, last])
+  factory.tina.send(factory.demonstration(2))
+  factory
+}
+
+fn review_of(factory: Factory, draft: [Str]) -> BrowserTab {
+  write_draft(factory.edu, factory.mixer, draft)
+  factory.edu.open_tab("/procedures/{factory.mixer}/review")
+}
+
+fn warnings_in(tab: BrowserTab) -> List<Text> { tab.texts(css(".warnings li")) }
+
+// Returns each change that Ana is shown, after its step's number.
+fn changes_for_ana(factory: Factory) -> List<Text> {
+  tab = factory.ana.open_tab("/")
+  tab.click("See what changed")
+  tab.texts(css(".changed .step-number, .changed [class*=change-]"))
+}
+
+const left_behind: Str = """
+  Step 5 refers to step 2. That named “Misture por 10 min”, which is now step 3. It now names “Pese a glicerina”.
+  """
+
+test "a review warns of a reference that's left behind, and publishes it as it was written" {
+  play(() => {
+    factory = having_learned("!Repita o passo 2")
+    draft: List<Str> = [cap, weigh, mix, test_ph, "!Repita o passo 2"]
+    tab = review_of(factory, draft)
+    expect warnings_in(tab) == [left_behind]
+
+    // The warning is read before the steps and the button.
+    expect tab.count(css(".warnings ~ * .steps")) == 1
+    expect tab.texts(css(".warnings ~ * button.primary")) == ["Publish revision 3"]
+
+    tab.click("Publish revision 3")
+    expect drafting.published_texts(factory.edu, factory.mixer).join("/") == draft.join("/")
+    expect factory.progress() == (:to_read, 2) and changes_for_ana(factory) == ["1", "Added"]
+  })
+}
+
+test "a reference is left behind in a step that's reworded too" {
+  play(() => {
+    factory = having_learned("!Repita o passo 2")
+    tab = review_of(factory, [cap, weigh, mix, test_ph, "!Repita o passo 2 por 5 min"])
+    expect warnings_in(tab) == [left_behind]
+    tab.click("Publish revision 3")
+    expect factory.progress() == (:suspended, 2)
+  })
+}
+
+test "a review warns of a reference to a step that's removed" {
+  play(() => {
+    factory = having_learned("!Repita o passo 2")
+    tab = review_of(factory, [weigh, test_ph, "!Repita o passo 2"])
+    expect warnings_in(tab) == [
+      "Step 3 refers to step 2. That named “{mix}”, which is removed. It now names “{test_ph}”.",
+    ]
+    tab.click("Publish revision 3")
+    expect factory.progress() == (:to_read, 2) and changes_for_ana(factory) == ["–", "Removed"]
+  })
+}
+
+test "there's no warning for a reference that names the same step, or for a quantity" {
+  (was, draft, added): (Str, List<Str>, Str) = each(
+    ("!Repita os passos 1 e 2", [cap, weigh, mix, test_ph, "!Repita os passos 2 e 3"], "1"),
+    ("!Repita o passo 2", [weigh, mix, test_ph, "!Repita o passo 2", cap], "5"),
+    ("!Use nesta etapa 2 gotas", [cap, weigh, mix, test_ph, "!Use nesta etapa 2 gotas"], "1"),
+  )
+  play(() => {
+    factory = having_learned(was)
+    tab = review_of(factory, draft)
+    expect tab.count(css(".warnings")) == 0
+    tab.click("Publish revision 3")
+    expect factory.progress() == (:to_read, 2) and changes_for_ana(factory) == [added, "Added"]
+  })
+}
+
+test "a review warns of a range whose end is left behind" {
+  play(() => {
+    factory = having_learned("!Repita os passos 1-3")
+    tab = review_of(factory, [weigh, test_ph, mix, "!Repita os passos 1-3"])
+    expect warnings_in(tab) == [
+      "Step 4 refers to step 3. That named “{test_ph}”, which is now step 2. It now names “{mix}”.",
+    ]
+    tab.click("Publish revision 3")
+    expect factory.progress() == (:to_read, 2) and changes_for_ana(factory) == ["2", "Moved"]
+  })
+}
+
+test "a first revision's review warns of a number that no step has" {
+  play(() => {
+    edu = small_factory().edu
+    id = edu.send(Server.stations.add(state.StationDetails { code: "N", name: "New", area: "A" }))
+    write_draft(edu, id, [weigh, "Repita o passo 9"])
+    tab = edu.open_tab("/procedures/{id}/review")
+    expect warnings_in(tab) == ["Step 2 refers to step 9. There is no step 9."]
+    tab.click("Publish revision 1")
+    expect drafting.published_texts(edu, id) == [weigh, "Repita o passo 9"]
+  })
+}
