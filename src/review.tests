@@ -1,6 +1,7 @@
 // What a review says about references, and what publishing the draft then asks of Ana.
 import test_tabs { BrowserTab, css }
 import server/scenarios
+import ../share/warnings { Expected, Rework }
 import ./drafting { revise, write_draft }
 import ./fixtures { Factory, small_factory }
 import ./main { play }
@@ -115,5 +116,35 @@ test "a first revision's review warns of a number that no step has" {
     expect warnings_in(tab) == ["Step 2 refers to step 9. There is no step 9."]
     tab.click("Publish revision 1")
     expect drafting.published_texts(edu, id) == [weigh, "Repita o passo 9"]
+  })
+}
+
+fn in_words(number: Int, warning: Expected) -> Text {
+  was: Text = match warning.was {
+    some((text, some(new_number))) => "That named “{text}”, which is now step {new_number}. "
+    some((text, none)) => "That named “{text}”, which is removed. "
+    none => ""
+  }
+
+  now: Text = match warning.now {
+    some(text) => "It now names “{text}”."
+    none => "There is no step {warning.named}."
+  }
+
+  "Step {number} refers to step {warning.named}. {was}{now}"
+}
+
+test "a review warns of just the references that are left behind, or name no step" (
+  reworks: [Rework; 4],
+) {
+  play(() => {
+    factory = small_factory()
+    for rework in reworks {
+      revise(factory.edu, factory.mixer, rework.published().map(text => text[..]))
+      draft = rework.draft()
+      tab = review_of(factory, draft.map(text => text[..]))
+      expect warnings_in(tab) == rework.expected().map(warning => in_words(draft.size, warning))
+      tab.close()
+    }
   })
 }
