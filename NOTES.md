@@ -3,7 +3,7 @@
 ## Open questions
 Each says what the app does today.
 
-1. **Is it a change when a step moves and a reference to it is left as it was?** No, since the wording is the same, though it now names another step. So a critical "Repita o passo 2" can come to mean something else, and nobody is warned or suspended. The review could warn the engineer, or the step could count as reworded.
+1. **Is a reference left behind if the step's other references were corrected?** Yes. When a step is put in front and "passos 1 e 3" becomes "passos 2 e 3", the review warns of the 3. So it also warns of the 1 when "passos 1-3" becomes "passos 1-4" to take in that new step.
 2. **Are "1 ao 3", "1 até 3", "1 ou 2", "1 or 2" and "1, 2, 3." ranges and lists too?** Yes, after the plural. In a list with only commas, a last number that doesn't end the sentence is wording, since it may be a count.
 3. **Does it cost anything to drop a run such as "5.1", "5.2" that a published revision still has in its steps?** No. A revision doesn't record whether it was pasted, so that holds for a typed run too.
 4. **If a step loses its critical mark and either revision has it twice, which copy was the critical one?** The app can't tell. Where one answer means that the critical copy was removed or moved, it may ask for a demonstration, and the review shows that first.
@@ -49,6 +49,8 @@ Nobody joins without an invitation, and a visitor sees nothing but the sign-in f
 - Only an engineer or an admin publishes a revision, and in their own name.
 - A published revision is never changed or erased, and revisions are numbered 1, 2, 3 with no gaps.
 - What's published is the draft that the engineer reviewed.
+- A reference that a draft leaves behind always has a warning in the review, and one that still names the same step has none.
+- A warning doesn't stop publishing, rewrites nothing, and changes nobody's standing.
 
 ## Other rules
 - People may run a station while they have ordinary changes to read, and there's no deadline for reading.

@@ -43,8 +43,20 @@ The rule has limits:
 - After a full stop, "Passo" only opens a sentence if it has its capital. Nor does a reference follow an ordinal. So the 3 is a quantity in "na próx. etapa 3 gotas", "na 2a etapa 3 gotas" and "na 2ª. etapa 3 gotas".
 - These are wording, so keeping them right is a rewording: "consulte passo 2", "Nota: passo 2", "o 2º passo", "o passo 5.1", the 3 in "do passo 1 ao 3" and the 5 in "os passos 1-3 e 5". Write "do passo 1 ao passo 3" and "os passos 1-3 e o passo 5". Nor are "1,5", "1/2" and "1 000" references to step 1.
 - A reference means the number that the app shows, which counts every line, notes included. It may not be the number in your document.
-- The app doesn't update references, or notice one that you left as it was when its step moved.
+- The app doesn't update references. One that you leave as it was isn't a change, even if its step has moved, so heed the review's warnings.
 - A reference isn't followed to a step that shows as removed and added. Which step became which is a guess, so among many look-alike steps a reference that's right may still show as a change. The review shows that before you publish.
+
+### Warnings in the review
+Ahead of the steps and the button that publishes, the review warns of two things, in any step, critical or not and reworded or not. Each number of a list counts, and each end of a range.
+- **A reference that's left behind** has the number that it has in the current revision, though that step now has another or is removed. The warning says what it named, where that has gone, and what it names now.
+- **A reference to a number that no step has,** even in a first revision.
+
+A warning doesn't stop publishing, rewrites nothing, and changes nobody's standing. There's none for these:
+- A number that's wording by the rules above, such as the 2 in "consulte passo 2" or the 3 in "do passo 1 ao 3", or one that's too long for a 64-bit integer.
+- A reference that you add or change, if some step has that number. Nor is there one when the step that it names is only reworded.
+- A step that enters or leaves a range whose ends keep their numbers.
+- A reference that an earlier revision left behind, since a draft is only checked against the current one. Correcting it later is a rewording, which in a critical step suspends whoever has learned that revision.
+- A reference in a step that shows as removed and added, if you also changed its other references.
 
 ## What's proved
 A proof covers the calls that return, and takes the store's own code on trust.
@@ -78,6 +90,10 @@ These two, in share/critical_steps.stet, don't depend on how the steps were pair
 - Moving a step past a critical one needs a demonstration, if neither is repeated, reworded or has a reference.
 - Ordinary changes suspend nobody, if no step is repeated or has a reference, and none passes a critical one. A step counts as passing if one that shares 40% of its words takes its place on the other side.
 
+**About a review's warnings** (share/warnings.stet). These take it as given which numbers are references, and which step became which. That the page shows the warnings is only tested.
+- Every reference to a number that no step has gets a warning, and what each warning says of the two revisions is true.
+- In a step that's in both revisions with as many references in each, one that's left as it was has a warning if its step has another number or is removed, and one that still names the same step has none. For any other step, that's only tested.
+
 **About privacy** (src/access.stet and privacy.stet).
 - An operator can't open an entry in someone else's record, and the compiler checks that no query has another way in.
 - What an operator gets by asking for the board, the queue, all the records, or a colleague's training or lesson doesn't depend on anything that's saved, even if it's a refusal.
@@ -93,7 +109,7 @@ These two, in share/critical_steps.stet, don't depend on how the steps were pair
 test/largest.py runs 40 stations, with every step rewritten in every revision, through the built server. The board is worked out afresh after each save, and there it takes about 0.3 s, or 0.6 s if every step has a reference. No native speaker has read the Portuguese.
 
 ## Finding your way
-- share/ has the comparison, which the server and the editor both use. Read steps, references, pairing, demand, comparison and standing, in that order. A file's `spec fn`s say what its claims mean, and comparison_proofs.stet has only lemmas.
+- share/ has the comparison, which the server and the editor both use. Read steps, references, pairing, demand, comparison, standing and warnings, in that order. A file's `spec fn`s say what its claims mean, and comparison_proofs.stet has only lemmas.
 - src/ is the server. Start with state.stet, rules.stet and access.stet. Its .tests files test the screens too.
 - site/src/ is the page, and site/catalogs/pt.json is its Portuguese.
 

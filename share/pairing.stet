@@ -21,7 +21,17 @@ pub fn Pairing.new_number(self, number: Int) -> Int {
     result == number
   }
 
-  pair = @pairs.first_where(it => it.from + 1 == number) else return number
+  @place_of(number) else number
+}
+
+// Returns the new number of the step that had this one, if it's in both revisions.
+pub fn Pairing.place_of(self, number: Int) -> Int? {
+  claim match result {
+    some(place) => any pair in @pairs { pair.from + 1 == number and pair.to + 1 == place }
+    none => every pair in @pairs { pair.from + 1 != number }
+  }
+
+  pair = try @pairs.first_where(it => it.from + 1 == number)
   pair.to + 1
 }
 

@@ -1,4 +1,55 @@
-// A plain model of the warnings. It knows which step became which, where the app has to guess.
+import ./pairing { procedure }
+
+// The warnings when a procedure's last step goes from `was` to `now`, with a step put in front.
+// Each is the number that's named, and what that step was.
+fn after_shift(was: Str, now: Str) -> List<(Int, Text)> {
+  find(
+    procedure(["Pese", "Misture", "Envase", was]),
+    procedure(["Varra", "Pese", "Misture", "Envase", now]),
+  ).map(warning => (warning.named, warning.was?.text else ""))
+}
+
+test after_shift {
+  "Repita o passo 2 e anote o passo 2", "Repita o passo 2 e anote o passo 2" => [(2, "Misture")]
+  "Repita os passos 1 e 3", "Repita os passos 2 e 3"             => [(3, "Envase")]
+  "Repita o passo 1 e o passo 2", "Repita o passo 2 e o passo 2" => [(2, "Misture")]
+  "Repita o passo 2", "Repita o passo 2 e o passo 4"             => [(2, "Misture")]
+  "Repita os passos 1 e 2", "Repita os passos 2, 3 e 4"          => []
+  "Repita o passo 2", "Repita o passo 1"                         => []
+  "Repita o passo 5", "Repita o passo 5"                         => []
+  "Repita o passo 2", "Repita o passo 6"                         => [(6, "")]
+  "Anote", "Anote o passo 2"                                     => []
+}
+
+test "a reference is left behind in a step that's reworded past recognition" {
+  now = "Se a mistura ainda tiver grumos ou bolhas, chame o líder e repita o passo 2 com a tampa fechada"
+  expect after_shift("Repita o passo 2", now) == [(2, "Misture")]
+}
+
+test "a new step isn't warned of because another had its numbers" {
+  published = procedure(["Pese", "Ver passo 1"])
+  expect find(published, procedure(["Varra", "Pese", "Ver passo 2", "Anote a hora do passo 1"]))
+    == []
+}
+
+test "each of several look-alike steps has its own warning" {
+  left: List<Str> = ["Pese", "Misture", "Ver passo 1", "Ver passo 2"]
+  expect find(procedure(left), procedure(["Varra"] + left)).map(it => (it.number, it.named))
+    == [(4, 1), (5, 2)]
+}
+
+test "the warnings agree with a plain model" (rework: Rework) {
+  (published, draft) = (rework.published(), rework.draft())
+  found = find(published.map(text => Step { text }), draft.map(text => Step { text }))
+  expect found.all(warning => warning.number == draft.size)
+  expect found.map(warning => Expected {
+    named: warning.named,
+    was: warning.was.map(step => (step.text, step.new_number)),
+    now: warning.now,
+  }) == rework.expected()
+}
+
+// ## A plain model, which knows which step became which, where the app has to guess
 
 // One of eight steps that share no words. The first six are published.
 type Task = Int where 0 <= it < 8

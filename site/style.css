@@ -117,3 +117,7 @@ aside .card button { width: 100%; min-height: 2.75rem }
 .paste { width: 44rem; max-width: calc(100% - 2rem) }
 .paste form { max-width: none }
 .paste textarea { min-height: 14rem; max-height: 45vh }
+
+/* A draft's review */
+.warnings { display: grid; gap: 0.5rem; overflow-wrap: anywhere }
+.warnings > ul { display: grid; gap: 0.5rem; margin: 0; padding-inline-start: 1.25rem; color: var(--foreground) }

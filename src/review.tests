@@ -103,7 +103,7 @@ test "a review warns of a range whose end is left behind" {
       "Step 4 refers to step 3. That named “{test_ph}”, which is now step 2. It now names “{mix}”.",
     ]
     tab.click("Publish revision 3")
-    expect factory.progress() == (:to_read, 2) and changes_for_ana(factory) == ["2", "Moved"]
+    expect factory.progress() == (:to_read, 2) and changes_for_ana(factory) == ["3", "Moved"]
   })
 }
 
@@ -116,6 +116,20 @@ test "a first revision's review warns of a number that no step has" {
     expect warnings_in(tab) == ["Step 2 refers to step 9. There is no step 9."]
     tab.click("Publish revision 1")
     expect drafting.published_texts(edu, id) == [weigh, "Repita o passo 9"]
+  })
+}
+
+test "the warnings are in Portuguese too" {
+  play(() => {
+    factory = having_learned("!Repita os passos 1, 2 e 9")
+    tab = review_of(factory, [cap, weigh, test_ph, "!Repita os passos 1, 2 e 9"])
+    tab.visit("/procedures/{factory.mixer}/review?lang=pt")
+    expect tab.is_visible("Confira estas referências antes de publicar")
+    expect warnings_in(tab) == [
+      "O passo 4 cita o passo 1. Isso indicava “{weigh}”, que agora é o passo 2. Agora indica “{cap}”.",
+      "O passo 4 cita o passo 2. Isso indicava “{mix}”, que foi removido. Agora indica “{weigh}”.",
+      "O passo 4 cita o passo 9. Não existe passo 9.",
+    ]
   })
 }
 

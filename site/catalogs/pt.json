@@ -62,6 +62,11 @@
   "site/src/words.Say.use_steps: Use {count, plural, one {# step} other {# steps}}": "Usar {count, plural, =0 {# passos} one {# passo} other {# passos}}",
   "site/src/words.Say.too_many_steps: A procedure can have up to {limit} steps.": "Um procedimento pode ter até {limit} passos.",
   "site/src/words.Say.would_suspend: {count, plural, =0 {Nobody loses their qualification.} one {# person loses their qualification.} other {# people lose their qualification.}}": "{count, plural, =0 {Ninguém perde a qualificação.} one {# pessoa perde a qualificação.} other {# pessoas perdem a qualificação.}}",
+  "site/src/words.Say.refers: Step {number} refers to step {named}.": "O passo {number} cita o passo {named}.",
+  "site/src/words.Say.named_moved: That named “{step}”, which is now step {number}.": "Isso indicava “{step}”, que agora é o passo {number}.",
+  "site/src/words.Say.named_removed: That named “{step}”, which is removed.": "Isso indicava “{step}”, que foi removido.",
+  "site/src/words.Say.names_now: It now names “{step}”.": "Agora indica “{step}”.",
+  "site/src/words.Say.no_such_step: There is no step {number}.": "Não existe passo {number}.",
   "site/src/words.Say.unassign: Take {name} off this station": "Tirar {name} deste posto",
   "site/src/words.Say.manage: Manage {email}": "Gerenciar {email}",
   "document: Em Dia": "Em Dia",
@@ -294,6 +299,7 @@
   "text: Retire": "Desativar",
   "text: Add the first step, or paste the whole procedure.": "Adicione o primeiro passo ou cole o procedimento inteiro.",
   "text: This replaces the draft's steps. Their numbers are dropped, and steps that are recognized keep their critical marks.": "Isto substitui os passos do rascunho. A numeração é retirada, e os passos reconhecidos mantêm a marca de crítico.",
+  "text: Check these references before you publish": "Confira estas referências antes de publicar",
   "text: One step on each line": "Um passo por linha",
   "text: Critical": "Crítico",
   "text: Before:": "Antes:",

@@ -6,6 +6,7 @@ import widgets/dialog
 import widgets/toasts
 import ../../share/comparison
 import ../../share/steps
+import ../../share/warnings { Warning }
 import ../../src/drafting { Effect, Workbench }
 import ./badges { StandingBadge }
 import ./layout { Shell }
@@ -43,6 +44,9 @@ view Review(bench: Workbench) {
     @proposed,
   )
 
+  live doubts = warnings.find(bench.published, @proposed)
+
+  if not @doubts.is_empty() { <Warnings found={@doubts}/> }
   <div class="with-aside">
     <div class="stack">
       if not @proposal.draft.note.is_blank() { <blockquote>{@proposal.draft.note}</blockquote> }
@@ -82,6 +86,30 @@ fn publish(seen: calls.Seen<drafting.Proposal>) {
 fn discard(seen: calls.Seen<drafting.Proposal>) {
   await Server.drafting.discard(seen)
   router.push("/procedures/{seen.value.station_id}")
+}
+
+view Warnings(found: [Warning]) {
+  <div class="warnings alert warning">
+    <strong>{translate("Check these references before you publish")}</strong>
+    <ul>
+      for at, warning in found key at {
+        <li>
+          <b>{say(:refers(warning.number, warning.named))}</b>
+          " "
+          if warning.was is some(was) {
+            match was.new_number {
+              some(number) => "{say(:named_moved(was.text, number))} "
+              none => "{say(:named_removed(was.text))} "
+            }
+          }
+          match warning.now {
+            some(text) => "{say(:names_now(text))}"
+            none => "{say(:no_such_step(warning.named))}"
+          }
+        </li>
+      }
+    </ul>
+  </div>
 }
 
 view Effects(effects: [Effect]) {

@@ -33,6 +33,11 @@ pub table Say                              | text: Literal? {
   use_steps(count: Int)                    | `Use {count, plural, one {# step} other {# steps}}`
   too_many_steps(limit: Int)               | `A procedure can have up to {limit} steps.`
   would_suspend(count: Int)                | `{count, plural, =0 {Nobody loses their qualification.} one {# person loses their qualification.} other {# people lose their qualification.}}`
+  refers(number: Int, named: Int)          | `Step {number} refers to step {named}.`
+  named_moved(step: Text, number: Int)     | `That named “{step}”, which is now step {number}.`
+  named_removed(step: Text)                | `That named “{step}”, which is removed.`
+  names_now(step: Text)                    | `It now names “{step}”.`
+  no_such_step(number: Int)                | `There is no step {number}.`
   unassign(name: Text)                     | `Take {name} off this station`
   manage(email: Text)                      | `Manage {email}`
 }
