@@ -107,6 +107,31 @@ test "a review warns of a range whose end is left behind" {
   })
 }
 
+test "a range that's shortened past a step is reworded, though its ends have followed theirs" {
+  play(() => {
+    factory = having_learned("!Repita os passos 1-3")
+    tab = review_of(factory, [weigh, test_ph, mix, "!Repita os passos 1-2"])
+    expect tab.is_visible("1 person loses their qualification.") and warnings_in(tab) == []
+    tab.click("Publish revision 3")
+    expect factory.progress() == (:suspended, 2)
+    expect changes_for_ana(factory) == ["3", "Moved", "4", "Reworded"]
+  })
+}
+
+test "a step that's added or removed inside a range leaves it unchanged" {
+  (draft, changes): (List<Str>, List<Text>) = each(
+    ([weigh, cap, mix, test_ph, "!Repita os passos 1-4"], ["2", "Added"]),
+    ([weigh, test_ph, "!Repita os passos 1-2"], ["–", "Removed"]),
+  )
+  play(() => {
+    factory = having_learned("!Repita os passos 1-3")
+    tab = review_of(factory, draft)
+    expect tab.count(css(".warnings")) == 0
+    tab.click("Publish revision 3")
+    expect factory.progress() == (:to_read, 2) and changes_for_ana(factory) == changes
+  })
+}
+
 test "a first revision's review warns of a number that no step has" {
   play(() => {
     edu = small_factory().edu
