@@ -269,3 +269,83 @@ test "if references are kept right, only the steps that came or went are shown" 
     expect found.demand == if extras == 0 { :nothing } else { :reading }
   }
 }
+
+// README.md gives each of these ways to write a range.
+const ranges: List<Str> = [
+  "Repita os passos #-#",
+  "Repeat steps # – #",
+  "Conforme etapas # a #",
+  "Repita os passos # ao #",
+  "Repita os passos # até #",
+  "Repeat steps # to #",
+  "Repita do passo # ao passo #",
+  "Repita da etapa # à etapa #",
+  "REPITA DO PASSO # ATÉ O PASSO #",
+  "Repita da etapa # até a etapa #",
+  "Repeat from step # to step #",
+]
+
+// One of eight steps that share no words. The first six are published.
+type Task = Int where 0 <= it < 8
+type Tasks = List<Task> where it.size <= 12
+type End = Int where 1 <= it <= 6
+
+// The changes to the last step, when the others are put in this `order` and its numbers change.
+fn changes_to_last(
+  order: [Int],
+  template: Str,
+  was: [Int],
+  now: [Int],
+  is_critical: Bool,
+) -> (List<Change>, Bool) {
+  (old_text, text) = (
+    filled(template, [], :space, (_, place) => was[place] - 1),
+    filled(template, [], :space, (_, place) => now[place] - 1),
+  )
+  found = compare(
+    List.filled_by(6, task => Step { text: "Task{task}" }) + [Step { text: old_text, is_critical }],
+    order.map(task => Step { text: "Task{task}" }) + [Step { text, is_critical }],
+  )
+  (
+    found.lines.filter(line => line.old_number == 7).flat_map(line => line.changes),
+    found.demand is :demonstration,
+  )
+}
+
+// The tasks that are in both revisions, and between these ends in this one.
+fn tasks_between(ends: [Int], revision: [Int], other: [Int]) -> List<Int> {
+  revision[min(ends[0], ends[1]) - 1..max(ends[0], ends[1])]
+    .filter(task => other.has(task))
+    .sorted()
+}
+
+test "a changed range is free only if its ends have followed, and no step has entered or left it" (
+  drawn: Tasks,
+  first: End,
+  last: End,
+  is_critical: Bool,
+) {
+  published: List<Int> = [0, 1, 2, 3, 4, 5]
+  order = Set.of(drawn).keys().map(task => Int(task))
+
+  // An end whose step is removed is left as it was.
+  was: List<Int> = [first, last]
+  now = was.map(end => (order.find(end - 1) else return end) + 1)
+  is_free = was == now
+    or (was.all(end => order.has(end - 1))
+      and tasks_between(was, published, order) == tasks_between(now, order, published))
+
+  expected: (List<Change>, Bool) = if is_free { ([], false) } else { ([:reworded], is_critical) }
+  for range in ranges {
+    expect (range, changes_to_last(order, range, was, now, is_critical)) == (range, expected)
+  }
+
+  // Two steps that are named one by one have nothing between them.
+  for list in [
+    "Repita os passos # e #",
+    "Repita o passo # e o passo #",
+    "Do passo # vá ao passo #",
+  ] {
+    expect (list, changes_to_last(order, list, was, now, is_critical)) == (list, ([], false))
+  }
+}
