@@ -7,7 +7,7 @@ Each says what the app does today.
 2. **Are "1 ao 3", "1 até 3", "1 ou 2", "1 or 2" and "1, 2, 3." ranges and lists too?** Yes, after the plural. In a list with only commas, a last number that doesn't end the sentence is wording, since it may be a count.
 3. **Does it cost anything to drop a run such as "5.1", "5.2" that a published revision still has in its steps?** No. A revision doesn't record whether it was pasted, so that holds for a typed run too.
 4. **If a step loses its critical mark and either revision has it twice, which copy was the critical one?** The app can't tell. Where one answer means that the critical copy was removed or moved, it may ask for a demonstration, and the review shows that first.
-5. **Has a range changed when a step leaves it?** No, if its ends have followed their steps. When steps 2 and 3 swap, a critical "passos 1-3" may become "passos 1-2", and the crew only reads about the move. It could count as reworded instead.
+5. **Is "do passo 1 ao passo 3" a range?** Yes, since README.md tells engineers to write one that way. So "Passe a base do passo 1 ao passo 3" is one too, and keeping it right is a rewording if a step has moved between those two.
 6. **Should a number that may be a quantity ever be free to change?** It is, where it reads as a reference and matches a step's move, as when "Confira passo a passo 2 vezes" becomes "3 vezes" just as step 2 becomes step 3. Showing it would suspend people for some renumbering.
 7. **Should pasting warn when it's unsure of a number?** It doesn't. A table's row with "2" and "500 g" becomes the step "2 500 g". If every line is like "500 RPM" and they count upward, they lose those numbers. A wrapped line that's only "75." is dropped.
 8. **Are "a.", "A)", "iv)" and the bullet "-" labels?** No, since they may name a phase or be a minus sign. So changing them in a critical step suspends its crew, which the review shows first.
@@ -34,6 +34,7 @@ Nobody joins without an invitation, and a visitor sees nothing but the sign-in f
 - An ordinary change suspends nobody.
 - Renumbering steps or changing spacing never costs anyone a qualification, and gives them nothing to read.
 - Changing only labels, or references so that they name the same steps, is renumbering. README.md says which numbers those are.
+- Changing a range so that an existing step enters or leaves it always shows as a change, and in a critical step it needs a demonstration.
 - Changing a number that is neither a label nor a reference always shows as a change, and in a critical step it needs a demonstration.
 - Missed revisions are judged as one comparison, between the revision that someone last learned and the current one. A change that was made and then undone costs them nothing.
 - Everyone is shown every step that was added, removed, reworded or moved since they last learned the procedure.

@@ -35,8 +35,10 @@ A whole number is a reference if it comes straight after "passo", "etapa" or "st
 > o, os, a, as, do, dos, da, das, no, nos, na, nas, ao, aos, à, às, após, conforme, ver, veja, repita, repetir, repeat, see, from, to, in, of, at, before, after
 
 After the plural, so is each number of one range or one list:
-- A range is "1-3", "1–3", "1 a 3", "1 ao 3", "1 até 3" or "1 to 3". Only its ends are followed, so a step that's added inside it shows as added, and leaves the range unchanged.
+- A range is "1-3", "1–3", "1 a 3", "1 ao 3", "1 até 3" or "1 to 3".
 - A list is "1, 2 e 3" or "1, 2 and 3", or the same with "ou" or "or". With only commas, its last number counts only if it ends the sentence or the bracket, because of "passos 1, 2, 3 vezes".
+
+Two references also make a range in "do passo 1 ao passo 3", "da etapa 1 à etapa 3", "do passo 1 até o passo 3" and "from step 1 to step 3". Changing a range is renumbering only if both its ends have followed their steps, and no step that's in both revisions has entered or left it. A step that's added or removed inside it shows as that, and leaves the range unchanged. If an end's step is removed, any change to the range is a rewording.
 
 The rule has limits:
 - **Never put a quantity where a reference would go.** In "Use na etapa 1 a 5 gotas" the 1 is a reference, so changing it to 2 just as step 1 becomes step 2 isn't shown. "Use nesta etapa 1 a 5 gotas" is safe.
@@ -44,7 +46,7 @@ The rule has limits:
 - These are wording, so keeping them right is a rewording: "consulte passo 2", "Nota: passo 2", "o 2º passo", "o passo 5.1", the 3 in "do passo 1 ao 3" and the 5 in "os passos 1-3 e 5". Write "do passo 1 ao passo 3" and "os passos 1-3 e o passo 5". Nor are "1,5", "1/2" and "1 000" references to step 1.
 - A reference means the number that the app shows, which counts every line, notes included. It may not be the number in your document.
 - The app doesn't update references. One that you leave as it was isn't a change, even if its step has moved, so heed the review's warnings.
-- A reference isn't followed to a step that shows as removed and added. Which step became which is a guess, so among many look-alike steps a reference that's right may still show as a change. The review shows that before you publish.
+- A reference isn't followed to a step that shows as removed and added, and such a step doesn't count as entering or leaving a range. Which step became which is a guess, so among many look-alike steps a reference that's right may still show as a change. The review shows that before you publish.
 
 ### Warnings in the review
 Ahead of the steps and the button that publishes, the review warns of two things, in any step, critical or not and reworded or not. Each number of a list counts, and each end of a range.
@@ -80,6 +82,7 @@ That only an admin changes someone else's profile is checked on every change, an
 **About a comparison** (share/comparison.stet, and the files that it imports). These go by each step's wording, which is its text without labels and spacing. Working that out is only tested.
 - If the wordings and the critical marks are the same, in the same order, a revision asks for nothing and shows no change. Nothing else is free, but for dropping a published run of numbers and keeping references right.
 - Those two leave the critical marks alone. Dropping a run takes at most one number from the start of a step. Following a reference changes only its digits, to the new number of the step that it names. Which numbers count as a run or a reference is only tested.
+- If a range's ends follow their steps to new numbers, and a step that's in both revisions enters or leaves it, the step that has the range shows as reworded. If that's critical, it needs a demonstration. This leaves out a revision that also has the old wording somewhere. Which references make a range is only tested.
 - Every step of both revisions has a line, which says whether it was added, removed, reworded, marked or unmarked. If two steps have changed their order, at least one is shown as moved. Anyone with something to catch up on is shown a change.
 - Unless it's free, a revision needs a demonstration exactly when its lines have a critical step that was added, removed, reworded or marked, or that has changed places with another. Then at least one line is flagged for the trainer.
 - Without a demonstration, nobody meets a critical step that they didn't learn as one, goes on doing one that has gone, or meets two in an order that they didn't learn.

@@ -1,10 +1,11 @@
 // Compares two revisions of a procedure, step by step.
 part comparison_proofs
 part critical_steps
+part changed_ranges
 
 import ./demand { Demand, Gist }
 import ./pairing { Pair, Pairing }
-import ./references
+import ./references { Range }
 import ./steps { Step }
 
 pub type Change = added | removed | reworded | moved | made_critical | made_ordinary
@@ -217,20 +218,34 @@ fn renumbered(before: [Step], after: [Step], found: Pairing) -> List<Step> {
 }
 
 // Whether the new step is what the old would say, if each reference had gone with the step it
-// names.
+// names, and no range has changed its steps on the way.
 fn has_followed(old_step: Step, new_step: Step, found: Pairing) -> Bool {
   claim result
     == (pairing.has_reference(old_step)
       and steps.wording(
         references.rewritten(steps.tidy(old_step.text), number => found.new_number(number))
-      ) == steps.wording(references.rewritten(steps.tidy(new_step.text), number => number)))
+      ) == steps.wording(references.rewritten(steps.tidy(new_step.text), number => number))
+      and every range in references.ranges_in(steps.tidy(old_step.text)) {
+        can_follow(range, found)
+      })
 
   was = steps.tidy(old_step.text)
   if references.named_in(was).is_empty() { return false }
 
   // Both are rewritten, so that "step 09" can become "step 10" and back.
   references.wording_with(was, number => found.new_number(number))
-    == references.wording_with(steps.tidy(new_step.text), number => number)
+      == references.wording_with(steps.tidy(new_step.text), number => number)
+    and references.ranges_in(was).all(range => can_follow(range, found))
+}
+
+// Whether it's only renumbering to give a range's ends their steps' new numbers. A step that's
+// added or removed inside it has a line of its own, so only those in both revisions count.
+fn can_follow(range: Range, found: Pairing) -> Bool {
+  followed = Range { first: found.new_number(range.first), last: found.new_number(range.last) }
+  followed == range
+    or (found.place_of(range.first) is not none
+      and found.place_of(range.last) is not none
+      and found.pairs.all(pair => range.has(pair.from + 1) == followed.has(pair.to + 1)))
 }
 
 fn added_line(to: Size, step: Step) -> Line {

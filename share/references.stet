@@ -6,6 +6,31 @@ import ./steps
 // Returns the numbers of the steps that this one names.
 pub fn named_in(text: Str) -> List<Int> { references_in(text).map(it => it.named) }
 
+// Two references that also name every step between them. They may be written in either order.
+pub data Range { first: Int, last: Int }
+
+pub fn Range.has(self, number: Int) -> Bool { min(@first, @last) <= number <= max(@first, @last) }
+
+pub fn ranges_in(text: Str) -> List<Range> {
+  found = references_in(text)
+  var ranges = List<Range>()
+  for at in 1..found.size {
+    (first, last) = (found[at - 1], found[at])
+    if joins_range(text[first.end..last.start]) {
+      ranges.push(Range { first: first.named, last: last.named })
+    }
+  }
+
+  ranges
+}
+
+// Whether this is the "-" in "passos 1-3", or the "ao passo" in "do passo 1 ao passo 3".
+fn joins_range(gap: Str) -> Bool {
+  joiner = unicode.lower(gap.replace(" ", ""))
+  range_joiners.has(joiner)
+    or steps.step_words.any(noun => joiners_before_noun.has(joiner.strip_suffix(noun) else ""))
+}
+
 // Returns the wording that a step would have, if each of its references were put through `change`.
 pub fn wording_with(text: Str, change: fn(Int) -> Int) -> Text {
   steps.wording(rewritten(text, change))
@@ -118,7 +143,9 @@ fn Number.follows(self, joiners: [Text]) -> Bool {
   joiners.has(unicode.lower(@gap.replace(" ", "")))
 }
 
+// These are compared without their spaces.
 const range_joiners: List<Text> = ["-", "–", "—", "a", "ao", "até", "to"]
+const joiners_before_noun: List<Text> = ["a", "ao", "à", "atéo", "atéa", "atéao", "atéà", "to"]
 const list_closers: List<Text> = ["e", "ou", "and", ",and", "or"]
 
 // How many of these numbers make up a reference that begins at the first: one step, or one range

@@ -349,3 +349,17 @@ test "a changed range is free only if its ends have followed, and no step has en
     expect (list, changes_to_last(order, list, was, now, is_critical)) == (list, ([], false))
   }
 }
+
+test "a range that's left as it was isn't changed by another reference following its step" {
+  expect outline(
+    ["Pese", "Misture", "Meça", "Tampe", "!Repita os passos 1-3 e o passo 4"],
+    ["Pese", "Tampe", "Meça", "Misture", "!Repita os passos 1-3 e o passo 2"],
+  ).last() == "5>5"
+}
+
+test "each of a step's ranges has to keep its steps" {
+  expect outline(
+    ["Pese", "Misture", "Meça", "Tampe", "Rotule", "!Repita os passos 1-2 e os passos 3-5"],
+    ["Pese", "Misture", "Meça", "Rotule", "Tampe", "!Repita os passos 1-2 e os passos 3-4"],
+  ).last() == "6>6 reworded!"
+}
