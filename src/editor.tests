@@ -1,6 +1,8 @@
 // What the editor shows an engineer, before anything is published.
 import test_tabs { BrowserTab, css }
+import unicode
 import server/scenarios
+import ../share/steps
 import ./main { play }
 import ./people { invited }
 import ./state { StationDetails }
@@ -64,5 +66,60 @@ test "pasting lists a line that it drops whole, and doesn't count it" {
     expect tab.texts(css(".pasted .step-number")) == ["1", "–", "2"]
     tab.click("Use 2 steps")
     expect rows_in(tab) == ["Aqueça até a temperatura de", "Misture"]
+  })
+}
+
+// In these, "#" stands for the line's place in the document.
+const openings: List<Str> = [
+  "", " ", "#. ", "#\t", "#00 ", "5.# ", "#-", "• ", "• #) ", "Passo #: ", "#º) ", "(#) ", "a. ",
+]
+
+const contents: List<Str> = [
+  "", "Pese a base", "RPM  por 5 min", "500 g de cera", "75.", "Passo 2: Mexa",
+]
+
+type Opening = Int where 0 <= it < openings.size
+type Content = Int where 0 <= it < contents.size
+
+// A line opens in the document's `usual` way, unless it has its own.
+data Document { usual: Opening, lines: Lines }
+type Lines = List<(Opening?, Content)> where it.size <= 6
+
+test "whatever is pasted, the draft gets all that's listed but what's struck out" (
+  documents: [Document; 4],
+) {
+  play(() => {
+    tab = empty_draft()
+    for Document { usual, lines } in documents {
+      pasted = List.filled_by(lines.size, at => {
+        (opening, content) = lines[at]
+        openings[opening else usual].replace("#", "{at + 1}") + contents[content]
+      })
+
+      begin_paste(tab, pasted.join("\n"))
+      visible = pasted.map(line => unicode.words(line).join(" ")).filter(line => line != "")
+      expect listed(tab) == visible
+
+      var kept = List<Text>(), doubtful = List<Text>()
+      for at, line in visible {
+        struck = tab.texts(css(".pasted li:nth-child({at + 1}) del")).join("")
+        rest = (line.strip_prefix(struck) else panic("it's the start that's struck out")).trim()
+        if rest != "" { kept.push(rest) }
+        if rest.bytes is ['0'..='9', ..] { doubtful.push(line) }
+      }
+
+      expect flagged(tab) == doubtful
+      if kept.is_empty() {
+        expect tab.is_disabled("Use 0 steps")
+        tab.click("Cancel")
+        continue
+      }
+
+      tab.click("Use {kept.size.with_noun("step", "steps")}")
+      expect rows_in(tab) == kept
+
+      // Publishing would drop nothing more.
+      expect kept.map(text => steps.tidy(text)) == kept
+    }
   })
 }
