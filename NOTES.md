@@ -9,7 +9,6 @@ Each says what the app does today.
 4. **If a step loses its critical mark and either revision has it twice, which copy was the critical one?** The app can't tell. Where one answer means that the critical copy was removed or moved, it may ask for a demonstration, and the review shows that first.
 5. **Is "do passo 1 ao passo 3" a range?** Yes, since README.md tells engineers to write one that way. So "Passe a base do passo 1 ao passo 3" is one too, and keeping it right is a rewording if a step has moved between those two.
 6. **Should a number that may be a quantity ever be free to change?** It is, where it reads as a reference and matches a step's move, as when "Confira passo a passo 2 vezes" becomes "3 vezes" just as step 2 becomes step 3. Showing it would suspend people for some renumbering.
-7. **Should pasting warn when it's unsure of a number?** It doesn't. A table's row with "2" and "500 g" becomes the step "2 500 g". If every line is like "500 RPM" and they count upward, they lose those numbers. A wrapped line that's only "75." is dropped.
 8. **Are "a.", "A)", "iv)" and the bullet "-" labels?** No, since they may name a phase or be a minus sign. So changing them in a critical step suspends its crew, which the review shows first.
 9. **How much can a step be reworded and still have passed a critical one?** It needs 70% of its words. With fewer it's removed and added, which only needs reading. And if "10 min" before a critical step and "5 min" after it become "15 min" and "10 min", the "10 min" has passed it, which suspends.
 10. **Are two station codes the same if they only look alike?** No. "É" as one character differs from "É" as two, and an invisible character counts. Changing that needs a migration, which would have to settle any such pair that's saved.
@@ -52,6 +51,7 @@ Nobody joins without an invitation, and a visitor sees nothing but the sign-in f
 - What's published is the draft that the engineer reviewed.
 - A reference that a draft leaves behind always has a warning in the review, and one that still names the same step has none.
 - A warning doesn't stop publishing, rewrites nothing, and changes nobody's standing.
+- Pasting drops no visible character without showing that first.
 
 ## Other rules
 - People may run a station while they have ordinary changes to read, and there's no deadline for reading.

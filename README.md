@@ -27,7 +27,9 @@ The rule has limits:
 - "a.", "A)", "iv)" and other bullets, such as "-", are wording.
 - A sentence begins with a capital letter, and not with a common unit such as Kg, L or Litros. So "5.2 pH entre 5 e 6" keeps its number, and leaves a gap in the run. Write "5.2. pH entre 5 e 6".
 - A bare number stays in the wording if it's typed, or if it's pasted and fits neither case, such as the heading "5 Preparo" in a document with notes.
-- A pasted quantity that looks like part of the numbering is dropped, as in "2.5 Tambores de base" after "2.4 Pese". No run begins at a number such as "0.75". Write "2,5" or "2.5 tambores", and read the draft after pasting.
+- A pasted quantity that looks like part of the numbering is dropped, as in "2.5 Tambores de base" after "2.4 Pese". No run begins at a number such as "0.75". Write "2,5" or "2.5 tambores". Lines that are all like "500 RPM" and "800 RPM" lose their numbers too, and one that's only "75." is dropped whole.
+
+So before you accept a paste, the dialog lists every line that isn't blank, with whatever is dropped struck out. A line that's dropped whole isn't counted as a step. Each step that still begins with a digit is flagged, such as a table's "2" and "500 g", which become "2 500 g". A flag doesn't stop the paste. Spacing and invisible characters are tidied without being shown, and a label that you type into the editor is dropped without being struck out.
 
 ### References
 A whole number is a reference if it comes straight after "passo", "etapa" or "step", and that word opens a sentence or a bracket, or follows one of these. What follows the number doesn't matter.
@@ -96,6 +98,8 @@ These two, in share/critical_steps.stet, don't depend on how the steps were pair
 **About a review's warnings** (share/warnings.stet). These take it as given which numbers are references, and which step became which. That the page shows the warnings is only tested.
 - Every reference to a number that no step has gets a warning, and what each warning says of the two revisions is true.
 - In a step that's in both revisions with as many references in each, one that's left as it was has a warning if its step has another number or is removed, and one that still names the same step has none. For any other step, that's only tested.
+
+**About pasting** (share/steps.stet). Each pasted line that isn't blank is split into what's dropped and what's kept, and together those are the whole line, once its spacing is tidied. That's checked on every call. Tidying the spacing is only tested, and so is that the dialog shows both parts and the draft gets what's kept.
 
 **About privacy** (src/access.stet and privacy.stet).
 - An operator can't open an entry in someone else's record, and the compiler checks that no query has another way in.

@@ -33,10 +33,47 @@ pub fn wording(text: Str) -> Text {
   joined
 }
 
-// Returns the steps in text that was copied from a document, which has one on each line. One that's
-// `published` with its number keeps that, if dropping it would count as a rewording.
-pub fn from_pasted(pasted: Str, published: [Step] = []) -> List<Text> {
-  spaced = pasted.lines().map(line => words_of(line).join(" ")).filter(line => tidy(line) != "")
+// A pasted line is what's `dropped` and then its step's `text`. With no text, it isn't a step.
+pub data PastedLine { dropped: Text, text: Text }
+
+// Such a number may be a label that was kept, and could be read as part of a quantity.
+pub fn PastedLine.begins_with_digit(self) -> Bool {
+  @text.chars.next() is some(first) and unicode.is_digit(first)
+}
+
+// Returns the lines of text that was copied from a document, which has a step on each.
+pub fn pasted_lines(pasted: Str, published: [Step]) -> List<PastedLine> {
+  // Every line that isn't blank is there, with all that can be seen of it.
+  claim result.map(line => line.dropped + line.text) == visible_lines(pasted)
+
+  visible = visible_lines(pasted)
+  texts = step_texts(visible.filter(line => tidy(line) != ""), published)
+  var lines = List<PastedLine>(), used = 0
+  for line in visible {
+    var text = ""
+    if tidy(line) != "" {
+      text = texts[used]
+      used += 1
+    }
+
+    dropped = line.strip_suffix(text) else panic("a label is at the start of its line")
+    lines.push(PastedLine { dropped, text })
+  }
+
+  lines
+}
+
+pub fn texts_of(lines: [PastedLine]) -> List<Text> {
+  lines.map(line => line.text).filter(text => text != "")
+}
+
+fn visible_lines(pasted: Str) -> List<Text> {
+  pasted.lines().map(line => words_of(line).join(" ")).filter(line => line != "")
+}
+
+// Returns each line without its label. A step that's `published` with its number keeps that, if
+// dropping it would count as a rewording.
+fn step_texts(spaced: [Text], published: [Step]) -> List<Text> {
   texts = published.map(step => step.text)
   in_runs = outline_of(texts).map(line => texts[line.at])
   kept = texts.filter(text => not in_runs.has(text)).map(text => wording(text))
@@ -57,7 +94,7 @@ fn without_numbering(pasted: [Text]) -> List<Text> {
     and numbered == numbered.sorted()
     and Set.of(numbered.map(it => it.0)).size == pasted.size
 
-  if counts_upward { return numbered.map(it => it.1) }
+  if counts_upward { return numbered.map(it => tidy(it.1)) }
   var lines = pasted.map(line => tidy(line))
   for line in outline_of(pasted) { lines[line.at] = line.sentence }
   lines

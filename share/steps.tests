@@ -129,6 +129,29 @@ expect wording("Use 2 5 L drums") != wording("Use 25 L drums")
 expect wording("2.5 kg of wax") != wording("3.5 kg of wax")
 expect wording("Add 5 mL") != wording("Add 5 ML")
 
+// The steps that the editor takes from pasted text.
+pub fn from_pasted(pasted: Str, published: [Step] = []) -> List<Text> {
+  texts_of(pasted_lines(pasted, published))
+}
+
+test "a pasted line is only ever cut in two, whatever is in it" (
+  lines: List<(Text, List<(Gap, Symbol)>)>,
+) {
+  pasted = lines
+    .map(((rest, pieces)) => pieces.map(((gap, it)) => "{gap.text}{symbols[it]}").join("") + rest)
+    .join("\n")
+  found = pasted_lines(pasted, [])
+  expect found.map(line => line.dropped + line.text).join(" ") == words_of(pasted).join(" ")
+  expect found.all(line => tidy(line.text) == line.text)
+}
+
+test "a second label is struck out too, since publishing would drop it" {
+  expect pasted_lines("1 Passo 4: Pese\n2 Passo 5:", []) == [
+    PastedLine { dropped: "1 Passo 4: ", text: "Pese" },
+    PastedLine { dropped: "2 Passo 5:", text: "" },
+  ]
+}
+
 test "a pasted list loses its numbers and its blank lines" {
   pasted = each(
     "1. Weigh\r\n\r\n2. Mix\r\n3. Pour\r\n",

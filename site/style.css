@@ -116,7 +116,10 @@ aside .card button { width: 100%; min-height: 2.75rem }
 .critical-switch:has(:checked) { color: var(--destructive) }
 .paste { width: 44rem; max-width: calc(100% - 2rem) }
 .paste form { max-width: none }
-.paste textarea { min-height: 14rem; max-height: 45vh }
+.paste textarea { min-height: 8rem; max-height: 25vh }
+.pasted { gap: 0.25rem }
+.pasted > .step { flex-wrap: nowrap; padding: 0.4rem 0.6rem }
+.pasted .step-text > del { margin-inline-end: 0.3em; color: var(--destructive); background: var(--destructive-soft) }
 
 /* A draft's review */
 .warnings { display: grid; gap: 0.5rem; overflow-wrap: anywhere }

@@ -69,6 +69,16 @@ test "pasting lists a line that it drops whole, and doesn't count it" {
   })
 }
 
+test "the pasted lines are explained in Portuguese too" {
+  play(() => {
+    tab = empty_draft(language: "pt")
+    tab.click("Colar de um documento")
+    tab.type("Um passo por linha", "1. 500 g de cera\n75.")
+    expect tab.is_visible("Confira cada linha. O que está riscado é retirado.")
+    expect tab.texts(css(".pasted .badge")) == ["Começa com um número", "Não é um passo"]
+  })
+}
+
 // In these, "#" stands for the line's place in the document.
 const openings: List<Str> = [
   "", " ", "#. ", "#\t", "#00 ", "5.# ", "#-", "• ", "• #) ", "Passo #: ", "#º) ", "(#) ", "a. ",

@@ -301,6 +301,9 @@
   "text: This replaces the draft's steps. Their numbers are dropped, and steps that are recognized keep their critical marks.": "Isto substitui os passos do rascunho. A numeração é retirada, e os passos reconhecidos mantêm a marca de crítico.",
   "text: Check these references before you publish": "Confira estas referências antes de publicar",
   "text: One step on each line": "Um passo por linha",
+  "text: Check each line. What's struck out is dropped.": "Confira cada linha. O que está riscado é retirado.",
+  "text: Not a step": "Não é um passo",
+  "text: Begins with a number": "Começa com um número",
   "text: Critical": "Crítico",
   "text: Before:": "Antes:",
   "text: Critical change": "Mudança crítica",

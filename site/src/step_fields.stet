@@ -5,7 +5,7 @@ import messages { translate }
 import extra/sortable { Sortable }
 import widgets/dialog
 import ../../share/comparison { Line }
-import ../../share/steps { Step }
+import ../../share/steps { PastedLine, Step }
 import ./step_line { Tags }
 import ./words { say }
 
@@ -87,7 +87,8 @@ view StepField(edit row: Draft<Step>, number: Int, line: Line?, on.remove) {
 
 pub view PasteDialog(published: [Step], on.steps: List<Text>, on.close) {
   var pasted = ""
-  live found = steps.from_pasted(@pasted, published)
+  live lines = steps.pasted_lines(@pasted, published)
+  live found = steps.texts_of(@lines)
 
   <dialog.Dialog
     class="paste"
@@ -109,6 +110,7 @@ pub view PasteDialog(published: [Step], on.steps: List<Text>, on.close) {
       <label>
         {translate("One step on each line")}<textarea value={edit @pasted} autofocus></textarea>
       </label>
+      if not @lines.is_empty() { <PastedLines lines={@lines}/> }
       if @found.size > steps.max_steps {
         <p class="danger">{say(:too_many_steps(steps.max_steps))}</p>
       }
@@ -120,4 +122,33 @@ pub view PasteDialog(published: [Step], on.steps: List<Text>, on.close) {
       </footer>
     </form>
   </dialog.Dialog>
+}
+
+view PastedLines(lines: [PastedLine]) {
+  <div>
+    <p class="muted">{translate("Check each line. What's struck out is dropped.")}</p>
+    <ol class="steps pasted">
+      for at, line in lines key at {
+        <li class="step">
+          <span class="step-number">
+            if line.text.is_empty() { "–" } else { "{lines[..=at].count(it => it.text != "")}" }
+          </span>
+          <div class="step-body">
+            <p class="step-text">
+              if line.dropped != "" { <del>{line.dropped}</del> }{line.text}
+            </p>
+            if line.text.is_empty() {
+              <p><span class="badge">{translate("Not a step")}</span></p>
+            } else if line.begins_with_digit() {
+              <p>
+                <span class="badge warning">
+                  <Icon name={icons.triangle_alert}/>{translate("Begins with a number")}
+                </span>
+              </p>
+            }
+          </div>
+        </li>
+      }
+    </ol>
+  </div>
 }
