@@ -68,6 +68,19 @@ test "a procedure can't be empty or too long" {
   })
 }
 
+test "a draft's limits go by the editor's numbers, which leave out blank rows" {
+  play(() => {
+    (edu, _) = invited("edu", :engineer)
+    mixer = published_station(edu, "Mixer", ["Mix"])
+    expect revise(edu, mixer, ["Mix", "", "3.", "é".repeat(501)]) fails e
+      and e.message == "Step 2 is too long. Split it in two."
+    expect revise(edu, mixer, [" ".repeat(501), "Mix"]) fails e
+      and e.message == "A blank row is too long. Remove it."
+    revise(edu, mixer, [""] + List<Str>.filled(100, "Mix"))
+    expect published_texts(edu, mixer).size == 100
+  })
+}
+
 test "a draft that has changed since it was reviewed isn't published, discarded or saved over" {
   play(() => {
     ((edu, _), (eva, _)) = (invited("edu", :engineer), invited("eva", :engineer))

@@ -3,6 +3,8 @@ import test_tabs { BrowserTab, css }
 import unicode
 import server/scenarios
 import ../share/steps
+import ./drafting { write_draft }
+import ./fixtures { Factory, small_factory }
 import ./main { play }
 import ./people { invited }
 import ./state { StationDetails }
@@ -131,5 +133,31 @@ test "whatever is pasted, the draft gets all that's listed but what's struck out
       // Publishing would drop nothing more.
       expect kept.map(text => steps.tidy(text)) == kept
     }
+  })
+}
+
+fn numbers_in(tab: BrowserTab) -> List<Text> { tab.texts(css(".step-field .step-number")) }
+
+// Opens a saved draft that has these rows.
+fn draft_with(factory: Factory, rows: [Str]) -> BrowserTab {
+  write_draft(factory.edu, factory.mixer, rows)
+  factory.edu.open_tab("/procedures/{factory.mixer}/draft")
+}
+
+test "a blank row has no number until it's typed in, and keeps the cursor" {
+  play(() => {
+    tab = draft_with(small_factory(), ["Pese a glicerina", "", "Misture por 10 min"])
+    expect numbers_in(tab) == ["1", "", "2"] and tab.value("Step 2") == "Misture por 10 min"
+
+    row = css(".step-fields > li:nth-child(2) textarea")
+    tab.click(row)
+    for c in "Vista a touca".chars {
+      tab.press(if c == ' ' { "space" } else { "{c}" })
+      expect tab.is_focused(row) and numbers_in(tab) == ["1", "2", "3"]
+    }
+
+    expect tab.value("Step 2") == "Vista a touca"
+    tab.type("Step 2", "")
+    expect tab.is_focused(row) and numbers_in(tab) == ["1", "", "2"]
   })
 }
