@@ -161,3 +161,24 @@ test "a blank row has no number until it's typed in, and keeps the cursor" {
     expect tab.is_focused(row) and numbers_in(tab) == ["1", "", "2"]
   })
 }
+
+// In these, "#" stands for the row's place. Publishing drops all but the first two.
+const row_texts: List<Str> = ["Pese # kg", "9. Mexa # min", "", " \t", "\u{a0}\u{200b}", "#.", "•"]
+type RowText = Int where 0 <= it < row_texts.size
+type RowTexts = List<RowText> where it.size <= 8
+
+test "the editor gives each row the number that it's published with, or none" (drawn: RowTexts) {
+  play(() => {
+    factory = small_factory()
+    rows = List.filled_by(drawn.size, at => row_texts[drawn[at]].replace("#", "{at}")) + ["Envase"]
+    tab = draft_with(factory, rows.map(row => row[..]))
+    shown = numbers_in(tab)
+    named = List.filled_by(shown.count(it => it != ""), at => tab.value("Step {at + 1}"))
+
+    tab.click("Save and review")
+    tab.click("Publish revision 2")
+    published = drafting.published_texts(factory.edu, factory.mixer)
+    expect named.map(text => steps.tidy(text)) == published
+    expect shown == rows.map(row => { "{(published.find(steps.tidy(row)) else return "") + 1}" })
+  })
+}
