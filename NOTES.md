@@ -64,7 +64,8 @@ Nobody joins without an invitation, and a visitor sees nothing but the sign-in f
 - A number at the start of a step is dropped only if it's one of the labels that README.md lists. A typed "3", "3.1" or "3-minute" could be a quantity, so changing it is a rewording.
 - Steps are matched by what they say. One that shares under 40% of its words with the step it replaces, or under 70% if it has also moved, shows as removed and added. A reworded step is only taken to have passed a critical one if no step on its own side is that close to it.
 - A change of capitals or punctuation is a rewording.
-- A station has one draft, which its engineers share. A procedure has 1 to 100 steps of up to 500 characters, and blank steps are dropped when it's published.
+- A station has one draft, which its engineers share. A procedure has 1 to 100 steps of up to 500 characters.
+- A row that's blank, or has only a label, is dropped when the draft is published. So it has no number in the editor, and isn't counted in a refusal or toward the 100.
 - Only a station with a published procedure can have people assigned. Taking someone off a station, or disabling them, takes them off the board and keeps their record, so they're judged from it if they come back.
 - Each person needs an email address of their own. Inviting an address again under another name is refused.
 - An invitation can't be withdrawn once the person has a training record.

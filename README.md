@@ -46,7 +46,7 @@ The rule has limits:
 - **Never put a quantity where a reference would go.** In "Use na etapa 1 a 5 gotas" the 1 is a reference, so changing it to 2 just as step 1 becomes step 2 isn't shown. "Use nesta etapa 1 a 5 gotas" is safe.
 - After a full stop, "Passo" only opens a sentence if it has its capital. Nor does a reference follow an ordinal. So the 3 is a quantity in "na próx. etapa 3 gotas", "na 2a etapa 3 gotas" and "na 2ª. etapa 3 gotas".
 - These are wording, so keeping them right is a rewording: "consulte passo 2", "Nota: passo 2", "o 2º passo", "o passo 5.1", the 3 in "do passo 1 ao 3" and the 5 in "os passos 1-3 e 5". Write "do passo 1 ao passo 3" and "os passos 1-3 e o passo 5". Nor are "1,5", "1/2" and "1 000" references to step 1.
-- A reference means the number that the app shows, which counts every line, notes included. It may not be the number in your document.
+- A reference means the number that the app shows, which counts every line that isn't blank, notes included. The editor's numbers are those that will be published. They may not be the numbers in your document.
 - The app doesn't update references. One that you leave as it was isn't a change, even if its step has moved, so heed the review's warnings.
 - A reference isn't followed to a step that shows as removed and added, and such a step doesn't count as entering or leaving a range. Which step became which is a guess, so among many look-alike steps a reference that's right may still show as a change. The review shows that before you publish.
 
@@ -99,7 +99,9 @@ These two, in share/critical_steps.stet, don't depend on how the steps were pair
 - Every reference to a number that no step has gets a warning, and what each warning says of the two revisions is true.
 - In a step that's in both revisions with as many references in each, one that's left as it was has a warning if its step has another number or is removed, and one that still names the same step has none. For any other step, that's only tested.
 
-**About pasting** (share/steps.stet). Each pasted line that isn't blank is split into what's dropped and what's kept, and together those are the whole line, once its spacing is tidied. That's checked on every call. Tidying the spacing is only tested, and so is that the dialog shows both parts and the draft gets what's kept.
+**About the editor** (share/steps.stet). That the page shows these answers, and the draft gets what's kept, is only tested.
+- Each pasted line that isn't blank is split into what's dropped and what's kept, and together those are the whole line, once its spacing is tidied. That's checked on every call, and tidying the spacing is only tested.
+- A row that's blank once it's tidied has no number, and the others count up from 1. That publishing gives them the same numbers is only tested.
 
 **About privacy** (src/access.stet and privacy.stet).
 - An operator can't open an entry in someone else's record, and the compiler checks that no query has another way in.

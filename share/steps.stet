@@ -19,6 +19,29 @@ pub fn tidy_all(typed: [Step]) -> List<Step> {
   typed.map(step => Step { ..step, text: tidy(step.text) }).filter(step => not step.text.is_empty())
 }
 
+// Returns the number that each row would be published with. A blank one has none.
+pub fn numbers_of(typed: [Step]) -> List<Int?> {
+  claim result.size == typed.size
+  claim every at, step in typed {
+    above = typed[..at].count(it => not tidy(it.text).is_empty())
+    if tidy(step.text).is_empty() { result[at] is none } else { result[at] == above + 1 }
+  }
+
+  var numbers = List<Int?>(), count = 0
+  for at, step in typed {
+    invariant count == typed[..at].count(it => not tidy(it.text).is_empty())
+
+    if tidy(step.text).is_empty() {
+      numbers.push(none)
+    } else {
+      count += 1
+      numbers.push(count)
+    }
+  }
+
+  numbers
+}
+
 // Two steps say the same thing if their wordings are equal. A wording has no spaces, so "10 mL" is
 // "10mL", except where a space is all that keeps two numbers apart.
 pub fn wording(text: Str) -> Text {

@@ -1,6 +1,7 @@
 // Writing a procedure's next revision, and publishing it. A station has one draft, which always
 // follows its current revision, so one engineer can't publish over another's changes.
 import calls { Edit, Seen }
+import unicode
 import extra/text_order
 import server/backend { Tx, User }
 import ../share/standing { Standing }
@@ -172,16 +173,20 @@ fn effects_of(db: State, user: User, proposal: Proposal) -> List<Effect> {
   effects.sorted_by(effect => Int(effect.now))
 }
 
-// A comparison's work grows with the square of a procedure's length.
+// A comparison's work grows with the square of a procedure's length. Blank rows aren't counted.
 fn check_limits(typed: [Step]) {
-  if typed.size > steps.max_steps {
-    fail calls.invalid(`A procedure can have up to {limit} steps.`)
-      .with_value("limit", "{steps.max_steps}")
+  if typed.find_where(step => step.text.char_count() > steps.max_step_length) is some(at) {
+    if unicode.trim(typed[at].text).is_empty() {
+      fail calls.invalid("A blank row is too long. Remove it.")
+    }
+
+    fail calls.invalid(`Step {number} is too long. Split it in two.`)
+      .with_value("number", "{steps.tidy_all(typed[..at]).size + 1}")
   }
 
-  if typed.find_where(step => step.text.char_count() > steps.max_step_length) is some(at) {
-    fail calls.invalid(`Step {number} is too long. Split it in two.`)
-      .with_value("number", "{at + 1}")
+  if steps.tidy_all(typed).size > steps.max_steps {
+    fail calls.invalid(`A procedure can have up to {limit} steps.`)
+      .with_value("limit", "{steps.max_steps}")
   }
 
   if Set.of(typed.map(step => step.id)).size < typed.size {

@@ -36,8 +36,9 @@ test "an engineer rewords, adds, removes and moves steps, and publishes them" {
     tab.click("Write a revision")
     tab.type("Step 3", "Mix for 15 min")
     tab.click("Add a step")
+    expect tab.is_focused("Blank row")
+    tab.type("Blank row", "Rinse")
     expect tab.is_focused("Step 4")
-    tab.type("Step 4", "Rinse")
     tab.click("Remove step 1")
     expect tab.is_visible("3 steps have changed since revision 1")
       and tab.is_visible("Needs reading")

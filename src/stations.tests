@@ -23,7 +23,7 @@ test "an engineer adds a station, but not with a code that's taken" with test_ta
     tab.type("Procedure code", "POP-110")
     tab.click("Add station")
     tab.click("Add a step")
-    tab.type("Step 1", "Mix")
+    tab.type("Blank row", "Mix")
     tab.click("Save and review")
     tab.click("Publish revision 1")
     tab.click("Procedures")

@@ -304,6 +304,9 @@
   "text: Check each line. What's struck out is dropped.": "Confira cada linha. O que está riscado é retirado.",
   "text: Not a step": "Não é um passo",
   "text: Begins with a number": "Começa com um número",
+  "text: Blank row": "Linha em branco",
+  "text: The blank row is critical": "A linha em branco é crítica",
+  "text: Remove the blank row": "Remover a linha em branco",
   "text: Critical": "Crítico",
   "text: Before:": "Antes:",
   "text: Critical change": "Mudança crítica",
@@ -356,6 +359,7 @@
   "text: OK": "OK",
   "text: Notifications": "Notificações",
   "text: This browser is too old for this page, so parts of it may not work.": "Este navegador é antigo demais, e partes da página podem não funcionar.",
+  "text: A blank row is too long. Remove it.": "Uma linha em branco está longa demais. Remova-a.",
   "text: A newer revision has been published. Open that one instead.": "Uma revisão mais nova foi publicada. Abra essa revisão.",
   "text: A password has to be 1 to 4,096 bytes.": "A senha deve ter de 1 a 4.096 bytes.",
   "text: A procedure can have up to {limit} steps.": "Um procedimento pode ter até {limit} passos.",

@@ -20,12 +20,14 @@ pub fn as_typed(row: Draft<Step>) -> Step {
 pub fn new_id() -> Int { Random.below(1 << 50) }
 
 pub fn add_step(edit rows: Draft<List<Step>>) {
-  rows.add().id.set(new_id())
-  Window.focus("step-{rows.size}")
+  id = new_id()
+  rows.add().id.set(id)
+  Window.focus("step-{id}")
 }
 
 pub view StepFields(edit rows: Draft<List<Step>>, lines: [Line]) {
   live typed = @rows.map(row => as_typed(row))
+  live numbers = steps.numbers_of(@typed)
 
   if @typed.is_empty() {
     <p class="empty">{translate("Add the first step, or paste the whole procedure.")}</p>
@@ -46,7 +48,8 @@ pub view StepFields(edit rows: Draft<List<Step>>, lines: [Line]) {
       at = @typed.find_where(it => it.id == step.id) else return
       <StepField
         row={edit @rows[at]}
-        number={at + 1}
+        id={step.id}
+        number={@numbers[at]}
         line={copy lines.first_where(line => line.number is not none and line.step.id == step.id)}
         on.remove={@rows.retain(it => it.id.value() != step.id)}
       />
@@ -54,14 +57,16 @@ pub view StepFields(edit rows: Draft<List<Step>>, lines: [Line]) {
   </Sortable>
 }
 
-view StepField(edit row: Draft<Step>, number: Int, line: Line?, on.remove) {
+view StepField(edit row: Draft<Step>, id: Int, number: Int?, line: Line?, on.remove) {
   <div class="step-field">
-    <span class="step-number">{number}</span>
+    <span class="step-number">
+      if number is some(shown) { {shown} }
+    </span>
     <div class="step-body">
       <textarea
-        id="step-{number}"
+        id="step-{id}"
         rows="1"
-        aria-label={say(:step(number))}
+        aria-label={number.map(it => say(:step(it))) else translate("Blank row")}
         value={edit @row.text}
       ></textarea>
       if line is some(found) and not found.changes.is_empty() { <Tags line={found}/> }
@@ -69,7 +74,9 @@ view StepField(edit row: Draft<Step>, number: Int, line: Line?, on.remove) {
     <label class="critical-switch">
       <input
         type="checkbox"
-        aria-label={say(:step_is_critical(number))}
+        aria-label={
+          number.map(it => say(:step_is_critical(it))) else translate("The blank row is critical")
+        }
         checked={edit @row.is_critical}
       />
       {translate("Critical")}
@@ -77,7 +84,7 @@ view StepField(edit row: Draft<Step>, number: Int, line: Line?, on.remove) {
     <button
       type="button"
       class="ghost icon"
-      aria-label={say(:remove_step(number))}
+      aria-label={number.map(it => say(:remove_step(it))) else translate("Remove the blank row")}
       on.click={on.remove()}
     >
       <Icon name={icons.trash_2}/>
