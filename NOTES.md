@@ -4,14 +4,7 @@
 Each says what the app does today.
 
 1. **Is a reference left behind if the step's other references were corrected?** Yes. When a step is put in front and "passos 1 e 3" becomes "passos 2 e 3", the review warns of the 3. So it also warns of the 1 when "passos 1-3" becomes "passos 1-4" to take in that new step.
-2. **Are "1 ao 3", "1 até 3", "1 ou 2", "1 or 2" and "1, 2, 3." ranges and lists too?** Yes, after the plural. In a list with only commas, a last number that doesn't end the sentence is wording, since it may be a count.
-3. **Does it cost anything to drop a run such as "5.1", "5.2" that a published revision still has in its steps?** No. A revision doesn't record whether it was pasted, so that holds for a typed run too.
-4. **If a step loses its critical mark and either revision has it twice, which copy was the critical one?** The app can't tell. Where one answer means that the critical copy was removed or moved, it may ask for a demonstration, and the review shows that first.
-5. **Is "do passo 1 ao passo 3" a range?** Yes, since README.md tells engineers to write one that way. So "Passe a base do passo 1 ao passo 3" is one too, and keeping it right is a rewording if a step has moved between those two.
-6. **Should a number that may be a quantity ever be free to change?** It is, where it reads as a reference and matches a step's move, as when "Confira passo a passo 2 vezes" becomes "3 vezes" just as step 2 becomes step 3. Showing it would suspend people for some renumbering.
-8. **Are "a.", "A)", "iv)" and the bullet "-" labels?** No, since they may name a phase or be a minus sign. So changing them in a critical step suspends its crew, which the review shows first.
-9. **How much can a step be reworded and still have passed a critical one?** It needs 70% of its words. With fewer it's removed and added, which only needs reading. And if "10 min" before a critical step and "5 min" after it become "15 min" and "10 min", the "10 min" has passed it, which suspends.
-10. **Are two station codes the same if they only look alike?** No. "É" as one character differs from "É" as two, and an invisible character counts. Changing that needs a migration, which would have to settle any such pair that's saved.
+2. **Is "do passo 1 ao passo 3" a range?** Yes, since README.md tells engineers to write one that way. So "Passe a base do passo 1 ao passo 3" is one too, and keeping it right is a rewording if a step has moved between those two.
 
 ## Rules that always hold
 
@@ -63,6 +56,9 @@ Nobody joins without an invitation, and a visitor sees nothing but the sign-in f
 - A space between two digits is wording, as in "2 5 L drums", unless it's before a group of three, as in "1 000".
 - A number at the start of a step is dropped only if it's one of the labels that README.md lists. A typed "3", "3.1" or "3-minute" could be a quantity, so changing it is a rewording.
 - Steps are matched by what they say. One that shares under 40% of its words with the step it replaces, or under 70% if it has also moved, shows as removed and added. A reworded step is only taken to have passed a critical one if no step on its own side is that close to it.
+- If "10 min" before a critical step and "5 min" after it become "15 min" and "10 min", the "10 min" has passed it, which suspends.
+- If a step loses its critical mark and either revision has it twice, the app can't tell which copy was critical. Where one answer means that the critical copy was removed or moved, it may ask for a demonstration, and the review shows that first.
+- Dropping a run such as "5.1", "5.2" from a published revision costs nothing, whether the run was typed or pasted.
 - A change of capitals or punctuation is a rewording.
 - A station has one draft, which its engineers share. A procedure has 1 to 100 steps of up to 500 characters.
 - A row that's blank, or has only a label, is dropped when the draft is published. So it has no number in the editor, and isn't counted in a refusal or toward the 100.
@@ -73,7 +69,7 @@ Nobody joins without an invitation, and a visitor sees nothing but the sign-in f
 - A trainer can revoke a qualification, with a reason, which is how a mistaken sign-off is put right. The person then needs a demonstration, as if they were new.
 - The sample factory loads only while there are no stations. Like any other records, its revisions and sign-offs can't be erased.
 - Pasting a procedure replaces the draft's steps, and each step that's recognized keeps its critical mark. That's the draft's mark, or the current revision's if the draft no longer has the step.
-- A retired station leaves the board and takes no sign-offs, and keeps its revisions, crew and records for if it's put back in service. Its procedure can still be revised, and the review says whom that would suspend. No two stations share a code.
+- A retired station leaves the board and takes no sign-offs, and keeps its revisions, crew and records for if it's put back in service. Its procedure can still be revised, and the review says whom that would suspend. No two stations share a code, but codes that only look alike are different, as with "É" typed as one character or two, or with an invisible character.
 - The page is in Portuguese or English, by the browser's language or the person's choice. Procedures are shown as they were written.
 - Signing out erases a draft that's on the device and was never saved.
 - Screens show times in the reader's zone. The spreadsheet has them in UTC, and includes people who have left and stations that are retired.
