@@ -21,7 +21,7 @@ fn empty_draft(language: Str = "en") -> BrowserTab {
 // Leaves the dialog open.
 fn begin_paste(tab: BrowserTab, text: Str) {
   tab.click("Paste from a document")
-  tab.type("One step on each line", text)
+  tab.paste("One step on each line", text)
 }
 
 fn listed(tab: BrowserTab) -> List<Text> { tab.texts(css(".pasted .step-text")) }
