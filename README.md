@@ -57,10 +57,12 @@ Ahead of the steps and the button that publishes, the review warns of two things
 
 A warning doesn't stop publishing, rewrites nothing, and changes nobody's standing. There's none for these:
 - A number that's wording by the rules above, such as the 2 in "consulte passo 2" or the 3 in "do passo 1 ao 3", or one that's too long for a 64-bit integer.
-- A reference that you add or change, if some step has that number. Nor is there one when the step that it names is only reworded.
+- A number that's new to a step's references, so long as some step has it.
+- A reference to a step that's only reworded.
 - A step that enters or leaves a range whose ends keep their numbers.
 - A reference that an earlier revision left behind, since a draft is only checked against the current one. Correcting it later is a rewording, which in a critical step suspends whoever has learned that revision.
 - A reference in a step that shows as removed and added, if you also changed its other references.
+- A reference that reads as a look-alike step's correction. If you remove "Ver passo 1" and keep "Ver passo 2" just as step 1 becomes step 2, the app can't tell which one you kept.
 
 ## What's proved
 A proof covers the calls that return, and takes the store's own code on trust.
