@@ -100,6 +100,16 @@ fn for_step(
         == (is_left(it.named, was, now, found) and is_displaced(published, found.pairs, it.named))
   }
 
+  prove every at, named in now {
+    if was.size == now.size and has_become(found.pairs, was[at], named) {
+      (1 <= named <= draft.size
+          and not (is_left(named, was, now, found) and is_displaced(published, found.pairs, named)))
+        or any other, number in now {
+          number == named and not has_become(found.pairs, was[other], named)
+        }
+    }
+  }
+
   all.filter(warning => warning.was is not none or warning.now is none)
 }
 
