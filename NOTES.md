@@ -3,8 +3,8 @@
 ## Open questions
 Each says what the app does today.
 
-1. **Is a reference left behind if the step's other references were corrected?** Yes. When a step is put in front and "passos 1 e 3" becomes "passos 2 e 3", the review warns of the 3. So it also warns of the 1 when "passos 1-3" becomes "passos 1-4" to take in that new step.
-2. **Is "do passo 1 ao passo 3" a range?** Yes, since README.md tells engineers to write one that way. So "Passe a base do passo 1 ao passo 3" is one too, and keeping it right is a rewording if a step has moved between those two.
+1. **Who counts as having signed off a revision that's about to be withdrawn?** Everyone whose sign-off of it stands, even if they've since left or been taken off the station. One that was revoked isn't counted.
+2. **Can someone who is suspended today get ready by reading?** Yes, if the coming revision has only ordinary changes since the one that they learned, as when it undoes the critical one. They stay suspended until it takes effect.
 
 ## Rules that always hold
 
@@ -16,6 +16,7 @@ Each says what the app does today.
 | See the board, and everyone's training | | yes | yes | yes |
 | Assign people to stations, record demonstrations, and revoke qualifications | | yes | | yes |
 | Add and retire stations, see and write drafts, and publish revisions | | | yes | yes |
+| Move a coming revision, put it into effect now, or withdraw it | | | yes | yes |
 | Invite and disable people, give roles, and load the sample factory | | | | yes |
 
 Nobody joins without an invitation, and a visitor sees nothing but the sign-in form. Anyone can be assigned to a station, whatever their role.
@@ -28,14 +29,14 @@ Nobody joins without an invitation, and a visitor sees nothing but the sign-in f
 - Changing only labels, or references so that they name the same steps, is renumbering. README.md says which numbers those are.
 - Changing a range so that an existing step enters or leaves it always shows as a change, and in a critical step it needs a demonstration.
 - Changing a number that is neither a label nor a reference always shows as a change, and in a critical step it needs a demonstration.
-- Missed revisions are judged as one comparison, between the revision that someone last learned and the current one. A change that was made and then undone costs them nothing.
+- Missed revisions are judged as one comparison, between the current revision and the highest that someone has learned among those that have taken effect. A change that was made and then undone costs them nothing.
 - Everyone is shown every step that was added, removed, reworded or moved since they last learned the procedure.
 
 ### Sign-offs
 - Nobody witnesses their own demonstration.
 - Nobody confirms reading for someone else, or signs in another's name.
 - A sign-off counts only for the revision that was on the screen, even if another has since been published.
-- A sign-off never takes anyone back to an earlier revision, and isn't recorded twice.
+- A sign-off never takes anyone back to an earlier revision, and isn't recorded twice. Catching up on the current revision after signing ahead isn't going back.
 - Nothing in a training record is ever changed or erased.
 
 ### Procedures
@@ -45,6 +46,14 @@ Nobody joins without an invitation, and a visitor sees nothing but the sign-in f
 - A reference that a draft leaves behind always has a warning in the review, and one that still names the same step has none.
 - A warning doesn't stop publishing, rewrites nothing, and changes nobody's standing.
 - Pasting drops no visible character without showing that first.
+
+### Coming revisions
+- A revision takes effect when it's published, or at a later time that's set for it, even if the server was off. A station's first takes effect at once, and a time that has passed is refused.
+- While one is coming, that station's draft can't be written or published.
+- Until a revision takes effect, publishing it, moving it, signing it off and withdrawing it change nobody's standing.
+- When it takes effect, everyone gets exactly the standing that the board last foretold, and it can no longer be moved or withdrawn.
+- A withdrawn revision never takes effect, takes no more sign-offs, and never clears anyone.
+- No time that was set and no withdrawal is ever changed or erased, and each has who did it and when.
 
 ## Other rules
 - People may run a station while they have ordinary changes to read, and there's no deadline for reading.
@@ -59,19 +68,26 @@ Nobody joins without an invitation, and a visitor sees nothing but the sign-in f
 - If "10 min" before a critical step and "5 min" after it become "15 min" and "10 min", the "10 min" has passed it, which suspends.
 - If a step loses its critical mark and either revision has it twice, the app can't tell which copy was critical. Where one answer means that the critical copy was removed or moved, it may ask for a demonstration, and the review shows that first.
 - Dropping a run such as "5.1", "5.2" from a published revision costs nothing, whether the run was typed or pasted.
+- A reference is left behind even if its step's other references were corrected. When a step is put in front and "passos 1 e 3" becomes "passos 2 e 3", the review warns of the 3. So it also warns of the 1 when "passos 1-3" becomes "passos 1-4" to take in that new step.
+- "Do passo 1 ao passo 3" is a range, even in "Passe a base do passo 1 ao passo 3". Keeping it right is a rewording if a step has moved between those two.
 - A change of capitals or punctuation is a rewording.
 - A station has one draft, which its engineers share. A procedure has 1 to 100 steps of up to 500 characters.
 - A row that's blank, or has only a label, is dropped when the draft is published. So it has no number in the editor, and isn't counted in a refusal or toward the 100.
 - Only a station with a published procedure can have people assigned. Taking someone off a station, or disabling them, takes them off the board and keeps their record, so they're judged from it if they come back.
 - Each person needs an email address of their own. Inviting an address again under another name is refused.
 - An invitation can't be withdrawn once the person has a training record.
-- Someone who needs a demonstration can ask for a trainer. That lapses when another revision is published, and a trainer needn't wait for it.
-- A trainer can revoke a qualification, with a reason, which is how a mistaken sign-off is put right. The person then needs a demonstration, as if they were new.
+- Someone who needs a demonstration can ask for a trainer, for the current revision, the coming one or both. A request ends once that demonstration isn't needed, and lapses when its revision is withdrawn or a later one takes effect. A trainer needn't wait for it.
+- A trainer can revoke a qualification, with a reason, which is how a mistaken sign-off is put right. That cancels a sign-off ahead too, and is possible with only that. The person then needs a demonstration, as if they were new.
+- Signing ahead is one comparison with the highest revision that someone has learned, leaving out withdrawn ones. They're ready if they'd be cleared were the coming revision to take effect now.
+- The trainers' queue has today's demonstrations, and then those needed ahead, with the soonest revision first. Within each, those who have asked come first.
+- Putting a revision into effect now is refused if whom it would suspend has changed since that was shown. So is withdrawing it, if the number who have signed it off has changed.
+- A withdrawal needs a reason, which everyone can read. The revision keeps its number, its steps and note become the draft, and lessons leave out its note. Its sign-offs stay in the records and the spreadsheet, marked. The next revision is reviewed against the current one.
+- A retired station's coming revision takes effect like any other.
 - The sample factory loads only while there are no stations. Like any other records, its revisions and sign-offs can't be erased.
 - Pasting a procedure replaces the draft's steps, and each step that's recognized keeps its critical mark. That's the draft's mark, or the current revision's if the draft no longer has the step.
 - A retired station leaves the board and takes no sign-offs, and keeps its revisions, crew and records for if it's put back in service. Its procedure can still be revised, and the review says whom that would suspend. No two stations share a code, but codes that only look alike are different, as with "É" typed as one character or two, or with an invisible character.
 - The page is in Portuguese or English, by the browser's language or the person's choice. Procedures are shown as they were written.
 - Signing out erases a draft that's on the device and was never saved.
-- Screens show times in the reader's zone. The spreadsheet has them in UTC, and includes people who have left and stations that are retired.
+- Screens show and take times in the reader's zone. The spreadsheet has them in UTC, and includes people who have left and stations that are retired.
 - The tick boxes before a sign-off are an aid on the page. Only the sign-off is saved.
 - Records show each person's current name, which only an admin can correct.
