@@ -8,7 +8,8 @@ import ../share/standing { Standing }
 import ../share/steps { Step }
 import ./access
 import ./roles
-import ./state { Revision, SavedDraft, State, StationDetails }
+import ./schedules
+import ./state { Revision, SavedDraft, Schedule, State, StationDetails }
 
 pub type ProcedureDraft = state.ProcedureDraft
 
@@ -66,7 +67,9 @@ export mutation save(
   station_id: Text,
   change: Edit<ProcedureDraft>,
 ) -> ProcedureDraft {
-  draft = change.over(proposal_for(db, user, station_id).draft)
+  proposal = proposal_for(db, user, station_id)
+  check_none_is_coming(db, station_id)
+  draft = change.over(proposal.draft)
   check_limits(draft.steps)
   db.drafts.put(station_id, SavedDraft { content: draft, saved_at: tx.now })
   draft
@@ -78,29 +81,69 @@ export mutation discard(user: User, edit db: State, seen: Seen<Proposal>) {
 }
 
 export mutation publish(user: User, edit db: State, edit tx: Tx, seen: Seen<Proposal>) {
+  claim if succeeds { is_published(old db, db, seen.value) }
+  claim succeeds == may_publish(old db, user, seen.value)
+
+  publish_draft(edit db, user, tx, seen)
+}
+
+export mutation publish_for_later(
+  user: User,
+  edit db: State,
+  edit tx: Tx,
+  seen: Seen<Proposal>,
+  takes_effect_at: Moment,
+) {
   spec reviewed = seen.value
-  spec key = (reviewed.station_id, reviewed.number)
   claim if succeeds {
-    db.revisions.differs_only_at(old db.revisions, key)
-      and db.revisions.row(key) is some(revision)
-      and revision.steps == steps.tidy_all(reviewed.draft.steps)
-      and revision.note == reviewed.draft.note
+    is_published(old db, db, reviewed)
+      and db.coming(reviewed.station_id) is some(coming)
+      and (coming.number, coming.takes_effect_at) == (reviewed.number, takes_effect_at)
   }
 
   claim succeeds
-    == (roles.with_rank(user.role) is :engineer | :admin
-      and (old db).stations.has(reviewed.station_id)
-      and (old db).drafts.row(reviewed.station_id)?.content == reviewed.draft
-      and reviewed.number == (old db).current_revision(reviewed.station_id) + 1
-      and not steps.tidy_all(reviewed.draft.steps).is_empty())
+    == (may_publish(old db, user, reviewed) and reviewed.number > 1 and takes_effect_at > (old tx).now)
 
+  Proposal { station_id, number, .. } = seen.value
+  publish_draft(edit db, user, tx, seen)
+  if number == 1 { fail calls.invalid("A station's first revision takes effect at once.") }
+  db.schedules.put((station_id, number), Schedule {
+    timing: schedules.future_timing(tx, takes_effect_at),
+  })
+}
+
+spec fn is_published(before: State, after: State, reviewed: Proposal) -> Bool {
+  key = (reviewed.station_id, reviewed.number)
+  after.revisions.differs_only_at(before.revisions, key)
+    and after.revisions.row(key) is some(revision)
+    and revision.steps == steps.tidy_all(reviewed.draft.steps)
+    and revision.note == reviewed.draft.note
+}
+
+spec fn may_publish(db: State, user: User, reviewed: Proposal) -> Bool {
+  roles.with_rank(user.role) is :engineer | :admin
+    and db.stations.has(reviewed.station_id)
+    and db.coming(reviewed.station_id) is none
+    and db.drafts.row(reviewed.station_id)?.content == reviewed.draft
+    and reviewed.number == db.last_revision(reviewed.station_id) + 1
+    and not steps.tidy_all(reviewed.draft.steps).is_empty()
+}
+
+fn publish_draft(edit db: State, user: User, tx: Tx, seen: Seen<Proposal>) {
   station_id = seen.value.station_id
   proposal = proposal_for(db, user, station_id)
+  check_none_is_coming(db, station_id)
   seen.check_unchanged(proposal)
   if not db.drafts.has(station_id) { fail calls.invalid("There's no draft to publish.") }
 
   add_revision(edit db, tx, station_id, proposal.draft)
   db.drafts.remove(station_id)
+}
+
+fn check_none_is_coming(db: State, station_id: Str) {
+  if db.coming(station_id) is not none {
+    fail calls.invalid("A revision is coming, so this station's draft can't be written or published.")
+  }
 }
 
 pub fn add_revision(edit db: State, tx: Tx, station_id: Str, draft: ProcedureDraft) {
@@ -114,17 +157,16 @@ pub fn add_revision(edit db: State, tx: Tx, station_id: Str, draft: ProcedureDra
     published_at: tx.now,
   }
 
-  db.revisions.insert((station_id, db.current_revision(station_id) + 1), revision)
+  db.revisions.insert((station_id, db.last_revision(station_id) + 1), revision)
 }
 
 // Until a draft is saved, it's a copy of the current revision.
 fn proposal_for(db: State, user: User, station_id: Str) -> Proposal {
   access.permit(user, :write_procedures)
   _ = access.station(db, station_id)
-  current = db.current_revision(station_id)
   draft = access.draft(db, user, station_id)?.content
-    else ProcedureDraft { steps: db.steps_of(station_id, current) }
-  Proposal { station_id, number: current + 1, draft }
+    else ProcedureDraft { steps: db.current_steps(station_id) }
+  Proposal { station_id, number: db.last_revision(station_id) + 1, draft }
 }
 
 // Each person is judged from the revision that they learned, which may not be the current one.

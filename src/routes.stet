@@ -10,6 +10,7 @@ import ./people
 import ./procedures
 import ./reset
 import ./sample
+import ./schedules
 import ./sign_offs
 import ./state { database }
 import ./stations
@@ -38,6 +39,7 @@ pub fn add(edit router: backend.Router) {
   backend.add_sign_out(edit router, database)
   router.background(() => account_mail.send_codes(database))
   router.background(() => account_mail.send_links(database))
+  router.background(() => schedules.keep_time())
 }
 
 // Says who sent each request.

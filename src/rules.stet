@@ -9,7 +9,7 @@ pub State is saved_state.Stored {
   // This runs after every change, whichever mutation, job or sign-up made it. If a rule is broken,
   // nothing is saved. Each `proved require` has `stet prove` show that no mutation breaks one.
   fn rules(before: State, after: State, edit tx: saved_state.Tx) {
-    State { people, stations, drafts, revisions, assignments, entries } = after
+    State { people, stations, drafts, revisions, schedules, assignments, entries } = after
     is_admin = tx.role >= Role.admin.rank()
     is_engineer = tx.role == Role.engineer.rank() or is_admin
     is_trainer = tx.role == Role.trainer.rank() or is_admin
@@ -45,6 +45,30 @@ pub State is saved_state.Stored {
     )
     kept_sequence = tx.keeps_rule("revisions are numbered with no gaps", in_sequence)
     proved require kept_sequence
+
+    as_planned = schedules.all_changes(before.schedules, (key, was, now) => {
+      schedule = now else return false
+      earlier = was else {
+        is_being_published = key.1 > before.revisions.count_under(key.0) and revisions.has(key)
+        return is_engineer and is_being_published and key.1 > 1 and is_first_plan(schedule, tx)
+      }
+
+      earlier.stage is :coming and follows(earlier, schedule, tx)
+    })
+
+    kept_plans = tx.keeps_rule("a revision takes effect as engineers planned, for good", as_planned)
+    proved require kept_plans
+
+    one_at_a_time = revisions.all_changes(
+      before.revisions,
+      (key, _, _) => before.coming(key.0) is none,
+    )
+      and drafts.all_changes(
+        before.drafts,
+        (id, _, draft) => draft is none or after.coming(id) is none,
+      )
+    kept_turns = tx.keeps_rule("nothing is drafted or published while one is coming", one_at_a_time)
+    proved require kept_turns
 
     by_trainers = assignments.all_changes(before.assignments, (key, was, now) => {
       is_trainer or (key.0 == tx.user_id and was is not none and now is not none)
@@ -92,6 +116,21 @@ pub State is saved_state.Stored {
     )
     proved require kept_earned
   }
+}
+
+fn is_first_plan(schedule: Schedule, tx: saved_state.Tx) -> Bool {
+  schedule.stage is :coming
+    and schedule.timing.is_set_by(tx)
+    and schedule.timing.takes_effect_at > tx.now
+}
+
+// Whether a coming revision's schedule may change in this way.
+fn follows(before: Schedule, after: Schedule, tx: saved_state.Tx) -> Bool {
+  before.timing.takes_effect_at <= tx.now and after == Schedule { ..before, stage: :in_effect }
+}
+
+fn Timing.is_set_by(self, tx: saved_state.Tx) -> Bool {
+  @setter_id == tx.user_id and @set_at == tx.now
 }
 
 // A claim in main.stet keeps any query or mutation from calling this.

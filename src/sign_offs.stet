@@ -120,6 +120,7 @@ fn check_due(db: State, user: User, seen: Seen<Sheet>, wanted: Due) {
     fail calls.invalid("This person isn't assigned to this station.")
   }
 
+  if db.stage(station_id, revision) is :coming { fail refusal(:nothing) }
   due = db.due(station_id, access.learned(db, user, person_id, station_id), revision)
   if due != wanted { fail refusal(due) }
 }

@@ -51,6 +51,30 @@ pub data SavedDraft { content: ProcedureDraft, saved_at: Moment }
 
 pub data Revision { steps: List<Step>, note: Note, author_id: Text, published_at: Moment }
 
+// A time that someone set for a revision to take effect.
+pub data Timing { takes_effect_at: Moment, setter_id: Text, set_at: Moment }
+
+pub type Stage = coming | in_effect
+
+// Only a revision that's published for later has one. Any other took effect as it was published.
+// Taking effect is saved, so a clock that's set back can't undo it, and open screens hear of it.
+pub data Schedule { timing: Timing, stage: Stage = :coming }
+
+pub data ScheduleIndexes { takes_effect: store.Due }
+
+pub ScheduleIndexes is store.Indexes<RevisionKey, Schedule> {
+  fn add_keys(edit self, _key: RevisionKey, schedule: Schedule) {
+    if schedule.stage is :coming { @takes_effect.add(schedule.timing.takes_effect_at) }
+  }
+}
+
+// The station, and the revision's number.
+pub type RevisionKey = (Text, Int)
+
+pub type Schedules = store.Table<RevisionKey, Schedule, store.InMemory, ScheduleIndexes>
+
+pub data Coming { number: Int, takes_effect_at: Moment }
+
 // Someone's word that they're ready for a trainer to watch them on this revision.
 pub data Request { revision: Int, at: Moment }
 
@@ -72,8 +96,9 @@ pub type EntryKey = (Text, Text, Int)
 pub type State {
   pub people: store.Table<Text, Profile> = store.Table(),  // by account
   pub stations: store.Table<Text, Station, store.InMemory, StationIndexes> = store.Table(),
-  pub drafts: store.Table<Text, SavedDraft> = store.Table(),               // by station
-  pub revisions: store.Table<(Text, Int), Revision> = store.Table(),       // by station and number
+  pub drafts: store.Table<Text, SavedDraft> = store.Table(),          // by station
+  pub revisions: store.Table<(Text, Int), Revision> = store.Table(),  // by station and number
+  pub schedules: Schedules = store.Table(),
   pub assignments: store.Table<(Text, Text), Assignment> = store.Table(),  // by person and station
   pub entries: store.Table<EntryKey, Private<Entry>> = store.Table(),
 }
@@ -95,14 +120,36 @@ pub fn State.is_assigned(self, person_id: Str, station_id: Str) -> Bool {
     and @is_in_service(station_id)
 }
 
-// A request lapses when another revision is published, since there's more to get ready for.
+// A request lapses when a later revision takes effect, since there's more to get ready for.
 pub fn State.asked_at(self, person_id: Str, station_id: Str) -> Moment? {
   request = try @assignments.get((person_id, station_id))?.request
   if request.revision == @current_revision(station_id) { request.at } else { none }
 }
 
-// The number of a station's current revision, or 0 if none has been published.
-pub fn State.current_revision(self, station_id: Str) -> Int { @revisions.count_under(station_id) }
+// The number of a station's last revision, whatever its stage, or 0 if none has been published.
+pub fn State.last_revision(self, station_id: Str) -> Int { @revisions.count_under(station_id) }
+
+// A revision stays `:in_effect` once a later one has replaced it.
+pub fn State.stage(self, station_id: Str, number: Int) -> Stage {
+  @schedules.get((station_id, number))?.stage else :in_effect
+}
+
+// The number of the last revision to have taken effect, or 0 if none has been published.
+pub fn State.current_revision(self, station_id: Str) -> Int {
+  claim result == @current(station_id)
+
+  var number = @last_revision(station_id)
+  while number > 0 and @stage(station_id, number) is not :in_effect { number -= 1 }
+  number
+}
+
+// Nothing is published while a revision is coming, so that's always the last.
+pub fn State.coming(self, station_id: Str) -> Coming? {
+  number = @last_revision(station_id)
+  schedule = try @schedules.get((station_id, number))
+  if schedule.stage is not :coming { return none }
+  Coming { number, takes_effect_at: schedule.timing.takes_effect_at }
+}
 
 // Revision 0 has no steps.
 pub fn State.steps_of(self, station_id: Str, number: Int) -> List<Step> {
@@ -121,7 +168,7 @@ pub fn State.due(self, station_id: Str, learned: Int?, shown: Int) -> Due {
     result == standing.due_for(
       @saved_if_learned(station_id, learned),
       revision.steps,
-      @newest(station_id),
+      @saved(station_id, @current(station_id)),
     )
   } else {
     result is :nothing
@@ -148,9 +195,10 @@ pub fn State.learned_steps(self, station_id: Str, learned: Int?) -> List<Step>? 
   @steps_of(station_id, try learned)
 }
 
-// Missed revisions are judged as one comparison, since this reads only the learned and the newest.
+// Missed revisions are judged as one comparison, since this reads only the learned and the current.
 pub spec fn State.is_standing(self, found: Standing, station_id: Str, learned: Int?) -> Bool {
-  standing.is_standing(found, @saved_if_learned(station_id, learned), @newest(station_id))
+  current = @saved(station_id, @current(station_id))
+  standing.is_standing(found, @saved_if_learned(station_id, learned), current)
 }
 
 // Claims read the revisions by these, so that they don't share a slip with `steps_of` and the like.
@@ -162,9 +210,23 @@ pub spec fn State.saved_if_learned(self, station_id: Str, learned: Int?) -> List
   if learned is some(number) { @saved(station_id, number) } else { none }
 }
 
-// Revisions are numbered with no gaps, so the newest one's number is their count.
-pub spec fn State.newest(self, station_id: Str) -> List<Step> {
-  @saved(station_id, @revisions.count_under(station_id))
+// Revisions are numbered with no gaps, so the last one's number is their count.
+pub spec fn State.current(self, station_id: Str) -> Int {
+  last_in_effect(@schedules, station_id, @revisions.count_under(station_id))
+}
+
+pub spec fn last_in_effect(schedules: Schedules, station_id: Str, number: Int) -> Int {
+  if number <= 0 { return 0 }
+  if has_taken_effect(schedules, station_id, number) { return number }
+  last_in_effect(schedules, station_id, number - 1)
+}
+
+pub spec fn has_taken_effect(schedules: Schedules, station_id: Str, number: Int) -> Bool {
+  if schedules.row((station_id, number)) is some(schedule) {
+    schedule.stage is :in_effect
+  } else {
+    true
+  }
 }
 
 pub spec fn State.record_size(self, person_id: Str, station_id: Str) -> Int {

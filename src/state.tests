@@ -30,7 +30,10 @@ fn sign(edit db: State, person_id: Str, kind: EntryKind, number: Int, signer_id:
 
 // Returns whether the rules let this person make this edit to the factory above.
 fn is_allowed(user_id: Str, role: Role, make_edit: fn(edit State)) -> Bool {
-  before = factory()
+  passes_rules(factory(), user_id, role, make_edit)
+}
+
+fn passes_rules(before: State, user_id: Str, role: Role, make_edit: fn(edit State)) -> Bool {
   var after = copy before, tx = saved_state.fake_tx(user_id, Moment.epoch(), role.rank())
   make_edit(edit after)
   saved_state.run_rules(before, after, edit tx)
@@ -149,4 +152,77 @@ test "only trainers assign people, though anyone can ask for a trainer for thems
   expect is_allowed("ana", role, db => db.assignments.remove(("ana", "filler"))) == is_trainer
   expect is_allowed("bia", role, db => db.assignments.put(("ana", "filler"), asking)) == is_trainer
   expect is_allowed("ana", role, db => db.assignments.put(("ana", "filler"), asking))
+}
+
+// ## Revisions that are published for later
+
+fn timing(setter_id: Str, from_now: Duration) -> Timing {
+  Timing { takes_effect_at: Moment.epoch() + from_now, setter_id, set_at: Moment.epoch() }
+}
+
+fn plan(edit db: State, key: RevisionKey, schedule: Schedule) {
+  db.revisions.put(key, revision("edu", ["!Fill 70 mL", "Cap"]))
+  db.schedules.put(key, schedule)
+}
+
+const fourth: RevisionKey = ("filler", 4)
+
+// The same test, of a factory whose revision 4 has this schedule.
+fn is_allowed_with(
+  schedule: Schedule,
+  user_id: Str,
+  role: Role,
+  make_edit: fn(edit State),
+) -> Bool {
+  var before = factory()
+  plan(edit before, fourth, schedule)
+  passes_rules(before, user_id, role, make_edit)
+}
+
+test "only a new revision that isn't the first is planned, for the future, in one's own name" {
+  (role, later) = (each(Role.all), Schedule { timing: timing("edu", 1h) })
+  expect is_allowed("edu", role, db => plan(edit db, fourth, later)) == (role is :engineer | :admin)
+  expect not is_allowed("edu", role, db => db.schedules.put(("filler", each(3, 4)), later))
+  expect not is_allowed("edu", role, db => plan(edit db, ("capper", 1), later))
+  expect not is_allowed(
+    "edu",
+    role,
+    db => plan(
+      edit db,
+      fourth,
+      each(
+        Schedule { timing: timing("eva", 1h) },
+        Schedule { timing: timing("edu", 0s) },
+        Schedule { ..later, stage: :in_effect },
+      ),
+    ),
+  )
+}
+
+test "a revision takes effect by itself only once its time has come, and for good" {
+  from_now = each(-1h, 0s, 1ms)
+  coming = Schedule { timing: timing("edu", from_now) }
+  in_effect = Schedule { ..coming, stage: :in_effect }
+  expect is_allowed_with(coming, "", :operator, db => db.schedules.put(fourth, in_effect))
+    == (from_now <= 0s)
+  expect not is_allowed_with(in_effect, "edu", :admin, db => db.schedules.put(fourth, coming))
+  expect not is_allowed_with(
+    each(coming, in_effect),
+    "edu",
+    :admin,
+    db => db.schedules.remove(fourth),
+  )
+}
+
+test "nothing is drafted or published while a revision is coming" {
+  schedule = Schedule { timing: timing("edu", 1h), stage: each(:coming, :in_effect) }
+  draft = SavedDraft { content: ProcedureDraft { steps: [] }, saved_at: Moment.epoch() }
+  expect is_allowed_with(schedule, "edu", :admin, db => db.drafts.put("filler", draft))
+    == (schedule.stage is :in_effect)
+  expect is_allowed_with(
+    schedule,
+    "edu",
+    :admin,
+    db => db.revisions.put(("filler", 5), revision("edu", ["Cap"])),
+  ) == (schedule.stage is :in_effect)
 }
