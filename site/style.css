@@ -124,3 +124,7 @@ aside .card button { width: 100%; min-height: 2.75rem }
 /* A draft's review */
 .warnings { display: grid; gap: 0.5rem; overflow-wrap: anywhere }
 .warnings > ul { display: grid; gap: 0.5rem; margin: 0; padding-inline-start: 1.25rem; color: var(--foreground) }
+
+/* A coming revision */
+.coming-notice { flex-wrap: wrap; max-width: none }
+.coming-notice > p { flex: 1 1 14rem; margin: 0 }

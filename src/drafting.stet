@@ -9,7 +9,7 @@ import ../share/steps { Step }
 import ./access
 import ./roles
 import ./schedules
-import ./state { Revision, SavedDraft, Schedule, State, StationDetails }
+import ./state { Coming, Revision, SavedDraft, Schedule, State, StationDetails }
 
 pub type ProcedureDraft = state.ProcedureDraft
 
@@ -35,8 +35,11 @@ spec fn covers_crew(effects: [Effect], db: State, station_id: Str) -> Bool {
   }
 }
 
+// `published` has the steps of the `current` revision.
 pub data Workbench {
   station: StationDetails,
+  current: Int,
+  coming: Coming?,
   published: List<Step>,
   proposal: Proposal,
   saved_at: Moment?,
@@ -53,6 +56,8 @@ export query open(user: User, db: State, station_id: Text) -> Workbench {
   proposal = proposal_for(db, user, station_id)
   Workbench {
     station: access.station(db, station_id).details,
+    current: db.current_revision(station_id),
+    coming: db.coming(station_id),
     published: db.current_steps(station_id),
     proposal,
     saved_at: access.draft(db, user, station_id)?.saved_at,

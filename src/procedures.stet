@@ -3,7 +3,9 @@ import fields
 import server/backend { User }
 import ../share/comparison { Comparison, Line }
 import ./access
-import ./state { State, Station, StationDetails }
+import ./state { Coming, Revision, State, Station, StationDetails }
+
+pub type Stage = state.Stage
 
 // `revision` is the current one's number, or 0 if none has been published.
 pub data Summary {
@@ -11,13 +13,23 @@ pub data Summary {
   details: StationDetails,
   revision: Int,
   published_at: Moment?,
+  coming: Coming?,
   is_retired: Bool,
   has_draft: Bool,
 }
 
 pub Summary is fields.Fields
 
-pub data Publication { key number: Int, note: Text, author: Text, published_at: Moment }
+// `follows` is the revision that was current when this one was published, or else 0.
+pub data Publication {
+  key number: Int,
+  follows: Int,
+  note: Text,
+  author: Text,
+  published_at: Moment,
+  stage: Stage,
+  takes_effect_at: Moment,
+}
 
 // The `lines` are the current revision's steps, and the `history` has the newest first.
 pub data Procedure { summary: Summary, lines: List<Line>, history: List<Publication> }
@@ -31,14 +43,25 @@ export query one(user: User, db: State, station_id: Text) -> Procedure {
   Procedure {
     summary: summary(db, user, station_id, access.station(db, station_id)),
     lines: comparison.compare(steps, steps).lines,
-    history: db.revisions.all().under(station_id).reversed().to_list().map(((key, revision)) => {
-      Publication {
-        number: key.1,
-        note: revision.note,
-        author: db.name_of(revision.author_id),
-        published_at: revision.published_at,
-      }
-    }),
+    history: db.revisions.all()
+      .under(station_id)
+      .reversed()
+      .to_list()
+      .map(((key, saved)) => { publication(db, station_id, key.1, saved) }),
+  }
+}
+
+// The `lines` compare it with the revision that it follows.
+pub data ShownRevision { station: StationDetails, publication: Publication, lines: List<Line> }
+
+export query revision(_user: User, db: State, station_id: Text, number: Int) -> ShownRevision {
+  saved = access.revision(db, station_id, number)
+  shown = publication(db, station_id, number, saved)
+  before = db.steps_of(station_id, if shown.follows > 0 { shown.follows } else { number })
+  ShownRevision {
+    station: access.station(db, station_id).details,
+    publication: shown,
+    lines: comparison.compare(before, saved.steps).lines,
   }
 }
 
@@ -49,13 +72,27 @@ export query compare(_user: User, db: State, station_id: Text, from: Int, to: In
   )
 }
 
+fn publication(db: State, station_id: Str, number: Int, saved: Revision) -> Publication {
+  schedule = db.schedules.get((station_id, number))
+  Publication {
+    number,
+    follows: db.in_effect_up_to(station_id, number - 1),
+    note: saved.note,
+    author: db.name_of(saved.author_id),
+    published_at: saved.published_at,
+    stage: db.stage(station_id, number),
+    takes_effect_at: schedule?.timing.takes_effect_at else saved.published_at,
+  }
+}
+
 fn summary(db: State, user: User, id: Str, station: Station) -> Summary {
-  revision = db.current_revision(id)
+  current = db.current_revision(id)
   Summary {
     id,
     details: station.details,
-    revision,
-    published_at: db.revisions.get((id, revision))?.published_at,
+    revision: current,
+    published_at: db.revisions.get((id, current))?.published_at,
+    coming: db.coming(id),
     is_retired: station.is_retired,
     has_draft: access.draft(db, user, id) is not none,
   }

@@ -138,9 +138,17 @@ pub fn State.stage(self, station_id: Str, number: Int) -> Stage {
 pub fn State.current_revision(self, station_id: Str) -> Int {
   claim result == @current(station_id)
 
-  var number = @last_revision(station_id)
-  while number > 0 and @stage(station_id, number) is not :in_effect { number -= 1 }
-  number
+  @in_effect_up_to(station_id, @last_revision(station_id))
+}
+
+pub fn State.in_effect_up_to(self, station_id: Str, last: Int) -> Int {
+  claim result == last_in_effect(@schedules, station_id, last)
+
+  for number in reverse 1..=last {
+    if @stage(station_id, number) is :in_effect { return number }
+  }
+
+  0
 }
 
 // Nothing is published while a revision is coming, so that's always the last.

@@ -69,6 +69,9 @@
   "site/src/words.Say.no_such_step: There is no step {number}.": "Não existe passo {number}.",
   "site/src/words.Say.unassign: Take {name} off this station": "Tirar {name} deste posto",
   "site/src/words.Say.manage: Manage {email}": "Gerenciar {email}",
+  "site/src/words.Say.coming: Revision {number} is coming. It takes effect on {time}.": "A revisão {number} está agendada. Ela entra em vigor em {time}.",
+  "site/src/words.Say.coming_briefly: Rev. {number} from {time}": "Rev. {number} a partir de {time}",
+  "site/src/words.Say.took_effect: Took effect on {time}": "Entrou em vigor em {time}",
   "document: Em Dia": "Em Dia",
   "text: This isn't valid.": "Isto não é válido.",
   "text: Enter a whole number.": "Digite um número inteiro.",
@@ -336,6 +339,15 @@
   "text: Moved": "Movido",
   "text: Now critical": "Agora é crítico",
   "text: No longer critical": "Deixou de ser crítico",
+  "text: Enter a date and a time.": "Informe a data e a hora.",
+  "text: When it takes effect, unless they train first": "Quando entrar em vigor, se não treinarem antes",
+  "text: It takes effect": "Entra em vigor",
+  "text: Now": "Agora",
+  "text: Later, so that the crew can train first": "Mais tarde, para a equipe treinar antes",
+  "text: A revision is coming, so this station's draft can't be written or published.": "Há uma revisão agendada, por isso o rascunho deste posto não pode ser escrito nem publicado.",
+  "text: Date and time, in your zone": "Data e hora, no seu fuso",
+  "text: A station's first revision takes effect at once.": "A primeira revisão de um posto entra em vigor na hora.",
+  "text: That time has passed. Choose a later one.": "Esse horário já passou. Escolha um horário futuro.",
   "text: These couldn't be put back:": "Não foi possível recuperar:",
   "text: It was saved": "Foi salvo",
   "text: It wasn't saved": "Não foi salvo",

@@ -14,6 +14,7 @@ import ./procedures_screen
 import ./queue_screen
 import ./reset_screens
 import ./review_screen
+import ./revision_screen
 import ./sign_in { SignInForm }
 import ./training_screen
 

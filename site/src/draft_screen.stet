@@ -9,6 +9,7 @@ import ../../share/steps { Step }
 import ../../src/drafting
 import ./badges { DemandBadge }
 import ./layout { Shell }
+import ./revision_screen { DraftIsClosed }
 import ./step_fields { PasteDialog, StepFields, add_step, as_typed, new_id }
 import ./words { say }
 
@@ -31,6 +32,10 @@ view DraftScreen(id: Text) at "/procedures/{id}/draft" in Shell {
       <p><a href="/procedures/{id}">{@bench.station.name}</a>" · {@bench.station.code}"</p>
     </hgroup>
   </header>
+  if @bench.coming is some(coming) {
+    <DraftIsClosed station_id={id} coming={coming}/>
+    return
+  }
   <form
     class="with-aside"
     edits={edit @draft}
@@ -58,7 +63,7 @@ view DraftScreen(id: Text) at "/procedures/{id}/draft" in Shell {
     <aside>
       <div class="card stack">
         if not @bench.published.is_empty() {
-          <h3>{say(:changed_since(@compared.changed_lines().size, @bench.proposal.number - 1))}</h3>
+          <h3>{say(:changed_since(@compared.changed_lines().size, @bench.current))}</h3>
           <div><DemandBadge demand={@compared.demand}/></div>
         }
         <div>

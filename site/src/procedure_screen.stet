@@ -8,6 +8,7 @@ import ../../src/procedures
 import ./crew { Crew }
 import ./history { History }
 import ./layout { Shell }
+import ./revision_screen { ComingNotice }
 import ./station_forms { StationMenu }
 import ./step_line { StepList }
 import ./words { say }
@@ -38,16 +39,18 @@ view ProcedureScreen(id: Text, edit tab: Tab = :steps) at "/procedures/{id}" in 
         <Icon name={icons.printer}/>{translate("Print")}
       </button>
       if @me.duties.has(:write_procedures) {
-        <a class="button primary" href="/procedures/{id}/draft">
-          <Icon name={icons.pencil}/>
-          {
-            if @summary.has_draft {
-              translate("Continue the draft")
-            } else {
-              translate("Write a revision")
+        if @summary.coming is none {
+          <a class="button primary" href="/procedures/{id}/draft">
+            <Icon name={icons.pencil}/>
+            {
+              if @summary.has_draft {
+                translate("Continue the draft")
+              } else {
+                translate("Write a revision")
+              }
             }
-          }
-        </a>
+          </a>
+        }
         <StationMenu station={@summary}/>
       }
     </div>
@@ -55,6 +58,7 @@ view ProcedureScreen(id: Text, edit tab: Tab = :steps) at "/procedures/{id}" in 
   if @summary.is_retired {
     <p class="alert">{translate("This station is retired.")}</p>
   }
+  if @summary.coming is some(coming) { <ComingNotice station_id={id} coming={coming}/> }
   if @summary.revision == 0 {
     <p class="empty">{translate("This station's procedure hasn't been published yet.")}</p>
     return

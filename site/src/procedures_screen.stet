@@ -7,6 +7,7 @@ import ../../src/account
 import ../../src/procedures { Summary }
 import ./layout { Shell }
 import ./station_forms { NewStation }
+import ./words { brief_coming_text }
 
 view ProceduresScreen() at "/procedures" in Shell {
   live me = await Server.account.me()
@@ -60,6 +61,7 @@ view StationLink(summary: Summary) {
   <span class="row">
     <a class="row-link" href="/procedures/{summary.id}">{summary.details.name}</a>
     if summary.has_draft { <span class="badge primary">{translate("Draft")}</span> }
+    if summary.coming is some(coming) { <span class="badge primary">{brief_coming_text(coming)}</span> }
     if summary.is_retired { <span class="badge">{translate("Retired")}</span> }
   </span>
 }

@@ -10,6 +10,7 @@ import ../../share/warnings { Warning }
 import ../../src/drafting { Effect, Workbench }
 import ./badges { StandingBadge }
 import ./layout { Shell }
+import ./revision_screen { DraftIsClosed, TimeField }
 import ./step_line { StepList }
 import ./words { say }
 
@@ -24,7 +25,9 @@ view ReviewScreen(id: Text) at "/procedures/{id}/review" in Shell {
     </hgroup>
     <a class="button" href="/procedures/{id}/draft">{translate("Edit the draft")}</a>
   </header>
-  if @bench.saved_at is none {
+  if @bench.coming is some(coming) {
+    <DraftIsClosed station_id={id} coming={coming}/>
+  } else if @bench.saved_at is none {
     <p class="empty">
       {translate("There's no draft to review. It may have been published or discarded.")}
     </p>
@@ -45,6 +48,7 @@ view Review(bench: Workbench) {
   )
 
   live doubts = warnings.find(bench.published, @proposed)
+  var is_for_later = false
 
   if not @doubts.is_empty() { <Warnings found={@doubts}/> }
   <div class="with-aside">
@@ -54,10 +58,19 @@ view Review(bench: Workbench) {
     </div>
     <aside class="stack">
       <div class="card stack">
-        <Effects effects={bench.effects}/>
-        <button class="primary" on.click={await publish(@decision.seen)}>
-          {say(:publish(@proposal.number))}
-        </button>
+        if bench.current > 0 { <WhenChoice is_for_later={edit @is_for_later}/> }
+        if @is_for_later {
+          <form class="stack" on.submit={await publish_for_later(@decision.seen, form)}>
+            <TimeField/>
+            <Effects heading={translate("When it takes effect, unless they train first")} effects={bench.effects}/>
+            <button class="primary">{say(:publish(@proposal.number))}</button>
+          </form>
+        } else {
+          <Effects heading={translate("Once it's published")} effects={bench.effects}/>
+          <button class="primary" on.click={await publish(@decision.seen)}>
+            {say(:publish(@proposal.number))}
+          </button>
+        }
       </div>
       <button
         class="ghost"
@@ -77,10 +90,33 @@ view Review(bench: Workbench) {
   </div>
 }
 
+view WhenChoice(edit is_for_later: Bool) {
+  <fieldset>
+    <legend>{translate("It takes effect")}</legend>
+    <label>
+      <input type="radio" name="when" checked={not @is_for_later} on.change={@is_for_later = false}/>
+      {translate("Now")}
+    </label>
+    <label>
+      <input type="radio" name="when" checked={@is_for_later} on.change={@is_for_later = true}/>
+      {translate("Later, so that the crew can train first")}
+    </label>
+  </fieldset>
+}
+
 fn publish(seen: calls.Seen<drafting.Proposal>) {
   await Server.drafting.publish(seen)
-  toasts.show(say(:published(seen.value.number)), kind: :success)
-  router.push("/procedures/{seen.value.station_id}")
+  show_published(seen.value)
+}
+
+fn publish_for_later(seen: calls.Seen<drafting.Proposal>, takes_effect_at: Moment) {
+  await Server.drafting.publish_for_later(seen, takes_effect_at)
+  show_published(seen.value)
+}
+
+fn show_published(proposal: drafting.Proposal) {
+  toasts.show(say(:published(proposal.number)), kind: :success)
+  router.push("/procedures/{proposal.station_id}")
 }
 
 fn discard(seen: calls.Seen<drafting.Proposal>) {
@@ -112,10 +148,10 @@ view Warnings(found: [Warning]) {
   </div>
 }
 
-view Effects(effects: [Effect]) {
+pub view Effects(heading: Str, effects: [Effect]) {
   live stopped = effects.count(it => it.now.is_cleared() and not it.afterward.is_cleared())
 
-  <h3>{translate("Once it's published")}</h3>
+  <h3>{heading}</h3>
   <p class="alert" class.danger={@stopped > 0} class.success={@stopped == 0}>
     {say(:would_suspend(@stopped))}
   </p>

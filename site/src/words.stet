@@ -1,10 +1,12 @@
 // The page's messages that have values in them, and its names for things. Plain sentences stay
 // where they're shown, inside `translate`.
+import locale
 import messages { translate }
 import ../../share/comparison { Change }
 import ../../share/standing { Standing }
 import ../../src/posts { Progress }
 import ../../src/roles { Role }
+import ../../src/state { Coming }
 import ../../src/training { EntryKind }
 
 pub table Say                              | text: Literal? {
@@ -27,6 +29,9 @@ pub table Say                              | text: Literal? {
   reviewing(number: Int)                   | `Review revision {number}`
   publish(number: Int)                     | `Publish revision {number}`
   published(number: Int)                   | `Revision {number} is published.`
+  coming(number: Int, time: Text) | `Revision {number} is coming. It takes effect on {time}.`
+  coming_briefly(number: Int, time: Text) | `Rev. {number} from {time}`
+  took_effect(time: Text) | `Took effect on {time}`
   step(number: Int)                        | `Step {number}`
   step_is_critical(number: Int)            | `Step {number} is critical`
   remove_step(number: Int)                 | `Remove step {number}`
@@ -43,6 +48,14 @@ pub table Say                              | text: Literal? {
 }
 
 pub Say is translated
+
+pub fn coming_text(coming: Coming) -> Text {
+  say(:coming(coming.number, locale.date_time(coming.takes_effect_at)))
+}
+
+pub fn brief_coming_text(coming: Coming) -> Text {
+  say(:coming_briefly(coming.number, locale.date_time(coming.takes_effect_at)))
+}
 
 pub fn standing_name(standing: Standing) -> Text {
   match standing {

@@ -1,0 +1,93 @@
+// The screens that publish a revision for later, and show one that's coming.
+import test_tabs { BrowserTab, css }
+import server/scenarios { TestClient, becomes_true }
+import ./account
+import ./drafting { write_draft }
+import ./main { play }
+import ./procedures
+import ./schedules { as_today, at_78, go_to, line_expecting, march, mixer_line }
+import ./stations { StationDetails }
+
+with scenarios, test_tabs
+
+// A page reads its zone as it loads, so the first tab only signs the browser in.
+pub fn in_sao_paulo(viewer: TestClient, address: Str) -> BrowserTab {
+  browser = viewer.send(Server.account.me()).name
+  viewer.open_tab("/account", browser: browser).close()
+  tab = test_tabs.open_blank_tab(browser: browser)
+  tab.set_time_zone("America/Sao_Paulo")
+  tab.visit(address)
+  tab
+}
+
+// A browser puts a narrow space before AM and PM.
+pub fn words_in(tab: BrowserTab, selector: Str) -> List<Text> {
+  tab.texts(css(selector)).map(text => text.replace("\u{202f}", " "))
+}
+
+pub const announced: Str = "Revision 2 is coming. It takes effect on Mar 8, 2027, 6:00 AM."
+
+test "an engineer publishes for a time in their own zone, which can't be blank or have passed" {
+  play(() => {
+    line = mixer_line()
+    write_draft(line.edu, line.mixer, at_78)
+    tab = in_sao_paulo(line.edu, "/procedures/{line.mixer}/review")
+    expect tab.is_checked("Now")
+    tab.click("Later, so that the crew can train first")
+    expect tab.is_visible("2 people lose their qualification.")
+    tab.click("Publish revision 2")
+    expect tab.count(css(".field-error")) == 1
+    tab.type("Date and time, in your zone", "2027-03-01T05:59")
+    tab.click("Publish revision 2")
+    expect tab.texts(css(".field-error")) == ["That time has passed. Choose a later one."]
+
+    tab.type("Date and time, in your zone", "2027-03-08T06:00")
+    tab.click("Publish revision 2")
+    expect words_in(tab, ".coming-notice p") == [announced]
+      and not tab.is_visible("Write a revision")
+    expect line.edu.send(Server.procedures.one(line.mixer)).summary.coming?.takes_effect_at
+      == march(8, "06:00")
+    expect line.standings() == as_today
+
+    tab.visit("/procedures/{line.mixer}/{each("draft", "review")}")
+    expect tab.has_text(css("p.empty"), "A revision is coming") and tab.count(css("form")) == 0
+  })
+}
+
+test "a first revision's review offers no later time" {
+  play(() => {
+    edu = mixer_line().edu
+    capper = edu.send(Server.stations.add(StationDetails { code: "C", name: "Capper", area: "A" }))
+    write_draft(edu, capper, ["Tampe"])
+    tab = edu.open_tab("/procedures/{capper}/review")
+    expect tab.is_visible("Publish revision 1") and tab.count(css("[type=radio]")) == 0
+  })
+}
+
+test "the procedure opens at the current revision, with a way to the coming one" {
+  play(() => {
+    tab = in_sao_paulo(line_expecting(at_78).ana.client, "/procedures")
+    expect words_in(tab, "tbody .badge") == ["Rev. 2 from Mar 8, 2027, 6:00 AM"]
+    tab.click("Mixer")
+    expect tab.texts(css(".step-text"))[1] == "Aqueça a 70 °C"
+    tab.click("Open revision 2")
+    expect tab.texts(css(".step-text"))[1] == "Aqueça a 78 °C"
+    expect words_in(tab, ".coming-notice p") == [announced]
+  })
+}
+
+test "open screens show that a revision has taken effect" {
+  play(() => {
+    line = line_expecting(at_78)
+    go_to(march(8, "05:59"))
+    procedure = line.ana.client.open_tab("/procedures/{line.mixer}")
+    board = line.tina.open_tab("/")
+    expect procedure.is_visible("Aqueça a 70 °C") and board.is_visible("2 of 3 cleared")
+    scenarios.wait(schedules.time_until(march(8, "06:00")))
+    expect becomes_true(5s, () => {
+      procedure.is_visible("Aqueça a 78 °C") and board.is_visible("0 of 3 cleared")
+    })
+
+    expect procedure.count(css(".coming-notice")) == 0
+  })
+}
