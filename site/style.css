@@ -128,3 +128,5 @@ aside .card button { width: 100%; min-height: 2.75rem }
 /* A coming revision */
 .coming-notice { flex-wrap: wrap; max-width: none }
 .coming-notice > p { flex: 1 1 14rem; margin: 0 }
+.ahead-verdict { --gap: 0.25rem; margin-bottom: 1.5rem }
+.ahead-verdict > strong { font-size: 1.15rem }

@@ -80,11 +80,16 @@ pub fn entry(user: User, stored: Private<Entry>) -> Entry {
   stored.read(private_rows.read_as(stored.owner)) else panic("the reader is the owner's")
 }
 
-// The revision of a station's procedure that someone last learned, if they have.
-pub fn learned(db: State, user: User, person_id: Str, station_id: Str) -> Int? {
-  claim if succeeds { result == db.last_learned(person_id, station_id) }
+// The highest revision that someone has learned, of those that count when they're judged `by` this.
+pub fn learned(db: State, user: User, person_id: Str, station_id: Str, by: Int) -> Int? {
+  claim if succeeds { result == db.learned(person_id, station_id, by) }
 
   permit_training_of(user, person_id)
-  last = db.entries.count_under((person_id, station_id))
-  entry(user, try db.entries.get((person_id, station_id, last))).learned()
+  var highest: Int? = none
+  for number in 1..=db.entries.count_under((person_id, station_id)) {
+    stored = db.entries.get((person_id, station_id, number)) else continue
+    highest = db.learn(station_id, by, highest, entry(user, stored))
+  }
+
+  highest
 }

@@ -83,7 +83,7 @@ fn queue_of(all: [Post]) -> List<Post> {
 }
 
 spec fn is_stopped(db: State, person_id: Str, station_id: Str) -> Bool {
-  learned = db.last_learned(person_id, station_id)
+  learned = db.learned_today(person_id, station_id)
   db.is_assigned(person_id, station_id)
-    and (learned is none or db.is_standing(:suspended, station_id, learned))
+    and (learned is none or db.is_standing(:suspended, station_id, learned, db.current(station_id)))
 }

@@ -20,9 +20,9 @@ pub data Proposal { station_id: Text, number: Int, draft: ProcedureDraft }
 pub data Effect { key person_id: Text, name: Text, now: Standing, afterward: Standing }
 
 spec fn Effect.is_true_of(self, db: State, proposal: Proposal) -> Bool {
-  learned = db.last_learned(@person_id, proposal.station_id)
+  learned = db.learned_today(@person_id, proposal.station_id)
   known = db.saved_if_learned(proposal.station_id, learned)
-  db.is_standing(@now, proposal.station_id, learned)
+  db.is_standing(@now, proposal.station_id, learned, db.current(proposal.station_id))
     and standing.is_standing(@afterward, known, steps.tidy_all(proposal.draft.steps))
 }
 
@@ -183,14 +183,14 @@ fn effects_of(db: State, user: User, proposal: Proposal) -> List<Effect> {
   claim if succeeds { covers_crew(result, db, proposal.station_id) }
 
   station_id = proposal.station_id
-  proposed = steps.tidy_all(proposal.draft.steps)
+  (current, proposed) = (db.current_revision(station_id), steps.tidy_all(proposal.draft.steps))
   crew = db.assignments.all().keys().filter(key => key.1 == station_id and db.is_working(key.0))
 
   // Most of a crew has learned the same revision, so they share its comparisons.
   var compared = Map<Int?, (Standing, Standing)>(), effects = List<Effect>()
   for at, (person_id, _) in crew {
     invariant every learned, (now, afterward) in compared {
-      db.is_standing(now, station_id, learned)
+      db.is_standing(now, station_id, learned, current)
         and standing.is_standing(afterward, db.saved_if_learned(station_id, learned), proposed)
     }
 
@@ -199,10 +199,10 @@ fn effects_of(db: State, user: User, proposal: Proposal) -> List<Effect> {
       any effect in effects { effect.person_id == done.0 }
     }
 
-    learned = access.learned(db, user, person_id, station_id)
+    learned = access.learned(db, user, person_id, station_id, current)
     (now, afterward) = compared.get(learned)
       else (
-        db.standing(station_id, learned),
+        db.standing(station_id, learned, current),
         standing.standing_of(db.learned_steps(station_id, learned), proposed),
       )
     compared[learned] = (now, afterward)

@@ -25,8 +25,8 @@ pub Post is fields.Fields
 
 // Whether a post has the standing that follows from its own person's record.
 pub spec fn Post.is_true_of(self, db: State) -> Bool {
-  @progress.learned == db.last_learned(@person_id, @station_id)
-    and db.is_standing(@progress.standing, @station_id, @progress.learned)
+  @progress.learned == db.learned_today(@person_id, @station_id)
+    and db.is_standing(@progress.standing, @station_id, @progress.learned, db.current(@station_id))
 }
 
 pub spec fn has_post(posts: [Post], person_id: Str, station_id: Str) -> Bool {
@@ -53,7 +53,7 @@ pub fn gather(db: State, user: User, assignments: [(Text, Text)]) -> List<Post> 
   var compared = Map<(Text, Int?), Progress>(), posts = List<Post>()
   for at, key in assignments {
     invariant every known, progress in compared {
-      progress.learned == known.1 and db.is_standing(progress.standing, known.0, known.1)
+      progress.learned == known.1 and db.is_standing(progress.standing, known.0, known.1, db.current(known.0))
     }
 
     invariant every post in posts {
@@ -66,7 +66,7 @@ pub fn gather(db: State, user: User, assignments: [(Text, Text)]) -> List<Post> 
 
     (person_id, station_id) = key
     if not db.is_assigned(person_id, station_id) { continue }
-    learned = access.learned(db, user, person_id, station_id)
+    learned = access.learned(db, user, person_id, station_id, db.current_revision(station_id))
     progress = compared.get((station_id, learned)) else progress_from(db, station_id, learned)
     compared[(station_id, learned)] = progress
     posts.push(Post {
@@ -84,7 +84,7 @@ pub fn gather(db: State, user: User, assignments: [(Text, Text)]) -> List<Post> 
 }
 
 fn progress_from(db: State, station_id: Str, learned: Int?) -> Progress {
-  claim result.learned == learned and db.is_standing(result.standing, station_id, learned)
+  claim result.learned == learned and db.is_standing(result.standing, station_id, learned, db.current(station_id))
 
   current = db.current_revision(station_id)
   known = db.learned_steps(station_id, learned)

@@ -101,7 +101,7 @@ pub State is saved_state.Stored {
 
     are_earned = entries.all_changes(before.entries, (key, _, stored) => {
       entry = opened(stored) else return false
-      learned = opened(entries.get((key.0, key.1, key.2 - 1)))?.learned()
+      learned = after.learned_before(key, after.judged_by(key.1, entry.revision))
       match entry.kind {
         :reading => after.due(key.1, learned, entry.revision) is :reading
         :demonstration =>
@@ -131,6 +131,17 @@ fn follows(before: Schedule, after: Schedule, tx: saved_state.Tx) -> Bool {
 
 fn Timing.is_set_by(self, tx: saved_state.Tx) -> Bool {
   @setter_id == tx.user_id and @set_at == tx.now
+}
+
+fn State.learned_before(self, key: EntryKey, by: Int) -> Int? {
+  (person_id, station_id, end) = key
+  var learned: Int? = none
+  for number in 1..end {
+    entry = opened(@entries.get((person_id, station_id, number))) else continue
+    learned = @learn(station_id, by, learned, entry)
+  }
+
+  learned
 }
 
 // A claim in main.stet keeps any query or mutation from calling this.

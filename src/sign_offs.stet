@@ -36,8 +36,10 @@ export mutation record_demonstration(
   check_due(db, user, seen, :demonstration)
   add_entry(edit db, tx, sheet, :demonstration, note)
 
-  // If that was for an older revision, they may still be waiting to show the current one.
-  if db.standing(sheet.station_id, sheet.revision).is_cleared() {
+  // If that was for another revision, they may still be waiting to show the current one.
+  current = db.current_revision(sheet.station_id)
+  if sheet.revision <= current
+      and db.standing(sheet.station_id, sheet.revision, current).is_cleared() {
     db.assignments.put((sheet.person_id, sheet.station_id), Assignment { request: none })
   }
 }
@@ -57,10 +59,23 @@ export mutation ask_for_trainer(user: User, edit db: State, edit tx: Tx, seen: S
 
 // A record is never edited, so this is also how a mistaken sign-off is put right.
 export mutation revoke(user: User, edit db: State, edit tx: Tx, seen: Seen<Sheet>, reason: Note) {
+  spec person_id = seen.value.person_id
+  spec station_id = seen.value.station_id
+  spec ahead = if old db.coming(station_id) is some(coming) {
+    (old db).learned(person_id, station_id, coming.number)
+  } else {
+    none
+  }
+
+  spec today = (old db).learned_today(person_id, station_id)
   claim if succeeds {
-    (old db).last_learned(seen.value.person_id, seen.value.station_id) is some(revision)
+    (if today is none { ahead } else { today }) is some(revision)
       and is_recorded(old db, db, Sheet { ..seen.value, revision }, :revocation)
-      and db.last_learned(seen.value.person_id, seen.value.station_id) is none
+  }
+
+  // It cancels a sign-off ahead too.
+  claim if succeeds {
+    every by: Int { db.learned(person_id, station_id, by) is none }
   }
 
   sheet = seen.value
@@ -70,7 +85,7 @@ export mutation revoke(user: User, edit db: State, edit tx: Tx, seen: Seen<Sheet
     fail calls.invalid("Say why it's being revoked.", field: "reason")
   }
 
-  revision = access.learned(db, user, sheet.person_id, sheet.station_id)
+  revision = training.revocable(db, user, sheet.person_id, sheet.station_id)
     else fail calls.invalid("There's no qualification to revoke.")
   add_entry(edit db, tx, Sheet { ..sheet, revision }, :revocation, reason)
 }
@@ -90,9 +105,10 @@ spec fn is_recorded(before: State, after: State, sheet: Sheet, kind: EntryKind) 
 // Whether the record is as it was when the sheet was shown, and this sign-off is what it needs.
 spec fn is_due(db: State, user: User, sheet: Sheet, wanted: Due) -> Bool {
   Sheet { person_id, station_id, revision, entry_count } = sheet
+  learned = db.learned(person_id, station_id, db.judged_by(station_id, revision))
   db.is_assigned(person_id, station_id)
     and entry_count == db.record_size(person_id, station_id)
-    and db.due(station_id, db.last_learned(person_id, station_id), revision) == wanted
+    and db.due(station_id, learned, revision) == wanted
     and access.may_see(
       user,
       db.entries.row((person_id, station_id, entry_count))?.owner else person_id,
@@ -120,8 +136,7 @@ fn check_due(db: State, user: User, seen: Seen<Sheet>, wanted: Due) {
     fail calls.invalid("This person isn't assigned to this station.")
   }
 
-  if db.stage(station_id, revision) is :coming { fail refusal(:nothing) }
-  due = db.due(station_id, access.learned(db, user, person_id, station_id), revision)
+  due = db.due(station_id, training.learned_for(db, user, seen.value), revision)
   if due != wanted { fail refusal(due) }
 }
 

@@ -85,13 +85,10 @@ pub type EntryKind = reading | demonstration | revocation
 // One line of someone's training record. `signer_id` is the reader, or else the trainer.
 pub data Entry { kind: EntryKind, revision: Int, signer_id: Text, signed_at: Moment, note: Note }
 
-// The revision that someone knows, if this is the last entry in their record.
-pub fn Entry.learned(self) -> Int? {
-  if @kind is :revocation { none } else { @revision }
-}
-
 // The person, the station, and the entry's number in their record for it, which starts at 1.
 pub type EntryKey = (Text, Text, Int)
+
+pub type Entries = store.Table<EntryKey, Private<Entry>>
 
 pub type State {
   pub people: store.Table<Text, Profile> = store.Table(),  // by account
@@ -100,7 +97,7 @@ pub type State {
   pub revisions: store.Table<(Text, Int), Revision> = store.Table(),  // by station and number
   pub schedules: Schedules = store.Table(),
   pub assignments: store.Table<(Text, Text), Assignment> = store.Table(),  // by person and station
-  pub entries: store.Table<EntryKey, Private<Entry>> = store.Table(),
+  pub entries: Entries = store.Table(),
 }
 
 pub State is store.Tables
@@ -164,34 +161,50 @@ pub fn State.steps_of(self, station_id: Str, number: Int) -> List<Step> {
   @revisions.get((station_id, number))?.steps else []
 }
 
-pub fn State.standing(self, station_id: Str, learned: Int?) -> Standing {
-  claim @is_standing(result, station_id, learned)
+// A coming revision is judged as if it had taken effect, and any other by the current one.
+pub fn State.judged_by(self, station_id: Str, shown: Int) -> Int {
+  if @stage(station_id, shown) is :coming { shown } else { @current_revision(station_id) }
+}
 
-  standing.standing_of(@learned_steps(station_id, learned), @current_steps(station_id))
+// Goes through one more entry of someone's record, to find the highest revision that they've
+// learned. Only the revision that they're judged `by` counts, and earlier ones that took effect.
+pub fn State.learn(self, station_id: Str, by: Int, learned: Int?, entry: Entry) -> Int? {
+  Entry { kind, revision, .. } = entry
+  if kind is :revocation { return none }
+  does_count = revision == by or (revision < by and @stage(station_id, revision) is :in_effect)
+  if does_count { max(revision, learned else revision) } else { learned }
+}
+
+// Today's standing is `by` the current revision.
+pub fn State.standing(self, station_id: Str, learned: Int?, by: Int) -> Standing {
+  claim @is_standing(result, station_id, learned, by)
+
+  standing.standing_of(@learned_steps(station_id, learned), @steps_of(station_id, by))
 }
 
 // What it takes to go from the revision that was `learned` to the one that's `shown`.
 pub fn State.due(self, station_id: Str, learned: Int?, shown: Int) -> Due {
+  spec by = @judged_by(station_id, shown)
   claim if shown > (learned else 0) and @revisions.row((station_id, shown)) is some(revision) {
     result == standing.due_for(
       @saved_if_learned(station_id, learned),
       revision.steps,
-      @saved(station_id, @current(station_id)),
+      @saved(station_id, by),
     )
   } else {
     result is :nothing
   }
 
-  // Reading never clears someone who wasn't cleared, whichever revision they read.
-  claim if result is :reading and @standing(station_id, shown).is_cleared() {
-    @standing(station_id, learned).is_cleared()
+  // Reading never clears someone who wasn't cleared, or makes them ready, whatever they read.
+  claim if result is :reading and @standing(station_id, shown, by).is_cleared() {
+    @standing(station_id, learned, by).is_cleared()
   }
 
   if shown <= (learned else 0) or not @revisions.has((station_id, shown)) { return :nothing }
   standing.due_for(
     @learned_steps(station_id, learned),
     @steps_of(station_id, shown),
-    @current_steps(station_id),
+    @steps_of(station_id, @judged_by(station_id, shown)),
   )
 }
 
@@ -203,10 +216,15 @@ pub fn State.learned_steps(self, station_id: Str, learned: Int?) -> List<Step>? 
   @steps_of(station_id, try learned)
 }
 
-// Missed revisions are judged as one comparison, since this reads only the learned and the current.
-pub spec fn State.is_standing(self, found: Standing, station_id: Str, learned: Int?) -> Bool {
-  current = @saved(station_id, @current(station_id))
-  standing.is_standing(found, @saved_if_learned(station_id, learned), current)
+// Missed revisions are judged as one comparison, since this reads only two of them.
+pub spec fn State.is_standing(
+  self,
+  found: Standing,
+  station_id: Str,
+  learned: Int?,
+  by: Int,
+) -> Bool {
+  standing.is_standing(found, @saved_if_learned(station_id, learned), @saved(station_id, by))
 }
 
 // Claims read the revisions by these, so that they don't share a slip with `steps_of` and the like.
@@ -245,9 +263,27 @@ pub spec fn State.last_entry(self, person_id: Str, station_id: Str) -> Entry? {
   opened(@entries.row((person_id, station_id, @record_size(person_id, station_id))))
 }
 
-pub spec fn State.last_learned(self, person_id: Str, station_id: Str) -> Int? {
-  entry = @last_entry(person_id, station_id) else return none
-  if entry.kind is :reading | :demonstration { entry.revision } else { none }
+pub spec fn State.learned(self, person_id: Str, station_id: Str, by: Int) -> Int? {
+  highest(@entries, @schedules, (person_id, station_id, @record_size(person_id, station_id)), by)
+}
+
+pub spec fn State.learned_today(self, person_id: Str, station_id: Str) -> Int? {
+  @learned(person_id, station_id, @current(station_id))
+}
+
+// The highest revision that counts, in a record up to its `last` entry and since any revocation.
+pub spec fn highest(entries: Entries, schedules: Schedules, last: EntryKey, by: Int) -> Int? {
+  (person_id, station_id, number) = last
+  if number <= 0 { return none }
+  earlier = highest(entries, schedules, (person_id, station_id, number - 1), by)
+  entry = opened(entries.row(last)) else return earlier
+  if entry.kind is :revocation { return none }
+  if not counts(schedules, station_id, entry.revision, by) { return earlier }
+  if earlier is some(known) and known > entry.revision { known } else { entry.revision }
+}
+
+pub spec fn counts(schedules: Schedules, station_id: Str, revision: Int, by: Int) -> Bool {
+  revision == by or (revision < by and has_taken_effect(schedules, station_id, revision))
 }
 
 pub const database = saved_state.Database<State>.new()

@@ -226,3 +226,13 @@ test "nothing is drafted or published while a revision is coming" {
     db => db.revisions.put(("filler", 5), revision("edu", ["Cap"])),
   ) == (schedule.stage is :in_effect)
 }
+
+test "someone who has signed ahead can catch up on the current revision, but sign neither twice" {
+  coming = Schedule { timing: timing("edu", 1h), stage: each(:coming, :in_effect) }
+  numbers = each([4, 3], [3, 4], [4, 4], [3, 3])
+  is_kept = is_allowed_with(coming, "tina", :trainer, db => {
+    for number in numbers { sign(edit db, "ana", :demonstration, number, "tina") }
+  })
+
+  expect is_kept == (numbers == [3, 4] or (numbers == [4, 3] and coming.stage is :coming))
+}

@@ -6,7 +6,7 @@ import ../share/comparison { Line }
 import ../share/standing { Due, Standing }
 import ./access
 import ./posts { Post }
-import ./state { Entry, EntryKey, State, StationDetails }
+import ./state { Coming, Entry, EntryKey, State, StationDetails }
 
 pub type EntryKind = state.EntryKind
 
@@ -59,18 +59,20 @@ pub data Sheet { person_id: Text, station_id: Text, revision: Int, entry_count: 
 pub data Reason { key revision: Int, note: Text }
 
 // The `lines` compare the revision that the person `learned` with the sheet's. Their `standing` is
-// judged by the `current` one, which may be later.
+// today's, by the `current` one, which may be later or earlier.
 pub data Lesson {
   sheet: Sheet,
   person_name: Text,
   station: StationDetails,
   learned: Int?,
   current: Int,
+  coming: Coming?,
   standing: Standing,
   due: Due,
   lines: List<Line>,
   reasons: List<Reason>,
   is_assigned: Bool,
+  is_revocable: Bool,
   asked_at: Moment?,
 }
 
@@ -81,7 +83,7 @@ export query lesson(
   station_id: Text,
   revision: Int,
 ) -> Lesson {
-  spec known = db.last_learned(person_id, station_id)
+  spec known = db.learned(person_id, station_id, db.judged_by(station_id, revision))
 
   // The sheet that a sign-off sends back is for the revision whose steps are shown. Anyone who has
   // learned an earlier one is shown a single comparison with that.
@@ -102,20 +104,31 @@ export query lesson(
 
   claim if succeeds {
     result.learned == known
-      and db.is_standing(result.standing, station_id, known)
+      and db.is_standing(
+        result.standing,
+        station_id,
+        db.learned_today(person_id, station_id),
+        db.current(station_id),
+      )
       and result.due == db.due(station_id, known, revision)
   }
 
   sheet = sheet_for(db, user, person_id, station_id, revision)
-  learned = access.learned(db, user, person_id, station_id)
+  current = db.current_revision(station_id)
+  learned = learned_for(db, user, sheet)
   since = min(learned else revision, revision)
   Lesson {
     sheet,
     person_name: db.name_of(person_id),
     station: access.station(db, station_id).details,
     learned,
-    current: db.current_revision(station_id),
-    standing: db.standing(station_id, learned),
+    current,
+    coming: db.coming(station_id),
+    standing: db.standing(
+      station_id,
+      access.learned(db, user, person_id, station_id, current),
+      current,
+    ),
     due: db.due(station_id, learned, revision),
     lines: comparison.compare(
       db.steps_of(station_id, since),
@@ -123,6 +136,7 @@ export query lesson(
     ).lines,
     reasons: reasons_between(db, station_id, since, revision),
     is_assigned: db.is_assigned(person_id, station_id),
+    is_revocable: revocable(db, user, person_id, station_id) is not none,
     asked_at: db.asked_at(person_id, station_id),
   }
 }
@@ -136,6 +150,19 @@ pub fn sheet_for(db: State, user: User, person_id: Str, station_id: Str, revisio
     revision,
     entry_count: db.entries.count_under((person_id, station_id)),
   }
+}
+
+// The revision that a sheet's is compared with. A sign-off ahead only counts on a sheet ahead.
+pub fn learned_for(db: State, user: User, sheet: Sheet) -> Int? {
+  Sheet { person_id, station_id, revision, .. } = sheet
+  access.learned(db, user, person_id, station_id, db.judged_by(station_id, revision))
+}
+
+// The revision that a revocation would name. That's today's, unless they've only signed ahead.
+pub fn revocable(db: State, user: User, person_id: Str, station_id: Str) -> Int? {
+  today = access.learned(db, user, person_id, station_id, db.current_revision(station_id))
+  if today is not none { return today }
+  access.learned(db, user, person_id, station_id, (try db.coming(station_id)).number)
 }
 
 fn reasons_between(db: State, station_id: Str, since: Int, until: Int) -> List<Reason> {

@@ -72,6 +72,7 @@
   "site/src/words.Say.coming: Revision {number} is coming. It takes effect on {time}.": "A revisão {number} está agendada. Ela entra em vigor em {time}.",
   "site/src/words.Say.coming_briefly: Rev. {number} from {time}": "Rev. {number} a partir de {time}",
   "site/src/words.Say.took_effect: Took effect on {time}": "Entrou em vigor em {time}",
+  "site/src/words.Say.today_by: Until then, revision {number} applies. Today:": "Até lá, vale a revisão {number}. Hoje:",
   "document: Em Dia": "Em Dia",
   "text: This isn't valid.": "Isto não é válido.",
   "text: Enter a whole number.": "Digite um número inteiro.",
@@ -348,6 +349,7 @@
   "text: Date and time, in your zone": "Data e hora, no seu fuso",
   "text: A station's first revision takes effect at once.": "A primeira revisão de um posto entra em vigor na hora.",
   "text: That time has passed. Choose a later one.": "Esse horário já passou. Escolha um horário futuro.",
+  "text: Signed off ahead": "Assinada com antecedência",
   "text: These couldn't be put back:": "Não foi possível recuperar:",
   "text: It was saved": "Foi salvo",
   "text: It wasn't saved": "Não foi salvo",

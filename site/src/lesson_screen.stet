@@ -4,11 +4,12 @@ import messages { translate }
 import ../../share/comparison { Line }
 import ../../src/account { Me }
 import ../../src/training { Lesson }
-import ./badges { StandingIcon }
+import ./badges { StandingBadge, StandingIcon }
 import ./layout { Shell }
+import ./revision_screen { Announcement }
 import ./sign_off { SignOff }
 import ./step_line { StepLine }
-import ./words { say, standing_name }
+import ./words { ahead_text, say, standing_name }
 
 view LessonScreen(
   person_id: Text,
@@ -38,6 +39,14 @@ view LessonScreen(
       </a>
     </div>
   }
+  if @lesson.coming is some(coming) and revision >= @lesson.current {
+    other = if revision == coming.number { @lesson.current } else { coming.number }
+    <Announcement coming={coming}>
+      <a class="button" href="/training/{person_id}/{station_id}/{other}">
+        {say(:open_revision(other))}
+      </a>
+    </Announcement>
+  }
   <Verdict lesson={@lesson}/>
 
   // The ticks start over if the record changes, since they'd be for different lines.
@@ -47,6 +56,10 @@ view LessonScreen(
 view Verdict(lesson: Lesson) {
   if not lesson.is_assigned {
     <p class="alert">{translate("This person isn't assigned to this station.")}</p>
+    return
+  }
+  if lesson.coming?.number == lesson.sheet.revision {
+    <AheadVerdict lesson={lesson}/>
     return
   }
   <div class="verdict toned is-{lesson.standing.name}">
@@ -64,6 +77,16 @@ view Verdict(lesson: Lesson) {
           translate("Still cleared to run this station, with changes to read and confirm.")
         :qualified => translate("Cleared to run this station, with nothing to catch up on.")
       }}
+    </p>
+  </div>
+}
+
+// Today's standing isn't about these steps, so it mustn't read as leave to work by them.
+view AheadVerdict(lesson: Lesson) {
+  <div class="ahead-verdict stack">
+    <strong>{ahead_text(lesson.due, lesson.learned == lesson.sheet.revision)}</strong>
+    <p class="row">
+      {say(:today_by(lesson.current))}<StandingBadge standing={lesson.standing}/>
     </p>
   </div>
 }

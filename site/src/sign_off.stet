@@ -29,7 +29,7 @@ pub view SignOff(lesson: Lesson, me: Me, ticked: Int, total: Int) {
       and lesson.sheet.person_id == me.id {
     <AskForTrainer lesson={lesson} is_trainer={me.duties.has(:train)}/>
   }
-  if me.duties.has(:train) and lesson.learned is not none { <Revocation sheet={lesson.sheet}/> }
+  if me.duties.has(:train) and lesson.is_revocable { <Revocation sheet={lesson.sheet}/> }
 }
 
 view Reading(sheet: Sheet, ticked: Int, total: Int) {

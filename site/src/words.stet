@@ -3,7 +3,7 @@
 import locale
 import messages { translate }
 import ../../share/comparison { Change }
-import ../../share/standing { Standing }
+import ../../share/standing { Due, Standing }
 import ../../src/posts { Progress }
 import ../../src/roles { Role }
 import ../../src/state { Coming }
@@ -32,6 +32,7 @@ pub table Say                              | text: Literal? {
   coming(number: Int, time: Text) | `Revision {number} is coming. It takes effect on {time}.`
   coming_briefly(number: Int, time: Text) | `Rev. {number} from {time}`
   took_effect(time: Text) | `Took effect on {time}`
+  today_by(number: Int) | `Until then, revision {number} applies. Today:`
   step(number: Int)                        | `Step {number}`
   step_is_critical(number: Int)            | `Step {number} is critical`
   remove_step(number: Int)                 | `Remove step {number}`
@@ -55,6 +56,16 @@ pub fn coming_text(coming: Coming) -> Text {
 
 pub fn brief_coming_text(coming: Coming) -> Text {
   say(:coming_briefly(coming.number, locale.date_time(coming.takes_effect_at)))
+}
+
+// What a coming revision asks of someone.
+pub fn ahead_text(due: Due, has_signed: Bool) -> Text {
+  if has_signed { return translate("Signed off ahead") }
+  match due {
+    :nothing | :current_revision => translate("Nothing to catch up on")
+    :reading => translate("Needs reading")
+    :demonstration => translate("Needs a demonstration")
+  }
 }
 
 pub fn standing_name(standing: Standing) -> Text {
