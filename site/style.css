@@ -130,3 +130,9 @@ aside .card button { width: 100%; min-height: 2.75rem }
 .coming-notice > p { flex: 1 1 14rem; margin: 0 }
 .ahead-verdict { --gap: 0.25rem; margin-bottom: 1.5rem }
 .ahead-verdict > strong { font-size: 1.15rem }
+.post-card > .ahead { display: grid; gap: 0.35rem; margin-top: 0.75rem; padding-top: 0.75rem; border-top: 1px dashed var(--input) }
+.post-card > .ahead > .button { width: 100%; min-height: 2.75rem }
+.station-heading > .ahead { display: grid; margin-top: 0.3rem; padding: 0.25rem; border: 1px dashed currentColor; border-radius: calc(var(--radius) * 0.75); color: var(--primary-text) }
+.station-heading > .ahead > small { font-size: 0.78rem; font-weight: 400; color: inherit }
+.station-heading > .ahead > .readiness { font-weight: 600 }
+.tile.foretold { min-height: 1.9rem; margin-top: 0.2rem; padding-inline: 0.3rem; border: 1px dashed currentColor; font-size: 0.78rem; font-weight: 500; color: var(--ink) }

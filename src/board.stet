@@ -3,13 +3,13 @@ import fields
 import server/backend { User }
 import ./access
 import ./posts { Post }
-import ./state { State, StationDetails }
+import ./state { Coming, State, StationDetails }
 
 pub data Worker { key id: Text, name: Text }
 
 pub Worker is fields.Fields
 
-pub data BoardStation { key id: Text, details: StationDetails, revision: Int }
+pub data BoardStation { key id: Text, details: StationDetails, revision: Int, coming: Coming? }
 
 pub data Board { people: List<Worker>, stations: List<BoardStation>, posts: List<Post> }
 
@@ -35,6 +35,7 @@ export query overview(user: User, db: State) -> Board? {
     id: row.key(),
     details: row.value().details,
     revision: db.current_revision(row.key()),
+    coming: db.coming(row.key()),
   })
 
   Board {

@@ -12,6 +12,11 @@ pub data Progress { standing: Standing, learned: Int?, current: Int, change_coun
 
 pub Progress is fields.Fields
 
+// How someone would stand if the coming revision took effect now, and so was the `current` one.
+pub data Ahead { takes_effect_at: Moment, progress: Progress }
+
+pub Ahead is fields.Fields
+
 pub data Post {
   person_id: Text,
   person_name: Text,
@@ -19,14 +24,28 @@ pub data Post {
   station: StationDetails,
   progress: Progress,
   asked_at: Moment?,
+  ahead: Ahead?,
 }
 
 pub Post is fields.Fields
 
-// Whether a post has the standing that follows from its own person's record.
+// Whether a post has the standings that follow from its own person's record.
 pub spec fn Post.is_true_of(self, db: State) -> Bool {
-  @progress.learned == db.learned_today(@person_id, @station_id)
-    and db.is_standing(@progress.standing, @station_id, @progress.learned, db.current(@station_id))
+  @progress.is_true_of(db, @person_id, @station_id, db.current(@station_id))
+    and match db.coming(@station_id) {
+      none => @ahead is none
+      some(coming) => @ahead is some(ahead)
+        and ahead.takes_effect_at == coming.takes_effect_at
+        and ahead.progress.is_true_of(db, @person_id, @station_id, coming.number)
+    }
+}
+
+spec fn Progress.is_true_of(self, db: State, person_id: Str, station_id: Str, by: Int) -> Bool {
+  @learned == db.learned(person_id, station_id, by) and @is_judged(db, station_id, @learned, by)
+}
+
+spec fn Progress.is_judged(self, db: State, station_id: Str, learned: Int?, by: Int) -> Bool {
+  @learned == learned and @current == by and db.is_standing(@standing, station_id, learned, by)
 }
 
 pub spec fn has_post(posts: [Post], person_id: Str, station_id: Str) -> Bool {
@@ -49,13 +68,9 @@ pub fn gather(db: State, user: User, assignments: [(Text, Text)]) -> List<Post> 
     }
   }
 
-  // Most of a crew has learned the same revision, so they share one comparison.
-  var compared = Map<(Text, Int?), Progress>(), posts = List<Post>()
+  var compared = Comparisons(), posts = List<Post>()
   for at, key in assignments {
-    invariant every known, progress in compared {
-      progress.learned == known.1 and db.is_standing(progress.standing, known.0, known.1, db.current(known.0))
-    }
-
+    invariant are_judged(compared, db)
     invariant every post in posts {
       post.is_true_of(db) and assignments.has((post.person_id, post.station_id))
     }
@@ -66,27 +81,62 @@ pub fn gather(db: State, user: User, assignments: [(Text, Text)]) -> List<Post> 
 
     (person_id, station_id) = key
     if not db.is_assigned(person_id, station_id) { continue }
-    learned = access.learned(db, user, person_id, station_id, db.current_revision(station_id))
-    progress = compared.get((station_id, learned)) else progress_from(db, station_id, learned)
-    compared[(station_id, learned)] = progress
-    posts.push(Post {
-      person_id,
-      person_name: db.name_of(person_id),
-      station_id,
-      station: access.station(db, station_id).details,
-      progress,
-      asked_at: db.asked_at(person_id, station_id),
-    })
+    posts.push(post_of(db, user, edit compared, person_id, station_id))
   }
 
   text_order.sort_by(edit posts, post => "{post.station.code} {post.person_name}")
   posts.sorted_by(post => Int(post.progress.standing))
 }
 
-fn progress_from(db: State, station_id: Str, learned: Int?) -> Progress {
-  claim result.learned == learned and db.is_standing(result.standing, station_id, learned, db.current(station_id))
+// Most of a crew has learned the same revision, so they share one comparison. The key is the
+// station, the revision that was learned, and the one that it's judged by.
+type Comparisons = Map<(Text, Int?, Int), Progress>
+
+spec fn are_judged(compared: Comparisons, db: State) -> Bool {
+  every key, progress in compared { progress.is_judged(db, key.0, key.1, key.2) }
+}
+
+fn post_of(db: State, user: User, edit compared: Comparisons, person_id: Str, station_id: Str) -> Post {
+  proved require are_judged(compared, db)
+  claim are_judged(compared, db)
+  claim if succeeds {
+    result.person_id == person_id and result.station_id == station_id and result.is_true_of(db)
+  }
+
+  var ahead: Ahead? = none
+  if db.coming(station_id) is some(coming) {
+    ahead = Ahead {
+      takes_effect_at: coming.takes_effect_at,
+      progress: progress_of(db, user, edit compared, person_id, station_id, coming.number),
+    }
+  }
 
   current = db.current_revision(station_id)
+  Post {
+    person_id,
+    person_name: db.name_of(person_id),
+    station_id,
+    station: access.station(db, station_id).details,
+    progress: progress_of(db, user, edit compared, person_id, station_id, current),
+    asked_at: db.asked_at(person_id, station_id),
+    ahead,
+  }
+}
+
+fn progress_of(db: State, user: User, edit compared: Comparisons, person_id: Str, station_id: Str, by: Int) -> Progress {
+  proved require are_judged(compared, db)
+  claim are_judged(compared, db)
+  claim if succeeds { result.is_true_of(db, person_id, station_id, by) }
+
+  learned = access.learned(db, user, person_id, station_id, by)
+  progress = compared.get((station_id, learned, by)) else progress_from(db, station_id, learned, by)
+  compared[(station_id, learned, by)] = progress
+  progress
+}
+
+fn progress_from(db: State, station_id: Str, learned: Int?, current: Int) -> Progress {
+  claim result.is_judged(db, station_id, learned, current)
+
   known = db.learned_steps(station_id, learned)
     else return Progress { standing: :untrained, learned, current, change_count: 0 }
   compared = comparison.compare(known, db.steps_of(station_id, current))

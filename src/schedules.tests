@@ -5,9 +5,9 @@ import server/scenarios { TestClient, becomes_true, kill, move_clock, start, wai
 import ./board
 import ./crews
 import ./drafting { published_station, publishing, saving_draft, write_draft }
-import ./fixtures { Factory }
 import ./main { play }
 import ./people { invited }
+import ./posts { Post }
 import ./procedures
 import ./sign_offs
 import ./stations { StationDetails }
@@ -85,10 +85,12 @@ pub fn Line.watch(self, who: Member, revision: Int) {
 }
 
 // Ana's, Bia's and Caio's, as the board has them.
-pub fn Line.standings(self) -> Text {
+pub fn Line.posts(self) -> List<Post> {
   posts = (@tina.send(Server.board.overview()) else panic("a trainer sees the board")).posts
-  posts.sorted_by(post => post.person_name[..]).map(post => post.progress.standing.name).join(" ")
+  posts.sorted_by(post => post.person_name[..])
 }
+
+pub fn Line.standings(self) -> Text { @posts().map(post => post.progress.standing.name).join(" ") }
 
 pub fn Line.current(self) -> Int { @edu.send(Server.procedures.one(@mixer)).summary.revision }
 

@@ -59,7 +59,8 @@ pub data Sheet { person_id: Text, station_id: Text, revision: Int, entry_count: 
 pub data Reason { key revision: Int, note: Text }
 
 // The `lines` compare the revision that the person `learned` with the sheet's. Their `standing` is
-// today's, by the `current` one, which may be later or earlier.
+// today's, by the `current` one, which may be later or earlier. On the coming revision's lesson,
+// `standing_ahead` is the one that they'd have if that took effect now.
 pub data Lesson {
   sheet: Sheet,
   person_name: Text,
@@ -68,6 +69,7 @@ pub data Lesson {
   current: Int,
   coming: Coming?,
   standing: Standing,
+  standing_ahead: Standing?,
   due: Due,
   lines: List<Line>,
   reasons: List<Reason>,
@@ -129,6 +131,11 @@ export query lesson(
       access.learned(db, user, person_id, station_id, current),
       current,
     ),
+    standing_ahead: if db.stage(station_id, revision) is :coming {
+      db.standing(station_id, learned, revision)
+    } else {
+      none
+    },
     due: db.due(station_id, learned, revision),
     lines: comparison.compare(
       db.steps_of(station_id, since),

@@ -73,6 +73,9 @@
   "site/src/words.Say.coming_briefly: Rev. {number} from {time}": "Rev. {number} a partir de {time}",
   "site/src/words.Say.took_effect: Took effect on {time}": "Entrou em vigor em {time}",
   "site/src/words.Say.today_by: Until then, revision {number} applies. Today:": "Até lá, vale a revisão {number}. Hoje:",
+  "site/src/words.Say.ready_people: {count} of {total} ready": "{count} de {total} prontos",
+  "site/src/words.Say.nobody_ready: Nobody is ready for revision {number} of {station}, which takes effect on {time}.": "Ninguém está pronto para a revisão {number} do posto {station}, que entra em vigor em {time}.",
+  "site/src/words.Say.would_be: Rev. {number}: {standing}": "Rev. {number}: {standing}",
   "document: Em Dia": "Em Dia",
   "text: This isn't valid.": "Isto não é válido.",
   "text: Enter a whole number.": "Digite um número inteiro.",

@@ -1,4 +1,5 @@
 // The first screen. That's the training board, or for an operator, their own stations.
+import locale
 import messages { translate }
 import widgets/dialog
 import ../../share/standing { Standing }
@@ -49,6 +50,12 @@ view BoardPage(whole: Board, me: Me, edit area: Text) {
   for station in @shown.stations {
     if matrix.cleared_count(@shown, station.id) == 0 {
       <p class="alert danger">{say(:nobody_cleared(station.details.name))}</p>
+    }
+  }
+  for station in @shown.stations {
+    if station.coming is some(coming) and matrix.ready_count(@shown, station.id) == 0 {
+      time = locale.date_time(coming.takes_effect_at)
+      <p class="alert warning">{say(:nobody_ready(station.details.name, coming.number, time))}</p>
     }
   }
   <Matrix shown={@shown} may_assign={me.duties.has(:train)}/>

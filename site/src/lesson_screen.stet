@@ -2,6 +2,7 @@
 // published meanwhile can't take the place of the one that they're reading.
 import messages { translate }
 import ../../share/comparison { Line }
+import ../../share/standing { Standing }
 import ../../src/account { Me }
 import ../../src/training { Lesson }
 import ./badges { StandingBadge, StandingIcon }
@@ -58,8 +59,8 @@ view Verdict(lesson: Lesson) {
     <p class="alert">{translate("This person isn't assigned to this station.")}</p>
     return
   }
-  if lesson.coming?.number == lesson.sheet.revision {
-    <AheadVerdict lesson={lesson}/>
+  if lesson.standing_ahead is some(ahead) {
+    <AheadVerdict lesson={lesson} ahead={ahead}/>
     return
   }
   <div class="verdict toned is-{lesson.standing.name}">
@@ -82,9 +83,9 @@ view Verdict(lesson: Lesson) {
 }
 
 // Today's standing isn't about these steps, so it mustn't read as leave to work by them.
-view AheadVerdict(lesson: Lesson) {
+view AheadVerdict(lesson: Lesson, ahead: Standing) {
   <div class="ahead-verdict stack">
-    <strong>{ahead_text(lesson.due, lesson.learned == lesson.sheet.revision)}</strong>
+    <strong>{ahead_text(ahead, lesson.learned == lesson.sheet.revision)}</strong>
     <p class="row">
       {say(:today_by(lesson.current))}<StandingBadge standing={lesson.standing}/>
     </p>

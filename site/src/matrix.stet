@@ -5,14 +5,20 @@ import messages { translate }
 import extra/data_table { column }
 import ../../src/board { Board, BoardStation, Worker }
 import ../../src/crews
-import ../../src/posts { Post }
+import ../../src/posts { Ahead, Post }
 import ./badges { StandingIcon }
 import ./record_export
-import ./training_screen { lesson_address }
-import ./words { progress_text, say, standing_name }
+import ./training_screen { ahead_address, lesson_address }
+import ./words { brief_coming_text, progress_text, say, standing_name }
 
 pub fn cleared_count(shown: Board, station_id: Str) -> Int {
   shown.posts.count(post => post.station_id == station_id and post.progress.standing.is_cleared())
+}
+
+pub fn ready_count(shown: Board, station_id: Str) -> Int {
+  shown.posts.count(post => {
+    post.station_id == station_id and post.ahead is some(ahead) and ahead.progress.standing.is_cleared()
+  })
 }
 
 pub view Matrix(shown: Board, may_assign: Bool) {
@@ -47,6 +53,7 @@ pub view Matrix(shown: Board, may_assign: Bool) {
         </a>
       } else if @cells.get((person.id, field)) is some(post) {
         <PostCell post={post}/>
+        if post.ahead is some(ahead) { <AheadCell post={post} ahead={ahead}/> }
       } else if may_assign and shown.stations.first_where(it => it.id == field) is some(station) {
         <FreeCell person={person} station={station}/>
       }
@@ -56,6 +63,8 @@ pub view Matrix(shown: Board, may_assign: Bool) {
 }
 
 view StationHeader(station: BoardStation, shown: Board) {
+  live crew_size = shown.posts.count(post => post.station_id == station.id)
+
   <th scope="col" class="station-heading">
     <a href="/procedures/{station.id}">{station.details.name}</a>
     <small>"{station.details.code} · {say(:short_revision(station.revision))}"</small>
@@ -63,10 +72,16 @@ view StationHeader(station: BoardStation, shown: Board) {
       {say(
         :cleared_people(
           cleared_count(shown, station.id),
-          shown.posts.count(post => post.station_id == station.id),
+          @crew_size,
         )
       )}
     </small>
+    if station.coming is some(coming) {
+      <a class="ahead" href="/procedures/{station.id}/revisions/{coming.number}">
+        <small>{brief_coming_text(coming)}</small>
+        <small class="readiness">{say(:ready_people(ready_count(shown, station.id), @crew_size))}</small>
+      </a>
+    }
   </th>
 }
 
@@ -80,6 +95,20 @@ view PostCell(post: Post) {
     data-tip={progress_text(post.progress)}
   >
     <StandingIcon standing={@standing}/>{standing_name(@standing)}
+  </a>
+}
+
+view AheadCell(post: Post, ahead: Ahead) {
+  live standing = ahead.progress.standing
+  live label = say(:would_be(ahead.progress.current, standing_name(@standing)))
+
+  <a
+    class="tile foretold is-{@standing.name}"
+    href={ahead_address(post, ahead)}
+    aria-label="{post.person_name}, {post.station.name}, {@label}"
+    data-tip={progress_text(ahead.progress)}
+  >
+    {@label}
   </a>
 }
 

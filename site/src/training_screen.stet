@@ -2,11 +2,12 @@
 import locale
 import messages { translate }
 import extra/data_table { column }
-import ../../src/posts { Post }
+import ../../src/posts { Ahead, Post }
+import ../../src/state { Coming }
 import ../../src/training { ShownEntry, Training }
 import ./badges { StandingBadge }
 import ./layout { Shell }
-import ./words { entry_name, progress_text, say }
+import ./words { ahead_text, coming_text, entry_name, progress_text, say }
 
 view MyStationsScreen() at "/my-stations" in Shell {
   live mine = await Server.training.mine()
@@ -22,6 +23,10 @@ view TrainingScreen(person_id: Text) at "/training/{person_id}" in Shell {
 
 pub fn lesson_address(post: Post) -> Href {
   "/training/{post.person_id}/{post.station_id}/{post.progress.current}"
+}
+
+pub fn ahead_address(post: Post, ahead: Ahead) -> Href {
+  "/training/{post.person_id}/{post.station_id}/{ahead.progress.current}"
 }
 
 pub view PersonTraining(heading: Str, shown: Training) {
@@ -74,7 +79,18 @@ view PostCard(post: Post) {
         :qualified => translate("Open the procedure")
       }}
     </a>
+    if post.ahead is some(ahead) { <AheadPart post={post} ahead={ahead}/> }
   </li>
+}
+
+view AheadPart(post: Post, ahead: Ahead) {
+  live number = ahead.progress.current
+
+  <div class="ahead">
+    <small>{coming_text(Coming { number: @number, takes_effect_at: ahead.takes_effect_at })}</small>
+    <b>{ahead_text(ahead.progress.standing, ahead.progress.learned == @number)}</b>
+    <a class="button" href={ahead_address(post, ahead)}>{say(:open_revision(@number))}</a>
+  </div>
 }
 
 view Record(entries: List<ShownEntry>) {

@@ -3,7 +3,7 @@
 import locale
 import messages { translate }
 import ../../share/comparison { Change }
-import ../../share/standing { Due, Standing }
+import ../../share/standing { Standing }
 import ../../src/posts { Progress }
 import ../../src/roles { Role }
 import ../../src/state { Coming }
@@ -33,6 +33,9 @@ pub table Say                              | text: Literal? {
   coming_briefly(number: Int, time: Text) | `Rev. {number} from {time}`
   took_effect(time: Text) | `Took effect on {time}`
   today_by(number: Int) | `Until then, revision {number} applies. Today:`
+  ready_people(count: Int, total: Int) | `{count} of {total} ready`
+  nobody_ready(station: Text, number: Int, time: Text) | `Nobody is ready for revision {number} of {station}, which takes effect on {time}.`
+  would_be(number: Int, standing: Text) | `Rev. {number}: {standing}`
   step(number: Int)                        | `Step {number}`
   step_is_critical(number: Int)            | `Step {number} is critical`
   remove_step(number: Int)                 | `Remove step {number}`
@@ -58,13 +61,13 @@ pub fn brief_coming_text(coming: Coming) -> Text {
   say(:coming_briefly(coming.number, locale.date_time(coming.takes_effect_at)))
 }
 
-// What a coming revision asks of someone.
-pub fn ahead_text(due: Due, has_signed: Bool) -> Text {
+// What a coming revision asks of someone, who would have this standing if it took effect now.
+pub fn ahead_text(standing: Standing, has_signed: Bool) -> Text {
   if has_signed { return translate("Signed off ahead") }
-  match due {
-    :nothing | :current_revision => translate("Nothing to catch up on")
-    :reading => translate("Needs reading")
-    :demonstration => translate("Needs a demonstration")
+  match standing {
+    :qualified => translate("Nothing to catch up on")
+    :to_read => translate("Needs reading")
+    :untrained | :suspended => translate("Needs a demonstration")
   }
 }
 
