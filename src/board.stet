@@ -45,18 +45,38 @@ export query overview(user: User, db: State) -> Board? {
   }
 }
 
-// The posts that need a demonstration. Those who have asked for one come first, in that order.
-export query waiting(user: User, db: State) -> List<Post> {
+// The posts that need a demonstration `today`, and those that need one `ahead`, with the soonest
+// revision first. Apart from that, those who have asked for one come first, in that order.
+pub data Queue { today: List<Post>, ahead: List<Post> }
+
+export query waiting(user: User, db: State) -> Queue {
   claim if succeeds {
-    every post in result {
+    every post in result.today {
       post.is_true_of(db) and not post.progress.standing.is_cleared()
+    }
+  }
+
+  claim if succeeds {
+    every post in result.ahead { post.is_true_of(db) and post.is_unready() }
+  }
+
+  claim if succeeds {
+    every person_id: Text {
+      every station_id: Text {
+        if is_stopped(db, person_id, station_id, db.current(station_id)) {
+          posts.has_post(result.today, person_id, station_id)
+        }
+      }
     }
   }
 
   claim if succeeds {
     every person_id: Text {
       every station_id: Text {
-        if is_stopped(db, person_id, station_id) { posts.has_post(result, person_id, station_id) }
+        if db.coming(station_id) is some(coming)
+            and is_stopped(db, person_id, station_id, coming.number) {
+          posts.has_post(result.ahead, person_id, station_id)
+        }
       }
     }
   }
@@ -69,7 +89,7 @@ export query waiting(user: User, db: State) -> List<Post> {
     }
   }
 
-  queue_of(all)
+  Queue { today: queue_of(all), ahead: queue_ahead(all) }
 }
 
 fn queue_of(all: [Post]) -> List<Post> {
@@ -83,8 +103,26 @@ fn queue_of(all: [Post]) -> List<Post> {
     .sorted_by(post => (post.asked_at is none, post.asked_at else Moment.epoch()))
 }
 
-spec fn is_stopped(db: State, person_id: Str, station_id: Str) -> Bool {
-  learned = db.learned_today(person_id, station_id)
+fn queue_ahead(all: [Post]) -> List<Post> {
+  claim every post in result { all.has(post) and post.is_unready() }
+  claim every post in all {
+    if post.is_unready() { posts.has_post(result, post.person_id, post.station_id) }
+  }
+
+  all.filter(post => post.is_unready()).sorted_by(post => {
+    ahead = post.ahead else panic("someone is only unready for a revision that's coming")
+    asked_at = ahead.asked_at
+    (
+      ahead.takes_effect_at,
+      asked_at is none,
+      asked_at else Moment.epoch(),
+      Int(ahead.progress.standing),
+    )
+  })
+}
+
+spec fn is_stopped(db: State, person_id: Str, station_id: Str, by: Int) -> Bool {
+  learned = db.learned(person_id, station_id, by)
   db.is_assigned(person_id, station_id)
-    and (learned is none or db.is_standing(:suspended, station_id, learned, db.current(station_id)))
+    and (learned is none or db.is_standing(:suspended, station_id, learned, by))
 }

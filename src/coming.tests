@@ -10,13 +10,13 @@ import ./stations { StationDetails }
 
 with scenarios, test_tabs
 
-// A page reads its zone as it loads, so the first tab only signs the browser in.
+// A page reads its zone as it loads, so this starts from a blank tab, and signs in there.
 pub fn in_sao_paulo(viewer: TestClient, address: Str) -> BrowserTab {
-  browser = viewer.send(Server.account.me()).name
-  viewer.open_tab("/account", browser: browser).close()
-  tab = test_tabs.open_blank_tab(browser: browser)
+  name = viewer.send(Server.account.me()).name
+  tab = test_tabs.open_blank_tab(browser: "{name}'s")
   tab.set_time_zone("America/Sao_Paulo")
   tab.visit(address)
+  account.sign_in_by_form(tab, name, "a-password")
   tab
 }
 

@@ -13,7 +13,7 @@ pub data Progress { standing: Standing, learned: Int?, current: Int, change_coun
 pub Progress is fields.Fields
 
 // How someone would stand if the coming revision took effect now, and so was the `current` one.
-pub data Ahead { takes_effect_at: Moment, progress: Progress }
+pub data Ahead { takes_effect_at: Moment, progress: Progress, asked_at: Moment? }
 
 pub Ahead is fields.Fields
 
@@ -28,6 +28,8 @@ pub data Post {
 }
 
 pub Post is fields.Fields
+
+pub fn Post.is_unready(self) -> Bool { @ahead is some(ahead) and not ahead.progress.standing.is_cleared() }
 
 // Whether a post has the standings that follow from its own person's record.
 pub spec fn Post.is_true_of(self, db: State) -> Bool {
@@ -108,6 +110,7 @@ fn post_of(db: State, user: User, edit compared: Comparisons, person_id: Str, st
     ahead = Ahead {
       takes_effect_at: coming.takes_effect_at,
       progress: progress_of(db, user, edit compared, person_id, station_id, coming.number),
+      asked_at: db.asked_at(person_id, station_id, coming.number),
     }
   }
 
@@ -118,7 +121,7 @@ fn post_of(db: State, user: User, edit compared: Comparisons, person_id: Str, st
     station_id,
     station: access.station(db, station_id).details,
     progress: progress_of(db, user, edit compared, person_id, station_id, current),
-    asked_at: db.asked_at(person_id, station_id),
+    asked_at: db.asked_at(person_id, station_id, current),
     ahead,
   }
 }

@@ -1,7 +1,10 @@
 // Who is ready for a coming revision, on the board and on each person's own list.
 import test_tabs { BrowserTab, css }
 import server/scenarios { becomes_true }
+import ./board { column_of, people_listed }
 import ./coming { announced, in_sao_paulo, words_in }
+import ./crews
+import ./drafting { published_station, revise }
 import ./main { play }
 import ./schedules { Line, Member, at_70, at_78, for_15, go_to, line_expecting, march }
 import ./sign_offs
@@ -62,9 +65,86 @@ test "an operator's list has the coming revision, its time and what it asks of t
     expect tab.texts(css(".post-card strong")) == ["Cleared to run"]
     tab.click("Open revision 2")
     expect tab.address() == "/training/{line.ana.id}/{line.mixer}/2"
+  })
+}
 
+test "someone who has only signed ahead is still told not to run the station" {
+  play(() => {
+    line = line_expecting(at_78)
     line.watch(line.caio, 2)
-    expect in_sao_paulo(line.caio.client, "/").texts(css(".post-card strong, .ahead b"))
+    expect line.caio.client.open_tab("/").texts(css(".post-card strong, .ahead b"))
       == ["Do not run", "Signed off ahead"]
+  })
+}
+
+test "the queue has today's demonstrations, and after them those that are needed ahead" {
+  play(() => {
+    line = line_expecting(at_78)
+    tab = in_sao_paulo(line.tina, "/demonstrations")
+    ahead = "Rev. 2 from Mar 8, 2027, 6:00 AM"
+    expect people_listed(tab) == ["caio", "ana", "bia", "caio"]
+    expect words_in(tab, "tbody tr > :nth-child(3)") == ["Revision 1", ahead, ahead, ahead]
+    expect column_of(tab, 4) == ["Not trained", "Suspended", "Suspended", "Not trained"]
+    tab.click(css("a.person:not([aria-label])", showing: "bia"))
+    expect tab.address() == "/training/{line.bia.id}/{line.mixer}/2"
+  })
+}
+
+test "the soonest revision comes first in the queue, and then those who have asked" {
+  play(() => {
+    line = line_expecting(at_78)
+    for (name, day) in [("Capper", 9), ("Pump", 7)] {
+      station = published_station(line.edu, name, at_70)
+      line.tina.send(Server.crews.assign(station, [line.ana.id]))
+      line.plan(station, at_78, march(day, "06:00"))
+    }
+
+    line.ask(line.caio, 2)
+    line.watch(line.bia, 2)
+    ahead = line.tina.send(Server.board.waiting()).ahead
+    expect ahead.map(post => "{post.station.name} {post.person_name}")
+      == ["Pump ana", "Mixer caio", "Mixer ana", "Capper ana"]
+  })
+}
+
+test "someone can ask for a trainer for both revisions, and a demonstration meets just its own" {
+  play(() => {
+    line = line_expecting(at_78)
+    tab = line.caio.client.open_tab("/")
+    tab.click("Open revision 2")
+    tab.click("I'm ready to demonstrate")
+    expect line.requests() == ["caio 2"]
+    tab.click("Open revision 1")
+    tab.click("I'm ready to demonstrate")
+    tab.click("My stations")
+    expect tab.count(css(".post-card .muted", text: "Waiting for a trainer")) == 2
+
+    watched = each(1, 2)
+    line.watch(line.caio, watched)
+    expect line.requests() == ["caio {3 - watched}"]
+  })
+}
+
+test "a request ahead outlasts its revision's taking effect, and the next one's being planned" {
+  play(() => {
+    line = line_expecting(at_78)
+    for revision in [1, 2] { line.ask(line.caio, revision) }
+    go_to(march(8, "06:00"))
+    expect line.requests() == ["caio 2"]
+    line.plan(line.mixer, for_15, march(9, "06:00"))
+    line.ask(line.caio, 3)
+    expect line.requests() == ["caio 2", "caio 3"]
+  })
+}
+
+test "a request ahead ends when catching up today leaves only reading to do" {
+  play(() => {
+    line = schedules.mixer_line()
+    revise(line.edu, line.mixer, [at_70[0], "Aqueça a 70 °C", at_70[2]])
+    line.plan(line.mixer, [at_70[0], "Aqueça a 78 °C", at_70[2]], march(8, "06:00"))
+    for who in [line.ana, line.bia, line.caio] { line.ask(who, 3) }
+    line.ana.client.send(Server.sign_offs.confirm_reading(line.sheet(line.ana, 2)))
+    line.watch(line.caio, 2)
+    expect line.requests() == ["bia 3"]
   })
 }

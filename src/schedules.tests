@@ -84,6 +84,23 @@ pub fn Line.watch(self, who: Member, revision: Int) {
   @tina.send(Server.sign_offs.record_demonstration(@sheet(who, revision), ""))
 }
 
+pub fn Line.ask(self, who: Member, revision: Int) {
+  who.client.send(Server.sign_offs.ask_for_trainer(@sheet(who, revision)))
+}
+
+// Each request that stands, as a name and a revision.
+pub fn Line.requests(self) -> List<Text> {
+  var found = List<Text>()
+  for post in @posts() {
+    if post.asked_at is not none { found.push("{post.person_name} {post.progress.current}") }
+    if post.ahead is some(ahead) and ahead.asked_at is not none {
+      found.push("{post.person_name} {ahead.progress.current}")
+    }
+  }
+
+  found
+}
+
 // Ana's, Bia's and Caio's, as the board has them.
 pub fn Line.posts(self) -> List<Post> {
   posts = (@tina.send(Server.board.overview()) else panic("a trainer sees the board")).posts

@@ -17,6 +17,7 @@ export mutation confirm_reading(user: User, edit db: State, edit tx: Tx, seen: S
   access.permit_self(user, seen.value.person_id)
   check_due(db, user, seen, :reading)
   add_entry(edit db, tx, seen.value, :reading, "")
+  end_met_requests(edit db, seen.value)
 }
 
 export mutation record_demonstration(
@@ -35,13 +36,25 @@ export mutation record_demonstration(
   access.permit_witness(user, sheet.person_id)
   check_due(db, user, seen, :demonstration)
   add_entry(edit db, tx, sheet, :demonstration, note)
+  end_met_requests(edit db, sheet)
+}
 
-  // If that was for another revision, they may still be waiting to show the current one.
-  current = db.current_revision(sheet.station_id)
-  if sheet.revision <= current
-      and db.standing(sheet.station_id, sheet.revision, current).is_cleared() {
-    db.assignments.put((sheet.person_id, sheet.station_id), Assignment { request: none })
-  }
+// After signing off one revision, they may still be waiting to show another.
+fn end_met_requests(edit db: State, signed: Sheet) {
+  Sheet { person_id, station_id, revision, .. } = signed
+  unmet = db.requests(person_id, station_id).filter(request => {
+    request.revision < revision
+      or not db.standing(station_id, revision, request.revision).is_cleared()
+  })
+
+  save_requests(edit db, signed, unmet)
+}
+
+fn save_requests(edit db: State, sheet: Sheet, requests: [Request]) {
+  db.assignments.put((sheet.person_id, sheet.station_id), Assignment {
+    request: requests.get(0),
+    other_request: requests.get(1),
+  })
 }
 
 // This puts the person at the top of the trainers' list.
@@ -50,10 +63,9 @@ export mutation ask_for_trainer(user: User, edit db: State, edit tx: Tx, seen: S
   access.permit_self(user, person_id)
   check_due(db, user, seen, :demonstration)
   if revision < db.current_revision(station_id) { fail refusal(:current_revision) }
-  if db.asked_at(person_id, station_id) is none {
-    db.assignments.put((person_id, station_id), Assignment {
-      request: Request { revision, at: tx.now },
-    })
+  if db.asked_at(person_id, station_id, revision) is none {
+    requests = db.requests(person_id, station_id) + [Request { revision, at: tx.now }]
+    save_requests(edit db, seen.value, requests)
   }
 }
 

@@ -312,7 +312,7 @@ fn expect_screens_agree(factory: Factory, model: Model) {
   mine = factory.ana.send(Server.training.mine())
   expect (mine.posts[0].progress.standing, mine.posts[0].progress.learned) == (standing, learned)
   expect mine.record.size == model.record.size and factory.posts() == mine.posts
-  expect factory.tina.send(Server.board.waiting()).is_empty() == model.may_run(learned)
+  expect factory.tina.send(Server.board.waiting()).today.is_empty() == model.may_run(learned)
 
   lesson = factory.ana.send(Server.training.lesson(factory.ana_id, factory.mixer, current))
   (was, now) = (model.recipes[(learned else current) - 1], model.recipes[current - 1])

@@ -78,7 +78,8 @@ pub data Coming { number: Int, takes_effect_at: Moment }
 // Someone's word that they're ready for a trainer to watch them on this revision.
 pub data Request { revision: Int, at: Moment }
 
-pub data Assignment { request: Request? = none }
+// They can ask for both the current revision and the coming one, which may be in either order.
+pub data Assignment { request: Request? = none, other_request: Request? = none }
 
 pub type EntryKind = reading | demonstration | revocation
 
@@ -117,10 +118,16 @@ pub fn State.is_assigned(self, person_id: Str, station_id: Str) -> Bool {
     and @is_in_service(station_id)
 }
 
-// A request lapses when a later revision takes effect, since there's more to get ready for.
-pub fn State.asked_at(self, person_id: Str, station_id: Str) -> Moment? {
-  request = try @assignments.get((person_id, station_id))?.request
-  if request.revision == @current_revision(station_id) { request.at } else { none }
+// A request lapses unless its revision is the current or the coming one.
+pub fn State.requests(self, person_id: Str, station_id: Str) -> List<Request> {
+  assignment = @assignments.get((person_id, station_id)) else return []
+  [assignment.request, assignment.other_request]
+    .filter_map(request => request)
+    .filter(request => request.revision == @judged_by(station_id, request.revision))
+}
+
+pub fn State.asked_at(self, person_id: Str, station_id: Str, revision: Int) -> Moment? {
+  @requests(person_id, station_id).first_where(request => request.revision == revision)?.at
 }
 
 // The number of a station's last revision, whatever its stage, or 0 if none has been published.

@@ -144,7 +144,7 @@ export query lesson(
     reasons: reasons_between(db, station_id, since, revision),
     is_assigned: db.is_assigned(person_id, station_id),
     is_revocable: revocable(db, user, person_id, station_id) is not none,
-    asked_at: db.asked_at(person_id, station_id),
+    asked_at: db.asked_at(person_id, station_id, db.judged_by(station_id, revision)),
   }
 }
 

@@ -353,6 +353,9 @@
   "text: A station's first revision takes effect at once.": "A primeira revisão de um posto entra em vigor na hora.",
   "text: That time has passed. Choose a later one.": "Esse horário já passou. Escolha um horário futuro.",
   "text: Signed off ahead": "Assinada com antecedência",
+  "text: Needed ahead": "Necessárias com antecedência",
+  "text: These people need a demonstration for a coming revision. The soonest comes first.": "Estas pessoas precisam de uma demonstração para uma revisão agendada. A mais próxima vem primeiro.",
+  "text: Would be": "Ficaria",
   "text: These couldn't be put back:": "Não foi possível recuperar:",
   "text: It was saved": "Foi salvo",
   "text: It wasn't saved": "Não foi salvo",

@@ -1,25 +1,19 @@
 // The trainers' list of who needs to be watched.
 import avatar { Avatar }
 import icons { Icon }
+import locale
 import messages { translate }
 import extra/data_table { column }
 import widgets/relative_time { RelativeTime }
 import ../../src/board
+import ../../src/posts { Post }
 import ./badges { StandingBadge }
 import ./layout { Shell }
 import ./training_screen { lesson_address }
-import ./words { progress_text }
+import ./words { progress_text, say }
 
 view QueueScreen() at "/demonstrations" in Shell {
   live waiting = await Server.board.waiting()
-  live columns = [
-    column("person_name", translate("Person")),
-    column("station.name", translate("Station"), filter: true),
-    column("progress.standing", translate("Standing"), searchable: false),
-    column("changes", translate("To catch up on"), has_data: false),
-    column("asked_at", translate("Ready since"), searchable: false),
-  ]
-  live table = data_table.table(@waiting, post => "{post.person_id}/{post.station_id}", @columns)
 
   <title>{translate("Demonstrations")}</title>
   <header>
@@ -32,9 +26,38 @@ view QueueScreen() at "/demonstrations" in Shell {
       </p>
     </hgroup>
   </header>
+  <QueueTable posts={@waiting.today} is_ahead={false}/>
+  if not @waiting.ahead.is_empty() {
+    <section class="needed-ahead stack">
+      <hgroup>
+        <h2>{translate("Needed ahead")}</h2>
+        <p>{translate("These people need a demonstration for a coming revision. The soonest comes first.")}</p>
+      </hgroup>
+      <QueueTable posts={@waiting.ahead.filter_map(as_foretold)} is_ahead={true}/>
+    </section>
+  }
+}
+
+// A row ahead shows the post as it would be if the coming revision took effect now.
+fn as_foretold(post: Post) -> Post? {
+  ahead = try post.ahead
+  Post { ..post, progress: ahead.progress, asked_at: ahead.asked_at }
+}
+
+view QueueTable(posts: List<Post>, is_ahead: Bool) {
+  live columns = [
+    column("person_name", translate("Person")),
+    column("station.name", translate("Station"), filter: true),
+    column("progress.current", translate("Revision"), searchable: false),
+    column("progress.standing", if is_ahead { translate("Would be") } else { translate("Standing") }, searchable: false),
+    column("changes", translate("To catch up on"), has_data: false),
+    column("asked_at", translate("Ready since"), searchable: false),
+  ]
+  live table = data_table.table(posts, post => "{post.person_id}/{post.station_id}", @columns)
+
   <data_table.DataTable
     table={@table}
-    label={translate("Demonstrations")}
+    label={if is_ahead { translate("Needed ahead") } else { translate("Demonstrations") }}
     empty={translate("Nobody is waiting for a trainer.")}
   >
     view cell(post, field) {
@@ -42,6 +65,11 @@ view QueueScreen() at "/demonstrations" in Shell {
         "person_name" => <a class="person row-link" href={lesson_address(post)}>
           <Avatar name={post.person_name}/><span>{post.person_name}</span>
         </a>
+        "progress.current" => if is_ahead and post.ahead is some(ahead) {
+          "{say(:coming_briefly(post.progress.current, locale.date_time(ahead.takes_effect_at)))}"
+        } else {
+          "{say(:revision(post.progress.current))}"
+        }
         "progress.standing" => <StandingBadge standing={post.progress.standing}/>
         "changes" => "{progress_text(post.progress)}"
         "asked_at" => if post.asked_at is some(at) {
