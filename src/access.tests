@@ -141,7 +141,7 @@ test "an operator can't tell whether a colleague is qualified" with scenarios {
 }
 
 // What a role may use comes after `except`, so that a route that's added later is refused too.
-const not_for_trainers = "/_calls/people/* /_calls/sample/* /_calls/drafting/* /_calls/stations/*"
+const not_for_trainers = "/_calls/people/* /_calls/sample/* /_calls/drafting/* /_calls/schedules/* /_calls/stations/*"
 
 const not_for_engineers = """
   /_calls/people/* /_calls/sample/* /_calls/crews/* /_calls/sign_offs/*
@@ -173,7 +173,7 @@ fn set_up_users(name: Str) -> Customer {
     staff_only: [
       "/_calls/people/*", "/_calls/board/waiting", "/_calls/training/all_records",
       "/_calls/sample/*", "/_calls/crews/*", "/_calls/sign_offs/record_demonstration",
-      "/_calls/sign_offs/revoke", "/_calls/drafting/*", "/_calls/stations/*",
+      "/_calls/sign_offs/revoke", "/_calls/drafting/*", "/_calls/schedules/*", "/_calls/stations/*",
     ],
     refused: [
       (signed_out, "/_calls/account/me"),

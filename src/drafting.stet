@@ -16,18 +16,17 @@ pub type ProcedureDraft = state.ProcedureDraft
 // What an engineer reviews before publishing. `number` is the one that the revision would get.
 pub data Proposal { station_id: Text, number: Int, draft: ProcedureDraft }
 
-// What publishing would do to one of the station's crew.
+// What a revision would do to one of the station's crew, if it took effect now.
 pub data Effect { key person_id: Text, name: Text, now: Standing, afterward: Standing }
 
-spec fn Effect.is_true_of(self, db: State, proposal: Proposal) -> Bool {
-  learned = db.learned_today(@person_id, proposal.station_id)
-  known = db.saved_if_learned(proposal.station_id, learned)
-  db.is_standing(@now, proposal.station_id, learned, db.current(proposal.station_id))
-    and standing.is_standing(@afterward, known, steps.tidy_all(proposal.draft.steps))
+pub spec fn Effect.is_true_of(self, db: State, station_id: Str, number: Int, proposed: [Step]) -> Bool {
+  known = db.saved_if_learned(station_id, db.learned(@person_id, station_id, number))
+  db.is_standing(@now, station_id, db.learned_today(@person_id, station_id), db.current(station_id))
+    and standing.is_standing(@afterward, known, proposed)
 }
 
 // A retired station's crew counts too, since they're judged by this revision if it comes back.
-spec fn covers_crew(effects: [Effect], db: State, station_id: Str) -> Bool {
+pub spec fn covers_crew(effects: [Effect], db: State, station_id: Str) -> Bool {
   every person_id: Text {
     if db.assignments.has((person_id, station_id)) and db.is_working(person_id) {
       any effect in effects { effect.person_id == person_id }
@@ -48,7 +47,7 @@ pub data Workbench {
 
 export query open(user: User, db: State, station_id: Text) -> Workbench {
   claim if succeeds {
-    every effect in result.effects { effect.is_true_of(db, result.proposal) }
+    every effect in result.effects { effect.is_true_of(db, station_id, result.proposal.number, steps.tidy_all(result.proposal.draft.steps)) }
   }
 
   claim if succeeds { covers_crew(result.effects, db, station_id) }
@@ -61,7 +60,7 @@ export query open(user: User, db: State, station_id: Text) -> Workbench {
     published: db.current_steps(station_id),
     proposal,
     saved_at: access.draft(db, user, station_id)?.saved_at,
-    effects: effects_of(db, user, proposal),
+    effects: effects_of(db, user, station_id, proposal.number, steps.tidy_all(proposal.draft.steps)),
   }
 }
 
@@ -175,37 +174,37 @@ fn proposal_for(db: State, user: User, station_id: Str) -> Proposal {
 }
 
 // Each person is judged from the revision that they learned, which may not be the current one.
-fn effects_of(db: State, user: User, proposal: Proposal) -> List<Effect> {
+pub fn effects_of(db: State, user: User, station_id: Str, number: Int, proposed: [Step]) -> List<Effect> {
   claim if succeeds {
-    every effect in result { effect.is_true_of(db, proposal) }
+    every effect in result { effect.is_true_of(db, station_id, number, proposed) }
   }
 
-  claim if succeeds { covers_crew(result, db, proposal.station_id) }
+  claim if succeeds { covers_crew(result, db, station_id) }
 
-  station_id = proposal.station_id
-  (current, proposed) = (db.current_revision(station_id), steps.tidy_all(proposal.draft.steps))
+  current = db.current_revision(station_id)
   crew = db.assignments.all().keys().filter(key => key.1 == station_id and db.is_working(key.0))
 
   // Most of a crew has learned the same revision, so they share its comparisons.
-  var compared = Map<Int?, (Standing, Standing)>(), effects = List<Effect>()
+  var compared = Map<(Int?, Int?), (Standing, Standing)>(), effects = List<Effect>()
   for at, (person_id, _) in crew {
-    invariant every learned, (now, afterward) in compared {
-      db.is_standing(now, station_id, learned, current)
-        and standing.is_standing(afterward, db.saved_if_learned(station_id, learned), proposed)
+    invariant every (today, ahead), (now, afterward) in compared {
+      db.is_standing(now, station_id, today, current)
+        and standing.is_standing(afterward, db.saved_if_learned(station_id, ahead), proposed)
     }
 
-    invariant every effect in effects { effect.is_true_of(db, proposal) }
+    invariant every effect in effects { effect.is_true_of(db, station_id, number, proposed) }
     invariant every done in crew[..at] {
       any effect in effects { effect.person_id == done.0 }
     }
 
-    learned = access.learned(db, user, person_id, station_id, current)
-    (now, afterward) = compared.get(learned)
+    today = access.learned(db, user, person_id, station_id, current)
+    ahead = access.learned(db, user, person_id, station_id, number)
+    (now, afterward) = compared.get((today, ahead))
       else (
-        db.standing(station_id, learned, current),
-        standing.standing_of(db.learned_steps(station_id, learned), proposed),
+        db.standing(station_id, today, current),
+        standing.standing_of(db.learned_steps(station_id, ahead), proposed),
       )
-    compared[learned] = (now, afterward)
+    compared[(today, ahead)] = (now, afterward)
     effects.push(Effect { person_id, name: db.name_of(person_id), now, afterward })
   }
 

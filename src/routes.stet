@@ -33,6 +33,7 @@ pub fn add(edit router: backend.Router) {
   procedures.add_routes(edit router)
   reset.add_routes(edit router)
   sample.add_routes(edit router)
+  schedules.add_routes(edit router)
   sign_offs.add_routes(edit router)
   stations.add_routes(edit router)
   training.add_routes(edit router)

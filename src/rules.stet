@@ -53,7 +53,7 @@ pub State is saved_state.Stored {
         return is_engineer and is_being_published and key.1 > 1 and is_first_plan(schedule, tx)
       }
 
-      earlier.stage is :coming and follows(earlier, schedule, tx)
+      earlier.stage is :coming and follows(earlier, schedule, is_engineer, tx)
     })
 
     kept_plans = tx.keeps_rule("a revision takes effect as engineers planned, for good", as_planned)
@@ -119,14 +119,23 @@ pub State is saved_state.Stored {
 }
 
 fn is_first_plan(schedule: Schedule, tx: saved_state.Tx) -> Bool {
-  schedule.stage is :coming
-    and schedule.timing.is_set_by(tx)
-    and schedule.timing.takes_effect_at > tx.now
+  timing = schedule.timing
+  schedule == Schedule { timing } and timing.is_set_by(tx) and timing.takes_effect_at > tx.now
 }
 
-// Whether a coming revision's schedule may change in this way.
-fn follows(before: Schedule, after: Schedule, tx: saved_state.Tx) -> Bool {
-  before.timing.takes_effect_at <= tx.now and after == Schedule { ..before, stage: :in_effect }
+// Whether a coming revision's schedule may change in this way. Once its time has come it can only
+// take effect. Until then an engineer can give it a new time, which may be now.
+fn follows(before: Schedule, after: Schedule, is_engineer: Bool, tx: saved_state.Tx) -> Bool {
+  if before.timing.takes_effect_at <= tx.now {
+    return after == Schedule { ..before, stage: :in_effect }
+  }
+
+  timing = after.timing
+  stage: Stage = if timing.takes_effect_at == tx.now { :in_effect } else { :coming }
+  is_engineer
+    and timing.is_set_by(tx)
+    and timing.takes_effect_at >= tx.now
+    and after == Schedule { timing, earlier: before.earlier + [before.timing], stage }
 }
 
 fn Timing.is_set_by(self, tx: saved_state.Tx) -> Bool {

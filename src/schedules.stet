@@ -1,9 +1,66 @@
 // What becomes of a revision that's published for later.
-import calls
-import server/backend { Tx }
+import calls { Seen }
+import server/backend { Tx, User }
 import server/jobs
 import server/rules
-import ./state { database, RevisionKey, Schedule, State, Timing }
+import ./access
+import ./drafting { Effect }
+import ./state { Coming, database, RevisionKey, Schedule, State, Timing }
+
+// A coming revision, with the time that was shown for it.
+pub data Plan { station_id: Text, coming: Coming }
+
+// Putting it into effect now, which would suspend the people with these ids.
+pub data Start { plan: Plan, suspended: List<Text> }
+
+// What an engineer sees before changing the plan.
+pub data Outlook { start: Start, effects: List<Effect> }
+
+export query outlook(user: User, db: State, station_id: Text) -> Outlook? {
+  access.permit(user, :write_procedures)
+  plan = Plan { station_id, coming: try db.coming(station_id) }
+  effects = effects_of(db, user, plan)
+  Outlook { start: start_of(plan, effects), effects }
+}
+
+export mutation move(user: User, edit db: State, edit tx: Tx, seen: Seen<Plan>, takes_effect_at: Moment) {
+  (plan, schedule) = open_plan(db, user, tx, seen.value)
+  seen.check_unchanged(plan)
+  db.schedules.put(plan.key(), schedule.retimed(future_timing(tx, takes_effect_at)))
+}
+
+export mutation start_now(user: User, edit db: State, edit tx: Tx, seen: Seen<Start>) {
+  (plan, schedule) = open_plan(db, user, tx, seen.value.plan)
+  seen.check_unchanged(start_of(plan, effects_of(db, user, plan)))
+  now = Timing { takes_effect_at: tx.now, setter_id: tx.user_id, set_at: tx.now }
+  db.schedules.put(plan.key(), Schedule { ..schedule.retimed(now), stage: :in_effect })
+}
+
+fn Plan.key(self) -> RevisionKey { (@station_id, @coming.number) }
+
+// Returns the plan as it is now, if it can still be changed. That goes by the clock too, since
+// taking effect is saved a moment after its time.
+fn open_plan(db: State, user: User, tx: Tx, shown: Plan) -> (Plan, Schedule) {
+  access.permit(user, :write_procedures)
+  schedule = db.schedules.get(shown.key()) else fail calls.not_found("There's no such revision.")
+  if db.coming(shown.station_id) is some(coming)
+      and coming.number == shown.coming.number
+      and coming.takes_effect_at > tx.now {
+    return (Plan { ..shown, coming }, schedule)
+  }
+
+  fail calls.invalid("This revision has already taken effect.")
+}
+
+fn effects_of(db: State, user: User, plan: Plan) -> List<Effect> {
+  (station_id, number) = plan.key()
+  drafting.effects_of(db, user, station_id, number, db.steps_of(station_id, number))
+}
+
+fn start_of(plan: Plan, effects: [Effect]) -> Start {
+  stopped = effects.filter(it => it.now.is_cleared() and not it.afterward.is_cleared())
+  Start { plan, suspended: stopped.map(it => it.person_id).sorted() }
+}
 
 pub fn future_timing(tx: Tx, takes_effect_at: Moment) -> Timing {
   if takes_effect_at <= tx.now {

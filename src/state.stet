@@ -58,7 +58,12 @@ pub type Stage = coming | in_effect
 
 // Only a revision that's published for later has one. Any other took effect as it was published.
 // Taking effect is saved, so a clock that's set back can't undo it, and open screens hear of it.
-pub data Schedule { timing: Timing, stage: Stage = :coming }
+pub data Schedule { timing: Timing, earlier: List<Timing> = [], stage: Stage = :coming }
+
+// The times that it had before are kept, the first of them first.
+pub fn Schedule.retimed(self, timing: Timing) -> Schedule {
+  Schedule { ..self, timing, earlier: @earlier + [@timing] }
+}
 
 pub data ScheduleIndexes { takes_effect: store.Due }
 

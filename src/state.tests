@@ -236,3 +236,17 @@ test "someone who has signed ahead can catch up on the current revision, but sig
 
   expect is_kept == (numbers == [3, 4] or (numbers == [4, 3] and coming.stage is :coming))
 }
+
+test "only an engineer gives a coming revision a new time, before its own, and the old is kept" {
+  (role, was_in, now_in) = (each(Role.all), each(0s, 1h), each(-1h, 0s, 2h))
+  coming = Schedule { timing: timing("eva", was_in) }
+  stage: Stage = if now_in == 0s { :in_effect } else { :coming }
+  moved = Schedule { ..coming.retimed(timing("edu", now_in)), stage }
+  expect is_allowed_with(coming, "edu", role, db => db.schedules.put(fourth, moved))
+    == (role is :engineer | :admin and was_in > 0s and now_in >= 0s)
+  expect not is_allowed_with(coming, "eva", role, db => db.schedules.put(fourth, moved))
+  expect not is_allowed_with(coming, "edu", role, db => db.schedules.put(fourth, Schedule {
+    ..moved,
+    earlier: [],
+  }))
+}

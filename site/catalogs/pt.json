@@ -76,6 +76,8 @@
   "site/src/words.Say.ready_people: {count} of {total} ready": "{count} de {total} prontos",
   "site/src/words.Say.nobody_ready: Nobody is ready for revision {number} of {station}, which takes effect on {time}.": "Ninguém está pronto para a revisão {number} do posto {station}, que entra em vigor em {time}.",
   "site/src/words.Say.would_be: Rev. {number}: {standing}": "Rev. {number}: {standing}",
+  "site/src/words.Say.move: Move revision {number} to another time": "Mudar o horário da revisão {number}",
+  "site/src/words.Say.start_now: Put revision {number} into effect now?": "Pôr a revisão {number} em vigor agora?",
   "document: Em Dia": "Em Dia",
   "text: This isn't valid.": "Isto não é válido.",
   "text: Enter a whole number.": "Digite um número inteiro.",
@@ -356,6 +358,11 @@
   "text: Needed ahead": "Necessárias com antecedência",
   "text: These people need a demonstration for a coming revision. The soonest comes first.": "Estas pessoas precisam de uma demonstração para uma revisão agendada. A mais próxima vem primeiro.",
   "text: Would be": "Ficaria",
+  "text: Once it takes effect": "Depois de entrar em vigor",
+  "text: Put into effect": "Pôr em vigor",
+  "text: Change the time…": "Mudar o horário…",
+  "text: Put into effect now…": "Pôr em vigor agora…",
+  "text: This revision has already taken effect.": "Esta revisão já entrou em vigor.",
   "text: These couldn't be put back:": "Não foi possível recuperar:",
   "text: It was saved": "Foi salvo",
   "text: It wasn't saved": "Não foi salvo",

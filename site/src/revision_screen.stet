@@ -2,13 +2,16 @@
 import icons { Icon }
 import locale
 import messages { translate }
+import ../../src/account
 import ../../src/procedures { Publication }
 import ../../src/state { Coming }
 import ./layout { Field, Shell }
+import ./plan_changes { PlanChanges }
 import ./step_line { StepList }
 import ./words { coming_text, say }
 
 view RevisionScreen(id: Text, number: Int) at "/procedures/{id}/revisions/{number}" in Shell {
+  live me = await Server.account.me()
   live shown = await Server.procedures.revision(id, number)
   live publication = @shown.publication
 
@@ -18,14 +21,13 @@ view RevisionScreen(id: Text, number: Int) at "/procedures/{id}/revisions/{numbe
       <h1>{say(:revision(number))}</h1>
       <p><a href="/procedures/{id}">{@shown.station.name}</a>" · {@shown.station.code}"</p>
     </hgroup>
+    if @publication.stage is :coming and @me.duties.has(:write_procedures) { <PlanChanges station_id={id}/> }
   </header>
   <StageNotice publication={@publication}/>
-  <div class="with-aside">
-    <div class="stack">
-      if @publication.follows > 0 { <h2>{say(:changes_between(@publication.follows, number))}</h2> }
-      if not @publication.note.is_blank() { <blockquote>{@publication.note}</blockquote> }
-      <StepList lines={@shown.lines}/>
-    </div>
+  <div class="stack">
+    if @publication.follows > 0 { <h2>{say(:changes_between(@publication.follows, number))}</h2> }
+    if not @publication.note.is_blank() { <blockquote>{@publication.note}</blockquote> }
+    <StepList lines={@shown.lines}/>
   </div>
 }
 

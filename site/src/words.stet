@@ -36,6 +36,8 @@ pub table Say                              | text: Literal? {
   ready_people(count: Int, total: Int) | `{count} of {total} ready`
   nobody_ready(station: Text, number: Int, time: Text) | `Nobody is ready for revision {number} of {station}, which takes effect on {time}.`
   would_be(number: Int, standing: Text) | `Rev. {number}: {standing}`
+  move(number: Int) | `Move revision {number} to another time`
+  start_now(number: Int) | `Put revision {number} into effect now?`
   step(number: Int)                        | `Step {number}`
   step_is_critical(number: Int)            | `Step {number} is critical`
   remove_step(number: Int)                 | `Remove step {number}`
