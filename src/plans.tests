@@ -25,8 +25,12 @@ pub fn starting(line: Line) -> ExportCall<()> {
   Server.schedules.start_now(Seen.of(outlook_of(line).start))
 }
 
+pub fn withdrawing(line: Line, reason: Str) -> ExportCall<()> {
+  Server.schedules.withdraw(Seen.of(outlook_of(line).recall), reason)
+}
+
 fn Line.any_change(self) -> ExportCall<()> {
-  each(moving(self, march(10, "06:00")), starting(self))
+  each(moving(self, march(10, "06:00")), starting(self), withdrawing(self, "Atraso"))
 }
 
 fn Line.open_revision(self, viewer: TestClient) -> BrowserTab {

@@ -105,7 +105,7 @@ pub State is saved_state.Stored {
       match entry.kind {
         :reading => after.due(key.1, learned, entry.revision) is :reading
         :demonstration =>
-          revisions.has((key.1, entry.revision)) and entry.revision > (learned else 0)
+          after.takes_sign_offs(key.1, entry.revision) and entry.revision > (learned else 0)
         :revocation => true
       }
     })
@@ -124,10 +124,18 @@ fn is_first_plan(schedule: Schedule, tx: saved_state.Tx) -> Bool {
 }
 
 // Whether a coming revision's schedule may change in this way. Once its time has come it can only
-// take effect. Until then an engineer can give it a new time, which may be now.
+// take effect. Until then an engineer can withdraw it, or give it a new time, which may be now.
 fn follows(before: Schedule, after: Schedule, is_engineer: Bool, tx: saved_state.Tx) -> Bool {
   if before.timing.takes_effect_at <= tx.now {
     return after == Schedule { ..before, stage: :in_effect }
+  }
+
+  if after.withdrawal is some(withdrawal) {
+    return is_engineer
+      and not withdrawal.reason.is_blank()
+      and withdrawal.author_id == tx.user_id
+      and withdrawal.at == tx.now
+      and after == Schedule { ..before, stage: :withdrawn, withdrawal }
   }
 
   timing = after.timing

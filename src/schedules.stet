@@ -5,7 +5,9 @@ import server/jobs
 import server/rules
 import ./access
 import ./drafting { Effect }
-import ./state { Coming, database, RevisionKey, Schedule, State, Timing }
+import ./state { Coming, database, ProcedureDraft, RevisionKey, SavedDraft, Schedule, State, Timing, Withdrawal }
+
+pub type Note = state.Note
 
 // A coming revision, with the time that was shown for it.
 pub data Plan { station_id: Text, coming: Coming }
@@ -13,14 +15,17 @@ pub data Plan { station_id: Text, coming: Coming }
 // Putting it into effect now, which would suspend the people with these ids.
 pub data Start { plan: Plan, suspended: List<Text> }
 
+// Withdrawing it, which this many people have signed off.
+pub data Recall { plan: Plan, signed_count: Int }
+
 // What an engineer sees before changing the plan.
-pub data Outlook { start: Start, effects: List<Effect> }
+pub data Outlook { start: Start, recall: Recall, effects: List<Effect> }
 
 export query outlook(user: User, db: State, station_id: Text) -> Outlook? {
   access.permit(user, :write_procedures)
   plan = Plan { station_id, coming: try db.coming(station_id) }
   effects = effects_of(db, user, plan)
-  Outlook { start: start_of(plan, effects), effects }
+  Outlook { start: start_of(plan, effects), recall: recall_of(db, user, plan), effects }
 }
 
 export mutation move(user: User, edit db: State, edit tx: Tx, seen: Seen<Plan>, takes_effect_at: Moment) {
@@ -36,6 +41,20 @@ export mutation start_now(user: User, edit db: State, edit tx: Tx, seen: Seen<St
   db.schedules.put(plan.key(), Schedule { ..schedule.retimed(now), stage: :in_effect })
 }
 
+export mutation withdraw(user: User, edit db: State, edit tx: Tx, seen: Seen<Recall>, reason: Note) {
+  (plan, schedule) = open_plan(db, user, tx, seen.value.plan)
+  seen.check_unchanged(recall_of(db, user, plan))
+  if reason.is_blank() { fail calls.invalid("Say why it's being withdrawn.", field: "reason") }
+
+  withdrawal = Withdrawal { reason, author_id: tx.user_id, at: tx.now }
+  db.schedules.put(plan.key(), Schedule { ..schedule, stage: :withdrawn, withdrawal })
+  revision = access.revision(db, plan.station_id, plan.coming.number)
+  db.drafts.put(plan.station_id, SavedDraft {
+    content: ProcedureDraft { steps: revision.steps, note: revision.note },
+    saved_at: tx.now,
+  })
+}
+
 fn Plan.key(self) -> RevisionKey { (@station_id, @coming.number) }
 
 // Returns the plan as it is now, if it can still be changed. That goes by the clock too, since
@@ -49,6 +68,7 @@ fn open_plan(db: State, user: User, tx: Tx, shown: Plan) -> (Plan, Schedule) {
     return (Plan { ..shown, coming }, schedule)
   }
 
+  if schedule.stage is :withdrawn { fail calls.invalid("This revision has been withdrawn.") }
   fail calls.invalid("This revision has already taken effect.")
 }
 
@@ -60,6 +80,13 @@ fn effects_of(db: State, user: User, plan: Plan) -> List<Effect> {
 fn start_of(plan: Plan, effects: [Effect]) -> Start {
   stopped = effects.filter(it => it.now.is_cleared() and not it.afterward.is_cleared())
   Start { plan, suspended: stopped.map(it => it.person_id).sorted() }
+}
+
+// This counts those who have since left the crew too, but not a sign-off that was revoked.
+fn recall_of(db: State, user: User, plan: Plan) -> Recall {
+  (station_id, number) = plan.key()
+  people = db.people.all().keys()
+  Recall { plan, signed_count: people.count(id => access.learned(db, user, id, station_id, number) == number) }
 }
 
 pub fn future_timing(tx: Tx, takes_effect_at: Moment) -> Timing {

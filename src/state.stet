@@ -54,11 +54,18 @@ pub data Revision { steps: List<Step>, note: Note, author_id: Text, published_at
 // A time that someone set for a revision to take effect.
 pub data Timing { takes_effect_at: Moment, setter_id: Text, set_at: Moment }
 
-pub type Stage = coming | in_effect
+pub data Withdrawal { reason: Note, author_id: Text, at: Moment }
+
+pub type Stage = coming | in_effect | withdrawn
 
 // Only a revision that's published for later has one. Any other took effect as it was published.
 // Taking effect is saved, so a clock that's set back can't undo it, and open screens hear of it.
-pub data Schedule { timing: Timing, earlier: List<Timing> = [], stage: Stage = :coming }
+pub data Schedule {
+  timing: Timing,
+  earlier: List<Timing> = [],
+  stage: Stage = :coming,
+  withdrawal: Withdrawal? = none,
+}
 
 // The times that it had before are kept, the first of them first.
 pub fn Schedule.retimed(self, timing: Timing) -> Schedule {
@@ -173,6 +180,10 @@ pub fn State.steps_of(self, station_id: Str, number: Int) -> List<Step> {
   @revisions.get((station_id, number))?.steps else []
 }
 
+pub fn State.takes_sign_offs(self, station_id: Str, number: Int) -> Bool {
+  @revisions.has((station_id, number)) and @stage(station_id, number) is not :withdrawn
+}
+
 // A coming revision is judged as if it had taken effect, and any other by the current one.
 pub fn State.judged_by(self, station_id: Str, shown: Int) -> Int {
   if @stage(station_id, shown) is :coming { shown } else { @current_revision(station_id) }
@@ -197,7 +208,9 @@ pub fn State.standing(self, station_id: Str, learned: Int?, by: Int) -> Standing
 // What it takes to go from the revision that was `learned` to the one that's `shown`.
 pub fn State.due(self, station_id: Str, learned: Int?, shown: Int) -> Due {
   spec by = @judged_by(station_id, shown)
-  claim if shown > (learned else 0) and @revisions.row((station_id, shown)) is some(revision) {
+  claim if shown > (learned else 0)
+      and @revisions.row((station_id, shown)) is some(revision)
+      and @stage(station_id, shown) is not :withdrawn {
     result == standing.due_for(
       @saved_if_learned(station_id, learned),
       revision.steps,
@@ -212,7 +225,7 @@ pub fn State.due(self, station_id: Str, learned: Int?, shown: Int) -> Due {
     @standing(station_id, learned, by).is_cleared()
   }
 
-  if shown <= (learned else 0) or not @revisions.has((station_id, shown)) { return :nothing }
+  if shown <= (learned else 0) or not @takes_sign_offs(station_id, shown) { return :nothing }
   standing.due_for(
     @learned_steps(station_id, learned),
     @steps_of(station_id, shown),

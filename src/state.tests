@@ -250,3 +250,36 @@ test "only an engineer gives a coming revision a new time, before its own, and t
     earlier: [],
   }))
 }
+
+test "only an engineer withdraws a revision, with a reason, before its time and for good" {
+  (role, due_in) = (each(Role.all), each(0s, 1h))
+  coming = Schedule { timing: timing("eva", due_in) }
+  withdrawal = Withdrawal {
+    reason: each("Late", " "),
+    author_id: each("edu", "eva"),
+    at: Moment.epoch(),
+  }
+
+  withdrawn = Schedule { ..coming, stage: :withdrawn, withdrawal }
+  expect is_allowed_with(coming, "edu", role, db => db.schedules.put(fourth, withdrawn))
+    == (role is :engineer | :admin
+      and due_in > 0s
+      and (withdrawal.reason, withdrawal.author_id) == ("Late", "edu"))
+  expect not is_allowed_with(coming, "edu", role, db => db.schedules.put(fourth, Schedule {
+    ..coming,
+    stage: :withdrawn,
+  }))
+
+  revived = Schedule { ..coming, stage: each(:coming, :in_effect) }
+  expect not is_allowed_with(withdrawn, "edu", role, db => db.schedules.put(fourth, revived))
+}
+
+test "a withdrawn revision takes no sign-offs" {
+  withdrawn = Schedule { timing: timing("edu", 1h), stage: :withdrawn }
+  expect not is_allowed_with(
+    withdrawn,
+    "tina",
+    :trainer,
+    db => sign(edit db, "ana", :demonstration, 4, "tina"),
+  )
+}

@@ -10,12 +10,14 @@ import ./state { Coming, Entry, EntryKey, State, StationDetails }
 
 pub type EntryKind = state.EntryKind
 
+// `is_withdrawn` marks a sign-off of a withdrawn revision. A revocation counts whatever it names.
 pub data ShownEntry {
   key id: Text,
   person: Text,
   station: StationDetails,
   kind: EntryKind,
   revision: Int,
+  is_withdrawn: Bool,
   signer: Text,
   signed_at: Moment,
   note: Text,
@@ -73,6 +75,7 @@ pub data Lesson {
   due: Due,
   lines: List<Line>,
   reasons: List<Reason>,
+  is_withdrawn: Bool,
   is_assigned: Bool,
   is_revocable: Bool,
   asked_at: Moment?,
@@ -142,6 +145,7 @@ export query lesson(
       db.steps_of(station_id, revision),
     ).lines,
     reasons: reasons_between(db, station_id, since, revision),
+    is_withdrawn: db.stage(station_id, revision) is :withdrawn,
     is_assigned: db.is_assigned(person_id, station_id),
     is_revocable: revocable(db, user, person_id, station_id) is not none,
     asked_at: db.asked_at(person_id, station_id, db.judged_by(station_id, revision)),
@@ -175,7 +179,9 @@ pub fn revocable(db: State, user: User, person_id: Str, station_id: Str) -> Int?
 fn reasons_between(db: State, station_id: Str, since: Int, until: Int) -> List<Reason> {
   missed = db.revisions.all().after((station_id, since)).through((station_id, until))
   reasons = missed.map(row => Reason { revision: row.key().1, note: row.value().note })
-  reasons.filter(reason => not reason.note.is_blank())
+  reasons.filter(reason => {
+    not reason.note.is_blank() and db.stage(station_id, reason.revision) is not :withdrawn
+  })
 }
 
 fn training_of(db: State, user: User, person_id: Str) -> Training {
@@ -199,6 +205,7 @@ fn shown_entry(db: State, key: EntryKey, entry: Entry) -> ShownEntry {
     station: access.station(db, station_id).details,
     kind: entry.kind,
     revision: entry.revision,
+    is_withdrawn: entry.kind is not :revocation and db.stage(station_id, entry.revision) is :withdrawn,
     signer: db.name_of(entry.signer_id),
     signed_at: entry.signed_at,
     note: entry.note,

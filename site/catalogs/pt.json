@@ -78,6 +78,10 @@
   "site/src/words.Say.would_be: Rev. {number}: {standing}": "Rev. {number}: {standing}",
   "site/src/words.Say.move: Move revision {number} to another time": "Mudar o horário da revisão {number}",
   "site/src/words.Say.start_now: Put revision {number} into effect now?": "Pôr a revisão {number} em vigor agora?",
+  "site/src/words.Say.withdraw: Withdraw revision {number}?": "Retirar a revisão {number}?",
+  "site/src/words.Say.signed_by: {count, plural, =0 {Nobody has signed it off.} one {# person has signed it off.} other {# people have signed it off.}}": "{count, plural, =0 {Ninguém a assinou.} one {# pessoa já a assinou.} other {# pessoas já a assinaram.}}",
+  "site/src/words.Say.withdrawn: Revision {number} was withdrawn. It never took effect, and its sign-offs count for nothing.": "A revisão {number} foi retirada. Ela nunca entrou em vigor, e suas assinaturas não valem.",
+  "site/src/words.Say.of_withdrawn: {entry} (revision withdrawn)": "{entry} (revisão retirada)",
   "document: Em Dia": "Em Dia",
   "text: This isn't valid.": "Isto não é válido.",
   "text: Enter a whole number.": "Digite um número inteiro.",
@@ -363,6 +367,12 @@
   "text: Change the time…": "Mudar o horário…",
   "text: Put into effect now…": "Pôr em vigor agora…",
   "text: This revision has already taken effect.": "Esta revisão já entrou em vigor.",
+  "text: Its sign-offs will count for nothing, and its steps and note will be the draft again.": "As assinaturas dela deixarão de valer, e seus passos e sua nota voltarão a ser o rascunho.",
+  "text: Reason, which everyone can read": "Motivo, que todos poderão ler",
+  "text: Withdraw": "Retirar",
+  "text: Withdraw…": "Retirar…",
+  "text: Say why it's being withdrawn.": "Informe o motivo da retirada.",
+  "text: This revision has been withdrawn.": "Esta revisão foi retirada.",
   "text: These couldn't be put back:": "Não foi possível recuperar:",
   "text: It was saved": "Foi salvo",
   "text: It wasn't saved": "Não foi salvo",

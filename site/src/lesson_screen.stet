@@ -32,15 +32,15 @@ view LessonScreen(
       </p>
     </hgroup>
   </header>
-  if @lesson.current > revision {
+  if @lesson.is_withdrawn or @lesson.current > revision {
     <div class="alert warning row" role="status">
-      <p>{say(:superseded(@lesson.current, revision))}</p>
+      <p>{say(if @lesson.is_withdrawn { :withdrawn(revision) } else { :superseded(@lesson.current, revision) })}</p>
       <a class="button end" href="/training/{person_id}/{station_id}/{@lesson.current}">
         {say(:open_revision(@lesson.current))}
       </a>
     </div>
   }
-  if @lesson.coming is some(coming) and revision >= @lesson.current {
+  if @lesson.coming is some(coming) and (revision == @lesson.current or revision == coming.number) {
     other = if revision == coming.number { @lesson.current } else { coming.number }
     <Announcement coming={coming}>
       <a class="button" href="/training/{person_id}/{station_id}/{other}">
@@ -48,7 +48,7 @@ view LessonScreen(
       </a>
     </Announcement>
   }
-  <Verdict lesson={@lesson}/>
+  if not @lesson.is_withdrawn { <Verdict lesson={@lesson}/> }
 
   // The ticks start over if the record changes, since they'd be for different lines.
   <Checklist key={@lesson.sheet.entry_count} lesson={@lesson} me={@me}/>

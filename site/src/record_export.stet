@@ -20,7 +20,7 @@ pub fn download() {
   for entry in entries {
     sheet.write_row([
       entry.person, entry.station.code, entry.station.name, "{entry.revision}",
-      entry_name(entry.kind), entry.signer, "{entry.signed_at}", entry.note,
+      entry_name(entry), entry.signer, "{entry.signed_at}", entry.note,
     ])
   }
 

@@ -35,6 +35,7 @@ view StageNotice(publication: Publication) {
   Publication { number, takes_effect_at, .. } = publication
   match publication.stage {
     :coming => <Announcement coming={Coming { number, takes_effect_at }}/>
+    :withdrawn => <p class="alert danger">{say(:withdrawn(number))}</p>
     :in_effect => <p class="alert">{say(:took_effect(locale.date_time(takes_effect_at)))}</p>
   }
 }

@@ -112,7 +112,7 @@ view Record(entries: List<ShownEntry>) {
   >
     view cell(entry, field) {
       match field {
-        "kind" => <span class.danger={entry.kind is :revocation}>{entry_name(entry.kind)}</span>
+        "kind" => <span class.danger={entry.kind is :revocation}>{entry_name(entry)}</span>
         "signed_at" => "{locale.date_time(entry.signed_at)}"
         else => "{@table.cell_text(entry, field)}"
       }

@@ -7,7 +7,7 @@ import ../../share/standing { Standing }
 import ../../src/posts { Progress }
 import ../../src/roles { Role }
 import ../../src/state { Coming }
-import ../../src/training { EntryKind }
+import ../../src/training { ShownEntry }
 
 pub table Say                              | text: Literal? {
   revision(number: Int)                    | `Revision {number}`
@@ -38,6 +38,10 @@ pub table Say                              | text: Literal? {
   would_be(number: Int, standing: Text) | `Rev. {number}: {standing}`
   move(number: Int) | `Move revision {number} to another time`
   start_now(number: Int) | `Put revision {number} into effect now?`
+  withdraw(number: Int) | `Withdraw revision {number}?`
+  signed_by(count: Int) | `{count, plural, =0 {Nobody has signed it off.} one {# person has signed it off.} other {# people have signed it off.}}`
+  withdrawn(number: Int) | `Revision {number} was withdrawn. It never took effect, and its sign-offs count for nothing.`
+  of_withdrawn(entry: Text) | `{entry} (revision withdrawn)`
   step(number: Int)                        | `Step {number}`
   step_is_critical(number: Int)            | `Step {number} is critical`
   remove_step(number: Int)                 | `Remove step {number}`
@@ -93,12 +97,14 @@ pub fn change_name(change: Change) -> Text {
   }
 }
 
-pub fn entry_name(kind: EntryKind) -> Text {
-  match kind {
+pub fn entry_name(entry: ShownEntry) -> Text {
+  name = match entry.kind {
     :reading => translate("Reading")
     :demonstration => translate("Demonstration")
     :revocation => translate("Revoked")
   }
+
+  if entry.is_withdrawn { say(:of_withdrawn(name)) } else { name }
 }
 
 pub fn progress_text(progress: Progress) -> Text {
