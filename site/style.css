@@ -136,3 +136,4 @@ aside .card button { width: 100%; min-height: 2.75rem }
 .station-heading > .ahead > small { font-size: 0.78rem; font-weight: 400; color: inherit }
 .station-heading > .ahead > .readiness { font-weight: 600 }
 .tile.foretold { min-height: 1.9rem; margin-top: 0.2rem; padding-inline: 0.3rem; border: 1px dashed currentColor; font-size: 0.78rem; font-weight: 500; color: var(--ink) }
+.timeline .badge { margin-top: 0.2rem; white-space: normal }

@@ -121,3 +121,42 @@ test "a change from a screen that was opened before the time is refused after it
     expect line.standings() == both_suspended and history[0].takes_effect_at == march(8, "06:00")
   })
 }
+
+test "the history has when each revision took effect, and each time and withdrawal, with who and when" {
+  play(() => {
+    line = line_expecting(at_78)
+    go_to(march(2, "09:00"))
+    signed_in("admin").send(moving(line, march(10, "06:00")))
+    go_to(march(3, "10:00"))
+    line.edu.send(withdrawing(line, "Atraso"))
+    line.plan(line.mixer, schedules.for_15, march(12, "06:00"))
+    go_to(march(4, "11:00"))
+    line.edu.send(starting(line))
+    line.plan(line.mixer, at_78, march(15, "06:00"))
+
+    tab = in_sao_paulo(line.ana.client, "/procedures/{line.mixer}?tab=history")
+    expect words_in(tab, ".timeline :is(button, .event, .badge)") == [
+      "Revision 4",
+      "On Mar 4, 2027, 11:00 AM, edu set it for Mar 15, 2027, 6:00 AM.",
+      "Rev. 4 from Mar 15, 2027, 6:00 AM",
+      "Revision 3",
+      "On Mar 3, 2027, 10:00 AM, edu set it for Mar 12, 2027, 6:00 AM.",
+      "On Mar 4, 2027, 11:00 AM, edu put it into effect.",
+      "Took effect on Mar 4, 2027, 11:00 AM",
+      "Revision 2",
+      "On Mar 1, 2027, 6:00 AM, edu set it for Mar 8, 2027, 6:00 AM.",
+      "On Mar 2, 2027, 9:00 AM, Admin set it for Mar 10, 2027, 6:00 AM.",
+      "On Mar 3, 2027, 10:00 AM, edu withdrew it: “Atraso”",
+      "Withdrawn",
+      "Revision 1",
+      "Took effect on Mar 1, 2027, 6:00 AM",
+    ]
+
+    // It opens at the current revision's changes, which skip the withdrawn one.
+    expect (tab.value("From"), tab.value("To")) == ("1", "3")
+    expect tab.texts(css(".changed .step-text")) == ["Misture por 15 min"]
+    tab.click(css(".timeline button", text: "Revision 2"))
+    expect tab.texts(css(".changed .step-text")) == ["Aqueça a 78 °C"]
+    expect tab.has_text(css(".alert.danger"), "Revision 2 was withdrawn.")
+  })
+}

@@ -3,7 +3,7 @@ import fields
 import server/backend { User }
 import ../share/comparison { Comparison, Line }
 import ./access
-import ./state { Coming, Revision, State, Station, StationDetails }
+import ./state { Coming, Revision, Schedule, State, Station, StationDetails }
 
 pub type Stage = state.Stage
 
@@ -20,6 +20,11 @@ pub data Summary {
 
 pub Summary is fields.Fields
 
+pub type Deed = set_time(Moment) | put_into_effect | withdrew(reason: Text)
+
+// Something that was done to the plan for a revision that was published for later.
+pub data Event { deed: Deed, author: Text, at: Moment }
+
 // `follows` is the revision that was current when this one was published, or else 0.
 pub data Publication {
   key number: Int,
@@ -29,6 +34,7 @@ pub data Publication {
   published_at: Moment,
   stage: Stage,
   takes_effect_at: Moment,
+  events: List<Event>,
 }
 
 // The `lines` are the current revision's steps, and the `history` has the newest first.
@@ -82,7 +88,26 @@ fn publication(db: State, station_id: Str, number: Int, saved: Revision) -> Publ
     published_at: saved.published_at,
     stage: db.stage(station_id, number),
     takes_effect_at: schedule?.timing.takes_effect_at else saved.published_at,
+    events: schedule.map(it => events_of(db, it)) else [],
   }
+}
+
+fn events_of(db: State, schedule: Schedule) -> List<Event> {
+  var events = (schedule.earlier + [schedule.timing]).map(it => Event {
+    deed: if it.takes_effect_at > it.set_at {
+      :set_time(it.takes_effect_at)
+    } else {
+      :put_into_effect
+    },
+    author: db.name_of(it.setter_id),
+    at: it.set_at,
+  })
+
+  if schedule.withdrawal is some(it) {
+    events.push(Event { deed: :withdrew(it.reason), author: db.name_of(it.author_id), at: it.at })
+  }
+
+  events
 }
 
 fn summary(db: State, user: User, id: Str, station: Station) -> Summary {

@@ -82,6 +82,11 @@
   "site/src/words.Say.signed_by: {count, plural, =0 {Nobody has signed it off.} one {# person has signed it off.} other {# people have signed it off.}}": "{count, plural, =0 {Ninguém a assinou.} one {# pessoa já a assinou.} other {# pessoas já a assinaram.}}",
   "site/src/words.Say.withdrawn: Revision {number} was withdrawn. It never took effect, and its sign-offs count for nothing.": "A revisão {number} foi retirada. Ela nunca entrou em vigor, e suas assinaturas não valem.",
   "site/src/words.Say.of_withdrawn: {entry} (revision withdrawn)": "{entry} (revisão retirada)",
+  "site/src/words.Say.coming_choice: Revision {number} (coming)": "Revisão {number} (agendada)",
+  "site/src/words.Say.withdrawn_choice: Revision {number} (withdrawn)": "Revisão {number} (retirada)",
+  "site/src/words.Say.set_time: On {at}, {name} set it for {time}.": "Em {at}, {name} agendou para {time}.",
+  "site/src/words.Say.put_into_effect: On {at}, {name} put it into effect.": "Em {at}, {name} pôs em vigor.",
+  "site/src/words.Say.withdrew: On {at}, {name} withdrew it: “{reason}”": "Em {at}, {name} retirou: “{reason}”",
   "document: Em Dia": "Em Dia",
   "text: This isn't valid.": "Isto não é válido.",
   "text: Enter a whole number.": "Digite um número inteiro.",
@@ -373,6 +378,7 @@
   "text: Withdraw…": "Retirar…",
   "text: Say why it's being withdrawn.": "Informe o motivo da retirada.",
   "text: This revision has been withdrawn.": "Esta revisão foi retirada.",
+  "text: Withdrawn": "Retirada",
   "text: These couldn't be put back:": "Não foi possível recuperar:",
   "text: It was saved": "Foi salvo",
   "text: It wasn't saved": "Não foi salvo",

@@ -2,24 +2,29 @@
 import locale
 import messages { translate }
 import ../../src/procedures { Publication }
+import ../../src/state { Coming }
 import ./badges { DemandBadge }
+import ./revision_screen { StageNotice }
 import ./step_line { StepList }
-import ./words { say }
+import ./words { brief_coming_text, say }
 
-pub view History(station_id: Text, publications: List<Publication>) {
-  var from = max(1, publications.size - 1)
-  var to: Int = publications.size
+pub view History(station_id: Text, publications: List<Publication>, current: Int) {
+  var from = max(1, publications.first_where(it => it.number == current)?.follows else 0)
+  var to: Int = current
   live compared = Server.procedures.compare(station_id, @from, @to)
 
   <div class="with-aside">
     <div class="stack">
       <div class="row revision-choice">
-        <RevisionChoice label={translate("From")} count={publications.size} number={edit @from}/>
-        <RevisionChoice label={translate("To")} count={publications.size} number={edit @to}/>
+        <RevisionChoice label={translate("From")} publications={publications} number={edit @from}/>
+        <RevisionChoice label={translate("To")} publications={publications} number={edit @to}/>
         if @compared is some(found) {
           <span class="end"><DemandBadge demand={found.demand}/></span>
         }
       </div>
+      if publications.first_where(it => it.number == @to) is some(shown) and shown.stage is not :in_effect {
+        <StageNotice publication={shown}/>
+      }
       if @compared is some(found) { <StepList lines={found.lines}/> }
     </div>
     <ol class="timeline">
@@ -27,7 +32,7 @@ pub view History(station_id: Text, publications: List<Publication>) {
         <li class.compared={min(@from, @to) <= publication.number <= max(@from, @to)}>
           <button
             class="link"
-            on.click={(@from, @to) = (max(1, publication.number - 1), publication.number)}
+            on.click={(@from, @to) = (max(1, publication.follows), publication.number)}
           >
             {say(:revision(publication.number))}
           </button>
@@ -35,17 +40,49 @@ pub view History(station_id: Text, publications: List<Publication>) {
             "{publication.author} · {locale.date_time(publication.published_at)}"
           </small>
           <span>{publication.note}</span>
+          <Events publication={publication}/>
+          <StageBadge publication={publication}/>
         </li>
       }
     </ol>
   </div>
 }
 
-view RevisionChoice(label: Str, count: Int, edit number: Int) {
+view StageBadge(publication: Publication) {
+  Publication { number, takes_effect_at, .. } = publication
+  match publication.stage {
+    :coming => <span class="badge primary">{brief_coming_text(Coming { number, takes_effect_at })}</span>
+    :withdrawn => <span class="badge danger">{translate("Withdrawn")}</span>
+    :in_effect => <span class="badge">{say(:took_effect(locale.date_time(takes_effect_at)))}</span>
+  }
+}
+
+view Events(publication: Publication) {
+  for at, event in publication.events key at {
+    when = locale.date_time(event.at)
+    <small class="event">
+      {say(match event.deed {
+        :set_time(time) => :set_time(event.author, when, locale.date_time(time))
+        :put_into_effect => :put_into_effect(event.author, when)
+        :withdrew(reason) => :withdrew(event.author, when, reason)
+      })}
+    </small>
+  }
+}
+
+view RevisionChoice(label: Str, publications: List<Publication>, edit number: Int) {
   <label>
     {label}
     <select value={edit @number}>
-      for choice in 1..=count { <option value={choice}>{say(:revision(choice))}</option> }
+      for choice in publications.reversed() {
+        <option value={choice.number}>
+          {say(match choice.stage {
+            :coming => :coming_choice(choice.number)
+            :withdrawn => :withdrawn_choice(choice.number)
+            :in_effect => :revision(choice.number)
+          })}
+        </option>
+      }
     </select>
   </label>
 }

@@ -31,7 +31,7 @@ view RevisionScreen(id: Text, number: Int) at "/procedures/{id}/revisions/{numbe
   </div>
 }
 
-view StageNotice(publication: Publication) {
+pub view StageNotice(publication: Publication) {
   Publication { number, takes_effect_at, .. } = publication
   match publication.stage {
     :coming => <Announcement coming={Coming { number, takes_effect_at }}/>

@@ -42,6 +42,11 @@ pub table Say                              | text: Literal? {
   signed_by(count: Int) | `{count, plural, =0 {Nobody has signed it off.} one {# person has signed it off.} other {# people have signed it off.}}`
   withdrawn(number: Int) | `Revision {number} was withdrawn. It never took effect, and its sign-offs count for nothing.`
   of_withdrawn(entry: Text) | `{entry} (revision withdrawn)`
+  coming_choice(number: Int) | `Revision {number} (coming)`
+  withdrawn_choice(number: Int) | `Revision {number} (withdrawn)`
+  set_time(name: Text, at: Text, time: Text) | `On {at}, {name} set it for {time}.`
+  put_into_effect(name: Text, at: Text) | `On {at}, {name} put it into effect.`
+  withdrew(name: Text, at: Text, reason: Text) | `On {at}, {name} withdrew it: “{reason}”`
   step(number: Int)                        | `Step {number}`
   step_is_critical(number: Int)            | `Step {number} is critical`
   remove_step(number: Int)                 | `Remove step {number}`
