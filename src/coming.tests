@@ -91,3 +91,21 @@ test "open screens show that a revision has taken effect" {
     expect procedure.count(css(".coming-notice")) == 0
   })
 }
+
+test "while a broken disk holds a revision up, every screen says so, and then it takes effect" {
+  play(() => {
+    line = line_expecting(at_78)
+    go_to(march(8, "05:59"))
+    scenarios.set_disk_fault(:full)
+    scenarios.wait(2m)
+    if each(true, false) {
+      scenarios.kill()
+      scenarios.start([])
+    }
+
+    tab = line.ana.client.open_tab("/")
+    expect tab.has_text(css(".alert.danger"), "The time has come for a revision of Mixer")
+    scenarios.set_disk_fault(:ok)
+    expect becomes_true(90s, () => tab.is_visible("Do not run") and tab.count(css(".alert")) == 0)
+  })
+}

@@ -1,6 +1,6 @@
 // Published procedures, which everyone who works here may read.
 import fields
-import server/backend { User }
+import server/backend { Now, User }
 import ../share/comparison { Comparison, Line }
 import ./access
 import ./state { Coming, Revision, Schedule, State, Station, StationDetails }
@@ -76,6 +76,15 @@ export query compare(_user: User, db: State, station_id: Text, from: Int, to: In
     access.revision(db, station_id, from).steps,
     access.revision(db, station_id, to).steps,
   )
+}
+
+// Taking effect has to be saved, so a full or broken disk holds it up. This names the stations
+// whose standings are then out of date. It's the only query that takes the time, since an open
+// screen runs such a one every two seconds.
+export query overdue(_user: User, db: State, now: Now) -> List<Text> {
+  stations = db.stations.all().to_list()
+  late = stations.filter(((id, _)) => db.coming(id) is some(it) and it.takes_effect_at < now - 10s)
+  late.map(((_, station)) => Text(station.details.name))
 }
 
 fn publication(db: State, station_id: Str, number: Int, saved: Revision) -> Publication {

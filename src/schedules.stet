@@ -5,7 +5,9 @@ import server/jobs
 import server/rules
 import ./access
 import ./drafting { Effect }
-import ./state { Coming, database, ProcedureDraft, RevisionKey, SavedDraft, Schedule, State, Timing, Withdrawal }
+import ./state {
+  Coming, database, ProcedureDraft, RevisionKey, SavedDraft, Schedule, State, Timing, Withdrawal,
+}
 
 pub type Note = state.Note
 
@@ -28,7 +30,13 @@ export query outlook(user: User, db: State, station_id: Text) -> Outlook? {
   Outlook { start: start_of(plan, effects), recall: recall_of(db, user, plan), effects }
 }
 
-export mutation move(user: User, edit db: State, edit tx: Tx, seen: Seen<Plan>, takes_effect_at: Moment) {
+export mutation move(
+  user: User,
+  edit db: State,
+  edit tx: Tx,
+  seen: Seen<Plan>,
+  takes_effect_at: Moment,
+) {
   (plan, schedule) = open_plan(db, user, tx, seen.value)
   seen.check_unchanged(plan)
   db.schedules.put(plan.key(), schedule.retimed(future_timing(tx, takes_effect_at)))
@@ -41,10 +49,18 @@ export mutation start_now(user: User, edit db: State, edit tx: Tx, seen: Seen<St
   db.schedules.put(plan.key(), Schedule { ..schedule.retimed(now), stage: :in_effect })
 }
 
-export mutation withdraw(user: User, edit db: State, edit tx: Tx, seen: Seen<Recall>, reason: Note) {
+export mutation withdraw(
+  user: User,
+  edit db: State,
+  edit tx: Tx,
+  seen: Seen<Recall>,
+  reason: Note,
+) {
   (plan, schedule) = open_plan(db, user, tx, seen.value.plan)
   seen.check_unchanged(recall_of(db, user, plan))
-  if reason.is_blank() { fail calls.invalid("Say why it's being withdrawn.", field: "reason") }
+  if reason.is_blank() {
+    fail calls.invalid("Say why it's being withdrawn.", field: "reason")
+  }
 
   withdrawal = Withdrawal { reason, author_id: tx.user_id, at: tx.now }
   db.schedules.put(plan.key(), Schedule { ..schedule, stage: :withdrawn, withdrawal })
@@ -86,7 +102,10 @@ fn start_of(plan: Plan, effects: [Effect]) -> Start {
 fn recall_of(db: State, user: User, plan: Plan) -> Recall {
   (station_id, number) = plan.key()
   people = db.people.all().keys()
-  Recall { plan, signed_count: people.count(id => access.learned(db, user, id, station_id, number) == number) }
+  Recall {
+    plan,
+    signed_count: people.count(id => access.learned(db, user, id, station_id, number) == number),
+  }
 }
 
 pub fn future_timing(tx: Tx, takes_effect_at: Moment) -> Timing {
@@ -108,7 +127,9 @@ pub fn keep_time() {
 pub fn catch_up() {
   database.change(rules.no_caller(), (db, tx) => {
     for key in db.schedules.all().keys() { take_effect_if_due(edit db, edit tx, key) }
-  })
+  }) catch error {
+    Log.line("a revision that's due can't take effect yet: {error}")  // `keep_time` tries again.
+  }
 }
 
 fn take_effect_if_due(edit db: State, edit tx: Tx, key: RevisionKey) {

@@ -87,6 +87,7 @@
   "site/src/words.Say.set_time: On {at}, {name} set it for {time}.": "Em {at}, {name} agendou para {time}.",
   "site/src/words.Say.put_into_effect: On {at}, {name} put it into effect.": "Em {at}, {name} pôs em vigor.",
   "site/src/words.Say.withdrew: On {at}, {name} withdrew it: “{reason}”": "Em {at}, {name} retirou: “{reason}”",
+  "site/src/words.Say.overdue: The time has come for a revision of {station}, but the server can't save that. Work by that revision, go by the standings foretold for it, and tell an admin.": "Chegou a hora de uma revisão do posto {station}, mas o servidor não consegue salvar isso. Siga essa revisão e as situações previstas para ela, e avise um administrador.",
   "document: Em Dia": "Em Dia",
   "text: This isn't valid.": "Isto não é válido.",
   "text: Enter a whole number.": "Digite um número inteiro.",

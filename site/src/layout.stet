@@ -9,7 +9,9 @@ import widgets/toasts
 import widgets/tooltips
 import ../../src/access { Duty }
 import ../../src/account
+import ../../src/procedures
 import ./sign_in { SignInAgain }
+import ./words { say }
 
 // Goes around every screen.
 pub view Layout(children: view()) {
@@ -40,6 +42,7 @@ pub view Welcome(children: view()) {
 // Goes around the screens that need an account.
 pub view Shell(children: view()) in Layout {
   live me = await Server.account.me()
+  live overdue = await Server.procedures.overdue()
 
   task live { await Server.follow_changes() }
 
@@ -55,6 +58,7 @@ pub view Shell(children: view()) in Layout {
       </div>
     </header>
     <main class="flow">
+      for at, station in @overdue key at { <p class="alert danger" role="alert">{say(:overdue(station))}</p> }
       children()
       <drafts.UnsavedDrafts/>
     </main>

@@ -47,6 +47,7 @@ pub table Say                              | text: Literal? {
   set_time(name: Text, at: Text, time: Text) | `On {at}, {name} set it for {time}.`
   put_into_effect(name: Text, at: Text) | `On {at}, {name} put it into effect.`
   withdrew(name: Text, at: Text, reason: Text) | `On {at}, {name} withdrew it: “{reason}”`
+  overdue(station: Text) | `The time has come for a revision of {station}, but the server can't save that. Work by that revision, go by the standings foretold for it, and tell an admin.`
   step(number: Int)                        | `Step {number}`
   step_is_critical(number: Int)            | `Step {number} is critical`
   remove_step(number: Int)                 | `Remove step {number}`
