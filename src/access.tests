@@ -6,6 +6,8 @@ import ./account { joined, signed_in }
 import ./drafting { published_station, publishing, revise, saving_draft, write_draft }
 import ./main { play }
 import ./people { invited }
+import ./plans { moving, starting, withdrawing }
+import ./schedules { at_78, line_expecting, march, publishing_for }
 import ./roles { Role }
 import ./sign_offs
 import ./stations { StationDetails }
@@ -13,6 +15,7 @@ import ./training { Sheet }
 import ./board
 import ./crews
 import ./fixtures { Factory, as_at_first, hotter, mixed_longer, small_factory, trained_factory }
+import ./procedures
 
 // This finds each export by itself, and fails if an operator can see or change what's another's, or
 // if anyone can use what isn't meant for their role.
@@ -62,6 +65,22 @@ test "each role is refused just what NOTES.md's table keeps from it" with scenar
       user.post_call(Server.stations.set_retired(mixer, true)),
     ]
     expect_allowed(writing, role is :engineer | :admin)
+  })
+}
+
+test "only an engineer or an admin publishes for later, or changes the plan" with scenarios {
+  play(() => {
+    role = each(Role.all)
+    (line, (user, _)) = (line_expecting(at_78), invited("user", role))
+    capper = published_station(line.edu, "Capper", as_at_first)
+    write_draft(line.edu, capper, hotter)
+    planning = [
+      user.post_call(publishing_for(line.edu, capper, march(8, "06:00"))),
+      user.post_call(Server.schedules.outlook(line.mixer)),
+      user.post_call(moving(line, march(9, "06:00"))),
+      user.post_call(each(starting(line), withdrawing(line, "Late"))),
+    ]
+    expect_allowed(planning, role is :engineer | :admin)
   })
 }
 
@@ -140,8 +159,25 @@ test "an operator can't tell whether a colleague is qualified" with scenarios {
   })
 }
 
+test "an operator can't tell whether a colleague has signed ahead" with scenarios {
+  set_time_limit(5m)
+  two_worlds.run(play, worlds => {
+    line = line_expecting(at_78)
+    guess = Seen.of(plans.outlook_of(line).recall)
+    _ = worlds.secretly(owner: line.tina, outsiders: [copy line.bia.client], () => {
+      line.tina.post_call(Server.sign_offs.record_demonstration(line.sheet(line.ana, 2), ""))
+    })
+
+    // This fits only while nobody has signed, so being told that it has changed would give it away.
+    _ = line.bia.client.post_call(Server.schedules.withdraw(guess, "A guess"))
+    _ = line.bia.client.post_call(Server.procedures.revision(line.mixer, 2))
+    _ = line.bia.client.post_call(Server.training.lesson(line.bia.id, line.mixer, 2))
+  })
+}
+
 // What a role may use comes after `except`, so that a route that's added later is refused too.
-const not_for_trainers = "/_calls/people/* /_calls/sample/* /_calls/drafting/* /_calls/schedules/* /_calls/stations/*"
+const not_for_trainers =
+  "/_calls/people/* /_calls/sample/* /_calls/drafting/* /_calls/schedules/* /_calls/stations/*"
 
 const not_for_engineers = """
   /_calls/people/* /_calls/sample/* /_calls/crews/* /_calls/sign_offs/*
@@ -193,4 +229,10 @@ fn train(factory: Factory) {
   revise(edu, mixer, mixed_longer)
   ana.send(factory.reading(2))
   write_draft(edu, mixer, hotter)
+
+  capper = published_station(edu, "Capper {mixer[mixer.size - 4..]}", as_at_first)
+  write_draft(edu, capper, hotter)
+  edu.send(publishing_for(edu, capper, march(8, "06:00")))
+  plan = edu.send(Server.schedules.outlook(capper))?.start.plan else panic("it's coming")
+  edu.send(Server.schedules.move(Seen.of(plan), march(9, "06:00")))
 }

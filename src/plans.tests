@@ -1,5 +1,6 @@
 // Changing the plan for a coming revision.
 import calls { ExportCall, Seen }
+import tasks
 import test_tabs { BrowserTab, css }
 import server/scenarios { TestClient, move_clock }
 import ./account { signed_in }
@@ -158,5 +159,39 @@ test "the history has when each revision took effect, and each time and withdraw
     tab.click(css(".timeline button", text: "Revision 2"))
     expect tab.texts(css(".changed .step-text")) == ["Aqueça a 78 °C"]
     expect tab.has_text(css(".alert.danger"), "Revision 2 was withdrawn.")
+  })
+}
+
+test "of a withdrawal and a start that race, just one happens" {
+  play(() => {
+    line = line_expecting(at_78)
+    racers = [(copy line.edu, withdrawing(line, "Atraso")), (signed_in("admin"), starting(line))]
+    statuses =
+      simulate(only: [], () => tasks.map(racers, ((user, call)) => user.post_call(call).status()))
+    expect statuses.sorted() == [200, 400]
+    expect line.standings() == if statuses[0] == 200 { as_today } else { both_suspended }
+  })
+}
+
+test "a withdrawal that races the revision's time either stops it for good or is refused" {
+  play(() => {
+    line = line_expecting(at_78)
+    call = withdrawing(line, "Atraso")
+    go_to(march(8, "05:59"))
+    scenarios.wait(time_until(march(8, "06:00")) + each(-20ms, -1ms, 0ms, 1ms))
+    status = simulate(only: [], () => line.edu.post_call(call).status())
+    scenarios.wait(5s)
+    expect (status, line.standings()[..]) is (200, schedules.as_today)
+      | (400, schedules.both_suspended)
+  })
+}
+
+test "a revision takes effect through crashes and disk failures at its time" {
+  play(() => {
+    line = line_expecting(at_78)
+    go_to(march(8, "05:59"))
+    scenarios.wait(58s)
+    simulate(() => scenarios.wait(4s))
+    expect scenarios.becomes_true(90s, () => line.standings() == both_suspended)
   })
 }
