@@ -148,7 +148,9 @@ fn check_due(db: State, user: User, seen: Seen<Sheet>, wanted: Due) {
     fail calls.invalid("This person isn't assigned to this station.")
   }
 
-  if db.stage(station_id, revision) is :withdrawn { fail calls.invalid("This revision has been withdrawn.") }
+  if db.stage(station_id, revision) is :withdrawn {
+    fail calls.invalid("This revision has been withdrawn.")
+  }
 
   due = db.due(station_id, training.learned_for(db, user, seen.value), revision)
   if due != wanted { fail refusal(due) }

@@ -8,6 +8,7 @@ import ./drafting { publishing, revise, write_draft }
 import ./fixtures { Factory, as_at_first, hotter, mixed_longer, small_factory, trained_factory }
 import ./main { play }
 import ./people { invited }
+import ./schedules { publishing_for }
 
 with scenarios
 
@@ -207,10 +208,25 @@ fn Recipe.texts(self, label: Int) -> List<Text> {
   ]
 }
 
-// `record` has the revision that each entry left Ana knowing.
-data Model { recipes: List<Recipe>, record: List<Int?> }
+// `record` has the revision that each of Ana's entries signed off, or none for a revocation.
+data Model {
+  recipes: List<Recipe>,
+  record: List<Int?>,
+  current: Int = 1,
+  coming: Int? = none,
+  withdrawn: List<Int> = [],
+}
 
-fn Model.learned(self) -> Int? { try @record.last() }
+// The highest revision that she has learned since any revocation, and that is no later than this.
+fn Model.learned_by(self, revision: Int) -> Int? {
+  since = @record.find_last_where(entry => entry is none) else 0
+  @record[since..]
+    .filter_map(entry => entry)
+    .filter(it => it <= revision and not @withdrawn.has(it))
+    .max()
+}
+
+fn Model.learned(self) -> Int? { @learned_by(@current) }
 
 fn Model.standing(self, learned: Int?, revision: Int) -> Standing {
   (was, now) = (@recipes[(learned else return :untrained) - 1], @recipes[revision - 1])
@@ -220,19 +236,21 @@ fn Model.standing(self, learned: Int?, revision: Int) -> Standing {
 }
 
 fn Model.may_run(self, learned: Int?) -> Bool {
-  @standing(learned, @recipes.size) is :qualified | :to_read
+  @standing(learned, @current) is :qualified | :to_read
 }
 
 fn Model.accepts(self, sheet: Sheet, kind: EntryKind) -> Bool {
   if sheet.entry_count != @record.size { return false }
-  is_later = sheet.revision > (@learned() else 0)
-  toward_sheet = @standing(@learned(), sheet.revision)
+  is_ahead = sheet.revision == @coming
+  learned = if is_ahead { @learned_by(sheet.revision) } else { @learned() }
+  is_later = sheet.revision > (learned else 0) and not @withdrawn.has(sheet.revision)
+  toward_sheet = @standing(learned, sheet.revision)
   match kind {
-    :revocation => @learned() is not none
+    :revocation => @learned_by(@recipes.size) is not none
     :demonstration => is_later and toward_sheet is :untrained | :suspended
     :reading => is_later
       and toward_sheet is :to_read
-      and (@may_run(@learned()) or not @may_run(sheet.revision))
+      and (is_ahead or @may_run(learned) or not @may_run(sheet.revision))
   }
 }
 
@@ -255,39 +273,120 @@ test "standings and sign-offs agree with a plain model" (actions: Actions) {
     factory = trained_factory()
     var model = Model { recipes: [Recipe {}], record: [1] }, screen = factory.sheet(1)
     for action in actions {
-      match action {
-        :open_lesson => screen = factory.sheet(model.recipes.size)
-        :sign(kind) => sign(factory, edit model, screen, kind)
-
-        // This is someone who goes through the missed revisions one at a time.
-        :sign_next => {
-          next = factory.sheet(min((model.learned() else 0) + 1, model.recipes.size))
-          sign(factory, edit model, next, :reading)
-          sign(factory, edit model, next, :demonstration)
-        }
-        :restart => {
-          kill()
-          start([])
-        }
-        else => publish_change(factory, edit model, action)
-      }
-
+      act(factory, edit model, edit screen, action)
       expect_screens_agree(factory, model)
     }
   })
 }
 
+// `plan` publishes for later. The last four do nothing unless a revision is coming.
+type Turn =
+  | usual(Action)
+  | plan(Recipe)
+  | catch_up(is_ahead: Bool)
+  | move
+  | arrive
+  | start_now
+  | withdraw
+
+type Turns = List<Turn> where it.size <= 20
+
+test "they agree with it when revisions are published for later too" (first: Recipe, turns: Turns) {
+  set_time_limit(2m)
+  play(() => {
+    factory = trained_factory()
+    var model = Model { recipes: [Recipe {}], record: [1] }, screen = factory.sheet(1)
+    for turn in [Turn.plan(first)] + turns {
+      before = factory.posts()[0]
+      take_turn(factory, edit model, edit screen, turn)
+      expect_screens_agree(factory, model)
+
+      // These are the harms, which go by the board alone.
+      after = factory.posts()[0].progress
+      if turn is :plan(_) | :catch_up(true) | :move | :withdraw { expect after == before.progress }
+      if turn is :arrive | :start_now {
+        expect after == (before.ahead?.progress else before.progress)
+      }
+    }
+  })
+}
+
+fn take_turn(factory: Factory, edit model: Model, edit screen: Seen<Sheet>, turn: Turn) {
+  match turn {
+    :usual(action) => act(factory, edit model, edit screen, action)
+    :plan(recipe) => if try_draft(factory, edit model, recipe) {
+      factory.edu.send(publishing_for(factory.edu, factory.mixer, in_an_hour()))
+      model.coming = model.recipes.size
+    }
+    :catch_up(is_ahead) => {
+      revision = if is_ahead { model.coming else return } else { model.current }
+      screen = factory.sheet(revision)
+      sign(factory, edit model, screen, :reading)
+      sign(factory, edit model, screen, :demonstration)
+    }
+    else => change_plan(factory, edit model, turn)
+  }
+}
+
+fn in_an_hour() -> Moment { Moment.from_ms(scenarios.checkpoint().at) + 1h }
+
+fn change_plan(factory: Factory, edit model: Model, turn: Turn) {
+  number = model.coming else return
+  edu = factory.edu
+  outlook = edu.send(Server.schedules.outlook(factory.mixer)) else panic("the model has one coming")
+  expect outlook.recall.signed_count == if model.learned_by(number) == number { 1 } else { 0 }
+  expect outlook.effects[0].afterward == model.standing(model.learned_by(number), number)
+  match turn {
+    :move => return edu.send(Server.schedules.move(Seen.of(outlook.start.plan), in_an_hour()))
+    :withdraw => edu.send(Server.schedules.withdraw(Seen.of(outlook.recall), "Late"))
+    :start_now => edu.send(Server.schedules.start_now(Seen.of(outlook.start)))
+    else => schedules.go_to(outlook.start.plan.coming.takes_effect_at)
+  }
+
+  if turn is :withdraw { model.withdrawn.push(number) } else { model.current = number }
+  model.coming = none
+}
+
+fn act(factory: Factory, edit model: Model, edit screen: Seen<Sheet>, action: Action) {
+  match action {
+    :open_lesson => screen = factory.sheet(model.recipes.size)
+    :sign(kind) => sign(factory, edit model, screen, kind)
+
+    // This is someone who goes through the missed revisions one at a time.
+    :sign_next => {
+      next = factory.sheet(min((model.learned() else 0) + 1, model.recipes.size))
+      sign(factory, edit model, next, :reading)
+      sign(factory, edit model, next, :demonstration)
+    }
+    :restart => {
+      kill()
+      start([])
+    }
+    else => publish_change(factory, edit model, action)
+  }
+}
+
 fn publish_change(factory: Factory, edit model: Model, action: Action) {
-  was = model.recipes[model.recipes.size - 1]
+  was = model.recipes[model.current - 1]
   recipe = Recipe {
     is_hotter: was.is_hotter != (action is :change_heat),
     is_unmarked: was.is_unmarked != (action is :change_mark),
     is_longer: was.is_longer != (action is :change_time),
   }
 
+  if try_draft(factory, edit model, recipe) {
+    factory.edu.send(publishing(factory.edu, factory.mixer))
+    model.current = model.recipes.size
+  }
+}
+
+// Returns whether the draft was saved, in which case it's the model's next revision.
+fn try_draft(factory: Factory, edit model: Model, recipe: Recipe) -> Bool {
   texts = recipe.texts(model.recipes.size)
-  revise(factory.edu, factory.mixer, texts.map(text => text[..]))
-  model.recipes.push(recipe)
+  saving = drafting.saving_draft(factory.edu, factory.mixer, texts.map(text => text[..]))
+  expect factory.edu.post_call(saving).status() == if model.coming is none { 200 } else { 400 }
+  if model.coming is none { model.recipes.push(recipe) }
+  model.coming is none
 }
 
 fn sign(factory: Factory, edit model: Model, screen: Seen<Sheet>, kind: EntryKind) {
@@ -307,12 +406,16 @@ fn sign(factory: Factory, edit model: Model, screen: Seen<Sheet>, kind: EntryKin
 }
 
 fn expect_screens_agree(factory: Factory, model: Model) {
-  (learned, current) = (model.learned(), model.recipes.size)
+  (learned, current) = (model.learned(), model.current)
   standing = model.standing(learned, current)
   mine = factory.ana.send(Server.training.mine())
   expect (mine.posts[0].progress.standing, mine.posts[0].progress.learned) == (standing, learned)
   expect mine.record.size == model.record.size and factory.posts() == mine.posts
-  expect factory.tina.send(Server.board.waiting()).today.is_empty() == model.may_run(learned)
+  foretold = model.coming.map(number => model.standing(model.learned_by(number), number))
+  expect mine.posts[0].ahead?.progress.standing == foretold
+  queue = factory.tina.send(Server.board.waiting())
+  expect queue.today.is_empty() == model.may_run(learned)
+  expect queue.ahead.is_empty() == (foretold is none | some(:qualified | :to_read))
 
   lesson = factory.ana.send(Server.training.lesson(factory.ana_id, factory.mixer, current))
   (was, now) = (model.recipes[(learned else current) - 1], model.recipes[current - 1])
