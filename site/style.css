@@ -87,7 +87,7 @@ aside .card button { width: 100%; min-height: 2.75rem }
 .totals dd { font-size: 0.85rem; color: var(--muted-foreground) }
 .totals .total { font-size: 2rem; font-weight: 700; line-height: 1.25; color: var(--foreground) }
 @media screen { .matrix { max-height: calc(100dvh - 8rem) } }
-.matrix td:not(:first-child) { padding: 0.25rem }
+.matrix td:not(:first-child) { padding: 0.25rem; vertical-align: top }
 .matrix .station-heading { min-width: 7rem; padding: 0.6rem 0.25rem; text-align: center; white-space: normal; vertical-align: bottom }
 .station-heading > * { display: block }
 .station-heading > a { font-size: 0.95rem; font-weight: 600; color: var(--foreground); text-decoration: none }
@@ -127,7 +127,7 @@ aside .card button { width: 100%; min-height: 2.75rem }
 
 /* A coming revision */
 .coming-notice { flex-wrap: wrap; max-width: none }
-.coming-notice > p { flex: 1 1 14rem; margin: 0 }
+.coming-notice > p { flex: 1 1 14rem; max-width: none; margin: 0 }
 .ahead-verdict { --gap: 0.25rem; margin-bottom: 1.5rem }
 .ahead-verdict > strong { font-size: 1.15rem }
 .post-card > .ahead { display: grid; gap: 0.35rem; margin-top: 0.75rem; padding-top: 0.75rem; border-top: 1px dashed var(--input) }
@@ -136,4 +136,5 @@ aside .card button { width: 100%; min-height: 2.75rem }
 .station-heading > .ahead > small { font-size: 0.78rem; font-weight: 400; color: inherit }
 .station-heading > .ahead > .readiness { font-weight: 600 }
 .tile.foretold { min-height: 1.9rem; margin-top: 0.2rem; padding-inline: 0.3rem; border: 1px dashed currentColor; font-size: 0.78rem; font-weight: 500; color: var(--ink) }
+.coming-badge { white-space: normal }
 .timeline .badge { margin-top: 0.2rem; white-space: normal }

@@ -109,3 +109,16 @@ test "while a broken disk holds a revision up, every screen says so, and then it
     expect becomes_true(90s, () => tab.is_visible("Do not run") and tab.count(css(".alert")) == 0)
   })
 }
+
+test "after a reload, the review does what its choice shows" {
+  play(() => {
+    line = mixer_line()
+    write_draft(line.edu, line.mixer, at_78)
+    tab = line.edu.open_tab("/procedures/{line.mixer}/review")
+    tab.click("Later, so that the crew can train first")
+    tab.type("Date and time, in your zone", "2027-03-08T06:00")
+    scenarios.wait(5s)
+    tab.reload()
+    expect tab.is_checked("Now") == not tab.is_visible("Date and time, in your zone")
+  })
+}

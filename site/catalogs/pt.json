@@ -380,6 +380,7 @@
   "text: Say why it's being withdrawn.": "Informe o motivo da retirada.",
   "text: This revision has been withdrawn.": "Esta revisão foi retirada.",
   "text: Withdrawn": "Retirada",
+  "text: Asked for a trainer": "Pediu instrutor",
   "text: These couldn't be put back:": "Não foi possível recuperar:",
   "text: It was saved": "Foi salvo",
   "text: It wasn't saved": "Não foi salvo",

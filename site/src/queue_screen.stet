@@ -51,7 +51,7 @@ view QueueTable(posts: List<Post>, is_ahead: Bool) {
     column("progress.current", translate("Revision"), searchable: false),
     column("progress.standing", if is_ahead { translate("Would be") } else { translate("Standing") }, searchable: false),
     column("changes", translate("To catch up on"), has_data: false),
-    column("asked_at", translate("Ready since"), searchable: false),
+    column("asked_at", if is_ahead { translate("Asked for a trainer") } else { translate("Ready since") }, searchable: false),
   ]
   live table = data_table.table(posts, post => "{post.person_id}/{post.station_id}", @columns)
 
