@@ -10,7 +10,6 @@ import ./procedures
 import ./schedules {
   Line, Outlook, as_today, at_78, both_suspended, go_to, line_expecting, march, time_until,
 }
-import ./sign_offs
 
 with scenarios, test_tabs
 

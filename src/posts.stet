@@ -29,7 +29,9 @@ pub data Post {
 
 pub Post is fields.Fields
 
-pub fn Post.is_unready(self) -> Bool { @ahead is some(ahead) and not ahead.progress.standing.is_cleared() }
+pub fn Post.is_unready(self) -> Bool {
+  @ahead is some(ahead) and not ahead.progress.standing.is_cleared()
+}
 
 // Whether a post has the standings that follow from its own person's record.
 pub spec fn Post.is_true_of(self, db: State) -> Bool {
@@ -98,7 +100,13 @@ spec fn are_judged(compared: Comparisons, db: State) -> Bool {
   every key, progress in compared { progress.is_judged(db, key.0, key.1, key.2) }
 }
 
-fn post_of(db: State, user: User, edit compared: Comparisons, person_id: Str, station_id: Str) -> Post {
+fn post_of(
+  db: State,
+  user: User,
+  edit compared: Comparisons,
+  person_id: Str,
+  station_id: Str,
+) -> Post {
   proved require are_judged(compared, db)
   claim are_judged(compared, db)
   claim if succeeds {
@@ -126,7 +134,14 @@ fn post_of(db: State, user: User, edit compared: Comparisons, person_id: Str, st
   }
 }
 
-fn progress_of(db: State, user: User, edit compared: Comparisons, person_id: Str, station_id: Str, by: Int) -> Progress {
+fn progress_of(
+  db: State,
+  user: User,
+  edit compared: Comparisons,
+  person_id: Str,
+  station_id: Str,
+  by: Int,
+) -> Progress {
   proved require are_judged(compared, db)
   claim are_judged(compared, db)
   claim if succeeds { result.is_true_of(db, person_id, station_id, by) }

@@ -8,7 +8,6 @@ import ./drafting { published_station, revise }
 import ./main { play }
 import ./schedules { Line, Member, at_70, at_78, for_15, go_to, line_expecting, march }
 import ./sign_offs
-import ./training
 
 with scenarios, test_tabs
 

@@ -22,7 +22,8 @@ pub view History(station_id: Text, publications: List<Publication>, current: Int
           <span class="end"><DemandBadge demand={found.demand}/></span>
         }
       </div>
-      if publications.first_where(it => it.number == @to) is some(shown) and shown.stage is not :in_effect {
+      if publications.first_where(it => it.number == @to) is some(shown)
+          and shown.stage is not :in_effect {
         <StageNotice publication={shown}/>
       }
       if @compared is some(found) { <StepList lines={found.lines}/> }
@@ -50,8 +51,11 @@ pub view History(station_id: Text, publications: List<Publication>, current: Int
 
 view StageBadge(publication: Publication) {
   Publication { number, takes_effect_at, .. } = publication
+
   match publication.stage {
-    :coming => <span class="badge primary">{brief_coming_text(Coming { number, takes_effect_at })}</span>
+    :coming => <span class="badge primary">
+      {brief_coming_text(Coming { number, takes_effect_at })}
+    </span>
     :withdrawn => <span class="badge danger">{translate("Withdrawn")}</span>
     :in_effect => <span class="badge">{say(:took_effect(locale.date_time(takes_effect_at)))}</span>
   }

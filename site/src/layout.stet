@@ -58,7 +58,9 @@ pub view Shell(children: view()) in Layout {
       </div>
     </header>
     <main class="flow">
-      for at, station in @overdue key at { <p class="alert danger" role="alert">{say(:overdue(station))}</p> }
+      for at, station in @overdue key at {
+        <p class="alert danger" role="alert">{say(:overdue(station))}</p>
+      }
       children()
       <drafts.UnsavedDrafts/>
     </main>

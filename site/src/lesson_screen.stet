@@ -34,7 +34,15 @@ view LessonScreen(
   </header>
   if @lesson.is_withdrawn or @lesson.current > revision {
     <div class="alert warning row" role="status">
-      <p>{say(if @lesson.is_withdrawn { :withdrawn(revision) } else { :superseded(@lesson.current, revision) })}</p>
+      <p>
+        {say(
+          if @lesson.is_withdrawn {
+            :withdrawn(revision)
+          } else {
+            :superseded(@lesson.current, revision)
+          }
+        )}
+      </p>
       <a class="button end" href="/training/{person_id}/{station_id}/{@lesson.current}">
         {say(:open_revision(@lesson.current))}
       </a>

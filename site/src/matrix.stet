@@ -17,7 +17,9 @@ pub fn cleared_count(shown: Board, station_id: Str) -> Int {
 
 pub fn ready_count(shown: Board, station_id: Str) -> Int {
   shown.posts.count(post => {
-    post.station_id == station_id and post.ahead is some(ahead) and ahead.progress.standing.is_cleared()
+    post.station_id == station_id
+      and post.ahead is some(ahead)
+      and ahead.progress.standing.is_cleared()
   })
 }
 
@@ -69,17 +71,14 @@ view StationHeader(station: BoardStation, shown: Board) {
     <a href="/procedures/{station.id}">{station.details.name}</a>
     <small>"{station.details.code} · {say(:short_revision(station.revision))}"</small>
     <small class="coverage">
-      {say(
-        :cleared_people(
-          cleared_count(shown, station.id),
-          @crew_size,
-        )
-      )}
+      {say(:cleared_people(cleared_count(shown, station.id), @crew_size))}
     </small>
     if station.coming is some(coming) {
       <a class="ahead" href="/procedures/{station.id}/revisions/{coming.number}">
         <small>{brief_coming_text(coming)}</small>
-        <small class="readiness">{say(:ready_people(ready_count(shown, station.id), @crew_size))}</small>
+        <small class="readiness">
+          {say(:ready_people(ready_count(shown, station.id), @crew_size))}
+        </small>
       </a>
     }
   </th>

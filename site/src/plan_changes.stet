@@ -72,10 +72,19 @@ view Withdraw(recall: Recall, on.close) {
   <dialog.Dialog aria-label={@title} on.close={on.close()}>
     <h2>{@title}</h2>
     <form on.submit={await Server.schedules.withdraw(@decision.seen, form)}>
-      <p class="alert" class.warning={recall.signed_count > 0}>{say(:signed_by(recall.signed_count))}</p>
-      <p>{translate("Its sign-offs will count for nothing, and its steps and note will be the draft again.")}</p>
+      <p class="alert" class.warning={recall.signed_count > 0}>
+        {say(:signed_by(recall.signed_count))}
+      </p>
+      <p>
+        {translate(
+          "Its sign-offs will count for nothing, and its steps and note will be the draft again."
+        )}
+      </p>
       <div>
-        <label>{translate("Reason, which everyone can read")}<textarea name="reason" required autofocus></textarea></label>
+        <label>
+          {translate("Reason, which everyone can read")}
+          <textarea name="reason" required autofocus></textarea>
+        </label>
       </div>
       <footer>
         <button type="button" on.click={on.close()}>{translate("Cancel")}</button>

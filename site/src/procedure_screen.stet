@@ -82,7 +82,11 @@ view ProcedureScreen(id: Text, edit tab: Tab = :steps) at "/procedures/{id}" in 
   <tabs.Panel id="parts" class="stack">
     match @open {
       :steps => <StepList lines={@shown.lines}/>
-      :history => <History station_id={id} publications={@shown.history} current={@summary.revision}/>
+      :history => <History
+        station_id={id}
+        publications={@shown.history}
+        current={@summary.revision}
+      />
       :crew => if @overview is some(whole) {
         <Crew station_id={id} whole={whole} may_assign={@me.duties.has(:train)}/>
       }

@@ -61,7 +61,9 @@ view StationLink(summary: Summary) {
   <span class="row">
     <a class="row-link" href="/procedures/{summary.id}">{summary.details.name}</a>
     if summary.has_draft { <span class="badge primary">{translate("Draft")}</span> }
-    if summary.coming is some(coming) { <span class="badge primary coming-badge">{brief_coming_text(coming)}</span> }
+    if summary.coming is some(coming) {
+      <span class="badge primary coming-badge">{brief_coming_text(coming)}</span>
+    }
     if summary.is_retired { <span class="badge">{translate("Retired")}</span> }
   </span>
 }

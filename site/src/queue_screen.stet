@@ -31,7 +31,11 @@ view QueueScreen() at "/demonstrations" in Shell {
     <section class="needed-ahead stack">
       <hgroup>
         <h2>{translate("Needed ahead")}</h2>
-        <p>{translate("These people need a demonstration for a coming revision. The soonest comes first.")}</p>
+        <p>
+          {translate(
+            "These people need a demonstration for a coming revision. The soonest comes first."
+          )}
+        </p>
       </hgroup>
       <QueueTable posts={@waiting.ahead.filter_map(as_foretold)} is_ahead={true}/>
     </section>
@@ -49,9 +53,17 @@ view QueueTable(posts: List<Post>, is_ahead: Bool) {
     column("person_name", translate("Person")),
     column("station.name", translate("Station"), filter: true),
     column("progress.current", translate("Revision"), searchable: false),
-    column("progress.standing", if is_ahead { translate("Would be") } else { translate("Standing") }, searchable: false),
+    column(
+      "progress.standing",
+      if is_ahead { translate("Would be") } else { translate("Standing") },
+      searchable: false,
+    ),
     column("changes", translate("To catch up on"), has_data: false),
-    column("asked_at", if is_ahead { translate("Asked for a trainer") } else { translate("Ready since") }, searchable: false),
+    column(
+      "asked_at",
+      if is_ahead { translate("Asked for a trainer") } else { translate("Ready since") },
+      searchable: false,
+    ),
   ]
   live table = data_table.table(posts, post => "{post.person_id}/{post.station_id}", @columns)
 

@@ -62,7 +62,10 @@ view Review(bench: Workbench) {
         if @is_for_later {
           <form class="stack" on.submit={await publish_for_later(@decision.seen, form)}>
             <TimeField/>
-            <Effects heading={translate("When it takes effect, unless they train first")} effects={bench.effects}/>
+            <Effects
+              heading={translate("When it takes effect, unless they train first")}
+              effects={bench.effects}
+            />
             <button class="primary">{say(:publish(@proposal.number))}</button>
           </form>
         } else {
@@ -94,7 +97,12 @@ view WhenChoice(edit is_for_later: Bool) {
   <fieldset>
     <legend>{translate("It takes effect")}</legend>
     <label>
-      <input type="radio" name="when" checked={not @is_for_later} on.change={@is_for_later = false}/>
+      <input
+        type="radio"
+        name="when"
+        checked={not @is_for_later}
+        on.change={@is_for_later = false}
+      />
       {translate("Now")}
     </label>
     <label>

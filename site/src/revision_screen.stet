@@ -21,11 +21,15 @@ view RevisionScreen(id: Text, number: Int) at "/procedures/{id}/revisions/{numbe
       <h1>{say(:revision(number))}</h1>
       <p><a href="/procedures/{id}">{@shown.station.name}</a>" · {@shown.station.code}"</p>
     </hgroup>
-    if @publication.stage is :coming and @me.duties.has(:write_procedures) { <PlanChanges station_id={id}/> }
+    if @publication.stage is :coming and @me.duties.has(:write_procedures) {
+      <PlanChanges station_id={id}/>
+    }
   </header>
   <StageNotice publication={@publication}/>
   <div class="stack">
-    if @publication.follows > 0 { <h2>{say(:changes_between(@publication.follows, number))}</h2> }
+    if @publication.follows > 0 {
+      <h2>{say(:changes_between(@publication.follows, number))}</h2>
+    }
     if not @publication.note.is_blank() { <blockquote>{@publication.note}</blockquote> }
     <StepList lines={@shown.lines}/>
   </div>
@@ -33,6 +37,7 @@ view RevisionScreen(id: Text, number: Int) at "/procedures/{id}/revisions/{numbe
 
 pub view StageNotice(publication: Publication) {
   Publication { number, takes_effect_at, .. } = publication
+
   match publication.stage {
     :coming => <Announcement coming={Coming { number, takes_effect_at }}/>
     :withdrawn => <p class="alert danger">{say(:withdrawn(number))}</p>

@@ -89,7 +89,9 @@ view AheadPart(post: Post, ahead: Ahead) {
   <div class="ahead">
     <small>{coming_text(Coming { number: @number, takes_effect_at: ahead.takes_effect_at })}</small>
     <b>{ahead_text(ahead.progress.standing, ahead.progress.learned == @number)}</b>
-    if ahead.asked_at is not none { <span class="muted">{translate("Waiting for a trainer")}</span> }
+    if ahead.asked_at is not none {
+      <span class="muted">{translate("Waiting for a trainer")}</span>
+    }
     <a class="button" href={ahead_address(post, ahead)}>{say(:open_revision(@number))}</a>
   </div>
 }
