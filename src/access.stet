@@ -49,6 +49,13 @@ pub spec fn may_see(user: User, person_id: Str) -> Bool {
   person_id == user.id or roles.with_rank(user.role) is not :operator
 }
 
+// The rules make each entry its own person's, but a proof starts from any rows.
+pub spec fn may_see_record(db: State, user: User, person_id: Str, station_id: Str) -> Bool {
+  may_see(user, person_id) and every number in 1..=db.record_size(person_id, station_id) {
+    may_see(user, db.entries.row((person_id, station_id, number))?.owner else person_id)
+  }
+}
+
 fn permit_training_of(user: User, person_id: Str) {
   if user.id != person_id { permit(user, :oversee) }
 }
@@ -83,10 +90,17 @@ pub fn entry(user: User, stored: Private<Entry>) -> Entry {
 // The highest revision that someone has learned, of those that count when they're judged `by` this.
 pub fn learned(db: State, user: User, person_id: Str, station_id: Str, by: Int) -> Int? {
   claim if succeeds { result == db.learned(person_id, station_id, by) }
+  claim succeeds == may_see_record(db, user, person_id, station_id)
 
   permit_training_of(user, person_id)
   var highest: Int? = none
   for number in 1..=db.entries.count_under((person_id, station_id)) {
+    invariant highest
+      == state.highest(db.entries, db.schedules, person_id, station_id, number - 1, by)
+    invariant every done in 1..number {
+      may_see(user, db.entries.row((person_id, station_id, done))?.owner else person_id)
+    }
+
     stored = db.entries.get((person_id, station_id, number)) else continue
     highest = db.learn(station_id, by, highest, entry(user, stored))
   }

@@ -9,6 +9,7 @@ import ../share/steps { Step }
 import ./access
 import ./roles
 import ./schedules
+import ./standing_proofs
 import ./state { Coming, Revision, SavedDraft, Schedule, State, StationDetails }
 
 pub type ProcedureDraft = state.ProcedureDraft
@@ -19,7 +20,13 @@ pub data Proposal { station_id: Text, number: Int, draft: ProcedureDraft }
 // What a revision would do to one of the station's crew, if it took effect now.
 pub data Effect { key person_id: Text, name: Text, now: Standing, afterward: Standing }
 
-pub spec fn Effect.is_true_of(self, db: State, station_id: Str, number: Int, proposed: [Step]) -> Bool {
+pub spec fn Effect.is_true_of(
+  self,
+  db: State,
+  station_id: Str,
+  number: Int,
+  proposed: [Step],
+) -> Bool {
   known = db.saved_if_learned(station_id, db.learned(@person_id, station_id, number))
   db.is_standing(@now, station_id, db.learned_today(@person_id, station_id), db.current(station_id))
     and standing.is_standing(@afterward, known, proposed)
@@ -47,7 +54,14 @@ pub data Workbench {
 
 export query open(user: User, db: State, station_id: Text) -> Workbench {
   claim if succeeds {
-    every effect in result.effects { effect.is_true_of(db, station_id, result.proposal.number, steps.tidy_all(result.proposal.draft.steps)) }
+    every effect in result.effects {
+      effect.is_true_of(
+        db,
+        station_id,
+        result.proposal.number,
+        steps.tidy_all(result.proposal.draft.steps),
+      )
+    }
   }
 
   claim if succeeds { covers_crew(result.effects, db, station_id) }
@@ -60,7 +74,13 @@ export query open(user: User, db: State, station_id: Text) -> Workbench {
     published: db.current_steps(station_id),
     proposal,
     saved_at: access.draft(db, user, station_id)?.saved_at,
-    effects: effects_of(db, user, station_id, proposal.number, steps.tidy_all(proposal.draft.steps)),
+    effects: effects_of(
+      db,
+      user,
+      station_id,
+      proposal.number,
+      steps.tidy_all(proposal.draft.steps),
+    ),
   }
 }
 
@@ -101,19 +121,30 @@ export mutation publish_for_later(
   spec reviewed = seen.value
   claim if succeeds {
     is_published(old db, db, reviewed)
-      and db.coming(reviewed.station_id) is some(coming)
-      and (coming.number, coming.takes_effect_at) == (reviewed.number, takes_effect_at)
+      and db.schedules.row((reviewed.station_id, reviewed.number)) is some(schedule)
+      and schedule.stage is :coming
+      and schedule.timing.takes_effect_at == takes_effect_at
   }
 
-  claim succeeds
-    == (may_publish(old db, user, reviewed) and reviewed.number > 1 and takes_effect_at > (old tx).now)
+  claim if succeeds { standing_proofs.keeps_standings(old db, db) }
 
+  claim succeeds
+    == (may_publish(old db, user, reviewed)
+      and reviewed.number > 1
+      and takes_effect_at > (old tx).now)
+
+  spec before = db
   Proposal { station_id, number, .. } = seen.value
   publish_draft(edit db, user, tx, seen)
-  if number == 1 { fail calls.invalid("A station's first revision takes effect at once.") }
-  db.schedules.put((station_id, number), Schedule {
+  if number == 1 {
+    fail calls.invalid("A station's first revision takes effect at once.")
+  }
+
+  db.schedules.insert((station_id, number), Schedule {
     timing: schedules.future_timing(tx, takes_effect_at),
   })
+
+  proof standing_proofs.after_planning(before, db, (station_id, number))
 }
 
 spec fn is_published(before: State, after: State, reviewed: Proposal) -> Bool {
@@ -146,7 +177,9 @@ fn publish_draft(edit db: State, user: User, tx: Tx, seen: Seen<Proposal>) {
 
 fn check_none_is_coming(db: State, station_id: Str) {
   if db.coming(station_id) is not none {
-    fail calls.invalid("A revision is coming, so this station's draft can't be written or published.")
+    fail calls.invalid(
+      "A revision is coming, so this station's draft can't be written or published."
+    )
   }
 }
 
@@ -174,7 +207,13 @@ fn proposal_for(db: State, user: User, station_id: Str) -> Proposal {
 }
 
 // Each person is judged from the revision that they learned, which may not be the current one.
-pub fn effects_of(db: State, user: User, station_id: Str, number: Int, proposed: [Step]) -> List<Effect> {
+pub fn effects_of(
+  db: State,
+  user: User,
+  station_id: Str,
+  number: Int,
+  proposed: [Step],
+) -> List<Effect> {
   claim if succeeds {
     every effect in result { effect.is_true_of(db, station_id, number, proposed) }
   }

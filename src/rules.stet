@@ -130,7 +130,8 @@ fn follows(before: Schedule, after: Schedule, is_engineer: Bool, tx: saved_state
     return after == Schedule { ..before, stage: :in_effect }
   }
 
-  if after.withdrawal is some(withdrawal) {
+  if after.stage is :withdrawn {
+    withdrawal = after.withdrawal else return false
     return is_engineer
       and not withdrawal.reason.is_blank()
       and withdrawal.author_id == tx.user_id
@@ -143,7 +144,7 @@ fn follows(before: Schedule, after: Schedule, is_engineer: Bool, tx: saved_state
   is_engineer
     and timing.is_set_by(tx)
     and timing.takes_effect_at >= tx.now
-    and after == Schedule { timing, earlier: before.earlier + [before.timing], stage }
+    and after == Schedule { ..before, timing, earlier: before.earlier + [before.timing], stage }
 }
 
 fn Timing.is_set_by(self, tx: saved_state.Tx) -> Bool {
@@ -151,9 +152,13 @@ fn Timing.is_set_by(self, tx: saved_state.Tx) -> Bool {
 }
 
 fn State.learned_before(self, key: EntryKey, by: Int) -> Int? {
+  claim result == highest(@entries, @schedules, key.0, key.1, key.2 - 1, by)
+
   (person_id, station_id, end) = key
   var learned: Int? = none
   for number in 1..end {
+    invariant learned == highest(@entries, @schedules, person_id, station_id, number - 1, by)
+
     entry = opened(@entries.get((person_id, station_id, number))) else continue
     learned = @learn(station_id, by, learned, entry)
   }

@@ -5,6 +5,8 @@ import server/jobs
 import server/rules
 import ./access
 import ./drafting { Effect }
+import ./roles
+import ./standing_proofs { is_as_foretold, keeps_standings }
 import ./state {
   Coming, database, ProcedureDraft, RevisionKey, SavedDraft, Schedule, State, Timing, Withdrawal,
 }
@@ -24,6 +26,14 @@ pub data Recall { plan: Plan, signed_count: Int }
 pub data Outlook { start: Start, recall: Recall, effects: List<Effect> }
 
 export query outlook(user: User, db: State, station_id: Text) -> Outlook? {
+  claim if succeeds and result is some(shown) {
+    db.coming(station_id) is some(coming)
+      and drafting.covers_crew(shown.effects, db, station_id)
+      and every effect in shown.effects {
+        effect.is_true_of(db, station_id, coming.number, db.saved(station_id, coming.number))
+      }
+  }
+
   access.permit(user, :write_procedures)
   plan = Plan { station_id, coming: try db.coming(station_id) }
   effects = effects_of(db, user, plan)
@@ -37,16 +47,32 @@ export mutation move(
   seen: Seen<Plan>,
   takes_effect_at: Moment,
 ) {
+  claim if succeeds { keeps_standings(old db, db) }
+  claim if succeeds {
+    db.schedules.row(seen.value.key())?.timing.takes_effect_at == takes_effect_at
+  }
+
+  claim succeeds
+    == (roles.with_rank(user.role) is :engineer | :admin
+      and (old db).coming(seen.value.station_id) == seen.value.coming
+      and min(seen.value.coming.takes_effect_at, takes_effect_at) > (old tx).now)
+
+  spec before = db
   (plan, schedule) = open_plan(db, user, tx, seen.value)
   seen.check_unchanged(plan)
   db.schedules.put(plan.key(), schedule.retimed(future_timing(tx, takes_effect_at)))
+  proof standing_proofs.after_planning(before, db, plan.key())
 }
 
 export mutation start_now(user: User, edit db: State, edit tx: Tx, seen: Seen<Start>) {
+  claim if succeeds { is_as_foretold(old db, db, seen.value.plan.key()) }
+
+  spec before = db
   (plan, schedule) = open_plan(db, user, tx, seen.value.plan)
   seen.check_unchanged(start_of(plan, effects_of(db, user, plan)))
   now = Timing { takes_effect_at: tx.now, setter_id: tx.user_id, set_at: tx.now }
   db.schedules.put(plan.key(), Schedule { ..schedule.retimed(now), stage: :in_effect })
+  proof standing_proofs.after_taking_effect(before, db, plan.key())
 }
 
 export mutation withdraw(
@@ -56,6 +82,16 @@ export mutation withdraw(
   seen: Seen<Recall>,
   reason: Note,
 ) {
+  spec key = seen.value.plan.key()
+  claim if succeeds { keeps_standings(old db, db) }
+  claim if succeeds {
+    db.schedules.row(key)?.stage is some(:withdrawn)
+      and db.revisions.row(key) is some(withdrawn)
+      and db.drafts.row(key.0)?.content
+        == ProcedureDraft { steps: withdrawn.steps, note: withdrawn.note }
+  }
+
+  spec before = db
   (plan, schedule) = open_plan(db, user, tx, seen.value.plan)
   seen.check_unchanged(recall_of(db, user, plan))
   if reason.is_blank() {
@@ -69,6 +105,8 @@ export mutation withdraw(
     content: ProcedureDraft { steps: revision.steps, note: revision.note },
     saved_at: tx.now,
   })
+
+  proof standing_proofs.after_planning(before, db, key)
 }
 
 fn Plan.key(self) -> RevisionKey { (@station_id, @coming.number) }
@@ -133,9 +171,19 @@ pub fn catch_up() {
 }
 
 fn take_effect_if_due(edit db: State, edit tx: Tx, key: RevisionKey) {
+  claim if old db.coming(key.0) is some(coming) and coming.number == key.1 {
+    if coming.takes_effect_at <= (old tx).now {
+      is_as_foretold(old db, db, key)
+    } else {
+      identical(db, old db)
+    }
+  }
+
+  spec before = db
   schedule = db.schedules.get(key) else return
   if schedule.stage is :coming and schedule.timing.takes_effect_at <= tx.now {
     tx.allow_when_full()  // since it may stop people from running a station
     db.schedules.put(key, Schedule { ..schedule, stage: :in_effect })
+    proof standing_proofs.after_taking_effect(before, db, key)
   }
 }

@@ -5,6 +5,7 @@ import server/private_rows { Private }
 import ../share/standing { Due }
 import ./access
 import ./roles
+import ./standing_proofs { keeps_standings }
 import ./state { Assignment, Entry, EntryKind, Request, State }
 import ./training { Sheet }
 
@@ -12,12 +13,15 @@ pub type Note = state.Note
 
 export mutation confirm_reading(user: User, edit db: State, edit tx: Tx, seen: Seen<Sheet>) {
   claim if succeeds { is_recorded(old db, db, seen.value, :reading) }
+  claim if succeeds and is_ahead(old db, seen.value) { keeps_standings(old db, db) }
   claim succeeds == (user.id == seen.value.person_id and is_due(old db, user, seen.value, :reading))
 
+  spec before = db
   access.permit_self(user, seen.value.person_id)
   check_due(db, user, seen, :reading)
   add_entry(edit db, tx, seen.value, :reading, "")
   end_met_requests(edit db, seen.value)
+  proof standing_proofs.after_signing(before, db, seen.value.person_id, seen.value.station_id)
 }
 
 export mutation record_demonstration(
@@ -30,13 +34,16 @@ export mutation record_demonstration(
   spec is_witness =
     roles.with_rank(user.role) is :trainer | :admin and user.id != seen.value.person_id
   claim if succeeds { is_recorded(old db, db, seen.value, :demonstration) }
+  claim if succeeds and is_ahead(old db, seen.value) { keeps_standings(old db, db) }
   claim succeeds == (is_witness and is_due(old db, user, seen.value, :demonstration))
 
+  spec before = db
   sheet = seen.value
   access.permit_witness(user, sheet.person_id)
   check_due(db, user, seen, :demonstration)
   add_entry(edit db, tx, sheet, :demonstration, note)
   end_met_requests(edit db, sheet)
+  proof standing_proofs.after_signing(before, db, sheet.person_id, sheet.station_id)
 }
 
 // After signing off one revision, they may still be waiting to show another.
@@ -114,6 +121,10 @@ spec fn is_recorded(before: State, after: State, sheet: Sheet, kind: EntryKind) 
     and entry.revision == revision
 }
 
+spec fn is_ahead(db: State, sheet: Sheet) -> Bool {
+  sheet.revision > 0 and db.stage(sheet.station_id, sheet.revision) is :coming
+}
+
 // Whether the record is as it was when the sheet was shown, and this sign-off is what it needs.
 spec fn is_due(db: State, user: User, sheet: Sheet, wanted: Due) -> Bool {
   Sheet { person_id, station_id, revision, entry_count } = sheet
@@ -121,20 +132,21 @@ spec fn is_due(db: State, user: User, sheet: Sheet, wanted: Due) -> Bool {
   db.is_assigned(person_id, station_id)
     and entry_count == db.record_size(person_id, station_id)
     and db.due(station_id, learned, revision) == wanted
-    and access.may_see(
-      user,
-      db.entries.row((person_id, station_id, entry_count))?.owner else person_id,
-    )
+    and access.may_see_record(db, user, person_id, station_id)
 }
 
 pub fn add_entry(edit db: State, tx: Tx, sheet: Sheet, kind: EntryKind, note: Note) {
   claim is_recorded(old db, db, sheet, kind)
   claim db.last_entry(sheet.person_id, sheet.station_id)?.signer_id == tx.user_id
+  claim standing_proofs.keeps_earlier_entries(old db, db, sheet.person_id, sheet.station_id)
+  claim identical(db.schedules, old db.schedules) and identical(db.revisions, old db.revisions)
 
+  spec before = db
   Sheet { person_id, station_id, revision, .. } = sheet
   number = db.entries.count_under((person_id, station_id)) + 1
   entry = Entry { kind, revision, signer_id: tx.user_id, signed_at: tx.now, note }
   db.entries.insert((person_id, station_id, number), Private(person_id, entry))
+  proof standing_proofs.after_entry(before, db, person_id, station_id)
 }
 
 fn check_due(db: State, user: User, seen: Seen<Sheet>, wanted: Due) {

@@ -252,6 +252,11 @@ pub spec fn State.is_standing(
   standing.is_standing(found, @saved_if_learned(station_id, learned), @saved(station_id, by))
 }
 
+// Whether this is someone's standing, as the board shows it, when they're judged `by` a revision.
+pub spec fn State.stands(self, found: Standing, person_id: Str, station_id: Str, by: Int) -> Bool {
+  @is_standing(found, station_id, @learned(person_id, station_id, by), by)
+}
+
 // Claims read the revisions by these, so that they don't share a slip with `steps_of` and the like.
 pub spec fn State.saved(self, station_id: Str, number: Int) -> List<Step> {
   if @revisions.row((station_id, number)) is some(revision) { revision.steps } else { [] }
@@ -262,11 +267,17 @@ pub spec fn State.saved_if_learned(self, station_id: Str, learned: Int?) -> List
 }
 
 // Revisions are numbered with no gaps, so the last one's number is their count.
+pub spec fn State.last(self, station_id: Str) -> Int {
+  min(@revisions.count_in(:under(station_id)), Int.max_value())  // so that it fits a key
+}
+
 pub spec fn State.current(self, station_id: Str) -> Int {
-  last_in_effect(@schedules, station_id, @revisions.count_under(station_id))
+  last_in_effect(@schedules, station_id, @last(station_id))
 }
 
 pub spec fn last_in_effect(schedules: Schedules, station_id: Str, number: Int) -> Int {
+  claim result == 0 or (1 <= result <= number and has_taken_effect(schedules, station_id, result))
+
   if number <= 0 { return 0 }
   if has_taken_effect(schedules, station_id, number) { return number }
   last_in_effect(schedules, station_id, number - 1)
@@ -289,22 +300,39 @@ pub spec fn State.last_entry(self, person_id: Str, station_id: Str) -> Entry? {
 }
 
 pub spec fn State.learned(self, person_id: Str, station_id: Str, by: Int) -> Int? {
-  highest(@entries, @schedules, (person_id, station_id, @record_size(person_id, station_id)), by)
+  highest(@entries, @schedules, person_id, station_id, @record_size(person_id, station_id), by)
 }
 
 pub spec fn State.learned_today(self, person_id: Str, station_id: Str) -> Int? {
   @learned(person_id, station_id, @current(station_id))
 }
 
-// The highest revision that counts, in a record up to its `last` entry and since any revocation.
-pub spec fn highest(entries: Entries, schedules: Schedules, last: EntryKey, by: Int) -> Int? {
-  (person_id, station_id, number) = last
-  if number <= 0 { return none }
-  earlier = highest(entries, schedules, (person_id, station_id, number - 1), by)
-  entry = opened(entries.row(last)) else return earlier
+// The highest revision that counts, in a record's first `size` entries and since any revocation.
+pub spec fn highest(
+  entries: Entries,
+  schedules: Schedules,
+  person_id: Str,
+  station_id: Str,
+  size: Int,
+  by: Int,
+) -> Int? {
+  claim if result is some(revision) { counts(schedules, station_id, revision, by) }
+  claim if result is some(revision) { Int.min_value() <= revision <= Int.max_value() }
+
+  if size <= 0 { return none }
+  earlier = highest(entries, schedules, person_id, station_id, size - 1, by)
+  entry = entry_at(entries, person_id, station_id, size) else return earlier
   if entry.kind is :revocation { return none }
   if not counts(schedules, station_id, entry.revision, by) { return earlier }
   if earlier is some(known) and known > entry.revision { known } else { entry.revision }
+}
+
+pub spec fn entry_at(entries: Entries, person_id: Str, station_id: Str, number: Int) -> Entry? {
+  if 1 <= number <= Int.max_value() {
+    opened(entries.row((person_id, station_id, number)))
+  } else {
+    none
+  }
 }
 
 pub spec fn counts(schedules: Schedules, station_id: Str, revision: Int, by: Int) -> Bool {

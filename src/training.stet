@@ -185,9 +185,16 @@ fn reasons_between(db: State, station_id: Str, since: Int, until: Int) -> List<R
 }
 
 fn training_of(db: State, user: User, person_id: Str) -> Training {
+  claim if succeeds { result.lists_stations_of(db, person_id) }
+
+  assignments = db.assignments.all().under(person_id).keys()
+  prove every station_id: Text {
+    if db.assignments.has((person_id, station_id)) { assignments.has((person_id, station_id)) }
+  }
+
   Training {
     name: access.trainee(db, user, person_id).name,
-    posts: posts.gather(db, user, db.assignments.all().under(person_id).keys()),
+    posts: posts.gather(db, user, assignments),
     record: newest_first(db, user, db.entries.all().under(person_id).to_list()),
   }
 }
@@ -205,7 +212,8 @@ fn shown_entry(db: State, key: EntryKey, entry: Entry) -> ShownEntry {
     station: access.station(db, station_id).details,
     kind: entry.kind,
     revision: entry.revision,
-    is_withdrawn: entry.kind is not :revocation and db.stage(station_id, entry.revision) is :withdrawn,
+    is_withdrawn: entry.kind is not :revocation
+      and db.stage(station_id, entry.revision) is :withdrawn,
     signer: db.name_of(entry.signer_id),
     signed_at: entry.signed_at,
     note: entry.note,
