@@ -83,6 +83,7 @@ Nobody joins without an invitation, and a visitor sees nothing but the sign-in f
 - Putting a revision into effect now is refused if whom it would suspend has changed since that was shown. So is withdrawing it, if the number who have signed it off has changed.
 - A withdrawal needs a reason, which everyone can read. The revision keeps its number, its steps and note become the draft, and lessons leave out its note. Its sign-offs stay in the records and the spreadsheet, marked. The next revision is reviewed against the current one.
 - A retired station's coming revision takes effect like any other.
+- Taking effect is saved, so setting the server's clock back doesn't undo it. If a full or broken disk keeps it from being saved, every screen warns of that until it is, and the revision still can't be moved or withdrawn.
 - The sample factory loads only while there are no stations. Like any other records, its revisions and sign-offs can't be erased.
 - Pasting a procedure replaces the draft's steps, and each step that's recognized keeps its critical mark. That's the draft's mark, or the current revision's if the draft no longer has the step.
 - A retired station leaves the board and takes no sign-offs, and keeps its revisions, crew and records for if it's put back in service. Its procedure can still be revised, and the review says whom that would suspend. No two stations share a code, but codes that only look alike are different, as with "É" typed as one character or two, or with an invisible character.

@@ -2,7 +2,9 @@
 
 A training board for a cosmetics line, in Portuguese and English. The name means "up to date".
 
-Engineers publish revisions of each station's procedure, and see first whom one would suspend. Each operator is shown just the steps that were added, removed, reworded or moved since they last learned it. They confirm ordinary changes by reading, and a critical change stops them until a trainer has watched a demonstration. The board shows who may run what, and the records download as a spreadsheet. NOTES.md has the rules, and the questions that are still open.
+Engineers publish revisions of each station's procedure, and see first whom one would suspend. Each operator is shown just the steps that were added, removed, reworded or moved since they last learned it. They confirm ordinary changes by reading, and a critical change stops them until a trainer has watched a demonstration. The board shows who may run what, and the records download as a spreadsheet.
+
+A revision can be published for a later time, so that the crew can train first. Until then the board foretells each standing and counts who is ready, and from that revision's own screen an engineer can move it, put it into effect or withdraw it. NOTES.md has the rules, and the questions that are still open.
 
 ## Starting it
 It's written in Stet, and needs Node 22.15 or later.
@@ -71,17 +73,27 @@ A proof covers the calls that return, and takes the store's own code on trust.
 - Nobody witnesses their own demonstration, confirms another person's reading, or signs in another's name.
 - Only a trainer or an admin witnesses, revokes or assigns. Only an engineer or an admin changes stations and drafts, or publishes.
 - No revision and no entry in a training record is ever changed or erased, and revisions are numbered with no gaps.
-- A demonstration is for a revision that exists, and is later than the one last learned.
-- A reading is saved only if there are changes since the revision last learned, none of them is critical, and it doesn't clear someone who wasn't cleared.
+- Only an engineer or an admin sets a revision's time, moves it or withdraws it, in their own name and before its time has come. No time is set in the past, a first revision gets none, and a withdrawal has a reason.
+- A revision doesn't take effect before the time that was last set. Once it has, or has been withdrawn, that's final. Every time that was set is kept.
+- While a station's revision is coming, no draft of it is saved and no other revision is published.
+- A demonstration is for a revision that exists and isn't withdrawn, and is later than the highest learned. For any but the coming revision, that leaves out a sign-off ahead.
+- A reading is saved only if there are changes since that highest revision, none of them is critical, and it doesn't clear someone who wasn't cleared.
 
 That only an admin changes someone else's profile is checked on every change, and isn't proved. It's proved, in src/people.stet, that an invitation changes no profile that's already there.
 
 **About sign-offs and standings** (src/sign_offs.stet, state.stet, posts.stet, board.stet, training.stet and drafting.stet).
 - A lesson's sheet names the revision whose steps it shows, and a sign-off is saved for the sheet's revision, even if another has since been published. Only signing off, revoking and loading the sample can make an entry. That the page sends back the sheet that it showed is only tested.
 - A sign-off is accepted exactly when it's by the right person, the trainee is assigned, their record hasn't changed since the sheet was shown, and it's the kind that's due.
-- A standing comes from one comparison, of the revision in the person's last entry with the newest, which is found by counting and so rests on there being no gaps. A lesson on a later revision compares the learned one with that. Someone with no entry, or whose last is a revocation, is never cleared.
+- A standing comes from one comparison, of the current revision with the highest that the person has signed off since any revocation, among those that have taken effect. The current one is the last to have taken effect, which is found by counting and so rests on there being no gaps. A lesson on a later revision compares the learned one with that. Someone with no entry, or whose last is a revocation, is never cleared, today or ahead.
 - The board, the trainers' queue, a person's list, a lesson and a draft's review all give that standing. The board and the list leave out no assignment, the queue leaves out nobody who isn't cleared, and a review leaves out none of the station's crew who still work here. Which assignments have lapsed is only tested, and so is that these queries answer at all.
-- Publishing saves the draft that was reviewed, once it's tidied, under the number that was shown. It's accepted exactly when an engineer or an admin sends the station's current draft, and that has a step.
+- Publishing saves the draft that was reviewed, once it's tidied, under the number that was shown. It's accepted exactly when an engineer or an admin sends the station's current draft, that has a step, and no revision is coming. For later, it also takes a future time and a revision that isn't the first.
+
+**About coming revisions** (src/standing_proofs.stet, schedules.stet and the files above).
+- Publishing for later, moving, signing ahead and withdrawing change nobody's standing at any station.
+- When the coming revision takes effect, at its time or by hand, it becomes current and everyone gets the standing that was foretold just before. The board, the queue, a person's list and the question before putting it into effect all foretell that one, and the queue leaves out nobody who isn't ready.
+- A withdrawn revision is never current or coming, and no standing rests on a sign-off of it. Its steps and note become the draft.
+- A move is accepted exactly when an engineer or an admin sends the plan as it stands, and both the old time and the new are in the future.
+- It's only tested that the server acts when the time comes or as it starts, that withdrawing and putting into effect are accepted when they should be, and that the counts, the order of the queue and the history are right.
 
 **About a comparison** (share/comparison.stet, and the files that it imports). These go by each step's wording, which is its text without labels and spacing. Working that out is only tested.
 - If the wordings and the critical marks are the same, in the same order, a revision asks for nothing and shows no change. Nothing else is free, but for dropping a published run of numbers and keeping references right.
@@ -115,13 +127,14 @@ These two, in share/critical_steps.stet, don't depend on how the steps were pair
 - Pairing steps that are reworded, repeated or have references, and showing the fewest as moved. So for such steps it's only tested that ordinary changes suspend nobody, that passing a critical step does, and that references which are kept right cost nothing.
 - That no other query or mutation gives away a draft, a colleague's standing or an email address.
 - Counts of changed steps, requests for a trainer, accounts, and the spreadsheet.
-- Every screen, and what happens with races, lost replies and crashes. src/sign_offs.tests also compares the server with a plain model, on drawn revisions and stale screens.
+- Every screen, and what happens with races, lost replies and crashes. src/sign_offs.tests also compares the server with a plain model, on drawn revisions, plans and stale screens.
+- That data from before revisions could be published for later still opens, in test/old_data.py.
 
-test/largest.py runs 40 stations, with every step rewritten in every revision, through the built server. The board is worked out afresh after each save, and there it takes about 0.3 s, or 0.6 s if every step has a reference. No native speaker has read the Portuguese.
+test/largest.py runs 40 stations, with every step rewritten in every revision, through the built server. The board is worked out afresh after each save, and there it takes about 0.3 s, or 0.6 s if every step has a reference or every station has a revision coming. No native speaker has read the Portuguese.
 
 ## Finding your way
 - share/ has the comparison, which the server and the editor both use. Read steps, references, pairing, demand, comparison, standing and warnings, in that order. A file's `spec fn`s say what its claims mean, and comparison_proofs.stet has only lemmas.
-- src/ is the server. Start with state.stet, rules.stet and access.stet. Its .tests files test the screens too.
+- src/ is the server. Start with state.stet, rules.stet and access.stet, and then schedules.stet for what happens to a coming revision. Its .tests files test the screens too.
 - site/src/ is the page, and site/catalogs/pt.json is its Portuguese.
 
 The page uses Stet's look, data_table, sortable, dialog, toasts, tabs, menus, tooltips, MultiSelect and icons. It leaves out these parts:
@@ -136,5 +149,6 @@ For a hosting service, run `stet release --verify --target x86_64-linux-gnu` and
 - HOST=0.0.0.0 serves other machines, and PORT is 8080 by default. HOSTS lists the names that people call it by, separated by commas, such as notes.example.com or a router's nas.lan or nas.fritz.box. The server refuses any other, apart from an address or a local name such as localhost.
 - STET_BEHIND_PROXY=https says that a proxy in front of it handles TLS. With no proxy, as on a local network, set it to `none`. Passwords and cookies then travel unencrypted.
 - DATA is the folder that it saves in, which has to be on a disk that lasts. After the first start, set DATA_THERE=1, so that it won't start empty if that disk is missing. Back it up with `out/backup --from FOLDER --to NEW_FOLDER`, and never with cp.
+- Revisions take effect by the server's clock, so keep that right. A release from before they could be published for later won't start on data that has one.
 - ADMIN_EMAIL and ADMIN_PASSWORD add an admin. Use an address that's yours, since its mail can reset the password. If no admin can sign in, a new address adds another.
 - SMTP is the mail relay's HOST:PORT, and SMTP_LOGIN is user:password@HOST if it needs a login. MAIL_FROM is the sender's address, and SITE_URL is where a mail's links lead.

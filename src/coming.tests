@@ -122,3 +122,16 @@ test "after a reload, the review does what its choice shows" {
     expect tab.is_checked("Now") == not tab.is_visible("Date and time, in your zone")
   })
 }
+
+test "an operator reads of a coming revision in Portuguese" {
+  play(() => {
+    tab = in_sao_paulo(line_expecting(at_78).ana.client, "/account")
+    tab.click("Português")
+    tab.click("Meus postos")
+    expect words_in(tab, ".ahead > *") == [
+      "A revisão 2 está agendada. Ela entra em vigor em 8 de mar. de 2027, 06:00.",
+      "Exige demonstração",
+      "Abrir a revisão 2",
+    ]
+  })
+}
