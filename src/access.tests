@@ -172,6 +172,11 @@ test "an operator can't tell whether a colleague has signed ahead" with scenario
     _ = line.bia.client.post_call(Server.schedules.withdraw(guess, "A guess"))
     _ = line.bia.client.post_call(Server.procedures.revision(line.mixer, 2))
     _ = line.bia.client.post_call(Server.training.lesson(line.bia.id, line.mixer, 2))
+    _ = line.bia.client.post_call(renaming(line.mixer))
+    for entry_count in 1..=2 {
+      sheet = Sheet { person_id: line.ana.id, station_id: line.mixer, revision: 2, entry_count }
+      _ = line.bia.client.post_call(Server.sign_offs.confirm_reading(Seen.of(sheet)))
+    }
   })
 }
 
