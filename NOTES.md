@@ -3,8 +3,8 @@
 ## Open questions
 Each says what the app does today.
 
-1. **Who counts as having signed off a revision that's about to be withdrawn?** Everyone whose sign-off of it stands, even if they've since left or been taken off the station. One that was revoked isn't counted.
-2. **Can someone who is suspended today get ready by reading?** Yes, if the coming revision has only ordinary changes since the one that they learned, as when it undoes the critical one. They stay suspended until it takes effect.
+1. **What happens to "Also watched" once a later revision has replaced the lesson's?** It offers nobody more, since that revision is neither current nor coming. Those who were already chosen can still be recorded, for the revision on the screen, as each could be alone.
+2. **What if it's the person whose lesson it is who can no longer be recorded?** They're named like any other. The form stays for as long as someone else is chosen, and the trainer can untick them and record the rest.
 
 ## Rules that always hold
 
@@ -37,6 +37,8 @@ Nobody joins without an invitation, and a visitor sees nothing but the sign-in f
 - Nobody confirms reading for someone else, or signs in another's name.
 - A sign-off counts only for the revision that was on the screen, even if another has since been published.
 - A sign-off never takes anyone back to an earlier revision, and isn't recorded twice. Catching up on the current revision after signing ahead isn't going back.
+- Recording several people at once gives the same records and standings as recording them one at a time.
+- Either everyone who was chosen is recorded or nobody is, and nobody else ever is.
 - Nothing in a training record is ever changed or erased.
 
 ### Procedures
@@ -77,10 +79,15 @@ Nobody joins without an invitation, and a visitor sees nothing but the sign-in f
 - Each person needs an email address of their own. Inviting an address again under another name is refused.
 - An invitation can't be withdrawn once the person has a training record.
 - Someone who needs a demonstration can ask for a trainer, for the current revision, the coming one or both. A request ends once that demonstration isn't needed, and lapses when its revision is withdrawn or a later one takes effect. A trainer needn't wait for it.
+- "Also watched" offers the rest of the station's crew who need a demonstration for the lesson's revision, current or coming, and are compared from the same learned revision, or likewise from none. It never offers the trainer. They're in order of name, and those who have asked for a trainer for that revision are marked.
+- Nobody is chosen at first, and "Choose all" doesn't choose someone who joins the list afterward. The boxes are ticked once, and each person gets an ordinary entry with the same remarks and time.
+- Someone who is chosen stays chosen until the trainer unticks them, even if their record changes or they leave the crew. Until then they're marked, and recording is refused, naming them. The ticks, the remarks and the other choices are kept.
+- In English, "ready" is only said of a coming revision. Someone with a request has "asked for a trainer".
 - A trainer can revoke a qualification, with a reason, which is how a mistaken sign-off is put right. That cancels a sign-off ahead too, and is possible with only that. The person then needs a demonstration, as if they were new.
 - Signing ahead is one comparison with the highest revision that someone has learned, leaving out withdrawn ones. They're ready if they'd be cleared were the coming revision to take effect now.
+- Someone who is suspended today can get ready by reading, if the coming revision has only ordinary changes since the one that they learned, as when it undoes the critical one. They stay suspended until it takes effect.
 - The trainers' queue has today's demonstrations, and then those needed ahead, with the soonest revision first. Within each, those who have asked come first.
-- Putting a revision into effect now is refused if whom it would suspend has changed since that was shown. So is withdrawing it, if the number who have signed it off has changed.
+- Putting a revision into effect now is refused if whom it would suspend has changed since that was shown. So is withdrawing it, if the number who have signed it off has changed. That counts everyone whose sign-off of it stands, even if they've since left or been taken off the station, and not one that was revoked.
 - A withdrawal needs a reason, which everyone can read. The revision keeps its number, its steps and note become the draft, and lessons leave out its note. Its sign-offs stay in the records and the spreadsheet, marked. The next revision is reviewed against the current one.
 - A retired station's coming revision takes effect like any other.
 - Taking effect is saved, so setting the server's clock back doesn't undo it. If a full or broken disk keeps it from being saved, every screen warns of that until it is, and the revision still can't be moved or withdrawn.
