@@ -50,13 +50,13 @@ test "an open board shows at once that a revision has left a station with nobody
   })
 }
 
-test "trainers see those who are ready first, in turn, then the suspended, then the untrained" {
+test "trainers see those who have asked first, in turn, then the suspended, then the untrained" {
   play(() => {
     admin = with_sample()
     for name in ["joao", "diego"] {
       own = sample_operator(name).open_tab("/")
       own.click("Study the procedure")
-      own.click("I'm ready to demonstrate")
+      own.click("Ask for a trainer")
       wait(1m)
     }
 

@@ -111,10 +111,10 @@ test "someone can ask for a trainer for both revisions, and a demonstration meet
     line = line_expecting(at_78)
     tab = line.caio.client.open_tab("/")
     tab.click("Open revision 2")
-    tab.click("I'm ready to demonstrate")
+    tab.click("Ask for a trainer")
     expect line.requests() == ["caio 2"]
     tab.click("Open revision 1")
-    tab.click("I'm ready to demonstrate")
+    tab.click("Ask for a trainer")
     tab.click("My stations")
     expect tab.count(css(".post-card .muted", text: "Waiting for a trainer")) == 2
 
@@ -147,3 +147,25 @@ test "a request ahead ends when catching up today leaves only reading to do" {
     expect line.requests() == ["bia 3"]
   })
 }
+
+test "someone who has only asked for a trainer is never called ready" {
+  play(() => {
+    line = line_expecting(at_78)
+    for revision in [1, 2] {
+      address = "/training/{line.caio.id}/{line.mixer}/{revision}"
+      own = line.caio.client.open_tab(address)
+      expect not says_ready(own)
+      own.click("Ask for a trainer")
+      expect own.is_visible("You've asked for a trainer.") and not says_ready(own)
+      expect not says_ready(line.tina.open_tab(address))
+    }
+
+    tab = line.tina.open_tab("/demonstrations")
+    expect tab.texts(css("thead th:last-child")) == ["Asked for a trainer", "Asked for a trainer"]
+    expect not says_ready(tab)
+    tab.click("Board")
+    expect tab.is_visible("0 of 3 ready")
+  })
+}
+
+fn says_ready(tab: BrowserTab) -> Bool { tab.screen().lower_ascii().contains("ready") }

@@ -87,7 +87,7 @@ pub type Schedules = store.Table<RevisionKey, Schedule, store.InMemory, Schedule
 
 pub data Coming { number: Int, takes_effect_at: Moment }
 
-// Someone's word that they're ready for a trainer to watch them on this revision.
+// Someone has asked for a trainer to watch them on this revision.
 pub data Request { revision: Int, at: Moment }
 
 // They can ask for both the current revision and the coming one, which may be in either order.

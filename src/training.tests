@@ -53,8 +53,8 @@ test "a revision that's published while she reads doesn't replace the one on her
     expect factory.progress() == (:suspended, 2)
     tab.click("Open revision 3")
     expect tab.texts(css(".step-text")) == ["Test the pH"] and tab.count(css(".tick")) == 0
-    tab.click("I'm ready to demonstrate")
-    expect tab.is_visible("The trainers can see that you're ready.")
+    tab.click("Ask for a trainer")
+    expect tab.is_visible("You've asked for a trainer.")
   })
 }
 

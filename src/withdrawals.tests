@@ -98,7 +98,7 @@ test "a withdrawal lapses its own requests, and gives its note to the draft but 
       and edu.send(Server.drafting.open(mixer)).proposal.draft == draft
     expect line.ask(line.ana, 2) fails e and e.message == "This revision has been withdrawn."
     expect becomes_true(5s, () => tab.is_visible(notice))
-    expect not tab.is_visible("Nova cera") and not tab.is_visible("I'm ready to demonstrate")
+    expect not tab.is_visible("Nova cera") and not tab.is_visible("Ask for a trainer")
 
     revise(edu, mixer, for_15)
     lesson = edu.send(Server.training.lesson(line.ana.id, mixer, 3))

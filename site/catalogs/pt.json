@@ -258,8 +258,7 @@
   "text: Code": "Código",
   "text: Revision": "Revisão",
   "text: Published": "Publicação",
-  "text: Ready since": "Pediu instrutor",
-  "text: These people can't run a station until a trainer watches. Those who are ready come first.": "Estas pessoas só podem operar o posto depois que um instrutor observar. Quem já pediu vem primeiro.",
+  "text: These people can't run a station until a trainer watches. Those who have asked for a trainer come first.": "Estas pessoas só podem operar o posto depois que um instrutor observar. Quem já pediu vem primeiro.",
   "text: Nobody is waiting for a trainer.": "Ninguém está esperando um instrutor.",
   "text: Entry": "Registro",
   "text: Signed by": "Assinado por",
@@ -281,7 +280,7 @@
   "text: Edit the draft": "Editar o rascunho",
   "text: There's no draft to review. It may have been published or discarded.": "Não há rascunho para conferir. Ele pode ter sido publicado ou descartado.",
   "text: Once it's published": "Depois de publicar",
-  "text: Nobody will be left to run this station, so have a trainer ready.": "Não sobrará ninguém para operar este posto. Deixe um instrutor de prontidão.",
+  "text: Nobody will be left to run this station, so have a trainer on hand.": "Não sobrará ninguém para operar este posto. Deixe um instrutor de prontidão.",
   "text: Welcome": "Boas-vindas",
   "text: Sign in": "Entrar",
   "text: Your session has ended.": "Sua sessão terminou.",
@@ -298,8 +297,8 @@
   "text: Show a trainer": "Mostre a um instrutor",
   "text: You can't witness your own demonstration. Ask another trainer.": "Você não pode atestar a própria demonstração. Peça a outro instrutor.",
   "text: When you've studied the steps, let the trainers know.": "Depois de estudar os passos, avise os instrutores.",
-  "text: I'm ready to demonstrate": "Já posso demonstrar",
-  "text: The trainers can see that you're ready.": "Os instrutores já podem ver o seu pedido.",
+  "text: Ask for a trainer": "Já posso demonstrar",
+  "text: You've asked for a trainer.": "Os instrutores já podem ver o seu pedido.",
   "text: Confirm your reading": "Confirme a leitura",
   "text: Tick each change once you've read and understood it.": "Marque cada mudança depois de ler e entender.",
   "text: Witness a demonstration": "Atestar uma demonstração",

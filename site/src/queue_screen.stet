@@ -21,7 +21,7 @@ view QueueScreen() at "/demonstrations" in Shell {
       <h1>{translate("Demonstrations")}</h1>
       <p>
         {translate(
-          "These people can't run a station until a trainer watches. Those who are ready come first."
+          "These people can't run a station until a trainer watches. Those who have asked for a trainer come first."
         )}
       </p>
     </hgroup>
@@ -59,11 +59,7 @@ view QueueTable(posts: List<Post>, is_ahead: Bool) {
       searchable: false,
     ),
     column("changes", translate("To catch up on"), has_data: false),
-    column(
-      "asked_at",
-      if is_ahead { translate("Asked for a trainer") } else { translate("Ready since") },
-      searchable: false,
-    ),
+    column("asked_at", translate("Asked for a trainer"), searchable: false),
   ]
   live table = data_table.table(posts, post => "{post.person_id}/{post.station_id}", @columns)
 

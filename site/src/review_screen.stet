@@ -165,7 +165,7 @@ pub view Effects(heading: Str, effects: [Effect]) {
   </p>
   if @stopped > 0 and not effects.any(it => it.afterward.is_cleared()) {
     <p class="danger">
-      {translate("Nobody will be left to run this station, so have a trainer ready.")}
+      {translate("Nobody will be left to run this station, so have a trainer on hand.")}
     </p>
   }
   <ul class="list effects">

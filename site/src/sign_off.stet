@@ -84,10 +84,10 @@ view AskForTrainer(lesson: Lesson, is_trainer: Bool) {
     if lesson.asked_at is none {
       <p class="muted">{translate("When you've studied the steps, let the trainers know.")}</p>
       <button class="primary">
-        <Icon name={icons.hand}/>{translate("I'm ready to demonstrate")}
+        <Icon name={icons.hand}/>{translate("Ask for a trainer")}
       </button>
     } else {
-      <p class="success" role="status">{translate("The trainers can see that you're ready.")}</p>
+      <p class="success" role="status">{translate("You've asked for a trainer.")}</p>
     }
   </form>
 }
