@@ -11,7 +11,7 @@ import ./schedules { at_78, line_expecting, march, publishing_for }
 import ./roles { Role }
 import ./sign_offs
 import ./stations { StationDetails }
-import ./training { Sheet }
+import ./training { SharedLesson, Sheet }
 import ./board
 import ./crews
 import ./fixtures { Factory, as_at_first, hotter, mixed_longer, small_factory, trained_factory }
@@ -45,7 +45,9 @@ test "each role is refused just what NOTES.md's table keeps from it" with scenar
     expect_allowed(overseeing, role is not :operator)
     expect_allowed([user.post_call(Server.sign_offs.ask_for_trainer(factory.sheet(2)))], false)
 
+    shared = SharedLesson { station_id: mixer, revision: 2, learned: 1 }
     coaching = [
+      user.post_call(Server.training.classmates(shared)),
       user.post_call(factory.demonstration(2)),
       user.post_call(Server.sign_offs.revoke(factory.sheet(2), "A mistake")),
       user.post_call(Server.crews.unassign(mixer, ana_id)),
@@ -185,7 +187,7 @@ const not_for_trainers =
   "/_calls/people/* /_calls/sample/* /_calls/drafting/* /_calls/schedules/* /_calls/stations/*"
 
 const not_for_engineers = """
-  /_calls/people/* /_calls/sample/* /_calls/crews/* /_calls/sign_offs/*
+  /_calls/people/* /_calls/sample/* /_calls/crews/* /_calls/sign_offs/* /_calls/training/classmates
   except /_calls/sign_offs/confirm_reading /_calls/sign_offs/ask_for_trainer
   """
 
@@ -215,6 +217,7 @@ fn set_up_users(name: Str) -> Customer {
       "/_calls/people/*", "/_calls/board/waiting", "/_calls/training/all_records",
       "/_calls/sample/*", "/_calls/crews/*", "/_calls/sign_offs/record_demonstration",
       "/_calls/sign_offs/revoke", "/_calls/drafting/*", "/_calls/schedules/*", "/_calls/stations/*",
+      "/_calls/training/classmates",
     ],
     refused: [
       (signed_out, "/_calls/account/me"),

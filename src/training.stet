@@ -1,5 +1,6 @@
 // One person's training: their stations, what they have to catch up on, and their record.
 import fields
+import extra/text_order
 import server/backend { User }
 import server/private_rows { Private }
 import ../share/comparison { Line }
@@ -150,6 +151,41 @@ export query lesson(
     is_revocable: revocable(db, user, person_id, station_id) is not none,
     asked_at: db.asked_at(person_id, station_id, db.judged_by(station_id, revision)),
   }
+}
+
+// People have the same lesson if they're compared from the same `learned` revision, or from none.
+pub data SharedLesson { station_id: Text, revision: Int, learned: Int? }
+
+// Someone as a trainer was shown them. `entry_count` is their sheet's.
+pub data Trainee { id: Text, name: Text, entry_count: Int }
+
+pub data Classmate { trainee: Trainee, has_asked: Bool }
+
+// Everyone on the crew whose demonstration of this lesson the user could record, in order of name.
+export query classmates(user: User, db: State, shared: SharedLesson) -> List<Classmate> {
+  access.permit(user, :train)
+  SharedLesson { station_id, revision, learned } = shared
+  if db.due(station_id, learned, revision) is not :demonstration { return [] }
+
+  var found = List<Classmate>()
+  for key in db.assignments.all().keys() {
+    id = key.0
+    if key.1 != station_id or id == user.id or not has_lesson(db, user, id, shared) { continue }
+    entry_count = db.entries.count_under((id, station_id))
+    found.push(Classmate {
+      trainee: Trainee { id, name: db.name_of(id), entry_count },
+      has_asked: db.asked_at(id, station_id, revision) is not none,
+    })
+  }
+
+  text_order.sort_by(edit found, classmate => classmate.trainee.name)
+  found
+}
+
+pub fn has_lesson(db: State, user: User, person_id: Str, shared: SharedLesson) -> Bool {
+  SharedLesson { station_id, revision, learned } = shared
+  db.is_assigned(person_id, station_id)
+    and access.learned(db, user, person_id, station_id, db.judged_by(station_id, revision)) == learned
 }
 
 pub fn sheet_for(db: State, user: User, person_id: Str, station_id: Str, revision: Int) -> Sheet {
