@@ -11,7 +11,7 @@ import ./schedules { at_78, line_expecting, march, publishing_for }
 import ./roles { Role }
 import ./sign_offs
 import ./stations { StationDetails }
-import ./training { SharedLesson, Sheet }
+import ./training { SharedLesson, Sheet, Trainee }
 import ./board
 import ./crews
 import ./fixtures { Factory, as_at_first, hotter, mixed_longer, small_factory, trained_factory }
@@ -91,6 +91,14 @@ fn renaming(mixer: Str) -> ExportCall<StationDetails> {
   Server.stations.update(mixer, Edit.of(details, StationDetails { ..details, name: "Blender" }))
 }
 
+// Records a shift that has just the sheet's person, as someone who was never trained.
+fn shift_of(sheet: Sheet) -> ExportCall<()> {
+  Sheet { person_id, station_id, revision, entry_count } = sheet
+  shared = SharedLesson { station_id, revision, learned: none }
+  watched = [Trainee { id: person_id, name: "", entry_count }]
+  Server.sign_offs.record_demonstrations(shared, watched, "")
+}
+
 fn expect_allowed(replies: [Reply], is_allowed: Bool) {
   for reply in replies {
     expect reply.status() == (if is_allowed { 200 } else { 403 })
@@ -111,6 +119,8 @@ test "only an admin can tell what someone's email address is" with scenarios {
     )
 
     _ = bo.post_call(Server.crews.assign("mixer", [bo_id, "ann@example.com"]))
+    sheet = Sheet { person_id: "ann@example.com", station_id: "mixer", revision: 1, entry_count: 0 }
+    _ = bo.post_call(shift_of(sheet))
   })
 }
 
@@ -132,6 +142,8 @@ test "only engineers can tell that there's a draft" with scenarios {
       _ = outsider.post_call(Server.drafting.publish(guess))
       _ = outsider.post_call(Server.drafting.discard(guess))
       _ = outsider.post_call(Server.crews.assign(mixer, [tina_id]))
+      sheet = Sheet { person_id: tina_id, station_id: mixer, revision: 2, entry_count: 0 }
+      _ = outsider.post_call(shift_of(sheet))
     }
   })
 }
@@ -146,6 +158,8 @@ test "an operator can't tell whether a colleague is qualified" with scenarios {
     })
 
     _ = bia.post_call(renaming(factory.mixer))
+    shared = SharedLesson { station_id: factory.mixer, revision: 1, learned: none }
+    _ = bia.post_call(Server.training.classmates(shared))
 
     // A sheet has the size of its record, so a refusal could tell her whether she'd guessed that.
     for person_id in [factory.ana_id, bia_id] {
@@ -156,6 +170,7 @@ test "an operator can't tell whether a colleague is qualified" with scenarios {
         _ = bia.post_call(Server.sign_offs.ask_for_trainer(seen))
         _ = bia.post_call(Server.sign_offs.record_demonstration(seen, ""))
         _ = bia.post_call(Server.sign_offs.revoke(seen, "A guess"))
+        _ = bia.post_call(shift_of(seen.value))
       }
     }
   })
@@ -178,6 +193,7 @@ test "an operator can't tell whether a colleague has signed ahead" with scenario
     for entry_count in 1..=2 {
       sheet = Sheet { person_id: line.ana.id, station_id: line.mixer, revision: 2, entry_count }
       _ = line.bia.client.post_call(Server.sign_offs.confirm_reading(Seen.of(sheet)))
+      _ = line.bia.client.post_call(shift_of(sheet))
     }
   })
 }
@@ -217,7 +233,7 @@ fn set_up_users(name: Str) -> Customer {
       "/_calls/people/*", "/_calls/board/waiting", "/_calls/training/all_records",
       "/_calls/sample/*", "/_calls/crews/*", "/_calls/sign_offs/record_demonstration",
       "/_calls/sign_offs/revoke", "/_calls/drafting/*", "/_calls/schedules/*", "/_calls/stations/*",
-      "/_calls/training/classmates",
+      "/_calls/training/classmates", "/_calls/sign_offs/record_demonstrations",
     ],
     refused: [
       (signed_out, "/_calls/account/me"),

@@ -31,6 +31,7 @@ claim never uses private_rows.Private.new except [sign_offs.add_entry]
 claim never uses sign_offs.add_entry except [
   sign_offs.confirm_reading,
   sign_offs.record_demonstration,
+  sign_offs.record_demonstrations,
   sign_offs.revoke,
   sample.load,
 ]

@@ -1,14 +1,17 @@
 // Recording a whole shift's demonstrations at once, as the server sees it.
-import calls { Seen }
-import server/scenarios
+import calls { Edit, ExportCall, Seen }
+import tasks
+import server/scenarios { kill, start }
 import ./account { signed_in }
 import ./crews
 import ./drafting { published_station, revise }
 import ./main { play }
 import ./people { invited }
-import ./schedules { Line, Member, at_70, at_78, for_15, march, member }
+import ./plans { withdrawing }
+import ./schedules { Line, Member, at_70, at_78, for_15, go_to, march, member }
 import ./sign_offs
-import ./training { Classmate, SharedLesson }
+import ./training { Classmate, SharedLesson, Trainee }
+import ./roles
 
 with scenarios
 
@@ -95,9 +98,159 @@ test "names are put in order whatever their accents and capitals" {
   play(() => {
     Crew { line, eva, fabi, .. } = crew_of_six()
     admin = signed_in("admin")
-    _ = admin.send(Server.people.rename(eva.id, calls.Edit.of("eva", "Zélia")))
-    _ = admin.send(Server.people.rename(fabi.id, calls.Edit.of("fabi", "Érica")))
+    _ = admin.send(Server.people.rename(eva.id, Edit.of("eva", "Zélia")))
+    _ = admin.send(Server.people.rename(fabi.id, Edit.of("fabi", "Érica")))
     line.tina.send(Server.crews.assign(line.mixer, [member("gil").id]))
     expect line.names(2, none) == "Érica gil Zélia"
+  })
+}
+
+fn Line.trainees(self, revision: Int, learned: Int?) -> List<Trainee> {
+  @classmates(revision, learned).map(it => it.trainee)
+}
+
+// This is for everyone who has the lesson now.
+fn Line.recording(self, revision: Int, learned: Int?) -> ExportCall<()> {
+  watched = @trainees(revision, learned)
+  Server.sign_offs.record_demonstrations(@shared(revision, learned), watched, "Turno da manhã")
+}
+
+// The name on each entry for this revision, in order of name.
+pub fn signed(line: Line, revision: Int) -> Text {
+  entries =
+    line.tina.send(Server.training.all_records()).filter(entry => entry.revision == revision)
+  entries.map(entry => entry.person).sorted().join(" ")
+}
+
+pub fn refusal_of(names: Str) -> Text {
+  "Nothing was saved, because {names} can no longer be recorded. Untick them and try again."
+}
+
+test "each person gets an ordinary entry, all at one time, and their requests end" {
+  play(() => {
+    line = crew_of_six().line
+    (standings, before) = (line.standings(), line.tina.send(Server.training.all_records()))
+    line.tina.send(line.recording(3, 2))
+    records = line.tina.send(Server.training.all_records())
+    expect signed(line, 3) == "ana bia caio" and records[3..] == before
+    for entry in records[..3] {
+      expect (entry.kind, entry.revision, entry.signer, entry.note, entry.signed_at)
+        == (:demonstration, 3, "tina", "Turno da manhã", records[0].signed_at)
+    }
+
+    expect line.requests().is_empty() and line.standings() == standings
+    go_to(march(8, "06:00"))
+    expect line.standings() == "qualified qualified qualified suspended untrained untrained"
+  })
+}
+
+test "only a trainer or an admin records several, and never with themselves among them" {
+  play(() => {
+    role = each(roles.Role.all)
+    (line, tom) = (crew_of_six().line, member("tom", role))
+    may_train = role is :trainer | :admin
+    expect tom.client.post_call(line.recording(3, 2)).status() == if may_train { 200 } else { 403 }
+    expect signed(line, 3) == if may_train { "ana bia caio" } else { "" }
+
+    line.tina.send(Server.crews.assign(line.mixer, [tom.id]))
+    before = signed(line, 2)
+    expect tom.client.send(line.recording(2, none)) fails e and e.kind is :forbidden
+    expect signed(line, 2) == before
+  })
+}
+
+test "the refusal names everyone who can no longer be recorded, and nobody is" {
+  play(() => {
+    line = crew_of_six().line
+    call = line.recording(3, 2)
+    line.watch(line.ana, 3)
+    line.tina.send(Server.crews.unassign(line.mixer, line.caio.id))
+    expect line.tina.send(call) fails e and e.message == refusal_of("ana, caio")
+    expect signed(line, 3) == "ana"
+  })
+}
+
+test "someone whose record has changed is refused, even if they still have the same lesson" {
+  play(() => {
+    Crew { line, fabi, .. } = crew_of_six()
+    call = line.recording(3, none)
+    line.watch(fabi, 3)
+    line.tina.send(Server.sign_offs.revoke(line.sheet(fabi, 3), "Engano"))
+    expect line.tina.send(call) fails e and e.message == refusal_of("fabi")
+    line.tina.send(line.recording(3, none))
+    expect signed(line, 3) == "eva fabi fabi fabi"
+  })
+}
+
+test "someone whose invitation was withdrawn is still named" {
+  play(() => {
+    (line, admin) = (crew_of_six().line, signed_in("admin"))
+    _ = admin.send(Server.people.invite("Gil", "gil@example.com", :operator))
+    gil = admin.send(Server.people.list()).first_where(it => it.name == "Gil") else panic("invited")
+    line.tina.send(Server.crews.assign(line.mixer, [gil.id]))
+    call = line.recording(3, none)
+    admin.send(Server.people.withdraw(gil.id))
+    expect line.tina.send(call) fails e and e.message == refusal_of("Gil")
+  })
+}
+
+test "nobody is recorded twice, on another's lesson, or for what only needs reading" {
+  play(() => {
+    line = crew_of_six().line
+    (ana, davi) = (line.trainees(3, 2)[0], line.trainees(3, 1)[0])
+    before = line.tina.send(Server.training.all_records())
+    (shared, watched, message) = each<(SharedLesson, List<Trainee>, Text)>(
+      (line.shared(3, 2), [ana, ana], "Each person can only be chosen once."),
+      (line.shared(3, 2), [ana, davi], refusal_of("davi")),
+      (line.shared(3, none), [ana, davi], refusal_of("ana, davi")),
+      (line.shared(2, 1), [davi], refusal_of("davi")),
+      (line.shared(4, 2), [ana], refusal_of("ana")),
+    )
+    expect line.tina.send(Server.sign_offs.record_demonstrations(shared, watched, "")) fails e
+      and e.message == message
+    expect line.tina.send(Server.training.all_records()) == before
+  })
+}
+
+test "a recording counts for the revision that was shown, unless that has been withdrawn" {
+  play(() => {
+    line = crew_of_six().line
+    (today, ahead) = (line.recording(2, none), line.recording(3, 2))
+    line.edu.send(withdrawing(line, "Atraso"))
+    expect line.tina.send(ahead) fails e and e.message == "This revision has been withdrawn."
+    revise(line.edu, line.mixer, at_78)
+    line.tina.send(today)
+    expect line.posts().map(post => post.progress.learned else 0) == [2, 2, 2, 1, 2, 2]
+    expect signed(line, 3) == "" and signed(line, 4) == ""
+  })
+}
+
+test "of two trainers who record overlapping shifts at once, one records all and the other none" {
+  play(() => {
+    (line, tom) = (crew_of_six().line, member("tom", :trainer))
+    (shared, all) = (line.shared(3, 2), line.trainees(3, 2))
+    racers = [
+      (copy line.tina, Server.sign_offs.record_demonstrations(shared, all[..2], "")),
+      (copy tom.client, Server.sign_offs.record_demonstrations(shared, all[1..], "")),
+    ]
+
+    statuses =
+      simulate(only: [], () => tasks.map(racers, ((user, call)) => user.post_call(call).status()))
+    expect statuses.sorted() == [200, 400]
+    expect signed(line, 3) == if statuses[0] == 200 { "ana bia" } else { "bia caio" }
+  })
+}
+
+test "a shift is saved whole and once, through crashes, disk failures and a restart" {
+  set_time_limit(2m)
+  play(() => {
+    line = crew_of_six().line
+    (call, same_try) = (line.recording(3, 2), line.tina.with_header("idempotency-key", "k1"))
+    _ = simulate(() => same_try.post_call(call))
+    expect signed(line, 3)[..] is "" | "ana bia caio"
+    same_try.send(call)
+    kill()
+    start([])
+    expect signed(line, 3) == "ana bia caio"
   })
 }

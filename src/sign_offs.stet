@@ -7,7 +7,7 @@ import ./access
 import ./roles
 import ./standing_proofs { keeps_standings }
 import ./state { Assignment, Entry, EntryKind, Request, State }
-import ./training { Sheet }
+import ./training { SharedLesson, Sheet, Trainee }
 
 pub type Note = state.Note
 
@@ -44,6 +44,49 @@ export mutation record_demonstration(
   add_entry(edit db, tx, sheet, :demonstration, note)
   end_met_requests(edit db, sheet)
   proof standing_proofs.after_signing(before, db, sheet.person_id, sheet.station_id)
+}
+
+// Records everyone who was `watched`, or else nobody.
+export mutation record_demonstrations(
+  user: User,
+  edit db: State,
+  edit tx: Tx,
+  shared: SharedLesson,
+  watched: List<Trainee>,
+  note: Note,
+) {
+  check_all_due(db, user, shared, watched)
+  for trainee in watched {
+    sheet = shared.sheet_of(trainee)
+    add_entry(edit db, tx, sheet, :demonstration, note)
+    end_met_requests(edit db, sheet)
+  }
+}
+
+// They share a lesson, so one comparison does for them all.
+fn check_all_due(db: State, user: User, shared: SharedLesson, watched: [Trainee]) {
+  SharedLesson { station_id, revision, learned } = shared
+  access.permit(user, :train)
+  check_not_withdrawn(db, station_id, revision)
+  is_needed = db.due(station_id, learned, revision) is :demonstration
+  var ids = Set<Text>(), lapsed = List<Text>()
+  for trainee in watched {
+    access.permit_witness(user, trainee.id)
+    if ids.has(trainee.id) { fail calls.invalid("Each person can only be chosen once.") }
+    ids.add(trainee.id)
+
+    is_unchanged = trainee.entry_count == db.entries.count_under((trainee.id, station_id))
+    if not (is_needed and is_unchanged and training.has_lesson(db, user, trainee.id, shared)) {
+      // Someone whose invitation was withdrawn has only the name that was shown.
+      lapsed.push(db.people.get(trainee.id)?.name else trainee.name)
+    }
+  }
+
+  if not lapsed.is_empty() {
+    fail calls.invalid(
+      `Nothing was saved, because {names} can no longer be recorded. Untick them and try again.`
+    ).with_value("names", lapsed.join(", "))
+  }
 }
 
 // After signing off one revision, they may still be waiting to show another.
@@ -160,12 +203,15 @@ fn check_due(db: State, user: User, seen: Seen<Sheet>, wanted: Due) {
     fail calls.invalid("This person isn't assigned to this station.")
   }
 
+  check_not_withdrawn(db, station_id, revision)
+  due = db.due(station_id, training.learned_for(db, user, seen.value), revision)
+  if due != wanted { fail refusal(due) }
+}
+
+fn check_not_withdrawn(db: State, station_id: Str, revision: Int) {
   if db.stage(station_id, revision) is :withdrawn {
     fail calls.invalid("This revision has been withdrawn.")
   }
-
-  due = db.due(station_id, training.learned_for(db, user, seen.value), revision)
-  if due != wanted { fail refusal(due) }
 }
 
 fn check_unchanged(db: State, user: User, seen: Seen<Sheet>) {

@@ -159,6 +159,15 @@ pub data SharedLesson { station_id: Text, revision: Int, learned: Int? }
 // Someone as a trainer was shown them. `entry_count` is their sheet's.
 pub data Trainee { id: Text, name: Text, entry_count: Int }
 
+pub fn SharedLesson.sheet_of(self, trainee: Trainee) -> Sheet {
+  Sheet {
+    person_id: trainee.id,
+    station_id: @station_id,
+    revision: @revision,
+    entry_count: trainee.entry_count,
+  }
+}
+
 pub data Classmate { trainee: Trainee, has_asked: Bool }
 
 // Everyone on the crew whose demonstration of this lesson the user could record, in order of name.

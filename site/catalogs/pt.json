@@ -410,7 +410,9 @@
   "text: A procedure needs at least one step.": "Um procedimento precisa de pelo menos um passo.",
   "text: A service that this site needs isn't available. Please try again.": "Um serviço de que este site precisa está indisponível. Tente de novo.",
   "text: Another station has that code.": "Outro posto já tem esse código.",
+  "text: Each person can only be chosen once.": "Cada pessoa só pode ser escolhida uma vez.",
   "text: Each step needs an id of its own.": "Cada passo precisa de um identificador próprio.",
+  "text: Nothing was saved, because {names} can no longer be recorded. Untick them and try again.": "Nada foi salvo, pois não é mais possível registrar {names}. Desmarque e tente de novo.",
   "text: Only a trainer can do that.": "Só um instrutor pode fazer isso.",
   "text: Only an admin can do that.": "Só um administrador pode fazer isso.",
   "text: Only an engineer can work on stations and procedures.": "Só a engenharia pode alterar postos e procedimentos.",
