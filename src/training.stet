@@ -194,7 +194,8 @@ export query classmates(user: User, db: State, shared: SharedLesson) -> List<Cla
 pub fn has_lesson(db: State, user: User, person_id: Str, shared: SharedLesson) -> Bool {
   SharedLesson { station_id, revision, learned } = shared
   db.is_assigned(person_id, station_id)
-    and access.learned(db, user, person_id, station_id, db.judged_by(station_id, revision)) == learned
+    and access.learned(db, user, person_id, station_id, db.judged_by(station_id, revision))
+      == learned
 }
 
 pub fn sheet_for(db: State, user: User, person_id: Str, station_id: Str, revision: Int) -> Sheet {

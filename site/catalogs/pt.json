@@ -45,6 +45,7 @@
   "site/src/words.Say.ticked: {count} of {total} ticked": "{count} de {total} marcados",
   "site/src/words.Say.confirm_revision: Confirm revision {number}": "Confirmar a revisão {number}",
   "site/src/words.Say.witness: I watched {name} work this station by revision {number}.": "Observei {name} operar este posto conforme a revisão {number}.",
+  "site/src/words.Say.record: Record {count, plural, one {# demonstration} other {# demonstrations}}": "Registrar {count, plural, one {# demonstração} other {# demonstrações}}",
   "site/src/words.Say.signed_off: Revision {number} is signed off.": "Revisão {number} assinada.",
   "site/src/words.Say.cleared_stations: Cleared to run {count} of {total, plural, one {# station} other {# stations}}": "Pode operar {count} de {total, plural, one {# posto} other {# postos}}",
   "site/src/words.Say.changed_since: {count, plural, one {# step has} other {# steps have}} changed since revision {number}": "{count, plural, =0 {Nenhum passo mudou} one {# passo mudou} other {# passos mudaram}} desde a revisão {number}",
@@ -302,6 +303,9 @@
   "text: Confirm your reading": "Confirme a leitura",
   "text: Tick each change once you've read and understood it.": "Marque cada mudança depois de ler e entender.",
   "text: Witness a demonstration": "Atestar uma demonstração",
+  "text: Also watched": "Também observei",
+  "text: Choose all": "Escolher todos",
+  "text: Can no longer be recorded": "Não é mais possível registrar",
   "text: Remarks (optional)": "Observações (opcional)",
   "text: Record demonstration": "Registrar a demonstração",
   "text: Edit the station": "Editar o posto",

@@ -6,7 +6,8 @@ import widgets/dialog
 import widgets/toasts
 import ../../src/account { Me }
 import ../../src/sign_offs
-import ../../src/training { Lesson, Sheet }
+import ../../src/training { Lesson, SharedLesson, Sheet, Trainee }
+import ./also_watched { AlsoWatched }
 import ./words { say }
 
 pub fn may_sign(lesson: Lesson, me: Me) -> Bool {
@@ -52,20 +53,60 @@ view Reading(sheet: Sheet, ticked: Int, total: Int) {
 }
 
 view Demonstration(lesson: Lesson, ticked: Int, total: Int) {
-  live decision = calls.deciding_on(lesson.sheet)
+  var others: List<Trainee> = []
+  live sheet = lesson.sheet
+  live decision = calls.deciding_on(@sheet)
+  live shared = SharedLesson {
+    station_id: @sheet.station_id,
+    revision: @sheet.revision,
+    learned: lesson.learned,
+  }
 
-  <form
-    class="card"
-    on.submit={
-      await Server.sign_offs.record_demonstration(@decision.seen, form)
-      toasts.show(say(:signed_off(lesson.sheet.revision)), kind: :success)
+  live classmates = Server.training.classmates(@shared)
+
+  // Once a later revision is current nobody is offered, but those who were chosen still count.
+  live offered = (@classmates else []).filter(it => {
+    it.trainee.id != @sheet.person_id and lesson.current <= @sheet.revision
+  })
+
+  // A recording changes its own people's records, which may be heard of before its reply.
+  live lapsed = if @classmates is some(classmates) and not record.running {
+    @others.filter(it => not also_watched.is_among(classmates, it))
+  } else {
+    []
+  }
+
+  live has_list = not @offered.is_empty() or not @others.is_empty()
+
+  action record(note: sign_offs.Note) {
+    skip if running
+
+    if @others.is_empty() {
+      await Server.sign_offs.record_demonstration(@decision.seen, note)
+    } else {
+      own = Trainee {
+        id: @sheet.person_id,
+        name: lesson.person_name,
+        entry_count: @sheet.entry_count,
+      }
+
+      await Server.sign_offs.record_demonstrations(@shared, [own] + @others, note)
     }
-  >
+
+    toasts.show(say(:signed_off(lesson.sheet.revision)), kind: :success)
+  }
+
+  <form class="card" on.submit={record(form)}>
     <h3>{translate("Witness a demonstration")}</h3>
-    <p>{say(:witness(lesson.person_name, lesson.sheet.revision))}</p>
+    <p>{say(:witness(lesson.person_name, @sheet.revision))}</p>
+    if @has_list {
+      <AlsoWatched offered={@offered} lapsed={@lapsed} chosen={edit @others}/>
+    }
     if total > 0 { <TickCount ticked={ticked} total={total}/> }
     <label>{translate("Remarks (optional)")}<textarea name="note" rows="2"></textarea></label>
-    <button class="primary" disabled={ticked < total}>{translate("Record demonstration")}</button>
+    <button class="primary" disabled={ticked < total}>
+      {if @has_list { say(:record(@others.size + 1)) } else { translate("Record demonstration") }}
+    </button>
   </form>
 }
 

@@ -1,0 +1,208 @@
+// Choosing whom else a trainer watched, on a lesson's form.
+import test_tabs { BrowserTab, css }
+import server/scenarios { becomes_true, wait }
+import ./account { signed_in }
+import ./crews
+import ./drafting { revise }
+import ./main { play }
+import ./plans { withdrawing }
+import ./schedules { Line, Member, at_78, member }
+import ./shifts { Crew, crew_of_six, refusal_of, signed }
+import ./sign_offs
+import ./people
+
+with scenarios, test_tabs
+
+const remarks: Str = "Remarks (optional)"
+const critical_change: Str = "Watched: Aqueça a 78 °C"
+
+fn Line.open(self, who: Member, revision: Int) -> BrowserTab {
+  @tina.open_tab("/training/{who.id}/{@mixer}/{revision}")
+}
+
+fn listed(tab: BrowserTab) -> List<Text> { tab.texts(css(".also-watched label > span")) }
+
+fn chosen(tab: BrowserTab) -> List<Text> { tab.texts(css(".also-watched :checked + .name")) }
+
+fn toggle(tab: BrowserTab, name: Str) { tab.click(css(".also-watched label", showing: name)) }
+
+// Tina has chosen everyone on Ana's lesson ahead, ticked its box and typed her remarks.
+fn Line.filled_in(self) -> BrowserTab {
+  tab = @open(@ana, 3)
+  tab.click("Choose all")
+  tab.click(critical_change)
+  tab.type(remarks, "Turno da manhã")
+  tab
+}
+
+test "a trainer chooses all, ticks once, and records three demonstrations" {
+  play(() => {
+    line = crew_of_six().line
+    (standings, tab) = (line.standings(), line.open(line.ana, 3))
+    expect listed(tab) == ["bia", "caio", "Asked for a trainer"] and chosen(tab).is_empty()
+    expect tab.is_visible("Also watched") and tab.is_disabled("Record 1 demonstration")
+    tab.click("Choose all")
+    expect chosen(tab) == ["bia", "caio"] and tab.is_disabled("Record 3 demonstrations")
+    tab.click(critical_change)
+    tab.type(remarks, "Turno da manhã")
+    tab.set_network(each(:ok, :lost_reply(1)))
+    tab.click("Record 3 demonstrations")
+    expect becomes_true(45s, () => {
+      expect not tab.is_visible("Can no longer be recorded")
+      tab.is_visible("Revision 3 is signed off.")
+    })
+
+    expect tab.is_visible("Signed off ahead") and tab.count(css("aside form")) == 0
+    expect line.requests().is_empty() and line.standings() == standings
+    tab.click("Board")
+    expect tab.is_visible("3 of 6 ready")
+    tab.click("Download the records")
+    rows = tab.downloads()[0].text().lines().map(row => Text(row))
+    time = rows[1].split(',').list()[6]
+    expect rows.size == 1 + 6 + 3
+    expect rows[1..4].sorted() == ["ana", "bia", "caio"].map(name => {
+      "{name},Mixer,Mixer,3,Demonstration,tina,{time},Turno da manhã"
+    })
+  })
+}
+
+test "only those who are chosen are recorded" {
+  play(() => {
+    line = crew_of_six().line
+    tab = line.open(line.ana, 3)
+    for name in ["bia", "caio", "bia"] { toggle(tab, name) }
+    tab.click(critical_change)
+    tab.click("Record 2 demonstrations")
+    expect signed(line, 3) == "ana caio"
+    tab.click("Board")
+    expect tab.is_visible("2 of 6 ready")
+    bias = line.open(line.bia, 3)
+    expect not bias.is_visible("Also watched") and bias.is_visible("Record demonstration")
+  })
+}
+
+test "with nobody chosen, the recording is for one person, as before" {
+  play(() => {
+    line = crew_of_six().line
+    tab = line.open(line.ana, 3)
+    tab.click(critical_change)
+    tab.click("Record 1 demonstration")
+    expect signed(line, 3) == "ana" and line.requests() == ["caio 3"]
+  })
+}
+
+test "those who are trained together today then share the others' lesson ahead" {
+  play(() => {
+    Crew { line, davi, eva, .. } = crew_of_six()
+    davis = line.open(davi, 3)
+    expect not davis.is_visible("Also watched") and davis.is_visible("Record demonstration")
+
+    tab = line.open(eva, 2)
+    expect listed(tab) == ["fabi"]
+    toggle(tab, "fabi")
+    tab.click("Watched: Aqueça a 70 °C")
+    tab.click("Record 2 demonstrations")
+    expect line.standings() == "qualified qualified qualified to_read qualified qualified"
+    expect line.posts().all(post => post.is_unready())
+    expect listed(line.open(line.ana, 3)) == ["bia", "caio", "Asked for a trainer", "eva", "fabi"]
+  })
+}
+
+test "a refusal names who can't be recorded, and keeps the tick, the remarks and the choices" {
+  play(() => {
+    (line, tom, admin) = (crew_of_six().line, member("tom", :trainer), signed_in("admin"))
+    (change, others) = each(
+      (Server.sign_offs.record_demonstration(line.sheet(line.bia, 3), ""), "bia"),
+      (Server.crews.unassign(line.mixer, line.bia.id), ""),
+      (Server.people.set_disabled(line.bia.id, true), ""),
+    )
+    meddler = if others == "bia" { copy tom.client } else { admin }
+    tab = line.filled_in()
+
+    // The change comes while her recording is on its way, or the page has already heard of it.
+    if each(true, false) {
+      tab.set_network(:late_request(5s))
+      tab.click("Record 3 demonstrations")
+      meddler.send(change)
+      tab.set_network(:ok)
+    } else {
+      meddler.send(change)
+      expect becomes_true(10s, () => tab.is_visible("Can no longer be recorded"))
+      tab.click("Record 3 demonstrations")
+    }
+
+    wait(20s)
+    expect tab.is_visible(refusal_of("bia")) and signed(line, 3) == others
+    expect listed(tab) == ["bia", "Can no longer be recorded", "caio", "Asked for a trainer"]
+    expect chosen(tab) == ["bia", "caio"] and tab.is_checked(critical_change)
+    expect tab.value(remarks) == "Turno da manhã"
+
+    toggle(tab, "bia")
+    expect listed(tab) == ["caio", "Asked for a trainer"]
+    tab.click("Record 2 demonstrations")
+    expect signed(line, 3) == if others == "bia" { "ana bia caio" } else { "ana caio" }
+  })
+}
+
+test "someone who joins the list after Choose all isn't chosen" {
+  play(() => {
+    (Crew { line, eva, .. }, gil) = (crew_of_six(), member("gil"))
+    tab = line.open(eva, 2)
+    tab.click("Choose all")
+    line.tina.send(Server.crews.assign(line.mixer, [gil.id]))
+    expect becomes_true(10s, () => listed(tab) == ["fabi", "gil"])
+    expect chosen(tab) == ["fabi"]
+    tab.click("Watched: Aqueça a 70 °C")
+    tab.click("Record 2 demonstrations")
+    expect line.standings() == "qualified qualified qualified to_read qualified qualified untrained"
+  })
+}
+
+test "nobody is chosen after a reload, or on the next lesson that's opened" {
+  play(() => {
+    line = crew_of_six().line
+    tab = line.open(line.ana, 3)
+    toggle(tab, "caio")
+    if each(true, false) {
+      tab.reload()
+    } else {
+      tab.visit("/training/{line.bia.id}/{line.mixer}/3")
+    }
+
+    wait(5s)
+    expect chosen(tab).is_empty() and tab.is_visible("Record 1 demonstration")
+  })
+}
+
+test "a replaced revision offers nobody more, and those who were chosen are recorded for it" {
+  play(() => {
+    (Crew { line, eva, .. }, gil) = (crew_of_six(), member("gil"))
+    line.tina.send(Server.crews.assign(line.mixer, [gil.id]))
+    line.edu.send(withdrawing(line, "Atraso"))
+    tab = line.open(eva, 2)
+    toggle(tab, "fabi")
+    revise(line.edu, line.mixer, at_78)
+    expect becomes_true(10s, () => listed(tab) == ["fabi"])
+    expect not line.open(gil, 2).is_visible("Also watched")
+    tab.click("Watched: Aqueça a 70 °C")
+    tab.click("Record 2 demonstrations")
+    expect line.posts().map(post => post.progress.learned else 0) == [2, 2, 2, 1, 2, 2, 0]
+  })
+}
+
+test "the list, the button and the refusal are in Portuguese too" {
+  play(() => {
+    line = crew_of_six().line
+    tab = line.tina.open_tab("/training/{line.ana.id}/{line.mixer}/3?lang=pt")
+    expect tab.is_visible("Também observei") and tab.is_visible("Registrar 1 demonstração")
+    tab.click("Escolher todos")
+    tab.click(css(".step .tick"))
+    line.watch(line.bia, 3)
+    wait(5s)
+    expect listed(tab) == ["bia", "Não é mais possível registrar", "caio", "Pediu instrutor"]
+    tab.click("Registrar 3 demonstrações")
+    expect tab.is_visible(
+      "Nada foi salvo, pois não é mais possível registrar bia. Desmarque e tente de novo."
+    )
+  })
+}
