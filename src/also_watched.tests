@@ -49,7 +49,7 @@ test "a trainer chooses all, ticks once, and records three demonstrations" {
     tab.click("Record 3 demonstrations")
     expect becomes_true(45s, () => {
       expect not tab.is_visible("Can no longer be recorded")
-      tab.is_visible("Revision 3 is signed off.")
+      tab.is_visible("3 demonstrations are recorded.")
     })
 
     expect tab.is_visible("Signed off ahead") and tab.count(css("aside form")) == 0
@@ -144,6 +144,60 @@ test "a refusal names who can't be recorded, and keeps the tick, the remarks and
   })
 }
 
+test "if it's the lesson's own person who can't be recorded, the rest still can" {
+  play(() => {
+    (line, tom) = (crew_of_six().line, member("tom", :trainer))
+    (change, others) = each(
+      (Server.sign_offs.record_demonstration(line.sheet(line.ana, 3), ""), "ana"),
+      (Server.sign_offs.revoke(line.sheet(line.ana, 3), "Engano"), ""),
+      (Server.crews.unassign(line.mixer, line.ana.id), ""),
+    )
+    tab = line.filled_in()
+    tom.client.send(change)
+    wait(each(0s, 10s))
+    tab.click("Record 3 demonstrations")
+    expect tab.is_visible(refusal_of("ana")) and signed(line, 3) == others
+    expect listed(tab) == ["ana", "Can no longer be recorded", "bia", "caio", "Asked for a trainer"]
+    expect tab.is_checked(critical_change) and tab.value(remarks) == "Turno da manhã"
+
+    toggle(tab, "ana")
+    expect chosen(tab) == ["bia", "caio"] and not tab.screen().contains("I watched ana")
+    tab.click("Record 2 demonstrations")
+    expect signed(line, 3) == "{others} bia caio".trim()
+    expect tab.is_visible("2 demonstrations are recorded.")
+      and tab.count(css(".tick :checked")) == 0
+  })
+}
+
+test "someone whose record has changed can be ticked again, if they still have the lesson" {
+  play(() => {
+    Crew { line, eva, fabi, .. } = crew_of_six()
+    (who, name) = each((copy eva, "eva"), (fabi, "fabi"))
+    line.tina.send(Server.crews.assign(line.mixer, [member("gil").id]))
+    tab = line.open(eva, 2)
+    tab.click("Choose all")
+    tab.click("Watched: Aqueça a 70 °C")
+    line.watch(who, 3)
+    expect becomes_true(10s, () => tab.is_visible("Can no longer be recorded"))
+    tab.click("Record 3 demonstrations")
+    expect tab.is_visible(refusal_of(name))
+    for _ in 0..2 { toggle(tab, name) }
+    tab.click("Record 3 demonstrations")
+    expect line.standings() == "qualified qualified qualified to_read qualified qualified qualified"
+  })
+}
+
+test "the lesson follows its person's record again once nobody else is chosen" {
+  play(() => {
+    line = crew_of_six().line
+    tab = line.filled_in()
+    line.watch(line.ana, 3)
+    expect becomes_true(10s, () => tab.is_visible("Signed off ahead"))
+    for name in ["bia", "caio"] { toggle(tab, name) }
+    expect tab.count(css("aside form, .tick")) == 0
+  })
+}
+
 test "someone who joins the list after Choose all isn't chosen" {
   play(() => {
     (Crew { line, eva, .. }, gil) = (crew_of_six(), member("gil"))
@@ -158,7 +212,7 @@ test "someone who joins the list after Choose all isn't chosen" {
   })
 }
 
-test "nobody is chosen after a reload, or on the next lesson that's opened" {
+test "nobody is chosen after a reload, or after going to another lesson and back" {
   play(() => {
     line = crew_of_six().line
     tab = line.open(line.ana, 3)
@@ -166,7 +220,9 @@ test "nobody is chosen after a reload, or on the next lesson that's opened" {
     if each(true, false) {
       tab.reload()
     } else {
-      tab.visit("/training/{line.bia.id}/{line.mixer}/3")
+      tab.click("Open revision 2")
+      expect tab.count(css(".tick")) == 0
+      tab.back()
     }
 
     wait(5s)

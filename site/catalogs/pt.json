@@ -46,6 +46,7 @@
   "site/src/words.Say.confirm_revision: Confirm revision {number}": "Confirmar a revisão {number}",
   "site/src/words.Say.witness: I watched {name} work this station by revision {number}.": "Observei {name} operar este posto conforme a revisão {number}.",
   "site/src/words.Say.record: Record {count, plural, one {# demonstration} other {# demonstrations}}": "Registrar {count, plural, one {# demonstração} other {# demonstrações}}",
+  "site/src/words.Say.recorded: {count, plural, one {# demonstration is} other {# demonstrations are}} recorded.": "{count, plural, one {# demonstração registrada} other {# demonstrações registradas}}.",
   "site/src/words.Say.signed_off: Revision {number} is signed off.": "Revisão {number} assinada.",
   "site/src/words.Say.cleared_stations: Cleared to run {count} of {total, plural, one {# station} other {# stations}}": "Pode operar {count} de {total, plural, one {# posto} other {# postos}}",
   "site/src/words.Say.changed_since: {count, plural, one {# step has} other {# steps have}} changed since revision {number}": "{count, plural, =0 {Nenhum passo mudou} one {# passo mudou} other {# passos mudaram}} desde a revisão {number}",

@@ -6,20 +6,24 @@ import ../../src/training { Classmate, Trainee }
 
 // Each of the `chosen` is kept as they were when they were ticked, and stays until they're
 // unticked. So what's sent is what the trainer chose, however the list has changed since.
-pub view AlsoWatched(offered: List<Classmate>, lapsed: List<Trainee>, edit chosen: List<Trainee>) {
-  live unchosen = offered.map(it => it.trainee).filter(it => not has_person(@chosen, it.id))
+pub view AlsoWatched(
+  offered: List<Classmate>,
+  chosen: List<Trainee>,
+  lapsed: List<Trainee>,
+  on.choose: List<Trainee>,
+  on.untick: Text,
+) {
+  live unchosen = offered.map(it => it.trainee).filter(it => not has_person(chosen, it.id))
 
   // Choices that a reload put back could be for another day's shift.
   <fieldset class="also-watched" data-never-store="">
     <legend>{translate("Also watched")}</legend>
-    for trainee in by_name(@chosen + @unchosen) key trainee.id {
+    for trainee in by_name(chosen + @unchosen) key trainee.id {
       <label class="tick">
         <input
           type="checkbox"
-          checked={has_person(@chosen, trainee.id)}
-          on.change={
-            if checked { @chosen.push(trainee) } else { @chosen.retain(it => it.id != trainee.id) }
-          }
+          checked={has_person(chosen, trainee.id)}
+          on.change={if checked { on.choose([trainee]) } else { on.untick(trainee.id) }}
         />
         <span class="name">{trainee.name}</span>
         if has_person(lapsed, trainee.id) {
@@ -31,7 +35,7 @@ pub view AlsoWatched(offered: List<Classmate>, lapsed: List<Trainee>, edit chose
         }
       </label>
     }
-    <button type="button" disabled={@unchosen.is_empty()} on.click={@chosen = @chosen + @unchosen}>
+    <button type="button" disabled={@unchosen.is_empty()} on.click={on.choose(@unchosen)}>
       {translate("Choose all")}
     </button>
   </fieldset>

@@ -19,6 +19,7 @@ view LessonScreen(
 ) at "/training/{person_id}/{station_id}/{revision}" in Shell {
   live me = await Server.account.me()
   live lesson = await Server.training.lesson(person_id, station_id, revision)
+  var held: Lesson? = none  // while a trainer has chosen others to record with this person
 
   <title>"{@lesson.station.name} · {@lesson.person_name}"</title>
   <header>
@@ -59,7 +60,12 @@ view LessonScreen(
   if not @lesson.is_withdrawn { <Verdict lesson={@lesson}/> }
 
   // The ticks start over if the record changes, since they'd be for different lines.
-  <Checklist key={@lesson.sheet.entry_count} lesson={@lesson} me={@me}/>
+  <Checklist
+    key={(@held else @lesson).sheet.entry_count}
+    latest={@lesson}
+    held={edit @held}
+    me={@me}
+  />
 }
 
 view Verdict(lesson: Lesson) {
@@ -100,18 +106,19 @@ view AheadVerdict(lesson: Lesson, ahead: Standing) {
   </div>
 }
 
-view Checklist(lesson: Lesson, me: Me) {
-  var ticks = List.filled(lesson.lines.size, false)
-  live has_changes = lesson.lines.any(line => not line.changes.is_empty())
+view Checklist(latest: Lesson, edit held: Lesson?, me: Me) {
+  live lesson = @held else latest
+  var ticks = List.filled(@lesson.lines.size, false)
+  live has_changes = @lesson.lines.any(line => not line.changes.is_empty())
 
   // A move only makes sense beside the steps that stayed.
-  var shows_all = lesson.lines.any(line => line.changes.has(:moved))
+  var shows_all = @lesson.lines.any(line => line.changes.has(:moved))
 
   <div class="with-aside">
     <div class="stack">
       <div class="row">
-        if @has_changes and lesson.learned is some(learned) {
-          <h2>{say(:changes_between(learned, lesson.sheet.revision))}</h2>
+        if @has_changes and @lesson.learned is some(learned) {
+          <h2>{say(:changes_between(learned, @lesson.sheet.revision))}</h2>
           <label class="end">
             <input type="checkbox" role="switch" checked={edit @shows_all}/>
             {translate("Show every step")}
@@ -121,11 +128,11 @@ view Checklist(lesson: Lesson, me: Me) {
         }
       </div>
       <ol class="steps">
-        for at, line in lesson.lines key at {
+        for at, line in @lesson.lines key at {
           if @has_changes and not @shows_all and line.changes.is_empty() { continue }
           <StepLine line={line}>
-            if needs_tick(lesson, me, line) {
-              verb = if lesson.due is :reading { translate("Read") } else { translate("Watched") }
+            if needs_tick(@lesson, me, line) {
+              verb = if @lesson.due is :reading { translate("Read") } else { translate("Watched") }
               <label class="tick">
                 <input
                   type="checkbox"
@@ -140,12 +147,13 @@ view Checklist(lesson: Lesson, me: Me) {
       </ol>
     </div>
     <aside class="stack">
-      if not lesson.reasons.is_empty() { <Reasons lesson={lesson}/> }
+      if not @lesson.reasons.is_empty() { <Reasons lesson={@lesson}/> }
       <SignOff
-        lesson={lesson}
+        lesson={latest}
+        held={edit @held}
         me={me}
         ticked={@ticks.count(tick => tick)}
-        total={lesson.lines.count(line => needs_tick(lesson, me, line))}
+        total={@lesson.lines.count(line => needs_tick(@lesson, me, line))}
       />
     </aside>
   </div>

@@ -6,8 +6,8 @@ import widgets/dialog
 import widgets/toasts
 import ../../src/account { Me }
 import ../../src/sign_offs
-import ../../src/training { Lesson, SharedLesson, Sheet, Trainee }
-import ./also_watched { AlsoWatched }
+import ../../src/training { Lesson, Sheet }
+import ./demonstration { Demonstration }
 import ./words { say }
 
 pub fn may_sign(lesson: Lesson, me: Me) -> Bool {
@@ -20,11 +20,11 @@ pub fn may_sign(lesson: Lesson, me: Me) -> Bool {
 }
 
 // Signing waits until all `total` of the lesson's boxes are `ticked`.
-pub view SignOff(lesson: Lesson, me: Me, ticked: Int, total: Int) {
-  if may_sign(lesson, me) and lesson.due is :reading {
+pub view SignOff(lesson: Lesson, edit held: Lesson?, me: Me, ticked: Int, total: Int) {
+  if @held is none and may_sign(lesson, me) and lesson.due is :reading {
     <Reading sheet={lesson.sheet} ticked={ticked} total={total}/>
-  } else if may_sign(lesson, me) {
-    <Demonstration lesson={lesson} ticked={ticked} total={total}/>
+  } else if may_sign(@held else lesson, me) {
+    <Demonstration latest={lesson} held={edit @held} ticked={ticked} total={total}/>
   } else if lesson.due is :demonstration
       and lesson.is_assigned
       and lesson.sheet.person_id == me.id {
@@ -52,65 +52,7 @@ view Reading(sheet: Sheet, ticked: Int, total: Int) {
   </form>
 }
 
-view Demonstration(lesson: Lesson, ticked: Int, total: Int) {
-  var others: List<Trainee> = []
-  live sheet = lesson.sheet
-  live decision = calls.deciding_on(@sheet)
-  live shared = SharedLesson {
-    station_id: @sheet.station_id,
-    revision: @sheet.revision,
-    learned: lesson.learned,
-  }
-
-  live classmates = Server.training.classmates(@shared)
-
-  // Once a later revision is current nobody is offered, but those who were chosen still count.
-  live offered = (@classmates else []).filter(it => {
-    it.trainee.id != @sheet.person_id and lesson.current <= @sheet.revision
-  })
-
-  // A recording changes its own people's records, which may be heard of before its reply.
-  live lapsed = if @classmates is some(classmates) and not record.running {
-    @others.filter(it => not also_watched.is_among(classmates, it))
-  } else {
-    []
-  }
-
-  live has_list = not @offered.is_empty() or not @others.is_empty()
-
-  action record(note: sign_offs.Note) {
-    skip if running
-
-    if @others.is_empty() {
-      await Server.sign_offs.record_demonstration(@decision.seen, note)
-    } else {
-      own = Trainee {
-        id: @sheet.person_id,
-        name: lesson.person_name,
-        entry_count: @sheet.entry_count,
-      }
-
-      await Server.sign_offs.record_demonstrations(@shared, [own] + @others, note)
-    }
-
-    toasts.show(say(:signed_off(lesson.sheet.revision)), kind: :success)
-  }
-
-  <form class="card" on.submit={record(form)}>
-    <h3>{translate("Witness a demonstration")}</h3>
-    <p>{say(:witness(lesson.person_name, @sheet.revision))}</p>
-    if @has_list {
-      <AlsoWatched offered={@offered} lapsed={@lapsed} chosen={edit @others}/>
-    }
-    if total > 0 { <TickCount ticked={ticked} total={total}/> }
-    <label>{translate("Remarks (optional)")}<textarea name="note" rows="2"></textarea></label>
-    <button class="primary" disabled={ticked < total}>
-      {if @has_list { say(:record(@others.size + 1)) } else { translate("Record demonstration") }}
-    </button>
-  </form>
-}
-
-view TickCount(ticked: Int, total: Int) {
+pub view TickCount(ticked: Int, total: Int) {
   <label>{say(:ticked(ticked, total))}<progress max={total} value={ticked}></progress></label>
 }
 

@@ -19,6 +19,7 @@ pub table Say                                  | text: Literal? {
   confirm_revision(number: Int)                | `Confirm revision {number}`
   witness(name: Text, number: Int)             | `I watched {name} work this station by revision {number}.`
   record(count: Int)                           | `Record {count, plural, one {# demonstration} other {# demonstrations}}`
+  recorded(count: Int)                         | `{count, plural, one {# demonstration is} other {# demonstrations are}} recorded.`
   signed_off(number: Int)                      | `Revision {number} is signed off.`
   cleared_stations(count: Int, total: Int)     | `Cleared to run {count} of {total, plural, one {# station} other {# stations}}`
   changed_since(count: Int, number: Int)       | `{count, plural, one {# step has} other {# steps have}} changed since revision {number}`
