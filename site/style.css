@@ -71,8 +71,9 @@ aside .card button { width: 100%; min-height: 2.75rem }
 .tick { margin-inline-start: auto; padding: 0.65rem 0.9rem; border: 1px solid var(--input); border-radius: var(--radius); align-self: center; cursor: pointer }
 .tick:has(:checked) { border-color: var(--primary); background: var(--selected) }
 .also-watched { display: grid; gap: 0.4rem; min-width: 0 }
-.also-watched > .tick { display: flex; flex-wrap: wrap; gap: 0.25rem 0.6rem; align-items: center; width: 100% }
-.also-watched .name { flex: 1 1 4rem; min-width: 0; overflow-wrap: anywhere }
+.also-watched > .tick { display: grid; grid-template-columns: auto minmax(0, 1fr); gap: 0.25rem 0.6rem; align-items: center; width: 100% }
+.also-watched .badge { grid-column: 2; justify-self: start; white-space: normal }
+form:has(.also-watched) { overflow-wrap: anywhere }
 .reason { display: grid; overflow-wrap: anywhere }
 
 /* A person's stations */

@@ -1,4 +1,5 @@
 // Choosing whom else a trainer watched, on a lesson's form.
+import calls { Edit }
 import test_tabs { BrowserTab, css }
 import server/scenarios { becomes_true, wait }
 import ./account { signed_in }
@@ -260,5 +261,20 @@ test "the list, the button and the refusal are in Portuguese too" {
     expect tab.is_visible(
       "Nada foi salvo, pois não é mais possível registrar bia. Desmarque e tente de novo."
     )
+  })
+}
+
+test "the form fits a phone, even with the longest name" {
+  play(() => {
+    line = crew_of_six().line
+    renaming = Server.people.rename(line.caio.id, Edit.of("caio", "W".repeat(100)))
+    _ = signed_in("admin").send(renaming)
+    tab = line.filled_in()
+    tab.resize(320, 640)
+    expect not tab.overflows_horizontally(css("html"))
+    line.watch(line.caio, 3)
+    tab.click("Record 3 demonstrations")
+    expect tab.is_visible(refusal_of("W".repeat(100)))
+    expect not tab.overflows_horizontally(css("html"))
   })
 }

@@ -18,6 +18,9 @@ pub view AlsoWatched(
   // Choices that a reload put back could be for another day's shift.
   <fieldset class="also-watched" data-never-store="">
     <legend>{translate("Also watched")}</legend>
+    <button type="button" disabled={@unchosen.is_empty()} on.click={on.choose(@unchosen)}>
+      {translate("Choose all")}
+    </button>
     for trainee in by_name(chosen + @unchosen) key trainee.id {
       <label class="tick">
         <input
@@ -35,9 +38,6 @@ pub view AlsoWatched(
         }
       </label>
     }
-    <button type="button" disabled={@unchosen.is_empty()} on.click={on.choose(@unchosen)}>
-      {translate("Choose all")}
-    </button>
   </fieldset>
 }
 
