@@ -254,3 +254,107 @@ test "a shift is saved whole and once, through crashes, disk failures and a rest
     expect signed(line, 3) == "ana bia caio"
   })
 }
+
+// ## Two stations with one history, where a shift is recorded at once and one at a time
+
+// With `is_ahead`, an event is for revision 3, and otherwise for revision 2.
+type Deed = watch | read | ask | revoke | leave | join
+data Event { person: u8, deed: Deed, is_ahead: Bool }
+type History = List<Event> where it.size <= 8
+type Interruptions = List<Event> where it.size <= 2
+
+// What becomes of revision 3 while the trainer's form is open.
+type Fate = stays | takes_effect | is_withdrawn
+
+test "recording several at once is like recording each in turn, or else changes nothing" (
+  history: History,
+  is_ahead: Bool,
+  lesson_of: u8,
+  left_out: u8,
+  meanwhile: Interruptions,
+  fate: Fate,
+) {
+  set_time_limit(2m)
+  play(() => {
+    (together, in_turn, crew) = twin_lines()
+    for event in history { happen([together, in_turn], crew, event) }
+    revision = if is_ahead { 3 } else { 2 }
+    lessons = crew.map(who => {
+      together.tina.send(Server.training.lesson(who.id, together.mixer, revision))
+    })
+
+    // Each person's own lesson says whether they should be offered.
+    learned = lessons[Int(lesson_of) % crew.size].learned
+    alike =
+      lessons.filter(it => it.is_assigned and it.due is :demonstration and it.learned == learned)
+    offered = together.trainees(revision, learned)
+    expect offered.map(it => together.shared(revision, learned).sheet_of(it))
+      == alike.map(it => it.sheet)
+
+    chosen = offered.filter(it => it.id != crew.get(Int(left_out) % 8)?.id)
+    for event in meanwhile { happen([together, in_turn], crew, event) }
+    if fate is :takes_effect { go_to(march(8, "06:00")) }
+    if fate is :is_withdrawn {
+      for line in [together, in_turn] { line.edu.send(withdrawing(line, "Atraso")) }
+    }
+
+    before = outcome(together)
+    call = Server.sign_offs.record_demonstrations(together.shared(revision, learned), chosen, "Ok")
+    is_accepted = together.tina.post_call(call).status() == 200
+    statuses = chosen.map(it => {
+      seen = Seen.of(in_turn.shared(revision, learned).sheet_of(it))
+      in_turn.tina.post_call(Server.sign_offs.record_demonstration(seen, "Ok")).status()
+    })
+
+    if not chosen.is_empty() { expect is_accepted == statuses.all(status => status == 200) }
+    expect outcome(together) == if is_accepted { outcome(in_turn) } else { before }
+  })
+}
+
+// At each, Ana and Bia have learned revision 1, and Caio and Davi nothing. Revision 2 is current
+// and changes an ordinary step, and revision 3 is coming and changes a critical one.
+fn twin_lines() -> (Line, Line, List<Member>) {
+  (edu, tina) = (invited("edu", :engineer).0, invited("tina", :trainer).0)
+  crew = ["ana", "bia", "caio", "davi"].map(name => member(name))
+  lines = ["Mixer", "Twin"].map(name => {
+    mixer = published_station(edu, name, for_15)
+    line = Line { edu, tina, ana: crew[0], bia: crew[1], caio: crew[2], mixer }
+    tina.send(Server.crews.assign(mixer, crew.map(who => who.id)))
+    for who in crew[..2] { line.watch(who, 1) }
+    revise(edu, mixer, at_70)
+    line.plan(mixer, at_78, march(8, "06:00"))
+    line
+  })
+
+  (lines[0], lines[1], crew)
+}
+
+// Many events aren't due, and are refused at both stations.
+fn happen(lines: [Line], crew: [Member], event: Event) {
+  who = crew[Int(event.person) % crew.size]
+  for line in lines {
+    sheet = line.sheet(who, if event.is_ahead { 3 } else { 2 })
+    _ = match event.deed {
+      :watch => line.tina.post_call(Server.sign_offs.record_demonstration(sheet, ""))
+      :read => who.client.post_call(Server.sign_offs.confirm_reading(sheet))
+      :ask => who.client.post_call(Server.sign_offs.ask_for_trainer(sheet))
+      :revoke => line.tina.post_call(Server.sign_offs.revoke(sheet, "Engano"))
+      :leave => line.tina.post_call(Server.crews.unassign(line.mixer, who.id))
+      :join => line.tina.post_call(Server.crews.assign(line.mixer, [who.id]))
+    }
+  }
+}
+
+// A station's records, standings and requests, without their times.
+fn outcome(line: Line) -> List<Text> {
+  entries = line.tina.send(Server.training.all_records()).filter(it => it.id.contains(line.mixer))
+  records = entries.map(it => {
+    "{it.id.replace(line.mixer, "")} {it.kind.name} {it.revision} {it.signer} {it.note}"
+  })
+
+  posts = line.posts().filter(post => post.station_id == line.mixer)
+  records.sorted() + posts.map(post => {
+    ahead = post.ahead.map(it => "{it.progress.standing.name} {it.asked_at is none}") else ""
+    "{post.person_name} {post.progress.standing.name} {post.asked_at is none} {ahead}"
+  })
+}
