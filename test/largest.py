@@ -63,6 +63,7 @@ def check():
     assert all(post["ahead"]["progress"]["standing"] == "suspended" for post in posts)
     assert len(timed("board/waiting")["ahead"]) == STATIONS * CREW
     check_plan_changes(stations[0], next(it for it in posts if it["station_id"] == stations[0]))
+    check_shift(people)
 
 
 def check_board():
@@ -86,6 +87,20 @@ def check_plan_changes(station, post):
     publish(station, rewritten(0), later="2999-01-01T00:00:00Z")
     timed("schedules/start_now", seen=outlook()["start"])
     assert timed("procedures/one", station_id=station)["summary"]["revision"] == coming + 1
+
+
+def check_shift(people):
+    """Everyone is recorded at once on the longest procedure, and then on its rewriting."""
+    station = call("stations/add", details={"code": "Shift", "name": "Mixer", "area": "A"})
+    publish(station, rewritten(0))
+    publish(station, rewritten(0), later="2999-01-01T00:00:00Z")
+    call("crews/assign", station_id=station, person_ids=people)
+    for revision, learned in [(1, None), (2, 1)]:
+        shared = {"station_id": station, "revision": revision, "learned": learned}
+        watched = [it["trainee"] for it in timed("training/classmates", shared=shared)]
+        assert len(watched) == PEOPLE
+        timed("sign_offs/record_demonstrations", shared=shared, watched=watched, note="é" * 500)
+        assert call("training/classmates", shared=shared) == []
 
 
 random.seed(1)
