@@ -6,7 +6,7 @@ import ../share/standing { Due }
 import ./access
 import ./roles
 import ./standing_proofs { keeps_standings }
-import ./state { Assignment, Entry, EntryKind, Request, State }
+import ./state { Assignment, Entry, EntryKey, EntryKind, Request, State }
 import ./training { SharedLesson, Sheet, Trainee }
 
 pub type Note = state.Note
@@ -34,16 +34,13 @@ export mutation record_demonstration(
   spec is_witness =
     roles.with_rank(user.role) is :trainer | :admin and user.id != seen.value.person_id
   claim if succeeds { is_recorded(old db, db, seen.value, :demonstration) }
+  claim if succeeds { is_witnessed(old db, db, seen.value, tx, note) }
   claim if succeeds and is_ahead(old db, seen.value) { keeps_standings(old db, db) }
   claim succeeds == (is_witness and is_due(old db, user, seen.value, :demonstration))
 
-  spec before = db
-  sheet = seen.value
-  access.permit_witness(user, sheet.person_id)
+  access.permit_witness(user, seen.value.person_id)
   check_due(db, user, seen, :demonstration)
-  add_entry(edit db, tx, sheet, :demonstration, note)
-  end_met_requests(edit db, sheet)
-  proof standing_proofs.after_signing(before, db, sheet.person_id, sheet.station_id)
+  witness(edit db, tx, seen.value, note)
 }
 
 // Records everyone who was `watched`, or else nobody.
@@ -55,22 +52,92 @@ export mutation record_demonstrations(
   watched: List<Trainee>,
   note: Note,
 ) {
-  check_all_due(db, user, shared, watched)
-  for trainee in watched {
-    sheet = shared.sheet_of(trainee)
-    add_entry(edit db, tx, sheet, :demonstration, note)
-    end_met_requests(edit db, sheet)
+  claim succeeds == are_due(old db, user, shared, watched)
+  claim if fails { identical(db, old db) }
+
+  // Each gets the entry that they'd have got alone, and nothing else that a standing rests on
+  // changes.
+  claim if succeeds {
+    every trainee in watched { is_witnessed(old db, db, shared.sheet_of(trainee), tx, note) }
   }
+
+  claim if succeeds { adds_only_to(old db, db, shared.station_id, watched) }
+  claim if succeeds
+      and shared.revision > 0
+      and old db.stage(shared.station_id, shared.revision) is :coming {
+    keeps_standings(old db, db)
+  }
+
+  // The store's rules need this, to see that each entry moves its person forward.
+  claim if succeeds {
+    every trainee in watched {
+      standing_proofs.keeps_earlier_entries(old db, db, trainee.id, shared.station_id)
+    }
+  }
+
+  spec start = db
+  check_all_due(db, user, shared, watched)
+  for at, trainee in watched {
+    invariant adds_only_to(start, db, shared.station_id, watched[..at])
+    invariant every done in watched[..at] {
+      is_witnessed(start, db, shared.sheet_of(done), tx, note)
+    }
+
+    invariant every next in watched[at..] {
+      db.record_size(next.id, shared.station_id) == next.entry_count
+    }
+
+    invariant if shared.revision > 0
+        and start.stage(shared.station_id, shared.revision) is :coming {
+      keeps_standings(start, db)
+    }
+
+    spec before = db
+    sheet = shared.sheet_of(trainee)
+    witness(edit db, tx, sheet, note)
+    prove every done in watched[..at] { done.id != trainee.id }
+    prove is_witnessed(before, db, sheet, tx, note)
+    prove is_witnessed(start, db, sheet, tx, note)
+    prove every done in watched[..at] { is_witnessed(start, db, shared.sheet_of(done), tx, note) }
+  }
+
+  prove every trainee in watched {
+    standing_proofs.keeps_earlier_entries(start, db, trainee.id, shared.station_id)
+  } by {
+    standing_proofs.after_entry(start, db, trainee.id, shared.station_id)
+  }
+}
+
+// This is all that a demonstration saves, whether it's recorded alone or with others.
+fn witness(edit db: State, tx: Tx, sheet: Sheet, note: Note) {
+  proved require sheet.entry_count == db.record_size(sheet.person_id, sheet.station_id)
+  claim is_recorded(old db, db, sheet, :demonstration) and is_witnessed(old db, db, sheet, tx, note)
+  claim if is_ahead(old db, sheet) { keeps_standings(old db, db) }
+
+  spec before = db
+  add_entry(edit db, tx, sheet, :demonstration, note)
+  end_met_requests(edit db, sheet)
+  proof standing_proofs.after_signing(before, db, sheet.person_id, sheet.station_id)
 }
 
 // They share a lesson, so one comparison does for them all.
 fn check_all_due(db: State, user: User, shared: SharedLesson, watched: [Trainee]) {
+  claim succeeds == are_due(db, user, shared, watched)
+
   SharedLesson { station_id, revision, learned } = shared
   access.permit(user, :train)
   check_not_withdrawn(db, station_id, revision)
   is_needed = db.due(station_id, learned, revision) is :demonstration
   var ids = Set<Text>(), lapsed = List<Text>()
-  for trainee in watched {
+  for at, trainee in watched {
+    invariant every id: Text {
+      ids.has(id) == (any done in watched[..at] { done.id == id })
+    }
+
+    invariant are_different(watched[..at])
+    invariant lapsed.is_empty()
+      == (every done in watched[..at] { may_record(db, user, shared, done) })
+
     access.permit_witness(user, trainee.id)
     if ids.has(trainee.id) { fail calls.invalid("Each person can only be chosen once.") }
     ids.add(trainee.id)
@@ -164,6 +231,50 @@ spec fn is_recorded(before: State, after: State, sheet: Sheet, kind: EntryKind) 
     and entry.revision == revision
 }
 
+// Whether the record has one more entry than on the sheet, which is this trainer's demonstration.
+spec fn is_witnessed(before: State, after: State, sheet: Sheet, tx: Tx, note: Note) -> Bool {
+  Sheet { person_id, station_id, revision, entry_count } = sheet
+  number = after.record_size(person_id, station_id)
+  number == entry_count + 1
+    and before.entries.row((person_id, station_id, number)) is none
+    and after.entries.row((person_id, station_id, number))?.owner == person_id
+    and after.last_entry(person_id, station_id)
+      == Entry { kind: :demonstration, revision, signer_id: tx.user_id, signed_at: tx.now, note }
+}
+
+// Whether every entry and revision is as it was, but for the next entry of each of these people.
+spec fn adds_only_to(before: State, after: State, station_id: Str, watched: [Trainee]) -> Bool {
+  identical(after.revisions, before.revisions)
+    and identical(after.schedules, before.schedules)
+    and every key: EntryKey {
+      identical(after.entries.row(key), before.entries.row(key)) or any trainee in watched {
+        key.0 == trainee.id and key.1 == station_id and key.2 == trainee.entry_count + 1
+      }
+    }
+}
+
+spec fn are_due(db: State, user: User, shared: SharedLesson, watched: [Trainee]) -> Bool {
+  roles.with_rank(user.role) is :trainer | :admin
+    and db.stage(shared.station_id, shared.revision) is not :withdrawn
+    and are_different(watched)
+    and every trainee in watched { may_record(db, user, shared, trainee) }
+}
+
+spec fn are_different(trainees: [Trainee]) -> Bool {
+  every later in 0..trainees.size {
+    every earlier in 0..later { trainees[earlier].id != trainees[later].id }
+  }
+}
+
+// Whether this person has the lesson, and a trainer could record their demonstration by itself.
+pub spec fn may_record(db: State, user: User, shared: SharedLesson, trainee: Trainee) -> Bool {
+  SharedLesson { station_id, revision, learned } = shared
+  sheet = Sheet { person_id: trainee.id, station_id, revision, entry_count: trainee.entry_count }
+  trainee.id != user.id
+    and is_due(db, user, sheet, :demonstration)
+    and db.learned(trainee.id, station_id, db.judged_by(station_id, revision)) == learned
+}
+
 spec fn is_ahead(db: State, sheet: Sheet) -> Bool {
   sheet.revision > 0 and db.stage(sheet.station_id, sheet.revision) is :coming
 }
@@ -180,7 +291,8 @@ spec fn is_due(db: State, user: User, sheet: Sheet, wanted: Due) -> Bool {
 
 pub fn add_entry(edit db: State, tx: Tx, sheet: Sheet, kind: EntryKind, note: Note) {
   claim is_recorded(old db, db, sheet, kind)
-  claim db.last_entry(sheet.person_id, sheet.station_id)?.signer_id == tx.user_id
+  claim db.last_entry(sheet.person_id, sheet.station_id)
+    == Entry { kind, revision: sheet.revision, signer_id: tx.user_id, signed_at: tx.now, note }
   claim standing_proofs.keeps_earlier_entries(old db, db, sheet.person_id, sheet.station_id)
   claim identical(db.schedules, old db.schedules) and identical(db.revisions, old db.revisions)
 

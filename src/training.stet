@@ -7,6 +7,7 @@ import ../share/comparison { Line }
 import ../share/standing { Due, Standing }
 import ./access
 import ./posts { Post }
+import ./sign_offs
 import ./state { Coming, Entry, EntryKey, State, StationDetails }
 
 pub type EntryKind = state.EntryKind
@@ -172,12 +173,36 @@ pub data Classmate { trainee: Trainee, has_asked: Bool }
 
 // Everyone on the crew whose demonstration of this lesson the user could record, in order of name.
 export query classmates(user: User, db: State, shared: SharedLesson) -> List<Classmate> {
+  claim if succeeds {
+    every classmate in result { sign_offs.may_record(db, user, shared, classmate.trainee) }
+  }
+
+  claim if succeeds {
+    every trainee: Trainee {
+      if sign_offs.may_record(db, user, shared, trainee) { lists(result, trainee.id) }
+    }
+  }
+
   access.permit(user, :train)
   SharedLesson { station_id, revision, learned } = shared
   if db.due(station_id, learned, revision) is not :demonstration { return [] }
 
   var found = List<Classmate>()
-  for key in db.assignments.all().keys() {
+  assignments = db.assignments.all().keys()
+  prove every id: Text {
+    if db.assignments.has((id, station_id)) { assignments.has((id, station_id)) }
+  }
+
+  for at, key in assignments {
+    invariant every classmate in found { sign_offs.may_record(db, user, shared, classmate.trainee) }
+    invariant every done in assignments[..at] {
+      every trainee: Trainee {
+        if done == (trainee.id, station_id) and sign_offs.may_record(db, user, shared, trainee) {
+          lists(found, trainee.id)
+        }
+      }
+    }
+
     id = key.0
     if key.1 != station_id or id == user.id or not has_lesson(db, user, id, shared) { continue }
     entry_count = db.entries.count_under((id, station_id))
@@ -187,8 +212,16 @@ export query classmates(user: User, db: State, shared: SharedLesson) -> List<Cla
     })
   }
 
+  prove every trainee: Trainee {
+    if sign_offs.may_record(db, user, shared, trainee) { lists(found, trainee.id) }
+  }
+
   text_order.sort_by(edit found, classmate => classmate.trainee.name)
   found
+}
+
+spec fn lists(classmates: [Classmate], person_id: Str) -> Bool {
+  any classmate in classmates { classmate.trainee.id == person_id }
 }
 
 pub fn has_lesson(db: State, user: User, person_id: Str, shared: SharedLesson) -> Bool {
