@@ -92,13 +92,8 @@ export mutation record_demonstrations(
       keeps_standings(start, db)
     }
 
-    spec before = db
-    sheet = shared.sheet_of(trainee)
-    witness(edit db, tx, sheet, note)
     prove every done in watched[..at] { done.id != trainee.id }
-    prove is_witnessed(before, db, sheet, tx, note)
-    prove is_witnessed(start, db, sheet, tx, note)
-    prove every done in watched[..at] { is_witnessed(start, db, shared.sheet_of(done), tx, note) }
+    witness(edit db, tx, shared.sheet_of(trainee), note)
   }
 
   prove every trainee in watched {

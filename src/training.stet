@@ -161,6 +161,9 @@ pub data SharedLesson { station_id: Text, revision: Int, learned: Int? }
 pub data Trainee { id: Text, name: Text, entry_count: Int }
 
 pub fn SharedLesson.sheet_of(self, trainee: Trainee) -> Sheet {
+  claim result.person_id == trainee.id and result.entry_count == trainee.entry_count
+  claim result.station_id == @station_id and result.revision == @revision
+
   Sheet {
     person_id: trainee.id,
     station_id: @station_id,
