@@ -4,7 +4,7 @@ A training board for a cosmetics line, in Portuguese and English. The name means
 
 Engineers publish revisions of each station's procedure, and see first whom one would suspend. Each operator is shown just the steps that were added, removed, reworded or moved since they last learned it. They confirm ordinary changes by reading, and a critical change stops them until a trainer has watched a demonstration. The board shows who may run what, and the records download as a spreadsheet.
 
-A revision can be published for a later time, so that the crew can train first. Until then the board foretells each standing and counts who is ready, and from that revision's own screen an engineer can move it, put it into effect or withdraw it. NOTES.md has the rules, and the questions that are still open.
+A revision can be published for a later time, so that the crew can train first. Until then the board foretells each standing and counts who is ready, and from that revision's own screen an engineer can move it, put it into effect or withdraw it. A trainer who has watched a whole shift opens one person's lesson, chooses the rest under **Also watched**, and records them all at once. NOTES.md has the rules, and the questions that are still open.
 
 ## Starting it
 It's written in Stet, and needs Node 22.15 or later.
@@ -88,6 +88,12 @@ That only an admin changes someone else's profile is checked on every change, an
 - The board, the trainers' queue, a person's list, a lesson and a draft's review all give that standing. The board and the list leave out no assignment, the queue leaves out nobody who isn't cleared, and a review leaves out none of the station's crew who still work here. Which assignments have lapsed is only tested, and so is that these queries answer at all.
 - Publishing saves the draft that was reviewed, once it's tidied, under the number that was shown. It's accepted exactly when an engineer or an admin sends the station's current draft, that has a step, and no revision is coming. For later, it also takes a future time and a revision that isn't the first.
 
+**About recording several people at once** (src/sign_offs.stet and training.stet).
+- It's accepted exactly when a trainer or an admin sends different people who have the same lesson, on a revision that isn't withdrawn, and could record each of them alone. A refusal changes nothing.
+- Each person who was sent gains the entry that they'd have got alone, with the trainer, the remarks and one time. No other entry is added or changed, and nor is any revision, and standings follow from just those. For a coming revision, nobody's standing changes.
+- The server's list for a lesson has everyone whom that trainer could record on it, and nobody else.
+- It's only tested that the page offers that list and sends just those who were chosen, that a refusal names the right people and keeps the form, and that requests end. So are the list's order and its marks.
+
 **About coming revisions** (src/standing_proofs.stet, schedules.stet and the files above).
 - Publishing for later, moving, signing ahead and withdrawing change nobody's standing at any station.
 - When the coming revision takes effect, at its time or by hand, it becomes current and everyone gets the standing that was foretold just before. The board, the queue, a person's list and the question before putting it into effect all foretell that one, and the queue leaves out nobody who isn't ready.
@@ -127,10 +133,10 @@ These two, in share/critical_steps.stet, don't depend on how the steps were pair
 - Pairing steps that are reworded, repeated or have references, and showing the fewest as moved. So for such steps it's only tested that ordinary changes suspend nobody, that passing a critical step does, and that references which are kept right cost nothing.
 - That no other query or mutation gives away a draft, a colleague's standing or an email address.
 - Counts of changed steps, requests for a trainer, accounts, and the spreadsheet.
-- Every screen, and what happens with races, lost replies and crashes. src/sign_offs.tests also compares the server with a plain model, on drawn revisions, plans and stale screens.
+- Every screen, and what happens with races, lost replies and crashes. src/sign_offs.tests also compares the server with a plain model, on drawn revisions, plans and stale screens. src/shifts.tests compares a shift that's recorded at once with one that's recorded in turn, on drawn histories.
 - That data from before revisions could be published for later still opens, in test/old_data.py.
 
-test/largest.py runs 40 stations, with every step rewritten in every revision, through the built server. The board is worked out afresh after each save, and there it takes about 0.3 s, or 0.6 s if every step has a reference or every station has a revision coming. No native speaker has read the Portuguese.
+test/largest.py runs 40 stations, with every step rewritten in every revision, through the built server. The board is worked out afresh after each save, and there it takes about 0.3 s, or 0.6 s if every step has a reference or every station has a revision coming. Recording 60 people at once on the longest procedure takes about 0.02 s, or about 1 s if they've all asked for a trainer for both revisions, which was timed by hand. No native speaker has read the Portuguese.
 
 ## Finding your way
 - share/ has the comparison, which the server and the editor both use. Read steps, references, pairing, demand, comparison, standing and warnings, in that order. A file's `spec fn`s say what its claims mean, and comparison_proofs.stet has only lemmas.
@@ -139,6 +145,7 @@ test/largest.py runs 40 stations, with every step rewritten in every revision, t
 
 The page uses Stet's look, data_table, sortable, dialog, toasts, tabs, menus, tooltips, MultiSelect and icons. It leaves out these parts:
 - extra/diff_view puts old and new words side by side in one sentence, where "70" beside "78" is easily misread, and has no place for a step's tick box. A reworded step is drawn from `diff.words` instead, with each wording on its own line.
+- MultiSelect is left out of "Also watched", which has tick boxes. A trainer has to see the whole shift and its marks without opening a list or a phone's keyboard, and a row mustn't move from under a gloved finger when it's chosen.
 - extra/panes, since the side column has to drop below the steps on a phone, and has nothing to resize.
 - Shortcuts, since the line's screens are touched, and no task here is repeated enough to need them.
 
