@@ -67,60 +67,66 @@ A warning doesn't stop publishing, rewrites nothing, and changes nobody's standi
 - A reference that reads as a look-alike step's correction. If you remove "Ver passo 1" and keep "Ver passo 2" just as step 1 becomes step 2, the app can't tell which one you kept.
 
 ## What's proved
-A proof covers the calls that return, and takes the store's own code on trust.
+REVIEWS.md lists the bugs that have been found in what isn't proved. The rules below share three gaps.
+- **No screen is proved.** It's only tested that the page shows the right answer, and sends back the lesson, the people or the draft that were on it.
+- **The proofs take three lookups as given,** which are only tested: whether an assignment has lapsed, which revision is coming, and whether a sign-off is for today or ahead.
+- **A proof covers the calls that return,** and takes the store's own code on trust. That a query answers, and doesn't refuse, is only tested.
 
-**About saved data** (src/rules.stet). These are checked on every change as it runs. They're also proved for every change but one, the loading of the sample factory, which calls `skip_proof`.
+**About saved data** (src/rules.stet). These are checked on every change as it runs. They're also proved for every change except loading the sample factory, which calls `skip_proof`.
 - Nobody witnesses their own demonstration, confirms another person's reading, or signs in another's name.
 - Only a trainer or an admin witnesses, revokes or assigns. Only an engineer or an admin changes stations and drafts, or publishes.
 - No revision and no entry in a training record is ever changed or erased, and revisions are numbered with no gaps.
 - Only an engineer or an admin sets a revision's time, moves it or withdraws it, in their own name and before its time has come. No time is set in the past, a first revision gets none, and a withdrawal has a reason.
 - A revision doesn't take effect before the time that was last set. Once it has, or has been withdrawn, that's final. Every time that was set is kept.
 - While a station's revision is coming, no draft of it is saved and no other revision is published.
-- A demonstration is for a revision that exists and isn't withdrawn, and is later than the highest learned. For any but the coming revision, that leaves out a sign-off ahead.
-- A reading is saved only if there are changes since that highest revision, none of them is critical, and it doesn't clear someone who wasn't cleared.
+- A sign-off is for a revision that exists, isn't withdrawn, and is later than any that the person has learned. A sign-off ahead doesn't count against one for today.
+- A reading is saved only if there are changes since the revision that they learned, none of them is critical, and it doesn't clear someone who wasn't cleared.
 
 That only an admin changes someone else's profile is checked on every change, and isn't proved. It's proved, in src/people.stet, that an invitation changes no profile that's already there.
 
 **About sign-offs and standings** (src/sign_offs.stet, state.stet, posts.stet, board.stet, training.stet and drafting.stet).
-- A lesson's sheet names the revision whose steps it shows, and a sign-off is saved for the sheet's revision, even if another has since been published. Only signing off, revoking and loading the sample can make an entry. That the page sends back the sheet that it showed is only tested.
-- A sign-off is accepted exactly when it's by the right person, the trainee is assigned, their record hasn't changed since the sheet was shown, and it's the kind that's due.
-- A standing comes from one comparison, of the current revision with the highest that the person has signed off since any revocation, among those that have taken effect. The current one is the last to have taken effect, which is found by counting and so rests on there being no gaps. A lesson on a later revision compares the learned one with that. Someone with no entry, or whose last is a revocation, is never cleared, today or ahead.
-- The board, the trainers' queue, a person's list, a lesson and a draft's review all give that standing. The board and the list leave out no assignment, the queue leaves out nobody who isn't cleared, and a review leaves out none of the station's crew who still work here. Which assignments have lapsed is only tested, and so is that these queries answer at all.
-- Publishing saves the draft that was reviewed, once it's tidied, under the number that was shown. It's accepted exactly when an engineer or an admin sends the station's current draft, that has a step, and no revision is coming. For later, it also takes a future time and a revision that isn't the first.
+- A sign-off is saved for the revision whose steps the lesson showed, even if another has since been published.
+- Only signing off, revoking and loading the sample can add to a training record.
+- A sign-off is accepted exactly when it's by the right person, the trainee is assigned, their record hasn't changed since the lesson was shown, and it's the kind that's due.
+- A standing comes from one comparison, of the current revision with the one that the person has learned. That's the highest that they've signed off since any revocation, among those that have taken effect. A lesson shows one comparison too, however many revisions they missed.
+- Someone who has signed nothing off, or nothing since a revocation, is never cleared, today or ahead.
+- The board, the trainers' queue, a person's list, a lesson and a draft's review all give that standing. The board and the list leave out no assignment, the queue leaves out nobody who isn't cleared, and a review leaves out none of the crew who still work here.
+- Publishing saves the draft that was reviewed, under the number that was shown. It's tidied first, and it's only tested that tidying drops just labels, spacing and blank rows, and keeps the critical marks.
+- Publishing is accepted exactly when an engineer or an admin sends the station's current draft, the draft has a step, and no revision is coming. Publishing for later also needs a future time, and a revision that isn't the first.
 
 **About recording several people at once** (src/sign_offs.stet and training.stet).
-- It's accepted exactly when a trainer or an admin sends different people who have the same lesson, on a revision that isn't withdrawn, and could record each of them alone. A refusal changes nothing.
-- Each person who was sent gains the entry that they'd have got alone, with the trainer, the remarks and one time. No other entry is added or changed, and nor is any revision, and standings follow from just those. For a coming revision, nobody's standing changes.
+- It's accepted exactly when the people have the same lesson, none is sent twice, and that trainer could record each of them alone. A refusal changes nothing.
+- Each of them gains the entry that they'd have got alone, with the same trainer, remarks and time. No other entry is added or changed. For a coming revision, nobody's standing today changes.
 - The server's list for a lesson has everyone whom that trainer could record on it, and nobody else.
-- It's only tested that the page offers that list and sends just those who were chosen, that a refusal names the right people and keeps the form, and that requests end. So are the list's order and its marks.
+- It's only tested that the list has the right names, order and marks, that a refusal names the right people, and that requests end.
 
 **About coming revisions** (src/standing_proofs.stet, schedules.stet and the files above).
 - Publishing for later, moving, signing ahead and withdrawing change nobody's standing at any station.
-- When the coming revision takes effect, at its time or by hand, it becomes current and everyone gets the standing that was foretold just before. The board, the queue, a person's list and the question before putting it into effect all foretell that one, and the queue leaves out nobody who isn't ready.
+- When the coming revision takes effect, at its time or by hand, it becomes current and everyone gets the standing that was foretold just before. The board, the queue, a person's list and the question before putting it into effect all foretell that one, and the queue leaves out nobody who isn't ready. What a lesson foretells is only tested.
 - A withdrawn revision is never current or coming, and no standing rests on a sign-off of it. Its steps and note become the draft.
 - A move is accepted exactly when an engineer or an admin sends the plan as it stands, and both the old time and the new are in the future.
 - It's only tested that the server acts when the time comes or as it starts, that withdrawing and putting into effect are accepted when they should be, and that the counts, the order of the queue and the history are right.
 
-**About a comparison** (share/comparison.stet, and the files that it imports). These go by each step's wording, which is its text without labels and spacing. Working that out is only tested.
-- If the wordings and the critical marks are the same, in the same order, a revision asks for nothing and shows no change. Nothing else is free, but for dropping a published run of numbers and keeping references right.
-- Those two leave the critical marks alone. Dropping a run takes at most one number from the start of a step. Following a reference changes only its digits, to the new number of the step that it names. Which numbers count as a run or a reference is only tested.
-- If a range's ends follow their steps to new numbers, and a step that's in both revisions enters or leaves it, the step that has the range shows as reworded. If that's critical, it needs a demonstration. This leaves out a revision that also has the old wording somewhere. Which references make a range is only tested.
+**About a comparison** (share/comparison.stet, and the files that it imports). These go by each step's wording, which is its text without labels and spacing. Working that out is only tested, and so is finding the runs, references and ranges.
+- Renumbering and respacing cost nothing. The part that's proved is that a revision with the same wordings and critical marks, in the same order, asks for nothing and shows no change. Respacing can still change a wording, as from "2-Aqueça" to "2 - Aqueça".
+- Only two other changes are free, and neither changes a critical mark. Dropping a published run of numbers takes at most one number from the start of a step. Keeping a reference right changes only its digits, to the new number of the step that it names.
+- If a range is renumbered and an existing step enters or leaves it, the step that has the range shows as reworded. If that step is critical, it needs a demonstration. This isn't proved if the new revision also has the old wording somewhere.
 - Every step of both revisions has a line, which says whether it was added, removed, reworded, marked or unmarked. If two steps have changed their order, at least one is shown as moved. Anyone with something to catch up on is shown a change.
 - Unless it's free, a revision needs a demonstration exactly when its lines have a critical step that was added, removed, reworded or marked, or that has changed places with another. Then at least one line is flagged for the trainer.
 - Without a demonstration, nobody meets a critical step that they didn't learn as one, goes on doing one that has gone, or meets two in an order that they didn't learn.
-- No step is paired twice. One that's in each revision just once, and has no reference, is paired with itself wherever it has gone.
-- Such a step inherits the critical mark of the step that it's pasted over. That the editor looks for that step in the draft, and then in the current revision, is only tested.
+- No step is matched with two others. One that's in each revision just once, and has no reference, is matched with itself wherever it has gone.
+- A pasted step keeps its critical mark. The part that's proved is that it takes the mark of a step with the same wording, if it isn't repeated and has no reference. It's only tested that the editor looks for that step in the draft and then in the current revision, and a mark can be lost after a wrong paste.
 
-These two, in share/critical_steps.stet, don't depend on how the steps were paired. They leave out a revision that drops a published run of numbers.
+These two, in share/critical_steps.stet, don't depend on how the steps were matched. They aren't proved for a revision that drops a published run of numbers.
 - Moving a step past a critical one needs a demonstration, if neither is repeated, reworded or has a reference.
 - Ordinary changes suspend nobody, if no step is repeated or has a reference, and none passes a critical one. A step counts as passing if one that shares 40% of its words takes its place on the other side.
 
-**About a review's warnings** (share/warnings.stet). These take it as given which numbers are references, and which step became which. That the page shows the warnings is only tested.
+**About a review's warnings** (share/warnings.stet). These take it as given which numbers are references, and which step became which.
 - Every reference to a number that no step has gets a warning, and what each warning says of the two revisions is true.
-- In a step that's in both revisions with as many references in each, one that's left as it was has a warning if its step has another number or is removed, and one that still names the same step has none. For any other step, that's only tested.
+- A reference that's left behind has a warning, and one that still names the same step has none. That's proved for a step that's in both revisions with as many references in each, and only tested for any other.
 
-**About the editor** (share/steps.stet). That the page shows these answers, and the draft gets what's kept, is only tested.
-- Each pasted line that isn't blank is split into what's dropped and what's kept, and together those are the whole line, once its spacing is tidied. That's checked on every call, and tidying the spacing is only tested.
+**About the editor** (share/steps.stet).
+- Each pasted line that isn't blank is split into what's dropped and what's kept, and together those are the whole line, once its spacing is tidied. That's checked on every call. It's only tested that what's dropped is a label, and that tidying the spacing loses nothing.
 - A row that's blank once it's tidied has no number, and the others count up from 1. That publishing gives them the same numbers is only tested.
 
 **About privacy** (src/access.stet and privacy.stet).
@@ -130,7 +136,7 @@ These two, in share/critical_steps.stet, don't depend on how the steps were pair
 
 ## What's only tested
 - Telling labels and references from other numbers, splitting pasted text into steps, taking labels and spacing out of a wording, and splitting a step into words.
-- Pairing steps that are reworded, repeated or have references, and showing the fewest as moved. So for such steps it's only tested that ordinary changes suspend nobody, that passing a critical step does, and that references which are kept right cost nothing.
+- Matching steps that are reworded, repeated or have references, and showing the fewest as moved. So for such steps it's only tested that ordinary changes suspend nobody, that passing a critical step does, and that references which are kept right cost nothing.
 - That no other query or mutation gives away a draft, a colleague's standing or an email address.
 - Counts of changed steps, requests for a trainer, accounts, and the spreadsheet.
 - Every screen, and what happens with races, lost replies and crashes. src/sign_offs.tests also compares the server with a plain model, on drawn revisions, plans and stale screens. src/shifts.tests compares a shift that's recorded at once with one that's recorded in turn, on drawn histories.
