@@ -38,3 +38,43 @@ Each of these was seen. Most follow from a rule or a limit that README.md or NOT
 
 **The records can mislead an auditor.**
 - **Renaming someone changes the name on everything that they've signed.** An admin can do it to anyone, including themselves, and the records don't show the old name.
+
+## 2027-01-08, a second review, of commit 828ce76
+Two more bugs, one in pasting and one in the tables. The code hasn't changed since the review above, so its two are still there.
+
+### What was tried
+- **Accounts, on the built server:** odd and repeated addresses, the link of someone who is disabled, a demoted trainer, and ADMIN_EMAIL naming a disabled admin, an operator or someone invited.
+- **In Chromium:** a tablet that passes from one person to the next, Back after signing out, being disabled or demoted with a screen open, printing, tables of more than one page, the spreadsheet in Portuguese, and a paste of 5,000 lines, which took 1 s.
+- **In scenes:** unsaved typing that comes back after a colleague has published, now or for later, a draft that changes under "Discard", ticks after Back and after a revocation, and a screen that's left open with no network or no server.
+- **On text:** 6,000 drawn edits of procedures with repeated steps and references, each both typed and pasted. Typed, every move past a critical step needed a demonstration.
+
+### Bugs
+**1. One paste of the right document can move the critical mark from a step that hasn't changed to its neighbor.**
+- **Input.** Ana knows "Esvazie o tanque", "Enxágue com água", "Enxágue com água" and "Seque o tanque", of which only the third is critical. Paste those four lines, with the second changed to "Enxágue com água morna".
+- **Right answer.** Step 3 is still critical, step 2 is an ordinary rewording, and Ana has it to read. That's what typing the same change gives. NOTES.md says that a step that's recognized keeps its mark, and that an ordinary change suspends nobody.
+- **What it did.** Step 2 became critical, and step 3 ordinary, with no "No longer critical" on it. The review said that step 2 had moved and "was step 3", and publishing suspended Ana. After her demonstration, changing step 3 to "Enxágue com álcool" left her cleared.
+- **The steps needn't be the same.** Publish "Pese a base", "Meça o pH", "Confira o valor do passo 1" and "Confira o valor do passo 2", with the third critical. Paste them with "Vista a touca" in front, both references kept right, and "duas vezes" added to the last. The mark went to the last step, Ana was suspended, and the review warned of a reference that was right. Typed, it only needs reading.
+
+**2. The board and a station's crew can hide people, with no sign that there are more.**
+- **Input.** A station has a crew of 26. On its Crew tab, set "Rows per page" to 10, and take one person off.
+- **Right answer.** All 25 can still be reached, as they can after a reload.
+- **What it did.** The count, the page buttons and "Rows per page" all went, and the table kept just 10 rows, as if that were the whole crew. The board does the same, with nobody touching it, when it has 26 people and an admin disables one.
+
+### For the owner to decide
+Each of these was seen. The first two follow from NOTES.md's rule that steps are matched by what they say.
+
+**Someone can be cleared who perhaps shouldn't be.** In both cases the paste itself needs a demonstration, but nothing warns that the mark has gone, and the next change to that step suspends nobody.
+- **A new step can take a reworded step's mark.** The critical step is "Adicione 20 g de conservante", and the pasted document has "Adicione 25 g de conservante" and then "Adicione 20 g de corante". The dye becomes critical and the preservative ordinary, so the trainer is only asked to tick the dye.
+- **A critical step that's rewritten comes back ordinary,** as when "Mantenha o tanque em 75 °C" is pasted over "Aqueça a 70 °C".
+
+**Someone can work from old steps.**
+- **A replaced revision's own screen doesn't say that it's replaced.** With revision 3 current, revision 1's says only "Took effect on…", just as the current one's would. A lesson does warn.
+- **"Print" on the History tab prints old steps under the current number.** In the sample, comparing the mixer's revisions 1 and 2 prints 70 °C under the heading "Revision 3", which has 78 °C. Only the "From" and "To" boxes say otherwise.
+
+**Someone can be stopped needlessly.**
+- **A reference to one of two identical steps can suspend, though it's kept right.** After two copies of "Misture por 10 min" comes the critical "Confira o valor do passo 2". Put a step in front, add "devagar" to the second copy, and change the 2 to 3. README.md names this limit.
+- **A mistyped email address can't be put right once the person has a record.** The invitation can't be withdrawn, and nothing changes an address. Inviting the right one makes a second person with no training, who needs every demonstration again.
+
+**The records can mislead an auditor.**
+- **Two stations with one name can't be told apart** in the trainers' queue or in a person's record, which show no code. The spreadsheet has it.
+- **The spreadsheet can't be downloaded while every station is retired,** since its button goes with the board.
