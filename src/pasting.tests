@@ -1,0 +1,105 @@
+// Which steps are critical after a paste, and what publishing it then asks of Ana.
+import test_tabs { BrowserTab, css }
+import server/scenarios
+import ./drafting { revise }
+import ./fixtures { Factory, small_factory }
+import ./main { play }
+
+with scenarios, test_tabs
+
+// Ana is qualified on revision 2, which has these steps.
+fn having_learned(texts: [Str]) -> Factory {
+  factory = small_factory()
+  revise(factory.edu, factory.mixer, texts)
+  factory.tina.send(factory.demonstration(2))
+  factory
+}
+
+fn editor_of(factory: Factory) -> BrowserTab {
+  factory.edu.open_tab("/procedures/{factory.mixer}/draft")
+}
+
+fn paste(tab: BrowserTab, lines: [Str]) {
+  tab.click("Paste from a document")
+  tab.paste("One step on each line", lines.join("\n"))
+  tab.click("Use {lines.size.with_noun("step", "steps")}")
+}
+
+// The numbers of the steps that the editor has as critical.
+fn critical_in(tab: BrowserTab) -> List<Int> {
+  List
+    .filled_by(tab.count(css(".step-field")), at => at + 1)
+    .filter(number => tab.is_checked("Step {number} is critical"))
+}
+
+// Each change in a review or a lesson, after its step's number.
+fn changes_in(tab: BrowserTab) -> List<Text> {
+  tab.texts(css(".changed .step-number, .changed [class*=change-]"))
+}
+
+fn warnings_in(tab: BrowserTab) -> List<Text> { tab.texts(css(".warnings li")) }
+
+const rinse: Str = "Enxágue com água"
+
+const warm_rinse: List<Str> = [
+  "Esvazie o tanque",
+  "Enxágue com água morna",
+  rinse,
+  "Seque o tanque",
+]
+
+test "rewording one of two copies by a paste leaves the other critical" {
+  play(() => {
+    factory = having_learned(["Esvazie o tanque", rinse, "!{rinse}", "Seque o tanque"])
+    tab = editor_of(factory)
+    paste(tab, warm_rinse)
+    expect critical_in(tab) == [3]
+    tab.click("Save and review")
+    expect changes_in(tab) == ["2", "Reworded"] and warnings_in(tab) == []
+    tab.click("Publish revision 3")
+    expect factory.progress() == (:to_read, 2)
+
+    factory.ana.send(factory.reading(3))
+    tab.click("Write a revision")
+    tab.type("Step 3", "Enxágue com álcool")
+    tab.click("Save and review")
+    tab.click("Publish revision 4")
+    expect factory.progress() == (:suspended, 3)
+  })
+}
+
+test "the copy that a paste rewords stays critical" {
+  play(() => {
+    factory = having_learned(["Esvazie o tanque", "!{rinse}", rinse, "Seque o tanque"])
+    tab = editor_of(factory)
+    paste(tab, warm_rinse)
+    expect critical_in(tab) == [2]
+    tab.click("Save and review")
+    tab.click("Publish revision 3")
+    expect factory.progress() == (:suspended, 2)
+  })
+}
+
+test "steps that differ only in a reference keep their own marks in a paste" {
+  play(() => {
+    factory = having_learned([
+      "Pese a base",
+      "Meça o pH",
+      "!Confira o valor do passo 1",
+      "Confira o valor do passo 2",
+    ])
+    tab = editor_of(factory)
+    paste(tab, [
+      "Vista a touca",
+      "Pese a base",
+      "Meça o pH",
+      "Confira o valor do passo 2",
+      "Confira o valor do passo 3 duas vezes",
+    ])
+    expect critical_in(tab) == [4]
+    tab.click("Save and review")
+    expect changes_in(tab) == ["1", "Added", "5", "Reworded"] and warnings_in(tab) == []
+    tab.click("Publish revision 3")
+    expect factory.progress() == (:to_read, 2)
+  })
+}
