@@ -262,6 +262,77 @@ test "a mark that was put on or taken off in the draft stays so when it's pasted
   expect paste_tasks(published, draft, [0, 1, 2, 3, 4, 5], 1) == draft
 }
 
+fn marks_of(revision: [Step]) -> List<Bool> { revision.map(step => step.is_critical) }
+
+fn paste_texts(published: [Step], draft: [Step], texts: [Text], round: Int = 1) -> List<Step> {
+  pasted = List.filled_by(texts.size, at => Step { id: 100 * round + at, text: texts[at] })
+  pasted_over(published, draft, pasted)
+}
+
+// Steps of different kinds share no words. A check names the row at that place.
+type Place = Int where 0 <= it < 6
+type Kind = rinse | dry | check(Place)
+
+// The step goes on to share all of its words, over 70% of them, or about half.
+table Touch | ending: Str {
+  unchanged | ""
+  slight    | " devagar"
+  heavy     | " bem devagar, sem pressa alguma, usando luvas"
+}
+
+// A published step, and what the document that's pasted does to it.
+data Row { kind: Kind, is_critical: Bool, touch: Touch, follows_new_step: Bool }
+type Rows = List<Row> where it.size <= 8
+
+// `numbers` has the number by which each row is named.
+fn Row.text(self, numbers: [Int]) -> Text {
+  match @kind {
+    :rinse => "Enxágue com água"
+    :dry => "Seque cada tanque"
+    :check(place) => "Confira o valor do passo {numbers[place % numbers.size]}"
+  }
+}
+
+fn published_rows(rows: [Row]) -> List<Step> {
+  numbers = List.filled_by(rows.size, at => at + 1)
+  List.filled_by(rows.size, id => {
+    Step { id, text: rows[id].text(numbers), is_critical: rows[id].is_critical }
+  })
+}
+
+test "a paste that rewords and adds steps leaves each mark where typing would" (
+  rows: Rows,
+  are_references_corrected: Bool,
+) {
+  numbers = List.filled_by(rows.size, at => {
+    at + 1 + rows[..=at].count(row => are_references_corrected and row.follows_new_step)
+  })
+
+  var typed = List<Step>()
+  for at, row in rows {
+    if row.follows_new_step { typed.push(Step { text: "Task{at}" }) }
+    typed.push(Step { text: row.text(numbers) + row.touch.ending, is_critical: row.is_critical })
+  }
+
+  published = published_rows(rows)
+  pasted = paste_texts(published, published, typed.map(step => step.text))
+  expect pasted.map(step => (step.text, step.is_critical))
+    == typed.map(step => (step.text, step.is_critical))
+}
+
+test "however a paste reorders the steps, the copies of one have their marks in the same order" (
+  rows: Rows,
+  order: [u8; 8],
+) {
+  published = published_rows(rows.filter(row => row.kind is not :check(_)))
+  texts = published.sorted_by(step => order[step.id]).map(step => step.text)
+  pasted = paste_texts(published, published, texts)
+  for text in texts {
+    expect marks_of(pasted.filter(step => step.text == text))
+      == marks_of(published.filter(step => step.text == text))
+  }
+}
+
 // These give runs, gaps, repeats, numbers with no dot, and lines with none.
 const numberings: List<Text> = ["", "1 ", "2 ", "2.1 ", "2.2 ", "2.2.1 ", "2.4 ", "3.1-", "10 "]
 type Numbering = Int where 0 <= it < numberings.size
