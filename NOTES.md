@@ -48,6 +48,7 @@ Nobody joins without an invitation, and a visitor sees nothing but the sign-in f
 - A reference that a draft leaves behind always has a warning in the review, and one that still names the same step has none.
 - A warning doesn't stop publishing, rewrites nothing, and changes nobody's standing.
 - Pasting drops no visible character without showing that first.
+- Where pasted look-alike steps can be read as keeping their order, their marks keep that order.
 
 ### Coming revisions
 - A revision takes effect when it's published, or at a later time that's set for it, even if the server was off. A station's first takes effect at once, and a time that has passed is refused.

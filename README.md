@@ -15,6 +15,13 @@ Sign in at http://127.0.0.1:8081, and press **Load a sample factory**. To be one
 
 To check a change, run `stet prove --thorough` and then `stet test --thorough --scripts`.
 
+## Critical marks in a paste
+A pasted document has no marks, so each step takes the mark of the one that it's recognized as. Steps are look-alikes if they're the same, or differ only in a reference. Where those can be read as keeping their order, their marks keep that order.
+
+The rule has limits:
+- **If a copy is added or removed, the app can't know which.** It goes by the steps around it and by references. When those don't tell, as when two neighboring copies become one, it takes the critical copy to be the one that went. That suspends the crew and leaves the other ordinary, so check the marks.
+- Copies that really did change places leave their marks behind. So do those where one is moved and the other is reworded.
+
 ## Numbers in a procedure
 Changing only labels, or references so that they name the same steps, asks nothing of anyone. Every other number is wording, so changing it is always shown, and in a critical step it needs a demonstration.
 
@@ -145,7 +152,7 @@ These two, in share/critical_steps.stet, don't depend on how the steps were matc
 test/largest.py runs 40 stations, with every step rewritten in every revision, through the built server. The board is worked out afresh after each save, and there it takes about 0.3 s, or 0.6 s if every step has a reference or every station has a revision coming. Recording 60 people at once on the longest procedure takes about 0.02 s, or about 1 s if they've all asked for a trainer for both revisions, which was timed by hand. No native speaker has read the Portuguese.
 
 ## Finding your way
-- share/ has the comparison, which the server and the editor both use. Read steps, references, pairing, demand, comparison, standing and warnings, in that order. A file's `spec fn`s say what its claims mean, and comparison_proofs.stet has only lemmas.
+- share/ has the comparison, which the server and the editor both use. Read steps, references, pairing, demand, comparison, standing and warnings, in that order. A file's `spec fn`s say what its claims mean, and comparison_proofs.stet has only lemmas. look_alikes.stet is the part of pairing that's only for a paste.
 - src/ is the server. Start with state.stet, rules.stet and access.stet, and then schedules.stet for what happens to a coming revision. Its .tests files test the screens too.
 - site/src/ is the page, and site/catalogs/pt.json is its Portuguese.
 

@@ -170,16 +170,11 @@ pub fn inheriting(replaced: [Step], take pasted: List<Step>) -> List<Step> {
     }
   }
 
-  pairs = pairing.pair_up(steps.without_dropped_labels(replaced, pasted), pasted).pairs
-  for at, pair in pairs {
-    invariant every done in pairs[..at] {
-      pasted[done.to].is_critical == replaced[done.from].is_critical
-    }
-
-    pasted[pair.to] = Step { ..replaced[pair.from], text: pasted[pair.to].text }
-  }
-
-  pasted
+  pairs = pairing.pair_pasted(steps.without_dropped_labels(replaced, pasted), pasted)
+  List.filled_by(pasted.size, to => {
+    pair = pairs.first_where(it => it.to == to) else return pasted[to]
+    Step { ..replaced[pair.from], text: pasted[to].text }
+  })
 }
 
 // Returns `before`, with the later text for each step whose only change is that its references have

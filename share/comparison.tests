@@ -333,6 +333,37 @@ test "however a paste reorders the steps, the copies of one have their marks in 
   }
 }
 
+// The numbers of the steps that are critical, once these lines are pasted over the published ones.
+fn critical_after(published: [Str], lines: [Text]) -> List<Int> {
+  marks = marks_of(paste_texts(procedure(published), procedure(published), lines))
+  List.filled_by(marks.size, at => at + 1).filter(number => marks[number - 1])
+}
+
+test "a copy that's added, removed or replaced is known by its neighbors, or by a reference" {
+  expect critical_after(["Lave", "Encha", "!Lave"], ["Encha", "Lave"]) == [2]
+  expect critical_after(["Lave", "Encha", "!Lave", "Encha"], ["Encha", "Lave", "Encha"]) == [2]
+  expect critical_after(["!Lave", "Encha", "Lave"], ["Lave", "Encha", "Lave", "Lave"]) == [1]
+  expect critical_after(["Lave", "!Lave"], ["Varra", "Lave"]) == [2]
+  expect critical_after(["Lave", "!Lave"], ["Lave", "Varra"]) == []
+  expect critical_after(
+    ["Pese", "Meça", "!Ver passo 1", "Ver passo 2"],
+    ["Varra", "Pese", "Meça", "Ver passo 2"],
+  ) == [4]
+}
+
+test "if one of two neighboring copies goes, it's taken for the critical one, which suspends" {
+  published: List<Str> = each(["!Lave", "Lave"], ["Lave", "!Lave"])
+  expect critical_after(published, ["Lave"]) == []
+  expect demand_of(published, ["Lave"]) is :demonstration
+}
+
+test "steps that differ only in a reference take their marks with them when they're swapped" {
+  expect critical_after(
+    ["Pese", "Meça", "!Ver passo 1", "Ver passo 2"],
+    ["Pese", "Meça", "Ver passo 2", "Ver passo 1"],
+  ) == [4]
+}
+
 // These give runs, gaps, repeats, numbers with no dot, and lines with none.
 const numberings: List<Text> = ["", "1 ", "2 ", "2.1 ", "2.2 ", "2.2.1 ", "2.4 ", "3.1-", "10 "]
 type Numbering = Int where 0 <= it < numberings.size

@@ -1,5 +1,7 @@
 // Works out which step of one revision became which step of another. It goes by what the steps say,
 // so it makes no difference whether an engineer edited a step, retyped it or pasted it.
+part look_alikes
+
 import unicode
 import ./references
 import ./steps { Step }

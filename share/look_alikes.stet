@@ -1,0 +1,91 @@
+// Pairs up pasted steps, which have no marks yet. `pair_up` tells look-alike steps apart by their
+// marks, so here they go by their order instead.
+part of pairing
+
+pub fn pair_pasted(before: [Step], pasted: [Step]) -> List<Pair> {
+  claim every pair in result { pair.from < before.size and pair.to < pasted.size }
+  claim every from in 0..before.size {
+    every to in 0..pasted.size {
+      if is_unmistakable(before, pasted, from, to) {
+        result.first_where(pair => pair.to == to) == Pair { from, to }
+      }
+    }
+  }
+
+  guess = pair_up(before, pasted).pairs
+  (earlier, later) = (candidates(before), candidates(pasted))
+  if not guess.any(pair => has_look_alike(earlier, pair.from)) { return guess }
+
+  // As in `pair_up`, the first pass ignores references, and shows where each should now point.
+  settled = guess.filter(pair => not has_look_alike(earlier, pair.from))
+  rough = pair_the_rest(earlier, later, settled, guess, (_, a, b) => {
+    if a.may_be(b) { 0 } else { none }
+  })
+
+  numbering = Pairing { pairs: settled + rough, moved: [] }
+  expected = earlier.map(step => step.named.map(number => numbering.new_number(number)))
+  settled + pair_the_rest(earlier, later, settled, guess, (pair, a, b) => {
+    if a.may_be(b) and expected[pair.from] == b.named { return 2 }
+    if a.wording == b.wording { 0 } else { none }
+  })
+}
+
+fn has_look_alike(revision: [Candidate], at: Size) -> Bool {
+  require at < revision.size
+  claim result == any other, step in revision { other != at and step.may_be(revision[at]) }
+
+  for other, step in revision {
+    if other != at and step.may_be(revision[at]) { return true }
+  }
+
+  false
+}
+
+// Returns pairs for the steps that aren't `settled`. `same` is as for `match_up`, and where the
+// order tells nothing, as when one of two neighboring copies is removed, the `guess` stands.
+fn pair_the_rest(
+  earlier: [Candidate],
+  later: [Candidate],
+  settled: [Pair],
+  guess: [Pair],
+  same: fn(Pair, Candidate, Candidate) -> Size?,
+) -> List<Pair> {
+  proved require is_one_to_one(settled, earlier.size, later.size)
+  claim every pair in result { pair.from < earlier.size and pair.to < later.size }
+
+  // Steps that say the same outweigh all the others, which only choose among the copies.
+  in_order = align(earlier, later, (pair, a, b) => {
+    if not is_free(settled, pair) and not settled.has(pair) { return 0 }
+    is_landmark = a.is_critical and not a.is_repeated
+    fit = match same(pair, a, b) {
+      some(tie_break) => tie_broken(100 * (if is_landmark { steps.max_steps } else { 1 }), tie_break)
+      none => 1 + likeness(a, b, alike_in_place)
+    }
+
+    tie_broken(fit, if guess.has(pair) { 1 } else { 0 })
+  })
+
+  var pairs: List<Pair> = copy settled
+  add_best(edit pairs, earlier, later, (pair, a, b) => {
+    tie_break = same(pair, a, b) else return 0
+    tie_broken(if in_order.has(pair) { 3 } else if guess.has(pair) { 2 } else { 1 }, tie_break)
+  })
+  add_best(edit pairs, earlier, later, (pair, a, b) => {
+    if in_order.has(pair) { likeness(a, b, alike_in_place) } else { 0 }
+  })
+  add_best(edit pairs, earlier, later, (_, a, b) => likeness(a, b, alike_anywhere))
+
+  // A copy may have passed other steps, but isn't taken to have passed another copy.
+  var rest = pairs.filter(pair => not settled.has(pair)).sorted_by(pair => pair.from)
+  for first in 0..rest.size {
+    for second in first + 1..rest.size {
+      (a, b) = (rest[first], rest[second])
+      (one, other) = (Pair { from: a.from, to: b.to }, Pair { from: b.from, to: a.to })
+      fits_as_well = earlier[a.from].wording == earlier[b.from].wording
+        or [one, other].all(it => same(it, earlier[it.from], later[it.to]) is not none)
+      if a.crosses(b) and fits_as_well { (rest[first], rest[second]) = (one, other) }
+    }
+  }
+
+  rest
+}
