@@ -103,3 +103,42 @@ test "steps that differ only in a reference keep their own marks in a paste" {
     expect factory.progress() == (:to_read, 2)
   })
 }
+
+const cooling: List<Str> = ["Resfrie a 45 °C", "Misture por 5 min"]
+const wrong_document: List<Str> = ["Agite por 10 min", "Aqueça a 40 °C"]
+
+test "pasting a document that's only like the procedure, and then the procedure, changes nothing" {
+  play(() => {
+    tab = editor_of(having_learned(["!Resfrie a 45 °C", "Misture por 5 min"]))
+    paste(tab, wrong_document)
+    paste(tab, cooling)
+    expect critical_in(tab) == [1]
+    tab.click("Save and review")
+    expect changes_in(tab) == [] and warnings_in(tab) == []
+  })
+}
+
+test "a critical step that the right document rewords is critical, after the wrong one was saved" {
+  play(() => {
+    tab = editor_of(having_learned(["!Resfrie a 45 °C", "Misture por 5 min"]))
+    paste(tab, wrong_document)
+    tab.click("Save and review")
+    tab.click("Edit the draft")
+    paste(tab, ["Resfrie a 50 °C", "Misture por 5 min"])
+    expect critical_in(tab) == [1]
+  })
+}
+
+test "a mark that an engineer took off stays off when the procedure is pasted" {
+  play(() => {
+    factory = having_learned(["!Resfrie a 45 °C", "Misture por 5 min"])
+    tab = editor_of(factory)
+    tab.click("Step 1 is critical")
+    paste(tab, cooling)
+    expect critical_in(tab) == []
+    tab.click("Save and review")
+    expect changes_in(tab) == ["1", "No longer critical"]
+    tab.click("Publish revision 3")
+    expect factory.progress() == (:to_read, 2)
+  })
+}
