@@ -150,9 +150,31 @@ pub fn Comparison.changed_lines(self) -> List<Line> {
 // Returns the steps that a draft has once others are `pasted` over it. One that the draft had
 // lost, as to an earlier paste, gets back the mark that it was published with.
 pub fn pasted_over(published: [Step], draft: [Step], take pasted: List<Step>) -> List<Step> {
+  spec known = steps.without_dropped_labels(published, old pasted)
+  spec rows = steps.without_dropped_labels(draft, old pasted)
+  claim result.size == (old pasted).size
+
+  // Whatever else the draft has, a critical step that's pasted unchanged stays critical.
+  claim every from, step in known {
+    every to in 0..result.size {
+      if step.is_critical and pairing.is_unmistakable(known, old pasted, from, to) {
+        result[to].is_critical or is_unmarked_in(rows, step)
+      }
+    }
+  }
+
   recalled = inheriting(published, copy pasted)
   for at, edit step in pasted { step.is_critical = recalled[at].is_critical }
   inheriting(draft, pasted)
+}
+
+// Whether the draft has this step as an ordinary one: in its own row, or as its only copy.
+spec fn is_unmarked_in(draft: [Step], step: Step) -> Bool {
+  any at, row in draft {
+    not row.is_critical
+      and (row.id == step.id
+        or every other, it in draft { have_one_wording(it, step) == (other == at) })
+  }
 }
 
 // Returns the `pasted` steps, each with the id and the critical mark of the one that it replaces.

@@ -364,6 +364,81 @@ test "steps that differ only in a reference take their marks with them when they
   ) == [4]
 }
 
+// Documents of these lines repeat them, and have many that could pass for rewordings of others.
+const similar_lines: List<Text> = [
+  "Resfrie a 45 °C", "Aqueça a 40 °C", "Aqueça a 45 °C", "Misture por 5 min", "Agite por 10 min",
+  "Agite por 5 min a 40 °C", "Confira o passo 1", "Confira o passo 2", "Varra",
+]
+
+type SimilarLine = Int where 0 <= it < similar_lines.size
+type Document = List<SimilarLine> where it.size <= 5
+type Documents = List<Document> where it.size <= 4
+type MarkedDocument = List<(SimilarLine, Bool)> where it.size <= 5
+
+fn similar_steps(lines: [(SimilarLine, Bool)]) -> List<Step> {
+  List.filled_by(lines.size, id => {
+    Step { id, text: similar_lines[lines[id].0], is_critical: lines[id].1 }
+  })
+}
+
+fn after_pasting(published: [Step], documents: [Document]) -> List<Step> {
+  var draft: List<Step> = copy published
+  for at, lines in documents {
+    draft = paste_texts(published, draft, lines.map(line => similar_lines[line]), round: at + 2)
+    expect Set.of(draft.map(step => step.id)).size == draft.size
+  }
+
+  draft
+}
+
+test "pasting the procedure undoes a wrong paste, and brings back every mark after several" (
+  lines: MarkedDocument,
+  mistakes: Documents,
+) {
+  published = similar_steps(lines)
+  draft = after_pasting(published, mistakes + [lines.map(line => line.0)])
+  if mistakes.size <= 1 { expect marks_of(draft) == marks_of(published) }
+  for at, step in published { expect draft[at].is_critical or not step.is_critical }
+}
+
+test "a critical step that isn't repeated is critical in any paste that has it, after any others" (
+  lines: MarkedDocument,
+  documents: Documents,
+) {
+  published = similar_steps(lines)
+  draft = after_pasting(published, documents)
+  for step in published.filter(it => it.is_critical) {
+    // Steps that differ only in a reference are copies.
+    stem = step.text.trim_suffix("1").trim_suffix("2")
+    if published.count(it => it.text.starts_with(stem)) > 1 { continue }
+    if draft.filter(it => it.text.starts_with(stem)) is [only] and only.text == step.text {
+      expect only.is_critical
+    }
+  }
+}
+
+test "the marks that an engineer has set stay when the draft is pasted again, after any pastes" (
+  lines: MarkedDocument,
+  documents: Documents,
+  marks: [Bool; 5],
+) {
+  published = similar_steps(lines)
+  var draft = after_pasting(published, documents)
+  for at, edit step in draft { step.is_critical = marks[at] }
+  expect paste_texts(published, draft, draft.map(step => step.text)) == draft
+}
+
+test "a mark that was changed by hand outlasts a paste that undoes the step's rewording" {
+  published = procedure(["!Resfrie a 45 °C", "Misture por 5 min"])
+  draft = procedure(["Resfrie a 50 °C", "!Misture por 8 min"])
+  expect marks_of(paste_texts(published, draft, published.map(step => step.text))) == [false, true]
+}
+
+test "a copy that was added and marked by hand stays critical when a paste rewords the other" {
+  (published, draft) = (procedure(["Lave"]), procedure(["Lave", "!Lave"]))
+  expect marks_of(paste_texts(published, draft, ["Lave bem", "Lave"])) == [false, true]
+}
+
 // These give runs, gaps, repeats, numbers with no dot, and lines with none.
 const numberings: List<Text> = ["", "1 ", "2 ", "2.1 ", "2.2 ", "2.2.1 ", "2.4 ", "3.1-", "10 "]
 type Numbering = Int where 0 <= it < numberings.size
