@@ -48,6 +48,7 @@ Nobody joins without an invitation, and a visitor sees nothing but the sign-in f
 - A reference that a draft leaves behind always has a warning in the review, and one that still names the same step has none.
 - A warning doesn't stop publishing, rewrites nothing, and changes nobody's standing.
 - Pasting drops no visible character without showing that first.
+- A critical step that isn't repeated, and is pasted unchanged, stays critical whatever was pasted before, unless an engineer took its mark off.
 - Where pasted look-alike steps can be read as keeping their order, their marks keep that order.
 
 ### Coming revisions
@@ -93,7 +94,7 @@ Nobody joins without an invitation, and a visitor sees nothing but the sign-in f
 - A retired station's coming revision takes effect like any other.
 - Taking effect is saved, so setting the server's clock back doesn't undo it. If a full or broken disk keeps it from being saved, every screen warns of that until it is, and the revision still can't be moved or withdrawn.
 - The sample factory loads only while there are no stations. Like any other records, its revisions and sign-offs can't be erased.
-- Pasting a procedure replaces the draft's steps, and each step that's recognized keeps its critical mark. That's the draft's mark, or the current revision's if the draft no longer has the step.
+- Pasting a procedure replaces the draft's steps, and each step that's recognized keeps its critical mark. That's the draft's mark, or the current revision's if the draft no longer has the step. Another step that's only like it doesn't count as having it. If a paste changes how many copies of a step the draft has, a copy can get the current revision's mark back too.
 - A retired station leaves the board and takes no sign-offs, and keeps its revisions, crew and records for if it's put back in service. Its procedure can still be revised, and the review says whom that would suspend. No two stations share a code, but codes that only look alike are different, as with "É" typed as one character or two, or with an invisible character.
 - The page is in Portuguese or English, by the browser's language or the person's choice. Procedures are shown as they were written.
 - Signing out erases a draft that's on the device and was never saved.

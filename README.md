@@ -16,11 +16,12 @@ Sign in at http://127.0.0.1:8081, and press **Load a sample factory**. To be one
 To check a change, run `stet prove --thorough` and then `stet test --thorough --scripts`.
 
 ## Critical marks in a paste
-A pasted document has no marks, so each step takes the mark of the one that it's recognized as. Steps are look-alikes if they're the same, or differ only in a reference. Where those can be read as keeping their order, their marks keep that order.
+A pasted document has no marks, so each step takes the mark of the one that it's recognized as, in the draft or else in the current revision. So pasting the right document after a wrong one brings the published marks back. Steps are look-alikes if they're the same, or differ only in a reference. Where those can be read as keeping their order, their marks keep that order.
 
 The rule has limits:
 - **If a copy is added or removed, the app can't know which.** It goes by the steps around it and by references. When those don't tell, as when two neighboring copies become one, it takes the critical copy to be the one that went. That suspends the crew and leaves the other ordinary, so check the marks.
 - Copies that really did change places leave their marks behind. So do those where one is moved and the other is reworded.
+- A mark that you've only set or taken off in the draft is forgotten once a paste drops its step. After several wrong pastes, an ordinary step may come back critical.
 
 ## Numbers in a procedure
 Changing only labels, or references so that they name the same steps, asks nothing of anyone. Every other number is wording, so changing it is always shown, and in a critical step it needs a demonstration.
@@ -122,7 +123,7 @@ That only an admin changes someone else's profile is checked on every change, an
 - Unless it's free, a revision needs a demonstration exactly when its lines have a critical step that was added, removed, reworded or marked, or that has changed places with another. Then at least one line is flagged for the trainer.
 - Without a demonstration, nobody meets a critical step that they didn't learn as one, goes on doing one that has gone, or meets two in an order that they didn't learn.
 - No step is matched with two others. One that's in each revision just once, and has no reference, is matched with itself wherever it has gone.
-- A pasted step keeps its critical mark. The part that's proved is that it takes the mark of a step with the same wording, if it isn't repeated and has no reference. It's only tested that the editor looks for that step in the draft and then in the current revision, and a mark can be lost after a wrong paste.
+- A pasted step that the draft has keeps the draft's mark. A critical step of the current revision that's pasted unchanged is critical whatever else the draft has, unless that has it as ordinary, in its own row or as its only copy. Both are proved for a step that isn't repeated and has no reference. The marks of any other, and what a series of pastes does, are only tested.
 
 These two, in share/critical_steps.stet, don't depend on how the steps were matched. They aren't proved for a revision that drops a published run of numbers.
 - Moving a step past a critical one needs a demonstration, if neither is repeated, reworded or has a reference.
@@ -152,7 +153,7 @@ These two, in share/critical_steps.stet, don't depend on how the steps were matc
 test/largest.py runs 40 stations, with every step rewritten in every revision, through the built server. The board is worked out afresh after each save, and there it takes about 0.3 s, or 0.6 s if every step has a reference or every station has a revision coming. Recording 60 people at once on the longest procedure takes about 0.02 s, or about 1 s if they've all asked for a trainer for both revisions, which was timed by hand. No native speaker has read the Portuguese.
 
 ## Finding your way
-- share/ has the comparison, which the server and the editor both use. Read steps, references, pairing, demand, comparison, standing and warnings, in that order. A file's `spec fn`s say what its claims mean, and comparison_proofs.stet has only lemmas. look_alikes.stet is the part of pairing that's only for a paste.
+- share/ has the comparison, which the server and the editor both use. Read steps, references, pairing, demand, comparison, standing and warnings, in that order. A file's `spec fn`s say what its claims mean, and comparison_proofs.stet has only lemmas. pasting.stet and look_alikes.stet work out the marks of a paste.
 - src/ is the server. Start with state.stet, rules.stet and access.stet, and then schedules.stet for what happens to a coming revision. Its .tests files test the screens too.
 - site/src/ is the page, and site/catalogs/pt.json is its Portuguese.
 

@@ -2,6 +2,7 @@
 part comparison_proofs
 part critical_steps
 part changed_ranges
+part pasting
 
 import ./demand { Demand, Gist }
 import ./pairing { Pair, Pairing }
@@ -145,58 +146,6 @@ fn paired_line(
 
 pub fn Comparison.changed_lines(self) -> List<Line> {
   @lines.filter(line => not line.changes.is_empty())
-}
-
-// Returns the steps that a draft has once others are `pasted` over it. One that the draft had
-// lost, as to an earlier paste, gets back the mark that it was published with.
-pub fn pasted_over(published: [Step], draft: [Step], take pasted: List<Step>) -> List<Step> {
-  spec known = steps.without_dropped_labels(published, old pasted)
-  spec rows = steps.without_dropped_labels(draft, old pasted)
-  claim result.size == (old pasted).size
-
-  // Whatever else the draft has, a critical step that's pasted unchanged stays critical.
-  claim every from, step in known {
-    every to in 0..result.size {
-      if step.is_critical and pairing.is_unmistakable(known, old pasted, from, to) {
-        result[to].is_critical or is_unmarked_in(rows, step)
-      }
-    }
-  }
-
-  recalled = inheriting(published, copy pasted)
-  for at, edit step in pasted { step.is_critical = recalled[at].is_critical }
-  inheriting(draft, pasted)
-}
-
-// Whether the draft has this step as an ordinary one: in its own row, or as its only copy.
-spec fn is_unmarked_in(draft: [Step], step: Step) -> Bool {
-  any at, row in draft {
-    not row.is_critical
-      and (row.id == step.id
-        or every other, it in draft { have_one_wording(it, step) == (other == at) })
-  }
-}
-
-// Returns the `pasted` steps, each with the id and the critical mark of the one that it replaces.
-pub fn inheriting(replaced: [Step], take pasted: List<Step>) -> List<Step> {
-  spec known = steps.without_dropped_labels(replaced, old pasted)
-  claim result.size == (old pasted).size
-    and every to, step in old pasted { result[to].text == step.text }
-
-  // A mark that went missing here would only be an ordinary change, so it would stop nobody.
-  claim every from, step in replaced {
-    every to in 0..result.size {
-      if pairing.is_unmistakable(known, old pasted, from, to) {
-        result[to].is_critical == step.is_critical
-      }
-    }
-  }
-
-  pairs = pairing.pair_pasted(steps.without_dropped_labels(replaced, pasted), pasted)
-  List.filled_by(pasted.size, to => {
-    pair = pairs.first_where(it => it.to == to) else return pasted[to]
-    Step { ..replaced[pair.from], text: pasted[to].text }
-  })
 }
 
 // Returns `before`, with the later text for each step whose only change is that its references have

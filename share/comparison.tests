@@ -46,8 +46,8 @@ test "a published revision loses the numbers that pasting drops at no cost, and 
 ) {
   (text, _) = document(section, advances.map(advance => (advance, Ending.space)), asides)
   published = text.lines().map(line => Step { text: line, is_critical: true })
-  pasted =
-    inheriting(published, steps.from_pasted(text, published).map(line => Step { text: line }))
+  pasted = pasted_over(published, published, steps.from_pasted(text, published)
+    .map(line => Step { text: line }))
   expect pasted.map(step => step.text) == steps.from_pasted(text)
   found = compare(published, pasted)
   expect found.demand is :nothing and found.changed_lines().is_empty()

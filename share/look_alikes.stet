@@ -30,6 +30,29 @@ pub fn pair_pasted(before: [Step], pasted: [Step]) -> List<Pair> {
   })
 }
 
+// For each pasted step, whether it and its look-alikes are in the draft just as they're pasted.
+pub fn have_same_copies(draft: [Step], pasted: [Step]) -> List<Bool> {
+  claim result.size == pasted.size
+  claim every to, step in pasted {
+    if not has_reference(step) and is_only_copy(pasted, to, step) {
+      result[to] == any from in 0..draft.size { is_only_copy(draft, from, step) }
+    }
+  }
+
+  (earlier, later) = (candidates(draft), candidates(pasted))
+  later.map(step => copies_of(step, earlier) == copies_of(step, later))
+}
+
+fn copies_of(step: Candidate, revision: [Candidate]) -> List<Text> {
+  claim if step.pattern is none {
+    (result == [step.wording]) == any at in 0..revision.size {
+      every other, it in revision { (it.wording == step.wording) == (other == at) }
+    }
+  }
+
+  revision.filter(other => other.may_be(step)).map(other => other.wording)
+}
+
 fn has_look_alike(revision: [Candidate], at: Size) -> Bool {
   require at < revision.size
   claim result == any other, step in revision { other != at and step.may_be(revision[at]) }
@@ -88,4 +111,11 @@ fn pair_the_rest(
   }
 
   rest
+}
+
+// Whether the revision has this step's wording at that place, and nowhere else.
+pub spec fn is_only_copy(revision: [Step], at: Int, step: Step) -> Bool {
+  every other, it in revision {
+    (steps.wording(it.text) == steps.wording(step.text)) == (other == at)
+  }
 }

@@ -17,12 +17,12 @@ view DraftScreen(id: Text) at "/procedures/{id}/draft" in Shell {
   live bench = await Server.drafting.open(id)
   var draft = Draft.of(@bench.proposal.draft)
   var is_pasting = false
-  live typed = @draft.steps.map(row => as_typed(row))
-  live compared = comparison.compare(@bench.published, steps.tidy_all(@typed))
+  live proposed = steps.tidy_all(@draft.steps.map(row => as_typed(row)))
+  live compared = comparison.compare(@bench.published, @proposed)
 
   fn replace_steps(texts: [Text]) {
     pasted = texts.map(text => Step { id: new_id(), text })
-    @draft.steps.set(comparison.pasted_over(@bench.published, @typed, pasted))
+    @draft.steps.set(comparison.pasted_over(@bench.published, @proposed, pasted))
   }
 
   <title>{say(:drafting(@bench.proposal.number))}</title>
