@@ -1,4 +1,5 @@
-// Which steps are critical after a paste, and what publishing it then asks of Ana.
+// Which steps are critical after a paste, what the review says of that, and what publishing the
+// draft then asks of Ana.
 import test_tabs { BrowserTab, css }
 import server/scenarios
 import ./drafting { revise }
@@ -138,7 +139,83 @@ test "a mark that an engineer took off stays off when the procedure is pasted" {
     expect critical_in(tab) == []
     tab.click("Save and review")
     expect changes_in(tab) == ["1", "No longer critical"]
+    expect warnings_in(tab) == ["Step 1 is no longer critical."]
     tab.click("Publish revision 3")
     expect factory.progress() == (:to_read, 2)
+  })
+}
+
+const heating: List<Str> = ["Pese a base", "!Aqueça a 70 °C", "Misture por 5 min"]
+const rewritten: List<Str> = ["Pese a base", "Mantenha o tanque em 75 °C", "Misture por 5 min"]
+
+fn new_and_ordinary(number: Int, critical: Str) -> Text {
+  "Step {number} is new and ordinary. This critical step is removed or reworded: “{critical}”."
+}
+
+test "a review warns when a critical step is rewritten as an ordinary one, and still publishes it" {
+  play(() => {
+    factory = having_learned(heating)
+    tab = editor_of(factory)
+    paste(tab, rewritten)
+    tab.click("Save and review")
+    expect warnings_in(tab) == [new_and_ordinary(2, "Aqueça a 70 °C")]
+    expect tab.texts(css(".warnings ~ * button.primary")) == ["Publish revision 3"]
+    tab.click("Publish revision 3")
+    expect drafting.published_texts(factory.edu, factory.mixer).join("/") == rewritten.join("/")
+    expect factory.progress() == (:suspended, 2)
+  })
+}
+
+test "marking the rewritten step ends the warning" {
+  play(() => {
+    tab = editor_of(having_learned(heating))
+    paste(tab, rewritten)
+    tab.click("Step 2 is critical")
+    tab.click("Save and review")
+    expect tab.is_visible("Publish revision 3") and tab.count(css(".warnings")) == 0
+  })
+}
+
+test "there's no warning for only rewording a critical step, or only adding an ordinary one" {
+  lines: List<Str> = each(
+    ["Pese a base", "Aqueça a 78 °C", "Misture por 5 min"],
+    ["Vista a touca", "Pese a base", "Aqueça a 70 °C", "Misture por 5 min"],
+  )
+  play(() => {
+    tab = editor_of(having_learned(heating))
+    paste(tab, lines)
+    tab.click("Save and review")
+    expect tab.is_visible("Publish revision 3") and tab.count(css(".warnings")) == 0
+  })
+}
+
+test "a draft that's typed with both of those changes has a warning" {
+  play(() => {
+    factory = having_learned(heating)
+    drafting.write_draft(factory.edu, factory.mixer, [
+      "Vista a touca", "Pese a base", "!Aqueça a 78 °C", "Misture por 5 min",
+    ])
+    tab = factory.edu.open_tab("/procedures/{factory.mixer}/review")
+    expect warnings_in(tab) == [new_and_ordinary(1, "Aqueça a 70 °C")]
+  })
+}
+
+test "if a new step may have taken a reworded one's mark, the review warns of the other" {
+  play(() => {
+    factory = having_learned(["Pese a base", "!Adicione 20 g de conservante", "Misture por 5 min"])
+    tab = editor_of(factory)
+    paste(tab, [
+      "Pese a base",
+      "Adicione 25 g de conservante",
+      "Adicione 20 g de corante",
+      "Misture por 5 min",
+    ])
+    critical = critical_in(tab)
+    expect critical is [2 | 3]
+    tab.click("Save and review")
+    ordinary = if critical.has(2) { 3 } else { 2 }
+    expect warnings_in(tab) == [new_and_ordinary(ordinary, "Adicione 20 g de conservante")]
+    tab.click("Publish revision 3")
+    expect factory.progress() == (:suspended, 2)
   })
 }
