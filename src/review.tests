@@ -1,4 +1,4 @@
-// What a review says about references, and what publishing the draft then asks of Ana.
+// What a review says about references and marks, and what publishing the draft then asks of Ana.
 import test_tabs { BrowserTab, css }
 import server/scenarios
 import ../share/warnings { Expected, Rework }
@@ -183,6 +183,59 @@ test "a review warns of just the references that are left behind, or name no ste
       draft = rework.draft()
       tab = review_of(factory, draft.map(text => text[..]))
       expect warnings_in(tab) == rework.expected().map(warning => in_words(draft.size, warning))
+      tab.close()
+    }
+  })
+}
+
+// What a draft does to a published step, and whether it has a new one in front of it.
+type Fate = kept | reworded | removed
+data Edit { was_critical: Bool, fate: Fate, is_critical: Bool, is_new_one_critical: Bool? }
+
+// A revision, a draft of the next, and what the review should say of their marks.
+data MarkedDraft { published: List<Text>, draft: List<Text>, warnings: List<Text> }
+
+fn marked(text: Str, is_critical: Bool) -> Text {
+  if is_critical { "!{text}" } else { text }
+}
+
+// No two of these steps share a word, so it's known which became which.
+fn marked_draft(edits: [Edit]) -> MarkedDraft {
+  var published: List<Text> = [weigh], draft: List<Text> = [weigh]
+  var warnings = List<Text>(), added = List<Text>(), quoted = List<Text>()
+  for at, Edit { was_critical, fate, is_critical, is_new_one_critical } in edits {
+    if is_new_one_critical is some(mark) {
+      draft.push(marked("Extra{at}", mark))
+      if not mark { added.push("Step {draft.size} is new and ordinary.") }
+    }
+
+    published.push(marked("Task{at}", was_critical))
+    if was_critical and fate is not :kept { quoted.push("“Task{at}”") }
+    if fate is :removed { continue }
+    draft.push(marked(if fate is :kept { "Task{at}" } else { "Task{at} slow{at}" }, is_critical))
+    if was_critical and not is_critical {
+      warnings.push("Step {draft.size} is no longer critical.")
+    }
+  }
+
+  if not added.is_empty() and not quoted.is_empty() {
+    subject = if quoted.size == 1 { "This critical step is" } else { "These critical steps are" }
+    warnings.push("{added.join(" ")} {subject} removed or reworded: {quoted.join(", ")}.")
+  }
+
+  MarkedDraft { published, draft, warnings }
+}
+
+test "a review warns of just the ordinary steps that were critical, or may stand for one that was" (
+  drafts: [[Edit; 4]; 4],
+) {
+  play(() => {
+    factory = small_factory()
+    for edits in drafts {
+      MarkedDraft { published, draft, warnings } = marked_draft(edits)
+      revise(factory.edu, factory.mixer, published.map(text => text[..]))
+      tab = review_of(factory, draft.map(text => text[..]))
+      expect warnings_in(tab) == warnings
       tab.close()
     }
   })
