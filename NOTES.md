@@ -46,7 +46,8 @@ Nobody joins without an invitation, and a visitor sees nothing but the sign-in f
 - A published revision is never changed or erased, and revisions are numbered 1, 2, 3 with no gaps.
 - What's published is the draft that the engineer reviewed.
 - A reference that a draft leaves behind always has a warning in the review, and one that still names the same step has none.
-- A warning doesn't stop publishing, rewrites nothing, and changes nobody's standing.
+- The review warns of each step that's no longer critical. If the draft removes or rewords a critical step, it also warns of each added step that's ordinary, and quotes the critical ones as they were.
+- A warning doesn't stop publishing, rewrites nothing, and changes no mark and nobody's standing.
 - Pasting drops no visible character without showing that first.
 - A critical step that isn't repeated, and is pasted unchanged, stays critical whatever was pasted before, unless an engineer took its mark off.
 - Where pasted look-alike steps can be read as keeping their order, their marks keep that order.

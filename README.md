@@ -15,13 +15,21 @@ Sign in at http://127.0.0.1:8081, and press **Load a sample factory**. To be one
 
 To check a change, run `stet prove --thorough` and then `stet test --thorough --scripts`.
 
-## Critical marks in a paste
+## Critical marks
+### In a paste
 A pasted document has no marks, so each step takes the mark of the one that it's recognized as, in the draft or else in the current revision. So pasting the right document after a wrong one brings the published marks back. Steps are look-alikes if they're the same, or differ only in a reference. Where those can be read as keeping their order, their marks keep that order.
 
 The rule has limits:
 - **If a copy is added or removed, the app can't know which.** It goes by the steps around it and by references. When those don't tell, as when two neighboring copies become one, it takes the critical copy to be the one that went. That suspends the crew and leaves the other ordinary, so check the marks.
 - Copies that really did change places leave their marks behind. So do those where one is moved and the other is reworded.
 - A mark that you've only set or taken off in the draft is forgotten once a paste drops its step. After several wrong pastes, an ordinary step may come back critical.
+
+### In the review
+Text can't settle which step should have a mark. So whether a draft was typed or pasted, the review warns of these, beside its warnings about references:
+- Each step that's no longer critical.
+- Each added step that's ordinary, if the draft also removes or rewords a step that's critical in the current revision. The warning quotes those steps as they were.
+
+Neither stops publishing, or changes a mark or a standing. There's no warning for a rewritten critical step that's taken for a rewording of an ordinary one, or for the copy that's left when a critical copy goes. The review shows the critical step as removed.
 
 ## Numbers in a procedure
 Changing only labels, or references so that they name the same steps, asks nothing of anyone. Every other number is wording, so changing it is always shown, and in a critical step it needs a demonstration.
@@ -61,7 +69,7 @@ The rule has limits:
 - A reference isn't followed to a step that shows as removed and added, and such a step doesn't count as entering or leaving a range. Which step became which is a guess, so among many look-alike steps a reference that's right may still show as a change. The review shows that before you publish.
 
 ### Warnings in the review
-Ahead of the steps and the button that publishes, the review warns of two things, in any step, critical or not and reworded or not. Each number of a list counts, and each end of a range.
+Ahead of the steps and the button that publishes, the review warns of two kinds of reference, in any step, critical or not and reworded or not. Each number of a list counts, and each end of a range.
 - **A reference that's left behind** has the number that it has in the current revision, though that step now has another or is removed. The warning says what it named, where that has gone, and what it names now.
 - **A reference to a number that no step has,** even in a first revision.
 
@@ -129,9 +137,11 @@ These two, in share/critical_steps.stet, don't depend on how the steps were matc
 - Moving a step past a critical one needs a demonstration, if neither is repeated, reworded or has a reference.
 - Ordinary changes suspend nobody, if no step is repeated or has a reference, and none passes a critical one. A step counts as passing if one that shares 40% of its words takes its place on the other side.
 
-**About a review's warnings** (share/warnings.stet). These take it as given which numbers are references, and which step became which.
+**About a review's warnings** (share/warnings.stet and mark_warnings.stet). These take it as given which numbers are references, and which step became which.
 - Every reference to a number that no step has gets a warning, and what each warning says of the two revisions is true.
 - A reference that's left behind has a warning, and one that still names the same step has none. That's proved for a step that's in both revisions with as many references in each, and only tested for any other.
+- A step is warned of as no longer critical exactly when it's ordinary and was critical. It's warned of as new exactly when it's added and ordinary, and a critical step is removed or reworded. Each of those is quoted, and it's only tested that no other is.
+- So with no warning, either every critical step is still critical and isn't reworded, or every ordinary step was already an ordinary one.
 
 **About the editor** (share/steps.stet).
 - Each pasted line that isn't blank is split into what's dropped and what's kept, and together those are the whole line, once its spacing is tidied. That's checked on every call. It's only tested that what's dropped is a label, and that tidying the spacing loses nothing.
@@ -153,7 +163,7 @@ These two, in share/critical_steps.stet, don't depend on how the steps were matc
 test/largest.py runs 40 stations, with every step rewritten in every revision, through the built server. The board is worked out afresh after each save, and there it takes about 0.3 s, or 0.6 s if every step has a reference or every station has a revision coming. Recording 60 people at once on the longest procedure takes about 0.02 s, or about 1 s if they've all asked for a trainer for both revisions, which was timed by hand. No native speaker has read the Portuguese.
 
 ## Finding your way
-- share/ has the comparison, which the server and the editor both use. Read steps, references, pairing, demand, comparison, standing and warnings, in that order. A file's `spec fn`s say what its claims mean, and comparison_proofs.stet has only lemmas. pasting.stet and look_alikes.stet work out the marks of a paste.
+- share/ has the comparison, which the server and the editor both use. Read steps, references, pairing, demand, comparison, standing, warnings and mark_warnings, in that order. A file's `spec fn`s say what its claims mean, and comparison_proofs.stet has only lemmas. pasting.stet and look_alikes.stet work out the marks of a paste.
 - src/ is the server. Start with state.stet, rules.stet and access.stet, and then schedules.stet for what happens to a coming revision. Its .tests files test the screens too.
 - site/src/ is the page, and site/catalogs/pt.json is its Portuguese.
 

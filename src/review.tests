@@ -62,7 +62,10 @@ test "a reference is left behind in a step that's reworded too" {
   play(() => {
     factory = having_learned("!Repita o passo 2")
     tab = review_of(factory, [cap, weigh, mix, test_ph, "!Repita o passo 2 por 5 min"])
-    expect warnings_in(tab) == [left_behind]
+    expect warnings_in(tab) == [
+      "Step 1 is new and ordinary. This critical step is removed or reworded: “Repita o passo 2”.",
+      left_behind,
+    ]
     tab.click("Publish revision 3")
     expect factory.progress() == (:suspended, 2)
   })
@@ -238,5 +241,32 @@ test "a review warns of just the ordinary steps that were critical, or may stand
       expect warnings_in(tab) == warnings
       tab.close()
     }
+  })
+}
+
+test "warnings of marks come with those of references, in Portuguese too" {
+  play(() => {
+    factory = small_factory()
+    revise(factory.edu, factory.mixer, ["!{weigh}", "!{mix}", "!{test_ph}"])
+    tab = review_of(factory, [cap, weigh, "!Misture por 15 min", "Repita o passo 9"])
+    tab.visit("/procedures/{factory.mixer}/review?lang=pt")
+    expect tab.count(css(".warnings")) == 1
+    expect tab.is_visible("Confira estas marcas de crítico antes de publicar")
+    expect warnings_in(tab) == [
+      "O passo 2 deixou de ser crítico.",
+      "O passo 1 é novo e não é crítico. O passo 4 é novo e não é crítico. Estes passos críticos foram removidos ou reescritos: “{mix}”, “{test_ph}”.",
+      "O passo 4 cita o passo 9. Não existe passo 9.",
+    ]
+  })
+}
+
+test "a critical step that's only moved, or whose reference is kept right, casts no doubt" {
+  draft: List<Str> = each(
+    [cap, weigh, mix, test_ph, "!Repita o passo 3"],
+    [weigh, mix, "!Repita o passo 2", test_ph, cap],
+  )
+  play(() => {
+    tab = review_of(having_learned("!Repita o passo 2"), draft)
+    expect tab.is_visible("Publish revision 3") and tab.count(css(".warnings")) == 0
   })
 }

@@ -69,6 +69,9 @@
   "site/src/words.Say.named_removed: That named “{step}”, which is removed.": "Isso indicava “{step}”, que foi removido.",
   "site/src/words.Say.names_now: It now names “{step}”.": "Agora indica “{step}”.",
   "site/src/words.Say.no_such_step: There is no step {number}.": "Não existe passo {number}.",
+  "site/src/words.Say.no_longer_critical: Step {number} is no longer critical.": "O passo {number} deixou de ser crítico.",
+  "site/src/words.Say.new_and_ordinary: Step {number} is new and ordinary.": "O passo {number} é novo e não é crítico.",
+  "site/src/words.Say.replaced_critical: {count, plural, one {This critical step is} other {These critical steps are}} removed or reworded: {steps}.": "{count, plural, one {Este passo crítico foi removido ou reescrito} other {Estes passos críticos foram removidos ou reescritos}}: {steps}.",
   "site/src/words.Say.unassign: Take {name} off this station": "Tirar {name} deste posto",
   "site/src/words.Say.manage: Manage {email}": "Gerenciar {email}",
   "site/src/words.Say.coming: Revision {number} is coming. It takes effect on {time}.": "A revisão {number} está agendada. Ela entra em vigor em {time}.",
@@ -322,6 +325,7 @@
   "text: Retire": "Desativar",
   "text: Add the first step, or paste the whole procedure.": "Adicione o primeiro passo ou cole o procedimento inteiro.",
   "text: This replaces the draft's steps. Their numbers are dropped, and steps that are recognized keep their critical marks.": "Isto substitui os passos do rascunho. A numeração é retirada, e os passos reconhecidos mantêm a marca de crítico.",
+  "text: Check these critical marks before you publish": "Confira estas marcas de crítico antes de publicar",
   "text: Check these references before you publish": "Confira estas referências antes de publicar",
   "text: One step on each line": "Um passo por linha",
   "text: Check each line. What's struck out is dropped.": "Confira cada linha. O que está riscado é retirado.",

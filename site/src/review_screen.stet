@@ -5,6 +5,7 @@ import router
 import widgets/dialog
 import widgets/toasts
 import ../../share/comparison
+import ../../share/mark_warnings { MarkWarnings }
 import ../../share/steps
 import ../../share/warnings { Warning }
 import ../../src/drafting { Effect, Workbench }
@@ -48,9 +49,15 @@ view Review(bench: Workbench) {
   )
 
   live doubts = warnings.find(bench.published, @proposed)
+  live marks = mark_warnings.find(@compared.lines)
   var is_for_later = false
 
-  if not @doubts.is_empty() { <Warnings found={@doubts}/> }
+  if not (@marks.is_empty() and @doubts.is_empty()) {
+    <div class="warnings alert warning">
+      if not @marks.is_empty() { <MarksToCheck found={@marks}/> }
+      if not @doubts.is_empty() { <ReferencesToCheck found={@doubts}/> }
+    </div>
+  }
   <div class="with-aside">
     <div class="stack">
       if not @proposal.draft.note.is_blank() { <blockquote>{@proposal.draft.note}</blockquote> }
@@ -132,28 +139,41 @@ fn discard(seen: calls.Seen<drafting.Proposal>) {
   router.push("/procedures/{seen.value.station_id}")
 }
 
-view Warnings(found: [Warning]) {
-  <div class="warnings alert warning">
-    <strong>{translate("Check these references before you publish")}</strong>
-    <ul>
-      for at, warning in found key at {
-        <li>
-          <b>{say(:refers(warning.number, warning.named))}</b>
-          " "
-          if warning.was is some(was) {
-            match was.new_number {
-              some(number) => "{say(:named_moved(was.text, number))} "
-              none => "{say(:named_removed(was.text))} "
-            }
+view MarksToCheck(found: MarkWarnings) {
+  <strong>{translate("Check these critical marks before you publish")}</strong>
+  <ul>
+    for number in found.unmarked { <li><b>{say(:no_longer_critical(number))}</b></li> }
+    // These share one warning, or a wrong document would have each step quote them all.
+    if not found.added.is_empty() {
+      quoted = found.replaced.map(text => "“{text}”").join(", ")
+      <li>
+        for number in found.added { <b>{say(:new_and_ordinary(number))}</b>" " }
+        {say(:replaced_critical(found.replaced.size, quoted))}
+      </li>
+    }
+  </ul>
+}
+
+view ReferencesToCheck(found: [Warning]) {
+  <strong>{translate("Check these references before you publish")}</strong>
+  <ul>
+    for at, warning in found key at {
+      <li>
+        <b>{say(:refers(warning.number, warning.named))}</b>
+        " "
+        if warning.was is some(was) {
+          match was.new_number {
+            some(number) => "{say(:named_moved(was.text, number))} "
+            none => "{say(:named_removed(was.text))} "
           }
-          match warning.now {
-            some(text) => "{say(:names_now(text))}"
-            none => "{say(:no_such_step(warning.named))}"
-          }
-        </li>
-      }
-    </ul>
-  </div>
+        }
+        match warning.now {
+          some(text) => "{say(:names_now(text))}"
+          none => "{say(:no_such_step(warning.named))}"
+        }
+      </li>
+    }
+  </ul>
 }
 
 pub view Effects(heading: Str, effects: [Effect]) {

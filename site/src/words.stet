@@ -61,6 +61,9 @@ pub table Say                                  | text: Literal? {
   named_removed(step: Text)                    | `That named “{step}”, which is removed.`
   names_now(step: Text)                        | `It now names “{step}”.`
   no_such_step(number: Int)                    | `There is no step {number}.`
+  no_longer_critical(number: Int)              | `Step {number} is no longer critical.`
+  new_and_ordinary(number: Int)                | `Step {number} is new and ordinary.`
+  replaced_critical(count: Int, steps: Text)   | `{count, plural, one {This critical step is} other {These critical steps are}} removed or reworded: {steps}.`
   unassign(name: Text)                         | `Take {name} off this station`
   manage(email: Text)                          | `Manage {email}`
 }
