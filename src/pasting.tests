@@ -2,6 +2,7 @@
 // draft then asks of Ana.
 import test_tabs { BrowserTab, css }
 import server/scenarios
+import ../share/standing { Standing }
 import ./drafting { revise }
 import ./fixtures { Factory, small_factory }
 import ./main { play }
@@ -217,5 +218,57 @@ test "if a new step may have taken a reworded one's mark, the review warns of th
     expect warnings_in(tab) == [new_and_ordinary(ordinary, "Adicione 20 g de conservante")]
     tab.click("Publish revision 3")
     expect factory.progress() == (:suspended, 2)
+  })
+}
+
+// In the `label`, "#" stands for the line's number.
+fn paste_labeled(tab: BrowserTab, label: Str) -> List<Text> {
+  sentences = ["Pese a glicerina", "Aqueça a 70 °C", "Misture por 10 min"]
+  lines = List.filled_by(3, at => label.replace("#", "{at + 1}") + sentences[at])
+  tab.click("Paste from a document")
+  tab.paste("One step on each line", "Preparo da base\n{lines.join("\n")}")
+  struck_out = tab.texts(css(".pasted del"))
+  tab.click("Use 4 steps")
+  struck_out
+}
+
+test "a document's hyphens can be respaced and its labels renumbered, at no cost" {
+  play(() => {
+    factory = small_factory()
+    tab = editor_of(factory)
+    paste(tab, ["Varra"])
+    expect paste_labeled(tab, "#-") == ["1-", "2-", "3-"]
+    tab.click("Step 3 is critical")
+    tab.click("Save and review")
+    tab.click("Publish revision 2")
+    factory.tina.send(factory.demonstration(2))
+
+    for at, label in ["# - ", "#- ", "1#-"] {
+      tab.click("Write a revision")
+      _ = paste_labeled(tab, label)
+      expect critical_in(tab) == [3]
+      tab.click("Save and review")
+      tab.click("Publish revision {at + 3}")
+      expect factory.progress() == (:qualified, 2)
+    }
+  })
+}
+
+test "a typed number and hyphen are a label before a sentence, and otherwise go by their spacing" {
+  (was, now, standing): (Str, Str, Standing) = each(
+    ("!2-Aqueça a 70 °C", "2 - Aqueça a 70 °C", :qualified),
+    ("!2 - Aqueça a 70 °C", "2-Aqueça a 70 °C", :qualified),
+    ("!3 - aqueça a 70 °C", "4 - aqueça a 70 °C", :qualified),
+    ("!3-minute soak", "5-minute soak", :suspended),
+    ("!20-L drum goes first", "25-L drum goes first", :suspended),
+    ("!10-15 min de mistura", "12-15 min de mistura", :suspended),
+  )
+  play(() => {
+    factory = having_learned([was])
+    tab = editor_of(factory)
+    tab.type("Step 1", now)
+    tab.click("Save and review")
+    tab.click("Publish revision 3")
+    expect factory.progress() == (standing, 2)
   })
 }

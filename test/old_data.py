@@ -1,16 +1,24 @@
 #!/usr/bin/env python3
-"""Opens data that the build before coming revisions saved. The answers are those that it gave."""
+"""Opens data that earlier builds saved."""
 import os
+import re
+import shutil
 import tarfile
 
 from support.server import call, running
 
-os.mkdir("data", 0o700)
-with tarfile.open(os.path.join(os.path.dirname(__file__), "support/before_schedules.tar.gz")) as old:
-    for file in old:
-        with open(os.path.join("data", file.name), "wb") as copy:
-            copy.write(old.extractfile(file).read())
 
+def unpack(name):
+    shutil.rmtree("data", ignore_errors=True)
+    os.mkdir("data", 0o700)
+    with tarfile.open(os.path.join(os.path.dirname(__file__), "support", name)) as old:
+        for file in old:
+            with open(os.path.join("data", file.name), "wb") as copy:
+                copy.write(old.extractfile(file).read())
+
+
+# This is from before coming revisions, and the answers are those that its build gave.
+unpack("before_schedules.tar.gz")
 with running():
     posts = call("board/overview")["posts"]
     assert [(it["person_name"], it["progress"]["standing"], it.get("asked_at")) for it in posts] == [
@@ -37,3 +45,21 @@ with running():
         ("in_effect", at, at)
         for at in ["2027-01-08T17:15:11.903Z", "2027-01-08T17:15:11.888Z", "2027-01-08T17:15:11.869Z"]
     ]
+
+# Ana has learned a revision that was published while "2-" was wording.
+unpack("hyphen_labels.tar.gz")
+with running():
+    station = call("board/overview")["posts"][0]["station_id"]
+    published = call("drafting/open", station_id=station)["published"]
+    assert [step["text"] for step in published] == [
+        "Preparo da base", "1-Pese a glicerina", "2-Aqueça a 70 °C", "3-Misture por 10 min"
+    ]
+
+    for label in [r"\1 - ", r"\1- ", r"1\1-"]:
+        proposal = call("drafting/open", station_id=station)["proposal"]
+        steps = [{**step, "text": re.sub(r"^(\d)-", label, step["text"])} for step in published]
+        draft = {"steps": steps, "note": ""}
+        call("drafting/save", station_id=station, change={"was": proposal["draft"], "now": draft})
+        call("drafting/publish", seen={**proposal, "draft": draft})
+        progress = call("board/overview")["posts"][0]["progress"]
+        assert (progress["standing"], progress["learned"]) == ("qualified", 1), (label, progress)
