@@ -53,6 +53,20 @@ test "a published revision loses the numbers that pasting drops at no cost, and 
   expect found.demand is :nothing and found.changed_lines().is_empty()
 }
 
+test "a revision that was published with labels such as “2-” can be pasted again at no cost" (
+  first: u8,
+) {
+  published = procedure(["Preparo", "1-Pese", "!2-Aqueça", "!2.1 Confira os 70 °C", "3-Misture"])
+  for dash in ["-", " - ", "- ", " -", "–"] {
+    (one, two, three) = (Int(first) + 1, Int(first) + 2, Int(first) + 3)
+    text =
+      "Preparo\n{one}{dash}Pese\n{two}{dash}Aqueça\n{two}.1 Confira os 70 °C\n{three}{dash}Misture"
+    draft = paste_texts(published, published, steps.from_pasted(text, published))
+    found = compare(published, draft)
+    expect found.demand is :nothing and found.changed_lines().is_empty()
+  }
+}
+
 test "a dotted number that's typed is wording, unless it's one of a run and is only dropped" {
   typed: List<Str> = ["5.1 Pese", "!5.2 Aqueça a 75"]
   expect outline(typed, typed) == ["1>1", "2>2"]

@@ -1,8 +1,8 @@
 // A procedure's steps, and how numbering and spacing are kept out of what they say.
 import unicode
 
-// A step's number comes from its place in the list. Its `id` only tells rows apart in the editor and
-// in a paste, and no comparison looks at it.
+// A step's number comes from its place in the list. Its `id` only tells rows apart in the editor
+// and in a paste, and no comparison looks at it.
 pub data Step { key id: Int = 0, text: Text, is_critical: Bool = false }
 
 pub const max_step_length = 500

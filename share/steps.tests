@@ -61,6 +61,48 @@ test "no spacing and no number changes a wording" (gaps: List<Gap>, number: u16)
   expect wording(respaced) == wording("Aqueça a fase (A) até 75 °C, por 10 min.")
 }
 
+// In these, "#" stands for a number, and each "_" for any spacing.
+const label_forms: List<Text> = [
+  "#_-_", "#_–_", "#_—_", "#.#_-_", "#_:_", "#_._", "#_)_", "(_#_)_", "Passo_#_-_", "•_#_-_",
+]
+
+const sentences: List<Text> = ["Aqueça a 70 °C", "É preciso agitar", "A base vai primeiro", "Lave"]
+
+fn spaced_out(form: Str, number: Int, gaps: [Gap]) -> Text {
+  var text = ""
+  for at, piece in form.replace("#", "{number}").split('_').list() {
+    text.add("{piece}{if at < form.count("_") { gaps[at].text } else { "" }}")
+  }
+
+  text
+}
+
+test "a label before a sentence is dropped however it's spaced or numbered, typed or pasted" (
+  number: u16,
+  gaps: [Gap; 3],
+) {
+  for form in label_forms {
+    for sentence in sentences {
+      line = spaced_out(form, number, gaps) + sentence
+      expect (line, tidy(line), wording(line)) == (line, sentence, wording(sentence))
+      expect from_pasted("Nota\n{line.replace("\r\n", " ")}") == ["Nota", sentence]
+    }
+  }
+}
+
+test "before anything but a sentence, a number and a hyphen are a label only if they're spaced" (
+  number: u16,
+  gaps: [Gap; 2],
+) {
+  label = spaced_out("#_-_", number, gaps)
+  is_spaced = gaps.any(gap => gap is not :nothing | :zero_width)
+  for rest in ["minute soak", "aqueça", "L drum", "Kg de cera", "Litros, de água", "(A) e (B)"] {
+    expect tidy(label + rest) == if is_spaced { rest } else { "{number}-{rest}" }
+  }
+
+  expect wording("{label}15 Minutos") == "{number}-15Minutos"
+}
+
 // The degree sign is often typed for "º".
 const ordinal_endings: List<Text> = ["º", "ª", "°", ".º"]
 
