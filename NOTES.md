@@ -26,6 +26,7 @@ Nobody joins without an invitation, and a visitor sees nothing but the sign-in f
 - A critical change suspends a qualification, and no amount of reading ends a suspension.
 - An ordinary change suspends nobody.
 - Renumbering steps or changing spacing never costs anyone a qualification, and gives them nothing to read.
+- At the start of a step, a number and a dash are a label however they're spaced, if a sentence begins after them. README.md says where spacing still matters.
 - Changing only labels, or references so that they name the same steps, is renumbering. README.md says which numbers those are.
 - Changing a range so that an existing step enters or leaves it always shows as a change, and in a critical step it needs a demonstration.
 - Changing a number that is neither a label nor a reference always shows as a change, and in a critical step it needs a demonstration.

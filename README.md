@@ -37,6 +37,7 @@ Changing only labels, or references so that they name the same steps, asks nothi
 ### Labels
 A label comes at the start of a step, and is dropped.
 - **Typed or pasted,** these are always labels, so they're the safest: "3.", "3)", "(3)", "b)", "3.1.", "3.1)", "Passo 3:" and the bullet "•". So are "3:" and "3.1 -" unless a digit comes next, and "Passo 3 -" unless it's part of a range with no spaces, such as "Passo 3-5".
+- **A number and a dash,** typed or pasted, are a label however they're spaced if a sentence begins after them, as in "2-Aqueça" and "2 - Aqueça". Published revisions keep their text, and are compared by this rule.
 - **An ordinal,** typed or pasted, is a label in the forms "1º)", "1º passo:" and "1ª etapa -", with either a colon or a dash. It may be written "1.º" or "1°". Any other, such as "1º enxágue:", is wording.
 - **In pasted text,** labels also include two or more dotted numbers that begin sentences and run on without a gap, as 5.1, 5.2, 5.2.1 and 6.1 do. So is a lone "2.1" under the label "2.". Lines with no number may come between them, and remain steps. If every line begins a sentence with a bare number, such as the 10 in "10 Pese", and they count upward, they're labels even with gaps or without dots.
 - **If a revision was published with a run of dotted numbers that has no gap,** it keeps them, and dropping them later costs nothing. So paste the document again, since changing them by hand is a rewording. Any other number that a step was published with is wording, and stays when that step is pasted again unchanged.
@@ -44,6 +45,8 @@ A label comes at the start of a step, and is dropped.
 The rule has limits:
 - "a.", "A)", "iv)" and other bullets, such as "-", are wording.
 - A sentence begins with a capital letter, and not with a common unit such as Kg, L or Litros. So "5.2 pH entre 5 e 6" keeps its number, and leaves a gap in the run. Write "5.2. pH entre 5 e 6".
+- **A name such as "2-Propanol" loses its number at the start of a step,** even after another label, so changing it to "1-Propanol" isn't shown. Write "2-propanol" or "Junte o 2-Propanol".
+- **Spacing still matters where no sentence follows a hyphen.** "3-minute" and "20-L" are wording, but "3 - minute" and "20 - L" begin with a label. "Etapa 2-4: use luvas" is wording too, but "Etapa 2 - 4: use luvas" loses all but "use luvas". Respacing these is a rewording, so write them without spaces.
 - A bare number stays in the wording if it's typed, or if it's pasted and fits neither case, such as the heading "5 Preparo" in a document with notes.
 - A pasted quantity that looks like part of the numbering is dropped, as in "2.5 Tambores de base" after "2.4 Pese". No run begins at a number such as "0.75". Write "2,5" or "2.5 tambores". Lines that are all like "500 RPM" and "800 RPM" lose their numbers too, and one that's only "75." is dropped whole.
 
@@ -124,7 +127,7 @@ That only an admin changes someone else's profile is checked on every change, an
 - It's only tested that the server acts when the time comes or as it starts, that withdrawing and putting into effect are accepted when they should be, and that the counts, the order of the queue and the history are right.
 
 **About a comparison** (share/comparison.stet, and the files that it imports). These go by each step's wording, which is its text without labels and spacing. Working that out is only tested, and so is finding the runs, references and ranges.
-- Renumbering and respacing cost nothing. The part that's proved is that a revision with the same wordings and critical marks, in the same order, asks for nothing and shows no change. Respacing can still change a wording, as from "2-Aqueça" to "2 - Aqueça".
+- Renumbering and respacing cost nothing. The part that's proved is that a revision with the same wordings and critical marks, in the same order, asks for nothing and shows no change. Respacing can still change a wording, as from "3-minute" to "3 - minute".
 - Only two other changes are free, and neither changes a critical mark. Dropping a published run of numbers takes at most one number from the start of a step. Keeping a reference right changes only its digits, to the new number of the step that it names.
 - If a range is renumbered and an existing step enters or leaves it, the step that has the range shows as reworded. If that step is critical, it needs a demonstration. This isn't proved if the new revision also has the old wording somewhere.
 - Every step of both revisions has a line, which says whether it was added, removed, reworded, marked or unmarked. If two steps have changed their order, at least one is shown as moved. Anyone with something to catch up on is shown a change.
@@ -158,7 +161,7 @@ These two, in share/critical_steps.stet, don't depend on how the steps were matc
 - That no other query or mutation gives away a draft, a colleague's standing or an email address.
 - Counts of changed steps, requests for a trainer, accounts, and the spreadsheet.
 - Every screen, and what happens with races, lost replies and crashes. src/sign_offs.tests also compares the server with a plain model, on drawn revisions, plans and stale screens. src/shifts.tests compares a shift that's recorded at once with one that's recorded in turn, on drawn histories.
-- That data from before revisions could be published for later still opens, in test/old_data.py.
+- That data from before revisions could be published for later still opens, and that a revision with labels such as "2-" in its steps can lose them at no cost, in test/old_data.py.
 
 test/largest.py runs 40 stations, with every step rewritten in every revision, through the built server. The board is worked out afresh after each save, and there it takes about 0.3 s, or 0.6 s if every step has a reference or every station has a revision coming. Recording 60 people at once on the longest procedure takes about 0.02 s, or about 1 s if they've all asked for a trainer for both revisions, which was timed by hand. No native speaker has read the Portuguese.
 

@@ -81,7 +81,8 @@ fn pair_the_rest(
     if not is_free(settled, pair) and not settled.has(pair) { return 0 }
     is_landmark = a.is_critical and not a.is_repeated
     fit = match same(pair, a, b) {
-      some(tie_break) => tie_broken(100 * (if is_landmark { steps.max_steps } else { 1 }), tie_break)
+      some(tie_break) =>
+        tie_broken(100 * (if is_landmark { steps.max_steps } else { 1 }), tie_break)
       none => 1 + likeness(a, b, alike_in_place)
     }
 
@@ -93,9 +94,11 @@ fn pair_the_rest(
     tie_break = same(pair, a, b) else return 0
     tie_broken(if in_order.has(pair) { 3 } else if guess.has(pair) { 2 } else { 1 }, tie_break)
   })
+
   add_best(edit pairs, earlier, later, (pair, a, b) => {
     if in_order.has(pair) { likeness(a, b, alike_in_place) } else { 0 }
   })
+
   add_best(edit pairs, earlier, later, (_, a, b) => likeness(a, b, alike_anywhere))
 
   // A copy may have passed other steps, but isn't taken to have passed another copy.

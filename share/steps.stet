@@ -252,12 +252,17 @@ const units: List<Text> = [
   "liters", "litres", "kilos", "grams",
 ]
 
-// Splits a line such as "3.1 Mix" or "3-Mix". A sentence has to follow the number, and not a unit.
+// A sentence begins with a capital, and not with a unit.
+fn begins_sentence(text: Str) -> Bool {
+  (capitals, _) = unicode.split_prefix_where(text, unicode.is_upper)
+  (first_word, _) = text.cut_in(ascii_set(" .,;:/"))
+  not capitals.is_empty() and not units.has(first_word.lower_ascii())
+}
+
+// Splits a line such as "3.1 Mix" or "3-Mix" into its number and its sentence.
 fn split_bare_number(line: Str) -> (List<Int>, Text)? {
   sentence = (try after_number(line)).trim_prefix("-").trim()
-  (capitals, _) = unicode.split_prefix_where(sentence, unicode.is_upper)
-  (first_word, _) = sentence.cut_in(ascii_set(" .,;:/"))
-  if capitals.is_empty() or units.has(first_word.lower_ascii()) { return none }
+  if not begins_sentence(sentence) { return none }
   (try leading_number(line), Text(sentence))
 }
 
@@ -288,7 +293,7 @@ fn after_label(text: Str) -> Str? {
     is_wording = if word is not none {
       is_before_number and mark != ":" and label.trim_suffix(mark).bytes is [.., '0'..='9']
     } else {
-      is_before_number or (mark == "-" and not label.has(' '))
+      is_before_number or (mark == "-" and not label.has(' ') and not begins_sentence(words))
     }
 
     if not is_wording { return words }

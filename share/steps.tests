@@ -19,7 +19,7 @@ test "a quantity at the start of a step is kept" {
     "2,5 kg de glicerina",
     "10 - 15 minutes of mixing",
     "10-minute soak",
-    "2-Phenoxyethanol goes in last",
+    "2-phenoxyethanol goes in last",
     "(B) goes into (A)",
     "1:10 is the dilution",
     "3 Bottles go to the lab",
@@ -29,6 +29,12 @@ test "a quantity at the start of a step is kept" {
     "(Optional) Rinse the tank",
   )
   expect tidy(text) == text
+}
+
+test "a name with a capital loses its number at the start of a step, and only there" {
+  expect tidy(each("2-Propanol vai por último", "1. 2-Propanol vai por último"))
+    == "Propanol vai por último"
+  expect tidy("Junte o 2-Propanol") == "Junte o 2-Propanol"
 }
 
 test "a range at the start of a step is kept, whatever it's a range of" (first: u8, last: u8) {
@@ -225,7 +231,7 @@ const numbered_labels: List<Text> = ["#. ", "#) ", "(#) ", "5.#. ", "Passo #: ",
 
 test "a pasted line with a label loses no other number" (quantities: List<(u8, u8)>) {
   for amounts in [quantities, quantities.sorted()] {
-    for form in ["# RPM por 5 min", "#.% Partes de cera", "#-Fenoxietanol", "#.% kg de óleo"] {
+    for form in ["# RPM por 5 min", "#.% Partes de cera", "#-fenoxietanol", "#.% kg de óleo"] {
       texts = amounts.map(((whole, part)) => form.replace("#", "{whole}").replace("%", "{part}"))
       for label in numbered_labels {
         lines = List.filled_by(texts.size, at => label.replace("#", "{at + 1}") + texts[at])

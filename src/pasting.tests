@@ -3,9 +3,12 @@
 import test_tabs { BrowserTab, css }
 import server/scenarios
 import ../share/standing { Standing }
+import ./crews
 import ./drafting { revise }
 import ./fixtures { Factory, small_factory }
 import ./main { play }
+import ./state
+import ./stations
 
 with scenarios, test_tabs
 
@@ -234,22 +237,26 @@ fn paste_labeled(tab: BrowserTab, label: Str) -> List<Text> {
 
 test "a document's hyphens can be respaced and its labels renumbered, at no cost" {
   play(() => {
-    factory = small_factory()
+    var factory = small_factory()
+    factory.tina.send(Server.crews.unassign(factory.mixer, factory.ana_id))
+    details = state.StationDetails { code: "N", name: "New mixer", area: "A" }
+    factory.mixer = factory.edu.send(Server.stations.add(details))
+
     tab = editor_of(factory)
-    paste(tab, ["Varra"])
     expect paste_labeled(tab, "#-") == ["1-", "2-", "3-"]
     tab.click("Step 3 is critical")
     tab.click("Save and review")
-    tab.click("Publish revision 2")
-    factory.tina.send(factory.demonstration(2))
+    tab.click("Publish revision 1")
+    factory.tina.send(Server.crews.assign(factory.mixer, [factory.ana_id]))
+    factory.tina.send(factory.demonstration(1))
 
     for at, label in ["# - ", "#- ", "1#-"] {
       tab.click("Write a revision")
       _ = paste_labeled(tab, label)
       expect critical_in(tab) == [3]
       tab.click("Save and review")
-      tab.click("Publish revision {at + 3}")
-      expect factory.progress() == (:qualified, 2)
+      tab.click("Publish revision {at + 2}")
+      expect factory.progress() == (:qualified, 1)
     }
   })
 }
