@@ -1,6 +1,6 @@
 // Everyone on the board or in a crew can be reached, while the table shrinks and grows.
 import test_tabs { BrowserTab }
-import server/scenarios { TestClient, becomes_true }
+import server/scenarios { TestClient, becomes_true, wait }
 import ./account { signed_in }
 import ./board { people_listed }
 import ./crews
@@ -52,5 +52,62 @@ test "going from 26 people to 25 leaves the buttons that lead to the other pages
       tab.click("Page {at + 1}")
       expect people_listed(tab) == names
     }
+  })
+}
+
+type Headcount = Int where 1 <= it <= 26
+
+table PageSize | text: Str {
+  ten          | "10"
+  usual        | "25"
+  fifty        | "50"
+}
+
+// With `keep`, all but that many people are disabled, from another screen.
+type Move = choose(PageSize) | next_page | keep(Headcount)
+type Moves = List<Move> where it.size <= 4
+
+fn can_click(tab: BrowserTab, label: Str) -> Bool {
+  tab.is_visible(label) and not tab.is_disabled(label)
+}
+
+// Goes back to the first page, and then reads each in turn.
+fn people_reached(tab: BrowserTab) -> List<Text> {
+  while can_click(tab, "Previous page") { tab.click("Previous page") }
+  var names = people_listed(tab)
+  while can_click(tab, "Next page") {
+    tab.click("Next page")
+    names += people_listed(tab)
+  }
+
+  names
+}
+
+test "whatever the page, its size and who has left, paging reaches everyone once" (
+  screen: Screen,
+  first_size: PageSize,
+  moves: Moves,
+  last_count: Headcount,
+) {
+  play(() => {
+    plant = full_plant()
+    tab = plant.open(screen)
+    var working = 26
+    for move in [Move.choose(first_size)] + moves + [Move.keep(last_count)] {
+      match move {
+        :choose(size) => if tab.is_visible("Rows per page") { tab.type("Rows per page", size.text) }
+        :next_page => if can_click(tab, "Next page") { tab.click("Next page") }
+        :keep(count) => {
+          for at in min(count, working)..max(count, working) {
+            plant.admin.send(Server.people.set_disabled(plant.ids[at], count < working))
+          }
+
+          working = count
+          wait(10s)
+        }
+      }
+    }
+
+    expect people_reached(tab) == plant.names[..working]
   })
 }
