@@ -21,6 +21,8 @@ Each says what the app does today.
 
 Nobody joins without an invitation, and a visitor sees nothing but the sign-in form. Anyone can be assigned to a station, whatever their role.
 
+Everyone on the board or in a crew can always be reached, without a reload.
+
 ### Qualifications
 - Nobody is cleared to run a station until a trainer has watched them work it.
 - A critical change suspends a qualification, and no amount of reading ends a suspension.

@@ -55,6 +55,18 @@ test "going from 26 people to 25 leaves the buttons that lead to the other pages
   })
 }
 
+test "a table has its count if it has over 25 people, even in a search, and not if they all fit" {
+  play(() => {
+    plant = full_plant()
+    tab = plant.open(:board)
+    tab.type("Search", "P07")
+    expect becomes_true(10s, () => people_listed(tab) == ["P07"])
+      and tab.is_visible("Rows per page")
+    plant.admin.send(Server.people.set_disabled(plant.ids[25], true))
+    expect becomes_true(10s, () => not tab.is_visible("Rows per page"))
+  })
+}
+
 type Headcount = Int where 1 <= it <= 26
 
 table PageSize | text: Str {

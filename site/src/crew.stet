@@ -8,6 +8,7 @@ import widgets/combobox { MultiSelect, Option }
 import ../../src/board { Board, Worker }
 import ../../src/crews
 import ./badges { StandingBadge }
+import ./paging { FooterIfNeeded }
 import ./training_screen { lesson_address }
 import ./words { progress_text, say }
 
@@ -49,7 +50,7 @@ pub view Crew(station_id: Text, whole: Board, may_assign: Bool) {
       }
     }
   </data_table.Table>
-  if @posts.size > 25 { <data_table.Footer table={@table}/> }
+  <FooterIfNeeded table={@table}/>
 }
 
 view AssignForm(station_id: Text, people: List<Worker>) {

@@ -7,6 +7,7 @@ import ../../src/board { Board, BoardStation, Worker }
 import ../../src/crews
 import ../../src/posts { Ahead, Post }
 import ./badges { StandingIcon }
+import ./paging { FooterIfNeeded }
 import ./record_export
 import ./training_screen { ahead_address, lesson_address }
 import ./words { brief_coming_text, progress_text, say, standing_name }
@@ -61,7 +62,7 @@ pub view Matrix(shown: Board, may_assign: Bool) {
       }
     }
   </data_table.Table>
-  if shown.people.size > 25 { <data_table.Footer table={@table}/> }
+  <FooterIfNeeded table={@table}/>
 }
 
 view StationHeader(station: BoardStation, shown: Board) {

@@ -7,6 +7,7 @@ import ../../src/state { Coming }
 import ../../src/training { ShownEntry, Training }
 import ./badges { StandingBadge }
 import ./layout { Shell }
+import ./paging { FooterIfNeeded }
 import ./words { ahead_text, coming_text, entry_name, progress_text, say }
 
 view MyStationsScreen() at "/my-stations" in Shell {
@@ -120,5 +121,5 @@ view Record(entries: List<ShownEntry>) {
       }
     }
   </data_table.Table>
-  if entries.size > 25 { <data_table.Footer table={@table}/> }
+  <FooterIfNeeded table={@table}/>
 }
