@@ -3,8 +3,8 @@
 ## Open questions
 Each says what the app does today.
 
-1. **What happens to "Also watched" once a later revision has replaced the lesson's?** It offers nobody more, since that revision is neither current nor coming. Those who were already chosen can still be recorded, for the revision on the screen, as each could be alone.
-2. **What if it's the person whose lesson it is who can no longer be recorded?** They're named like any other. The form stays for as long as someone else is chosen, and the trainer can untick them and record the rest.
+1. **Should a mark that's only in the draft outlast a paste that drops its step?** It doesn't. If an engineer marks a step, pastes the wrong document and then the right one, the step has the current revision's mark, or none, and the review may not warn of that. Keeping it would take saving earlier drafts.
+2. **Does rewording an ordinary step and marking it count as rewording a critical step, for the review's warning?** It doesn't, since no mark can have been lost. Only steps that are critical in the current revision count.
 
 ## Rules that always hold
 
@@ -52,7 +52,7 @@ Everyone on the board or in a crew can always be reached, without a reload.
 - The review warns of each step that's no longer critical. If the draft removes or rewords a critical step, it also warns of each added step that's ordinary, and quotes the critical ones as they were.
 - A warning doesn't stop publishing, rewrites nothing, and changes no mark and nobody's standing.
 - Pasting drops no visible character without showing that first.
-- A critical step that isn't repeated, and is pasted unchanged, stays critical whatever was pasted before, unless an engineer took its mark off.
+- A critical step of the current revision that isn't repeated, and is pasted unchanged, stays critical whatever was pasted before, unless an engineer took its mark off. Steps that differ only in a reference count as repeated.
 - Where pasted look-alike steps can be read as keeping their order, their marks keep that order.
 
 ### Coming revisions
@@ -88,6 +88,8 @@ Everyone on the board or in a crew can always be reached, without a reload.
 - "Also watched" offers the rest of the station's crew who need a demonstration for the lesson's revision, current or coming, and are compared from the same learned revision, or likewise from none. It never offers the trainer. They're in order of name, and those who have asked for a trainer for that revision are marked.
 - Nobody is chosen at first, and "Choose all" doesn't choose someone who joins the list afterward. The boxes are ticked once, and each person gets an ordinary entry with the same remarks and time.
 - Someone who is chosen stays chosen until the trainer unticks them, even if their record changes or they leave the crew. Until then they're marked, and recording is refused, naming them. The ticks, the remarks and the other choices are kept.
+- Once a later revision has replaced the lesson's, "Also watched" offers nobody more. Those who were already chosen can still be recorded, for the revision on the screen.
+- If it's the lesson's own person who can no longer be recorded, they're named like any other. The form stays for as long as someone else is chosen, and the trainer can untick them and record the rest.
 - In English, "ready" is only said of a coming revision. Someone with a request has "asked for a trainer".
 - A trainer can revoke a qualification, with a reason, which is how a mistaken sign-off is put right. That cancels a sign-off ahead too, and is possible with only that. The person then needs a demonstration, as if they were new.
 - Signing ahead is one comparison with the highest revision that someone has learned, leaving out withdrawn ones. They're ready if they'd be cleared were the coming revision to take effect now.
@@ -100,6 +102,7 @@ Everyone on the board or in a crew can always be reached, without a reload.
 - The sample factory loads only while there are no stations. Like any other records, its revisions and sign-offs can't be erased.
 - Pasting a procedure replaces the draft's steps, and each step that's recognized keeps its critical mark. That's the draft's mark, or the current revision's if the draft no longer has the step. Another step that's only like it doesn't count as having it. If a paste changes how many copies of a step the draft has, a copy can get the current revision's mark back too.
 - A retired station leaves the board and takes no sign-offs, and keeps its revisions, crew and records for if it's put back in service. Its procedure can still be revised, and the review says whom that would suspend. No two stations share a code, but codes that only look alike are different, as with "É" typed as one character or two, or with an invisible character.
+- The board, a crew and a training record show their count and page buttons if they have over 25 rows, or more than one page.
 - The page is in Portuguese or English, by the browser's language or the person's choice. Procedures are shown as they were written.
 - Signing out erases a draft that's on the device and was never saved.
 - Screens show and take times in the reader's zone. The spreadsheet has them in UTC, and includes people who have left and stations that are retired.

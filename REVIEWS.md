@@ -1,4 +1,5 @@
 # Reviews
+The four bugs below have been fixed, and the review now warns of the second review's first two gaps. The other gaps stand.
 
 ## 2027-01-08, of commit e2b8f05
 Two bugs, both in writing a procedure. None was found in sign-offs, standings, coming revisions or "Also watched".

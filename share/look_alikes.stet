@@ -76,7 +76,8 @@ fn pair_the_rest(
   proved require is_one_to_one(settled, earlier.size, later.size)
   claim every pair in result { pair.from < earlier.size and pair.to < later.size }
 
-  // Steps that say the same outweigh all the others, which only choose among the copies.
+  // A step that says the same outweighs all the rewordings together, so those only choose among its
+  // copies. Even an unrelated step counts a little, for taking a copy's place.
   in_order = align(earlier, later, (pair, a, b) => {
     if not is_free(settled, pair) and not settled.has(pair) { return 0 }
     is_landmark = a.is_critical and not a.is_repeated

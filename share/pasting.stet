@@ -8,6 +8,7 @@ part of comparison
 pub fn pasted_over(published: [Step], draft: [Step], pasted: [Step]) -> List<Step> {
   spec known = steps.without_dropped_labels(published, pasted)
   spec drafted = steps.without_dropped_labels(draft, pasted)
+
   claim result.size == pasted.size and every to, step in pasted { result[to].text == step.text }
 
   // A step that's pasted as the draft has it keeps the draft's mark.
