@@ -20,8 +20,8 @@ To check a change, run `stet prove --thorough` and then `stet test --thorough --
 A pasted document has no marks, so each step takes the mark of the one that it's recognized as, in the draft or else in the current revision. So pasting the right document after a wrong one brings the published marks back. Steps are look-alikes if they're the same, or differ only in a reference. Where those can be read as keeping their order, their marks keep that order.
 
 The rule has limits:
-- **If a copy is added or removed, the app can't know which.** It goes by the steps around it and by references. When those don't tell, as when two neighboring copies become one, it takes the critical copy to be the one that went. That suspends the crew and leaves the other ordinary, so check the marks.
-- Copies that really did change places leave their marks behind. So do those where one is moved and the other is reworded.
+- **If a copy is added or removed, the app can't know which.** It goes by the steps around it and by references. When those don't tell, as when two neighboring copies become one, it takes the critical copy to be the one that went. That suspends the crew and leaves the other ordinary. When a copy is added beside a critical step, either of the two may get the mark. So check the marks.
+- Copies that really did change places leave their marks behind. That can also happen if one is moved past the other and reworded.
 - A mark that you've only set or taken off in the draft is forgotten once a paste drops its step. After several wrong pastes, an ordinary step may come back critical.
 
 ### In the review
