@@ -4,17 +4,17 @@ import server/scenarios { Reply, anonymous }
 import server/two_worlds
 import ./account { joined, signed_in }
 import ./drafting { published_station, publishing, revise, saving_draft, write_draft }
+import ./fixtures { Factory, at_78, for_15, renumbered, small_factory, trained_factory }
 import ./main { play }
 import ./people { invited }
 import ./plans { moving, starting, withdrawing }
-import ./schedules { at_78, line_expecting, march, publishing_for }
+import ./schedules { line_expecting, march, publishing_for }
 import ./roles { Role }
 import ./sign_offs
 import ./stations { StationDetails }
 import ./training { SharedLesson, Sheet, Trainee }
 import ./board
 import ./crews
-import ./fixtures { Factory, as_at_first, hotter, mixed_longer, small_factory, trained_factory }
 import ./procedures
 
 // This finds each export by itself, and fails if an operator can see or change what's another's, or
@@ -34,7 +34,7 @@ test "each role is refused just what NOTES.md's table keeps from it" with scenar
     role = each(Role.all)
     (factory, (user, _)) = (trained_factory(), invited("user", role))
     Factory { edu, ana_id, mixer, .. } = factory
-    revise(edu, mixer, hotter)
+    revise(edu, mixer, at_78)
 
     overseeing = [
       user.post_call(Server.board.waiting()),
@@ -60,7 +60,7 @@ test "each role is refused just what NOTES.md's table keeps from it" with scenar
       user.post_call(
         Server.drafting.discard(Seen.of(edu.send(Server.drafting.open(mixer)).proposal))
       ),
-      user.post_call(saving_draft(edu, mixer, mixed_longer)),
+      user.post_call(saving_draft(edu, mixer, for_15)),
       user.post_call(publishing(edu, mixer)),
       user.post_call(Server.stations.add(StationDetails { code: "C", name: "Capper", area: "A" })),
       user.post_call(renaming(mixer)),
@@ -74,8 +74,8 @@ test "only an engineer or an admin publishes for later, or changes the plan" wit
   play(() => {
     role = each(Role.all)
     (line, (user, _)) = (line_expecting(at_78), invited("user", role))
-    capper = published_station(line.edu, "Capper", as_at_first)
-    write_draft(line.edu, capper, hotter)
+    capper = published_station(line.edu, "Capper", renumbered)
+    write_draft(line.edu, capper, at_78)
     planning = [
       user.post_call(publishing_for(line.edu, capper, march(8, "06:00"))),
       user.post_call(Server.schedules.outlook(line.mixer)),
@@ -216,7 +216,7 @@ fn set_up_users(name: Str) -> Customer {
   (leaver, leaver_id) = invited("left-{name}", :trainer)
 
   // Everyone may see a station, so it mustn't have the name by which a leak is recognized.
-  mixer = published_station(engineer, "Mixer {name[..1]}", as_at_first)
+  mixer = published_station(engineer, "Mixer {name[..1]}", renumbered)
   train(Factory {
     edu: engineer,
     tina: trainer,
@@ -250,12 +250,12 @@ fn train(factory: Factory) {
   tina.send(Server.crews.assign(mixer, [ana_id]))
   ana.send(Server.sign_offs.ask_for_trainer(factory.sheet(1)))
   tina.send(factory.demonstration(1))
-  revise(edu, mixer, mixed_longer)
+  revise(edu, mixer, for_15)
   ana.send(factory.reading(2))
-  write_draft(edu, mixer, hotter)
+  write_draft(edu, mixer, at_78)
 
-  capper = published_station(edu, "Capper {mixer[mixer.size - 4..]}", as_at_first)
-  write_draft(edu, capper, hotter)
+  capper = published_station(edu, "Capper {mixer[mixer.size - 4..]}", renumbered)
+  write_draft(edu, capper, at_78)
   edu.send(publishing_for(edu, capper, march(8, "06:00")))
   plan = edu.send(Server.schedules.outlook(capper))?.start.plan else panic("it's coming")
   edu.send(Server.schedules.move(Seen.of(plan), march(9, "06:00")))

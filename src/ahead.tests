@@ -5,10 +5,10 @@ import server/scenarios { kill, start, wait }
 import ./coming { announced, in_sao_paulo, words_in }
 import ./crews
 import ./drafting { revise }
+import ./fixtures { at_70, at_78, for_15 }
 import ./main { play }
 import ./schedules {
-  Line, Member, as_today, at_70, at_78, both_suspended, for_15, go_to, line_expecting, march,
-  member, mixer_line,
+  Line, Member, as_today, both_suspended, go_to, line_expecting, march, member, mixer_line,
 }
 import ./sign_offs
 import ./training

@@ -5,9 +5,10 @@ import server/scenarios { becomes_true, wait }
 import ./account { signed_in }
 import ./crews
 import ./drafting { revise }
+import ./fixtures { at_78 }
 import ./main { play }
 import ./plans { withdrawing }
-import ./schedules { Line, Member, at_78, member }
+import ./schedules { Line, Member, member }
 import ./shifts { Crew, crew_of_six, refusal_of, signed }
 import ./sign_offs
 import ./people

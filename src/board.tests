@@ -3,7 +3,7 @@ import test_tabs { BrowserTab, css }
 import server/scenarios { becomes_true, wait }
 import ./account { signed_in }
 import ./drafting { revise }
-import ./fixtures { hotter, mixed_longer, trained_factory }
+import ./fixtures { at_78, for_15, trained_factory }
 import ./main { play }
 import ./people
 import ./sample { sample_operator, with_sample }
@@ -45,7 +45,7 @@ test "an open board shows at once that a revision has left a station with nobody
     factory = trained_factory()
     tab = factory.edu.open_tab("/")
     expect tab.count(css(".alert")) == 0 and not tab.is_visible("Assign tina to Mixer")
-    revise(factory.edu, factory.mixer, hotter)
+    revise(factory.edu, factory.mixer, at_78)
     expect becomes_true(10s, () => tab.is_visible("Nobody is cleared to run Mixer."))
   })
 }
@@ -74,7 +74,7 @@ test "trainers see those who have asked first, in turn, then the suspended, then
 test "the download has every sign-off, even of someone who has left" {
   play(() => {
     factory = trained_factory()
-    revise(factory.edu, factory.mixer, mixed_longer)
+    revise(factory.edu, factory.mixer, for_15)
     factory.ana.send(factory.reading(2))
     signed_in("admin").send(Server.people.set_disabled(factory.ana_id, true))
     tab = factory.edu.open_tab("/")

@@ -3,9 +3,10 @@ import test_tabs { BrowserTab, css }
 import server/scenarios { TestClient, becomes_true }
 import ./account
 import ./drafting { write_draft }
+import ./fixtures { at_78 }
 import ./main { play }
 import ./procedures
-import ./schedules { as_today, at_78, go_to, line_expecting, march, mixer_line }
+import ./schedules { as_today, go_to, line_expecting, march, mixer_line }
 import ./stations { StationDetails }
 
 with scenarios, test_tabs

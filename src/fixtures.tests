@@ -10,6 +10,17 @@ import ./posts { Post }
 import ./sign_offs
 import ./training { Sheet }
 
+// The mixer's first revision, and later ones that are named for how they differ from it.
+pub const at_70: List<Str> = ["Pese a glicerina", "!Aqueça a 70 °C", "Misture por 10 min"]
+pub const at_78: List<Str> = ["Pese a glicerina", "!Aqueça a 78 °C", "Misture por 10 min"]
+pub const for_15: List<Str> = ["Pese a glicerina", "!Aqueça a 70 °C", "Misture por 15 min"]
+
+pub const renumbered: List<Str> = [
+  "1. Pese  a glicerina",
+  "!2. Aqueça a 70°C",
+  "3. Misture por 10 min",
+]
+
 // Edu is an engineer, Tina is a trainer, and Ana is an operator who is assigned to the mixer.
 pub type Factory {
   pub edu: TestClient,
@@ -23,7 +34,7 @@ pub type Factory {
 pub fn small_factory() -> Factory {
   ((edu, _), (tina, tina_id), (ana, ana_id)) =
     (invited("edu", :engineer), invited("tina", :trainer), invited("ana"))
-  mixer = published_station(edu, "Mixer", ["Wear gloves", "!Heat to 70 °C", "Mix for 10 min"])
+  mixer = published_station(edu, "Mixer", at_70)
   tina.send(Server.crews.assign(mixer, [ana_id]))
   Factory { edu, tina, tina_id, ana, ana_id, mixer }
 }
@@ -31,11 +42,6 @@ pub fn small_factory() -> Factory {
 pub fn Factory.posts(self) -> List<Post> {
   (@tina.send(Server.board.overview()) else panic("a trainer sees the board")).posts
 }
-
-// Later revisions of the mixer's procedure, named for how they differ from the first.
-pub const as_at_first: List<Str> = ["1. Wear  gloves", "!2. Heat to 70°C", "3. Mix for 10 min"]
-pub const mixed_longer: List<Str> = ["Wear gloves", "!Heat to 70 °C", "Mix for 15 min"]
-pub const hotter: List<Str> = ["Wear gloves", "!Heat to 80 °C", "Mix for 10 min"]
 
 pub fn Factory.sheet(self, revision: Int) -> Seen<Sheet> {
   Seen.of(@ana.send(Server.training.lesson(@ana_id, @mixer, revision)).sheet)

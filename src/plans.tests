@@ -5,10 +5,11 @@ import test_tabs { BrowserTab, css }
 import server/scenarios { TestClient, move_clock }
 import ./account { signed_in }
 import ./coming { in_sao_paulo, words_in }
+import ./fixtures { at_78, for_15 }
 import ./main { play }
 import ./procedures
 import ./schedules {
-  Line, Outlook, as_today, at_78, both_suspended, go_to, line_expecting, march, time_until,
+  Line, Outlook, as_today, both_suspended, go_to, line_expecting, march, time_until,
 }
 
 with scenarios, test_tabs
@@ -129,7 +130,7 @@ test "the history has when each revision took effect, and each time and withdraw
     signed_in("admin").send(moving(line, march(10, "06:00")))
     go_to(march(3, "10:00"))
     line.edu.send(withdrawing(line, "Atraso"))
-    line.plan(line.mixer, schedules.for_15, march(12, "06:00"))
+    line.plan(line.mixer, for_15, march(12, "06:00"))
     go_to(march(4, "11:00"))
     line.edu.send(starting(line))
     line.plan(line.mixer, at_78, march(15, "06:00"))

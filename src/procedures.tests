@@ -2,7 +2,7 @@ import test_tabs { BrowserTab, css }
 import server/scenarios { wait }
 import ./board { column_of }
 import ./drafting { published_texts, revise, write_draft }
-import ./fixtures { Factory, hotter, mixed_longer, small_factory, trained_factory }
+import ./fixtures { Factory, at_78, for_15, small_factory, trained_factory }
 import ./main { play }
 import ./sample { sample_operator, with_sample }
 
@@ -34,7 +34,7 @@ test "an engineer rewords, adds, removes and moves steps, and publishes them" {
     factory = trained_factory()
     tab = factory.edu.open_tab("/procedures/{factory.mixer}")
     tab.click("Write a revision")
-    tab.type("Step 3", "Mix for 15 min")
+    tab.type("Step 3", "Misture por 15 min")
     tab.click("Add a step")
     expect tab.is_focused("Blank row")
     tab.type("Blank row", "Rinse")
@@ -57,7 +57,7 @@ test "an engineer rewords, adds, removes and moves steps, and publishes them" {
     tab.click("Publish revision 2")
     expect tab.address() == "/procedures/{factory.mixer}"
     expect published_texts(factory.edu, factory.mixer)
-      == ["!Heat to 70 °C", "!Rinse", "Mix for 15 min"]
+      == ["!Aqueça a 70 °C", "!Rinse", "Misture por 15 min"]
     expect factory.progress() == (:suspended, 1)
   })
 }
@@ -69,14 +69,14 @@ test "pasting the procedure with new numbers and spacing keeps its marks, and co
     tab.click("Paste from a document")
     tab.type(
       "One step on each line",
-      "4.1\tWear  gloves\n\n4.2\tHeat to 70°C\n4.3\tMix for 10min\n",
+      "4.1\tPese  a glicerina\n\n4.2\tAqueça a 70°C\n4.3\tMisture por 10min\n",
     )
     tab.click("Use 3 steps")
     tab.click("Save and review")
     expect tab.is_visible("Nobody loses their qualification.") and tab.count(css(".changed")) == 0
     tab.click("Publish revision 2")
     expect published_texts(factory.edu, factory.mixer)
-      == ["Wear gloves", "!Heat to 70°C", "Mix for 10min"]
+      == ["Pese a glicerina", "!Aqueça a 70°C", "Misture por 10min"]
     expect factory.progress() == (:qualified, 1)
   })
 }
@@ -92,11 +92,11 @@ test "pasting the wrong document and then the right one keeps the critical marks
     factory = trained_factory()
     tab = factory.edu.open_tab("/procedures/{factory.mixer}/draft")
     paste(tab, ["Load the labels", "Start the belt"])
-    paste(tab, ["Wear gloves", "Heat to 70 °C", "Mix for 15 min"])
+    paste(tab, ["Pese a glicerina", "Aqueça a 70 °C", "Misture por 15 min"])
     tab.click("Save and review")
     tab.click("Publish revision 2")
     expect published_texts(factory.edu, factory.mixer)
-      == ["Wear gloves", "!Heat to 70 °C", "Mix for 15 min"]
+      == ["Pese a glicerina", "!Aqueça a 70 °C", "Misture por 15 min"]
   })
 }
 
@@ -118,7 +118,7 @@ test "a pasted document with a note in it can be renumbered at no cost" {
     first = paste_section(factory, 5)
     expect [1, 2, 3].map(number => first.value("Step {number}"))
       == ["Pese a glicerina", "Nota: use a balança 2", "Aqueça a 75 °C"]
-    first.click("Step 3 is critical")
+    expect first.is_checked("Step 3 is critical")
     first.click("Save and review")
     first.click("Publish revision 2")
     factory.tina.send(factory.demonstration(2))
@@ -208,9 +208,9 @@ test "a review judges each person from the revision that they learned" {
 test "Publish is stopped once if the draft changes during the review" {
   play(() => {
     factory = trained_factory()
-    write_draft(factory.edu, factory.mixer, mixed_longer)
+    write_draft(factory.edu, factory.mixer, for_15)
     tab = factory.edu.open_tab("/procedures/{factory.mixer}/review")
-    write_draft(factory.edu, factory.mixer, hotter)
+    write_draft(factory.edu, factory.mixer, at_78)
     wait(5s)
     tab.click("Publish revision 2")
     expect tab.has_text(css("body"), "has changed since") and factory.progress() == (:qualified, 1)
@@ -221,14 +221,14 @@ test "an open editor doesn't undo a revision that someone else publishes" {
   play(() => {
     factory = trained_factory()
     tab = factory.edu.open_tab("/procedures/{factory.mixer}/draft")
-    tab.type("Step 1", "Wear blue gloves")
-    revise(factory.edu, factory.mixer, hotter)
+    tab.type("Step 1", "Pese bem a glicerina")
+    revise(factory.edu, factory.mixer, at_78)
     wait(5s)
     tab.click("Save and review")
-    expect tab.value("Step 2") == "Heat to 80 °C"
+    expect tab.value("Step 2") == "Aqueça a 78 °C"
     tab.click("Save and review")
     tab.click("Publish revision 3")
     expect published_texts(factory.edu, factory.mixer)
-      == ["Wear blue gloves", "!Heat to 80 °C", "Mix for 10 min"]
+      == ["Pese bem a glicerina", "!Aqueça a 78 °C", "Misture por 10 min"]
   })
 }

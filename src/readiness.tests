@@ -5,8 +5,9 @@ import ./board { column_of, people_listed }
 import ./coming { announced, in_sao_paulo, words_in }
 import ./crews
 import ./drafting { published_station, revise }
+import ./fixtures { at_70, at_78, for_15 }
 import ./main { play }
-import ./schedules { Line, Member, at_70, at_78, for_15, go_to, line_expecting, march }
+import ./schedules { go_to, line_expecting, march }
 import ./sign_offs
 
 with scenarios, test_tabs

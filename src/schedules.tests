@@ -4,7 +4,8 @@ import time
 import server/scenarios { TestClient, becomes_true, kill, move_clock, start, wait }
 import ./board
 import ./crews
-import ./drafting { published_station, publishing, saving_draft, write_draft }
+import ./drafting { published_station, publishing, write_draft }
+import ./fixtures { at_70, at_78, for_15 }
 import ./main { play }
 import ./people { invited }
 import ./posts { Post }
@@ -15,10 +16,6 @@ import ./training { Sheet }
 import ./roles
 
 with scenarios
-
-pub const at_70: List<Str> = ["Pese a glicerina", "!Aqueça a 70 °C", "Misture por 10 min"]
-pub const at_78: List<Str> = ["Pese a glicerina", "!Aqueça a 78 °C", "Misture por 10 min"]
-pub const for_15: List<Str> = ["Pese a glicerina", "!Aqueça a 70 °C", "Misture por 15 min"]
 
 pub fn march(day: Int, clock: Str) -> Moment {
   time.parse("2027-03-{day.zero_pad(2)}T{clock}:00-03:00") else panic("that's a time")

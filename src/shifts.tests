@@ -5,10 +5,11 @@ import server/scenarios { kill, start }
 import ./account { signed_in }
 import ./crews
 import ./drafting { published_station, revise }
+import ./fixtures { at_70, at_78, for_15 }
 import ./main { play }
 import ./people { invited }
 import ./plans { withdrawing }
-import ./schedules { Line, Member, at_70, at_78, for_15, go_to, march, member }
+import ./schedules { Line, Member, go_to, march, member }
 import ./sign_offs
 import ./training { Classmate, SharedLesson, Trainee }
 import ./roles

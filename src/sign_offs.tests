@@ -5,7 +5,7 @@ import ./account { signed_in }
 import ./crews
 import ./board
 import ./drafting { publishing, revise, write_draft }
-import ./fixtures { Factory, as_at_first, hotter, mixed_longer, small_factory, trained_factory }
+import ./fixtures { Factory, at_78, for_15, renumbered, small_factory, trained_factory }
 import ./main { play }
 import ./people { invited }
 import ./schedules { publishing_for }
@@ -25,7 +25,7 @@ test "a first qualification takes a demonstration" {
 test "an ordinary change is confirmed by the operator, and by nobody else" {
   play(() => {
     factory = trained_factory()
-    revise(factory.edu, factory.mixer, mixed_longer)
+    revise(factory.edu, factory.mixer, for_15)
     expect factory.progress() == (:to_read, 1)
     expect factory.tina.send(factory.reading(2)) fails e and e.kind is :forbidden
     expect factory.tina.send(factory.demonstration(2)) fails e
@@ -40,7 +40,7 @@ test "an ordinary change is confirmed by the operator, and by nobody else" {
 test "a critical change suspends her until a trainer has watched" {
   play(() => {
     factory = trained_factory()
-    revise(factory.edu, factory.mixer, hotter)
+    revise(factory.edu, factory.mixer, at_78)
     expect factory.ana.send(factory.reading(2)) fails e
       and e.message.contains("Reading isn't enough")
     expect factory.ana.send(factory.demonstration(2)) fails e and e.kind is :forbidden
@@ -54,8 +54,8 @@ test "a critical change suspends her until a trainer has watched" {
 test "a critical change that's undone costs nothing, even with new numbers and spacing" {
   play(() => {
     factory = trained_factory()
-    revise(factory.edu, factory.mixer, hotter)
-    revise(factory.edu, factory.mixer, as_at_first)
+    revise(factory.edu, factory.mixer, at_78)
+    revise(factory.edu, factory.mixer, renumbered)
     expect factory.progress() == (:qualified, 1)
   })
 }
@@ -63,7 +63,7 @@ test "a critical change that's undone costs nothing, even with new numbers and s
 test "a critical change isn't hidden by a later revision that changes nothing" {
   play(() => {
     factory = trained_factory()
-    for _ in 0..2 { revise(factory.edu, factory.mixer, hotter) }
+    for _ in 0..2 { revise(factory.edu, factory.mixer, at_78) }
     expect factory.progress() == (:suspended, 1)
     factory.tina.send(factory.demonstration(3))
     expect factory.progress() == (:qualified, 3)
@@ -84,9 +84,9 @@ test "neither a trainer nor an admin witnesses their own demonstration" {
 test "reading counts for the revision on the screen, and not for one published since" {
   play(() => {
     factory = trained_factory()
-    revise(factory.edu, factory.mixer, mixed_longer)
+    revise(factory.edu, factory.mixer, for_15)
     on_screen = factory.reading(2)
-    revise(factory.edu, factory.mixer, mixed_longer + ["Rinse"])
+    revise(factory.edu, factory.mixer, for_15 + ["Rinse"])
     factory.ana.send(on_screen)
     expect factory.progress() == (:to_read, 2)
   })
@@ -96,7 +96,7 @@ test "a demonstration counts for the revision on the screen, and not for one pub
   play(() => {
     factory = small_factory()
     on_screen = factory.demonstration(1)
-    revise(factory.edu, factory.mixer, hotter)
+    revise(factory.edu, factory.mixer, at_78)
     factory.tina.send(on_screen)
     expect factory.progress() == (:suspended, 1)
   })
@@ -105,8 +105,8 @@ test "a demonstration counts for the revision on the screen, and not for one pub
 test "a suspension can't be ended by reading the missed revisions one at a time" {
   play(() => {
     factory = trained_factory()
-    revise(factory.edu, factory.mixer, ["Wear gloves", "Heat to 70 °C", "Mix for 10 min"])
-    revise(factory.edu, factory.mixer, ["Wear gloves", "Heat to 80 °C", "Mix for 10 min"])
+    revise(factory.edu, factory.mixer, ["Pese a glicerina", "Aqueça a 70 °C", "Misture por 10 min"])
+    revise(factory.edu, factory.mixer, ["Pese a glicerina", "Aqueça a 78 °C", "Misture por 10 min"])
     expect factory.ana.send(factory.reading(2)) fails e and e.message.contains("A newer revision")
     expect factory.progress() == (:suspended, 1)
   })
@@ -116,7 +116,7 @@ test "a request for a trainer lasts until she's cleared, or there's another revi
   play(() => {
     factory = small_factory()
     factory.ana.send(Server.sign_offs.ask_for_trainer(factory.sheet(1)))
-    revise(factory.edu, factory.mixer, hotter)
+    revise(factory.edu, factory.mixer, at_78)
     expect factory.posts()[0].asked_at is none
     expect factory.ana.send(Server.sign_offs.ask_for_trainer(factory.sheet(1))) fails e
       and e.message.contains("A newer revision")
@@ -181,7 +181,7 @@ test "a sign-off is saved once, through crashes, disk failures and a restart" {
 test "a sign-off that races a new revision counts for the one that was shown, whichever is first" {
   play(() => {
     factory = small_factory()
-    write_draft(factory.edu, factory.mixer, hotter)
+    write_draft(factory.edu, factory.mixer, at_78)
     racers = [
       (copy factory.tina, factory.demonstration(1)),
       (copy factory.edu, publishing(factory.edu, factory.mixer)),
@@ -202,9 +202,9 @@ data Recipe { is_hotter: Bool = false, is_unmarked: Bool = false, is_longer: Boo
 fn Recipe.texts(self, label: Int) -> List<Text> {
   mark = if @is_unmarked { "" } else { "!" }
   [
-    "{label}) Wear gloves",
-    "{mark}Heat to {if @is_hotter { 80 } else { 70 }} °C",
-    "Mix for {if @is_longer { 15 } else { 10 }} min",
+    "{label}) Pese a glicerina",
+    "{mark}Aqueça a {if @is_hotter { 78 } else { 70 }} °C",
+    "Misture por {if @is_longer { 15 } else { 10 }} min",
   ]
 }
 

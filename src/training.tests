@@ -3,7 +3,7 @@ import test_tabs { BrowserTab, css }
 import server/scenarios { TestClient, becomes_true, wait }
 import ./crews
 import ./drafting { revise }
-import ./fixtures { Factory, hotter, mixed_longer, small_factory, trained_factory }
+import ./fixtures { Factory, at_78, for_15, small_factory, trained_factory }
 import ./main { play }
 import ./sample { sample_operator, with_sample }
 
@@ -16,19 +16,19 @@ fn Factory.open_lesson(self, viewer: TestClient, revision: Int) -> BrowserTab {
 test "an operator is shown two missed revisions as one list, and confirms it" {
   play(() => {
     factory = trained_factory()
-    revise(factory.edu, factory.mixer, hotter)
-    revise(factory.edu, factory.mixer, ["!Heat to 70 °C", "Mix for 15 min", "Rinse"])
+    revise(factory.edu, factory.mixer, at_78)
+    revise(factory.edu, factory.mixer, ["!Aqueça a 70 °C", "Misture por 15 min", "Rinse"])
     tab = factory.open_lesson(factory.ana, 3)
     expect tab.is_visible("What changed from revision 1 to 3")
     expect tab.texts(css(".step-number")) == ["–", "2", "3"]
     expect tab.texts(css(".step-tags > *")) == ["Removed", "was step 1", "Reworded", "Added"]
-    expect tab.texts(css(".step del")) == ["Wear gloves", "10"]
+    expect tab.texts(css(".step del")) == ["Pese a glicerina", "10"]
       and tab.texts(css(".step ins")) == ["15"]
     tab.click("Show every step")
     expect tab.texts(css(".step-number")) == ["–", "1", "2", "3"]
 
-    tab.click("Read: Wear gloves")
-    tab.click("Read: Mix for 15 min")
+    tab.click("Read: Pese a glicerina")
+    tab.click("Read: Misture por 15 min")
     expect tab.is_visible("2 of 3 ticked") and tab.is_disabled("Confirm revision 3")
     tab.click("Read: Rinse")
     tab.set_network(each(:ok, :lost_reply(1)))
@@ -42,10 +42,10 @@ test "an operator is shown two missed revisions as one list, and confirms it" {
 test "a revision that's published while she reads doesn't replace the one on her screen" {
   play(() => {
     factory = trained_factory()
-    revise(factory.edu, factory.mixer, mixed_longer)
+    revise(factory.edu, factory.mixer, for_15)
     tab = factory.open_lesson(factory.ana, 2)
-    tab.click("Read: Mix for 15 min")
-    revise(factory.edu, factory.mixer, mixed_longer + ["!Test the pH"])
+    tab.click("Read: Misture por 15 min")
+    revise(factory.edu, factory.mixer, for_15 + ["!Test the pH"])
     expect becomes_true(10s, () => tab.is_visible("Open revision 3"))
     expect not tab.is_visible("Test the pH")
 
@@ -61,10 +61,10 @@ test "a revision that's published while she reads doesn't replace the one on her
 test "a trainer ticks the critical changes, records the demonstration, and can revoke it" {
   play(() => {
     factory = trained_factory()
-    revise(factory.edu, factory.mixer, hotter + ["Rinse"])
+    revise(factory.edu, factory.mixer, at_78 + ["Rinse"])
     tab = factory.open_lesson(factory.tina, 2)
     expect tab.is_visible("0 of 1 ticked") and tab.is_disabled("Record demonstration")
-    tab.click("Watched: Heat to 80 °C")
+    tab.click("Watched: Aqueça a 78 °C")
     tab.click("Record demonstration")
     expect factory.progress() == (:qualified, 2)
 
@@ -78,10 +78,10 @@ test "a trainer ticks the critical changes, records the demonstration, and can r
 test "a revision that's published while a trainer watches isn't the one that's signed" {
   play(() => {
     factory = trained_factory()
-    revise(factory.edu, factory.mixer, hotter)
+    revise(factory.edu, factory.mixer, at_78)
     tab = factory.open_lesson(factory.tina, 2)
-    tab.click("Watched: Heat to 80 °C")
-    revise(factory.edu, factory.mixer, hotter + ["!Test the pH"])
+    tab.click("Watched: Aqueça a 78 °C")
+    revise(factory.edu, factory.mixer, at_78 + ["!Test the pH"])
     expect becomes_true(10s, () => tab.is_visible("Open revision 3"))
     expect tab.is_visible("I watched ana work this station by revision 2.")
 
@@ -93,20 +93,25 @@ test "a revision that's published while a trainer watches isn't the one that's s
 test "each kind of change is on the screen, even when it's the only change to its step" {
   play(() => {
     factory = trained_factory()
-    revise(factory.edu, factory.mixer, ["!Wear gloves", "Heat to 70 °C", "Mix for 10 min"])
+    revise(factory.edu, factory.mixer, [
+      "!Pese a glicerina", "Aqueça a 70 °C", "Misture por 10 min",
+    ])
     marks = factory.open_lesson(factory.ana, 2)
-    expect marks.texts(css(".step-text")) == ["Wear gloves", "Heat to 70 °C"]
+    expect marks.texts(css(".step-text")) == ["Pese a glicerina", "Aqueça a 70 °C"]
     expect marks.texts(css(".step-tags > *"))
       == ["Now critical", "Critical change", "No longer critical"]
 
     // A move is shown among the steps that stayed.
-    revise(factory.edu, factory.mixer, ["!Heat to 70 °C", "Mix for 10 min", "Wear gloves"])
+    revise(factory.edu, factory.mixer, [
+      "!Aqueça a 70 °C", "Misture por 10 min", "Pese a glicerina",
+    ])
     moves = factory.open_lesson(factory.ana, 3)
-    expect moves.texts(css(".step-text")) == ["Heat to 70 °C", "Mix for 10 min", "Wear gloves"]
+    expect moves.texts(css(".step-text"))
+      == ["Aqueça a 70 °C", "Misture por 10 min", "Pese a glicerina"]
     expect moves.texts(css(".step.changed .step-tags > *"))
       == ["Moved", "Critical change", "was step 1"]
     moves.click("Show every step")
-    expect moves.texts(css(".step-text")) == ["Wear gloves"]
+    expect moves.texts(css(".step-text")) == ["Pese a glicerina"]
   })
 }
 
@@ -161,7 +166,7 @@ test "a record lists who signed for which revision, newest first" {
   play(() => {
     factory = trained_factory()
     wait(24h)
-    revise(factory.edu, factory.mixer, mixed_longer)
+    revise(factory.edu, factory.mixer, for_15)
     factory.ana.send(factory.reading(2))
     tab = factory.edu.open_tab("/training/{factory.ana_id}")
     expect tab.texts(css("tbody tr > :nth-child(-n+4)"))
@@ -174,7 +179,7 @@ test "a record lists who signed for which revision, newest first" {
 test "an operator can read it all in Portuguese, refusals included" {
   play(() => {
     factory = trained_factory()
-    revise(factory.edu, factory.mixer, hotter + ["Rinse"])
+    revise(factory.edu, factory.mixer, at_78 + ["Rinse"])
     tab = factory.ana.open_tab("/account")
     tab.click("Português")
     tab.click("Meus postos")

@@ -5,12 +5,12 @@ import server/scenarios { becomes_true }
 import ../share/pairing { procedure }
 import ./board { column_of }
 import ./crews
-import ./drafting { ProcedureDraft, publishing, revise }
+import ./drafting { ProcedureDraft, revise }
+import ./fixtures { at_78, for_15 }
 import ./main { play }
 import ./plans { moving, outlook_of, starting, withdrawing }
 import ./schedules {
-  Line, as_today, at_78, both_suspended, for_15, go_to, line_expecting, march, mixer_line,
-  publishing_for,
+  Line, as_today, both_suspended, go_to, line_expecting, march, mixer_line, publishing_for,
 }
 import ./sign_offs
 import ./training
