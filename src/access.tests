@@ -1,14 +1,18 @@
 import calls { Edit, ExportCall, Seen }
 import server/access_test { Customer }
-import server/scenarios { Reply, anonymous }
+import server/scenarios { Reply, TestClient, anonymous }
 import server/two_worlds
 import ./account { joined, signed_in }
-import ./drafting { published_station, publishing, revise, saving_draft, write_draft }
-import ./fixtures { Factory, at_78, for_15, renumbered, small_factory, trained_factory }
+import ./drafting {
+  published_station, publishing, publishing_for, revise, saving_draft, write_draft,
+}
+import ./fixtures {
+  at_78, factory_expecting, for_15, march, renumbered, small_factory, trained_factory,
+}
 import ./main { play }
 import ./people { invited }
 import ./plans { moving, starting, withdrawing }
-import ./schedules { line_expecting, march, publishing_for }
+import ./schedules
 import ./roles { Role }
 import ./sign_offs
 import ./stations { StationDetails }
@@ -33,7 +37,7 @@ test "each role is refused just what NOTES.md's table keeps from it" with scenar
   play(() => {
     role = each(Role.all)
     (factory, (user, _)) = (trained_factory(), invited("user", role))
-    Factory { edu, ana_id, mixer, .. } = factory
+    (edu, ana_id, mixer) = (factory.edu, factory.ana.id, factory.mixer)
     revise(edu, mixer, at_78)
 
     overseeing = [
@@ -43,13 +47,16 @@ test "each role is refused just what NOTES.md's table keeps from it" with scenar
       user.post_call(Server.training.all_records()),
     ]
     expect_allowed(overseeing, role is not :operator)
-    expect_allowed([user.post_call(Server.sign_offs.ask_for_trainer(factory.sheet(2)))], false)
+    expect_allowed(
+      [user.post_call(Server.sign_offs.ask_for_trainer(factory.sheet(factory.ana, 2)))],
+      false,
+    )
 
     shared = SharedLesson { station_id: mixer, revision: 2, learned: 1 }
     coaching = [
       user.post_call(Server.training.classmates(shared)),
-      user.post_call(factory.demonstration(2)),
-      user.post_call(Server.sign_offs.revoke(factory.sheet(2), "A mistake")),
+      user.post_call(factory.demonstration(factory.ana, 2)),
+      user.post_call(Server.sign_offs.revoke(factory.sheet(factory.ana, 2), "A mistake")),
       user.post_call(Server.crews.unassign(mixer, ana_id)),
       user.post_call(Server.crews.assign(mixer, [ana_id])),
     ]
@@ -73,14 +80,14 @@ test "each role is refused just what NOTES.md's table keeps from it" with scenar
 test "only an engineer or an admin publishes for later, or changes the plan" with scenarios {
   play(() => {
     role = each(Role.all)
-    (line, (user, _)) = (line_expecting(at_78), invited("user", role))
-    capper = published_station(line.edu, "Capper", renumbered)
-    write_draft(line.edu, capper, at_78)
+    (factory, (user, _)) = (factory_expecting(at_78), invited("user", role))
+    capper = published_station(factory.edu, "Capper", renumbered)
+    write_draft(factory.edu, capper, at_78)
     planning = [
-      user.post_call(publishing_for(line.edu, capper, march(8, "06:00"))),
-      user.post_call(Server.schedules.outlook(line.mixer)),
-      user.post_call(moving(line, march(9, "06:00"))),
-      user.post_call(each(starting(line), withdrawing(line, "Late"))),
+      user.post_call(publishing_for(factory.edu, capper, march(8, "06:00"))),
+      user.post_call(Server.schedules.outlook(factory.mixer)),
+      user.post_call(moving(factory, march(9, "06:00"))),
+      user.post_call(each(starting(factory), withdrawing(factory, "Late"))),
     ]
     expect_allowed(planning, role is :engineer | :admin)
   })
@@ -151,10 +158,11 @@ test "only engineers can tell that there's a draft" with scenarios {
 test "an operator can't tell whether a colleague is qualified" with scenarios {
   set_time_limit(5m)
   two_worlds.run(play, worlds => {
-    (factory, (bia, bia_id)) = (small_factory(), invited("bia"))
+    factory = small_factory()
+    (bia, bia_id) = (factory.bia.client, factory.bia.id)
     factory.tina.send(Server.crews.assign(factory.mixer, [bia_id]))
-    _ = worlds.secretly(owner: factory.tina, outsiders: [bia, anonymous()], () => {
-      factory.tina.post_call(factory.demonstration(1))
+    _ = worlds.secretly(owner: factory.tina, outsiders: [copy bia, anonymous()], () => {
+      factory.tina.post_call(factory.demonstration(factory.ana, 1))
     })
 
     _ = bia.post_call(renaming(factory.mixer))
@@ -162,7 +170,7 @@ test "an operator can't tell whether a colleague is qualified" with scenarios {
     _ = bia.post_call(Server.training.classmates(shared))
 
     // A sheet has the size of its record, so a refusal could tell her whether she'd guessed that.
-    for person_id in [factory.ana_id, bia_id] {
+    for person_id in [factory.ana.id, bia_id] {
       _ = bia.post_call(Server.training.lesson(person_id, factory.mixer, 1))
       for entry_count in 0..=1 {
         seen = Seen.of(Sheet { person_id, station_id: factory.mixer, revision: 1, entry_count })
@@ -179,21 +187,27 @@ test "an operator can't tell whether a colleague is qualified" with scenarios {
 test "an operator can't tell whether a colleague has signed ahead" with scenarios {
   set_time_limit(5m)
   two_worlds.run(play, worlds => {
-    line = line_expecting(at_78)
-    guess = Seen.of(plans.outlook_of(line).recall)
-    _ = worlds.secretly(owner: line.tina, outsiders: [copy line.bia.client], () => {
-      line.tina.post_call(Server.sign_offs.record_demonstration(line.sheet(line.ana, 2), ""))
+    factory = factory_expecting(at_78)
+    guess = Seen.of(plans.outlook_of(factory).recall)
+    _ = worlds.secretly(owner: factory.tina, outsiders: [copy factory.bia.client], () => {
+      factory.tina.post_call(factory.demonstration(factory.ana, 2))
     })
 
     // This fits only while nobody has signed, so being told that it has changed would give it away.
-    _ = line.bia.client.post_call(Server.schedules.withdraw(guess, "A guess"))
-    _ = line.bia.client.post_call(Server.procedures.revision(line.mixer, 2))
-    _ = line.bia.client.post_call(Server.training.lesson(line.bia.id, line.mixer, 2))
-    _ = line.bia.client.post_call(renaming(line.mixer))
+    _ = factory.bia.client.post_call(Server.schedules.withdraw(guess, "A guess"))
+    _ = factory.bia.client.post_call(Server.procedures.revision(factory.mixer, 2))
+    _ = factory.bia.client.post_call(Server.training.lesson(factory.bia.id, factory.mixer, 2))
+    _ = factory.bia.client.post_call(renaming(factory.mixer))
     for entry_count in 1..=2 {
-      sheet = Sheet { person_id: line.ana.id, station_id: line.mixer, revision: 2, entry_count }
-      _ = line.bia.client.post_call(Server.sign_offs.confirm_reading(Seen.of(sheet)))
-      _ = line.bia.client.post_call(shift_of(sheet))
+      sheet = Sheet {
+        person_id: factory.ana.id,
+        station_id: factory.mixer,
+        revision: 2,
+        entry_count,
+      }
+
+      _ = factory.bia.client.post_call(Server.sign_offs.confirm_reading(Seen.of(sheet)))
+      _ = factory.bia.client.post_call(shift_of(sheet))
     }
   })
 }
@@ -211,20 +225,13 @@ const not_for_engineers = """
 fn set_up_users(name: Str) -> Customer {
   ((user, user_id), signed_out, admin) = (invited(name), joined("old-{name}"), signed_in("admin"))
   expect signed_out.post("/_calls/sign_out", "").status() == 204
-  (trainer, trainer_id) = invited("trainer-{name}", :trainer)
+  (trainer, _) = invited("trainer-{name}", :trainer)
   (engineer, _) = invited("engineer-{name}", :engineer)
   (leaver, leaver_id) = invited("left-{name}", :trainer)
 
   // Everyone may see a station, so it mustn't have the name by which a leak is recognized.
   mixer = published_station(engineer, "Mixer {name[..1]}", renumbered)
-  train(Factory {
-    edu: engineer,
-    tina: trainer,
-    tina_id: trainer_id,
-    ana: user,
-    ana_id: user_id,
-    mixer,
-  })
+  train(engineer, trainer, user, user_id, mixer)
 
   Customer {
     people: [user],
@@ -245,13 +252,14 @@ fn set_up_users(name: Str) -> Customer {
 }
 
 // The test copies these calls, since it couldn't find their order by itself.
-fn train(factory: Factory) {
-  Factory { edu, tina, ana, ana_id, mixer, .. } = factory
+fn train(edu: TestClient, tina: TestClient, ana: TestClient, ana_id: Str, mixer: Str) {
   tina.send(Server.crews.assign(mixer, [ana_id]))
-  ana.send(Server.sign_offs.ask_for_trainer(factory.sheet(1)))
-  tina.send(factory.demonstration(1))
+  first = Seen.of(ana.send(Server.training.lesson(ana_id, mixer, 1)).sheet)
+  ana.send(Server.sign_offs.ask_for_trainer(first))
+  tina.send(Server.sign_offs.record_demonstration(first, ""))
   revise(edu, mixer, for_15)
-  ana.send(factory.reading(2))
+  second = Seen.of(ana.send(Server.training.lesson(ana_id, mixer, 2)).sheet)
+  ana.send(Server.sign_offs.confirm_reading(second))
   write_draft(edu, mixer, at_78)
 
   capper = published_station(edu, "Capper {mixer[mixer.size - 4..]}", renumbered)

@@ -5,10 +5,9 @@ import server/scenarios { becomes_true, wait }
 import ./account { signed_in }
 import ./crews
 import ./drafting { revise }
-import ./fixtures { at_78 }
+import ./fixtures { Factory, at_78, member }
 import ./main { play }
 import ./plans { withdrawing }
-import ./schedules { Line, Member, member }
 import ./shifts { Crew, crew_of_six, refusal_of, signed }
 import ./sign_offs
 import ./people
@@ -18,10 +17,6 @@ with scenarios, test_tabs
 const remarks: Str = "Remarks (optional)"
 const critical_change: Str = "Watched: Aqueça a 78 °C"
 
-fn Line.open(self, who: Member, revision: Int) -> BrowserTab {
-  @tina.open_tab("/training/{who.id}/{@mixer}/{revision}")
-}
-
 fn listed(tab: BrowserTab) -> List<Text> { tab.texts(css(".also-watched label > span")) }
 
 fn chosen(tab: BrowserTab) -> List<Text> { tab.texts(css(".also-watched :checked + .name")) }
@@ -29,8 +24,8 @@ fn chosen(tab: BrowserTab) -> List<Text> { tab.texts(css(".also-watched :checked
 fn toggle(tab: BrowserTab, name: Str) { tab.click(css(".also-watched label", showing: name)) }
 
 // Tina has chosen everyone on Ana's lesson ahead, ticked its box and typed her remarks.
-fn Line.filled_in(self) -> BrowserTab {
-  tab = @open(@ana, 3)
+fn filled_in(factory: Factory) -> BrowserTab {
+  tab = factory.open_lesson(factory.tina, factory.ana, 3)
   tab.click("Choose all")
   tab.click(critical_change)
   tab.type(remarks, "Turno da manhã")
@@ -39,8 +34,8 @@ fn Line.filled_in(self) -> BrowserTab {
 
 test "a trainer chooses all, ticks once, and records three demonstrations" {
   play(() => {
-    line = crew_of_six().line
-    (standings, tab) = (line.standings(), line.open(line.ana, 3))
+    factory = crew_of_six().factory
+    (standings, tab) = (factory.standings(), factory.open_lesson(factory.tina, factory.ana, 3))
     expect listed(tab) == ["bia", "caio", "Asked for a trainer"] and chosen(tab).is_empty()
     expect tab.is_visible("Also watched") and tab.is_disabled("Record 1 demonstration")
     tab.click("Choose all")
@@ -55,7 +50,7 @@ test "a trainer chooses all, ticks once, and records three demonstrations" {
     })
 
     expect tab.is_visible("Signed off ahead") and tab.count(css("aside form")) == 0
-    expect line.requests().is_empty() and line.standings() == standings
+    expect factory.requests().is_empty() and factory.standings() == standings
     tab.click("Board")
     expect tab.is_visible("3 of 6 ready")
     tab.click("Download the records")
@@ -70,56 +65,57 @@ test "a trainer chooses all, ticks once, and records three demonstrations" {
 
 test "only those who are chosen are recorded" {
   play(() => {
-    line = crew_of_six().line
-    tab = line.open(line.ana, 3)
+    factory = crew_of_six().factory
+    tab = factory.open_lesson(factory.tina, factory.ana, 3)
     for name in ["bia", "caio", "bia"] { toggle(tab, name) }
     tab.click(critical_change)
     tab.click("Record 2 demonstrations")
-    expect signed(line, 3) == "ana caio"
+    expect signed(factory, 3) == "ana caio"
     tab.click("Board")
     expect tab.is_visible("2 of 6 ready")
-    bias = line.open(line.bia, 3)
+    bias = factory.open_lesson(factory.tina, factory.bia, 3)
     expect not bias.is_visible("Also watched") and bias.is_visible("Record demonstration")
   })
 }
 
 test "with nobody chosen, the recording is for one person, as before" {
   play(() => {
-    line = crew_of_six().line
-    tab = line.open(line.ana, 3)
+    factory = crew_of_six().factory
+    tab = factory.open_lesson(factory.tina, factory.ana, 3)
     tab.click(critical_change)
     tab.click("Record 1 demonstration")
-    expect signed(line, 3) == "ana" and line.requests() == ["caio 3"]
+    expect signed(factory, 3) == "ana" and factory.requests() == ["caio 3"]
   })
 }
 
 test "those who are trained together today then share the others' lesson ahead" {
   play(() => {
-    Crew { line, davi, eva, .. } = crew_of_six()
-    davis = line.open(davi, 3)
+    Crew { factory, davi, eva, .. } = crew_of_six()
+    davis = factory.open_lesson(factory.tina, davi, 3)
     expect not davis.is_visible("Also watched") and davis.is_visible("Record demonstration")
 
-    tab = line.open(eva, 2)
+    tab = factory.open_lesson(factory.tina, eva, 2)
     expect listed(tab) == ["fabi"]
     toggle(tab, "fabi")
     tab.click("Watched: Aqueça a 70 °C")
     tab.click("Record 2 demonstrations")
-    expect line.standings() == "qualified qualified qualified to_read qualified qualified"
-    expect line.posts().all(post => post.is_unready())
-    expect listed(line.open(line.ana, 3)) == ["bia", "caio", "Asked for a trainer", "eva", "fabi"]
+    expect factory.standings() == "qualified qualified qualified to_read qualified qualified"
+    expect factory.posts().all(post => post.is_unready())
+    expect listed(factory.open_lesson(factory.tina, factory.ana, 3))
+      == ["bia", "caio", "Asked for a trainer", "eva", "fabi"]
   })
 }
 
 test "a refusal names who can't be recorded, and keeps the tick, the remarks and the choices" {
   play(() => {
-    (line, tom, admin) = (crew_of_six().line, member("tom", :trainer), signed_in("admin"))
+    (factory, tom, admin) = (crew_of_six().factory, member("tom", :trainer), signed_in("admin"))
     (change, others) = each(
-      (Server.sign_offs.record_demonstration(line.sheet(line.bia, 3), ""), "bia"),
-      (Server.crews.unassign(line.mixer, line.bia.id), ""),
-      (Server.people.set_disabled(line.bia.id, true), ""),
+      (factory.demonstration(factory.bia, 3), "bia"),
+      (Server.crews.unassign(factory.mixer, factory.bia.id), ""),
+      (Server.people.set_disabled(factory.bia.id, true), ""),
     )
     meddler = if others == "bia" { copy tom.client } else { admin }
-    tab = line.filled_in()
+    tab = filled_in(factory)
 
     // The change comes while her recording is on its way, or the page has already heard of it.
     if each(true, false) {
@@ -134,7 +130,7 @@ test "a refusal names who can't be recorded, and keeps the tick, the remarks and
     }
 
     wait(20s)
-    expect tab.is_visible(refusal_of("bia")) and signed(line, 3) == others
+    expect tab.is_visible(refusal_of("bia")) and signed(factory, 3) == others
     expect listed(tab) == ["bia", "Can no longer be recorded", "caio", "Asked for a trainer"]
     expect chosen(tab) == ["bia", "caio"] and tab.is_checked(critical_change)
     expect tab.value(remarks) == "Turno da manhã"
@@ -142,30 +138,30 @@ test "a refusal names who can't be recorded, and keeps the tick, the remarks and
     toggle(tab, "bia")
     expect listed(tab) == ["caio", "Asked for a trainer"]
     tab.click("Record 2 demonstrations")
-    expect signed(line, 3) == if others == "bia" { "ana bia caio" } else { "ana caio" }
+    expect signed(factory, 3) == if others == "bia" { "ana bia caio" } else { "ana caio" }
   })
 }
 
 test "if it's the lesson's own person who can't be recorded, the rest still can" {
   play(() => {
-    (line, tom) = (crew_of_six().line, member("tom", :trainer))
+    (factory, tom) = (crew_of_six().factory, member("tom", :trainer))
     (change, others) = each(
-      (Server.sign_offs.record_demonstration(line.sheet(line.ana, 3), ""), "ana"),
-      (Server.sign_offs.revoke(line.sheet(line.ana, 3), "Engano"), ""),
-      (Server.crews.unassign(line.mixer, line.ana.id), ""),
+      (factory.demonstration(factory.ana, 3), "ana"),
+      (Server.sign_offs.revoke(factory.sheet(factory.ana, 3), "Engano"), ""),
+      (Server.crews.unassign(factory.mixer, factory.ana.id), ""),
     )
-    tab = line.filled_in()
+    tab = filled_in(factory)
     tom.client.send(change)
     wait(each(0s, 10s))
     tab.click("Record 3 demonstrations")
-    expect tab.is_visible(refusal_of("ana")) and signed(line, 3) == others
+    expect tab.is_visible(refusal_of("ana")) and signed(factory, 3) == others
     expect listed(tab) == ["ana", "Can no longer be recorded", "bia", "caio", "Asked for a trainer"]
     expect tab.is_checked(critical_change) and tab.value(remarks) == "Turno da manhã"
 
     toggle(tab, "ana")
     expect chosen(tab) == ["bia", "caio"] and not tab.screen().contains("I watched ana")
     tab.click("Record 2 demonstrations")
-    expect signed(line, 3) == "{others} bia caio".trim()
+    expect signed(factory, 3) == "{others} bia caio".trim()
     expect tab.is_visible("2 demonstrations are recorded.")
       and tab.count(css(".tick :checked")) == 0
   })
@@ -173,27 +169,28 @@ test "if it's the lesson's own person who can't be recorded, the rest still can"
 
 test "someone whose record has changed can be ticked again, if they still have the lesson" {
   play(() => {
-    Crew { line, eva, fabi, .. } = crew_of_six()
+    Crew { factory, eva, fabi, .. } = crew_of_six()
     (who, name) = each((copy eva, "eva"), (fabi, "fabi"))
-    line.tina.send(Server.crews.assign(line.mixer, [member("gil").id]))
-    tab = line.open(eva, 2)
+    factory.tina.send(Server.crews.assign(factory.mixer, [member("gil").id]))
+    tab = factory.open_lesson(factory.tina, eva, 2)
     tab.click("Choose all")
     tab.click("Watched: Aqueça a 70 °C")
-    line.watch(who, 3)
+    factory.watch(who, 3)
     expect becomes_true(10s, () => tab.is_visible("Can no longer be recorded"))
     tab.click("Record 3 demonstrations")
     expect tab.is_visible(refusal_of(name))
     for _ in 0..2 { toggle(tab, name) }
     tab.click("Record 3 demonstrations")
-    expect line.standings() == "qualified qualified qualified to_read qualified qualified qualified"
+    expect factory.standings()
+      == "qualified qualified qualified to_read qualified qualified qualified"
   })
 }
 
 test "the lesson follows its person's record again once nobody else is chosen" {
   play(() => {
-    line = crew_of_six().line
-    tab = line.filled_in()
-    line.watch(line.ana, 3)
+    factory = crew_of_six().factory
+    tab = filled_in(factory)
+    factory.watch(factory.ana, 3)
     expect becomes_true(10s, () => tab.is_visible("Signed off ahead"))
     for name in ["bia", "caio"] { toggle(tab, name) }
     expect tab.count(css("aside form, .tick")) == 0
@@ -202,22 +199,23 @@ test "the lesson follows its person's record again once nobody else is chosen" {
 
 test "someone who joins the list after Choose all isn't chosen" {
   play(() => {
-    (Crew { line, eva, .. }, gil) = (crew_of_six(), member("gil"))
-    tab = line.open(eva, 2)
+    (Crew { factory, eva, .. }, gil) = (crew_of_six(), member("gil"))
+    tab = factory.open_lesson(factory.tina, eva, 2)
     tab.click("Choose all")
-    line.tina.send(Server.crews.assign(line.mixer, [gil.id]))
+    factory.tina.send(Server.crews.assign(factory.mixer, [gil.id]))
     expect becomes_true(10s, () => listed(tab) == ["fabi", "gil"])
     expect chosen(tab) == ["fabi"]
     tab.click("Watched: Aqueça a 70 °C")
     tab.click("Record 2 demonstrations")
-    expect line.standings() == "qualified qualified qualified to_read qualified qualified untrained"
+    expect factory.standings()
+      == "qualified qualified qualified to_read qualified qualified untrained"
   })
 }
 
 test "nobody is chosen after a reload, or after going to another lesson and back" {
   play(() => {
-    line = crew_of_six().line
-    tab = line.open(line.ana, 3)
+    factory = crew_of_six().factory
+    tab = factory.open_lesson(factory.tina, factory.ana, 3)
     toggle(tab, "caio")
     if each(true, false) {
       tab.reload()
@@ -234,28 +232,28 @@ test "nobody is chosen after a reload, or after going to another lesson and back
 
 test "a replaced revision offers nobody more, and those who were chosen are recorded for it" {
   play(() => {
-    (Crew { line, eva, .. }, gil) = (crew_of_six(), member("gil"))
-    line.tina.send(Server.crews.assign(line.mixer, [gil.id]))
-    line.edu.send(withdrawing(line, "Atraso"))
-    tab = line.open(eva, 2)
+    (Crew { factory, eva, .. }, gil) = (crew_of_six(), member("gil"))
+    factory.tina.send(Server.crews.assign(factory.mixer, [gil.id]))
+    factory.edu.send(withdrawing(factory, "Atraso"))
+    tab = factory.open_lesson(factory.tina, eva, 2)
     toggle(tab, "fabi")
-    revise(line.edu, line.mixer, at_78)
+    revise(factory.edu, factory.mixer, at_78)
     expect becomes_true(10s, () => listed(tab) == ["fabi"])
-    expect not line.open(gil, 2).is_visible("Also watched")
+    expect not factory.open_lesson(factory.tina, gil, 2).is_visible("Also watched")
     tab.click("Watched: Aqueça a 70 °C")
     tab.click("Record 2 demonstrations")
-    expect line.posts().map(post => post.progress.learned else 0) == [2, 2, 2, 1, 2, 2, 0]
+    expect factory.posts().map(post => post.progress.learned else 0) == [2, 2, 2, 1, 2, 2, 0]
   })
 }
 
 test "the list, the button and the refusal are in Portuguese too" {
   play(() => {
-    line = crew_of_six().line
-    tab = line.tina.open_tab("/training/{line.ana.id}/{line.mixer}/3?lang=pt")
+    factory = crew_of_six().factory
+    tab = factory.tina.open_tab("/training/{factory.ana.id}/{factory.mixer}/3?lang=pt")
     expect tab.is_visible("Também observei") and tab.is_visible("Registrar 1 demonstração")
     tab.click("Escolher todos")
     tab.click(css(".step .tick"))
-    line.watch(line.bia, 3)
+    factory.watch(factory.bia, 3)
     wait(5s)
     expect listed(tab) == ["bia", "Não é mais possível registrar", "caio", "Pediu instrutor"]
     tab.click("Registrar 3 demonstrações")
@@ -267,13 +265,13 @@ test "the list, the button and the refusal are in Portuguese too" {
 
 test "the form fits a phone, even with the longest name" {
   play(() => {
-    line = crew_of_six().line
-    renaming = Server.people.rename(line.caio.id, Edit.of("caio", "W".repeat(100)))
+    factory = crew_of_six().factory
+    renaming = Server.people.rename(factory.caio.id, Edit.of("caio", "W".repeat(100)))
     _ = signed_in("admin").send(renaming)
-    tab = line.filled_in()
+    tab = filled_in(factory)
     tab.resize(320, 640)
     expect not tab.overflows_horizontally(css("html"))
-    line.watch(line.caio, 3)
+    factory.watch(factory.caio, 3)
     tab.click("Record 3 demonstrations")
     expect tab.is_visible(refusal_of("W".repeat(100)))
     expect not tab.overflows_horizontally(css("html"))

@@ -75,8 +75,8 @@ test "the download has every sign-off, even of someone who has left" {
   play(() => {
     factory = trained_factory()
     revise(factory.edu, factory.mixer, for_15)
-    factory.ana.send(factory.reading(2))
-    signed_in("admin").send(Server.people.set_disabled(factory.ana_id, true))
+    factory.read(factory.ana, 2)
+    signed_in("admin").send(Server.people.set_disabled(factory.ana.id, true))
     tab = factory.edu.open_tab("/")
     tab.click("Download the records")
     expect tab.downloads()[0].body.starts_with("\u{feff}")

@@ -3,10 +3,9 @@ import test_tabs { BrowserTab, css }
 import server/scenarios { TestClient, becomes_true }
 import ./account
 import ./drafting { write_draft }
-import ./fixtures { at_78 }
+import ./fixtures { as_today, at_78, factory_expecting, go_to, march, staffed_factory, time_until }
 import ./main { play }
 import ./procedures
-import ./schedules { as_today, go_to, line_expecting, march, mixer_line }
 import ./stations { StationDetails }
 
 with scenarios, test_tabs
@@ -30,9 +29,9 @@ pub const announced: Str = "Revision 2 is coming. It takes effect on Mar 8, 2027
 
 test "an engineer publishes for a time in their own zone, which can't be blank or have passed" {
   play(() => {
-    line = mixer_line()
-    write_draft(line.edu, line.mixer, at_78)
-    tab = in_sao_paulo(line.edu, "/procedures/{line.mixer}/review")
+    factory = staffed_factory()
+    write_draft(factory.edu, factory.mixer, at_78)
+    tab = in_sao_paulo(factory.edu, "/procedures/{factory.mixer}/review")
     expect tab.is_checked("Now")
     tab.click("Later, so that the crew can train first")
     expect tab.is_visible("2 people lose their qualification.")
@@ -46,18 +45,18 @@ test "an engineer publishes for a time in their own zone, which can't be blank o
     tab.click("Publish revision 2")
     expect words_in(tab, ".coming-notice p") == [announced]
       and not tab.is_visible("Write a revision")
-    expect line.edu.send(Server.procedures.one(line.mixer)).summary.coming?.takes_effect_at
+    expect factory.edu.send(Server.procedures.one(factory.mixer)).summary.coming?.takes_effect_at
       == march(8, "06:00")
-    expect line.standings() == as_today
+    expect factory.standings() == as_today
 
-    tab.visit("/procedures/{line.mixer}/{each("draft", "review")}")
+    tab.visit("/procedures/{factory.mixer}/{each("draft", "review")}")
     expect tab.has_text(css("p.empty"), "A revision is coming") and tab.count(css("form")) == 0
   })
 }
 
 test "a first revision's review offers no later time" {
   play(() => {
-    edu = mixer_line().edu
+    edu = staffed_factory().edu
     capper = edu.send(Server.stations.add(StationDetails { code: "C", name: "Capper", area: "A" }))
     write_draft(edu, capper, ["Tampe"])
     tab = edu.open_tab("/procedures/{capper}/review")
@@ -67,7 +66,7 @@ test "a first revision's review offers no later time" {
 
 test "the procedure opens at the current revision, with a way to the coming one" {
   play(() => {
-    tab = in_sao_paulo(line_expecting(at_78).ana.client, "/procedures")
+    tab = in_sao_paulo(factory_expecting(at_78).ana.client, "/procedures")
     expect words_in(tab, "tbody .badge") == ["Rev. 2 from Mar 8, 2027, 6:00 AM"]
     tab.click("Mixer")
     expect tab.texts(css(".step-text"))[1] == "Aqueça a 70 °C"
@@ -79,12 +78,12 @@ test "the procedure opens at the current revision, with a way to the coming one"
 
 test "open screens show that a revision has taken effect" {
   play(() => {
-    line = line_expecting(at_78)
+    factory = factory_expecting(at_78)
     go_to(march(8, "05:59"))
-    procedure = line.ana.client.open_tab("/procedures/{line.mixer}")
-    board = line.tina.open_tab("/")
+    procedure = factory.ana.client.open_tab("/procedures/{factory.mixer}")
+    board = factory.tina.open_tab("/")
     expect procedure.is_visible("Aqueça a 70 °C") and board.is_visible("2 of 3 cleared")
-    scenarios.wait(schedules.time_until(march(8, "06:00")))
+    scenarios.wait(time_until(march(8, "06:00")))
     expect becomes_true(5s, () => {
       procedure.is_visible("Aqueça a 78 °C") and board.is_visible("0 of 3 cleared")
     })
@@ -95,7 +94,7 @@ test "open screens show that a revision has taken effect" {
 
 test "while a broken disk holds a revision up, every screen says so, and then it takes effect" {
   play(() => {
-    line = line_expecting(at_78)
+    factory = factory_expecting(at_78)
     go_to(march(8, "05:59"))
     scenarios.set_disk_fault(:full)
     scenarios.wait(2m)
@@ -104,7 +103,7 @@ test "while a broken disk holds a revision up, every screen says so, and then it
       scenarios.start([])
     }
 
-    tab = line.ana.client.open_tab("/")
+    tab = factory.ana.client.open_tab("/")
     expect tab.has_text(css(".alert.danger"), "The time has come for a revision of Mixer")
     scenarios.set_disk_fault(:ok)
     expect becomes_true(90s, () => tab.is_visible("Do not run") and tab.count(css(".alert")) == 0)
@@ -113,9 +112,9 @@ test "while a broken disk holds a revision up, every screen says so, and then it
 
 test "after a reload, the review does what its choice shows" {
   play(() => {
-    line = mixer_line()
-    write_draft(line.edu, line.mixer, at_78)
-    tab = line.edu.open_tab("/procedures/{line.mixer}/review")
+    factory = staffed_factory()
+    write_draft(factory.edu, factory.mixer, at_78)
+    tab = factory.edu.open_tab("/procedures/{factory.mixer}/review")
     tab.click("Later, so that the crew can train first")
     tab.type("Date and time, in your zone", "2027-03-08T06:00")
     scenarios.wait(5s)
@@ -126,7 +125,7 @@ test "after a reload, the review does what its choice shows" {
 
 test "an operator reads of a coming revision in Portuguese" {
   play(() => {
-    tab = in_sao_paulo(line_expecting(at_78).ana.client, "/account")
+    tab = in_sao_paulo(factory_expecting(at_78).ana.client, "/account")
     tab.click("Português")
     tab.click("Meus postos")
     expect words_in(tab, ".ahead > *") == [

@@ -13,11 +13,11 @@ with scenarios
 test "someone who is assigned is on the board once, untrained, until they're taken off" {
   play(() => {
     factory = small_factory()
-    factory.tina.send(Server.crews.assign(factory.mixer, [factory.ana_id, factory.ana_id]))
+    factory.tina.send(Server.crews.assign(factory.mixer, [factory.ana.id, factory.ana.id]))
     expect factory.posts().map(post => "{post.person_name} {post.progress.standing.name}")
       == ["ana untrained"]
-    expect factory.ana.send(Server.board.overview()) is none
-    factory.tina.send(Server.crews.unassign(factory.mixer, factory.ana_id))
+    expect factory.ana.client.send(Server.board.overview()) is none
+    factory.tina.send(Server.crews.unassign(factory.mixer, factory.ana.id))
     expect factory.posts().is_empty()
   })
 }
@@ -25,22 +25,22 @@ test "someone who is assigned is on the board once, untrained, until they're tak
 test "someone who is disabled is off the board until they're enabled" {
   play(() => {
     (factory, admin) = (small_factory(), signed_in("admin"))
-    admin.send(Server.people.set_disabled(factory.ana_id, true))
+    admin.send(Server.people.set_disabled(factory.ana.id, true))
     expect factory.posts().is_empty()
     expect factory.edu.send(Server.drafting.open(factory.mixer)).effects.is_empty()
-    expect factory.tina.send(Server.crews.assign(factory.mixer, [factory.ana_id])) fails e
+    expect factory.tina.send(Server.crews.assign(factory.mixer, [factory.ana.id])) fails e
       and e.message == "That person no longer works here."
-    admin.send(Server.people.set_disabled(factory.ana_id, false))
+    admin.send(Server.people.set_disabled(factory.ana.id, false))
     expect factory.posts().size == 1
   })
 }
 
 test "nobody is assigned to a station that has no procedure" {
   play(() => {
-    Factory { edu, tina, ana_id, .. } = small_factory()
+    Factory { edu, tina, ana, .. } = small_factory()
     capper =
       edu.send(Server.stations.add(StationDetails { code: "C", name: "Capper", area: "Filling" }))
-    expect tina.send(Server.crews.assign(capper, [ana_id])) fails e and e.kind is :invalid
+    expect tina.send(Server.crews.assign(capper, [ana.id])) fails e and e.kind is :invalid
   })
 }
 
@@ -59,6 +59,6 @@ test "a trainer assigns several people at once, and takes one off" with test_tab
     tab.click("Take edu off this station")
     expect people_listed(tab) == ["ana", "tina"]
     expect not factory.edu.open_tab(address).is_visible("Assign")
-    expect not factory.ana.open_tab(address).is_visible("Crew")
+    expect not factory.ana.client.open_tab(address).is_visible("Crew")
   })
 }

@@ -42,6 +42,10 @@ pub fn publishing(engineer: TestClient, station_id: Str) -> ExportCall<()> {
   Server.drafting.publish(Seen.of(proposal_of(engineer, station_id)))
 }
 
+pub fn publishing_for(engineer: TestClient, station_id: Str, at: Moment) -> ExportCall<()> {
+  Server.drafting.publish_for_later(Seen.of(proposal_of(engineer, station_id)), at)
+}
+
 pub fn published_texts(engineer: TestClient, station_id: Str) -> List<Text> {
   published = engineer.send(Server.drafting.open(station_id)).published
   published.map(step => "{if step.is_critical { "!" } else { "" }}{step.text}")

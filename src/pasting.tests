@@ -16,7 +16,7 @@ with scenarios, test_tabs
 fn having_learned(texts: [Str]) -> Factory {
   factory = small_factory()
   revise(factory.edu, factory.mixer, texts)
-  factory.tina.send(factory.demonstration(2))
+  factory.watch(factory.ana, 2)
   factory
 }
 
@@ -64,7 +64,7 @@ test "rewording one of two copies by a paste leaves the other critical" {
     tab.click("Publish revision 3")
     expect factory.progress() == (:to_read, 2)
 
-    factory.ana.send(factory.reading(3))
+    factory.read(factory.ana, 3)
     tab.click("Write a revision")
     tab.type("Step 3", "Enxágue com álcool")
     tab.click("Save and review")
@@ -238,7 +238,7 @@ fn paste_labeled(tab: BrowserTab, label: Str) -> List<Text> {
 test "a document's hyphens can be respaced and its labels renumbered, at no cost" {
   play(() => {
     var factory = small_factory()
-    factory.tina.send(Server.crews.unassign(factory.mixer, factory.ana_id))
+    factory.tina.send(Server.crews.unassign(factory.mixer, factory.ana.id))
     details = state.StationDetails { code: "N", name: "New mixer", area: "A" }
     factory.mixer = factory.edu.send(Server.stations.add(details))
 
@@ -247,8 +247,8 @@ test "a document's hyphens can be respaced and its labels renumbered, at no cost
     tab.click("Step 3 is critical")
     tab.click("Save and review")
     tab.click("Publish revision 1")
-    factory.tina.send(Server.crews.assign(factory.mixer, [factory.ana_id]))
-    factory.tina.send(factory.demonstration(1))
+    factory.tina.send(Server.crews.assign(factory.mixer, [factory.ana.id]))
+    factory.watch(factory.ana, 1)
 
     for at, label in ["# - ", "#- ", "1#-"] {
       tab.click("Write a revision")

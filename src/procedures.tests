@@ -121,7 +121,7 @@ test "a pasted document with a note in it can be renumbered at no cost" {
     expect first.is_checked("Step 3 is critical")
     first.click("Save and review")
     first.click("Publish revision 2")
-    factory.tina.send(factory.demonstration(2))
+    factory.watch(factory.ana, 2)
 
     second = paste_section(factory, 6)
     second.click("Save and review")
@@ -141,7 +141,7 @@ test "a revision that was published with its numbers left in can be pasted again
       "Nota: use a balança 2",
       "!5.2 Aqueça a 75 °C",
     ])
-    factory.tina.send(factory.demonstration(2))
+    factory.watch(factory.ana, 2)
 
     tab = paste_section(factory, each(5, 6))
     tab.click("Save and review")
@@ -155,7 +155,7 @@ test "pasting a step again with the number that it was published with suspends n
   play(() => {
     factory = small_factory()
     revise(factory.edu, factory.mixer, ["5.1 Pese", "Nota: use luvas", "!5.3 Aqueça"])
-    factory.tina.send(factory.demonstration(2))
+    factory.watch(factory.ana, 2)
 
     tab = factory.edu.open_tab("/procedures/{factory.mixer}/draft")
     paste(tab, ["5.1 Pese", "Nota: use luvas", "5.2 Misture", "5.3 Aqueça"])
@@ -174,7 +174,7 @@ test "a pasted document can be renumbered at no cost, though a section has just 
     first.click("Step 3 is critical")
     first.click("Save and review")
     first.click("Publish revision 2")
-    factory.tina.send(factory.demonstration(2))
+    factory.watch(factory.ana, 2)
 
     second = factory.edu.open_tab("/procedures/{factory.mixer}/draft")
     paste(second, ["4. Pese", "5. Aqueça", "5.1 Confira os 75 °C", "6. Envase"])

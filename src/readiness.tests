@@ -5,10 +5,8 @@ import ./board { column_of, people_listed }
 import ./coming { announced, in_sao_paulo, words_in }
 import ./crews
 import ./drafting { published_station, revise }
-import ./fixtures { at_70, at_78, for_15 }
+import ./fixtures { at_70, at_78, factory_expecting, for_15, go_to, march, staffed_factory }
 import ./main { play }
-import ./schedules { go_to, line_expecting, march }
-import ./sign_offs
 
 with scenarios, test_tabs
 
@@ -18,16 +16,16 @@ fn foretold(board: BrowserTab) -> List<Text> { board.texts(css(".tile.foretold")
 
 test "the board has the time, who is ready and each standing ahead, and flags a station with nobody" {
   play(() => {
-    line = line_expecting(at_78)
-    board = in_sao_paulo(line.tina, "/")
+    factory = factory_expecting(at_78)
+    board = in_sao_paulo(factory.tina, "/")
     expect words_in(board, ".ahead small") == ["Rev. 2 from Mar 8, 2027, 6:00 AM", "0 of 3 ready"]
     expect words_in(board, ".alert")
       == ["Nobody is ready for revision 2 of Mixer, which takes effect on Mar 8, 2027, 6:00 AM."]
     expect todays(board) == ["Up to date", "Up to date", "Not trained"]
     expect foretold(board) == ["Rev. 2: Suspended", "Rev. 2: Suspended", "Rev. 2: Not trained"]
 
-    line.watch(line.ana, 2)
-    line.watch(line.caio, 2)
+    factory.watch(factory.ana, 2)
+    factory.watch(factory.caio, 2)
     expect becomes_true(5s, () => board.is_visible("2 of 3 ready"))
     expect board.count(css(".alert")) == 0 and board.is_visible("2 of 3 cleared")
     expect board.texts(css(".total")) == ["2", "0", "1", "0"]
@@ -44,11 +42,11 @@ test "the board has the time, who is ready and each standing ahead, and flags a 
 
 test "those who only have to read are ready at once" {
   play(() => {
-    line = line_expecting(for_15)
-    board = line.tina.open_tab("/")
+    factory = factory_expecting(for_15)
+    board = factory.tina.open_tab("/")
     expect board.is_visible("2 of 3 ready") and board.count(css(".alert")) == 0
     board.click("bia, Mixer, Rev. 2: To read")
-    expect board.address() == "/training/{line.bia.id}/{line.mixer}/2"
+    expect board.address() == "/training/{factory.bia.id}/{factory.mixer}/2"
   })
 }
 
@@ -59,49 +57,49 @@ test "an operator's list has the coming revision, its time and what it asks of t
       (for_15, "Needs reading"),
       (at_70, "Nothing to catch up on"),
     )
-    line = line_expecting(texts)
-    tab = in_sao_paulo(line.ana.client, "/")
+    factory = factory_expecting(texts)
+    tab = in_sao_paulo(factory.ana.client, "/")
     expect words_in(tab, ".ahead > *") == [announced, asked, "Open revision 2"]
     expect tab.texts(css(".post-card strong")) == ["Cleared to run"]
     tab.click("Open revision 2")
-    expect tab.address() == "/training/{line.ana.id}/{line.mixer}/2"
+    expect tab.address() == "/training/{factory.ana.id}/{factory.mixer}/2"
   })
 }
 
 test "someone who has only signed ahead is still told not to run the station" {
   play(() => {
-    line = line_expecting(at_78)
-    line.watch(line.caio, 2)
-    expect line.caio.client.open_tab("/").texts(css(".post-card strong, .ahead b"))
+    factory = factory_expecting(at_78)
+    factory.watch(factory.caio, 2)
+    expect factory.caio.client.open_tab("/").texts(css(".post-card strong, .ahead b"))
       == ["Do not run", "Signed off ahead"]
   })
 }
 
 test "the queue has today's demonstrations, and after them those that are needed ahead" {
   play(() => {
-    line = line_expecting(at_78)
-    tab = in_sao_paulo(line.tina, "/demonstrations")
+    factory = factory_expecting(at_78)
+    tab = in_sao_paulo(factory.tina, "/demonstrations")
     ahead = "Rev. 2 from Mar 8, 2027, 6:00 AM"
     expect people_listed(tab) == ["caio", "ana", "bia", "caio"]
     expect words_in(tab, "tbody tr > :nth-child(3)") == ["Revision 1", ahead, ahead, ahead]
     expect column_of(tab, 4) == ["Not trained", "Suspended", "Suspended", "Not trained"]
     tab.click(css("a.person:not([aria-label])", showing: "bia"))
-    expect tab.address() == "/training/{line.bia.id}/{line.mixer}/2"
+    expect tab.address() == "/training/{factory.bia.id}/{factory.mixer}/2"
   })
 }
 
 test "the soonest revision comes first in the queue, and then those who have asked" {
   play(() => {
-    line = line_expecting(at_78)
+    factory = factory_expecting(at_78)
     for (name, day) in [("Capper", 9), ("Pump", 7)] {
-      station = published_station(line.edu, name, at_70)
-      line.tina.send(Server.crews.assign(station, [line.ana.id]))
-      line.plan(station, at_78, march(day, "06:00"))
+      station = published_station(factory.edu, name, at_70)
+      factory.tina.send(Server.crews.assign(station, [factory.ana.id]))
+      factory.plan(station, at_78, march(day, "06:00"))
     }
 
-    line.ask(line.caio, 2)
-    line.watch(line.bia, 2)
-    ahead = line.tina.send(Server.board.waiting()).ahead
+    factory.ask(factory.caio, 2)
+    factory.watch(factory.bia, 2)
+    ahead = factory.tina.send(Server.board.waiting()).ahead
     expect ahead.map(post => "{post.station.name} {post.person_name}")
       == ["Pump ana", "Mixer caio", "Mixer ana", "Capper ana"]
   })
@@ -109,59 +107,59 @@ test "the soonest revision comes first in the queue, and then those who have ask
 
 test "someone can ask for a trainer for both revisions, and a demonstration meets just its own" {
   play(() => {
-    line = line_expecting(at_78)
-    tab = line.caio.client.open_tab("/")
+    factory = factory_expecting(at_78)
+    tab = factory.caio.client.open_tab("/")
     tab.click("Open revision 2")
     tab.click("Ask for a trainer")
-    expect line.requests() == ["caio 2"]
+    expect factory.requests() == ["caio 2"]
     tab.click("Open revision 1")
     tab.click("Ask for a trainer")
     tab.click("My stations")
     expect tab.count(css(".post-card .muted", text: "Waiting for a trainer")) == 2
 
     watched = each(1, 2)
-    line.watch(line.caio, watched)
-    expect line.requests() == ["caio {3 - watched}"]
+    factory.watch(factory.caio, watched)
+    expect factory.requests() == ["caio {3 - watched}"]
   })
 }
 
 test "a request ahead outlasts its revision's taking effect, and the next one's being planned" {
   play(() => {
-    line = line_expecting(at_78)
-    for revision in [1, 2] { line.ask(line.caio, revision) }
+    factory = factory_expecting(at_78)
+    for revision in [1, 2] { factory.ask(factory.caio, revision) }
     go_to(march(8, "06:00"))
-    expect line.requests() == ["caio 2"]
-    line.plan(line.mixer, for_15, march(9, "06:00"))
-    line.ask(line.caio, 3)
-    expect line.requests() == ["caio 2", "caio 3"]
+    expect factory.requests() == ["caio 2"]
+    factory.plan(factory.mixer, for_15, march(9, "06:00"))
+    factory.ask(factory.caio, 3)
+    expect factory.requests() == ["caio 2", "caio 3"]
   })
 }
 
 test "a request ahead ends when catching up today leaves only reading to do" {
   play(() => {
-    line = schedules.mixer_line()
-    revise(line.edu, line.mixer, [at_70[0], "Aqueça a 70 °C", at_70[2]])
-    line.plan(line.mixer, [at_70[0], "Aqueça a 78 °C", at_70[2]], march(8, "06:00"))
-    for who in [line.ana, line.bia, line.caio] { line.ask(who, 3) }
-    line.ana.client.send(Server.sign_offs.confirm_reading(line.sheet(line.ana, 2)))
-    line.watch(line.caio, 2)
-    expect line.requests() == ["bia 3"]
+    factory = staffed_factory()
+    revise(factory.edu, factory.mixer, [at_70[0], "Aqueça a 70 °C", at_70[2]])
+    factory.plan(factory.mixer, [at_70[0], "Aqueça a 78 °C", at_70[2]], march(8, "06:00"))
+    for who in [factory.ana, factory.bia, factory.caio] { factory.ask(who, 3) }
+    factory.read(factory.ana, 2)
+    factory.watch(factory.caio, 2)
+    expect factory.requests() == ["bia 3"]
   })
 }
 
 test "someone who has only asked for a trainer is never called ready" {
   play(() => {
-    line = line_expecting(at_78)
+    factory = factory_expecting(at_78)
     for revision in [1, 2] {
-      address = "/training/{line.caio.id}/{line.mixer}/{revision}"
-      own = line.caio.client.open_tab(address)
+      address = "/training/{factory.caio.id}/{factory.mixer}/{revision}"
+      own = factory.caio.client.open_tab(address)
       expect not says_ready(own)
       own.click("Ask for a trainer")
       expect own.is_visible("You've asked for a trainer.") and not says_ready(own)
-      expect not says_ready(line.tina.open_tab(address))
+      expect not says_ready(factory.tina.open_tab(address))
     }
 
-    tab = line.tina.open_tab("/demonstrations")
+    tab = factory.tina.open_tab("/demonstrations")
     expect tab.texts(css("thead th:last-child")) == ["Asked for a trainer", "Asked for a trainer"]
     expect not says_ready(tab)
     tab.click("Board")

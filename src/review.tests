@@ -19,7 +19,7 @@ const cap: Str = "Vista a touca"
 fn having_learned(last: Str) -> Factory {
   factory = small_factory()
   revise(factory.edu, factory.mixer, [weigh, mix, test_ph, last])
-  factory.tina.send(factory.demonstration(2))
+  factory.watch(factory.ana, 2)
   factory
 }
 
@@ -32,7 +32,7 @@ fn warnings_in(tab: BrowserTab) -> List<Text> { tab.texts(css(".warnings li")) }
 
 // Returns each change that Ana is shown, after its step's number.
 fn changes_for_ana(factory: Factory) -> List<Text> {
-  tab = factory.ana.open_tab("/")
+  tab = factory.ana.client.open_tab("/")
   tab.click("See what changed")
   tab.texts(css(".changed .step-number, .changed [class*=change-]"))
 }

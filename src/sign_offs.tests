@@ -4,20 +4,20 @@ import ../share/standing { Standing }
 import ./account { signed_in }
 import ./crews
 import ./board
-import ./drafting { publishing, revise, write_draft }
-import ./fixtures { Factory, at_78, for_15, renumbered, small_factory, trained_factory }
+import ./drafting { publishing, publishing_for, revise, write_draft }
+import ./fixtures { Factory, at_78, for_15, go_to, renumbered, small_factory, trained_factory }
 import ./main { play }
 import ./people { invited }
-import ./schedules { publishing_for }
+import ./schedules
 
 with scenarios
 
 test "a first qualification takes a demonstration" {
   play(() => {
     factory = small_factory()
-    expect factory.ana.send(factory.reading(1)) fails e
+    expect factory.ana.client.send(factory.reading(factory.ana, 1)) fails e
       and e.message.contains("Reading isn't enough")
-    factory.tina.send(factory.demonstration(1))
+    factory.watch(factory.ana, 1)
     expect factory.progress() == (:qualified, 1)
   })
 }
@@ -27,12 +27,11 @@ test "an ordinary change is confirmed by the operator, and by nobody else" {
     factory = trained_factory()
     revise(factory.edu, factory.mixer, for_15)
     expect factory.progress() == (:to_read, 1)
-    expect factory.tina.send(factory.reading(2)) fails e and e.kind is :forbidden
-    expect factory.tina.send(factory.demonstration(2)) fails e
-      and e.message.contains("only need to be read")
-    factory.ana.send(factory.reading(2))
+    expect factory.tina.send(factory.reading(factory.ana, 2)) fails e and e.kind is :forbidden
+    expect factory.watch(factory.ana, 2) fails e and e.message.contains("only need to be read")
+    factory.read(factory.ana, 2)
     expect factory.progress() == (:qualified, 2)
-    expect factory.ana.send(factory.reading(each(1, 2))) fails e
+    expect factory.ana.client.send(factory.reading(factory.ana, each(1, 2))) fails e
       and e.message.contains("nothing to sign")
   })
 }
@@ -41,12 +40,13 @@ test "a critical change suspends her until a trainer has watched" {
   play(() => {
     factory = trained_factory()
     revise(factory.edu, factory.mixer, at_78)
-    expect factory.ana.send(factory.reading(2)) fails e
+    expect factory.ana.client.send(factory.reading(factory.ana, 2)) fails e
       and e.message.contains("Reading isn't enough")
-    expect factory.ana.send(factory.demonstration(2)) fails e and e.kind is :forbidden
-    expect factory.edu.send(factory.demonstration(2)) fails e and e.kind is :forbidden
+    expect factory.ana.client.send(factory.demonstration(factory.ana, 2)) fails e
+      and e.kind is :forbidden
+    expect factory.edu.send(factory.demonstration(factory.ana, 2)) fails e and e.kind is :forbidden
     expect factory.progress() == (:suspended, 1)
-    factory.tina.send(factory.demonstration(2))
+    factory.watch(factory.ana, 2)
     expect factory.progress() == (:qualified, 2)
   })
 }
@@ -65,7 +65,7 @@ test "a critical change isn't hidden by a later revision that changes nothing" {
     factory = trained_factory()
     for _ in 0..2 { revise(factory.edu, factory.mixer, at_78) }
     expect factory.progress() == (:suspended, 1)
-    factory.tina.send(factory.demonstration(3))
+    factory.watch(factory.ana, 3)
     expect factory.progress() == (:qualified, 3)
   })
 }
@@ -85,9 +85,9 @@ test "reading counts for the revision on the screen, and not for one published s
   play(() => {
     factory = trained_factory()
     revise(factory.edu, factory.mixer, for_15)
-    on_screen = factory.reading(2)
+    on_screen = factory.reading(factory.ana, 2)
     revise(factory.edu, factory.mixer, for_15 + ["Rinse"])
-    factory.ana.send(on_screen)
+    factory.ana.client.send(on_screen)
     expect factory.progress() == (:to_read, 2)
   })
 }
@@ -95,7 +95,7 @@ test "reading counts for the revision on the screen, and not for one published s
 test "a demonstration counts for the revision on the screen, and not for one published since" {
   play(() => {
     factory = small_factory()
-    on_screen = factory.demonstration(1)
+    on_screen = factory.demonstration(factory.ana, 1)
     revise(factory.edu, factory.mixer, at_78)
     factory.tina.send(on_screen)
     expect factory.progress() == (:suspended, 1)
@@ -107,7 +107,8 @@ test "a suspension can't be ended by reading the missed revisions one at a time"
     factory = trained_factory()
     revise(factory.edu, factory.mixer, ["Pese a glicerina", "Aqueça a 70 °C", "Misture por 10 min"])
     revise(factory.edu, factory.mixer, ["Pese a glicerina", "Aqueça a 78 °C", "Misture por 10 min"])
-    expect factory.ana.send(factory.reading(2)) fails e and e.message.contains("A newer revision")
+    expect factory.ana.client.send(factory.reading(factory.ana, 2)) fails e
+      and e.message.contains("A newer revision")
     expect factory.progress() == (:suspended, 1)
   })
 }
@@ -115,15 +116,14 @@ test "a suspension can't be ended by reading the missed revisions one at a time"
 test "a request for a trainer lasts until she's cleared, or there's another revision" {
   play(() => {
     factory = small_factory()
-    factory.ana.send(Server.sign_offs.ask_for_trainer(factory.sheet(1)))
+    factory.ask(factory.ana, 1)
     revise(factory.edu, factory.mixer, at_78)
     expect factory.posts()[0].asked_at is none
-    expect factory.ana.send(Server.sign_offs.ask_for_trainer(factory.sheet(1))) fails e
-      and e.message.contains("A newer revision")
-    factory.ana.send(Server.sign_offs.ask_for_trainer(factory.sheet(2)))
-    factory.tina.send(factory.demonstration(1))
+    expect factory.ask(factory.ana, 1) fails e and e.message.contains("A newer revision")
+    factory.ask(factory.ana, 2)
+    factory.watch(factory.ana, 1)
     expect factory.posts()[0].asked_at is not none
-    factory.tina.send(factory.demonstration(2))
+    factory.watch(factory.ana, 2)
     expect factory.posts()[0].asked_at is none
   })
 }
@@ -131,50 +131,50 @@ test "a request for a trainer lasts until she's cleared, or there's another revi
 test "nobody signs for a revision ahead of its publication, or after being taken off the station" {
   play(() => {
     factory = small_factory()
-    early = Seen.of(Sheet { ..factory.sheet(1).value, revision: 2 })
+    early = Seen.of(Sheet { ..factory.sheet(factory.ana, 1).value, revision: 2 })
     expect factory.tina.send(Server.sign_offs.record_demonstration(early, "")) fails e
       and e.kind is :not_found
-    factory.tina.send(Server.crews.unassign(factory.mixer, factory.ana_id))
-    expect factory.tina.send(factory.demonstration(1)) fails e
-      and e.message.contains("isn't assigned")
+    factory.tina.send(Server.crews.unassign(factory.mixer, factory.ana.id))
+    expect factory.watch(factory.ana, 1) fails e and e.message.contains("isn't assigned")
   })
 }
 
 test "a revoked qualification isn't brought back by a screen from before it was given" {
   play(() => {
     factory = small_factory()
-    stale = factory.demonstration(1)
-    factory.tina.send(factory.demonstration(1))
-    expect factory.tina.send(Server.sign_offs.revoke(factory.sheet(1), " ")) fails e
+    stale = factory.demonstration(factory.ana, 1)
+    factory.watch(factory.ana, 1)
+    expect factory.tina.send(Server.sign_offs.revoke(factory.sheet(factory.ana, 1), " ")) fails e
       and e.field == "reason"
-    factory.tina.send(Server.sign_offs.revoke(factory.sheet(1), "Wrong person"))
+    factory.tina.send(Server.sign_offs.revoke(factory.sheet(factory.ana, 1), "Wrong person"))
     expect signed_in("admin").send(stale) fails e and e.message.contains("has changed since")
     expect factory.progress() == (:untrained, 0)
-    factory.tina.send(factory.demonstration(1))
-    expect factory.ana.send(Server.training.mine()).record.size == 3
+    factory.watch(factory.ana, 1)
+    expect factory.ana.client.send(Server.training.mine()).record.size == 3
   })
 }
 
 test "two trainers who sign at once record one demonstration" {
   play(() => {
     (factory, (tom, _)) = (small_factory(), invited("tom", :trainer))
-    call = factory.demonstration(1)
+    call = factory.demonstration(factory.ana, 1)
     statuses = tasks.map([copy factory.tina, tom], trainer => trainer.post_call(call).status())
     expect statuses.count(status => status < 300) == 1
-    expect factory.ana.send(Server.training.mine()).record.size == 1
+    expect factory.ana.client.send(Server.training.mine()).record.size == 1
   })
 }
 
 test "a sign-off is saved once, through crashes, disk failures and a restart" {
   play(() => {
     factory = small_factory()
-    (call, same_try) = (factory.demonstration(1), factory.tina.with_header("idempotency-key", "k1"))
+    (call, same_try) =
+      (factory.demonstration(factory.ana, 1), factory.tina.with_header("idempotency-key", "k1"))
     _ = simulate(() => same_try.post_call(call))
     same_try.send(call)
     kill()
     start([])
     expect factory.progress() == (:qualified, 1)
-    expect factory.ana.send(Server.training.mine()).record.size == 1
+    expect factory.ana.client.send(Server.training.mine()).record.size == 1
   })
 }
 
@@ -183,7 +183,7 @@ test "a sign-off that races a new revision counts for the one that was shown, wh
     factory = small_factory()
     write_draft(factory.edu, factory.mixer, at_78)
     racers = [
-      (copy factory.tina, factory.demonstration(1)),
+      (copy factory.tina, factory.demonstration(factory.ana, 1)),
       (copy factory.edu, publishing(factory.edu, factory.mixer)),
     ]
 
@@ -271,7 +271,7 @@ test "standings and sign-offs agree with a plain model" (actions: Actions) {
   set_time_limit(2m)
   play(() => {
     factory = trained_factory()
-    var model = Model { recipes: [Recipe {}], record: [1] }, screen = factory.sheet(1)
+    var model = Model { recipes: [Recipe {}], record: [1] }, screen = factory.sheet(factory.ana, 1)
     for action in actions {
       act(factory, edit model, edit screen, action)
       expect_screens_agree(factory, model)
@@ -295,7 +295,7 @@ test "they agree with it when revisions are published for later too" (first: Rec
   set_time_limit(2m)
   play(() => {
     factory = trained_factory()
-    var model = Model { recipes: [Recipe {}], record: [1] }, screen = factory.sheet(1)
+    var model = Model { recipes: [Recipe {}], record: [1] }, screen = factory.sheet(factory.ana, 1)
     for turn in [Turn.plan(first)] + turns {
       before = factory.posts()[0]
       take_turn(factory, edit model, edit screen, turn)
@@ -320,7 +320,7 @@ fn take_turn(factory: Factory, edit model: Model, edit screen: Seen<Sheet>, turn
     }
     :catch_up(is_ahead) => {
       revision = if is_ahead { model.coming else return } else { model.current }
-      screen = factory.sheet(revision)
+      screen = factory.sheet(factory.ana, revision)
       sign(factory, edit model, screen, :reading)
       sign(factory, edit model, screen, :demonstration)
     }
@@ -340,7 +340,7 @@ fn change_plan(factory: Factory, edit model: Model, turn: Turn) {
     :move => return edu.send(Server.schedules.move(Seen.of(outlook.start.plan), in_an_hour()))
     :withdraw => edu.send(Server.schedules.withdraw(Seen.of(outlook.recall), "Late"))
     :start_now => edu.send(Server.schedules.start_now(Seen.of(outlook.start)))
-    else => schedules.go_to(outlook.start.plan.coming.takes_effect_at)
+    else => go_to(outlook.start.plan.coming.takes_effect_at)
   }
 
   if turn is :withdraw { model.withdrawn.push(number) } else { model.current = number }
@@ -349,12 +349,12 @@ fn change_plan(factory: Factory, edit model: Model, turn: Turn) {
 
 fn act(factory: Factory, edit model: Model, edit screen: Seen<Sheet>, action: Action) {
   match action {
-    :open_lesson => screen = factory.sheet(model.recipes.size)
+    :open_lesson => screen = factory.sheet(factory.ana, model.recipes.size)
     :sign(kind) => sign(factory, edit model, screen, kind)
 
     // This is someone who goes through the missed revisions one at a time.
     :sign_next => {
-      next = factory.sheet(min((model.learned() else 0) + 1, model.recipes.size))
+      next = factory.sheet(factory.ana, min((model.learned() else 0) + 1, model.recipes.size))
       sign(factory, edit model, next, :reading)
       sign(factory, edit model, next, :demonstration)
     }
@@ -391,7 +391,7 @@ fn try_draft(factory: Factory, edit model: Model, recipe: Recipe) -> Bool {
 
 fn sign(factory: Factory, edit model: Model, screen: Seen<Sheet>, kind: EntryKind) {
   reply = match kind {
-    :reading => factory.ana.post_call(Server.sign_offs.confirm_reading(screen))
+    :reading => factory.ana.client.post_call(Server.sign_offs.confirm_reading(screen))
     :demonstration => factory.tina.post_call(Server.sign_offs.record_demonstration(screen, ""))
     :revocation => factory.tina.post_call(Server.sign_offs.revoke(screen, "A mistake"))
   }
@@ -408,7 +408,7 @@ fn sign(factory: Factory, edit model: Model, screen: Seen<Sheet>, kind: EntryKin
 fn expect_screens_agree(factory: Factory, model: Model) {
   (learned, current) = (model.learned(), model.current)
   standing = model.standing(learned, current)
-  mine = factory.ana.send(Server.training.mine())
+  mine = factory.ana.client.send(Server.training.mine())
   expect (mine.posts[0].progress.standing, mine.posts[0].progress.learned) == (standing, learned)
   expect mine.record.size == model.record.size and factory.posts() == mine.posts
   foretold = model.coming.map(number => model.standing(model.learned_by(number), number))
@@ -417,7 +417,7 @@ fn expect_screens_agree(factory: Factory, model: Model) {
   expect queue.today.is_empty() == model.may_run(learned)
   expect queue.ahead.is_empty() == (foretold is none | some(:qualified | :to_read))
 
-  lesson = factory.ana.send(Server.training.lesson(factory.ana_id, factory.mixer, current))
+  lesson = factory.ana.client.send(Server.training.lesson(factory.ana.id, factory.mixer, current))
   (was, now) = (model.recipes[(learned else current) - 1], model.recipes[current - 1])
   is_changed = [
     false,

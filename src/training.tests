@@ -1,24 +1,20 @@
 // The lesson and training screens, as operators and trainers use them.
-import test_tabs { BrowserTab, css }
-import server/scenarios { TestClient, becomes_true, wait }
+import test_tabs { css }
+import server/scenarios { becomes_true, wait }
 import ./crews
 import ./drafting { revise }
-import ./fixtures { Factory, at_78, for_15, small_factory, trained_factory }
+import ./fixtures { at_78, for_15, member, small_factory, trained_factory }
 import ./main { play }
 import ./sample { sample_operator, with_sample }
 
 with scenarios, test_tabs
-
-fn Factory.open_lesson(self, viewer: TestClient, revision: Int) -> BrowserTab {
-  viewer.open_tab("/training/{@ana_id}/{@mixer}/{revision}")
-}
 
 test "an operator is shown two missed revisions as one list, and confirms it" {
   play(() => {
     factory = trained_factory()
     revise(factory.edu, factory.mixer, at_78)
     revise(factory.edu, factory.mixer, ["!Aqueça a 70 °C", "Misture por 15 min", "Rinse"])
-    tab = factory.open_lesson(factory.ana, 3)
+    tab = factory.open_lesson(factory.ana.client, factory.ana, 3)
     expect tab.is_visible("What changed from revision 1 to 3")
     expect tab.texts(css(".step-number")) == ["–", "2", "3"]
     expect tab.texts(css(".step-tags > *")) == ["Removed", "was step 1", "Reworded", "Added"]
@@ -35,7 +31,7 @@ test "an operator is shown two missed revisions as one list, and confirms it" {
     tab.click("Confirm revision 3")
     wait(45s)
     expect tab.texts(css(".verdict strong")) == ["Up to date"]
-    expect factory.ana.send(Server.training.mine()).record.size == 2
+    expect factory.ana.client.send(Server.training.mine()).record.size == 2
   })
 }
 
@@ -43,7 +39,7 @@ test "a revision that's published while she reads doesn't replace the one on her
   play(() => {
     factory = trained_factory()
     revise(factory.edu, factory.mixer, for_15)
-    tab = factory.open_lesson(factory.ana, 2)
+    tab = factory.open_lesson(factory.ana.client, factory.ana, 2)
     tab.click("Read: Misture por 15 min")
     revise(factory.edu, factory.mixer, for_15 + ["!Test the pH"])
     expect becomes_true(10s, () => tab.is_visible("Open revision 3"))
@@ -62,7 +58,7 @@ test "a trainer ticks the critical changes, records the demonstration, and can r
   play(() => {
     factory = trained_factory()
     revise(factory.edu, factory.mixer, at_78 + ["Rinse"])
-    tab = factory.open_lesson(factory.tina, 2)
+    tab = factory.open_lesson(factory.tina, factory.ana, 2)
     expect tab.is_visible("0 of 1 ticked") and tab.is_disabled("Record demonstration")
     tab.click("Watched: Aqueça a 78 °C")
     tab.click("Record demonstration")
@@ -79,7 +75,7 @@ test "a revision that's published while a trainer watches isn't the one that's s
   play(() => {
     factory = trained_factory()
     revise(factory.edu, factory.mixer, at_78)
-    tab = factory.open_lesson(factory.tina, 2)
+    tab = factory.open_lesson(factory.tina, factory.ana, 2)
     tab.click("Watched: Aqueça a 78 °C")
     revise(factory.edu, factory.mixer, at_78 + ["!Test the pH"])
     expect becomes_true(10s, () => tab.is_visible("Open revision 3"))
@@ -96,7 +92,7 @@ test "each kind of change is on the screen, even when it's the only change to it
     revise(factory.edu, factory.mixer, [
       "!Pese a glicerina", "Aqueça a 70 °C", "Misture por 10 min",
     ])
-    marks = factory.open_lesson(factory.ana, 2)
+    marks = factory.open_lesson(factory.ana.client, factory.ana, 2)
     expect marks.texts(css(".step-text")) == ["Pese a glicerina", "Aqueça a 70 °C"]
     expect marks.texts(css(".step-tags > *"))
       == ["Now critical", "Critical change", "No longer critical"]
@@ -105,7 +101,7 @@ test "each kind of change is on the screen, even when it's the only change to it
     revise(factory.edu, factory.mixer, [
       "!Aqueça a 70 °C", "Misture por 10 min", "Pese a glicerina",
     ])
-    moves = factory.open_lesson(factory.ana, 3)
+    moves = factory.open_lesson(factory.ana.client, factory.ana, 3)
     expect moves.texts(css(".step-text"))
       == ["Aqueça a 70 °C", "Misture por 10 min", "Pese a glicerina"]
     expect moves.texts(css(".step.changed .step-tags > *"))
@@ -119,10 +115,10 @@ test "an operator is stopped and shown a new dose, though it went up as the step
   play(() => {
     factory = small_factory()
     revise(factory.edu, factory.mixer, ["Pese", "!Use nesta etapa 1 a 5 gotas"])
-    factory.tina.send(factory.demonstration(2))
+    factory.watch(factory.ana, 2)
     revise(factory.edu, factory.mixer, ["Vista a touca", "Pese", "!Use nesta etapa 2 a 5 gotas"])
     expect factory.progress() == (:suspended, 2)
-    tab = factory.open_lesson(factory.ana, 3)
+    tab = factory.open_lesson(factory.ana.client, factory.ana, 3)
     expect tab.texts(css(".step-text")) == ["Vista a touca", "Use nesta etapa 2 a 5 gotas"]
     expect tab.texts(css(".step del")) == ["1"] and tab.texts(css(".step ins")) == ["2"]
   })
@@ -130,13 +126,12 @@ test "an operator is stopped and shown a new dose, though it went up as the step
 
 test "a trainer isn't offered their own demonstration, and an operator can't open another's" {
   play(() => {
-    Factory { tina, tina_id, ana, mixer, .. } = small_factory()
-    tina.send(Server.crews.assign(mixer, [tina_id]))
-    address = "/training/{tina_id}/{mixer}/1"
-    tab = tina.open_tab(address)
+    (factory, tom) = (small_factory(), member("tom", :trainer))
+    tom.client.send(Server.crews.assign(factory.mixer, [tom.id]))
+    tab = factory.open_lesson(tom.client, tom, 1)
     expect tab.is_visible("You can't witness your own demonstration. Ask another trainer.")
     expect not tab.is_visible("Record demonstration")
-    expect ana.open_tab(address)
+    expect factory.open_lesson(factory.ana.client, tom, 1)
       .is_visible("Only trainers and engineers can see other people's training.")
   })
 }
@@ -167,8 +162,8 @@ test "a record lists who signed for which revision, newest first" {
     factory = trained_factory()
     wait(24h)
     revise(factory.edu, factory.mixer, for_15)
-    factory.ana.send(factory.reading(2))
-    tab = factory.edu.open_tab("/training/{factory.ana_id}")
+    factory.read(factory.ana, 2)
+    tab = factory.edu.open_tab("/training/{factory.ana.id}")
     expect tab.texts(css("tbody tr > :nth-child(-n+4)"))
       == ["Mixer", "Reading", "2", "ana", "Mixer", "Demonstration", "1", "tina"]
     expect tab.texts(css("tbody tr > :nth-child(5)")).map(when => when.first_bytes(5))
@@ -180,7 +175,7 @@ test "an operator can read it all in Portuguese, refusals included" {
   play(() => {
     factory = trained_factory()
     revise(factory.edu, factory.mixer, at_78 + ["Rinse"])
-    tab = factory.ana.open_tab("/account")
+    tab = factory.ana.client.open_tab("/account")
     tab.click("Português")
     tab.click("Meus postos")
     expect tab.texts(css(".post-card p > *"))
