@@ -9,6 +9,7 @@ import ./fixtures {
   staffed_factory,
 }
 import ./main { play }
+import ./review { changes_in }
 import ./training
 
 with scenarios, test_tabs
@@ -19,7 +20,7 @@ test "a critical change that's coming is shown as reworded, and can't be confirm
     tab = in_sao_paulo(factory.ana.client, "/training/{factory.ana.id}/{factory.mixer}/1")
     tab.click("Open revision 2")
     expect words_in(tab, ".coming-notice p") == [announced]
-    expect tab.texts(css(".changed .step-number, .changed [class*=change-]")) == ["2", "Reworded"]
+    expect changes_in(tab) == ["2", "Reworded"]
     expect tab.texts(css(".ahead-verdict strong, .ahead-verdict .badge"))
       == ["Needs a demonstration", "Up to date"]
     expect not tab.is_visible("Confirm revision 2")

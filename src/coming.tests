@@ -113,8 +113,7 @@ test "while a broken disk holds a revision up, every screen says so, and then it
 test "after a reload, the review does what its choice shows" {
   play(() => {
     factory = staffed_factory()
-    write_draft(factory.edu, factory.mixer, at_78)
-    tab = factory.edu.open_tab("/procedures/{factory.mixer}/review")
+    tab = factory.open_review(at_78)
     tab.click("Later, so that the crew can train first")
     tab.type("Date and time, in your zone", "2027-03-08T06:00")
     scenarios.wait(5s)

@@ -19,14 +19,20 @@ fn empty_draft(language: Str = "en") -> BrowserTab {
 }
 
 // Leaves the dialog open.
-fn begin_paste(tab: BrowserTab, text: Str) {
+pub fn begin_paste(tab: BrowserTab, lines: [Str]) {
   tab.click("Paste from a document")
-  tab.paste("One step on each line", text)
+  tab.paste("One step on each line", lines.join("\n"))
+}
+
+// Expects a step from each line that isn't blank.
+pub fn paste(tab: BrowserTab, lines: [Str]) {
+  begin_paste(tab, lines)
+  tab.click("Use {lines.count(line => not line.is_blank()).with_noun("step", "steps")}")
 }
 
 fn listed(tab: BrowserTab) -> List<Text> { tab.texts(css(".pasted .step-text")) }
 
-fn struck_out(tab: BrowserTab) -> List<Text> { tab.texts(css(".pasted del")) }
+pub fn struck_out(tab: BrowserTab) -> List<Text> { tab.texts(css(".pasted del")) }
 
 fn flagged(tab: BrowserTab) -> List<Text> { tab.texts(css(".pasted li:has(.warning) .step-text")) }
 
@@ -40,7 +46,7 @@ fn rows_in(tab: BrowserTab) -> List<Text> {
 test "pasting strikes out speeds that it takes for labels" {
   play(() => {
     tab = empty_draft()
-    begin_paste(tab, "500 RPM por 5 min\n800 RPM por 10 min")
+    begin_paste(tab, ["500 RPM por 5 min", "800 RPM por 10 min"])
     expect listed(tab) == ["500 RPM por 5 min", "800 RPM por 10 min"]
     expect struck_out(tab) == ["500", "800"] and flagged(tab) == []
     tab.click("Use 2 steps")
@@ -51,7 +57,7 @@ test "pasting strikes out speeds that it takes for labels" {
 test "pasting flags a table's rows that keep their numbers, and accepts them" {
   play(() => {
     tab = empty_draft()
-    begin_paste(tab, "1\tPese a base\n2\t500 g de cera\n3\tMisture")
+    begin_paste(tab, ["1\tPese a base", "2\t500 g de cera", "3\tMisture"])
     kept: List<Text> = ["1 Pese a base", "2 500 g de cera", "3 Misture"]
     expect listed(tab) == kept and struck_out(tab) == [] and flagged(tab) == kept
     tab.click("Use 3 steps")
@@ -62,7 +68,7 @@ test "pasting flags a table's rows that keep their numbers, and accepts them" {
 test "pasting lists a line that it drops whole, and doesn't count it" {
   play(() => {
     tab = empty_draft()
-    begin_paste(tab, "1. Aqueça até a temperatura de\n75.\n2. Misture")
+    begin_paste(tab, ["1. Aqueça até a temperatura de", "75.", "2. Misture"])
     expect listed(tab) == ["1. Aqueça até a temperatura de", "75.", "2. Misture"]
     expect struck_out(tab) == ["1.", "75.", "2."] and flagged(tab) == []
     expect tab.texts(css(".pasted .step-number")) == ["1", "–", "2"]
@@ -108,7 +114,7 @@ test "whatever is pasted, the draft gets all that's listed but what's struck out
         openings[opening else usual].replace("#", "{at + 1}") + contents[content]
       })
 
-      begin_paste(tab, pasted.join("\n"))
+      begin_paste(tab, pasted.map(line => line[..]))
       visible = pasted.map(line => unicode.words(line).join(" ")).filter(line => line != "")
       expect listed(tab) == visible
 
@@ -141,7 +147,7 @@ fn numbers_in(tab: BrowserTab) -> List<Text> { tab.texts(css(".step-field .step-
 // Opens a saved draft that has these rows.
 fn draft_with(factory: Factory, rows: [Str]) -> BrowserTab {
   write_draft(factory.edu, factory.mixer, rows)
-  factory.edu.open_tab("/procedures/{factory.mixer}/draft")
+  factory.open_editor()
 }
 
 test "a blank row has no number until it's typed in, and keeps the cursor" {

@@ -6,7 +6,7 @@ import server/scenarios { TestClient, move_clock, wait }
 import ../share/standing { Standing }
 import ./board
 import ./crews
-import ./drafting { published_station, publishing_for, write_draft }
+import ./drafting { published_station, publishing_for, revise, write_draft }
 import ./people { invited }
 import ./posts { Post }
 import ./procedures
@@ -60,6 +60,14 @@ pub fn trained_factory() -> Factory {
   factory
 }
 
+// Ana is the mixer's whole crew, and has learned revision 2, which has these steps.
+pub fn having_learned(texts: [Str]) -> Factory {
+  factory = small_factory()
+  revise(factory.edu, factory.mixer, texts)
+  factory.watch(factory.ana, 2)
+  factory
+}
+
 // All three are in the crew. Ana and Bia have learned revision 1, and Caio isn't trained.
 pub fn staffed_factory() -> Factory {
   factory = trained_factory()
@@ -84,6 +92,14 @@ pub fn factory_expecting(texts: [Str]) -> Factory {
 pub fn Factory.plan(self, station_id: Str, texts: [Str], at: Moment) {
   write_draft(@edu, station_id, texts)
   @edu.send(publishing_for(@edu, station_id, at))
+}
+
+pub fn Factory.open_editor(self) -> BrowserTab { @edu.open_tab("/procedures/{@mixer}/draft") }
+
+// Saves a draft that has these steps, and opens its review.
+pub fn Factory.open_review(self, draft: [Str]) -> BrowserTab {
+  write_draft(@edu, @mixer, draft)
+  @edu.open_tab("/procedures/{@mixer}/review")
 }
 
 pub fn Factory.open_lesson(self, viewer: TestClient, who: Member, revision: Int) -> BrowserTab {

@@ -4,31 +4,15 @@ import test_tabs { BrowserTab, css }
 import server/scenarios
 import ../share/standing { Standing }
 import ./crews
-import ./drafting { revise }
-import ./fixtures { Factory, small_factory }
+import ./drafting
+import ./editor { begin_paste, paste, struck_out }
+import ./fixtures { having_learned, small_factory }
 import ./main { play }
+import ./review { changes_in, warnings_in }
 import ./state
 import ./stations
 
 with scenarios, test_tabs
-
-// Ana is qualified on revision 2, which has these steps.
-fn having_learned(texts: [Str]) -> Factory {
-  factory = small_factory()
-  revise(factory.edu, factory.mixer, texts)
-  factory.watch(factory.ana, 2)
-  factory
-}
-
-fn editor_of(factory: Factory) -> BrowserTab {
-  factory.edu.open_tab("/procedures/{factory.mixer}/draft")
-}
-
-fn paste(tab: BrowserTab, lines: [Str]) {
-  tab.click("Paste from a document")
-  tab.paste("One step on each line", lines.join("\n"))
-  tab.click("Use {lines.size.with_noun("step", "steps")}")
-}
 
 // The numbers of the steps that the editor has as critical.
 fn critical_in(tab: BrowserTab) -> List<Int> {
@@ -36,13 +20,6 @@ fn critical_in(tab: BrowserTab) -> List<Int> {
     .filled_by(tab.count(css(".step-field")), at => at + 1)
     .filter(number => tab.is_checked("Step {number} is critical"))
 }
-
-// Each change in a review or a lesson, after its step's number.
-fn changes_in(tab: BrowserTab) -> List<Text> {
-  tab.texts(css(".changed .step-number, .changed [class*=change-]"))
-}
-
-fn warnings_in(tab: BrowserTab) -> List<Text> { tab.texts(css(".warnings li")) }
 
 const rinse: Str = "Enxágue com água"
 
@@ -56,7 +33,7 @@ const warm_rinse: List<Str> = [
 test "rewording one of two copies by a paste leaves the other critical" {
   play(() => {
     factory = having_learned(["Esvazie o tanque", rinse, "!{rinse}", "Seque o tanque"])
-    tab = editor_of(factory)
+    tab = factory.open_editor()
     paste(tab, warm_rinse)
     expect critical_in(tab) == [3]
     tab.click("Save and review")
@@ -76,7 +53,7 @@ test "rewording one of two copies by a paste leaves the other critical" {
 test "the copy that a paste rewords stays critical" {
   play(() => {
     factory = having_learned(["Esvazie o tanque", "!{rinse}", rinse, "Seque o tanque"])
-    tab = editor_of(factory)
+    tab = factory.open_editor()
     paste(tab, warm_rinse)
     expect critical_in(tab) == [2]
     tab.click("Save and review")
@@ -93,7 +70,7 @@ test "steps that differ only in a reference keep their own marks in a paste" {
       "!Confira o valor do passo 1",
       "Confira o valor do passo 2",
     ])
-    tab = editor_of(factory)
+    tab = factory.open_editor()
     paste(tab, [
       "Vista a touca",
       "Pese a base",
@@ -114,7 +91,7 @@ const wrong_document: List<Str> = ["Agite por 10 min", "Aqueça a 40 °C"]
 
 test "pasting a document that's only like the procedure, and then the procedure, changes nothing" {
   play(() => {
-    tab = editor_of(having_learned(["!Resfrie a 45 °C", "Misture por 5 min"]))
+    tab = having_learned(["!Resfrie a 45 °C", "Misture por 5 min"]).open_editor()
     paste(tab, wrong_document)
     paste(tab, cooling)
     expect critical_in(tab) == [1]
@@ -125,7 +102,7 @@ test "pasting a document that's only like the procedure, and then the procedure,
 
 test "a critical step that the right document rewords is critical, after the wrong one was saved" {
   play(() => {
-    tab = editor_of(having_learned(["!Resfrie a 45 °C", "Misture por 5 min"]))
+    tab = having_learned(["!Resfrie a 45 °C", "Misture por 5 min"]).open_editor()
     paste(tab, wrong_document)
     tab.click("Save and review")
     tab.click("Edit the draft")
@@ -137,7 +114,7 @@ test "a critical step that the right document rewords is critical, after the wro
 test "a mark that an engineer took off stays off when the procedure is pasted" {
   play(() => {
     factory = having_learned(["!Resfrie a 45 °C", "Misture por 5 min"])
-    tab = editor_of(factory)
+    tab = factory.open_editor()
     tab.click("Step 1 is critical")
     paste(tab, cooling)
     expect critical_in(tab) == []
@@ -159,7 +136,7 @@ fn new_and_ordinary(number: Int, critical: Str) -> Text {
 test "a review warns when a critical step is rewritten as an ordinary one, and still publishes it" {
   play(() => {
     factory = having_learned(heating)
-    tab = editor_of(factory)
+    tab = factory.open_editor()
     paste(tab, rewritten)
     tab.click("Save and review")
     expect warnings_in(tab) == [new_and_ordinary(2, "Aqueça a 70 °C")]
@@ -172,7 +149,7 @@ test "a review warns when a critical step is rewritten as an ordinary one, and s
 
 test "marking the rewritten step ends the warning" {
   play(() => {
-    tab = editor_of(having_learned(heating))
+    tab = having_learned(heating).open_editor()
     paste(tab, rewritten)
     tab.click("Step 2 is critical")
     tab.click("Save and review")
@@ -186,7 +163,7 @@ test "there's no warning for only rewording a critical step, or only adding an o
     ["Vista a touca", "Pese a base", "Aqueça a 70 °C", "Misture por 5 min"],
   )
   play(() => {
-    tab = editor_of(having_learned(heating))
+    tab = having_learned(heating).open_editor()
     paste(tab, lines)
     tab.click("Save and review")
     expect tab.is_visible("Publish revision 3") and tab.count(css(".warnings")) == 0
@@ -196,10 +173,9 @@ test "there's no warning for only rewording a critical step, or only adding an o
 test "a draft that's typed with both of those changes has a warning" {
   play(() => {
     factory = having_learned(heating)
-    drafting.write_draft(factory.edu, factory.mixer, [
+    tab = factory.open_review([
       "Vista a touca", "Pese a base", "!Aqueça a 78 °C", "Misture por 5 min",
     ])
-    tab = factory.edu.open_tab("/procedures/{factory.mixer}/review")
     expect warnings_in(tab) == [new_and_ordinary(1, "Aqueça a 70 °C")]
   })
 }
@@ -207,7 +183,7 @@ test "a draft that's typed with both of those changes has a warning" {
 test "if a new step may have taken a reworded one's mark, the review warns of the other" {
   play(() => {
     factory = having_learned(["Pese a base", "!Adicione 20 g de conservante", "Misture por 5 min"])
-    tab = editor_of(factory)
+    tab = factory.open_editor()
     paste(tab, [
       "Pese a base",
       "Adicione 25 g de conservante",
@@ -228,11 +204,10 @@ test "if a new step may have taken a reworded one's mark, the review warns of th
 fn paste_labeled(tab: BrowserTab, label: Str) -> List<Text> {
   sentences = ["Pese a glicerina", "Aqueça a 70 °C", "Misture por 10 min"]
   lines = List.filled_by(3, at => label.replace("#", "{at + 1}") + sentences[at])
-  tab.click("Paste from a document")
-  tab.paste("One step on each line", "Preparo da base\n{lines.join("\n")}")
-  struck_out = tab.texts(css(".pasted del"))
+  begin_paste(tab, ["Preparo da base"] + lines.map(line => line[..]))
+  labels = struck_out(tab)
   tab.click("Use 4 steps")
-  struck_out
+  labels
 }
 
 test "a document's hyphens can be respaced and its labels renumbered, at no cost" {
@@ -242,7 +217,7 @@ test "a document's hyphens can be respaced and its labels renumbered, at no cost
     details = state.StationDetails { code: "N", name: "New mixer", area: "A" }
     factory.mixer = factory.edu.send(Server.stations.add(details))
 
-    tab = editor_of(factory)
+    tab = factory.open_editor()
     expect paste_labeled(tab, "#-") == ["1-", "2-", "3-"]
     tab.click("Step 3 is critical")
     tab.click("Save and review")
@@ -272,7 +247,7 @@ test "a typed number and hyphen are a label before a sentence, and otherwise go 
   )
   play(() => {
     factory = having_learned([was])
-    tab = editor_of(factory)
+    tab = factory.open_editor()
     tab.type("Step 1", now)
     tab.click("Save and review")
     tab.click("Publish revision 3")

@@ -2,7 +2,8 @@ import test_tabs { BrowserTab, css }
 import server/scenarios { wait }
 import ./board { column_of }
 import ./drafting { published_texts, revise, write_draft }
-import ./fixtures { Factory, at_78, for_15, small_factory, trained_factory }
+import ./editor { paste }
+import ./fixtures { at_78, for_15, having_learned, small_factory, trained_factory }
 import ./main { play }
 import ./sample { sample_operator, with_sample }
 
@@ -65,13 +66,8 @@ test "an engineer rewords, adds, removes and moves steps, and publishes them" {
 test "pasting the procedure with new numbers and spacing keeps its marks, and costs nobody anything" {
   play(() => {
     factory = trained_factory()
-    tab = factory.edu.open_tab("/procedures/{factory.mixer}/draft")
-    tab.click("Paste from a document")
-    tab.type(
-      "One step on each line",
-      "4.1\tPese  a glicerina\n\n4.2\tAqueça a 70°C\n4.3\tMisture por 10min\n",
-    )
-    tab.click("Use 3 steps")
+    tab = factory.open_editor()
+    paste(tab, ["4.1\tPese  a glicerina", "", "4.2\tAqueça a 70°C", "4.3\tMisture por 10min", ""])
     tab.click("Save and review")
     expect tab.is_visible("Nobody loses their qualification.") and tab.count(css(".changed")) == 0
     tab.click("Publish revision 2")
@@ -81,16 +77,10 @@ test "pasting the procedure with new numbers and spacing keeps its marks, and co
   })
 }
 
-fn paste(tab: BrowserTab, lines: [Str]) {
-  tab.click("Paste from a document")
-  tab.type("One step on each line", lines.join("\n"))
-  tab.click("Use {lines.size} steps")
-}
-
 test "pasting the wrong document and then the right one keeps the critical marks" {
   play(() => {
     factory = trained_factory()
-    tab = factory.edu.open_tab("/procedures/{factory.mixer}/draft")
+    tab = factory.open_editor()
     paste(tab, ["Load the labels", "Start the belt"])
     paste(tab, ["Pese a glicerina", "Aqueça a 70 °C", "Misture por 15 min"])
     tab.click("Save and review")
@@ -100,22 +90,15 @@ test "pasting the wrong document and then the right one keeps the critical marks
   })
 }
 
-// Opens the editor, and pastes a document in which the procedure is this section.
-fn paste_section(factory: Factory, section: Int) -> BrowserTab {
-  tab = factory.edu.open_tab("/procedures/{factory.mixer}/draft")
-  tab.click("Paste from a document")
-  tab.type(
-    "One step on each line",
-    "{section}.1 Pese a glicerina\nNota: use a balança 2\n{section}.2 Aqueça a 75 °C",
-  )
-  tab.click("Use 3 steps")
-  tab
-}
+// A document in which the procedure is section 5, and the same one renumbered.
+const section_5: List<Str> = ["5.1 Pese a glicerina", "Nota: use a balança 2", "5.2 Aqueça a 75 °C"]
+const section_6: List<Str> = ["6.1 Pese a glicerina", "Nota: use a balança 2", "6.2 Aqueça a 75 °C"]
 
 test "a pasted document with a note in it can be renumbered at no cost" {
   play(() => {
     factory = small_factory()
-    first = paste_section(factory, 5)
+    first = factory.open_editor()
+    paste(first, section_5)
     expect [1, 2, 3].map(number => first.value("Step {number}"))
       == ["Pese a glicerina", "Nota: use a balança 2", "Aqueça a 75 °C"]
     expect first.is_checked("Step 3 is critical")
@@ -123,7 +106,8 @@ test "a pasted document with a note in it can be renumbered at no cost" {
     first.click("Publish revision 2")
     factory.watch(factory.ana, 2)
 
-    second = paste_section(factory, 6)
+    second = factory.open_editor()
+    paste(second, section_6)
     second.click("Save and review")
     expect second.is_visible("Nobody loses their qualification.")
     second.click("Publish revision 3")
@@ -135,15 +119,10 @@ test "a pasted document with a note in it can be renumbered at no cost" {
 
 test "a revision that was published with its numbers left in can be pasted again at no cost" {
   play(() => {
-    factory = small_factory()
-    revise(factory.edu, factory.mixer, [
-      "5.1 Pese a glicerina",
-      "Nota: use a balança 2",
-      "!5.2 Aqueça a 75 °C",
-    ])
-    factory.watch(factory.ana, 2)
-
-    tab = paste_section(factory, each(5, 6))
+    factory =
+      having_learned(["5.1 Pese a glicerina", "Nota: use a balança 2", "!5.2 Aqueça a 75 °C"])
+    tab = factory.open_editor()
+    paste(tab, each(section_5, section_6))
     tab.click("Save and review")
     expect tab.is_visible("Nobody loses their qualification.") and tab.count(css(".changed")) == 0
     tab.click("Publish revision 3")
@@ -153,11 +132,8 @@ test "a revision that was published with its numbers left in can be pasted again
 
 test "pasting a step again with the number that it was published with suspends nobody" {
   play(() => {
-    factory = small_factory()
-    revise(factory.edu, factory.mixer, ["5.1 Pese", "Nota: use luvas", "!5.3 Aqueça"])
-    factory.watch(factory.ana, 2)
-
-    tab = factory.edu.open_tab("/procedures/{factory.mixer}/draft")
+    factory = having_learned(["5.1 Pese", "Nota: use luvas", "!5.3 Aqueça"])
+    tab = factory.open_editor()
     paste(tab, ["5.1 Pese", "Nota: use luvas", "5.2 Misture", "5.3 Aqueça"])
     tab.click("Save and review")
     expect tab.texts(css(".changed .step-text")) == ["Misture"]
@@ -169,14 +145,14 @@ test "pasting a step again with the number that it was published with suspends n
 test "a pasted document can be renumbered at no cost, though a section has just one sub-step" {
   play(() => {
     factory = small_factory()
-    first = factory.edu.open_tab("/procedures/{factory.mixer}/draft")
+    first = factory.open_editor()
     paste(first, ["1. Pese", "2. Aqueça", "2.1 Confira os 75 °C", "3. Envase"])
     first.click("Step 3 is critical")
     first.click("Save and review")
     first.click("Publish revision 2")
     factory.watch(factory.ana, 2)
 
-    second = factory.edu.open_tab("/procedures/{factory.mixer}/draft")
+    second = factory.open_editor()
     paste(second, ["4. Pese", "5. Aqueça", "5.1 Confira os 75 °C", "6. Envase"])
     second.click("Save and review")
     second.click("Publish revision 3")
@@ -208,8 +184,7 @@ test "a review judges each person from the revision that they learned" {
 test "Publish is stopped once if the draft changes during the review" {
   play(() => {
     factory = trained_factory()
-    write_draft(factory.edu, factory.mixer, for_15)
-    tab = factory.edu.open_tab("/procedures/{factory.mixer}/review")
+    tab = factory.open_review(for_15)
     write_draft(factory.edu, factory.mixer, at_78)
     wait(5s)
     tab.click("Publish revision 2")
@@ -220,7 +195,7 @@ test "Publish is stopped once if the draft changes during the review" {
 test "an open editor doesn't undo a revision that someone else publishes" {
   play(() => {
     factory = trained_factory()
-    tab = factory.edu.open_tab("/procedures/{factory.mixer}/draft")
+    tab = factory.open_editor()
     tab.type("Step 1", "Pese bem a glicerina")
     revise(factory.edu, factory.mixer, at_78)
     wait(5s)

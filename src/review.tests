@@ -3,7 +3,7 @@ import test_tabs { BrowserTab, css }
 import server/scenarios
 import ../share/warnings { Expected, Rework }
 import ./drafting { revise, write_draft }
-import ./fixtures { Factory, small_factory }
+import ./fixtures { Factory, having_learned, small_factory }
 import ./main { play }
 import ./state
 import ./stations
@@ -15,26 +15,20 @@ const mix: Str = "Misture por 10 min"
 const test_ph: Str = "Verifique o pH"
 const cap: Str = "Vista a touca"
 
-// Ana is qualified on revision 2, which ends with this step.
-fn having_learned(last: Str) -> Factory {
-  factory = small_factory()
-  revise(factory.edu, factory.mixer, [weigh, mix, test_ph, last])
-  factory.watch(factory.ana, 2)
-  factory
+// Ana has learned revision 2, which ends with this step.
+fn ending_with(last: Str) -> Factory { having_learned([weigh, mix, test_ph, last]) }
+
+pub fn warnings_in(tab: BrowserTab) -> List<Text> { tab.texts(css(".warnings li")) }
+
+// Each change in a review or a lesson, after its step's number.
+pub fn changes_in(tab: BrowserTab) -> List<Text> {
+  tab.texts(css(".changed .step-number, .changed [class*=change-]"))
 }
 
-fn review_of(factory: Factory, draft: [Str]) -> BrowserTab {
-  write_draft(factory.edu, factory.mixer, draft)
-  factory.edu.open_tab("/procedures/{factory.mixer}/review")
-}
-
-fn warnings_in(tab: BrowserTab) -> List<Text> { tab.texts(css(".warnings li")) }
-
-// Returns each change that Ana is shown, after its step's number.
 fn changes_for_ana(factory: Factory) -> List<Text> {
   tab = factory.ana.client.open_tab("/")
   tab.click("See what changed")
-  tab.texts(css(".changed .step-number, .changed [class*=change-]"))
+  changes_in(tab)
 }
 
 const left_behind: Str = """
@@ -43,9 +37,9 @@ const left_behind: Str = """
 
 test "a review warns of a reference that's left behind, and publishes it as it was written" {
   play(() => {
-    factory = having_learned("!Repita o passo 2")
+    factory = ending_with("!Repita o passo 2")
     draft: List<Str> = [cap, weigh, mix, test_ph, "!Repita o passo 2"]
-    tab = review_of(factory, draft)
+    tab = factory.open_review(draft)
     expect warnings_in(tab) == [left_behind]
 
     // The warning is read before the steps and the button.
@@ -60,8 +54,8 @@ test "a review warns of a reference that's left behind, and publishes it as it w
 
 test "a reference is left behind in a step that's reworded too" {
   play(() => {
-    factory = having_learned("!Repita o passo 2")
-    tab = review_of(factory, [cap, weigh, mix, test_ph, "!Repita o passo 2 por 5 min"])
+    factory = ending_with("!Repita o passo 2")
+    tab = factory.open_review([cap, weigh, mix, test_ph, "!Repita o passo 2 por 5 min"])
     expect warnings_in(tab) == [
       "Step 1 is new and ordinary. This critical step is removed or reworded: “Repita o passo 2”.",
       left_behind,
@@ -73,8 +67,8 @@ test "a reference is left behind in a step that's reworded too" {
 
 test "a review warns of a reference to a step that's removed" {
   play(() => {
-    factory = having_learned("!Repita o passo 2")
-    tab = review_of(factory, [weigh, test_ph, "!Repita o passo 2"])
+    factory = ending_with("!Repita o passo 2")
+    tab = factory.open_review([weigh, test_ph, "!Repita o passo 2"])
     expect warnings_in(tab) == [
       "Step 3 refers to step 2. That named “{mix}”, which is removed. It now names “{test_ph}”.",
     ]
@@ -90,8 +84,8 @@ test "there's no warning for a reference that names the same step, or for a quan
     ("!Use nesta etapa 2 gotas", [cap, weigh, mix, test_ph, "!Use nesta etapa 2 gotas"], "1"),
   )
   play(() => {
-    factory = having_learned(was)
-    tab = review_of(factory, draft)
+    factory = ending_with(was)
+    tab = factory.open_review(draft)
     expect tab.count(css(".warnings")) == 0
     tab.click("Publish revision 3")
     expect factory.progress() == (:to_read, 2) and changes_for_ana(factory) == [added, "Added"]
@@ -100,8 +94,8 @@ test "there's no warning for a reference that names the same step, or for a quan
 
 test "a review warns of a range whose end is left behind" {
   play(() => {
-    factory = having_learned("!Repita os passos 1-3")
-    tab = review_of(factory, [weigh, test_ph, mix, "!Repita os passos 1-3"])
+    factory = ending_with("!Repita os passos 1-3")
+    tab = factory.open_review([weigh, test_ph, mix, "!Repita os passos 1-3"])
     expect warnings_in(tab) == [
       "Step 4 refers to step 3. That named “{test_ph}”, which is now step 2. It now names “{mix}”.",
     ]
@@ -112,8 +106,8 @@ test "a review warns of a range whose end is left behind" {
 
 test "a range that's shortened past a step is reworded, though its ends have followed theirs" {
   play(() => {
-    factory = having_learned("!Repita os passos 1-3")
-    tab = review_of(factory, [weigh, test_ph, mix, "!Repita os passos 1-2"])
+    factory = ending_with("!Repita os passos 1-3")
+    tab = factory.open_review([weigh, test_ph, mix, "!Repita os passos 1-2"])
     expect tab.is_visible("1 person loses their qualification.") and warnings_in(tab) == []
     tab.click("Publish revision 3")
     expect factory.progress() == (:suspended, 2)
@@ -127,8 +121,8 @@ test "a step that's added or removed inside a range leaves it unchanged" {
     ([weigh, test_ph, "!Repita os passos 1-2"], ["–", "Removed"]),
   )
   play(() => {
-    factory = having_learned("!Repita os passos 1-3")
-    tab = review_of(factory, draft)
+    factory = ending_with("!Repita os passos 1-3")
+    tab = factory.open_review(draft)
     expect tab.count(css(".warnings")) == 0
     tab.click("Publish revision 3")
     expect factory.progress() == (:to_read, 2) and changes_for_ana(factory) == changes
@@ -149,8 +143,8 @@ test "a first revision's review warns of a number that no step has" {
 
 test "the warnings are in Portuguese too" {
   play(() => {
-    factory = having_learned("!Repita os passos 1, 2 e 9")
-    tab = review_of(factory, [cap, weigh, test_ph, "!Repita os passos 1, 2 e 9"])
+    factory = ending_with("!Repita os passos 1, 2 e 9")
+    tab = factory.open_review([cap, weigh, test_ph, "!Repita os passos 1, 2 e 9"])
     tab.visit("/procedures/{factory.mixer}/review?lang=pt")
     expect tab.is_visible("Confira estas referências antes de publicar")
     expect warnings_in(tab) == [
@@ -184,7 +178,7 @@ test "a review warns of just the references that are left behind, or name no ste
     for rework in reworks {
       revise(factory.edu, factory.mixer, rework.published().map(text => text[..]))
       draft = rework.draft()
-      tab = review_of(factory, draft.map(text => text[..]))
+      tab = factory.open_review(draft.map(text => text[..]))
       expect warnings_in(tab) == rework.expected().map(warning => in_words(draft.size, warning))
       tab.close()
     }
@@ -237,7 +231,7 @@ test "a review warns of just the ordinary steps that were critical, or may stand
     for edits in drafts {
       MarkedDraft { published, draft, warnings } = marked_draft(edits)
       revise(factory.edu, factory.mixer, published.map(text => text[..]))
-      tab = review_of(factory, draft.map(text => text[..]))
+      tab = factory.open_review(draft.map(text => text[..]))
       expect warnings_in(tab) == warnings
       tab.close()
     }
@@ -248,7 +242,7 @@ test "warnings of marks come with those of references, in Portuguese too" {
   play(() => {
     factory = small_factory()
     revise(factory.edu, factory.mixer, ["!{weigh}", "!{mix}", "!{test_ph}"])
-    tab = review_of(factory, [cap, weigh, "!Misture por 15 min", "Repita o passo 9"])
+    tab = factory.open_review([cap, weigh, "!Misture por 15 min", "Repita o passo 9"])
     tab.visit("/procedures/{factory.mixer}/review?lang=pt")
     expect tab.count(css(".warnings")) == 1
     expect tab.is_visible("Confira estas marcas de crítico antes de publicar")
@@ -266,7 +260,7 @@ test "a critical step that's only moved, or whose reference is kept right, casts
     [weigh, mix, "!Repita o passo 2", test_ph, cap],
   )
   play(() => {
-    tab = review_of(having_learned("!Repita o passo 2"), draft)
+    tab = ending_with("!Repita o passo 2").open_review(draft)
     expect tab.is_visible("Publish revision 3") and tab.count(css(".warnings")) == 0
   })
 }

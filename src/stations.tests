@@ -1,6 +1,5 @@
 import test_tabs { css }
 import server/scenarios
-import ./drafting { write_draft }
 import ./fixtures { at_78, trained_factory }
 import ./main { play }
 import ./people { invited }
@@ -64,8 +63,7 @@ test "the review of a retired station's draft says whom it suspends" with test_t
   play(() => {
     factory = trained_factory()
     factory.edu.send(Server.stations.set_retired(factory.mixer, true))
-    write_draft(factory.edu, factory.mixer, at_78)
-    tab = factory.edu.open_tab("/procedures/{factory.mixer}/review")
+    tab = factory.open_review(at_78)
     expect tab.is_visible("1 person loses their qualification.")
 
     tab.click("Publish revision 2")

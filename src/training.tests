@@ -3,7 +3,7 @@ import test_tabs { css }
 import server/scenarios { becomes_true, wait }
 import ./crews
 import ./drafting { revise }
-import ./fixtures { at_78, for_15, member, small_factory, trained_factory }
+import ./fixtures { at_78, for_15, having_learned, member, small_factory, trained_factory }
 import ./main { play }
 import ./sample { sample_operator, with_sample }
 
@@ -113,9 +113,7 @@ test "each kind of change is on the screen, even when it's the only change to it
 
 test "an operator is stopped and shown a new dose, though it went up as the steps' numbers did" {
   play(() => {
-    factory = small_factory()
-    revise(factory.edu, factory.mixer, ["Pese", "!Use nesta etapa 1 a 5 gotas"])
-    factory.watch(factory.ana, 2)
+    factory = having_learned(["Pese", "!Use nesta etapa 1 a 5 gotas"])
     revise(factory.edu, factory.mixer, ["Vista a touca", "Pese", "!Use nesta etapa 2 a 5 gotas"])
     expect factory.progress() == (:suspended, 2)
     tab = factory.open_lesson(factory.ana.client, factory.ana, 3)
