@@ -3,12 +3,8 @@ import server/access_test { Customer }
 import server/scenarios { Reply, TestClient, anonymous }
 import server/two_worlds
 import ./account { joined, signed_in }
-import ./drafting {
-  published_station, publishing, publishing_for, revise, saving_draft, write_draft,
-}
-import ./fixtures {
-  at_78, factory_expecting, for_15, march, renumbered, small_factory, trained_factory,
-}
+import ./drafting { published_station, publishing, publishing_for, revise, saving_draft, write_draft }
+import ./fixtures { at_78, factory_expecting, for_15, march, renumbered, small_factory, trained_factory }
 import ./main { play }
 import ./people { invited }
 import ./plans { moving, starting, withdrawing }

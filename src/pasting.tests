@@ -1,14 +1,13 @@
-// Which steps are critical after a paste, what the review says of that, and what publishing the
-// draft then asks of Ana.
+// Pasting a procedure over its draft: which steps are then critical, what the review says of that,
+// and what publishing asks of Ana.
 import test_tabs { BrowserTab, css }
 import server/scenarios
-import ../share/standing { Standing }
 import ./crews
-import ./drafting
+import ./drafting { published_texts }
 import ./editor { begin_paste, paste, struck_out }
-import ./fixtures { having_learned, small_factory }
+import ./fixtures { having_learned, small_factory, trained_factory }
 import ./main { play }
-import ./review { changes_in, warnings_in }
+import ./review { changes_in, new_and_ordinary, warnings_in }
 import ./state
 import ./stations
 
@@ -20,6 +19,8 @@ fn critical_in(tab: BrowserTab) -> List<Int> {
     .filled_by(tab.count(css(".step-field")), at => at + 1)
     .filter(number => tab.is_checked("Step {number} is critical"))
 }
+
+// ## Marks
 
 const rinse: Str = "Enxágue com água"
 
@@ -86,6 +87,19 @@ test "steps that differ only in a reference keep their own marks in a paste" {
   })
 }
 
+test "pasting the wrong document and then the right one keeps the critical marks" {
+  play(() => {
+    factory = trained_factory()
+    tab = factory.open_editor()
+    paste(tab, ["Load the labels", "Start the belt"])
+    paste(tab, ["Pese a glicerina", "Aqueça a 70 °C", "Misture por 15 min"])
+    tab.click("Save and review")
+    tab.click("Publish revision 2")
+    expect published_texts(factory.edu, factory.mixer)
+      == ["Pese a glicerina", "!Aqueça a 70 °C", "Misture por 15 min"]
+  })
+}
+
 const cooling: List<Str> = ["Resfrie a 45 °C", "Misture por 5 min"]
 const wrong_document: List<Str> = ["Agite por 10 min", "Aqueça a 40 °C"]
 
@@ -126,12 +140,10 @@ test "a mark that an engineer took off stays off when the procedure is pasted" {
   })
 }
 
+// ## Warnings about marks
+
 const heating: List<Str> = ["Pese a base", "!Aqueça a 70 °C", "Misture por 5 min"]
 const rewritten: List<Str> = ["Pese a base", "Mantenha o tanque em 75 °C", "Misture por 5 min"]
-
-fn new_and_ordinary(number: Int, critical: Str) -> Text {
-  "Step {number} is new and ordinary. This critical step is removed or reworded: “{critical}”."
-}
 
 test "a review warns when a critical step is rewritten as an ordinary one, and still publishes it" {
   play(() => {
@@ -170,16 +182,6 @@ test "there's no warning for only rewording a critical step, or only adding an o
   })
 }
 
-test "a draft that's typed with both of those changes has a warning" {
-  play(() => {
-    factory = having_learned(heating)
-    tab = factory.open_review([
-      "Vista a touca", "Pese a base", "!Aqueça a 78 °C", "Misture por 5 min",
-    ])
-    expect warnings_in(tab) == [new_and_ordinary(1, "Aqueça a 70 °C")]
-  })
-}
-
 test "if a new step may have taken a reworded one's mark, the review warns of the other" {
   play(() => {
     factory = having_learned(["Pese a base", "!Adicione 20 g de conservante", "Misture por 5 min"])
@@ -197,6 +199,92 @@ test "if a new step may have taken a reworded one's mark, the review warns of th
     expect warnings_in(tab) == [new_and_ordinary(ordinary, "Adicione 20 g de conservante")]
     tab.click("Publish revision 3")
     expect factory.progress() == (:suspended, 2)
+  })
+}
+
+// ## New numbers and spacing
+
+test "pasting the procedure with new numbers and spacing keeps its marks, and costs nobody anything" {
+  play(() => {
+    factory = trained_factory()
+    tab = factory.open_editor()
+    paste(tab, ["4.1\tPese  a glicerina", "", "4.2\tAqueça a 70°C", "4.3\tMisture por 10min", ""])
+    tab.click("Save and review")
+    expect tab.is_visible("Nobody loses their qualification.") and tab.count(css(".changed")) == 0
+    tab.click("Publish revision 2")
+    expect published_texts(factory.edu, factory.mixer)
+      == ["Pese a glicerina", "!Aqueça a 70°C", "Misture por 10min"]
+    expect factory.progress() == (:qualified, 1)
+  })
+}
+
+// A document in which the procedure is section 5, and the same one renumbered.
+const section_5: List<Str> = ["5.1 Pese a glicerina", "Nota: use a balança 2", "5.2 Aqueça a 75 °C"]
+const section_6: List<Str> = ["6.1 Pese a glicerina", "Nota: use a balança 2", "6.2 Aqueça a 75 °C"]
+
+test "a pasted document with a note in it can be renumbered at no cost" {
+  play(() => {
+    factory = small_factory()
+    first = factory.open_editor()
+    paste(first, section_5)
+    expect [1, 2, 3].map(number => first.value("Step {number}"))
+      == ["Pese a glicerina", "Nota: use a balança 2", "Aqueça a 75 °C"]
+    expect first.is_checked("Step 3 is critical")
+    first.click("Save and review")
+    first.click("Publish revision 2")
+    factory.watch(factory.ana, 2)
+
+    second = factory.open_editor()
+    paste(second, section_6)
+    second.click("Save and review")
+    expect second.is_visible("Nobody loses their qualification.")
+    second.click("Publish revision 3")
+    expect published_texts(factory.edu, factory.mixer)
+      == ["Pese a glicerina", "Nota: use a balança 2", "!Aqueça a 75 °C"]
+    expect factory.progress() == (:qualified, 2)
+  })
+}
+
+test "a revision that was published with its numbers left in can be pasted again at no cost" {
+  play(() => {
+    factory =
+      having_learned(["5.1 Pese a glicerina", "Nota: use a balança 2", "!5.2 Aqueça a 75 °C"])
+    tab = factory.open_editor()
+    paste(tab, each(section_5, section_6))
+    tab.click("Save and review")
+    expect tab.is_visible("Nobody loses their qualification.") and tab.count(css(".changed")) == 0
+    tab.click("Publish revision 3")
+    expect factory.progress() == (:qualified, 2)
+  })
+}
+
+test "pasting a step again with the number that it was published with suspends nobody" {
+  play(() => {
+    factory = having_learned(["5.1 Pese", "Nota: use luvas", "!5.3 Aqueça"])
+    tab = factory.open_editor()
+    paste(tab, ["5.1 Pese", "Nota: use luvas", "5.2 Misture", "5.3 Aqueça"])
+    tab.click("Save and review")
+    expect tab.texts(css(".changed .step-text")) == ["Misture"]
+    tab.click("Publish revision 3")
+    expect factory.progress() == (:to_read, 2)
+  })
+}
+
+test "a pasted document can be renumbered at no cost, though a section has just one sub-step" {
+  play(() => {
+    factory = small_factory()
+    first = factory.open_editor()
+    paste(first, ["1. Pese", "2. Aqueça", "2.1 Confira os 75 °C", "3. Envase"])
+    first.click("Step 3 is critical")
+    first.click("Save and review")
+    first.click("Publish revision 2")
+    factory.watch(factory.ana, 2)
+
+    second = factory.open_editor()
+    paste(second, ["4. Pese", "5. Aqueça", "5.1 Confira os 75 °C", "6. Envase"])
+    second.click("Save and review")
+    second.click("Publish revision 3")
+    expect factory.progress() == (:qualified, 2)
   })
 }
 
@@ -233,24 +321,5 @@ test "a document's hyphens can be respaced and its labels renumbered, at no cost
       tab.click("Publish revision {at + 2}")
       expect factory.progress() == (:qualified, 1)
     }
-  })
-}
-
-test "a typed number and hyphen are a label before a sentence, and otherwise go by their spacing" {
-  (was, now, standing): (Str, Str, Standing) = each(
-    ("!2-Aqueça a 70 °C", "2 - Aqueça a 70 °C", :qualified),
-    ("!2 - Aqueça a 70 °C", "2-Aqueça a 70 °C", :qualified),
-    ("!3 - aqueça a 70 °C", "4 - aqueça a 70 °C", :qualified),
-    ("!3-minute soak", "5-minute soak", :suspended),
-    ("!20-L drum goes first", "25-L drum goes first", :suspended),
-    ("!10-15 min de mistura", "12-15 min de mistura", :suspended),
-  )
-  play(() => {
-    factory = having_learned([was])
-    tab = factory.open_editor()
-    tab.type("Step 1", now)
-    tab.click("Save and review")
-    tab.click("Publish revision 3")
-    expect factory.progress() == (standing, 2)
   })
 }

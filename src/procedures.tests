@@ -1,9 +1,10 @@
-import test_tabs { BrowserTab, css }
+// Reading procedures, and typing and publishing revisions. pasting.tests has those that are pasted.
+import test_tabs { css }
 import server/scenarios { wait }
+import ../share/standing { Standing }
 import ./board { column_of }
 import ./drafting { published_texts, revise, write_draft }
-import ./editor { paste }
-import ./fixtures { at_78, for_15, having_learned, small_factory, trained_factory }
+import ./fixtures { at_78, for_15, having_learned, trained_factory }
 import ./main { play }
 import ./sample { sample_operator, with_sample }
 
@@ -63,100 +64,22 @@ test "an engineer rewords, adds, removes and moves steps, and publishes them" {
   })
 }
 
-test "pasting the procedure with new numbers and spacing keeps its marks, and costs nobody anything" {
+test "a typed number and hyphen are a label before a sentence, and otherwise go by their spacing" {
+  (was, now, standing): (Str, Str, Standing) = each(
+    ("!2-Aqueça a 70 °C", "2 - Aqueça a 70 °C", :qualified),
+    ("!2 - Aqueça a 70 °C", "2-Aqueça a 70 °C", :qualified),
+    ("!3 - aqueça a 70 °C", "4 - aqueça a 70 °C", :qualified),
+    ("!3-minute soak", "5-minute soak", :suspended),
+    ("!20-L drum goes first", "25-L drum goes first", :suspended),
+    ("!10-15 min de mistura", "12-15 min de mistura", :suspended),
+  )
   play(() => {
-    factory = trained_factory()
+    factory = having_learned([was])
     tab = factory.open_editor()
-    paste(tab, ["4.1\tPese  a glicerina", "", "4.2\tAqueça a 70°C", "4.3\tMisture por 10min", ""])
+    tab.type("Step 1", now)
     tab.click("Save and review")
-    expect tab.is_visible("Nobody loses their qualification.") and tab.count(css(".changed")) == 0
-    tab.click("Publish revision 2")
-    expect published_texts(factory.edu, factory.mixer)
-      == ["Pese a glicerina", "!Aqueça a 70°C", "Misture por 10min"]
-    expect factory.progress() == (:qualified, 1)
-  })
-}
-
-test "pasting the wrong document and then the right one keeps the critical marks" {
-  play(() => {
-    factory = trained_factory()
-    tab = factory.open_editor()
-    paste(tab, ["Load the labels", "Start the belt"])
-    paste(tab, ["Pese a glicerina", "Aqueça a 70 °C", "Misture por 15 min"])
-    tab.click("Save and review")
-    tab.click("Publish revision 2")
-    expect published_texts(factory.edu, factory.mixer)
-      == ["Pese a glicerina", "!Aqueça a 70 °C", "Misture por 15 min"]
-  })
-}
-
-// A document in which the procedure is section 5, and the same one renumbered.
-const section_5: List<Str> = ["5.1 Pese a glicerina", "Nota: use a balança 2", "5.2 Aqueça a 75 °C"]
-const section_6: List<Str> = ["6.1 Pese a glicerina", "Nota: use a balança 2", "6.2 Aqueça a 75 °C"]
-
-test "a pasted document with a note in it can be renumbered at no cost" {
-  play(() => {
-    factory = small_factory()
-    first = factory.open_editor()
-    paste(first, section_5)
-    expect [1, 2, 3].map(number => first.value("Step {number}"))
-      == ["Pese a glicerina", "Nota: use a balança 2", "Aqueça a 75 °C"]
-    expect first.is_checked("Step 3 is critical")
-    first.click("Save and review")
-    first.click("Publish revision 2")
-    factory.watch(factory.ana, 2)
-
-    second = factory.open_editor()
-    paste(second, section_6)
-    second.click("Save and review")
-    expect second.is_visible("Nobody loses their qualification.")
-    second.click("Publish revision 3")
-    expect published_texts(factory.edu, factory.mixer)
-      == ["Pese a glicerina", "Nota: use a balança 2", "!Aqueça a 75 °C"]
-    expect factory.progress() == (:qualified, 2)
-  })
-}
-
-test "a revision that was published with its numbers left in can be pasted again at no cost" {
-  play(() => {
-    factory =
-      having_learned(["5.1 Pese a glicerina", "Nota: use a balança 2", "!5.2 Aqueça a 75 °C"])
-    tab = factory.open_editor()
-    paste(tab, each(section_5, section_6))
-    tab.click("Save and review")
-    expect tab.is_visible("Nobody loses their qualification.") and tab.count(css(".changed")) == 0
     tab.click("Publish revision 3")
-    expect factory.progress() == (:qualified, 2)
-  })
-}
-
-test "pasting a step again with the number that it was published with suspends nobody" {
-  play(() => {
-    factory = having_learned(["5.1 Pese", "Nota: use luvas", "!5.3 Aqueça"])
-    tab = factory.open_editor()
-    paste(tab, ["5.1 Pese", "Nota: use luvas", "5.2 Misture", "5.3 Aqueça"])
-    tab.click("Save and review")
-    expect tab.texts(css(".changed .step-text")) == ["Misture"]
-    tab.click("Publish revision 3")
-    expect factory.progress() == (:to_read, 2)
-  })
-}
-
-test "a pasted document can be renumbered at no cost, though a section has just one sub-step" {
-  play(() => {
-    factory = small_factory()
-    first = factory.open_editor()
-    paste(first, ["1. Pese", "2. Aqueça", "2.1 Confira os 75 °C", "3. Envase"])
-    first.click("Step 3 is critical")
-    first.click("Save and review")
-    first.click("Publish revision 2")
-    factory.watch(factory.ana, 2)
-
-    second = factory.open_editor()
-    paste(second, ["4. Pese", "5. Aqueça", "5.1 Confira os 75 °C", "6. Envase"])
-    second.click("Save and review")
-    second.click("Publish revision 3")
-    expect factory.progress() == (:qualified, 2)
+    expect factory.progress() == (standing, 2)
   })
 }
 

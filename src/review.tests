@@ -185,6 +185,18 @@ test "a review warns of just the references that are left behind, or name no ste
   })
 }
 
+pub fn new_and_ordinary(number: Int, critical: Str) -> Text {
+  "Step {number} is new and ordinary. This critical step is removed or reworded: “{critical}”."
+}
+
+test "a draft that rewords a critical step and adds an ordinary one has a warning" {
+  play(() => {
+    factory = having_learned(["Pese a base", "!Aqueça a 70 °C", "Misture por 5 min"])
+    tab = factory.open_review([cap, "Pese a base", "!Aqueça a 78 °C", "Misture por 5 min"])
+    expect warnings_in(tab) == [new_and_ordinary(1, "Aqueça a 70 °C")]
+  })
+}
+
 // What a draft does to a published step, and whether it has a new one in front of it.
 type Fate = kept | reworded | removed
 data Edit { was_critical: Bool, fate: Fate, is_critical: Bool, is_new_one_critical: Bool? }
