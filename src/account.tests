@@ -1,5 +1,5 @@
 // Scenes get their users from `joined`, `signed_in` and `join_by_form`, and from people.tests.
-import test_tabs { BrowserTab, open_tab }
+import test_tabs { BrowserTab, css, open_tab }
 import server/scenarios {
   Checkpoint, Reply, TestClient, anonymous, as_user, becomes_true, checkpoint, last_as_reply,
 }
@@ -79,5 +79,17 @@ test "nobody joins without the code that was mailed to their address" with scena
     refusal = if anyone_may_join { "That code is wrong" } else { "You need an invitation" }
     expect post_join("bo", code).contains(refusal)
     expect anonymous().send(Server.account.sign_in("bo@example.com", "a-password")) fails _
+  })
+}
+
+test "a visitor can't create an account, by the page or by a call" with scenarios, test_tabs {
+  play(() => {
+    (tab, since) = (open_tab("/"), checkpoint())
+    expect tab.texts(css(".sign-in :is(a, button)")) == ["Sign in", "Forgot your password?"]
+    expect not tab.is_visible("Create an account")
+    reply = post_join("ann", none)
+    expect reply.status() == 403 and reply.contains("You need an invitation to join.")
+    scenarios.wait(1m)
+    expect since.outgoing_calls("MAIL ann@example.com").is_empty()
   })
 }

@@ -5,7 +5,9 @@ import server/scenarios { becomes_true, wait }
 import ./account { signed_in }
 import ./crews
 import ./drafting { revise }
-import ./fixtures { Factory, at_78, member }
+import ./fixtures {
+  Factory, at_78, both_suspended, factory_expecting, go_to, march, member, time_until,
+}
 import ./main { play }
 import ./plans { withdrawing }
 import ./shifts { Crew, crew_of_six, refusal_of, signed }
@@ -24,8 +26,8 @@ fn chosen(tab: BrowserTab) -> List<Text> { tab.texts(css(".also-watched :checked
 fn toggle(tab: BrowserTab, name: Str) { tab.click(css(".also-watched label", showing: name)) }
 
 // Tina has chosen everyone on Ana's lesson ahead, ticked its box and typed her remarks.
-fn filled_in(factory: Factory) -> BrowserTab {
-  tab = factory.open_lesson(factory.tina, factory.ana, 3)
+fn filled_in(factory: Factory, revision: Int = 3) -> BrowserTab {
+  tab = factory.open_lesson(factory.tina, factory.ana, revision)
   tab.click("Choose all")
   tab.click(critical_change)
   tab.type(remarks, "Turno da manhã")
@@ -243,6 +245,34 @@ test "a replaced revision offers nobody more, and those who were chosen are reco
     tab.click("Watched: Aqueça a 70 °C")
     tab.click("Record 2 demonstrations")
     expect factory.posts().map(post => post.progress.learned else 0) == [2, 2, 2, 1, 2, 2, 0]
+  })
+}
+
+test "a form that's open as its revision takes effect keeps its choices, its tick and its remarks" {
+  play(() => {
+    factory = factory_expecting(at_78)
+    go_to(march(8, "05:59"))
+    tab = filled_in(factory, revision: 2)
+    wait(time_until(march(8, "06:00")))
+    expect becomes_true(5s, () => tab.texts(css(".verdict strong")) == ["Suspended"])
+    expect factory.standings() == both_suspended
+    expect chosen(tab) == ["bia"] and tab.is_checked(critical_change)
+    expect tab.value(remarks) == "Turno da manhã"
+    tab.click("Record 2 demonstrations")
+    expect factory.standings() == "qualified qualified untrained"
+  })
+}
+
+test "a trainer who loses their role loses the form, and nobody is chosen when it comes back" {
+  play(() => {
+    (factory, tom, admin) = (crew_of_six().factory, member("tom", :trainer), signed_in("admin"))
+    tab = factory.open_lesson(tom.client, factory.ana, 3)
+    tab.click("Choose all")
+    admin.send(Server.people.set_role(tom.id, :engineer))
+    expect becomes_true(10s, () => tab.count(css("aside form, .tick")) == 0)
+    admin.send(Server.people.set_role(tom.id, :trainer))
+    expect becomes_true(10s, () => tab.is_visible("Record 1 demonstration"))
+    expect chosen(tab).is_empty()
   })
 }
 

@@ -3,10 +3,11 @@ import test_tabs { BrowserTab, css }
 import server/scenarios { becomes_true, wait }
 import ./account { signed_in }
 import ./drafting { revise }
-import ./fixtures { at_78, for_15, trained_factory }
+import ./fixtures { at_78, for_15, small_factory, trained_factory }
 import ./main { play }
 import ./people
 import ./sample { sample_operator, with_sample }
+import ./sign_offs
 
 with scenarios, test_tabs
 
@@ -86,5 +87,18 @@ test "the download has every sign-off, even of someone who has left" {
       "ana,Mixer,Mixer,2,Reading,ana",
       "ana,Mixer,Mixer,1,Demonstration,tina",
     ]
+  })
+}
+
+test "a download in Portuguese is split by semicolons, and quotes remarks that have one" {
+  play(() => {
+    factory = small_factory()
+    sheet = factory.sheet(factory.ana, 1)
+    factory.tina.send(Server.sign_offs.record_demonstration(sheet, "Luvas; touca"))
+    tab = factory.tina.open_tab("/?lang=pt")
+    tab.click("Baixar os registros")
+    rows = tab.downloads()[0].text().lines().map(row => Text(row))
+    expect rows[0] == "Pessoa;Código;Posto;Revisão;Registro;Assinado por;Quando;Observações"
+    expect rows.size == 2 and rows[1].ends_with(`;"Luvas; touca"`)
   })
 }

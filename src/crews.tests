@@ -3,7 +3,7 @@ import server/scenarios
 import ./account { signed_in }
 import ./board { people_listed }
 import ./drafting
-import ./fixtures { Factory, small_factory }
+import ./fixtures { Factory, at_78, small_factory, trained_factory }
 import ./main { play }
 import ./people
 import ./stations { StationDetails }
@@ -32,6 +32,20 @@ test "someone who is disabled is off the board until they're enabled" {
       and e.message == "That person no longer works here."
     admin.send(Server.people.set_disabled(factory.ana.id, false))
     expect factory.posts().size == 1
+  })
+}
+
+test "someone who is off a station isn't in its review, and is judged when they come back"
+    with test_tabs {
+  play(() => {
+    factory = trained_factory()
+    factory.tina.send(Server.crews.unassign(factory.mixer, factory.ana.id))
+    review = factory.open_review(at_78)
+    expect review.is_visible("Nobody loses their qualification.")
+    review.click("Publish revision 2")
+    factory.tina.send(Server.crews.assign(factory.mixer, [factory.ana.id]))
+    expect factory.progress() == (:suspended, 1)
+    expect factory.ana.client.open_tab("/").is_visible("1 step has changed since revision 1")
   })
 }
 

@@ -3,6 +3,7 @@ import test_tabs { BrowserTab, css }
 import unicode
 import server/scenarios
 import ../share/steps
+import ./account { sign_in_by_form }
 import ./drafting { write_draft }
 import ./fixtures { Factory, small_factory }
 import ./main { play }
@@ -74,6 +75,18 @@ test "pasting lists a line that it drops whole, and doesn't count it" {
     expect tab.texts(css(".pasted .step-number")) == ["1", "–", "2"]
     tab.click("Use 2 steps")
     expect rows_in(tab) == ["Aqueça até a temperatura de", "Misture"]
+  })
+}
+
+test "a paste can have 100 steps, and a line that's dropped whole isn't one of them" {
+  play(() => {
+    (tab, hundred) = (empty_draft(), List<Str>.filled(100, "Pese"))
+    too_many = "A procedure can have up to 100 steps."
+    begin_paste(tab, hundred + ["Pese"])
+    expect tab.is_visible(too_many) and tab.is_disabled("Use 101 steps")
+    tab.click("Cancel")
+    begin_paste(tab, hundred + ["75."])
+    expect not tab.is_visible(too_many) and not tab.is_disabled("Use 100 steps")
   })
 }
 
@@ -186,5 +199,20 @@ test "the editor gives each row the number that it's published with, or none" (d
     published = drafting.published_texts(factory.edu, factory.mixer)
     expect named.map(text => steps.tidy(text)) == published
     expect shown == rows.map(row => { "{(published.find(steps.tidy(row)) else return "") + 1}" })
+  })
+}
+
+test "typing that isn't saved outlasts a reload, but not signing out" {
+  play(() => {
+    factory = small_factory()
+    tab = factory.open_editor()
+    tab.type("Step 3", "Misture por 15 min")
+    scenarios.wait(5s)
+    tab.reload()
+    expect tab.value("Step 3") == "Misture por 15 min"
+    tab.click("Sign out")
+    sign_in_by_form(tab, "edu", "a-password")
+    tab.visit("/procedures/{factory.mixer}/draft")
+    expect tab.value("Step 3") == "Misture por 10 min"
   })
 }

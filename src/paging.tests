@@ -1,12 +1,14 @@
-// Everyone on the board or in a crew can be reached, while the table shrinks and grows.
+// Every row of the board, a crew or a record can be reached, while its table shrinks and grows.
 import test_tabs { BrowserTab }
 import server/scenarios { TestClient, becomes_true, wait }
 import ./account { signed_in }
-import ./board { people_listed }
+import ./board { column_of, people_listed }
 import ./crews
 import ./drafting { published_station }
+import ./fixtures { small_factory }
 import ./main { play }
 import ./people
+import ./sign_offs
 
 with scenarios, test_tabs
 
@@ -64,6 +66,25 @@ test "a table has its count if it has over 25 people, even in a search, and not 
       and tab.is_visible("Rows per page")
     plant.admin.send(Server.people.set_disabled(plant.ids[25], true))
     expect becomes_true(10s, () => not tab.is_visible("Rows per page"))
+  })
+}
+
+test "a training record gets page buttons with its 26th entry, and page 2 has the oldest" {
+  play(() => {
+    factory = small_factory()
+    sheet = factory.sheet(factory.ana, 1)
+    factory.tina.send(Server.sign_offs.record_demonstration(sheet, "Luvas; touca"))
+    for _ in 0..12 {
+      factory.revoke(factory.ana, 1)
+      factory.watch(factory.ana, 1)
+    }
+
+    tab = factory.tina.open_tab("/training/{factory.ana.id}")
+    expect column_of(tab, 6).size == 25 and not tab.is_visible("Next page")
+    factory.revoke(factory.ana, 1)
+    expect becomes_true(10s, () => tab.is_visible("1–25 of 26"))
+    tab.click("Page 2")
+    expect column_of(tab, 6) == ["Luvas; touca"]
   })
 }
 

@@ -140,6 +140,21 @@ test "a mark that an engineer took off stays off when the procedure is pasted" {
   })
 }
 
+test "a mark that's only in the draft outlasts a paste of its step, but not one that drops it" {
+  lines: List<Str> = ["Pese a base", "Misture por 5 min"]
+  play(() => {
+    tab = having_learned(lines).open_editor()
+    tab.click("Step 2 is critical")
+    paste(tab, lines)
+    expect critical_in(tab) == [2]
+    paste(tab, ["Varra o piso"])
+    paste(tab, lines)
+    expect critical_in(tab) == []
+    tab.click("Save and review")
+    expect tab.is_visible("Publish revision 3") and changes_in(tab) == [] and warnings_in(tab) == []
+  })
+}
+
 // ## Warnings about marks
 
 const heating: List<Str> = ["Pese a base", "!Aqueça a 70 °C", "Misture por 5 min"]

@@ -1,6 +1,6 @@
 import test_tabs { css }
 import server/scenarios
-import ./fixtures { at_78, trained_factory }
+import ./fixtures { at_78, factory_expecting, go_to, march, trained_factory }
 import ./main { play }
 import ./people { invited }
 
@@ -69,5 +69,17 @@ test "the review of a retired station's draft says whom it suspends" with test_t
     tab.click("Publish revision 2")
     factory.edu.send(Server.stations.set_retired(factory.mixer, false))
     expect factory.progress() == (:suspended, 1)
+  })
+}
+
+test "a retired station's coming revision takes effect, and counts once the station is back" {
+  play(() => {
+    factory = factory_expecting(at_78)
+    factory.watch(factory.ana, 2)
+    factory.edu.send(Server.stations.set_retired(factory.mixer, true))
+    go_to(march(8, "06:00"))
+    expect factory.current() == 2 and factory.posts().is_empty()
+    factory.edu.send(Server.stations.set_retired(factory.mixer, false))
+    expect factory.standings() == "qualified suspended untrained"
   })
 }
