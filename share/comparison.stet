@@ -2,7 +2,6 @@
 part comparison_proofs
 part critical_steps
 part changed_ranges
-part pasting
 
 import ./demand { Demand, Gist }
 import ./pairing { Pair, Pairing }

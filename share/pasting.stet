@@ -1,6 +1,7 @@
 // Which critical marks a pasted document gets. A mark that went missing here would only be an
 // ordinary change, so it would stop nobody.
-part of comparison
+import ./pairing
+import ./steps { Step }
 
 // Returns the steps that a draft has once others are `pasted` over it. Each takes over the row that
 // it replaces, with its id and its mark. But that row may be left from a wrong paste, so a step can

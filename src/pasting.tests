@@ -1,5 +1,5 @@
 // Pasting a procedure over its draft: which steps are then critical, what the review says of that,
-// and what publishing asks of Ana.
+// and what publishing asks of Ana. share/pasting.tests has the rule's own cases, with no screen.
 import test_tabs { BrowserTab, css }
 import server/scenarios
 import ./crews

@@ -5,6 +5,7 @@ import icons { Icon }
 import messages { translate }
 import router
 import ../../share/comparison
+import ../../share/pasting
 import ../../share/steps { Step }
 import ../../src/drafting
 import ./badges { DemandBadge }
@@ -22,7 +23,7 @@ view DraftScreen(id: Text) at "/procedures/{id}/draft" in Shell {
 
   fn replace_steps(texts: [Text]) {
     pasted = texts.map(text => Step { id: new_id(), text })
-    @draft.steps.set(comparison.pasted_over(@bench.published, @proposed, pasted))
+    @draft.steps.set(pasting.pasted_over(@bench.published, @proposed, pasted))
   }
 
   <title>{say(:drafting(@bench.proposal.number))}</title>
