@@ -13,8 +13,9 @@ pub fn pair_pasted(before: [Step], pasted: [Step]) -> List<Pair> {
   }
 
   guess = pair_up(before, pasted).pairs
-  (earlier, later) = (candidates(before), candidates(pasted))
+  earlier = candidates(before)
   if not guess.any(pair => has_look_alike(earlier, pair.from)) { return guess }
+  later = candidates(pasted)
 
   // As in `pair_up`, the first pass ignores references, and shows where each should now point.
   settled = guess.filter(pair => not has_look_alike(earlier, pair.from))

@@ -3,9 +3,37 @@
 import ./pairing
 import ./steps { Step }
 
-// Returns the steps that a draft has once others are `pasted` over it. Each takes over the row that
-// it replaces, with its id and its mark. But that row may be left from a wrong paste, so a step can
-// instead get back the mark that it was published with, and then it keeps its new id.
+// How a pasted step is found among the draft's rows, or among the current revision's steps.
+type Match = missing | reworded | unchanged
+
+type MarkSource = draft | revision
+
+// Whose mark a pasted step gets. The draft's has the engineer's latest word, but its row may be
+// left from a wrong paste. The first line that fits decides, and a step that's in neither is
+// ordinary.
+table mark_source(
+  in_draft: Match,
+  in_revision: Match,
+  is_own_row: Bool,     // The row that's found is the one that the revision's step has become.
+  is_right_copy: Bool,  // The row can't be another copy of the step, or is new and marked.
+  is_mark_lost: Bool,   // The revision's step is critical, and the draft no longer has it.
+) -> MarkSource {
+  :missing   | _          | _    | _     | _    => :revision
+  _          | :missing   | _    | _     | _    => :draft
+  _          | _          | true | _     | _    => :draft
+
+  // The two have found different steps, so one that's unchanged beats one that's only like it.
+  :unchanged | :reworded  | _    | _     | _    => :draft
+  :reworded  | :unchanged | _    | _     | _    => :revision
+
+  // Between equals the draft stands, unless there's a reason to doubt it.
+  :unchanged | :unchanged | _    | false | _    => :revision
+  :reworded  | :reworded  | _    | _     | true => :revision
+  _          | _          | _    | _     | _    => :draft
+}
+
+// Returns the steps that a draft has once others are `pasted` over it. One that gets the draft's
+// mark takes over that row's id too, and any other keeps its new id.
 pub fn pasted_over(published: [Step], draft: [Step], pasted: [Step]) -> List<Step> {
   spec known = steps.without_dropped_labels(published, pasted)
   spec drafted = steps.without_dropped_labels(draft, pasted)
@@ -31,35 +59,45 @@ pub fn pasted_over(published: [Step], draft: [Step], pasted: [Step]) -> List<Ste
   }
 
   rows = steps.without_dropped_labels(draft, pasted)
-  originals = origins(steps.without_dropped_labels(published, pasted), pasted)
-  replaced = origins(rows, pasted)
+  in_draft = origins(rows, pasted)
+  in_revision = origins(steps.without_dropped_labels(published, pasted), pasted)
   has_same_copies = pairing.have_same_copies(rows, pasted)
-  wordings = rows.map(row => steps.wording(row.text))
+  drafted_wordings = rows.map(row => steps.wording(row.text))
 
   List.filled_by(pasted.size, at => {
-    step = pasted[at]
-    recalled = Step { ..step, is_critical: originals[at]?.is_critical == true }
-    row = replaced[at] else return recalled
-    kept = Step { ..row, text: step.text }
-    original = originals[at] else return kept
-    if row.id == original.id { return kept }
+    (step, row, original) = (pasted[at], in_draft[at], in_revision[at])
+    wording = steps.wording(step.text)
+    source = mark_source(
+      in_draft: match_of(wording, row),
+      in_revision: match_of(wording, original),
+      is_own_row: row?.id == original?.id,
+      is_right_copy: has_same_copies[at] or is_new_and_marked(row, published),
+      is_mark_lost: is_critical_and_lost(original, rows, drafted_wordings),
+    )
 
-    (wording, was) = (steps.wording(step.text), steps.wording(original.text))
-    is_row_right = if steps.wording(row.text) == wording {
-      // Once a copy has come or gone, the row may be the wrong one. It's still believed if it's a
-      // new step that has been marked.
-      was != wording
-        or has_same_copies[at]
-        or (row.is_critical and published.all(it => it.id != row.id))
+    if source is :draft and row is some(kept) {
+      Step { ..kept, text: step.text }
     } else {
-      // The row is only like the step, so it yields to a published one that says the same, or to a
-      // critical one that the draft has lost.
-      is_lost = not wordings.has(was) and rows.all(it => it.id != original.id)
-      was != wording and not (original.is_critical and is_lost)
+      Step { ..step, is_critical: original?.is_critical == true }
     }
-
-    if is_row_right { kept } else { recalled }
   })
+}
+
+fn match_of(wording: Str, origin: Step?) -> Match {
+  found = origin else return :missing
+  if steps.wording(found.text) == wording { :unchanged } else { :reworded }
+}
+
+fn is_new_and_marked(row: Step?, published: [Step]) -> Bool {
+  row is some(step) and step.is_critical and published.all(it => it.id != step.id)
+}
+
+// The draft has lost a step if it has neither its row nor its wording.
+fn is_critical_and_lost(original: Step?, rows: [Step], wordings: [Text]) -> Bool {
+  original is some(step)
+    and step.is_critical
+    and rows.all(row => row.id != step.id)
+    and not wordings.has(steps.wording(step.text))
 }
 
 // Returns the step that each pasted one is recognized as.
