@@ -1,5 +1,11 @@
 // Pairs up pasted steps, which have no marks yet. `pair_up` tells look-alike steps apart by their
-// marks, so here they go by their order instead.
+// marks, so here they go by their order instead. This uses its passes, and differs on purpose in
+// these ways:
+// - Its pairs stand for every step that has no look-alike, and break ties among the rest.
+// - Rewordings are lined up along with the unchanged steps, and not after them, since a reworded
+//   copy shows where the others are.
+// - No pass asks which side of a critical step a copy is on, or what references to it hint.
+// - Two copies are never left crossed, and nothing is reported as moved.
 part of pairing
 
 pub fn pair_pasted(before: [Step], pasted: [Step]) -> List<Pair> {
@@ -17,17 +23,13 @@ pub fn pair_pasted(before: [Step], pasted: [Step]) -> List<Pair> {
   if not guess.any(pair => has_look_alike(earlier, pair.from)) { return guess }
   later = candidates(pasted)
 
-  // As in `pair_up`, the first pass ignores references, and shows where each should now point.
+  // The first pass shows where each reference should now point, and the second goes by that.
   settled = guess.filter(pair => not has_look_alike(earlier, pair.from))
-  rough = pair_the_rest(earlier, later, settled, guess, (_, a, b) => {
-    if a.may_be(b) { 0 } else { none }
-  })
-
-  numbering = Pairing { pairs: settled + rough, moved: [] }
-  expected = earlier.map(step => step.named.map(number => numbering.new_number(number)))
+  rough = pair_the_rest(earlier, later, settled, guess, (_, a, b) => same_but_for_references(a, b))
+  expected = expected_references(earlier, Pairing { pairs: settled + rough, moved: [] })
   settled + pair_the_rest(earlier, later, settled, guess, (pair, a, b) => {
-    if a.may_be(b) and expected[pair.from] == b.named { return 2 }
-    if a.wording == b.wording { 0 } else { none }
+    has_followed = try same_by_references(a, expected[pair.from], b)
+    if has_followed { max_tie_break } else { 0 }
   })
 }
 
@@ -77,45 +79,58 @@ fn pair_the_rest(
   proved require is_one_to_one(settled, earlier.size, later.size)
   claim every pair in result { pair.from < earlier.size and pair.to < later.size }
 
-  // A step that says the same outweighs all the rewordings together, so those only choose among its
-  // copies. Even an unrelated step counts a little, for taking a copy's place.
   in_order = align(earlier, later, (pair, a, b) => {
     if not is_free(settled, pair) and not settled.has(pair) { return 0 }
-    is_landmark = a.is_critical and not a.is_repeated
-    fit = match same(pair, a, b) {
-      some(tie_break) =>
-        tie_broken(100 * (if is_landmark { steps.max_steps } else { 1 }), tie_break)
-      none => 1 + likeness(a, b, alike_in_place)
-    }
-
-    tie_broken(fit, if guess.has(pair) { 1 } else { 0 })
+    tie_broken(weight_in_order(a, b, same(pair, a, b)), if guess.has(pair) { 1 } else { 0 })
   })
 
   var pairs: List<Pair> = copy settled
-  add_best(edit pairs, earlier, later, (pair, a, b) => {
-    tie_break = same(pair, a, b) else return 0
-    tie_broken(if in_order.has(pair) { 3 } else if guess.has(pair) { 2 } else { 1 }, tie_break)
+  add_same(edit pairs, earlier, later, same, (pair, _, _) => {
+    rank_by_order(in_order.has(pair), guess.has(pair))
   })
 
   add_best(edit pairs, earlier, later, (pair, a, b) => {
     if in_order.has(pair) { likeness(a, b, alike_in_place) } else { 0 }
   })
 
-  add_best(edit pairs, earlier, later, (_, a, b) => likeness(a, b, alike_anywhere))
+  add_moved_rewordings(edit pairs, earlier, later)
+  uncrossed(pairs.filter(pair => not settled.has(pair)), earlier, later, same)
+}
 
-  // A copy may have passed other steps, but isn't taken to have passed another copy.
-  var rest = pairs.filter(pair => not settled.has(pair)).sorted_by(pair => pair.from)
-  for first in 0..rest.size {
-    for second in first + 1..rest.size {
-      (a, b) = (rest[first], rest[second])
+// A step that says the same outweighs all the rewordings together, so those only choose among its
+// copies, and a critical one that has no copy outweighs all the other steps. Even an unrelated step
+// counts a little, for taking a copy's place.
+fn weight_in_order(a: Candidate, b: Candidate, sameness: Size?) -> Int {
+  if sameness is none { return 1 + likeness(a, b, alike_in_place) }
+  is_landmark = a.is_critical and not a.is_repeated
+  tie_broken(if is_landmark { unchanged_weight } else { full_likeness }, sameness)
+}
+
+table rank_by_order(is_in_order: Bool, is_guessed: Bool) -> Rank {
+  true  | _     => 3
+  false | true  => 2
+  false | false => 1
+}
+
+// A copy may have passed other steps, but isn't taken to have passed another copy.
+fn uncrossed(
+  pairs: [Pair],
+  earlier: [Candidate],
+  later: [Candidate],
+  same: fn(Pair, Candidate, Candidate) -> Size?,
+) -> List<Pair> {
+  var sorted = pairs.sorted_by(pair => pair.from)
+  for first in 0..sorted.size {
+    for second in first + 1..sorted.size {
+      (a, b) = (sorted[first], sorted[second])
       (one, other) = (Pair { from: a.from, to: b.to }, Pair { from: b.from, to: a.to })
       fits_as_well = earlier[a.from].wording == earlier[b.from].wording
         or [one, other].all(it => same(it, earlier[it.from], later[it.to]) is not none)
-      if a.crosses(b) and fits_as_well { (rest[first], rest[second]) = (one, other) }
+      if a.crosses(b) and fits_as_well { (sorted[first], sorted[second]) = (one, other) }
     }
   }
 
-  rest
+  sorted
 }
 
 // Whether the revision has this step's wording at that place, and nowhere else.

@@ -41,6 +41,7 @@ pub fn Pairing.place_of(self, number: Int) -> Int? {
 // that has also moved has only its words to be known by, so it needs more.
 const alike_in_place = 40
 const alike_anywhere = 70
+const full_likeness = 100
 
 pub fn pair_up(before: [Step], after: [Step]) -> Pairing {
   claim result.is_sound(before.size, after.size)
@@ -67,7 +68,7 @@ pub fn pair_up(before: [Step], after: [Step]) -> Pairing {
   }
 
   // Whether a reference has followed its step depends on the pairs, so the first pass ignores them.
-  rough = match_up(earlier, later, (_, a, b) => if a.may_be(b) { 0 } else { none })
+  rough = match_up(earlier, later, (_, a, b) => same_but_for_references(a, b))
   if earlier.all(step => step.named.is_empty()) { return rough }
 
   // If a step is repeated, the references to it tell which copy is which.
@@ -77,12 +78,28 @@ pub fn pair_up(before: [Step], after: [Step]) -> Pairing {
   })
 
   // Steps that differ only in their references can now be told apart, by the steps that they name.
-  expected = earlier.map(step => step.named.map(number => guess.new_number(number)))
+  expected = expected_references(earlier, guess)
   match_up(earlier, later, (pair, a, b) => {
-    has_followed = a.may_be(b) and expected[pair.from] == b.named
-    if not has_followed and a.wording != b.wording { return none }
+    has_followed = try same_by_references(a, expected[pair.from], b)
     [has_followed, hinted.has(pair)].count(it => it)
   })
+}
+
+// Look-alike steps all count as the same here, with no tie-break.
+fn same_but_for_references(a: Candidate, b: Candidate) -> Size? {
+  if a.may_be(b) { 0 } else { none }
+}
+
+// Returns the numbers that each step would name, if its references had followed their steps.
+fn expected_references(earlier: [Candidate], guess: Pairing) -> List<List<Int>> {
+  earlier.map(step => step.named.map(number => guess.new_number(number)))
+}
+
+// Returns true if `b` is `a` with the `expected` references, false if it's `a` with its references
+// left behind, and none if it's another step.
+fn same_by_references(a: Candidate, expected: [Int], b: Candidate) -> Bool? {
+  if a.may_be(b) and expected == b.named { return true }
+  if a.wording == b.wording { false } else { none }
 }
 
 fn is_unchanged(earlier: [Candidate], later: [Candidate]) -> Bool {
@@ -111,7 +128,8 @@ fn hinted_pairs(earlier: [Candidate], later: [Candidate], pairs: [Pair]) -> Set<
   hinted
 }
 
-// `same` gives none if two steps say different things, and otherwise 0 to 2, to break ties.
+// `same` gives none if two steps say different things, and otherwise a number to break ties, from 0
+// to `max_tie_break`.
 fn match_up(
   earlier: [Candidate],
   later: [Candidate],
@@ -139,12 +157,9 @@ fn match_up(
   // the one that's now in its place.
   var pairs = align(earlier, later, (pair, a, b) => tie_broken(importance(a, b), same(pair, a, b)))
 
-  // Taking a mark off shifts the count of stretches, so that counts for less than these.
   fences = pairs.filter(pair => earlier[pair.from].is_critical)
-  add_best(edit pairs, earlier, later, (pair, a, b) => {
-    tie_break = same(pair, a, b) else return 0
-    fit = if fences.any(fence => fence.crosses(pair)) { 1 } else { 3 }
-    tie_broken(if a.stretch == b.stretch { fit + 1 } else { fit }, tie_break)
+  add_same(edit pairs, earlier, later, same, (pair, a, b) => {
+    rank_by_side(fences.any(fence => fence.crosses(pair)), a.stretch == b.stretch)
   })
 
   // Close rewordings come next, so that a step is only taken to have passed a critical one if it
@@ -167,11 +182,49 @@ fn match_up(
   })
 
   in_order = add_in_place(edit pairs, unchanged, earlier, later, alike_in_place)
-  add_best(edit pairs, earlier, later, (_, a, b) => likeness(a, b, alike_anywhere))
+  add_moved_rewordings(edit pairs, earlier, later)
   prove every pair in unchanged { pairs.has(pair) }
 
   Pairing { moved: pairs.filter(pair => not in_order.has(pair)), pairs }
 }
+
+// Only the order of ranks matters. A score of 0 would be no match, so they start at 1.
+type Rank = Int where it >= 1
+
+// A step that has moved is taken for the copy that's on its own side of the critical steps. Taking
+// a mark off shifts the count of stretches, so that only decides what passing one doesn't.
+table rank_by_side(passes_critical_step: Bool, is_in_same_stretch: Bool) -> Rank {
+  false | true  => 4
+  false | false => 3
+  true  | true  => 2
+  true  | false => 1
+}
+
+// Pairs up all the free steps that say the `same`, those of the highest `rank` first.
+fn add_same(
+  edit pairs: List<Pair>,
+  earlier: [Candidate],
+  later: [Candidate],
+  same: fn(Pair, Candidate, Candidate) -> Size?,
+  rank: fn(Pair, Candidate, Candidate) -> Rank,
+) {
+  proved require is_one_to_one(pairs, earlier.size, later.size)
+
+  add_best(edit pairs, earlier, later, (pair, a, b) => {
+    tie_break = same(pair, a, b) else return 0
+    tie_broken(rank(pair, a, b), tie_break)
+  })
+}
+
+// Pairs up the free steps that are alike enough to be known wherever they are.
+fn add_moved_rewordings(edit pairs: List<Pair>, earlier: [Candidate], later: [Candidate]) {
+  proved require is_one_to_one(pairs, earlier.size, later.size)
+
+  add_best(edit pairs, earlier, later, (_, a, b) => likeness(a, b, alike_anywhere))
+}
+
+// An unchanged step outweighs all the rewordings together, so that none makes it look moved.
+const unchanged_weight = full_likeness * steps.max_steps
 
 // Pairs up free steps that are at `least` this alike, and line up with the `unchanged` ones.
 // Returns all the pairs that line up.
@@ -196,7 +249,12 @@ fn add_in_place(
   in_order = align(earlier, later, (pair, a, b) => {
     if is_free(pairs, pair) { return likeness(a, b, least) }
     if not pairs.has(pair) { return 0 }
-    if not unchanged.has(pair) { 100 } else if b.is_critical { 10_001 } else { 10_000 }
+
+    // A rewording that's already paired weighs as much as any new one could.
+    if not unchanged.has(pair) { return full_likeness }
+
+    // If either of two steps could be shown as the one that moved, it's the ordinary one.
+    if b.is_critical { unchanged_weight + 1 } else { unchanged_weight }
   })
 
   pairs.append(in_order.filter(pair => not pairs.has(pair)))
@@ -265,9 +323,11 @@ fn importance(a: Candidate, b: Candidate) -> Int {
   }
 }
 
+const max_tie_break = 2
+
 // The least difference in weight outweighs the tie-breaks of all the steps together.
 fn tie_broken(weight: Int, tie_break: Size?) -> Int {
-  weight * 3 * steps.max_steps + (tie_break else return 0)
+  weight * (max_tie_break + 1) * steps.max_steps + (tie_break else return 0)
 }
 
 // The percentage of their words that two steps share, or 0 if that's under `least`.
