@@ -5,6 +5,7 @@ part changed_ranges
 
 import ./demand { Demand, Gist }
 import ./pairing { Pair, Pairing }
+import ./published_numbers
 import ./references { Range }
 import ./steps { Step }
 
@@ -74,7 +75,7 @@ pub fn compare(before: [Step], after: [Step]) -> Comparison {
     (result.demand is :demonstration) == any line in result.lines { line.needs_demonstration }
   }
 
-  known = steps.without_dropped_labels(before, after)
+  known = published_numbers.without_dropped_labels(before, after)
   found = pairing.pair_up(known, after)
   was = demand.gists(renumbered(known, after, found))
   now = demand.gists(after)
@@ -279,7 +280,7 @@ fn insert_removed(edit lines: List<Line>, before: [Step]) {
 spec data Basis { known: List<Step>, found: Pairing }
 
 spec fn basis_of(before: [Step], after: [Step]) -> Basis {
-  known = steps.without_dropped_labels(before, after)
+  known = published_numbers.without_dropped_labels(before, after)
   Basis { known, found: pairing.pair_up(known, after) }
 }
 

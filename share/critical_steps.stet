@@ -12,7 +12,7 @@ pub proof fn passing_a_critical_step_suspends(
 ) {
   require step.from < before.size and step.to < after.size
   require critical.from < before.size and critical.to < after.size
-  require steps.without_dropped_labels(before, after) == before
+  require published_numbers.without_dropped_labels(before, after) == before
   require compare(before, after) returns _ and pairing.pair_up(before, after) returns _
   require pairing.is_unmistakable(before, after, step.from, step.to)
   require pairing.is_unmistakable(before, after, critical.from, critical.to)
@@ -40,7 +40,7 @@ pub proof fn passing_a_critical_step_suspends(
 // as no step passes a critical one, that suspends nobody.
 pub proof fn ordinary_changes_suspend_nobody(before: [Step], after: [Step]) {
   require is_plain(before) and is_plain(after)
-  require steps.without_dropped_labels(before, after) == before
+  require published_numbers.without_dropped_labels(before, after) == before
   require compare(before, after) returns _ and pairing.pair_up(before, after) returns _
   require every step in before {
     if step.is_critical { says(after, step) }

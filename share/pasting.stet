@@ -1,6 +1,7 @@
 // Which critical marks a pasted document gets. A mark that went missing here would only be an
 // ordinary change, so it would stop nobody.
 import ./pairing
+import ./published_numbers
 import ./steps { Step }
 
 // How a pasted step is found among the draft's rows, or among the current revision's steps.
@@ -35,8 +36,8 @@ table mark_source(
 // Returns the steps that a draft has once others are `pasted` over it. One that gets the draft's
 // mark takes over that row's id too, and any other keeps its new id.
 pub fn pasted_over(published: [Step], draft: [Step], pasted: [Step]) -> List<Step> {
-  spec known = steps.without_dropped_labels(published, pasted)
-  spec drafted = steps.without_dropped_labels(draft, pasted)
+  spec known = published_numbers.without_dropped_labels(published, pasted)
+  spec drafted = published_numbers.without_dropped_labels(draft, pasted)
 
   claim result.size == pasted.size and every to, step in pasted { result[to].text == step.text }
 
@@ -58,9 +59,9 @@ pub fn pasted_over(published: [Step], draft: [Step], pasted: [Step]) -> List<Ste
     }
   }
 
-  rows = steps.without_dropped_labels(draft, pasted)
+  rows = published_numbers.without_dropped_labels(draft, pasted)
   in_draft = origins(rows, pasted)
-  in_revision = origins(steps.without_dropped_labels(published, pasted), pasted)
+  in_revision = origins(published_numbers.without_dropped_labels(published, pasted), pasted)
   has_same_copies = pairing.have_same_copies(rows, pasted)
   drafted_wordings = rows.map(row => steps.wording(row.text))
 

@@ -1,7 +1,7 @@
 // Which marks a paste gives its steps. src/pasting.tests has the scenes that paste in the editor.
 import ./comparison { Change, compare, demand_of }
 import ./pairing { procedure }
-import ./steps { Advance, Aside, Ending, document }
+import ./pasted_text { Advance, Aside, Ending, document }
 
 fn marks_of(revision: [Step]) -> List<Bool> { revision.map(step => step.is_critical) }
 
@@ -226,9 +226,12 @@ test "a published revision loses the numbers that pasting drops at no cost, and 
 ) {
   (text, _) = document(section, advances.map(advance => (advance, Ending.space)), asides)
   published = text.lines().map(line => Step { text: line, is_critical: true })
-  pasted = pasted_over(published, published, steps.from_pasted(text, published)
-    .map(line => Step { text: line }))
-  expect pasted.map(step => step.text) == steps.from_pasted(text)
+  pasted = pasted_over(
+    published,
+    published,
+    pasted_text.from_pasted(text, published).map(line => Step { text: line }),
+  )
+  expect pasted.map(step => step.text) == pasted_text.from_pasted(text)
   found = compare(published, pasted)
   expect found.demand is :nothing and found.changed_lines().is_empty()
 }
@@ -241,7 +244,7 @@ test "a revision that was published with labels such as “2-” can be pasted a
     (one, two, three) = (Int(first) + 1, Int(first) + 2, Int(first) + 3)
     text =
       "Preparo\n{one}{dash}Pese\n{two}{dash}Aqueça\n{two}.1 Confira os 70 °C\n{three}{dash}Misture"
-    draft = paste_texts(published, published, steps.from_pasted(text, published))
+    draft = paste_texts(published, published, pasted_text.from_pasted(text, published))
     found = compare(published, draft)
     expect found.demand is :nothing and found.changed_lines().is_empty()
   }
@@ -263,7 +266,7 @@ test "a published step that's pasted again as it is shows no change, whatever is
       if not is_new { published.push(Step { id, text, is_critical: true }) }
     }
 
-    texts = steps.from_pasted(pasted.join("\n"), published)
+    texts = pasted_text.from_pasted(pasted.join("\n"), published)
     draft = pasted_over(published, published, texts.map(text => Step { text }))
     found = compare(published, steps.tidy_all(draft))
     expect found.lines.flat_map(line => line.changes)

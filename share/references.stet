@@ -1,6 +1,7 @@
 // A step may name another, as in "Repeat step 4". If that one is renumbered, changing the 4 to
 // match is renumbering too, and not a rewording. This finds such numbers in a step that's tidied.
 import unicode
+import ./labels
 import ./steps
 
 // Returns the numbers of the steps that this one names.
@@ -28,7 +29,7 @@ pub fn ranges_in(text: Str) -> List<Range> {
 fn joins_range(gap: Str) -> Bool {
   joiner = unicode.lower(gap.replace(" ", ""))
   range_joiners.has(joiner)
-    or steps.step_words.any(noun => joiners_before_noun.has(joiner.strip_suffix(noun) else ""))
+    or labels.step_words.any(noun => joiners_before_noun.has(joiner.strip_suffix(noun) else ""))
 }
 
 // Returns the wording that a step would have, if each of its references were put through `change`.
@@ -115,12 +116,12 @@ fn numbers_in(text: Str) -> List<Number> {
   }
 
   var numbers = List<Number>(), done: Size = 0
-  while text[done..].find_in(steps.digits) is some(gap) {
+  while text[done..].find_in(labels.digits) is some(gap) {
     invariant done <= text.size and (done == 0 or done == text.size or not text[done].is_digit())
     invariant every number in numbers { number.before.size + number.digits.size <= done }
 
     start = done + gap
-    end = text.skip(start, steps.digits)
+    end = text.skip(start, labels.digits)
     numbers.push(Number {
       before: text[..start],
       gap: text[done..start],
@@ -153,7 +154,7 @@ const list_closers: List<Text> = ["e", "ou", "and", ",and", "or"]
 fn count_references(numbers: [Number]) -> Int {
   (lead, word) = unicode.split_suffix_where(numbers[0].before.trim(), unicode.is_letter)
   noun = unicode.lower(word)
-  if not steps.step_words.has(noun.trim_suffix("s")) { return 0 }
+  if not labels.step_words.has(noun.trim_suffix("s")) { return 0 }
   if not leads_to_reference(lead.trim(), word) { return 0 }
 
   var count = 1

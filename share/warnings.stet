@@ -1,6 +1,7 @@
 // The references in a draft that an engineer should look at before publishing it. A warning is only
 // shown, so no comparison or standing depends on this file.
 import ./pairing { Pair, Pairing }
+import ./published_numbers
 import ./references
 import ./steps { Step }
 
@@ -13,7 +14,7 @@ pub data FormerStep { text: Text, new_number: Int? }
 
 // `draft` is as it would be published. Before a first revision, `published` is empty.
 pub fn find(published: [Step], draft: [Step]) -> List<Warning> {
-  spec known = steps.without_dropped_labels(published, draft)
+  spec known = published_numbers.without_dropped_labels(published, draft)
   spec pairs = pairing.pair_up(known, draft).pairs
 
   claim every warning in result { warning.is_true_of(published, draft, pairs) }
@@ -24,7 +25,7 @@ pub fn find(published: [Step], draft: [Step]) -> List<Warning> {
       and spares_the_right(result, pair.to, was, now, pairs)
   }
 
-  before = steps.without_dropped_labels(published, draft)
+  before = published_numbers.without_dropped_labels(published, draft)
   found = pairing.pair_up(before, draft)
   earlier = before.map(step => numbers_in(step))
 

@@ -5,7 +5,8 @@ import messages { translate }
 import extra/sortable { Sortable }
 import widgets/dialog
 import ../../share/comparison { Line }
-import ../../share/steps { PastedLine, Step }
+import ../../share/pasted_text { PastedLine }
+import ../../share/steps { Step }
 import ./step_line { Tags }
 import ./words { say }
 
@@ -94,8 +95,8 @@ view StepField(edit row: Draft<Step>, id: Int, number: Int?, line: Line?, on.rem
 
 pub view PasteDialog(published: [Step], on.steps: List<Text>, on.close) {
   var pasted = ""
-  live lines = steps.pasted_lines(@pasted, published)
-  live found = steps.texts_of(@lines)
+  live lines = pasted_text.pasted_lines(@pasted, published)
+  live found = pasted_text.texts_of(@lines)
 
   <dialog.Dialog
     class="paste"
