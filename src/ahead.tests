@@ -4,7 +4,10 @@ import server/scenarios { kill, start, wait }
 import ./coming { announced, in_sao_paulo, words_in }
 import ./crews
 import ./drafting { revise }
-import ./fixtures { as_today, at_70, at_78, both_suspended, factory_expecting, for_15, go_to, march, member, staffed_factory }
+import ./fixtures {
+  as_today, at_70, at_78, both_suspended, factory_expecting, for_15, go_to, march, member,
+  staffed_factory,
+}
 import ./main { play }
 import ./review { changes_in }
 import ./training

@@ -6,7 +6,10 @@ import ../share/pairing { procedure }
 import ./board { column_of }
 import ./crews
 import ./drafting { ProcedureDraft, publishing_for, revise }
-import ./fixtures { Factory, as_today, at_78, both_suspended, factory_expecting, for_15, go_to, march, staffed_factory }
+import ./fixtures {
+  Factory, as_today, at_78, both_suspended, factory_expecting, for_15, go_to, march,
+  staffed_factory,
+}
 import ./main { play }
 import ./plans { moving, outlook_of, starting, withdrawing }
 import ./training

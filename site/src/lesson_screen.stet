@@ -6,10 +6,12 @@ import ../../share/standing { Standing }
 import ../../src/account { Me }
 import ../../src/training { Lesson }
 import ./badges { StandingBadge, StandingIcon }
+import ./demonstration { Demonstration }
 import ./layout { Shell }
 import ./revision_screen { Announcement }
-import ./sign_off { SignOff }
+import ./sign_off { OwnSignOff, Revocation }
 import ./step_line { StepLine }
+import ./watched_shift { watched_shift }
 import ./words { ahead_text, say, standing_name }
 
 view LessonScreen(
@@ -18,54 +20,58 @@ view LessonScreen(
   revision: Int,
 ) at "/training/{person_id}/{station_id}/{revision}" in Shell {
   live me = await Server.account.me()
-  live lesson = await Server.training.lesson(person_id, station_id, revision)
-  var held: Lesson? = none  // while a trainer has chosen others to record with this person
+  live latest = await Server.training.lesson(person_id, station_id, revision)
+  live shift = watched_shift(@latest)
 
-  <title>"{@lesson.station.name} · {@lesson.person_name}"</title>
+  <title>"{@latest.station.name} · {@latest.person_name}"</title>
   <header>
     <hgroup>
-      <h1>{@lesson.station.name}</h1>
+      <h1>{@latest.station.name}</h1>
       <p>
-        <a href="/training/{person_id}">{@lesson.person_name}</a>
+        <a href="/training/{person_id}">{@latest.person_name}</a>
         " · "
-        <a href="/procedures/{station_id}">{@lesson.station.code}</a>
+        <a href="/procedures/{station_id}">{@latest.station.code}</a>
         " · {say(:revision(revision))}"
       </p>
     </hgroup>
   </header>
-  if @lesson.is_withdrawn or @lesson.current > revision {
+  if @latest.is_withdrawn or @latest.current > revision {
     <div class="alert warning row" role="status">
       <p>
         {say(
-          if @lesson.is_withdrawn {
+          if @latest.is_withdrawn {
             :withdrawn(revision)
           } else {
-            :superseded(@lesson.current, revision)
+            :superseded(@latest.current, revision)
           }
         )}
       </p>
-      <a class="button end" href="/training/{person_id}/{station_id}/{@lesson.current}">
-        {say(:open_revision(@lesson.current))}
+      <a class="button end" href="/training/{person_id}/{station_id}/{@latest.current}">
+        {say(:open_revision(@latest.current))}
       </a>
     </div>
   }
-  if @lesson.coming is some(coming) and (revision == @lesson.current or revision == coming.number) {
-    other = if revision == coming.number { @lesson.current } else { coming.number }
+  if @latest.coming is some(coming) and (revision == @latest.current or revision == coming.number) {
+    other = if revision == coming.number { @latest.current } else { coming.number }
     <Announcement coming={coming}>
       <a class="button" href="/training/{person_id}/{station_id}/{other}">
         {say(:open_revision(other))}
       </a>
     </Announcement>
   }
-  if not @lesson.is_withdrawn { <Verdict lesson={@lesson}/> }
+  if not @latest.is_withdrawn { <Verdict lesson={@latest}/> }
 
   // The ticks start over if the record changes, since they'd be for different lines.
-  <Checklist
-    key={(@held else @lesson).sheet.entry_count}
-    latest={@lesson}
-    held={edit @held}
-    me={@me}
-  />
+  <Checklist key={@shift.lesson.sheet.entry_count} lesson={@shift.lesson} me={@me}>
+    view actions(ticked, total) {
+      if person_id == @me.id {
+        <OwnSignOff lesson={@latest} me={@me} ticked={ticked} total={total}/>
+      } else if sign_off.may_sign(@shift.lesson, @me) {
+        <Demonstration shift={@shift} ticked={ticked} total={total}/>
+      }
+      if @me.duties.has(:train) and @latest.is_revocable { <Revocation sheet={@latest.sheet}/> }
+    }
+  </Checklist>
 }
 
 view Verdict(lesson: Lesson) {
@@ -106,19 +112,19 @@ view AheadVerdict(lesson: Lesson, ahead: Standing) {
   </div>
 }
 
-view Checklist(latest: Lesson, edit held: Lesson?, me: Me) {
-  live lesson = @held else latest
-  var ticks = List.filled(@lesson.lines.size, false)
-  live has_changes = @lesson.lines.any(line => not line.changes.is_empty())
+// The `actions` are told how many boxes are ticked, and how many there are.
+view Checklist(lesson: Lesson, me: Me, actions: view(Int, Int)) {
+  var ticks = List.filled(lesson.lines.size, false)
+  live has_changes = lesson.lines.any(line => not line.changes.is_empty())
 
   // A move only makes sense beside the steps that stayed.
-  var shows_all = @lesson.lines.any(line => line.changes.has(:moved))
+  var shows_all = lesson.lines.any(line => line.changes.has(:moved))
 
   <div class="with-aside">
     <div class="stack">
       <div class="row">
-        if @has_changes and @lesson.learned is some(learned) {
-          <h2>{say(:changes_between(learned, @lesson.sheet.revision))}</h2>
+        if @has_changes and lesson.learned is some(learned) {
+          <h2>{say(:changes_between(learned, lesson.sheet.revision))}</h2>
           <label class="end">
             <input type="checkbox" role="switch" checked={edit @shows_all}/>
             {translate("Show every step")}
@@ -128,11 +134,11 @@ view Checklist(latest: Lesson, edit held: Lesson?, me: Me) {
         }
       </div>
       <ol class="steps">
-        for at, line in @lesson.lines key at {
+        for at, line in lesson.lines key at {
           if @has_changes and not @shows_all and line.changes.is_empty() { continue }
           <StepLine line={line}>
-            if needs_tick(@lesson, me, line) {
-              verb = if @lesson.due is :reading { translate("Read") } else { translate("Watched") }
+            if needs_tick(lesson, me, line) {
+              verb = if lesson.due is :reading { translate("Read") } else { translate("Watched") }
               <label class="tick">
                 <input
                   type="checkbox"
@@ -147,14 +153,8 @@ view Checklist(latest: Lesson, edit held: Lesson?, me: Me) {
       </ol>
     </div>
     <aside class="stack">
-      if not @lesson.reasons.is_empty() { <Reasons lesson={@lesson}/> }
-      <SignOff
-        lesson={latest}
-        held={edit @held}
-        me={me}
-        ticked={@ticks.count(tick => tick)}
-        total={@lesson.lines.count(line => needs_tick(@lesson, me, line))}
-      />
+      if not lesson.reasons.is_empty() { <Reasons lesson={lesson}/> }
+      actions(@ticks.count(tick => tick), lesson.lines.count(line => needs_tick(lesson, me, line)))
     </aside>
   </div>
 }

@@ -1,4 +1,4 @@
-// What the person looking at a lesson can do about it.
+// What the person looking at a lesson can do about it, apart from recording a demonstration.
 import calls
 import icons { Icon }
 import messages { translate }
@@ -7,7 +7,6 @@ import widgets/toasts
 import ../../src/account { Me }
 import ../../src/sign_offs
 import ../../src/training { Lesson, Sheet }
-import ./demonstration { Demonstration }
 import ./words { say }
 
 pub fn may_sign(lesson: Lesson, me: Me) -> Bool {
@@ -19,18 +18,14 @@ pub fn may_sign(lesson: Lesson, me: Me) -> Bool {
   }
 }
 
-// Signing waits until all `total` of the lesson's boxes are `ticked`.
-pub view SignOff(lesson: Lesson, edit held: Lesson?, me: Me, ticked: Int, total: Int) {
-  if @held is none and may_sign(lesson, me) and lesson.due is :reading {
+// What someone can do on their own lesson. Signing waits until all `total` of its boxes are `ticked`.
+pub view OwnSignOff(lesson: Lesson, me: Me, ticked: Int, total: Int) {
+  if not lesson.is_assigned { return }
+  if lesson.due is :reading {
     <Reading sheet={lesson.sheet} ticked={ticked} total={total}/>
-  } else if may_sign(@held else lesson, me) {
-    <Demonstration latest={lesson} held={edit @held} ticked={ticked} total={total}/>
-  } else if lesson.due is :demonstration
-      and lesson.is_assigned
-      and lesson.sheet.person_id == me.id {
+  } else if lesson.due is :demonstration {
     <AskForTrainer lesson={lesson} is_trainer={me.duties.has(:train)}/>
   }
-  if me.duties.has(:train) and lesson.is_revocable { <Revocation sheet={lesson.sheet}/> }
 }
 
 view Reading(sheet: Sheet, ticked: Int, total: Int) {
@@ -75,7 +70,7 @@ view AskForTrainer(lesson: Lesson, is_trainer: Bool) {
   </form>
 }
 
-view Revocation(sheet: Sheet) {
+pub view Revocation(sheet: Sheet) {
   live decision = calls.deciding_on(sheet)
   var is_asking = false
 
