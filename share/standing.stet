@@ -9,6 +9,11 @@ pub type Standing = suspended | untrained | to_read | qualified
 
 pub fn Standing.is_cleared(self) -> Bool { self is :qualified | :to_read }
 
+// Whether a revision that takes someone from the one standing to the other would stop them.
+pub fn is_stopped(now: Standing, afterward: Standing) -> Bool {
+  now.is_cleared() and not afterward.is_cleared()
+}
+
 // One comparison, of what was learned with the current revision, decides where someone stands.
 pub spec fn is_standing(standing: Standing, learned: List<Step>?, current: [Step]) -> Bool {
   known = learned else return standing is :untrained

@@ -5,7 +5,9 @@ import test_tabs { BrowserTab, css }
 import server/scenarios { TestClient, move_clock }
 import ./account { signed_in }
 import ./coming { in_sao_paulo, words_in }
-import ./fixtures { Factory, as_today, at_78, both_suspended, factory_expecting, for_15, go_to, march, time_until }
+import ./fixtures {
+  Factory, as_today, at_78, both_suspended, factory_expecting, for_15, go_to, march, time_until,
+}
 import ./main { play }
 import ./procedures
 import ./schedules { Outlook }

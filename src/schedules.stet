@@ -3,6 +3,7 @@ import calls { Seen }
 import server/backend { Tx, User }
 import server/jobs
 import server/rules
+import ../share/standing
 import ./access
 import ./drafting { Effect }
 import ./roles
@@ -132,7 +133,7 @@ fn effects_of(db: State, user: User, plan: Plan) -> List<Effect> {
 }
 
 fn start_of(plan: Plan, effects: [Effect]) -> Start {
-  stopped = effects.filter(it => it.now.is_cleared() and not it.afterward.is_cleared())
+  stopped = effects.filter(it => standing.is_stopped(it.now, it.afterward))
   Start { plan, suspended: stopped.map(it => it.person_id).sorted() }
 }
 

@@ -9,8 +9,8 @@ import ../../share/pasting
 import ../../share/steps { Step }
 import ../../src/drafting
 import ./badges { DemandBadge }
+import ./coming_views { DraftIsClosed }
 import ./layout { Shell }
-import ./revision_screen { DraftIsClosed }
 import ./step_fields { PasteDialog, StepFields, add_step, as_typed, new_id }
 import ./words { say }
 

@@ -2,11 +2,10 @@
 import locale
 import messages { translate }
 import ../../src/procedures { Publication }
-import ../../src/state { Coming }
 import ./badges { DemandBadge }
-import ./revision_screen { StageNotice }
+import ./coming_views { StageBadge, StageNotice }
 import ./step_line { StepList }
-import ./words { brief_coming_text, say }
+import ./words { say }
 
 pub view History(station_id: Text, publications: List<Publication>, current: Int) {
   var from = max(1, publications.first_where(it => it.number == current)?.follows else 0)
@@ -47,18 +46,6 @@ pub view History(station_id: Text, publications: List<Publication>, current: Int
       }
     </ol>
   </div>
-}
-
-view StageBadge(publication: Publication) {
-  Publication { number, takes_effect_at, .. } = publication
-
-  match publication.stage {
-    :coming => <span class="badge primary">
-      {brief_coming_text(Coming { number, takes_effect_at })}
-    </span>
-    :withdrawn => <span class="badge danger">{translate("Withdrawn")}</span>
-    :in_effect => <span class="badge">{say(:took_effect(locale.date_time(takes_effect_at)))}</span>
-  }
 }
 
 view Events(publication: Publication) {

@@ -6,9 +6,9 @@ import ../../share/standing { Standing }
 import ../../src/account { Me }
 import ../../src/training { Lesson }
 import ./badges { StandingBadge, StandingIcon }
+import ./coming_views { Announcement }
 import ./demonstration { Demonstration }
 import ./layout { Shell }
-import ./revision_screen { Announcement }
 import ./sign_off { OwnSignOff, Revocation }
 import ./step_line { StepLine }
 import ./watched_shift { watched_shift }

@@ -3,8 +3,8 @@ import calls
 import messages { translate }
 import widgets/dialog
 import ../../src/schedules { Outlook, Plan, Recall }
-import ./review_screen { Effects }
-import ./revision_screen { TimeField }
+import ./coming_views { TimeField }
+import ./effect_list { Effects }
 import ./words { coming_text, say }
 
 type PlanChange = move | start | withdraw

@@ -5,10 +5,10 @@ import widgets/tabs
 import ../../src/account
 import ../../src/board
 import ../../src/procedures
+import ./coming_views { ComingNotice }
 import ./crew { Crew }
 import ./history { History }
 import ./layout { Shell }
-import ./revision_screen { ComingNotice }
 import ./station_forms { StationMenu }
 import ./step_line { StepList }
 import ./words { say }

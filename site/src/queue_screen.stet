@@ -1,16 +1,16 @@
 // The trainers' list of who needs to be watched.
 import avatar { Avatar }
 import icons { Icon }
-import locale
 import messages { translate }
 import extra/data_table { column }
 import widgets/relative_time { RelativeTime }
 import ../../src/board
 import ../../src/posts { Post }
 import ./badges { StandingBadge }
+import ./coming_views { coming_for }
 import ./layout { Shell }
 import ./training_screen { lesson_address }
-import ./words { progress_text, say }
+import ./words { brief_coming_text, progress_text, say }
 
 view QueueScreen() at "/demonstrations" in Shell {
   live waiting = await Server.board.waiting()
@@ -74,7 +74,7 @@ view QueueTable(posts: List<Post>, is_ahead: Bool) {
           <Avatar name={post.person_name}/><span>{post.person_name}</span>
         </a>
         "progress.current" => if is_ahead and post.ahead is some(ahead) {
-          "{say(:coming_briefly(post.progress.current, locale.date_time(ahead.takes_effect_at)))}"
+          "{brief_coming_text(coming_for(ahead))}"
         } else {
           "{say(:revision(post.progress.current))}"
         }

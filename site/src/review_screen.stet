@@ -8,10 +8,10 @@ import ../../share/comparison
 import ../../share/mark_warnings { MarkWarnings }
 import ../../share/steps
 import ../../share/warnings { Warning }
-import ../../src/drafting { Effect, Workbench }
-import ./badges { StandingBadge }
+import ../../src/drafting { Workbench }
+import ./coming_views { DraftIsClosed, TimeField }
+import ./effect_list { Effects }
 import ./layout { Shell }
-import ./revision_screen { DraftIsClosed, TimeField }
 import ./step_line { StepList }
 import ./words { say }
 
@@ -172,25 +172,6 @@ view ReferencesToCheck(found: [Warning]) {
           none => "{say(:no_such_step(warning.named))}"
         }
       </li>
-    }
-  </ul>
-}
-
-pub view Effects(heading: Str, effects: [Effect]) {
-  live stopped = effects.count(it => it.now.is_cleared() and not it.afterward.is_cleared())
-
-  <h3>{heading}</h3>
-  <p class="alert" class.danger={@stopped > 0} class.success={@stopped == 0}>
-    {say(:would_suspend(@stopped))}
-  </p>
-  if @stopped > 0 and not effects.any(it => it.afterward.is_cleared()) {
-    <p class="danger">
-      {translate("Nobody will be left to run this station, so have a trainer on hand.")}
-    </p>
-  }
-  <ul class="list effects">
-    for effect in effects {
-      <li><div>{effect.name}</div><StandingBadge standing={effect.afterward}/></li>
     }
   </ul>
 }

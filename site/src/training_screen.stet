@@ -3,9 +3,9 @@ import locale
 import messages { translate }
 import extra/data_table { column }
 import ../../src/posts { Ahead, Post }
-import ../../src/state { Coming }
 import ../../src/training { ShownEntry, Training }
 import ./badges { StandingBadge }
+import ./coming_views { coming_for }
 import ./layout { Shell }
 import ./paging { FooterIfNeeded }
 import ./words { ahead_text, coming_text, entry_name, progress_text, say }
@@ -88,7 +88,7 @@ view AheadPart(post: Post, ahead: Ahead) {
   live number = ahead.progress.current
 
   <div class="ahead">
-    <small>{coming_text(Coming { number: @number, takes_effect_at: ahead.takes_effect_at })}</small>
+    <small>{coming_text(coming_for(ahead))}</small>
     <b>{ahead_text(ahead.progress.standing, ahead.progress.learned == @number)}</b>
     if ahead.asked_at is not none {
       <span class="muted">{translate("Waiting for a trainer")}</span>
