@@ -1,7 +1,7 @@
 // What a review says about references and marks, and what publishing the draft then asks of Ana.
 import test_tabs { BrowserTab, css }
 import server/scenarios
-import ../share/warnings { Expected, Rework }
+import ../share/reference_warnings { Expected, Rework }
 import ./drafting { revise, write_draft }
 import ./fixtures { Factory, having_learned, small_factory }
 import ./main { play }

@@ -7,7 +7,7 @@ import widgets/toasts
 import ../../share/comparison
 import ../../share/mark_warnings { MarkWarnings }
 import ../../share/steps
-import ../../share/warnings { Warning }
+import ../../share/reference_warnings { ReferenceWarning }
 import ../../src/drafting { Workbench }
 import ./coming_views { DraftIsClosed, TimeField }
 import ./effect_list { Effects }
@@ -48,14 +48,14 @@ view Review(bench: Workbench) {
     @proposed,
   )
 
-  live doubts = warnings.find(bench.published, @proposed)
+  live references = reference_warnings.find(bench.published, @proposed)
   live marks = mark_warnings.find(@compared.lines)
   var is_for_later = false
 
-  if not (@marks.is_empty() and @doubts.is_empty()) {
+  if not (@marks.is_empty() and @references.is_empty()) {
     <div class="warnings alert warning">
       if not @marks.is_empty() { <MarksToCheck found={@marks}/> }
-      if not @doubts.is_empty() { <ReferencesToCheck found={@doubts}/> }
+      if not @references.is_empty() { <ReferencesToCheck found={@references}/> }
     </div>
   }
   <div class="with-aside">
@@ -154,7 +154,7 @@ view MarksToCheck(found: MarkWarnings) {
   </ul>
 }
 
-view ReferencesToCheck(found: [Warning]) {
+view ReferencesToCheck(found: [ReferenceWarning]) {
   <strong>{translate("Check these references before you publish")}</strong>
   <ul>
     for at, warning in found key at {

@@ -7,13 +7,13 @@ import ./steps { Step }
 
 // The draft's step `number` refers to step `named`, whose text is `now`, if there is such a step.
 // If the reference was left behind, `was` is the published step that it named.
-pub data Warning { number: Int, named: Int, was: FormerStep?, now: Text? }
+pub data ReferenceWarning { number: Int, named: Int, was: FormerStep?, now: Text? }
 
 // A step that's removed has no `new_number`.
 pub data FormerStep { text: Text, new_number: Int? }
 
 // `draft` is as it would be published. Before a first revision, `published` is empty.
-pub fn find(published: [Step], draft: [Step]) -> List<Warning> {
+pub fn find(published: [Step], draft: [Step]) -> List<ReferenceWarning> {
   spec known = published_numbers.without_dropped_labels(published, draft)
   spec pairs = pairing.pair_up(known, draft).pairs
 
@@ -29,7 +29,7 @@ pub fn find(published: [Step], draft: [Step]) -> List<Warning> {
   found = pairing.pair_up(before, draft)
   earlier = before.map(step => numbers_in(step))
 
-  var warnings = List<Warning>()
+  var warnings = List<ReferenceWarning>()
   for to, step in draft {
     invariant every it in warnings { it.number <= to and it.is_true_of(published, draft, pairs) }
     invariant every done in 0..to {
@@ -73,7 +73,7 @@ fn for_step(
   to: Size,
   was: [Int],
   now: [Int],
-) -> List<Warning> {
+) -> List<ReferenceWarning> {
   proved require found.is_sound(published.size, draft.size) and to < draft.size
   proved require now == numbers_in(draft[to])
   claim every it in result {
@@ -84,7 +84,7 @@ fn for_step(
   claim covers_left_behind(result, to, was, now, published, found.pairs)
   claim spares_the_right(result, to, was, now, found.pairs)
 
-  all = Set.of(now).keys().map(named => Warning {
+  all = Set.of(now).keys().map(named => ReferenceWarning {
     number: to + 1,
     named,
     was: if is_left(named, was, now, found) { displaced(published, found, named) } else { none },
@@ -147,7 +147,7 @@ spec fn is_displaced(published: [Step], pairs: [Pair], number: Int) -> Bool {
   1 <= number <= published.size and not has_become(pairs, number, number)
 }
 
-spec fn Warning.is_true_of(self, published: [Step], draft: [Step], pairs: [Pair]) -> Bool {
+spec fn ReferenceWarning.is_true_of(self, published: [Step], draft: [Step], pairs: [Pair]) -> Bool {
   step = draft.get(@number - 1) else return false
   if not numbers_in(step).has(@named) or @now != draft.get(@named - 1)?.text { return false }
   was = @was else return @now is none
@@ -160,7 +160,12 @@ spec fn Warning.is_true_of(self, published: [Step], draft: [Step], pairs: [Pair]
 }
 
 // Each of the numbers that the step at `to` names has a warning, if no step has it.
-spec fn covers_missing(warnings: [Warning], to: Int, numbers: [Int], draft: [Step]) -> Bool {
+spec fn covers_missing(
+  warnings: [ReferenceWarning],
+  to: Int,
+  numbers: [Int],
+  draft: [Step],
+) -> Bool {
   every named in numbers {
     if not (1 <= named <= draft.size) {
       any it in warnings { it.number == to + 1 and it.named == named }
@@ -170,7 +175,7 @@ spec fn covers_missing(warnings: [Warning], to: Int, numbers: [Int], draft: [Ste
 
 // A reference that's left as it was has a warning, unless its step has kept its number.
 spec fn covers_left_behind(
-  warnings: [Warning],
+  warnings: [ReferenceWarning],
   to: Int,
   was: [Int],
   now: [Int],
@@ -188,7 +193,7 @@ spec fn covers_left_behind(
 
 // No warning is for a reference that names the same step, whether it followed that step or stayed.
 spec fn spares_the_right(
-  warnings: [Warning],
+  warnings: [ReferenceWarning],
   to: Int,
   was: [Int],
   now: [Int],
