@@ -2,7 +2,10 @@
 import time
 import server/scenarios { kill, move_clock, start, wait }
 import ./drafting { publishing, publishing_for, write_draft }
-import ./fixtures { Factory, as_today, at_78, both_suspended, factory_expecting, for_15, go_to, march, staffed_factory }
+import ./fixtures {
+  Factory, as_today, at_78, both_suspended, factory_expecting, for_15, go_to, march,
+  staffed_factory,
+}
 import ./main { play }
 import ./procedures
 import ./stations { StationDetails }

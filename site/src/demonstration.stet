@@ -58,7 +58,9 @@ pub view Demonstration(shift: watched_shift, ticked: Int, total: Int) {
     if @has_list {
       <AlsoWatched
         offered={@offered}
-        chosen={if shift.has_own and @lapsed.has(shift.own) { shift.everyone } else { shift.others }}
+        chosen={
+          if shift.has_own and @lapsed.has(shift.own) { shift.everyone } else { shift.others }
+        }
         lapsed={@lapsed}
         on.choose={shift.choose(value)}
         on.untick={shift.untick(value)}
@@ -67,7 +69,13 @@ pub view Demonstration(shift: watched_shift, ticked: Int, total: Int) {
     if total > 0 { <TickCount ticked={ticked} total={total}/> }
     <label>{translate("Remarks (optional)")}<textarea name="note" rows="2"></textarea></label>
     <button class="primary" disabled={ticked < total}>
-      {if @has_list { say(:record(shift.everyone.size)) } else { translate("Record demonstration") }}
+      {
+        if @has_list {
+          say(:record(shift.everyone.size))
+        } else {
+          translate("Record demonstration")
+        }
+      }
     </button>
   </form>
 }

@@ -18,7 +18,7 @@ pub fn may_sign(lesson: Lesson, me: Me) -> Bool {
   }
 }
 
-// What someone can do on their own lesson. Signing waits until all `total` of its boxes are `ticked`.
+// What someone can do on their own lesson. Signing waits until all `total` boxes are `ticked`.
 pub view OwnSignOff(lesson: Lesson, me: Me, ticked: Int, total: Int) {
   if not lesson.is_assigned { return }
   if lesson.due is :reading {

@@ -11,6 +11,7 @@ pub helper watched_shift(latest: Lesson) {
 
   pub live lesson: Lesson = @held else latest
   pub live is_replaced: Bool = latest.current > @lesson.sheet.revision
+
   pub live own: Trainee = Trainee {
     id: @lesson.sheet.person_id,
     name: @lesson.person_name,
@@ -19,7 +20,7 @@ pub helper watched_shift(latest: Lesson) {
 
   pub live everyone: List<Trainee> = if @has_own { [@own] + @others } else { @others }
 
-  pub fn choose(trainees: List<Trainee>) { set_others(@others + trainees) }
+  pub fn choose(take trainees: List<Trainee>) { set_others(@others + trainees) }
 
   pub fn untick(id: Text) {
     if id == @own.id { @has_own = false }
@@ -31,7 +32,7 @@ pub helper watched_shift(latest: Lesson) {
   // The choices go with the form, as when a trainer loses their role.
   pub fn forget_choices() { (@others, @has_own) = ([], true) }
 
-  fn set_others(trainees: List<Trainee>) {
+  fn set_others(take trainees: List<Trainee>) {
     @held = if trainees.is_empty() { none } else { @lesson }
     @has_own = @has_own or trainees.is_empty()
     @others = trainees
