@@ -17,7 +17,6 @@
 .sign-in-again[open] { display: grid; gap: 1rem }
 .sign-in-again > .row { order: -1 }
 .sign-in-again::backdrop { background: var(--background) }
-fieldset[name=code] { display: contents }
 
 /* The top bar has to fit a tablet, in Portuguese. */
 .brand { white-space: nowrap }

@@ -2,9 +2,13 @@ import calls { Edit, ExportCall, Seen }
 import server/access_test { Customer }
 import server/scenarios { Reply, TestClient, anonymous }
 import server/two_worlds
-import ./account { joined, signed_in }
-import ./drafting { published_station, publishing, publishing_for, revise, saving_draft, write_draft }
-import ./fixtures { at_78, factory_expecting, for_15, march, renumbered, small_factory, trained_factory }
+import ./account { signed_in }
+import ./drafting {
+  published_station, publishing, publishing_for, revise, saving_draft, write_draft,
+}
+import ./fixtures {
+  at_78, factory_expecting, for_15, march, renumbered, small_factory, trained_factory,
+}
 import ./main { play }
 import ./people { invited }
 import ./plans { moving, starting, withdrawing }
@@ -130,7 +134,7 @@ test "only an admin can tell what someone's email address is" with scenarios {
 test "only engineers can tell that there's a draft" with scenarios {
   set_time_limit(5m)
   two_worlds.run(play, worlds => {
-    (edu, ana) = (invited("edu", :engineer).0, joined("ana"))
+    (edu, ana) = (invited("edu", :engineer).0, invited("ana").0)
     (tina, tina_id) = invited("tina", :trainer)
     mixer = published_station(edu, "Mixer", ["Mix"])
     guess = Seen.of(edu.send(Server.drafting.open(mixer)).proposal)
@@ -219,7 +223,8 @@ const not_for_engineers = """
 
 // This is called for each of two operators, on one server.
 fn set_up_users(name: Str) -> Customer {
-  ((user, user_id), signed_out, admin) = (invited(name), joined("old-{name}"), signed_in("admin"))
+  ((user, user_id), signed_out, admin) =
+    (invited(name), invited("old-{name}").0, signed_in("admin"))
   expect signed_out.post("/_calls/sign_out", "").status() == 204
   (trainer, _) = invited("trainer-{name}", :trainer)
   (engineer, _) = invited("engineer-{name}", :engineer)

@@ -1,10 +1,6 @@
-// The mail that shows that an address is someone's: a code to join, and a link to choose a
-// password.
+// The mail that has a link to choose a password, for an invitation or a forgotten one.
 import calls
 import logging
-import smtp
-import server/email_codes
-import server/jobs
 import server/mail
 import server/members
 import server/password_reset
@@ -16,24 +12,6 @@ pub fn check_can_send() {
 }
 
 fn read_settings() -> (Mailer, Href) { (mail_settings.mailer(), mail_settings.site_url()) }
-
-// Sends the codes to join until the server stops. `send_links` logs what's wrong with the settings.
-pub fn send_codes<D: email_codes.Database>(database: D) {
-  (mailer, _) = read_settings() catch _ { return }
-  email_codes.send_codes(database, (address, code) => send_code(mailer, address, code))
-}
-
-// If this fails, it's called again later.
-fn send_code(mailer: Mailer, address: smtp.Address, code: Str) {
-  message = smtp.Mail {
-    sender: smtp.Mailbox { name: "", address: mailer.sender },
-    to: [smtp.Mailbox { name: "", address }],
-    subject: "Your code to join",
-    text: "{code}\n\nEnter that code within an hour. {closing}",
-  }
-
-  with mail.Transport = mailer.relay { jobs.require_sent(mail.try_send("", message)) }
-}
 
 // Sends the links to choose a password until the server stops.
 pub fn send_links<D: members.Database>(database: D) {
@@ -64,7 +42,6 @@ pub fn send_links<D: members.Database>(database: D) {
 fn link_text(site_url: Href, code: Str, limit_in_portuguese: Str, limit: Str) -> Text {
   link: Href = "{site_url}/reset#{code}"
   portuguese = "Para escolher uma senha, abra esse link em até {limit_in_portuguese}."
-  "{link}\n\n{portuguese}\n\nTo choose a password, open that link within {limit}. {closing}"
+  english = "To choose a password, open that link within {limit}."
+  "{link}\n\n{portuguese}\n\n{english} If you didn't expect this email, ignore it.\n"
 }
-
-const closing = "If you didn't expect this email, ignore it.\n"

@@ -290,10 +290,6 @@
   "text: Sign in": "Entrar",
   "text: Your session has ended.": "Sua sessão terminou.",
   "text: Continue as a visitor": "Continuar como visitante",
-  "text: Your account may have been created. If you can't sign in, try again.": "Sua conta pode ter sido criada. Se não conseguir entrar, tente de novo.",
-  "text: Name": "Nome",
-  "text: We've emailed you a code.": "Enviamos um código por e-mail.",
-  "text: Join": "Criar a conta",
   "text: Revoke qualification…": "Revogar a qualificação…",
   "text: Revoke this qualification?": "Revogar esta qualificação?",
   "text: They'll need a new demonstration. Their record keeps the earlier sign-offs, and your reason.": "Será preciso uma nova demonstração. O registro mantém as assinaturas anteriores e o seu motivo.",
