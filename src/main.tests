@@ -2,7 +2,7 @@
 import server/scenarios
 import ./account { signed_in }  // so that stet eval has it
 
-// Starts the server and runs a scene. Put any settings that the server needs here, as in "LIMIT=5".
+// Starts the server, with one admin and a simulated mail relay, and runs a scene.
 pub fn play(scene: fn()) {
   settings: [Str] = [
     "ADMIN_EMAIL=admin@example.com",

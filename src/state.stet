@@ -346,8 +346,7 @@ pub const store_options: saved_state.Options = saved_state.Options {
   members: members.Options {
     token_transport: :cookie,
     names: :confirmed_emails,
-    // So that an admin who leaves can be removed by another. Any admin can then demote or disable
-    // the rest, so say that in your README.
+    // Any admin can demote or disable the rest, so that one who leaves can be removed.
     top_role: Role.admin.rank(),
   },
 }
