@@ -22,7 +22,7 @@ No question about the spec is open.
 ### Qualifications
 - Nobody is cleared to run a station until a trainer has watched them work it, even if no step is critical.
 - A critical change suspends a qualification, and no amount of reading ends a suspension. An ordinary change suspends nobody.
-- Renumbering steps or changing spacing never costs anyone a qualification, and gives them nothing to read. Renumbering is changing only labels, or references so that they name the same steps. A number and a dash before a step's sentence are a label however they're spaced. README.md says which other numbers are labels or references, and where spacing still matters.
+- Renumbering steps or changing spacing never costs anyone a qualification, and gives them nothing to read. Renumbering is changing only labels, or references so that they name the same steps. A number and a dash before a step's sentence are a label however they're spaced. WRITING.md says which other numbers are labels or references, and where spacing still matters.
 - Changing any other number always shows as a change, and in a critical step it needs a demonstration. So does changing a range so that an existing step enters or leaves it.
 - Missed revisions are judged as one comparison, between the current revision and the highest that someone has learned among those that have taken effect. They're shown every step that was added, removed, reworded or moved between those two, and a change that was made and then undone costs them nothing.
 
@@ -75,11 +75,6 @@ No question about the spec is open.
 ### Writing a procedure
 - A station has one draft, which its engineers share. Signing out erases a draft that's on the device and was never saved.
 - A procedure has 1 to 100 steps of up to 500 characters. A row that's blank, or has only a label, is dropped when the draft is published. So it has no number in the editor, and isn't counted in a refusal or toward the 100.
-- A number at the start of a step is dropped only if it's one of the labels that README.md lists. A typed "3", "3.1" or "3-minute" could be a quantity, so changing it is a rewording.
-- Dropping a run such as "5.1", "5.2" from a published revision costs nothing, whether the run was typed or pasted.
-- A reference is left behind even if its step's other references were corrected. When a step is put in front and "passos 1 e 3" becomes "passos 2 e 3", the review warns of the 3. So it also warns of the 1 when "passos 1-3" becomes "passos 1-4" to take in that new step.
-- "Do passo 1 ao passo 3" is a range, even in "Passe a base do passo 1 ao passo 3". Keeping it right is a rewording if a step has moved between those two.
-- Pasting a procedure replaces the draft's steps, and each step that's recognized keeps its critical mark. That's the draft's mark, or the current revision's if the draft no longer has the step. Another step that's only like it doesn't count as having it. If a paste changes how many copies of a step the draft has, a copy can get the current revision's mark back too.
 
 ### Training ahead
 - Signing ahead is one comparison with the highest revision that someone has learned, leaving out withdrawn ones. They're ready if they'd be cleared were the coming revision to take effect now. In English, "ready" is only said of that, and someone with a request has "asked for a trainer".

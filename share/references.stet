@@ -175,7 +175,7 @@ fn count_references(numbers: [Number]) -> Int {
 }
 
 // After a word such as "nesta", "cada" or "this", the step is already known and a number is a
-// quantity, so none of those belongs here. README.md gives engineers this list.
+// quantity, so none of those belongs here. WRITING.md gives engineers this list.
 const leading_words: List<Text> = [
   "o", "os", "a", "as", "do", "dos", "da", "das", "no", "nos", "na", "nas", "ao", "aos", "à", "às",
   "após", "conforme", "ver", "veja", "repita", "repetir",

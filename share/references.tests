@@ -44,7 +44,7 @@ test "a reference that's turned to another step is a rewording" {
     == a_critical_rewording
 }
 
-// This is README.md's list, which engineers go by.
+// This is WRITING.md's list, which engineers go by.
 const listed_words = """
   o, os, a, as, do, dos, da, das, no, nos, na, nas, ao, aos, à, às, após, conforme, ver, veja,
   repita, repetir, repeat, see, from, to, in, of, at, before, after
@@ -56,7 +56,7 @@ const other_words = """
   próxima, this, that, each, every, per, same, last, next
   """
 
-test "a number is a reference after just the words that README.md lists" {
+test "a number is a reference after just the words that WRITING.md lists" {
   for (words, expected) in [
     (listed_words, only_the_new_step),
     (other_words, a_critical_rewording),
@@ -270,7 +270,7 @@ test "if references are kept right, only the steps that came or went are shown" 
   }
 }
 
-// README.md gives each of these ways to write a range.
+// WRITING.md gives each of these ways to write a range.
 const ranges: List<Str> = [
   "Repita os passos #-#",
   "Repeat steps # – #",
