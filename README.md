@@ -15,11 +15,32 @@ Sign in at http://127.0.0.1:8081, and press **Load a sample factory**. To be one
 
 To check a change, run `stet prove --thorough` and then `stet test --thorough --scripts`.
 
+## Limits
+These are known, and not yet put right. WRITING.md has the limits on how a procedure's text is read.
+
+**Someone can be cleared who perhaps shouldn't be.**
+- Two people with one name can't be told apart in "Also watched", so a trainer can record the wrong one.
+- The lesson's own person is chosen again whenever nobody else is, even if the trainer had unticked them. So a trainer who unticks Ana, then unticks Bia and ticks Caio, records both Ana and Caio. The form does name her, and counts two.
+
+**Someone can work from old steps.**
+- A replaced revision's own screen says only when it took effect, and not that it has been replaced. A lesson does warn of that.
+- "Print" on the History tab prints the compared steps under the current revision's number. Only the "From" and "To" boxes say otherwise.
+
+**Someone can be stopped needlessly.**
+- A mistaken sign-off ahead can only be put right by revoking, which takes today's qualification too. "Choose all" makes that mistake easy for a whole shift.
+- Recording a demonstration of a replaced revision can suspend someone. If Ana knows revision 1, and revision 3 undoes revision 2's critical change, she's up to date until she's recorded on revision 2.
+- A mistyped email address can't be corrected once the person has a record. Inviting the right one makes a second person, who needs every demonstration again.
+
+**The records can mislead an auditor.**
+- Renaming someone changes the name on everything that they've signed, and the old name isn't shown. An admin can rename anyone, including themselves.
+- Two stations with one name can't be told apart in the trainers' queue or in a person's record, which show no code. The spreadsheet has it.
+- The spreadsheet can't be downloaded while every station is retired, since its button goes with the board.
+
 ## For engineers who write procedures
 Read WRITING.md before you write or paste a real procedure. It says which numbers are labels or references, how critical marks carry over in a paste, what the review warns of, and the limits of each.
 
 ## What's proved
-REVIEWS.md lists the bugs that have been found in what isn't proved. The rules below share three gaps.
+The rules below share three gaps.
 - **No screen is proved.** It's only tested that the page shows the right answer, and sends back the lesson, the people or the draft that were on it.
 - **The proofs take three lookups as given,** which are only tested: whether an assignment has lapsed, which revision is coming, and whether a sign-off is for today or ahead.
 - **A proof covers the calls that return,** and takes the store's own code on trust. That a query answers, and doesn't refuse, is only tested.

@@ -8,6 +8,7 @@ Pasting replaces the draft's steps. A pasted document has no marks, so each step
 
 The rule has limits:
 - **If a copy is added or removed, the app can't know which.** It goes by the steps around it and by references. When those don't tell, as when two neighboring copies become one, it takes the critical copy to be the one that went. That suspends the crew and leaves the other ordinary. When a copy is added beside a critical step, either of the two may get the mark. A copy can also get the current revision's mark back, in place of the draft's. So check the marks.
+- A critical step that's rewritten past recognition comes back ordinary. A new step can also take a reworded one's mark, as when "Adicione 20 g de conservante" becomes "Adicione 25 g de conservante" and "Adicione 20 g de corante". The review warns of both.
 - Copies that really did change places leave their marks behind. That can also happen if one is moved past the other and reworded.
 - A mark that you've only set or taken off in the draft is forgotten once a paste drops its step. After several wrong pastes, an ordinary step may come back critical.
 
@@ -33,7 +34,8 @@ The rule has limits:
 - "a.", "A)", "iv)" and other bullets, such as "-", are wording.
 - A sentence begins with a capital letter, and not with a common unit such as Kg, L or Litros. So "5.2 pH entre 5 e 6" keeps its number, and leaves a gap in the run. Write "5.2. pH entre 5 e 6".
 - **A name such as "2-Propanol" loses its number at the start of a step,** even after another label, so changing it to "1-Propanol" isn't shown. Write "2-propanol" or "Junte o 2-Propanol".
-- **Spacing still matters where no sentence follows a hyphen.** "3-minute" and "20-L" are wording, but "3 - minute" and "20 - L" begin with a label. "Etapa 2-4: use luvas" is wording too, but "Etapa 2 - 4: use luvas" loses all but "use luvas". Respacing these is a rewording, so write them without spaces.
+- **Spacing still matters where no sentence follows a hyphen.** "3-minute" and "20-L" are wording, but "3 - minute" and "20 - L" begin with a label. "Etapa 2-4: use luvas" is wording too, but "Etapa 2 - 4: use luvas" loses all but "use luvas", and "25 – ±2 °C" loses its 25, so changing those numbers isn't shown. Respacing these is a rewording, so write them without spaces.
+- A space before a group of three digits is only spacing, so changing "Use 2 500 g" to "Use 2500 g" isn't shown.
 - A bare number stays in the wording if it's typed, or if it's pasted and fits neither case, such as the heading "5 Preparo" in a document with notes.
 - A pasted quantity that looks like part of the numbering is dropped, as in "2.5 Tambores de base" after "2.4 Pese". No run begins at a number such as "0.75". Write "2,5" or "2.5 tambores". Lines that are all like "500 RPM" and "800 RPM" lose their numbers too, and one that's only "75." is dropped whole.
 
