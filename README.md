@@ -1,19 +1,42 @@
 # Em Dia
 
-A training board for a cosmetics line, in Portuguese and English. The name means "up to date".
+Em Dia is a training board for a cosmetics line, in Portuguese and English. The name means "up to date".
 
-Engineers publish revisions of each station's procedure, and see first whom one would suspend. Each operator is shown just the steps that were added, removed, reworded or moved since they last learned it. They confirm ordinary changes by reading, and a critical change stops them until a trainer has watched a demonstration. The board shows who may run what, and the records download as a spreadsheet.
+An operator may run a station only after learning its written procedure, and procedures change. When an engineer publishes a revision, the app shows each operator just the steps that were added, removed, reworded or moved since they last learned it. They confirm an ordinary change by reading it. A change to a step that's marked as critical suspends them until a trainer has watched a demonstration. The board shows who may run what, and the records download as a spreadsheet.
 
-A revision can be published for a later time, so that the crew can train first. Until then the board foretells each standing and counts who is ready, and from that revision's own screen an engineer can move it, put it into effect or withdraw it. A trainer who has watched a whole shift opens one person's lesson, chooses the rest under **Also watched**, and records them all at once. NOTES.md has the rules, and the questions that are still open.
-
-## Starting it
-It's written in Stet, and needs Node 22.15 or later.
+## Try it
+The app is written in Stet, and needs Node 22.15 or later. Start it from this folder. The two settings add an admin, who can act as an engineer and as a trainer too.
 
     ADMIN_EMAIL=you@example.com ADMIN_PASSWORD=choose-a-long-one stet run --watch
 
-Sign in at http://127.0.0.1:8081, and press **Load a sample factory**. To be one of its operators, go to **People**, choose **Send an invitation** from Ana Paula's menu, and open the link that's printed in the terminal in a private window. Without those two settings the server starts, but has no admin to invite anyone.
+1. Open http://127.0.0.1:8081/?lang=en, and sign in with that address and password. Press **Load a sample factory**, and then **Load it**. The board says that the bottle filler has "5 of 5 cleared".
+2. To publish a critical change, open **Procedures**, choose **Bottle filler**, and press **Write a revision**. Step 6 is critical, so change its "200 g" to "205 g", and press **Save and review**. The review says "5 people lose their qualification." Press **Publish revision 3**.
+3. To see who is suspended, open **Board**. It says "Nobody is cleared to run Bottle filler.", and all five show as **Suspended** in that column.
+4. To see what they're shown, press **Suspended** in Camila Araújo's row. Her lesson has only the step that changed:
 
-To check a change, run `stet prove --thorough` and then `stet test --thorough --scripts`.
+       Weigh 5 bottles every 30 minutes, and stop if any is under 205 g.
+       Before: Weigh 5 bottles every 30 minutes, and stop if any is under 200 g.
+
+5. To record her demonstration, tick **Watched** beside that step, and press **Record 1 demonstration**. She's now **Up to date**, and the board says "1 of 5 cleared".
+
+To sign in as an operator, open **People** and choose **Send an invitation** from Ana Paula Souza's menu. The link is printed in the terminal. Open it in a private window, choose a password, and sign in as ana.souza@example.com. Her list says "Do not run" for the bottle filler.
+
+A trainer who has watched a whole shift can choose the rest of it under **Also watched**, and record them all at once. An engineer can also publish a revision for a later time, so that the crew can train first. Until then the board foretells each standing, and the engineer can move the revision, put it into effect or withdraw it from its own screen. NOTES.md has all the rules.
+
+## What's proved, and what's only tested
+Stet's compiler proves these for every call that returns. [The proofs in full](#the-proofs-in-full) gives each one's exact terms, and what it takes on trust.
+- Nobody witnesses their own demonstration or signs in another's name, and no revision or training record is ever changed or erased. For loading the sample, these are only checked as it runs.
+- A sign-off counts for the revision whose steps the lesson showed, even if another has since been published.
+- Someone's standing comes from one comparison, of the revision that they learned with the current one, however many they missed.
+- That comparison lists every step of both revisions, and a critical change among them needs a demonstration. A revision with the same wordings and marks, in the same order, costs nobody anything.
+- A revision that's published for later changes nobody's standing until it takes effect, and then everyone gets the one that was foretold.
+- Recording several people at once records all of them or none.
+- An operator can't open someone else's training record.
+
+These are only tested:
+- Every screen is only tested, and so are accounts, the spreadsheet, and what happens with races and crashes.
+- Telling a step's number from a quantity is only tested. So it isn't proved that renumbering or respacing a step leaves its wording the same.
+- Matching a step with its earlier self is only tested if it's reworded, repeated or refers to another step.
 
 ## Limits
 These are known, and not yet put right. WRITING.md has the limits on how a procedure's text is read.
@@ -39,7 +62,7 @@ These are known, and not yet put right. WRITING.md has the limits on how a proce
 ## For engineers who write procedures
 Read WRITING.md before you write or paste a real procedure. It says which numbers are labels or references, how critical marks carry over in a paste, what the review warns of, and the limits of each.
 
-## What's proved
+## The proofs in full
 The rules below share three gaps.
 - **No screen is proved.** It's only tested that the page shows the right answer, and sends back the lesson, the people or the draft that were on it.
 - **The proofs take three lookups as given,** which are only tested: whether an assignment has lapsed, which revision is coming, and whether a sign-off is for today or ahead.
@@ -80,7 +103,7 @@ That only an admin changes someone else's profile is checked on every change, an
 - A move is accepted exactly when an engineer or an admin sends the plan as it stands, and both the old time and the new are in the future.
 - It's only tested that the server acts when the time comes or as it starts, that withdrawing and putting into effect are accepted when they should be, and that the counts, the order of the queue and the history are right.
 
-**About a comparison** (share/comparison.stet, and the files that it imports). These go by each step's wording, which is its text without labels and spacing. Working that out is only tested, and so is finding the runs, references and ranges.
+**About a comparison** (share/comparison.stet, the files that it imports, and pasting.stet). These go by each step's wording, which is its text without labels and spacing. Working that out is only tested, and so is finding the runs, references and ranges.
 - Renumbering and respacing cost nothing. The part that's proved is that a revision with the same wordings and critical marks, in the same order, asks for nothing and shows no change. Respacing can still change a wording, as from "3-minute" to "3 - minute".
 - Only two other changes are free, and neither changes a critical mark. Dropping a published run of numbers takes at most one number from the start of a step. Keeping a reference right changes only its digits, to the new number of the step that it names.
 - If a range is renumbered and an existing step enters or leaves it, the step that has the range shows as reworded. If that step is critical, it needs a demonstration. This isn't proved if the new revision also has the old wording somewhere.
@@ -94,13 +117,13 @@ These two, in share/critical_steps.stet, don't depend on how the steps were matc
 - Moving a step past a critical one needs a demonstration, if neither is repeated, reworded or has a reference.
 - Ordinary changes suspend nobody, if no step is repeated or has a reference, and none passes a critical one. A step counts as passing if one that shares 40% of its words takes its place on the other side.
 
-**About a review's warnings** (share/warnings.stet and mark_warnings.stet). These take it as given which numbers are references, and which step became which.
+**About a review's warnings** (share/reference_warnings.stet and mark_warnings.stet). These take it as given which numbers are references, and which step became which.
 - Every reference to a number that no step has gets a warning, and what each warning says of the two revisions is true.
 - A reference that's left behind has a warning, and one that still names the same step has none. That's proved for a step that's in both revisions with as many references in each, and only tested for any other.
 - A step is warned of as no longer critical exactly when it's ordinary and was critical. It's warned of as new exactly when it's added and ordinary, and a critical step is removed or reworded. Each of those is quoted, and it's only tested that no other is.
 - So with no warning, either every critical step is still critical and isn't reworded, or every ordinary step was already an ordinary one.
 
-**About the editor** (share/steps.stet).
+**About the editor** (share/pasted_text.stet and steps.stet).
 - Each pasted line that isn't blank is split into what's dropped and what's kept, and together those are the whole line, once its spacing is tidied. That's checked on every call. It's only tested that what's dropped is a label, and that tidying the spacing loses nothing.
 - A row that's blank once it's tidied has no number, and the others count up from 1. That publishing gives them the same numbers is only tested.
 
@@ -109,7 +132,7 @@ These two, in share/critical_steps.stet, don't depend on how the steps were matc
 - What an operator gets by asking for the board, the queue, all the records, or a colleague's training or lesson doesn't depend on anything that's saved, even if it's a refusal.
 - For anyone but an engineer or an admin, drafts make no difference to the list of procedures, a procedure, or the refusal to open a draft.
 
-## What's only tested
+### What's only tested
 - Telling labels and references from other numbers, splitting pasted text into steps, taking labels and spacing out of a wording, and splitting a step into words.
 - Matching steps that are reworded, repeated or have references, and showing the fewest as moved. So for such steps it's only tested that ordinary changes suspend nobody, that passing a critical step does, and that references which are kept right cost nothing.
 - That no other query or mutation gives away a draft, a colleague's standing or an email address.
@@ -120,8 +143,13 @@ These two, in share/critical_steps.stet, don't depend on how the steps were matc
 test/largest.py runs 40 stations, with every step rewritten in every revision, through the built server. The board is worked out afresh after each save, and there it takes about 0.3 s, or 0.6 s if every step has a reference or every station has a revision coming. Recording 60 people at once on the longest procedure takes about 0.02 s, or about 1 s if they've all asked for a trainer for both revisions, which was timed by hand. No native speaker has read the Portuguese.
 
 ## Finding your way
-- share/ has the comparison, which the server and the editor both use. Read steps, references, pairing, demand, comparison, standing, warnings and mark_warnings, in that order. A file's `spec fn`s say what its claims mean, and comparison_proofs.stet has only lemmas. pasting.stet and look_alikes.stet work out the marks of a paste.
-- src/ is the server. Start with state.stet, rules.stet and access.stet, and then schedules.stet for what happens to a coming revision. Its .tests files test the screens too.
+To check a change, run `stet prove --thorough` and then `stet test --thorough --scripts`. AGENTS.md says what to watch for.
+- share/ has what the server and the editor both use. A file's `spec fn`s say what its claims mean.
+  - For what a step says, read steps, labels and references.
+  - For the comparison, read pairing, demand, comparison and standing. published_numbers lets a revision lose numbers that it was published with, and comparison_proofs has only lemmas.
+  - For a paste, pasted_text and outlines split a document into steps, and pasting and look_alikes give those their marks.
+  - The review's warnings are in reference_warnings and mark_warnings.
+- src/ is the server. Start with state.stet, rules.stet and access.stet, and then schedules.stet for what happens to a coming revision. Its .tests files test the screens too, and sample.tests follows the example above.
 - site/src/ is the page, and site/catalogs/pt.json is its Portuguese.
 
 The page uses Stet's look, data_table, sortable, dialog, toasts, tabs, menus, tooltips, MultiSelect and icons. It leaves out these parts:
@@ -138,5 +166,5 @@ For a hosting service, run `stet release --verify --target x86_64-linux-gnu` and
 - STET_BEHIND_PROXY=https says that a proxy in front of it handles TLS. With no proxy, as on a local network, set it to `none`. Passwords and cookies then travel unencrypted.
 - DATA is the folder that it saves in, which has to be on a disk that lasts. After the first start, set DATA_THERE=1, so that it won't start empty if that disk is missing. Back it up with `out/backup --from FOLDER --to NEW_FOLDER`, and never with cp.
 - Revisions take effect by the server's clock, so keep that right. A release from before they could be published for later won't start on data that has one.
-- ADMIN_EMAIL and ADMIN_PASSWORD add an admin. Use an address that's yours, since its mail can reset the password. If no admin can sign in, a new address adds another.
+- ADMIN_EMAIL and ADMIN_PASSWORD add an admin. Without them a new server starts, but has nobody to invite anyone. Use an address that's yours, since its mail can reset the password. If no admin can sign in, a new address adds another.
 - SMTP is the mail relay's HOST:PORT, and SMTP_LOGIN is user:password@HOST if it needs a login. MAIL_FROM is the sender's address, and SITE_URL is where a mail's links lead.
