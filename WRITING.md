@@ -8,7 +8,7 @@ Pasting replaces the draft's steps. A pasted document has no marks, so each step
 
 The rule has limits:
 - **If a copy is added or removed, the app can't know which.** It goes by the steps around it and by references. When those don't tell, as when two neighboring copies become one, it takes the critical copy to be the one that went. That suspends the crew and leaves the other ordinary. When a copy is added beside a critical step, either of the two may get the mark. A copy can also get the current revision's mark back, in place of the draft's. So check the marks.
-- A critical step that's rewritten past recognition comes back ordinary. A new step can also take a reworded one's mark, as when "Adicione 20 g de conservante" becomes "Adicione 25 g de conservante" and "Adicione 20 g de corante". The review warns of both.
+- A critical step that's rewritten past recognition comes back ordinary. A new step can also take a reworded one's mark, as when "Adicione 20 g de conservante" becomes "Adicione 25 g de conservante" and "Adicione 20 g de corante". The review warns of both, within the limits below.
 - Copies that really did change places leave their marks behind. That can also happen if one is moved past the other and reworded.
 - A mark that you've only set or taken off in the draft is forgotten once a paste drops its step. After several wrong pastes, an ordinary step may come back critical.
 
