@@ -25,6 +25,12 @@ pub fn pair_pasted(before: [Step], pasted: [Step]) -> List<Pair> {
 
   // The first pass shows where each reference should now point, and the second goes by that.
   settled = guess.filter(pair => not has_look_alike(earlier, pair.from))
+  prove every from in 0..before.size {
+    every to in 0..pasted.size {
+      if is_unmistakable(before, pasted, from, to) { settled.has(Pair { from, to }) }
+    }
+  }
+
   rough = pair_the_rest(earlier, later, settled, guess, (_, a, b) => same_but_for_references(a, b))
   expected = expected_references(earlier, Pairing { pairs: settled + rough, moved: [] })
   settled + pair_the_rest(earlier, later, settled, guess, (pair, a, b) => {
