@@ -7,9 +7,9 @@ An operator may run a station only after learning its written procedure, and pro
 ## Try it
 The app is written in Stet, and needs Node 22.15 or later. Start it from this folder. The two settings add an admin, who can act as an engineer and as a trainer too.
 
-    ADMIN_EMAIL=you@example.com ADMIN_PASSWORD=choose-a-long-one stet run --watch
+    ADMIN_EMAIL=you@example.com ADMIN_PASSWORD=choose-a-long-one stet run
 
-1. Open http://127.0.0.1:8081/?lang=en, and sign in with that address and password. Press **Load a sample factory**, and then **Load it**. The board says that the bottle filler has "5 of 5 cleared".
+1. Open http://127.0.0.1:8080/?lang=en, and sign in with that address and password. Press **Load a sample factory**, and then **Load it**. The board says that the bottle filler has "5 of 5 cleared".
 2. To publish a critical change, open **Procedures**, choose **Bottle filler**, and press **Write a revision**. Step 6 is critical, so change its "200 g" to "205 g", and press **Save and review**. The review says "5 people lose their qualification." Press **Publish revision 3**.
 3. To see who is suspended, open **Board**. It says "Nobody is cleared to run Bottle filler.", and all five show as **Suspended** in that column.
 4. To see what they're shown, press **Suspended** in Camila Araújo's row. Her lesson has only the step that changed:
@@ -143,7 +143,7 @@ These two, in share/critical_steps.stet, don't depend on how the steps were matc
 test/largest.py runs 40 stations, with every step rewritten in every revision, through the built server. The board is worked out afresh after each save, and there it takes about 0.3 s, or 0.6 s if every step has a reference or every station has a revision coming. Recording 60 people at once on the longest procedure takes about 0.02 s, or about 1 s if they've all asked for a trainer for both revisions, which was timed by hand. No native speaker has read the Portuguese.
 
 ## Finding your way
-To check a change, run `stet prove --thorough` and then `stet test --thorough --scripts`. AGENTS.md says what to watch for.
+To see your edits as you make them, start it with `stet run --watch`, and open port 8081. To check a change, run `stet prove --thorough` and then `stet test --thorough --scripts`. AGENTS.md says what to watch for.
 - share/ has what the server and the editor both use. A file's `spec fn`s say what its claims mean.
   - For what a step says, read steps, labels and references.
   - For the comparison, read pairing, demand, comparison and standing. published_numbers lets a revision lose numbers that it was published with, and comparison_proofs has only lemmas.
